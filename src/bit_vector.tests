@@ -1,0 +1,15 @@
+fn expect_plain_counts(bits: [Bool]) {
+  vector = BitVector.of(bits, bit => bit)
+  for position in 0..=bits.size {
+    expect vector.ones_before(position) == bits[..position].count(bit => bit)
+    expect vector.zeros_before(position) == bits[..position].count(bit => not bit)
+  }
+}
+
+test "counts agree with counting one bit at a time" (bits: List<Bool>) { expect_plain_counts(bits) }
+
+test "counts are right at the edges of a word" {
+  size = each(0, 1, 63, 64, 65, 127, 128, 129, 300)
+  spacing = each(1, 2, 7, 64, 1000)
+  expect_plain_counts(List.filled_by(size, at => (at + 1) % spacing == 0))
+}
