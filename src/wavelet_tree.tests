@@ -1,0 +1,64 @@
+import random
+
+fn plain_tally(values: [u32], weights: [Int], positions: Span, wanted: Span) -> Tally {
+  var tally = Tally {}
+  for at in positions.start..positions.end {
+    if wanted.start <= values[at] < wanted.end {
+      tally.count += 1
+      tally.weight += weights[at]
+    }
+  }
+
+  tally
+}
+
+fn spans_up_to(limit: Size) -> List<Span> {
+  var spans = List<Span>()
+  for end in 0..=limit {
+    for start in 0..=end { spans.push(Span { start, end }) }
+  }
+
+  spans
+}
+
+fn expect_every_rectangle(values: [u32], weights: [Int], value_limit: u32) {
+  tree = WaveletTree.of(values, weights, value_limit)
+  for positions in spans_up_to(values.size) {
+    for wanted in spans_up_to(value_limit) {
+      expect tree.tally(positions, wanted) == plain_tally(values, weights, positions, wanted)
+    }
+  }
+}
+
+fn random_span(edit rng: random.Rng, limit: Size) -> Span {
+  (a, b) = (rng.below(limit + 1), rng.below(limit + 1))
+  Span { start: min(a, b), end: max(a, b) }
+}
+
+type FewPoints = List<(u8, i32)> where it.size <= 12
+type SmallLimit = u32 where 1 <= it <= 9
+
+test "every rectangle of a small tree agrees with a scan" (points: FewPoints, limit: SmallLimit) {
+  values = points.map(((value, _)) => u32(value) % limit)
+  expect_every_rectangle(values, points.map(((_, weight)) => Int(weight)), limit)
+}
+
+test "random rectangles of a tree with many blocks and levels agree with a scan" {
+  size = each(63, 64, 65, 1000)
+  limit = each(1, 2, 255, 256, 257, 100_000, 0xffff_ffff)
+  var rng = random.new(7)
+  values = List.filled_by(size, _ => u32(rng.below(limit)))
+  weights = List.filled_by(size, _ => (rng.below(2001) - 1000) * (1 << rng.below(40)))
+  tree = WaveletTree.of(values, weights, u32(limit))
+  for _ in 0..200 {
+    positions = random_span(edit rng, size)
+    wanted = random_span(edit rng, limit)
+    expect tree.tally(positions, wanted) == plain_tally(values, weights, positions, wanted)
+  }
+}
+
+test "weights whose sizes add up to the largest Int don't overflow" {
+  half = Int.max_value() / 2
+  weights = [half * each(1, -1), each(1, -1), half * each(1, -1)]
+  expect_every_rectangle([u32(each(0..4)), u32(each(0..4)), u32(each(0..4))], weights, 4)
+}
