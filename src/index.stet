@@ -1,0 +1,134 @@
+// A budget, arranged to total any department and any purpose at once.
+//
+// Lines are sorted by their department's number, so a department and all that's under it are a span
+// of positions. A line's value in the wavelet tree is its purpose's number, so a purpose is a span
+// of values. A crossing is the rectangle that those two spans make.
+
+import ./money { Money }
+import ./outline { Branch, Draft, Outline }
+import ./wavelet_tree { Span, WaveletTree }
+
+pub type Tree = department | purpose
+
+// A branch with all that's under it, or just the lines that name the branch itself.
+pub type Scope = whole(Branch) | own_lines(Branch)
+
+pub data Crossing { department: Scope, purpose: Scope }
+
+pub data Total { amount: Money = 0, lines: Int = 0 }
+
+pub data Part { crossing: Crossing, total: Total }
+
+// `first_lines` has the position of each department's first line, and then the number of lines.
+pub type Index {
+  departments: Outline,
+  purposes: Outline,
+  first_lines: List<Size>,
+  lines: WaveletTree,
+}
+
+pub fn Index.outline(self, tree: Tree) -> read Outline {
+  match tree {
+    :department => @departments
+    :purpose => @purposes
+  }
+}
+
+pub fn Index.total(self, crossing: Crossing) -> Total {
+  departments = crossing.department.span(@departments)
+  positions = Span { start: @first_lines[departments.start], end: @first_lines[departments.end] }
+  tally = @lines.tally(positions, crossing.purpose.span(@purposes))
+  Total { amount: Money.units(tally.weight), lines: tally.count }
+}
+
+// Divides a crossing along one tree, into its branch's own lines and then each child. A part that
+// has no lines is left out.
+pub fn Index.split(self, crossing: Crossing, tree: Tree) -> List<Part> {
+  crossing.scope(tree).parts(@outline(tree)).filter_map(scope => {
+    narrower = crossing.with_scope(tree, scope)
+    total = @total(narrower)
+    if total.lines == 0 { none } else { Part { crossing: narrower, total } }
+  })
+}
+
+pub fn Crossing.everything() -> Crossing {
+  Crossing { department: :whole(outline.root), purpose: :whole(outline.root) }
+}
+
+pub fn Crossing.scope(self, tree: Tree) -> Scope {
+  match tree {
+    :department => @department
+    :purpose => @purpose
+  }
+}
+
+fn Crossing.with_scope(self, tree: Tree, scope: Scope) -> Crossing {
+  match tree {
+    :department => Crossing { ..self, department: scope }
+    :purpose => Crossing { ..self, purpose: scope }
+  }
+}
+
+fn Scope.span(self, within: Outline) -> Span {
+  match self {
+    :whole(branch) => Span { start: branch, end: within.end(branch) }
+    :own_lines(branch) => Span { start: branch, end: Int(branch) + 1 }
+  }
+}
+
+fn Scope.parts(self, within: Outline) -> List<Scope> {
+  :whole(branch) = self else return [self]
+  var parts: List<Scope> = [:own_lines(branch)]
+  for child in within.children(branch) { parts.push(:whole(child)) }
+  parts
+}
+
+data Line { department: Draft, purpose: Draft, cents: Int }
+
+pub type Builder {
+  departments: outline.Builder = outline.Builder(),
+  purposes: outline.Builder = outline.Builder(),
+  lines: List<Line> = [],
+  gross_cents: Int = 0,
+}
+  claim @gross_cents == @lines.sum(line => max(line.cents, -line.cents))
+
+// Whichever lines a crossing or a running sum takes in, their total fits in an Int.
+pub proof fn no_total_overflows(builder: Builder, is_taken: fn(Line) -> Bool) {
+  spec total = builder.lines.sum(line => if is_taken(line) { line.cents } else { 0 })
+  claim -Int.max_value() <= total <= Int.max_value()
+}
+
+pub type Refusal = blank_name(Tree) | too_much_money
+
+pub fn Builder.new() -> Builder { Builder {} }
+
+pub fn Builder.add(edit self, department_path: Str, purpose_path: Str, amount: Money) {
+  cents = amount.units
+  gross_cents = Int.of(@gross_cents + i128(cents).abs()) else fail Refusal.too_much_money
+  department = @departments.add(department_path) else fail Refusal.blank_name(:department)
+  purpose = @purposes.add(purpose_path) else fail Refusal.blank_name(:purpose)
+  @lines.push(Line { department, purpose, cents })
+  @gross_cents = gross_cents
+}
+
+pub fn Builder.finish(take self) -> Index {
+  (departments, department_of) = @departments.finish()
+  (purposes, purpose_of) = @purposes.finish()
+
+  // A counting sort by department.
+  var first_lines = List.filled(departments.size() + 1, Size(0))
+  for line in @lines { first_lines[Int(department_of[line.department]) + 1] += 1 }
+  for branch in 1..first_lines.size { first_lines[branch] += first_lines[branch - 1] }
+
+  var next_positions = copy first_lines
+  var values = List.filled(@lines.size, u32(0)), weights = List.filled(@lines.size, 0)
+  for line in take @lines {
+    edit position = next_positions[department_of[line.department]]
+    (values[position], weights[position]) = (purpose_of[line.purpose], line.cents)
+    position += 1
+  }
+
+  lines = WaveletTree.of(values, weights, u32(purposes.size()))
+  Index { departments, purposes, first_lines, lines }
+}

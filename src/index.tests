@@ -1,0 +1,63 @@
+import ./model { BudgetLine, path_of }
+
+fn index_of(lines: [BudgetLine]) -> Index {
+  var builder = Builder()
+  for line in lines {
+    builder.add(path_of(line.department), path_of(line.purpose), Money.units(line.cents))
+  }
+
+  builder.finish()
+}
+
+// Each scope comes with the model's name for it.
+fn all_scopes(within: Outline) -> List<(Scope, Text)> {
+  var scopes = List<(Scope, Text)>()
+  for number in 0..within.size() {
+    branch = Branch(number)
+    scopes.push((:whole(branch), within.path(branch)))
+    scopes.push((:own_lines(branch), "{within.path(branch)} (own lines)"))
+  }
+
+  scopes
+}
+
+test "every crossing's total agrees with a scan" (lines: List<BudgetLine>) {
+  index = index_of(lines)
+  for (department, department_label) in all_scopes(index.departments) {
+    for (purpose, purpose_label) in all_scopes(index.purposes) {
+      total = index.total(Crossing { department, purpose })
+      expect (total.amount.units, total.lines) == model.scan(lines, department_label, purpose_label)
+    }
+  }
+}
+
+test "a branch equals its own lines plus its children" (lines: List<BudgetLine>, tree: Tree) {
+  index = index_of(lines)
+  for (department, _) in all_scopes(index.departments) {
+    for (purpose, _) in all_scopes(index.purposes) {
+      crossing = Crossing { department, purpose }
+      parts = index.split(crossing, tree)
+      expect parts.sum(part => part.total.amount) == index.total(crossing).amount
+      expect parts.sum(part => part.total.lines) == index.total(crossing).lines
+    }
+  }
+}
+
+test "a split keeps a child whose lines cancel, and leaves out one that has none" {
+  var builder = Builder()
+  builder.add("Fire", "Fuel", 10)
+  builder.add("Fire", "Fuel", -10)
+  builder.add("Parks", "Seeds", 3)
+  fuel = Crossing { department: :whole(outline.root), purpose: :whole(1) }
+  expect builder.finish().split(fuel, :department)
+    == [Part { crossing: Crossing { ..fuel, department: :whole(1) }, total: Total { lines: 2 } }]
+}
+
+test "a budget is refused one cent before any total could overflow" {
+  var builder = Builder()
+  sign = each(1, -1)
+  builder.add("a", "x", Money.units(sign * (Int.max_value() - 1)))
+  builder.add("b", "y", Money.units(sign))
+  expect builder.add("c", "z", Money.units(each(1, -1, Int.min_value()))) fails :too_much_money
+  expect builder.finish().total(Crossing.everything()).amount.units == sign * Int.max_value()
+}
