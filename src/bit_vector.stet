@@ -1,5 +1,7 @@
 // A fixed row of bits that counts the ones before any position in constant time.
 
+import bytes { Bytes }
+
 const word_bits = 64
 
 type BitIndex = Int where 0 <= it < word_bits
@@ -10,6 +12,8 @@ data Word { bits: u64, ones_before: Size }
 // There's always a word for the position `size`, even if that leaves it empty.
 pub type BitVector { pub readonly size: Size, words: List<Word> }
   where words.size == size / word_bits + 1
+
+pub BitVector is Bytes
 
 pub inline fn BitVector.of<T>(items: [T], is_one: fn(T) -> Bool) -> BitVector {
   var words = List<Word>(), ones_before = 0

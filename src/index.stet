@@ -4,6 +4,7 @@
 // of positions. A line's value in the wavelet tree is its purpose's number, so a purpose is a span
 // of values. A crossing is the rectangle that those two spans make.
 
+import bytes { Bytes }
 import ./money { Money }
 import ./outline { Branch, Draft, Outline }
 import ./wavelet_tree { Span, WaveletTree }
@@ -26,6 +27,8 @@ pub type Index {
   first_lines: List<Size>,
   lines: WaveletTree,
 }
+
+pub Index is Bytes { is_saved = true }
 
 pub fn Index.outline(self, tree: Tree) -> read Outline {
   match tree {

@@ -1,6 +1,7 @@
 // A tree of named branches, such as a city's departments, numbered in preorder. A branch comes just
 // before all that's under it, so together they're one range of numbers.
 
+import bytes { Bytes }
 import unicode
 
 pub const root = 0
@@ -14,6 +15,8 @@ pub type Branch = u32
 data Node { name: Text, parent: Branch, end: Size, children: List<Branch> }
 
 pub type Outline { nodes: List<Node> } where is_in_preorder(nodes)
+
+pub Outline is Bytes
 
 // Whether each branch's range is its own number and then its children's ranges, with no gap and no
 // overlap. That's what makes a branch equal its own lines plus its children.

@@ -5,6 +5,8 @@
 // The sample is the block's least sum, which keeps the distances unsigned when weights are
 // negative.
 
+import bytes { Bytes }
+
 const block_size = 32
 
 // Every distance is read by one 8-byte load, so the last is followed by this many spare bytes.
@@ -18,6 +20,8 @@ data Sample { least: Int, start: Size, width: ByteWidth }
 // `size` counts the weights. There's one more sum than that, since the first is of no weights.
 pub type RunningSums { pub readonly size: Size, samples: List<Sample>, distances: List<u8> }
   where samples.size == size / block_size + 1
+
+pub RunningSums is Bytes
 
 // The sum of every run of the weights has to fit in an Int.
 pub fn RunningSums.of(weights: [Int]) -> RunningSums {

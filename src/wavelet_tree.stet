@@ -10,6 +10,7 @@
 // one, the points that have a zero are all below it, and their weight is a difference of two
 // running sums. The ones are never added up, so a level keeps sums for its zeros alone.
 
+import bytes { Bytes }
 import ./bit_vector { BitVector }
 import ./running_sums { RunningSums }
 
@@ -21,6 +22,8 @@ pub data Tally { count: Int = 0, weight: Int = 0 }
 data Level { bits: BitVector, zero_sums: RunningSums }
 
 pub type WaveletTree { pub readonly size: Size, levels: List<Level> } where levels.size <= 32
+
+pub WaveletTree is Bytes
 
 // Every value has to be less than `value_limit`, and the sum of any choice of the weights has to
 // fit in an Int.

@@ -1,0 +1,37 @@
+import ./index { Builder, Crossing, Total }
+
+fn sample_file() -> List<u8> {
+  var builder = Builder()
+  builder.add("Safety/Fire", "Goods/Fuel", 120.50)
+  builder.add("Parks", "Goods", -20.25)
+  encode(builder.finish())
+}
+
+test "an index reads back as it was saved" {
+  loaded = decode(sample_file())
+  expect loaded.total(Crossing.everything()) == Total { amount: 100.25, lines: 2 }
+  expect encode(loaded) == sample_file()
+}
+
+test "a flipped bit anywhere is refused" {
+  var file = sample_file()
+  for at in 0..file.size {
+    for bit in 0..8 {
+      file[at] ^= u8(1) << bit
+      if at < signature.size {
+        expect decode(file) fails :not_an_index
+      } else {
+        expect decode(file) fails :damaged
+      }
+
+      file[at] ^= u8(1) << bit
+    }
+  }
+}
+
+test "a file that's cut short or added to is refused" {
+  file = sample_file()
+  for size in 0..signature.size { expect decode(file[..size]) fails :not_an_index }
+  for size in signature.size..file.size { expect decode(file[..size]) fails :damaged }
+  expect decode(file + [0]) fails :damaged
+}
