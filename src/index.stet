@@ -37,6 +37,23 @@ pub fn Index.outline(self, tree: Tree) -> read Outline {
   }
 }
 
+pub data UnknownBranch { tree: Tree, path: Text }
+
+pub UnknownBranch is Shown {
+  fn text(self) -> Text { "there's no {@tree.name} \"{@path}\"" }
+}
+
+pub fn Index.find(self, department: Str, purpose: Str) -> Crossing {
+  Crossing {
+    department: @find_scope(:department, department),
+    purpose: @find_scope(:purpose, purpose),
+  }
+}
+
+fn Index.find_scope(self, tree: Tree, path: Str) -> Scope {
+  :whole(@outline(tree).find(path) else fail UnknownBranch { tree, path })
+}
+
 pub fn Index.total(self, crossing: Crossing) -> Total {
   departments = crossing.department.span(@departments)
   positions = Span { start: @first_lines[departments.start], end: @first_lines[departments.end] }

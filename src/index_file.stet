@@ -5,12 +5,16 @@ import bytes
 import crc
 import ./index { Index }
 
-const signature = "spending index\n"
+pub const signature = "spending index\n"
 const checksum_size = 4
 
 pub table Unreadable | message: LogLine {
   not_an_index       | "this isn't an index. Make one with `spending build`"
   damaged            | "the index is damaged. Build it again"
+}
+
+pub Unreadable is Shown {
+  fn text(self) -> LogLine { @message }
 }
 
 pub fn encode(index: Index) -> List<u8> {

@@ -1,0 +1,118 @@
+import server/scenarios {
+  CommandResult, check_all_or_nothing, check_concurrent, read_file_bytes, run_command, write_file,
+}
+import ./model { BudgetLine, path_of }
+
+const sample: [u8] = embed "../sample/budget.csv"
+const header = "department,purpose,amount\n"
+
+// Runs a test's commands on a machine that has the sample budget, and its index in `city`.
+fn with_sample(scene: fn()) {
+  scenarios.run(main, autostart: false, files: [("budget.csv", sample)], () => {
+    expect output("build budget.csv -o city") == "Indexed 21,442,187.75 in 31 lines\n"
+    scene()
+  })
+}
+
+fn output(arguments: Str, input: [u8] = []) -> Text {
+  outcome = run_command(arguments, input)
+  expect (outcome.exit_code, outcome.stderr) == (0, "")
+  outcome.stdout
+}
+
+fn refused(message: Str) -> CommandResult {
+  CommandResult { exit_code: 1, stderr: "spending: {message}\n" }
+}
+
+fn csv_of(lines: [BudgetLine]) -> Text {
+  var text: Text = header
+  for line in lines {
+    (sign, cents) = (if line.cents < 0 { "-" } else { "" }, Int(line.cents).abs())
+    text.add("{path_of(line.department)},{path_of(line.purpose)},")
+    text.add("{sign}{cents / 100}.{(cents % 100).zero_pad(2)}\r\n")
+  }
+
+  text
+}
+
+// Reads a count, or an amount as cents.
+fn number_in(text: Str) -> Int {
+  text.replace(",", "").replace(".", "").to_int() else panic("expected a number")
+}
+
+test "totals of the sample, worked by hand" with scenarios {
+  with_sample(() => {
+    expect output("total city") == "21,442,187.75 in 31 lines\n"
+    expect output("total city -d Safety -p Staff/Overtime") == "1,456,525.35 in 4 lines\n"
+    expect output("total city --department Works --purpose Goods/Fuel") == "-96,000.00 in 1 line\n"
+    expect output("total city -d Finance -p Capital") == "0.00 in 0 lines\n"
+  })
+}
+
+test "a printed total agrees with a scan" (lines: List<BudgetLine>) with scenarios {
+  with_sample(() => {
+    _ = output("build - -o city", csv_of(lines))
+    for line in lines.first_items(3) {
+      department = path_of(line.department.first_items(1))
+      purpose = path_of(line.purpose.first_items(2))
+      printed = output("total city -d {department} -p {purpose}")
+      words = printed.words().list()
+      expect (number_in(words[0]), number_in(words[2])) == model.scan(lines, department, purpose)
+    }
+  })
+}
+
+test "a mistyped branch is an error, and not a total of zero" with scenarios {
+  with_sample(() => {
+    expect run_command("total city -d Police") == refused(`there's no department "Police"`)
+    expect run_command("total city -p Staff/Over") == refused(`there's no purpose "Staff/Over"`)
+  })
+}
+
+test "a file that isn't a whole index gives no total" with scenarios {
+  with_sample(() => {
+    expect run_command("total nowhere") == refused(`"nowhere": no such file or folder`)
+    expect run_command("total budget.csv")
+      == refused("this isn't an index. Make one with `spending build`")
+    saved = read_file_bytes("city") else panic("it was just built")
+    write_file("city", saved[..saved.size - 1])
+    expect run_command("total city") == refused("the index is damaged. Build it again")
+  })
+}
+
+test "a refused budget leaves the last index as it was" with scenarios {
+  with_sample(() => {
+    before = read_file_bytes("city")
+    expect run_command("build - -o city", "{header}a,x,1\na,x,0.001\n")
+      == refused(`line 3: "0.001" isn't an amount in whole cents, such as -1234.50`)
+    expect read_file_bytes("city") == before
+  })
+}
+
+test "a build replaces an empty file, but never a budget" with scenarios {
+  with_sample(() => {
+    for source in ["budget.csv", "-", "city"] {
+      expect run_command("build {source} -o budget.csv", sample)
+        == refused(`"budget.csv" isn't an index, so it won't be replaced`)
+    }
+
+    expect read_file_bytes("budget.csv") == sample
+    write_file("empty", "")
+    expect output("build - -o empty", header) == "Indexed 0.00 in 0 lines\n"
+  })
+}
+
+test "whatever fails in a build, the index is the old one or the new one" with scenarios {
+  with_sample(() => {
+    write_file("new.csv", "{header}a,x,1\n")
+    check_all_or_nothing("build new.csv -o city", reads: ["total city"])
+  })
+}
+
+test "a build and another command at once act as if one ran after the other" with scenarios {
+  other = each("build budget.csv -o city", "total city")
+  with_sample(() => {
+    write_file("new.csv", "{header}a,x,1\n")
+    check_concurrent("build new.csv -o city", other, reads: ["total city"])
+  })
+}
