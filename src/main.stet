@@ -2,14 +2,15 @@ import cli
 import io
 import system
 import ./budget
-import ./index { Crossing, Index }
+import ./index { Crossing, Index, Tree }
 import ./index_file
 import ./report
 
 // Totals city spending for any department and any purpose at once.
 type Command =
   | build(budget: cli.FileOrDash, BuildOptions)  // index a CSV file of department,purpose,amount
-  | total(index: cli.File, TotalOptions)         // print one crossing's total
+  | total(index: cli.File, TotalOptions)  // print one crossing's total
+  | split(index: cli.File, SplitOptions)  // list a branch's own lines and all of its children
 
 data BuildOptions {
   out: cli.File,  // where to save the index
@@ -20,11 +21,23 @@ data TotalOptions {
   purpose: Text = "/",     // a path, such as Staff/Overtime
 }
 
+data SplitOptions {
+  department: Text = "/",  // a path, such as Safety/Police
+  purpose: Text = "/",     // a path, such as Staff/Overtime
+  tree: Tree,              // the tree to split along
+}
+
 Command is cli.Cli
 BuildOptions is cli.Cli { out as "-o --out INDEX" }
 
 TotalOptions is cli.Cli {
   department as "-d --department PATH", purpose as "-p --purpose PATH"
+}
+
+SplitOptions is cli.Cli {
+  department as "-d --department PATH"
+  purpose as "-p --purpose PATH"
+  tree as "--by"
 }
 
 data WouldOverwrite { name: Text }
@@ -50,6 +63,10 @@ fn run(command: Command) -> Text {
     :total(file, options) => {
       index = load(file)
       report.total_line(index.total(index.find(options.department, options.purpose)))
+    }
+    :split(file, options) => {
+      index = load(file)
+      report.split_table(index, index.find(options.department, options.purpose), options.tree)
     }
   }
 }

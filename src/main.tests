@@ -116,3 +116,32 @@ test "a build and another command at once act as if one ran after the other" wit
     check_concurrent("build new.csv -o city", other, reads: ["total city"])
   })
 }
+
+test "a split lists a branch's own lines and then its children" with scenarios {
+  with_sample(() => {
+    expect output("split city --by purpose -d Culture -p Goods") == """
+          Amount   Share  Lines  Branch
+      187,820.66  100.0%      3  department Culture, purpose Goods
+       13,000.00    6.9%      1    purpose Goods (own lines)
+      152,340.66   81.1%      1    purpose Goods/Books
+       22,480.00   12.0%      1    purpose Goods/Fuel
+
+      """
+    expect output("split city --by department -p Goods/Fuel") == """
+          Amount   Share  Lines  Branch
+      195,500.75  100.0%      5  department /, purpose Goods/Fuel
+       22,480.00   11.5%      1    department Culture
+      269,020.75  137.6%      3    department Safety
+      -96,000.00  -49.1%      1    department Works
+
+      """
+  })
+}
+
+test "a name can't add a row to a table, or control the terminal" with scenarios {
+  with_sample(() => {
+    _ = output("build - -o city", "{header}\"a\nb\u{1b}[2J\",x,1\n")
+    table = output("split city --by department")
+    expect table.lines().size == 3 and not table.contains("\u{1b}")
+  })
+}

@@ -1,8 +1,56 @@
 // How answers are printed.
 
-import ./index { Total }
+import unicode
+import ./index { Crossing, Index, Total, Tree }
+import ./money { Money }
 
 pub fn total_line(total: Total) -> Text {
   noun = if total.lines == 1 { "line" } else { "lines" }
   "{total.amount.text().with_commas()} in {total.lines.with_commas()} {noun}\n"
+}
+
+pub fn split_table(index: Index, crossing: Crossing, tree: Tree) -> Text {
+  var table = Table(index, crossing)
+  for part in index.split(crossing, tree) {
+    table.add(1, label(index, part.crossing, tree), part.total)
+  }
+
+  table.text()
+}
+
+// A crossing's total, and then its parts, indented and with their shares of it.
+type Table { whole: Money, rows: List<List<Text>> }
+
+fn Table.new(index: Index, crossing: Crossing) -> Table {
+  total = index.total(crossing)
+  var table = Table { whole: total.amount, rows: [["Amount", "Share", "Lines", "Branch"]] }
+  table.add(0, Tree.all.map(tree => label(index, crossing, tree)).join(", "), total)
+  table
+}
+
+fn Table.add(edit self, depth: Size, name: Str, total: Total) {
+  @rows.push([
+    total.amount.text().with_commas(),
+    share(total.amount, @whole),
+    total.lines.with_commas(),
+    "  ".repeat(depth) + name,
+  ])
+}
+
+fn Table.text(self) -> Text { unicode.format_table(@rows, [:right, :right, :right]) }
+
+fn label(index: Index, crossing: Crossing, tree: Tree) -> Text {
+  match crossing.scope(tree) {
+    :whole(branch) => "{tree.name} {index.outline(tree).path(branch)}"
+    :own_lines(branch) => "{tree.name} {index.outline(tree).path(branch)} (own lines)"
+  }
+}
+
+// Where there are refunds, a share can be negative or far above 100%.
+fn share(part: Money, whole: Money) -> Text {
+  if whole == 0 { return "-" }
+  tenths =
+    (i128(part.units) * 1000).div_round(whole.units, :half_up) else panic("the whole isn't zero")
+  sign = if tenths < 0 { "-" } else { "" }
+  "{sign}{tenths.abs() / 10}.{tenths.abs() % 10}%"
 }
