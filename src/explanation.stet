@@ -1,0 +1,60 @@
+// Chooses the few parts of a total that explain most of it.
+
+import ./index { Part, Total }
+
+pub type Count = Int where it >= 1
+pub type Percent = Int where 1 <= it <= 100
+
+// Parts are shown until they cover this share of the weight, or there are `top` of them.
+pub data Goal { top: Count, cover: Percent }
+
+// `remainder` is the total of the parts that are left out.
+pub data Explanation { shown: List<Part>, left_out: List<Part>, remainder: Total }
+
+pub fn explain(parts: [Part], goal: Goal) -> Explanation {
+  // Every part is either shown or left out, and not a cent or a line goes missing.
+  claim is_permutation(result.shown + result.left_out, parts)
+  claim cents_in(result.shown) + result.remainder.amount.units == cents_in(parts)
+  claim lines_in(result.shown) + result.remainder.lines == lines_in(parts)
+
+  // A large payment or refund is never hidden behind a smaller one.
+  claim every shown in result.shown {
+    every hidden in result.left_out { magnitude(hidden) <= magnitude(shown) }
+  }
+
+  // It shows enough to meet the goal, and no more.
+  claim result.shown.size <= goal.top
+  claim result.shown.size == goal.top or covers(result.shown, parts, goal.cover)
+  claim every fewer in 0..result.shown.size { not covers(result.shown[..fewer], parts, goal.cover) }
+
+  ranked = parts.sorted_by(part => -weight(part))
+  needed = i128(total_weight(ranked)) * goal.cover
+  var count = 0, covered = 0
+  while count < min(ranked.size, goal.top) and i128(covered) * 100 < needed {
+    covered += weight(ranked[count])
+    count += 1
+  }
+
+  left_out = ranked[count..]
+  remainder = Total {
+    amount: left_out.sum(part => part.total.amount),
+    lines: left_out.sum(part => part.total.lines),
+  }
+
+  Explanation { shown: ranked[..count], left_out, remainder }
+}
+
+pub fn total_weight(parts: [Part]) -> Int { parts.sum(part => weight(part)) }
+
+// A refund explains as much as a payment of the same size.
+fn weight(part: Part) -> Int { part.total.amount.units.abs() }
+
+spec fn cents_in(parts: [Part]) -> Int { parts.sum(part => part.total.amount.units) }
+
+spec fn lines_in(parts: [Part]) -> Int { parts.sum(part => part.total.lines) }
+
+spec fn magnitude(part: Part) -> Int { max(part.total.amount.units, -part.total.amount.units) }
+
+spec fn covers(chosen: [Part], parts: [Part], percent: Int) -> Bool {
+  100 * chosen.sum(part => magnitude(part)) >= percent * parts.sum(part => magnitude(part))
+}
