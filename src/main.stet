@@ -2,6 +2,8 @@ import cli
 import io
 import system
 import ./budget
+import ./drill { Plan }
+import ./explanation { Count, Goal, Percent }
 import ./index { Crossing, Index, Tree }
 import ./index_file
 import ./report
@@ -11,6 +13,7 @@ type Command =
   | build(budget: cli.FileOrDash, BuildOptions)  // index a CSV file of department,purpose,amount
   | total(index: cli.File, TotalOptions)  // print one crossing's total
   | split(index: cli.File, SplitOptions)  // list a branch's own lines and all of its children
+  | drill(index: cli.File, DrillOptions)  // show the few branches that explain most of a total
 
 data BuildOptions {
   out: cli.File,  // where to save the index
@@ -27,6 +30,15 @@ data SplitOptions {
   tree: Tree,              // the tree to split along
 }
 
+data DrillOptions {
+  department: Text = "/",  // a path, such as Safety/Police
+  purpose: Text = "/",     // a path, such as Staff/Overtime
+  tree: Tree?,             // keep to one tree
+  cover: Percent = 80,     // how much of each total to explain
+  top: Count = 5,          // the most branches to show under each total
+  depth: Count = 2,        // how many times to drill down
+}
+
 Command is cli.Cli
 BuildOptions is cli.Cli { out as "-o --out INDEX" }
 
@@ -38,6 +50,13 @@ SplitOptions is cli.Cli {
   department as "-d --department PATH"
   purpose as "-p --purpose PATH"
   tree as "--by"
+}
+
+DrillOptions is cli.Cli {
+  department as "-d --department PATH"
+  purpose as "-p --purpose PATH"
+  tree as "--by"
+  cover as "--cover PERCENT"
 }
 
 data WouldOverwrite { name: Text }
@@ -67,6 +86,12 @@ fn run(command: Command) -> Text {
     :split(file, options) => {
       index = load(file)
       report.split_table(index, index.find(options.department, options.purpose), options.tree)
+    }
+    :drill(file, options) => {
+      index = load(file)
+      goal = Goal { top: options.top, cover: options.cover }
+      plan = Plan { goal, depth: options.depth, tree: options.tree }
+      report.drill_table(index, index.find(options.department, options.purpose), plan)
     }
   }
 }

@@ -145,3 +145,87 @@ test "a name can't add a row to a table, or control the terminal" with scenarios
     expect table.lines().size == 3 and not table.contains("\u{1b}")
   })
 }
+
+data PrintedRow { depth: Int, name: Text, cents: Int, lines: Int }
+
+fn rows_in(table: Str) -> List<PrintedRow> {
+  column = table.find_bytes("Branch") else panic("a table has a heading")
+  table.lines()[1..].map(line => {
+    words = line.words().list()
+    name = line[column..].trim_start()
+    depth = (line.size - column - name.size) / 2
+    PrintedRow { depth, name, cents: number_in(words[0]), lines: number_in(words[2]) }
+  })
+}
+
+// Checks the first row against a scan, and against the sum of the rows just under it, and so on
+// down.
+fn expect_true_rows(rows: [PrintedRow], lines: [BudgetLine], department: Str, purpose: Str) {
+  top = rows[0]
+  expect (top.cents, top.lines) == model.scan(lines, department, purpose)
+
+  var under = List<PrintedRow>()
+  for at in 1..rows.size {
+    row = rows[at]
+    if row.depth <= top.depth { break }
+    if row.depth > top.depth + 1 { continue }
+    under.push(row)
+    if row.name.strip_prefix("department ") is some(label) {
+      expect_true_rows(rows[at..], lines, label, purpose)
+    } else if row.name.strip_prefix("purpose ") is some(label) {
+      expect_true_rows(rows[at..], lines, department, label)
+    } else {
+      expect row.name.starts_with("remainder")
+    }
+  }
+
+  if not under.is_empty() {
+    expect (under.sum(row => row.cents), under.sum(row => row.lines)) == (top.cents, top.lines)
+  }
+}
+
+type Few = Int where 1 <= it <= 4
+
+table Along  | option: Str {
+  either     | ""
+  department | " --by department"
+  purpose    | " --by purpose"
+}
+
+test "each printed row agrees with a scan, and with the rows under it" (
+  lines: List<BudgetLine>,
+  top: Few,
+  depth: Few,
+  cover: Percent,
+  along: Along,
+) with scenarios {
+  with_sample(() => {
+    _ = output("build - -o city", csv_of(lines))
+    rows = rows_in(output("drill city --top {top} --depth {depth} --cover {cover}{along.option}"))
+    expect_true_rows(rows, lines, "/", "/")
+    expect rows.all(row => row.depth <= depth)
+    if along != :either {
+      expect rows.all(row => row.name.contains(along.name))
+      expect_true_rows(rows_in(output("split city{along.option}")), lines, "/", "/")
+    }
+  })
+}
+
+test "a command line that makes no sense exits with 2" with scenarios {
+  options = each("--top 0", "--depth 0", "--cover 0", "--cover 101", "--by year")
+  with_sample(() => { expect run_command("drill city {options}").exit_code == 2 })
+}
+
+test "a drill-down of the sample" with scenarios {
+  with_sample(() => {
+    expect output("drill city -p Staff/Overtime") == """
+            Amount   Share  Lines  Branch
+      1,456,525.35  100.0%      4  department /, purpose Staff/Overtime
+      1,030,750.25   70.8%      2    department Safety/Police
+        910,450.25   62.5%      1      department Safety/Police/Patrol
+        120,300.00    8.3%      1      remainder (1 more by department)
+        425,775.10   29.2%      2    department Safety/Fire
+
+      """
+  })
+}

@@ -1,6 +1,7 @@
 // How answers are printed.
 
 import unicode
+import ./drill { Plan }
 import ./index { Crossing, Index, Total, Tree }
 import ./money { Money }
 
@@ -13,6 +14,20 @@ pub fn split_table(index: Index, crossing: Crossing, tree: Tree) -> Text {
   var table = Table(index, crossing)
   for part in index.split(crossing, tree) {
     table.add(1, label(index, part.crossing, tree), part.total)
+  }
+
+  table.text()
+}
+
+pub fn drill_table(index: Index, crossing: Crossing, plan: Plan) -> Text {
+  var table = Table(index, crossing)
+  for row in drill.drill(index, crossing, plan) {
+    name = match row.subject {
+      :part(part) => label(index, part, row.tree)
+      :remainder(parts) => "remainder ({parts.with_commas()} more by {row.tree.name})"
+    }
+
+    table.add(row.depth, name, row.total)
   }
 
   table.text()
