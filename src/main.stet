@@ -1,6 +1,7 @@
 import cli
 import io
 import system
+import ./batch { Batch }
 import ./budget
 import ./drill { Plan }
 import ./explanation { Count, Goal, Percent }
@@ -12,6 +13,7 @@ import ./report
 type Command =
   | build(budget: cli.FileOrDash, BuildOptions)  // index a CSV file of department,purpose,amount
   | total(index: cli.File, TotalOptions)  // print one crossing's total
+  | totals(index: cli.File, crossings: cli.FileOrDash)  // total a CSV file of department,purpose
   | split(index: cli.File, SplitOptions)  // list a branch's own lines and all of its children
   | drill(index: cli.File, DrillOptions)  // show the few branches that explain most of a total
 
@@ -83,6 +85,7 @@ fn run(command: Command) -> Text {
       index = load(file)
       report.total_line(index.total(index.find(options.department, options.purpose)))
     }
+    :totals(file, crossings) => totals(load(file), crossings)
     :split(file, options) => {
       index = load(file)
       report.split_table(index, index.find(options.department, options.purpose), options.tree)
@@ -115,6 +118,12 @@ fn build(source: cli.FileOrDash, target: cli.File) -> Text {
 fn may_replace(path: Path) -> Bool {
   var file = io.reader(path) catch io.Error { reason: :missing, .. } { return true }
   file.fill(index_file.signature.size) == 0 or file.buffered().starts_with(index_file.signature)
+}
+
+fn totals(index: Index, crossings: cli.FileOrDash) -> Text {
+  var batch = Batch()
+  io.reader_or_stdin(crossings.path()).each_line(line => batch.add_line(index, line))
+  batch.finish()
 }
 
 fn load(file: cli.File) -> Index { index_file.decode(io.read(file.path())) }

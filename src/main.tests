@@ -229,3 +229,23 @@ test "a drill-down of the sample" with scenarios {
       """
   })
 }
+
+test "many totals at once, in the order asked" with scenarios {
+  with_sample(() => {
+    expect output("totals city -", "purpose,department\nGoods/Fuel,Works\n/,/\nCapital,Finance")
+      == """
+        department,purpose,amount,lines
+        Works,Goods/Fuel,-96000.00,1
+        /,/,21442187.75,31
+        Finance,Capital,0.00,0
+
+        """
+  })
+}
+
+test "one unknown branch among many gives no totals" with scenarios {
+  with_sample(() => {
+    expect run_command("totals city -", "department,purpose\n/,/\nWorks,Fuel\n")
+      == refused(`line 3: there's no purpose "Fuel"`)
+  })
+}

@@ -2,7 +2,7 @@
 
 import csv
 import system
-import ./index { Tree }
+import ./index { Tree, UnknownBranch }
 
 pub type Problem =
   | malformed(csv.ErrorKind)
@@ -12,6 +12,7 @@ pub type Problem =
   | bad_amount(Text)
   | blank_name(Tree)
   | too_much_money
+  | unknown_branch(UnknownBranch)
 
 pub data BadLine { number: Int, problem: Problem }
 
@@ -25,6 +26,7 @@ pub BadLine is Shown {
       :bad_amount(cell) => "\"{cell}\" isn't an amount in whole cents, such as -1234.50"
       :blank_name(tree) => "the {tree.name} has a blank name. Write / for the top of the tree"
       :too_much_money => "payments and refunds together come to more than 92,233,720,368,547,758.07"
+      :unknown_branch(unknown) => unknown.text()
     }
 
     "line {@number}: {reason}"
