@@ -116,7 +116,10 @@ fn build(source: cli.FileOrDash, target: cli.File) -> Text {
 // A slip on the command line mustn't cost anyone a budget, so only an index or an empty file may be
 // replaced.
 fn may_replace(path: Path) -> Bool {
-  var file = io.reader(path) catch io.Error { reason: :missing, .. } { return true }
+  found = io.stat(path) else return true
+  if found.kind is not :file { return false }  // Reading a pipe could wait forever.
+
+  var file = io.reader(path)
   file.fill(index_file.signature.size) == 0 or file.buffered().starts_with(index_file.signature)
 }
 
