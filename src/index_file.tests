@@ -1,5 +1,7 @@
 import ./index { Builder, Crossing, Total }
 
+const first_release: [u8] = embed "../test/two_lines.index"
+
 fn sample_file() -> List<u8> {
   var builder = Builder()
   builder.add("Safety/Fire", "Goods/Fuel", 120.50)
@@ -12,6 +14,10 @@ test "an index reads back as it was saved" {
   expect loaded.total(Crossing.everything()) == Total { amount: 100.25, lines: 2 }
   expect encode(loaded) == sample_file()
 }
+
+// The recorded types don't cover how bits and sums are packed, or how branches are numbered. If
+// those change, so must the signature, or an older file would give wrong totals.
+test "an index is laid out as it was in the first release" { expect sample_file() == first_release }
 
 test "a flipped bit anywhere is refused" {
   var file = sample_file()
