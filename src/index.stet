@@ -149,6 +149,7 @@ pub fn Builder.finish(take self) -> Index {
     position += 1
   }
 
+  // allow(slow-guard): the values are checked once in a build.
   lines = WaveletTree.of(values, weights, u32(purposes.size()))
   Index { departments, purposes, first_lines, lines }
 }

@@ -118,5 +118,6 @@ pub fn Builder.finish(self) -> (Outline, List<Branch>) {
     }
   }
 
+  // allow(slow-guard): the numbering is checked once in a build.
   (Outline { nodes }, branches)
 }
