@@ -18,3 +18,23 @@ SPEC.md is a short brief, so these were decided without the owner.
 4. A drill-down never leaves out a branch that's larger than one it shows beside it.
 5. No line is rounded, dropped or guessed at. A budget that can't be read exactly is refused.
 6. A damaged index is refused, and a build that fails never spoils the budget or the last index.
+
+## Other rules
+- Names are compared exactly, so `Fire` and `fire` are two branches. Spaces around a name don't count.
+- A blank department or purpose is refused, so that a spreadsheet's unlabeled sum isn't counted as
+  more spending. A row whose cells are all blank is skipped.
+- Repeated rows and amounts of zero each count as a line.
+- An amount with an exponent or a decimal comma is refused.
+- Asking for a branch that the budget doesn't have is an error, and not a total of zero.
+- A command that's refused prints no part of its answer.
+- Children are listed in the byte order of their names, after the branch's own lines. Ties in a
+  drill-down keep that order.
+- A part with no lines in the crossing isn't listed, or counted in a remainder. One whose lines
+  cancel is, so a remainder can be 0.00.
+- A drill-down passes over a child that has all of the lines, and goes on to where they divide.
+- A drill-down that's free to choose prefers a tree in which something doesn't cancel, then one that
+  divides the total, then fewer branches, then a smaller share left out, and then departments.
+- Shares are rounded, so they needn't add up. A total of zero has `-` for its shares.
+- `totals` repeats each path as it was asked, and doesn't guard it against a spreadsheet's formulas.
+- `build` replaces only an empty file or one that begins as an index does. Any other has to be
+  removed by hand.
