@@ -1,0 +1,146 @@
+// Numbers the different cells of a column. Millions of rows spell only thousands of paths, so each
+// path is taken apart once, and after that costs one lookup.
+
+import hint
+
+// This many bytes have to be readable after a cell's end, since it's read by whole blocks.
+pub const slack = block_size
+
+const block_size = 64
+const block_words = block_size / 8
+
+type Block = [u64; block_words]
+
+// An entry is a cell's size in 8 bytes, its number in 4, and its bytes, and starts on a multiple of
+// 8. A slot has an entry's position in eighths, or 0 if it's free.
+const number_offset = 8
+const cell_offset = 12
+const entry_alignment = 8
+
+// A cell that finds no free slot this near is left out of the table, and gets a new number each
+// time. So cells that are made to collide cost some memory, but can't make lookups slow.
+const max_probes = 64
+
+// Few lookups should need a second probe, whose branch can't be predicted.
+const slots_per_cell = 4
+
+pub type Spelling = u32
+
+pub type Spellings {
+  slots: List<u32> = List.filled(16, u32(0)),
+  entries: List<u8> = List.filled(entry_alignment + slack, u8(0)),
+  starts: List<Size> = [],
+}
+
+pub fn Spellings.new() -> Spellings { Spellings {} }
+
+pub fn Spellings.size(self) -> Size { @starts.size }
+
+pub fn Spellings.cell(self, spelling: Spelling) -> [u8] {
+  start = @starts[spelling]
+  @entries[start + cell_offset..][..Int(@entries.load_le64(start))]
+}
+
+// Looks up text[..size].
+pub inline fn Spellings.find(self, text: [u8], size: Size) -> Spelling? {
+  require size + slack <= text.size
+
+  home = hash(text, size)
+  for probe in 0..max_probes {
+    start = Int(@slots[(home + probe) & (@slots.size - 1)]) * entry_alignment
+    if start == 0 { break }
+    entry = @entries[start..]
+    if entry.load_le64(0) == u64(size) and is_same(entry[cell_offset..], text, size) {
+      return entry.load_le32(number_offset)
+    }
+  }
+
+  none
+}
+
+// Gives a cell the next number.
+pub fn Spellings.add(edit self, cell: [u8]) -> Spelling {
+  hint.no_inline()
+  spelling = Spelling(@size())
+  @entries.truncate(@entries.size - slack)
+  @starts.push(@entries.size)
+  @entries.put_le64(u64(cell.size))
+  @entries.put_le32(spelling)
+  @entries.extend(cell)
+  @entries.grow_to(@entries.size.round_up(entry_alignment) + slack, 0)
+
+  if @size() * slots_per_cell > @slots.size {
+    @slots = List.filled(@slots.size * 2, u32(0))
+    for earlier in 0..spelling { @give_slot(Spelling(earlier)) }
+  }
+
+  @give_slot(spelling)
+  spelling
+}
+
+fn Spellings.give_slot(edit self, spelling: Spelling) {
+  start = @starts[spelling]
+  eighths = u32.of(start / entry_alignment) else return
+  home = hash(@entries[start + cell_offset..], @cell(spelling).size)
+  for probe in 0..max_probes {
+    edit slot = @slots[(home + probe) & (@slots.size - 1)]
+    if slot == 0 {
+      slot = eighths
+      return
+    }
+  }
+}
+
+const golden_ratio: u64 = 0x9e37_79b9_7f4a_7c15
+
+const salts: Block = [
+  0x243f_6a88_85a3_08d3, 0x1319_8a2e_0370_7344, 0xa409_3822_299f_31d0, 0x082e_fa98_ec4e_6c89,
+  0x4528_21e6_38d0_1377, 0xbe54_66cf_34e9_0c6c, 0xc0ac_29b7_c97c_50dd, 0x3f84_d5b5_b547_0917,
+]
+
+// Multiplies the halves of each salted word, as UMAC does, which suits vector instructions.
+inline fn hash(text: [u8], size: Size) -> Size {
+  require size + slack <= text.size
+
+  var sum = u64(0), at: Size = 0
+  loop {
+    block = block_at(text, at, size)
+    for k in 0..block_words {
+      salted = block[k] ^ salts[k]
+      sum = sum +% (salted & 0xffff_ffff) * (salted >> 32)
+    }
+
+    sum = sum *% golden_ratio
+    at += block_size
+    if at >= size { return Int(sum >> 32) }
+  }
+}
+
+inline fn is_same(a: [u8], b: [u8], size: Size) -> Bool {
+  require size + slack <= a.size, size + slack <= b.size
+
+  var differences = u64(0), at: Size = 0
+  loop {
+    (first, second) = (block_at(a, at, size), block_at(b, at, size))
+    for k in 0..block_words { differences |= first[k] ^ second[k] }
+    at += block_size
+    if at >= size { return differences == 0 }
+  }
+}
+
+// From position `block_size - n`, this masks all but the first n bytes of a block.
+const kept_bytes: List<u8> =
+  List.filled_by(2 * block_size, at => if at < block_size { u8(0xff) } else { u8(0) })
+
+// Returns a block of text[..size], with zeros after its end.
+inline fn block_at(text: [u8], at: Size, size: Size) -> Block {
+  require at <= size, size + slack <= text.size
+
+  kept = kept_bytes[block_size - min(size - at, block_size)..][..block_size]
+  var block = [u64(0); block_words]
+  for k in 0..block_words {
+    block[k] = text.load_le64(at + 8 * k) & kept.load_le64(8 * k)
+  }
+
+  block
+}
