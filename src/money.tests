@@ -23,3 +23,26 @@ test "nothing is rounded, and a decimal comma isn't taken for thousands" {
   expect parse(each("12,50", "1.234,50", "0,125", ",125", "1,", "1234,567", "1,,000", "1.000,000"))
     is none
 }
+
+fn usual(text: [u8]) -> Int? {
+  parse_usual(concat([text, "9".repeat(usual_reach)]), text.size)
+}
+
+test "an amount of the usual form is read by the quick way" (cents: i32, shift: u8) {
+  amount = Money.units(Int(cents) >> (shift % 32))
+  expect usual(amount.text()) == amount.units
+}
+
+test "the quick way never disagrees, whichever byte is changed" {
+  written =
+    each("0.00", "-0.07", "007.500", "1234.56", "99999999.99", "-99999999.99", "123456789.00")
+  for at in 0..written.size {
+    for byte in 0..256 {
+      var text = copy written.bytes
+      text[at] = u8(byte)
+      if usual(text) is some(cents) { expect parse(text.utf8_lossy())?.units == cents }
+    }
+
+    if usual(written[..at]) is some(cents) { expect parse(written[..at])?.units == cents }
+  }
+}
