@@ -1,28 +1,20 @@
-// Turns a budget in CSV into an index.
+// Turns the rows of a budget in CSV into the lines of a ledger.
 
-import ./index { Builder, Index }
+import ./ledger { Ledger }
 import ./money
-import ./sheet { Sheet }
+import ./sheet { Sheet, Stretch }
 
-pub unique type Importer { sheet: Sheet, builder: Builder }
+pub const columns: List<Text> = ["department", "purpose", "amount"]
 
-pub fn Importer.new() -> Importer {
-  Importer { sheet: Sheet(["department", "purpose", "amount"]), builder: Builder() }
-}
+pub fn add_stretch(edit ledger: Ledger, stretch: Stretch) -> Bool { ledger.add_stretch(stretch) }
 
-pub fn Importer.add_line(edit self, line: [u8]) {
-  if not @sheet.add_line(line) { return }
-  (department, purpose, written) = (@sheet.cell(0), @sheet.cell(1), @sheet.cell(2))
-  amount = money.parse(written) else fail @sheet.bad_line(:bad_amount(written))
-  @builder.add(department, purpose, amount) catch refusal {
-    fail @sheet.bad_line(match refusal {
+pub fn add_row(edit ledger: Ledger, sheet: Sheet) {
+  (department, purpose, written) = (sheet.cell(0), sheet.cell(1), sheet.cell(2))
+  amount = money.parse(written) else fail sheet.bad_line(:bad_amount(written))
+  ledger.add(department, purpose, amount) catch refusal {
+    fail sheet.bad_line(match refusal {
       :blank_name(tree) => :blank_name(tree)
       :too_much_money => :too_much_money
     })
   }
-}
-
-pub fn Importer.finish(take self) -> Index {
-  @sheet.finish()
-  (take @builder).finish()
 }

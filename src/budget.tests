@@ -1,13 +1,30 @@
-import ./index { Crossing, Total }
+import ./index { Crossing, Index, Total }
+import ./index_file
 import ./sheet { BadLine, Problem }
+import ./rows
 
 const header = "department,purpose,amount\n"
 
-fn grand_total(file: [u8]) -> Total {
-  var importer = Importer()
-  for line in file.split('\n') { importer.add_line(line) }
-  importer.finish().total(Crossing.everything())
+// The plain way to read a budget: every line goes through the csv library.
+fn plain_ledger(file: [u8]) -> Ledger {
+  var sheet = Sheet(columns), ledger = Ledger()
+  for line in file.lines() {
+    if sheet.add_line(line) { add_row(edit ledger, sheet) }
+  }
+
+  sheet.finish()
+  ledger
 }
+
+fn quick_ledger(file: [u8]) -> Ledger {
+  var sheet = Sheet(columns), ledger = Ledger(), text = copy file
+  text.grow_by(rows.window_size, 0)
+  sheet.add_text(text, file.size, edit ledger, add_stretch, add_row)
+  sheet.finish()
+  ledger
+}
+
+fn grand_total(file: [u8]) -> Total { Index.of(quick_ledger(file)).total(Crossing.everything()) }
 
 fn refusal(file: [u8]) -> (Int, Problem)? {
   _ = grand_total(file) catch BadLine(bad) { return (bad.number, bad.problem) }
@@ -44,4 +61,79 @@ test "a line that can't be read exactly is refused, by its number" {
 
 test "a spreadsheet's unlabeled sum isn't counted as more spending" {
   expect refusal("{header}a,x,1\nb,y,2\n,,3") == (4, :blank_name(:department))
+}
+
+// Returns the index that a ledger makes, or why there's none.
+fn outcome(read_ledger: fn() -> Ledger fails BadLine) -> List<u8> {
+  index_file.encode(Index.of(read_ledger())) catch BadLine(bad) { copy bad.text().bytes }
+}
+
+fn expect_plain_outcome(file: [u8]) {
+  expect outcome(() => quick_ledger(file)) == outcome(() => plain_ledger(file))
+}
+
+// Each of these lists starts with the ones that are usual, and ends with ones that are refused.
+const paths: List<Text> = [
+  "a",
+  "a/b",
+  "/",
+  " a / b ",
+  `"a/b"`,
+  `"a,b"`,
+  `"a""b"`,
+  `"a""""b"`,
+  "é",
+  "\u{feff}a",
+  "\"a\r\nb\"",
+  "",
+  "a//b",
+  `a"b`,
+  `"a`,
+]
+
+const amounts: List<Text> = [
+  "1.25",
+  "-300.00",
+  "7",
+  " 0.5",
+  `"$1,234.50"`,
+  "(2.00)",
+  "123456789012.34",
+  "50000000000000000.00",
+  "",
+  "1.005",
+  "1,000.00",
+]
+
+const endings: List<Text> = ["\n", "\r\n", "\n\n", "\n,,\n", "", "\r"]
+
+test "stretches give the index or the refusal that single lines do" (
+  lines: List<(u8, u8, u8, u8)>,
+  oddness: u8,
+) {
+  var file: Text = header
+  for (department, purpose, amount, ending) in lines {
+    file.add("{pick(paths, department, oddness)},{pick(paths, purpose, oddness)},")
+    file.add("{pick(amounts, amount, oddness)}{pick(endings, ending, oddness / 4)}")
+  }
+
+  expect_plain_outcome(file)
+}
+
+fn pick(choices: [Text], number: u8, oddness: u8) -> Str {
+  choices[Int(number) % min(choices.size, 2 + oddness % 16)]
+}
+
+test "one odd row among regular ones is read as it would be alone" {
+  path = paths[each(0..paths.size)]
+  for amount in amounts {
+    expect_plain_outcome("{header}a,x,1.00\n{path},{path},{amount}\nb,y,2.00\n")
+  }
+}
+
+test "lines are counted across stretches, and across a line that's longer than one" {
+  (many, long) = ("Parks/Trees,Goods/Seeds,1.00\n".repeat(1500), "a".repeat(rows.max_stretch))
+  file = "{header}{many}{long},x,1\n{many}\"a\n{long}\",x,1\n{many}"
+  expect grand_total(file) == Total { amount: 4502, lines: 4502 }
+  expect refusal("{file}a,x,y\n") == (4505, :bad_amount("y"))
 }

@@ -1,11 +1,11 @@
-import ./index { Builder }
+import ./ledger { Ledger }
 import ./money { Money }
 
 // Returns the top rows of a drill-down that's free to choose its tree.
 fn top_rows(lines: [(Str, Str, Money)], top: Count = 5) -> List<Text> {
-  var builder = Builder()
-  for (department, purpose, amount) in lines { builder.add(department, purpose, amount) }
-  index = builder.finish()
+  var ledger = Ledger()
+  for (department, purpose, amount) in lines { ledger.add(department, purpose, amount) }
+  index = Index.of(ledger)
   plan = Plan { goal: Goal { top, cover: 80 }, depth: 1, tree: none }
   drill(index, Crossing.everything(), plan).map(row => match row.subject {
     :remainder(count) => "{count} more = {row.total.amount}"

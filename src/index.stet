@@ -5,8 +5,10 @@
 // of values. A crossing is the rectangle that those two spans make.
 
 import bytes { Bytes }
+import ./ledger { Ledger }
+import ./spellings { Spellings }
 import ./money { Money }
-import ./outline { Branch, Draft, Outline }
+import ./outline { Branch, Outline }
 import ./wavelet_tree { Span, WaveletTree }
 
 pub type Tree = department | purpose
@@ -103,47 +105,18 @@ fn Scope.parts(self, within: Outline) -> List<Scope> {
   parts
 }
 
-data Line { department: Draft, purpose: Draft, cents: Int }
-
-pub type Builder {
-  departments: outline.Builder = outline.Builder(),
-  purposes: outline.Builder = outline.Builder(),
-  lines: List<Line> = [],
-  gross_cents: Int = 0,
-}
-  claim @gross_cents == @lines.sum(line => max(line.cents, -line.cents))
-
-// Whichever lines a crossing or a running sum takes in, their total fits in an Int.
-pub proof fn no_total_overflows(builder: Builder, is_taken: fn(Line) -> Bool) {
-  spec total = builder.lines.sum(line => if is_taken(line) { line.cents } else { 0 })
-  claim -Int.max_value() <= total <= Int.max_value()
-}
-
-pub type Refusal = blank_name(Tree) | too_much_money
-
-pub fn Builder.new() -> Builder { Builder {} }
-
-pub fn Builder.add(edit self, department_path: Str, purpose_path: Str, amount: Money) {
-  cents = amount.units
-  gross_cents = Int.of(@gross_cents + i128(cents).abs()) else fail Refusal.too_much_money
-  department = @departments.add(department_path) else fail Refusal.blank_name(:department)
-  purpose = @purposes.add(purpose_path) else fail Refusal.blank_name(:purpose)
-  @lines.push(Line { department, purpose, cents })
-  @gross_cents = gross_cents
-}
-
-pub fn Builder.finish(take self) -> Index {
-  (departments, department_of) = @departments.finish()
-  (purposes, purpose_of) = @purposes.finish()
+pub fn Index.of(take ledger: Ledger) -> Index {
+  (departments, department_of) = outline_of(ledger.departments)
+  (purposes, purpose_of) = outline_of(ledger.purposes)
 
   // A counting sort by department.
   var first_lines = List.filled(departments.size() + 1, Size(0))
-  for line in @lines { first_lines[Int(department_of[line.department]) + 1] += 1 }
+  for line in ledger.lines { first_lines[Int(department_of[line.department]) + 1] += 1 }
   for branch in 1..first_lines.size { first_lines[branch] += first_lines[branch - 1] }
 
   var next_positions = copy first_lines
-  var values = List.filled(@lines.size, u32(0)), weights = List.filled(@lines.size, 0)
-  for line in take @lines {
+  var values = List.filled(ledger.lines.size, u32(0)), weights = List.filled(ledger.lines.size, 0)
+  for line in ledger.lines {
     edit position = next_positions[department_of[line.department]]
     (values[position], weights[position]) = (purpose_of[line.purpose], line.cents)
     position += 1
@@ -152,4 +125,15 @@ pub fn Builder.finish(take self) -> Index {
   // allow(slow-guard): the values are checked once in a build.
   lines = WaveletTree.of(values, weights, u32(purposes.size()))
   Index { departments, purposes, first_lines, lines }
+}
+
+// Returns the outline that these paths spell out, and the branch that each of them names.
+fn outline_of(paths: Spellings) -> (Outline, List<Branch>) {
+  var builder = outline.Builder()
+  drafts = List.filled_by(paths.size(), spelling => {
+    builder.add(paths.text(u32(spelling))) else panic("a ledger refuses blank names")
+  })
+
+  (whole, branches) = builder.finish()
+  (whole, drafts.map(draft => branches[draft]))
 }

@@ -1,12 +1,12 @@
 import ./model { BudgetLine, path_of }
 
 fn index_of(lines: [BudgetLine]) -> Index {
-  var builder = Builder()
+  var ledger = Ledger()
   for line in lines {
-    builder.add(path_of(line.department), path_of(line.purpose), Money.units(line.cents))
+    ledger.add(path_of(line.department), path_of(line.purpose), Money.units(line.cents))
   }
 
-  builder.finish()
+  Index.of(ledger)
 }
 
 // Each scope comes with the model's name for it.
@@ -44,20 +44,20 @@ test "a branch equals its own lines plus its children" (lines: List<BudgetLine>,
 }
 
 test "a split keeps a child whose lines cancel, and leaves out one that has none" {
-  var builder = Builder()
-  builder.add("Fire", "Fuel", 10)
-  builder.add("Fire", "Fuel", -10)
-  builder.add("Parks", "Seeds", 3)
+  var ledger = Ledger()
+  ledger.add("Fire", "Fuel", 10)
+  ledger.add("Fire", "Fuel", -10)
+  ledger.add("Parks", "Seeds", 3)
   fuel = Crossing { department: :whole(outline.root), purpose: :whole(1) }
-  expect builder.finish().split(fuel, :department)
+  expect Index.of(ledger).split(fuel, :department)
     == [Part { crossing: Crossing { ..fuel, department: :whole(1) }, total: Total { lines: 2 } }]
 }
 
 test "a budget is refused one cent before any total could overflow" {
-  var builder = Builder()
+  var ledger = Ledger()
   sign = each(1, -1)
-  builder.add("a", "x", Money.units(sign * (Int.max_value() - 1)))
-  builder.add("b", "y", Money.units(sign))
-  expect builder.add("c", "z", Money.units(each(1, -1, Int.min_value()))) fails :too_much_money
-  expect builder.finish().total(Crossing.everything()).amount.units == sign * Int.max_value()
+  ledger.add("a", "x", Money.units(sign * (Int.max_value() - 1)))
+  ledger.add("b", "y", Money.units(sign))
+  expect ledger.add("c", "z", Money.units(each(1, -1, Int.min_value()))) fails :too_much_money
+  expect Index.of(ledger).total(Crossing.everything()).amount.units == sign * Int.max_value()
 }

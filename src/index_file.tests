@@ -1,12 +1,13 @@
-import ./index { Builder, Crossing, Total }
+import ./index { Crossing, Total }
+import ./ledger { Ledger }
 
 const first_release: [u8] = embed "../test/two_lines.index"
 
 fn sample_file() -> List<u8> {
-  var builder = Builder()
-  builder.add("Safety/Fire", "Goods/Fuel", 120.50)
-  builder.add("Parks", "Goods", -20.25)
-  encode(builder.finish())
+  var ledger = Ledger()
+  ledger.add("Safety/Fire", "Goods/Fuel", 120.50)
+  ledger.add("Parks", "Goods", -20.25)
+  encode(Index.of(ledger))
 }
 
 test "an index reads back as it was saved" {

@@ -7,7 +7,9 @@ import ./drill { Plan }
 import ./explanation { Count, Goal, Percent }
 import ./index { Crossing, Index, Tree }
 import ./index_file
+import ./ledger { Ledger }
 import ./report
+import ./sheet_file
 
 // Totals city spending for any department and any purpose at once.
 type Command =
@@ -101,16 +103,16 @@ fn run(command: Command) -> Text {
 
 fn build(source: cli.FileOrDash, target: cli.File) -> Text {
   // Nothing is written until the whole budget has been accepted.
-  claim before io.save(_, _, _) {
-    budget.Importer.finish returned _ and may_replace returned true
-  }
+  claim before io.save(_, _, _) { read_budget returned _ and may_replace returned true }
 
   if not may_replace(target.path()) { fail WouldOverwrite { name: target.text() } }
-  var importer = budget.Importer()
-  io.reader_or_stdin(source.path()).each_line(line => importer.add_line(line))
-  index = importer.finish()
+  index = Index.of(read_budget(source))
   io.save(target.path(), index_file.encode(index))
   "Indexed {report.total_line(index.total(Crossing.everything()))}"
+}
+
+fn read_budget(source: cli.FileOrDash) -> Ledger {
+  sheet_file.read(source.path(), budget.columns, Ledger(), budget.add_stretch, budget.add_row)
 }
 
 // A slip on the command line mustn't cost anyone a budget, so only an index or an empty file may be

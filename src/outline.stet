@@ -62,6 +62,10 @@ pub fn Outline.path(self, branch: Branch) -> Text {
   names.reversed().join("/")
 }
 
+pub fn is_path(path: Str) -> Bool {
+  unicode.trim(path) == root_path or path.split('/').all(name => not unicode.trim(name).is_empty())
+}
+
 // Returns a path's names from the top down, or none if one of them is blank.
 fn names_in(path: Str) -> List<Str>? {
   if unicode.trim(path) == root_path { return [] }
@@ -72,11 +76,7 @@ fn names_in(path: Str) -> List<Str>? {
 
 // Collects paths in any order. A branch can't be numbered until they're all in, so till then it has
 // a draft number, which is always greater than its parent's.
-pub type Builder {
-  children: List<Map<Text, Draft>> = [Map()],
-  // Most lines repeat an earlier line's path, and this finds it in one lookup.
-  by_path: Map<Text, Draft> = Map(),
-}
+pub type Builder { children: List<Map<Text, Draft>> = [Map()] }
 
 pub type Draft = u32
 
@@ -84,7 +84,6 @@ pub fn Builder.new() -> Builder { Builder {} }
 
 // Adds the branch and its ancestors if they're new. Returns none if a name is blank.
 pub fn Builder.add(edit self, path: Str) -> Draft? {
-  if @by_path.get(path) is some(known) { return known }
   var draft: Draft = root
   for name in try names_in(path) {
     unused = Draft(@children.size)
@@ -92,7 +91,6 @@ pub fn Builder.add(edit self, path: Str) -> Draft? {
     if draft == unused { @children.push(Map()) }
   }
 
-  @by_path[path] = draft
   draft
 }
 

@@ -40,7 +40,7 @@ test "spaces around a name don't count" {
 test "a blank name is refused, and adds nothing" {
   path = each("", " ", "a/", "/a", "a//b", "a/ /b", "//")
   var builder = Builder()
-  expect builder.add(path) is none
+  expect builder.add(path) is none and not is_path(path)
   expect builder.finish().0.size() == 1
   expect outline_of(["a/b"]).0.find(path) is none
 }

@@ -20,26 +20,26 @@ pub type Offset = u16
 // Cell number n, counting along each row in turn, is starts[n]..starts[n + 1] - 1.
 pub type Rows {
   pub readonly count: Size = 0,
-  width: Size,
+  width: Size = 0,
   starts: List<Offset> = List.filled(max_stretch + 2 * block_size, Offset(0)),
 }
 
-pub fn Rows.new(width: Size) -> Rows { Rows { width } }
+pub fn Rows.new() -> Rows { Rows {} }
 
 // Reads the whole lines in window[..size]. Returns false unless they're all regular rows.
-pub fn Rows.read(edit self, window: [u8], size: Size) -> Bool {
+pub fn Rows.read(edit self, window: [u8], size: Size, width: Size) -> Bool {
   require window.size == window_size, 1 <= size <= max_stretch, window[size - 1] == '\n'
 
   found = find_starts(window, size, edit @starts) else return false
-  if found.cells != found.lines * @width { return false }
+  if found.cells != found.lines * width { return false }
   if not found.is_ascii and window[..size].utf8() is none { return false }
 
   // There's a line ending for each row, so if each row ends with one, none is anywhere else.
-  for last in @width..=found.cells by @width {
+  for last in width..=found.cells by width {
     if window[Int(@starts[last]) - 1] != '\n' { return false }
   }
 
-  @count = found.lines
+  (@count, @width) = (found.lines, width)
   true
 }
 

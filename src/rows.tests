@@ -2,9 +2,9 @@ import csv
 
 // Quotes fill the rest of the window, to show that it doesn't matter.
 fn cells_in(text: [u8], width: Size) -> List<List<Text>>? {
-  var window = copy text, rows = Rows(width)
+  var window = copy text, rows = Rows()
   window.grow_to(window_size, '"')
-  if not rows.read(window, text.size) { return none }
+  if not rows.read(window, text.size, width) { return none }
   var cells = List.filled(rows.count, List<Text>())
   for column in 0..width {
     _ = rows.all_cells(window, column, (row, start, end) => {
@@ -29,14 +29,14 @@ fn plain_cells_in(text: Str, width: Size) -> List<List<Text>>? {
 
 test "every short text is read as the csv library reads it, wherever a block ends" {
   before = "x".repeat(each(0, 54, 55, 56, 57, 58, 59, 60, 61, 62))
-  var window = List.filled(window_size, u8('"')), rows = Rows(2)
+  var window = List.filled(window_size, u8('"')), rows = Rows()
   symbols = ["a", ",", "\"", "\n", "\r"]
   for number in 0..symbols.size.pow(5) {
     middle = List.filled_by(5, place => symbols[number / symbols.size.pow(place) % symbols.size])
     text = "{before},\n{middle.join("")}\n"
     window[..text.size].copy_from(text)
     expected = plain_cells_in(text, 2)
-    if rows.read(window, text.size) {
+    if rows.read(window, text.size, 2) {
       expect cells_in(text, 2) == expected
     } else {
       // A CR in quotes is valid, but too rare to read here.

@@ -1,8 +1,10 @@
-// Reads the columns that a command needs from a CSV file, a line at a time.
+// Reads the columns that a command needs from a CSV file. Regular rows are read a stretch at a
+// time. All others go to the csv library a line at a time, so it alone decides what's refused.
 
 import csv
 import system
 import ./index { Tree, UnknownBranch }
+import ./rows { Rows, max_stretch, window_size }
 
 pub type Problem =
   | malformed(csv.ErrorKind)
@@ -36,13 +38,73 @@ pub BadLine is Shown {
 // `columns` has the position of each wanted column, and `width` counts all of them.
 data Header { columns: List<Int>, width: Size }
 
-pub unique type Sheet { wanted: List<Text>, reader: csv.LineReader, header: Header? = none }
+// `quick_lines` counts the lines that were read in stretches, which `reader` never saw.
+pub unique type Sheet {
+  wanted: List<Text>,
+  reader: csv.LineReader,
+  header: Header? = none,
+  rows: Rows = Rows(),
+  quick_lines: Int = 0,
+}
+
+pub type Stretch { rows: read Rows, window: [u8], columns: [Int] }
+
+pub fn Stretch.row_count(self) -> Size { @rows.count }
+
+// Tests each row's cell in the column that's at this position among the wanted ones. `f` gets the
+// row's number, the text from the cell's start on, and the cell's size as it's written.
+pub inline fn Stretch.all_cells(self, position: Size, f: fn(Size, [u8], Size) -> Bool) -> Bool {
+  window = @window[..window_size]
+  @rows.all_cells(window, @columns[position], (row, start, end) => {
+    f(row, window[start..], end - start)
+  })
+}
 
 // The names have to be in lower case. The file's may be in any case and any order.
 pub fn Sheet.new(take wanted: List<Text>) -> Sheet {
   var reader = csv.line_reader(',')
   reader.max_row_bytes = system.no_limit
   Sheet { wanted, reader }
+}
+
+// Reads text[..size], which ends where a line or the file does, and has a window's worth of bytes
+// after it. `add_stretch` takes all of a stretch's rows or, if it returns false, none of them.
+// Those that it doesn't take go to `add_row`.
+pub inline fn Sheet.add_text<S>(
+  edit self,
+  text: [u8],
+  size: Size,
+  edit state: S,
+  add_stretch: fn(edit S, Stretch) -> Bool,
+  add_row: fn(edit S, Sheet) fails BadLine,
+) {
+  var at: Size = 0
+  while at < size {
+    rest = text[at..size]
+    var end = min(rest.find_or_end('\n') + 1, rest.size)
+    if @header is some(header)
+        and not @reader.is_mid_row()
+        and rest.first_items(max_stretch).find_last('\n') is some(last) {
+      end = last + 1
+      window = text[at..at + window_size]
+      if @rows.read(window, end, header.width)
+          and add_stretch(edit state, Stretch { rows: @rows, window, columns: header.columns }) {
+        @quick_lines += @rows.count
+        at += end
+        continue
+      }
+    }
+
+    for line in rest[..end].split_inclusive('\n') {
+      if @add_line(without_ending(line)) { add_row(edit state, self) }
+    }
+
+    at += end
+  }
+}
+
+fn without_ending(line: [u8]) -> [u8] {
+  line.strip_suffix("\r\n") else line.strip_suffix("\n") else line
 }
 
 // Returns whether the line completes a row of data, which `cell` can then read.
@@ -78,7 +140,7 @@ pub fn Sheet.finish(edit self) {
 }
 
 pub fn Sheet.bad_line(self, take problem: Problem) -> BadLine {
-  BadLine { number: @reader.line, problem }
+  BadLine { number: @reader.line + @quick_lines, problem }
 }
 
 fn Sheet.read_header(self) -> Header {

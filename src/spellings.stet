@@ -2,6 +2,7 @@
 // path is taken apart once, and after that costs one lookup.
 
 import hint
+import ./rows
 
 // This many bytes have to be readable after a cell's end, since it's read by whole blocks.
 pub const slack = block_size
@@ -36,13 +37,34 @@ pub fn Spellings.new() -> Spellings { Spellings {} }
 
 pub fn Spellings.size(self) -> Size { @starts.size }
 
-pub fn Spellings.cell(self, spelling: Spelling) -> [u8] {
+pub fn Spellings.text(self, spelling: Spelling) -> Text { rows.cell_text(@cell(spelling)) }
+
+// Returns the number of the cell that's written as text[..size]. A new one is added only if its
+// text is accepted.
+pub inline fn Spellings.number(
+  edit self,
+  text: [u8],
+  size: Size,
+  accept: fn(Str) -> Bool,
+) -> Spelling? {
+  if @find(text, size) is some(known) { return known }
+  hint.cold_path()
+  if accept(rows.cell_text(text[..size])) { @add(text[..size]) } else { none }
+}
+
+// The same, for a cell that has already been taken out of its quotes.
+pub fn Spellings.number_text(edit self, cell: Str, accept: fn(Str) -> Bool) -> Spelling? {
+  written = concat(["\"", cell.replace("\"", "\"\""), "\"", [0; slack]])
+  @number(written, written.size - slack, text => accept(text))
+}
+
+fn Spellings.cell(self, spelling: Spelling) -> [u8] {
   start = @starts[spelling]
   @entries[start + cell_offset..][..Int(@entries.load_le64(start))]
 }
 
 // Looks up text[..size].
-pub inline fn Spellings.find(self, text: [u8], size: Size) -> Spelling? {
+inline fn Spellings.find(self, text: [u8], size: Size) -> Spelling? {
   require size + slack <= text.size
 
   home = hash(text, size)
@@ -59,7 +81,7 @@ pub inline fn Spellings.find(self, text: [u8], size: Size) -> Spelling? {
 }
 
 // Gives a cell the next number.
-pub fn Spellings.add(edit self, cell: [u8]) -> Spelling {
+fn Spellings.add(edit self, cell: [u8]) -> Spelling {
   hint.no_inline()
   spelling = Spelling(@size())
   @entries.truncate(@entries.size - slack)

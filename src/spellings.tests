@@ -37,3 +37,11 @@ test "cells that all collide are left out, but never mistaken for each other" {
     expect spellings.cell(Spelling(number)) == cell
   }
 }
+
+test "a cell's quotes aren't confused with its text" (cell: Text) {
+  var spellings = Spellings()
+  for text in [cell, "\"{cell}\"", "a\"\"b", "a\"b"] {
+    spelling = spellings.number_text(text, _ => true) else panic("it's accepted")
+    expect spellings.text(spelling) == text
+  }
+}

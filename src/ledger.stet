@@ -1,0 +1,74 @@
+// The lines of a budget as they arrive, before its trees can be numbered.
+
+import ./index { Tree }
+import ./money { Money }
+import ./outline { is_path }
+import ./rows
+import ./sheet { Stretch }
+import ./spellings { Spelling, Spellings }
+
+pub data Line { department: Spelling = 0, purpose: Spelling = 0, cents: Int = 0 }
+
+// `gross_cents` adds up the amounts without their signs. While that fits in an Int, so does the
+// total of any choice of lines.
+pub type Ledger {
+  pub readonly departments: Spellings = Spellings(),
+  pub readonly purposes: Spellings = Spellings(),
+  pub readonly lines: List<Line> = [],
+  pub readonly gross_cents: Int = 0,
+}
+
+pub type Refusal = blank_name(Tree) | too_much_money
+
+pub fn Ledger.new() -> Ledger { Ledger {} }
+
+pub fn Ledger.add(edit self, department_path: Str, purpose_path: Str, amount: Money) {
+  cents = amount.units
+  gross_cents = Int.of(@gross_cents + i128(cents).abs()) else fail Refusal.too_much_money
+  department =
+    @departments.number_text(department_path, is_path) else fail Refusal.blank_name(:department)
+  purpose = @purposes.number_text(purpose_path, is_path) else fail Refusal.blank_name(:purpose)
+  @lines.push(Line { department, purpose, cents })
+  @gross_cents = gross_cents
+}
+
+// Adds rows of department, purpose and amount. If `add` would refuse one, this adds no lines and
+// returns false.
+pub fn Ledger.add_stretch(edit self, stretch: Stretch) -> Bool {
+  before = @lines.size
+  @lines.grow_by(stretch.row_count(), Line {})
+  edit lines = @lines[before..]
+  if number_paths(edit @departments, stretch, 0, (row, path) => { lines[row].department = path })
+      and number_paths(edit @purposes, stretch, 1, (row, path) => { lines[row].purpose = path })
+      and read_amounts(stretch, 2, edit lines)
+      and Int.of(@gross_cents + gross_of(lines)) is some(gross_cents) {
+    @gross_cents = gross_cents
+    return true
+  }
+
+  @lines.truncate(before)
+  false
+}
+
+simd fn number_paths(
+  edit paths: Spellings,
+  stretch: Stretch,
+  position: Size,
+  store: fn(Size, Spelling),
+) -> Bool {
+  stretch.all_cells(position, (row, text, size) => {
+    store(row, paths.number(text, size, is_path) else return false)
+    true
+  })
+}
+
+simd fn read_amounts(stretch: Stretch, position: Size, edit lines: [Line]) -> Bool {
+  stretch.all_cells(position, (row, text, size) => {
+    lines[row].cents = money.parse_usual(text, size)
+      else money.parse(rows.cell_text(text[..size]))?.units
+      else return false
+    true
+  })
+}
+
+fn gross_of(lines: [Line]) -> i128 { lines.sum(line => i128(line.cents).abs()) }
