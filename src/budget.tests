@@ -24,7 +24,7 @@ fn quick_ledger(file: [u8]) -> Ledger {
   ledger
 }
 
-fn grand_total(file: [u8]) -> Total { Index.of(quick_ledger(file)).total(Crossing.everything()) }
+fn grand_total(file: [u8]) -> Total { Index.of([quick_ledger(file)]).total(Crossing.everything()) }
 
 fn refusal(file: [u8]) -> (Int, Problem)? {
   _ = grand_total(file) catch BadLine(bad) { return (bad.number, bad.problem) }
@@ -65,7 +65,7 @@ test "a spreadsheet's unlabeled sum isn't counted as more spending" {
 
 // Returns the index that a ledger makes, or why there's none.
 fn outcome(read_ledger: fn() -> Ledger fails BadLine) -> List<u8> {
-  index_file.encode(Index.of(read_ledger())) catch BadLine(bad) { copy bad.text().bytes }
+  index_file.encode(Index.of([read_ledger()])) catch BadLine(bad) { copy bad.text().bytes }
 }
 
 fn expect_plain_outcome(file: [u8]) {

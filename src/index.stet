@@ -5,6 +5,7 @@
 // of values. A crossing is the rectangle that those two spans make.
 
 import bytes { Bytes }
+import parallel
 import ./ledger { Ledger }
 import ./spellings { Spellings }
 import ./money { Money }
@@ -105,21 +106,34 @@ fn Scope.parts(self, within: Outline) -> List<Scope> {
   parts
 }
 
-pub fn Index.of(take ledger: Ledger) -> Index {
-  (departments, department_of) = outline_of(ledger.departments)
-  (purposes, purpose_of) = outline_of(ledger.purposes)
+// Indexes the lines of all the parts of a budget.
+pub fn Index.of(take parts: List<Ledger>) -> Index {
+  require ledger.fit_together(parts)
+
+  ((departments, department_of), (purposes, purpose_of)) = parallel.both_complete(
+    () => outline_of(parts.map(part => part.departments)),
+    () => outline_of(parts.map(part => part.purposes)),
+  )
 
   // A counting sort by department.
   var first_lines = List.filled(departments.size() + 1, Size(0))
-  for line in ledger.lines { first_lines[Int(department_of[line.department]) + 1] += 1 }
+  for number, part in parts {
+    for line in part.lines {
+      first_lines[Int(department_of[number][line.department]) + 1] += 1
+    }
+  }
+
   for branch in 1..first_lines.size { first_lines[branch] += first_lines[branch - 1] }
 
+  size = first_lines[departments.size()]
   var next_positions = copy first_lines
-  var values = List.filled(ledger.lines.size, u32(0)), weights = List.filled(ledger.lines.size, 0)
-  for line in ledger.lines {
-    edit position = next_positions[department_of[line.department]]
-    (values[position], weights[position]) = (purpose_of[line.purpose], line.cents)
-    position += 1
+  var values = List.filled(size, u32(0)), weights = List.filled(size, 0)
+  for number, part in take parts {
+    for line in part.lines {
+      edit position = next_positions[department_of[number][line.department]]
+      (values[position], weights[position]) = (purpose_of[number][line.purpose], line.cents)
+      position += 1
+    }
   }
 
   // allow(slow-guard): the values are checked once in a build.
@@ -127,13 +141,18 @@ pub fn Index.of(take ledger: Ledger) -> Index {
   Index { departments, purposes, first_lines, lines }
 }
 
-// Returns the outline that these paths spell out, and the branch that each of them names.
-fn outline_of(paths: Spellings) -> (Outline, List<Branch>) {
+// Returns the outline that the parts' paths spell out, and for each part, the branch that each of
+// its paths names.
+fn outline_of(parts: [Spellings]) -> (Outline, List<List<Branch>>) {
+  // The parts have mostly the same paths.
+  var paths = Spellings()
+  numbers = parts.map(part => paths.add_all(part))
+
   var builder = outline.Builder()
   drafts = List.filled_by(paths.size(), spelling => {
     builder.add(paths.text(u32(spelling))) else panic("a ledger refuses blank names")
   })
 
   (whole, branches) = builder.finish()
-  (whole, drafts.map(draft => branches[draft]))
+  (whole, numbers.map(part => part.map(spelling => branches[drafts[spelling]])))
 }

@@ -7,7 +7,7 @@ fn sample_file() -> List<u8> {
   var ledger = Ledger()
   ledger.add("Safety/Fire", "Goods/Fuel", 120.50)
   ledger.add("Parks", "Goods", -20.25)
-  encode(Index.of(ledger))
+  encode(Index.of([ledger]))
 }
 
 test "an index reads back as it was saved" {

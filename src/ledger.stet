@@ -50,6 +50,11 @@ pub fn Ledger.add_stretch(edit self, stretch: Stretch) -> Bool {
   false
 }
 
+// Whether the parts of a budget are still within `add`'s limit when they're taken together.
+pub fn fit_together(parts: [Ledger]) -> Bool {
+  parts.sum(part => i128(part.gross_cents)) <= Int.max_value()
+}
+
 simd fn number_paths(
   edit paths: Spellings,
   stretch: Stretch,

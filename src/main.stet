@@ -111,8 +111,15 @@ fn build(source: cli.FileOrDash, target: cli.File) -> Text {
   "Indexed {report.total_line(index.total(Crossing.everything()))}"
 }
 
-fn read_budget(source: cli.FileOrDash) -> Ledger {
-  sheet_file.read(source.path(), budget.columns, Ledger(), budget.add_stretch, budget.add_row)
+fn read_budget(source: cli.FileOrDash) -> List<Ledger> {
+  sheet_file.read(
+    source.path(),
+    budget.columns,
+    Ledger(),
+    budget.add_stretch,
+    budget.add_row,
+    ledger.fit_together,
+  )
 }
 
 // A slip on the command line mustn't cost anyone a budget, so only an index or an empty file may be

@@ -36,13 +36,13 @@ pub BadLine is Shown {
 }
 
 // `columns` has the position of each wanted column, and `width` counts all of them.
-data Header { columns: List<Int>, width: Size }
+pub type Header { columns: List<Int>, width: Size }
 
 // `quick_lines` counts the lines that were read in stretches, which `reader` never saw.
 pub unique type Sheet {
   wanted: List<Text>,
   reader: csv.LineReader,
-  header: Header? = none,
+  pub readonly header: Header? = none,
   rows: Rows = Rows(),
   quick_lines: Int = 0,
 }
@@ -65,6 +65,16 @@ pub fn Sheet.new(take wanted: List<Text>) -> Sheet {
   var reader = csv.line_reader(',')
   reader.max_row_bytes = system.no_limit
   Sheet { wanted, reader }
+}
+
+// Returns a sheet for a later part of a file. It counts lines from that part's start.
+pub fn Sheet.under(header: Header) -> Sheet {
+  var sheet = Sheet([])
+
+  // The library drops a byte-order mark from its first line, so that mustn't be a real one.
+  _ = sheet.reader.add_line("")
+  (sheet.header, sheet.quick_lines) = (header, -1)
+  sheet
 }
 
 // Reads text[..size], which ends where a line or the file does, and has a window's worth of bytes

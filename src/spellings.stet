@@ -58,6 +58,14 @@ pub fn Spellings.number_text(edit self, cell: Str, accept: fn(Str) -> Bool) -> S
   @number(written, written.size - slack, text => accept(text))
 }
 
+// Returns the number here of each of the other's cells, after adding those that are new.
+pub simd fn Spellings.add_all(edit self, other: Spellings) -> List<Spelling> {
+  other.starts.map(start => {
+    (text, size) = (other.entries[start + cell_offset..], Int(other.entries.load_le64(start)))
+    @find(text, size) else @add(text[..size])
+  })
+}
+
 fn Spellings.cell(self, spelling: Spelling) -> [u8] {
   start = @starts[spelling]
   @entries[start + cell_offset..][..Int(@entries.load_le64(start))]
