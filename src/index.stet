@@ -10,7 +10,8 @@ import ./ledger { Ledger }
 import ./spellings { Spellings }
 import ./money { Money }
 import ./outline { Branch, Outline }
-import ./wavelet_tree { Span, WaveletTree }
+import ./first_format/wavelet_tree { WaveletTree }
+import ./tally { Span }
 
 pub type Tree = department | purpose
 

@@ -11,13 +11,9 @@
 // running sums. The ones are never added up, so a level keeps sums for its zeros alone.
 
 import bytes { Bytes }
+import ../tally { Span, Tally }
 import ./bit_vector { BitVector }
 import ./running_sums { RunningSums }
-
-// The numbers in start..end.
-pub data Span { start: Size, end: Size } where start <= end
-
-pub data Tally { count: Int = 0, weight: Int = 0 }
 
 data Level { bits: BitVector, zero_sums: RunningSums }
 
@@ -59,7 +55,7 @@ pub simd fn WaveletTree.tally(self, positions: Span, values: Span) -> Tally {
     if has_bit(values.start, bit) != has_bit(values.end, bit) {
       high = tally_below(@levels[depth..], span, values.end)
       low = tally_below(@levels[depth..], span, values.start)
-      return Tally { count: high.count - low.count, weight: high.weight - low.weight }
+      return high.minus(low)
     }
 
     // While the two bounds share their bits, whatever is below one is below the other, and cancels.
@@ -114,7 +110,5 @@ inline fn move_zeros_first<T: Plain>(edit items: [T], edit spare: [T], is_one: f
 
   items[items.size - ones..].copy_from(spare[..ones])
 }
-
-fn Span.is_empty(self) -> Bool { @start == @end }
 
 fn has_bit(value: Int, bit: Int) -> Bool { (value >> bit) & 1 == 1 }
