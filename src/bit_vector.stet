@@ -1,0 +1,66 @@
+// A row of bits, kept as bytes, that counts the ones before any position from one short read.
+//
+// Each block is the number of ones before it, in 4 bytes, and then up to 256 bits. There's always a
+// block for the position at the row's end, even if that leaves it with no bits.
+
+const block_bits = 256
+const count_size = 4
+
+// `ones_before` may read this many bytes from a block's start, though the last block is shorter.
+pub const block_reach = count_size + block_bits / 8
+
+pub fn byte_size(bit_count: Size) -> Size {
+  block_start(bit_count) + count_size + (bit_count % block_bits).ceil_div(8)
+}
+
+// Returns where the block for a position starts.
+pub fn block_start(position: Size) -> Size { position / block_bits * block_reach }
+
+// Appends a row that has a one at the position of each item.
+pub inline fn write<T>(
+  edit out: List<u8>,
+  bit_count: Size,
+  items: [T],
+  position_of: fn(T) -> Size,
+) {
+  var words = List.filled((bit_count / block_bits + 1) * block_bits / 64, u64(0))
+  for item in items {
+    position = position_of(item)
+    words[position / 64] |= u64(1) << (position % 64)
+  }
+
+  end = out.size + byte_size(bit_count)
+  var ones = 0
+  for block in words.chunks(block_bits / 64) {
+    out.put_le32(u32(ones))
+    for word in block {
+      out.put_le64(word)
+      ones += word.count_ones()
+    }
+  }
+
+  out.truncate(end)
+}
+
+pub inline fn ones_before(block: [u8], position: Size) -> Size {
+  require block.size >= block_reach
+
+  var ones = Int(block.load_le32(0))
+  for word in 0..block_bits / 64 {
+    wanted = (position % block_bits - 64 * word).clamp(0, 64)
+    ones += bits_below(block.load_le64(count_size + 8 * word), wanted).count_ones()
+  }
+
+  ones
+}
+
+pub type BitCount = Int where 0 <= it <= 64
+
+pub inline fn bits_below(bits: u64, end: BitCount) -> u64 {
+  claim every at in 0..64 {
+    (result >> at) & 1 == if at < end { (bits >> at) & 1 } else { 0 }
+  }
+
+  // A shift by 64 isn't allowed, and two shifts avoid a branch that can't be predicted.
+  bits & ~((~u64(0) <<% (end / 2)) <<% (end - end / 2))
+}
