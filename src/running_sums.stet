@@ -1,0 +1,147 @@
+// The running sums of a list of tallies, kept as bytes. Any of them comes from two short reads.
+//
+// The sums are sampled at the start of each block of 64 tallies. The tallies themselves follow, in
+// as few bytes as each one needs, since an index's size decides how long it takes to check.
+//
+// They're written in base 256, with digits from -128 to 127, so a refund needs no sign. A block has
+// all the lowest digits in a row, then a mask of the numbers that have another digit, then a row of
+// those digits, and so on. The sum of the first few numbers is then the sum of a few short rows.
+//
+//     sums    = the position of each block, in 6 bytes, and then the blocks
+//     block   = the sample's weight in 8 bytes and count in 6, the weights,
+//               a mask of the counts that aren't 1, and those counts less 1
+//     numbers = a row of digits, a mask, and the numbers that are left, if any are
+//
+// There's always a block for the position at the list's end, even if that leaves it with no
+// tallies.
+
+import ./bit_vector { BitCount, bits_below }
+import ./tally { Tally }
+
+const block_size = 64
+const short_size = 6
+const sample_size = 8 + short_size
+const max_digits = 8
+
+// A digit is stored with this added to it.
+const bias = 128
+
+// Reads go by whole words and rows, so they may reach this far from where they start.
+pub const pointer_reach = 8
+pub const block_reach = sample_size + (2 * max_digits + 1) * (block_size + 8)
+
+// Every count has to be at least 1, and the sum of every run of the weights has to fit in an Int.
+pub fn encode(tallies: [Tally]) -> List<u8> {
+  block_count = tallies.size / block_size + 1
+  var out = List.filled(block_count * short_size, u8(0)), sum = Tally {}
+  out.reserve(block_count * sample_size + 5 * tallies.size)
+  var packed = [u8(0); block_reach], weights = [0; block_size], repeats = [0; block_size]
+  for number in 0..block_count {
+    block = tallies[number * block_size..].first_items(block_size)
+    out[number * short_size..][..short_size].copy_from(u64(out.size).le_bytes()[..short_size])
+    packed.store_le64(0, u64.wrap(sum.weight))
+    packed.store_le64(8, u64(sum.count))
+
+    var repeated = u64(0), repeat_count: Size = 0
+    for at, tally in block {
+      sum = sum.plus(tally)
+      (weights[at], repeats[repeat_count]) = (tally.weight, tally.count - 1)
+      repeated |= u64(Int(tally.count != 1)) << at
+      repeat_count += Int(tally.count != 1)
+    }
+
+    middle = pack(edit weights[..block.size], edit packed, sample_size)
+    packed.store_le64(middle, repeated)
+    end = pack(edit repeats[..repeat_count], edit packed, middle + mask_size(block.size))
+    out.extend(packed[..end])
+  }
+
+  out
+}
+
+// Writes the numbers from `start`, uses them up, and returns where they end.
+inline fn pack(edit numbers: [Int], edit packed: [u8], start: Size) -> Size {
+  require numbers.size <= block_size
+
+  var end = start, size = numbers.size
+  for _ in 0..max_digits {
+    if size == 0 { break }
+    edit digits = packed[end..end + size]
+    var mask = u64(0), longer: Size = 0
+    for at in 0..size {
+      (digits[at], numbers[longer]) = cut_digit(numbers[at])
+      has_more = numbers[longer] != 0
+      mask |= u64(Int(has_more)) << at
+      longer += Int(has_more)
+    }
+
+    packed.store_le64(end + size, mask)
+    (end, size) = (end + size + mask_size(size), longer)
+  }
+
+  end
+}
+
+// Returns a number's lowest digit, as it's stored, and the number that its other digits make.
+inline fn cut_digit(number: Int) -> (u8, Int) {
+  claim Int(result.0) - bias + 256 * result.1 == number
+
+  (u8.wrap(number) ^ bias, (number >> 8) + ((number >> 7) & 1))
+}
+
+// Returns where to find the start of a position's block.
+pub fn pointer_start(position: Size) -> Size { position / block_size * short_size }
+
+pub inline fn block_start(pointer: [u8]) -> Size { load_short(pointer, 0) }
+
+// Returns the sum of the tallies before a position, in a list of `size`.
+pub inline fn sum_before(block: [u8], position: Size, size: Size) -> Tally {
+  require block.size >= block_reach, position <= size
+
+  (wanted, held) = (position % block_size, min(size - position.round_down(block_size), block_size))
+  (weight, middle) = add_up(block, sample_size, wanted, held)
+  repeated = block.load_le64(middle)
+  (repeats, _) =
+    add_up(block, middle + mask_size(held), ones_in(repeated, wanted), ones_in(repeated, held))
+  Tally {
+    count: load_short(block, 8) + wanted + repeats,
+    weight: Int.wrap(block.load_le64(0)) + weight,
+  }
+}
+
+// Adds up the first few of the numbers at `start`, and also returns where they all end.
+//
+// Eight digits give a number only modulo 2^64, as two's complement does, so the rows are added
+// that way too. The sum is known to fit, which makes it exact.
+inline fn add_up(block: [u8], start: Size, few: BitCount, all: BitCount) -> (Int, Size) {
+  var sum = 0, end = start, wanted: BitCount = few, size: BitCount = all
+  for place in 0..max_digits {
+    if size == 0 { break }
+    row = block[end..end + block_size + 8]
+    sum = sum +% ((sum_of_first(row, wanted) - bias * wanted) <<% (8 * place))
+    mask = row.load_le64(size)
+    end += size + mask_size(size)
+    (wanted, size) = (ones_in(mask, wanted), ones_in(mask, size))
+  }
+
+  (sum, end)
+}
+
+inline fn sum_of_first(row: [u8], count: BitCount) -> Int {
+  require row.size >= block_size
+
+  var sum = u32(0)
+  for k in 0..block_size {
+    sum += u32(if u8(k) < u8(count) { row[k] } else { 0 })
+  }
+
+  sum
+}
+
+inline fn ones_in(mask: u64, size: BitCount) -> BitCount { bits_below(mask, size).count_ones() }
+
+fn mask_size(bit_count: BitCount) -> Size { (bit_count + 7) / 8 }
+
+inline fn load_short(bytes: [u8], at: Size) -> Size {
+  Int(bits_below(bytes.load_le64(at), 8 * short_size))
+}
