@@ -1,0 +1,102 @@
+import random
+
+data Point { position: u32, value: u32, weight: Int }
+data PointList { points: List<Point> }
+
+PointList is Points {
+  fn gather(self, value: u32, edit merger: Merger) {
+    found = @points.filter(point => point.value == value)
+    merger.add_each(
+      found.size,
+      at => (found[at].position, Tally { count: 1, weight: found[at].weight }),
+    )
+  }
+}
+
+fn plain_tally(points: [Point], positions: Span, values: Span) -> Tally {
+  found = points.filter(point => {
+    positions.start <= point.position < positions.end and values.start <= point.value < values.end
+  })
+
+  Tally { count: found.size, weight: found.sum(point => point.weight) }
+}
+
+// `fork_depth` decides the tree's shape.
+fn tree_of(points: [Point], position_count: Size, fork_depth: fn(u32) -> Size) -> List<u8> {
+  leaves = Set.of(points.map(point => point.value)).keys().sorted().map(value => Leaf {
+    value,
+    fork_depth: fork_depth(value),
+    point_count: points.count(point => point.value == value),
+  })
+
+  build(PointList { points }, leaves, position_count).flatten()
+}
+
+fn tally_in(tree: [u8], position_count: Size, positions: Span, values: Span) -> Tally {
+  var source = InMemory { bytes: tree }
+  Route.to(edit source, position_count, values).tally(edit source, positions)
+}
+
+fn spans_up_to(limit: Size) -> List<Span> {
+  var spans = List<Span>()
+  for end in 0..=limit {
+    for start in 0..=end { spans.push(Span { start, end }) }
+  }
+
+  spans
+}
+
+fn expect_every_rectangle(points: [Point], position_count: Size, depths: [u8]) {
+  tree = tree_of(points, position_count, value => depths[value] % 3)
+  for positions in spans_up_to(position_count) {
+    for values in spans_up_to(depths.size) {
+      expect tally_in(tree, position_count, positions, values)
+        == plain_tally(points, positions, values)
+    }
+  }
+}
+
+fn random_span(edit rng: random.Rng, limit: Size) -> Span {
+  (a, b) = (rng.below(limit + 1), rng.below(limit + 1))
+  Span { start: min(a, b), end: max(a, b) }
+}
+
+test "every rectangle of a small tree of any shape agrees with a scan" (
+  drawn: List<(u8, u8, i32)>,
+  depths: [u8; 8],
+) {
+  points = drawn.map(((position, value, weight)) => Point {
+    position: position % 5,
+    value: value % 8,
+    weight,
+  })
+
+  expect_every_rectangle(points, 5, depths)
+}
+
+test "random rectangles of a tree with many blocks and levels agree with a scan" {
+  position_count = each(1, 20, 600, 5000)
+  limit = each(1, 2, 33, 2000, 0xffff_ffff)
+  depth_limit = each(1, 4, 1 << 32)  // A wide outline, a usual one, and one long chain.
+  var rng = random.new(7)
+  points = List.filled_by(1200, _ => Point {
+    position: u32(rng.below(position_count)),
+    value: u32(rng.below(limit)),
+    weight: (rng.below(2001) - 1000) * (1 << rng.below(40)),
+  })
+
+  tree = tree_of(points, position_count, value => Int(value) % depth_limit)
+  for _ in 0..100 {
+    (positions, values) = (random_span(edit rng, position_count), random_span(edit rng, limit))
+    expect tally_in(tree, position_count, positions, values)
+      == plain_tally(points, positions, values)
+  }
+}
+
+test "weights whose sizes add up to the largest Int don't overflow" {
+  half = Int.max_value() / 2
+  weights = [half * each(1, -1), each(1, -1), half * each(1, -1)]
+  points =
+    weights.map(weight => Point { position: u32(each(0..2)), value: u32(each(0..3)), weight })
+  expect_every_rectangle(points, 2, [0, 1, 0])
+}
