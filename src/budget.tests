@@ -1,5 +1,6 @@
-import ./index { Crossing, Index, Total }
+import ./index { Crossing, Total }
 import ./index_file
+import ./indexer
 import ./sheet { BadLine, Problem }
 import ./rows
 
@@ -24,7 +25,9 @@ fn quick_ledger(file: [u8]) -> Ledger {
   ledger
 }
 
-fn grand_total(file: [u8]) -> Total { Index.of([quick_ledger(file)]).total(Crossing.everything()) }
+fn grand_total(file: [u8]) -> Total {
+  index_file.decode(indexer.build([quick_ledger(file)])).total(Crossing.everything())
+}
 
 fn refusal(file: [u8]) -> (Int, Problem)? {
   _ = grand_total(file) catch BadLine(bad) { return (bad.number, bad.problem) }
@@ -65,7 +68,7 @@ test "a spreadsheet's unlabeled sum isn't counted as more spending" {
 
 // Returns the index that a ledger makes, or why there's none.
 fn outcome(read_ledger: fn() -> Ledger fails BadLine) -> List<u8> {
-  index_file.encode(Index.of([read_ledger()])) catch BadLine(bad) { copy bad.text().bytes }
+  indexer.build([read_ledger()]) catch BadLine(bad) { copy bad.text().bytes }
 }
 
 fn expect_plain_outcome(file: [u8]) {

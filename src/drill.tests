@@ -1,3 +1,5 @@
+import ./index_file
+import ./indexer
 import ./ledger { Ledger }
 import ./money { Money }
 
@@ -5,7 +7,7 @@ import ./money { Money }
 fn top_rows(lines: [(Str, Str, Money)], top: Count = 5) -> List<Text> {
   var ledger = Ledger()
   for (department, purpose, amount) in lines { ledger.add(department, purpose, amount) }
-  index = Index.of([ledger])
+  index = index_file.decode(indexer.build([ledger]))
   plan = Plan { goal: Goal { top, cover: 80 }, depth: 1, tree: none }
   drill(index, Crossing.everything(), plan).map(row => match row.subject {
     :remainder(count) => "{count} more = {row.total.amount}"

@@ -1,3 +1,6 @@
+import ./index_file
+import ./indexer
+import ./ledger { Ledger }
 import ./model { BudgetLine, path_of }
 
 fn index_of(lines: [BudgetLine]) -> Index {
@@ -6,7 +9,7 @@ fn index_of(lines: [BudgetLine]) -> Index {
     ledger.add(path_of(line.department), path_of(line.purpose), Money.units(line.cents))
   }
 
-  Index.of([ledger])
+  index_file.decode(indexer.build([ledger]))
 }
 
 // Each scope comes with the model's name for it.
@@ -49,7 +52,7 @@ test "a split keeps a child whose lines cancel, and leaves out one that has none
   ledger.add("Fire", "Fuel", -10)
   ledger.add("Parks", "Seeds", 3)
   fuel = Crossing { department: :whole(outline.root), purpose: :whole(1) }
-  expect Index.of([ledger]).split(fuel, :department)
+  expect index_file.decode(indexer.build([ledger])).split(fuel, :department)
     == [Part { crossing: Crossing { ..fuel, department: :whole(1) }, total: Total { lines: 2 } }]
 }
 
@@ -59,5 +62,6 @@ test "a budget is refused one cent before any total could overflow" {
   ledger.add("a", "x", Money.units(sign * (Int.max_value() - 1)))
   ledger.add("b", "y", Money.units(sign))
   expect ledger.add("c", "z", Money.units(each(1, -1, Int.min_value()))) fails :too_much_money
-  expect Index.of([ledger]).total(Crossing.everything()).amount.units == sign * Int.max_value()
+  expect index_file.decode(indexer.build([ledger])).total(Crossing.everything()).amount.units
+    == sign * Int.max_value()
 }

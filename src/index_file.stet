@@ -1,11 +1,22 @@
-// An index as it's saved: a signature, the index in the Bytes format, and then a little-endian
-// CRC-32C of both.
+// An index as it's saved: a signature, a version, the sizes of its two outlines in 8 bytes each,
+// those outlines, the wavelet tree, and then a CRC-32C of all that. Numbers are little-endian.
+//
+// The first release had no version, and put a whole index in the Bytes format after the signature.
 
 import bytes
 import crc
+import ./first_format/saved_index
 import ./index { Index }
+import ./outline { Outline }
+import ./tally { Span }
 
 pub const signature = "spending index\n"
+
+// The first release's files have 0x84 here.
+const version: u8 = 2
+
+const sizes_start = signature.size + 1
+const outlines_start = sizes_start + 2 * 8
 const checksum_size = 4
 
 pub table Unreadable | message: LogLine {
@@ -17,14 +28,20 @@ pub Unreadable is Shown {
   fn text(self) -> LogLine { @message }
 }
 
-pub fn encode(index: Index) -> List<u8> {
-  var file = copy signature.bytes
-  bytes.encode_to(index, edit file)
+pub fn encode(departments: Outline, purposes: Outline, take tree: List<List<u8>>) -> List<u8> {
+  var file = concat([signature, [version]])
+  for whole in [departments.bytes[..], purposes.bytes[..]] { file.put_le64(u64(whole.size)) }
+  file.reserve_exact(
+    departments.bytes.size + purposes.bytes.size + tree.sum(piece => piece.size) + checksum_size
+  )
+  file.extend(departments.bytes)
+  file.extend(purposes.bytes)
+  for piece in take tree { file.extend(piece) }
   file.put_le32(crc.crc32c(0, file))
   file
 }
 
-pub fn decode(file: [u8]) -> Index {
+pub fn decode(take file: List<u8>) -> Index {
   claim if succeeds {
     file.size >= 4 and file.load_le32(file.size - 4) == crc.crc32c(0, file[..file.size - 4])
   }
@@ -35,5 +52,32 @@ pub fn decode(file: [u8]) -> Index {
     fail Unreadable.damaged
   }
 
-  bytes.try_decode<Index>(file[signature.size..end]) else fail Unreadable.damaged
+  if file[signature.size] != version { return decode_first_format(file[signature.size..end]) }
+  (departments, purposes) = find_outlines(file, end)
+  Index(
+    outline_from(file[departments.start..departments.end]),
+    outline_from(file[purposes.start..purposes.end]),
+    :in_memory(file, purposes.end),
+  )
+}
+
+// Takes the first bytes of a file, whose checksum starts at `end`.
+fn find_outlines(top: [u8], end: Size) -> (Span, Span) {
+  first = span_from(outlines_start, top.le_i64(sizes_start), end)
+  (first, span_from(first.end, top.le_i64(sizes_start + 8), end))
+}
+
+fn span_from(start: Size, saved_size: Int?, limit: Size) -> Span {
+  size = saved_size else fail Unreadable.damaged
+  if not (0 <= size <= limit - start) { fail Unreadable.damaged }
+  Span { start, end: start + size }
+}
+
+fn outline_from(take saved: List<u8>) -> Outline {
+  Outline.from_bytes(saved) else fail Unreadable.damaged
+}
+
+fn decode_first_format(encoded: [u8]) -> Index {
+  saved = bytes.try_decode<saved_index.Index>(encoded) else fail Unreadable.damaged
+  Index(saved.departments.upgraded(), saved.purposes.upgraded(), :first_format(saved))
 }

@@ -7,6 +7,7 @@ import ./drill { Plan }
 import ./explanation { Count, Goal, Percent }
 import ./index { Crossing, Index, Tree }
 import ./index_file
+import ./indexer
 import ./ledger { Ledger }
 import ./report
 import ./sheet_file
@@ -106,8 +107,9 @@ fn build(source: cli.FileOrDash, target: cli.File) -> Text {
   claim before io.save(_, _, _) { read_budget returned _ and may_replace returned true }
 
   if not may_replace(target.path()) { fail WouldOverwrite { name: target.text() } }
-  index = Index.of(read_budget(source))
-  io.save(target.path(), index_file.encode(index))
+  file = indexer.build(read_budget(source))
+  io.save(target.path(), file)
+  index = index_file.decode(file)
   "Indexed {report.total_line(index.total(Crossing.everything()))}"
 }
 

@@ -249,3 +249,23 @@ test "one unknown branch among many gives no totals" with scenarios {
       == refused(`line 3: there's no purpose "Fuel"`)
   })
 }
+
+const sample_v1: [u8] = embed "../test/sample_v1.index"
+
+test "an index from the first release gives the same answers, and can be replaced" with scenarios {
+  with_sample(() => {
+    write_file("first", sample_v1)
+    write_file("asked.csv", sample)
+    for (name, options) in [
+      ("total", "-d Safety -p Staff/Overtime"),
+      ("split", "--by purpose -d Culture"),
+      ("drill", "--cover 100 --top 99 --depth 9"),
+      ("totals", "asked.csv"),
+    ] {
+      expect output("{name} first {options}") == output("{name} city {options}")
+    }
+
+    _ = output("build budget.csv -o first")
+    expect read_file_bytes("first") == read_file_bytes("city")
+  })
+}

@@ -1,7 +1,6 @@
 // A tree of named branches, such as a city's departments, numbered in preorder. A branch comes just
 // before all that's under it, so together they're one range of numbers.
 
-import bytes { Bytes }
 import unicode
 
 pub const root = 0
@@ -10,53 +9,126 @@ pub const root_path = "/"
 // A branch's position in its outline.
 pub type Branch = u32
 
-// `end` is the number after the last one under this branch. Children are in order of their names.
-// The root has no name, and is its own parent.
-data Node { name: Text, parent: Branch, end: Size, children: List<Branch> }
+// Every command loads two outlines, so they're used in the form that they're saved in: a record for
+// each branch, and then all the names, end to end.
+//
+// Children are in order of their names. The root has no name, and is its own parent.
+pub type Outline { pub readonly bytes: List<u8> } where is_in_preorder(bytes)
 
-pub type Outline { nodes: List<Node> } where is_in_preorder(nodes)
+// Where a record has its fields, which are little-endian. The first three take 4 bytes.
+const end_field = 0  // The number after the last one under this branch.
+const parent_field = 4
+const sorted_field = 8     // The nth record has the nth branch in order of parent and then name.
+const name_end_field = 12  // Where the branch's name ends among the bytes.
+const record_size = 20
 
-pub Outline is Bytes
+fn field(bytes: [u8], branch: Size, offset: Size) -> u32 {
+  bytes.load_le32(branch * record_size + offset)
+}
 
 // Whether each branch's range is its own number and then its children's ranges, with no gap and no
 // overlap. That's what makes a branch equal its own lines plus its children.
-fn is_in_preorder(nodes: [Node]) -> Bool {
-  for branch, node in nodes {
-    var next = branch + 1
-    for child in node.children {
-      if child != next or child >= nodes.size or nodes[child].parent != branch { return false }
-      next = nodes[child].end
+fn is_in_preorder(bytes: [u8]) -> Bool {
+  size = Int(bytes.le32(end_field) else 0)
+  if size == 0 or size * record_size > bytes.size { return false }
+  for branch in 0..size {
+    end = field(bytes, branch, end_field)
+    if end > size { return false }
+    var child = branch + 1
+    while child < end {
+      next = field(bytes, child, end_field)
+      if next <= child or field(bytes, child, parent_field) != branch { return false }
+      child = next
     }
 
-    if next != node.end { return false }
+    if child != end { return false }
   }
 
-  nodes.size > 0 and nodes[root].end == nodes.size
+  true
 }
 
-pub fn Outline.size(self) -> Size { @nodes.size }
+pub fn Outline.from_bytes(take bytes: List<u8>) -> Outline? {
+  if is_in_preorder(bytes) { Outline { bytes } } else { none }
+}
 
-pub fn Outline.end(self, branch: Branch) -> Size { @nodes[branch].end }
+// Takes each branch's parent and name, in preorder.
+pub fn Outline.from_branches(branches: [(Branch, Str)]) -> Outline {
+  var ends = List.filled_by(branches.size, branch => u32(branch + 1))
+  for branch, (parent, _) in reverse branches { ends[parent] = max(ends[parent], ends[branch]) }
 
-pub fn Outline.children(self, branch: Branch) -> [Branch] { @nodes[branch].children }
+  var sorted = List.filled_by(branches.size, branch => Branch(branch))
+  sorted.sort_by_int(branch => branches[branch].0)
+
+  var bytes = List<u8>(), name_end = branches.size * record_size
+  for branch, (parent, name) in branches {
+    name_end += name.size
+    for number in [ends[branch], parent, sorted[branch]] { bytes.put_le32(number) }
+    bytes.put_le64(u64(name_end))
+  }
+
+  for (_, name) in branches { bytes.extend(name) }
+
+  // allow(slow-guard): the numbering is checked once in a build.
+  Outline { bytes }
+}
+
+pub fn Outline.size(self) -> Size { @end(root) }
+
+pub fn Outline.end(self, branch: Branch) -> Size { field(@bytes, branch, end_field) }
+
+fn Outline.parent(self, branch: Branch) -> Branch { field(@bytes, branch, parent_field) }
+
+fn Outline.name(self, branch: Branch) -> [u8] {
+  if branch == root { return [] }
+  at = Int(branch) * record_size + name_end_field
+  @bytes[Int(@bytes.load_le64(at - record_size))..Int(@bytes.load_le64(at))]
+}
+
+pub fn Outline.children(self, branch: Branch) -> List<Branch> {
+  var children = List<Branch>(), next = Int(branch) + 1
+  while next < @end(branch) {
+    children.push(Branch(next))
+    next = @end(Branch(next))
+  }
+
+  children
+}
+
+// Returns how far each branch is below the root.
+pub fn Outline.depths(self) -> List<Size> {
+  var depths = List.filled(@size(), Size(0))
+  for branch in 1..@size() { depths[branch] = depths[@parent(Branch(branch))] + 1 }
+  depths
+}
 
 pub fn Outline.find(self, path: Str) -> Branch? {
   var branch: Branch = root
-  for name in try names_in(path) {
-    children = @children(branch)
-    branch = try children.get(children.partition_point(child => @nodes[child].name < name))
-    if @nodes[branch].name != name { return none }
+  for name in try names_in(path) { branch = try @child(branch, name) }
+  branch
+}
+
+fn Outline.child(self, parent: Branch, name: [u8]) -> Branch? {
+  var low: Size = 1, high = @size()
+  while low < high {
+    middle = (low + high) / 2
+    branch = field(@bytes, middle, sorted_field)
+    if @parent(branch) == parent and @name(branch) == name { return branch }
+    if @parent(branch) < parent or (@parent(branch) == parent and @name(branch).less(name)) {
+      low = middle + 1
+    } else {
+      high = middle
+    }
   }
 
-  branch
+  none
 }
 
 pub fn Outline.path(self, branch: Branch) -> Text {
   if branch == root { return root_path }
   var names = List<Str>(), ancestor = branch
   while ancestor != root {
-    names.push(@nodes[ancestor].name)
-    ancestor = @nodes[ancestor].parent
+    names.push(@name(ancestor).utf8() else panic("names are saved as UTF-8"))
+    ancestor = @parent(ancestor)
   }
 
   names.reversed().join("/")
@@ -74,48 +146,23 @@ fn names_in(path: Str) -> List<Str>? {
   if names.has("") { none } else { names }
 }
 
-// Collects paths in any order. A branch can't be numbered until they're all in, so till then it has
-// a draft number, which is always greater than its parent's.
-pub type Builder { children: List<Map<Text, Draft>> = [Map()] }
-
-pub type Draft = u32
-
-pub fn Builder.new() -> Builder { Builder {} }
-
-// Adds the branch and its ancestors if they're new. Returns none if a name is blank.
-pub fn Builder.add(edit self, path: Str) -> Draft? {
-  var draft: Draft = root
-  for name in try names_in(path) {
-    unused = Draft(@children.size)
-    draft = @children[draft].get_or_insert(name, unused)
-    if draft == unused { @children.push(Map()) }
-  }
-
-  draft
-}
-
-// Returns the outline, and the branch that each draft number became.
-pub fn Builder.finish(self) -> (Outline, List<Branch>) {
-  var sizes = List.filled(@children.size, 1)
-  for draft, children in reverse @children {
-    for _, child in children { sizes[draft] += sizes[child] }
-  }
-
-  var branches = List.filled(sizes.size, Branch(root))
-  var nodes =
-    List.filled(sizes.size, Node { name: "", parent: root, end: sizes.size, children: [] })
-  for draft, children in @children {
-    parent = branches[draft]
-    var next = Int(parent) + 1
-    for child in children.entry_list().sorted_by(entry => entry.key[..]) {
-      end = next + sizes[child.value]
-      branches[child.value] = Branch(next)
-      nodes[parent].children.push(Branch(next))
-      nodes[next] = Node { name: child.key, parent, end, children: [] }
-      next = end
+// Returns the outline that the paths spell out, and the branch that each of them names.
+pub fn from_paths(paths: [Text]) -> (Outline, List<Branch>) {
+  // Sorting the paths, name by name, puts their branches in preorder.
+  routes = paths.map(path => names_in(path) else panic("a path has no blank names"))
+  var branches: List<(Branch, Str)> = [(root, "")], named = List.filled(paths.size, Branch(root))
+  var ancestors: List<Branch> = [root], previous: [Str] = []
+  for at in routes.sorted_indexes((a, b) => a < b) {
+    names = routes[at]
+    shared = names.common_prefix(previous).size
+    ancestors.truncate(shared + 1)
+    for name in names[shared..] {
+      branches.push((ancestors[ancestors.size - 1], name))
+      ancestors.push(Branch(branches.size - 1))
     }
+
+    (named[at], previous) = (ancestors[names.size], names)
   }
 
-  // allow(slow-guard): the numbering is checked once in a build.
-  (Outline { nodes }, branches)
+  (Outline.from_branches(branches), named)
 }

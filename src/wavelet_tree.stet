@@ -41,6 +41,8 @@ data Visit { level: Size, bits_at: Size, sums_at: Size, entries: Size, is_counte
 // values alone, so one route serves for any number of tallies.
 pub type Route { visits: List<Visit> }
 
+pub fn Route.nowhere() -> Route { Route { visits: [] } }
+
 // A tree of 2^32 values has fewer levels than this.
 const max_levels = 16
 
