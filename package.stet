@@ -5,4 +5,4 @@ limits src/main.stet
   may read args
   may edit $--out
   only src/main may use files except files.read
-  only src/main, src/sheet_file may use files.read
+  only src/main, src/index_file, src/sheet_file, src/store may use files.read

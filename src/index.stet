@@ -20,7 +20,7 @@ pub data Total { amount: Money = 0, lines: Int = 0 }
 
 pub data Part { crossing: Crossing, total: Total }
 
-pub type Index { departments: Outline, purposes: Outline, lines: Store }
+pub type Index { departments: Outline, purposes: Outline, pub readonly lines: Store }
 
 pub fn Index.new(take departments: Outline, take purposes: Outline, take lines: Store) -> Index {
   Index { departments, purposes, lines }
@@ -58,11 +58,13 @@ pub fn Index.total(self, crossing: Crossing) -> Total {
 // has no lines is left out.
 pub fn Index.split(self, crossing: Crossing, tree: Tree) -> List<Part> {
   scopes = crossing.scope(tree).parts(@outline(tree))
-  var band = @band_in(@lines, crossing.purpose)
+  loaded = @lines.loaded_for(scopes.size)
+  lines: read Store = if loaded is some(store) { store } else { @lines }
+  var band = @band_in(lines, crossing.purpose)
   scopes.filter_map(scope => {
     narrower = crossing.with_scope(tree, scope)
-    if tree is :purpose { band = @band_in(@lines, scope) }
-    total = @total_in(@lines, band, narrower.department)
+    if tree is :purpose { band = @band_in(lines, scope) }
+    total = @total_in(lines, band, narrower.department)
     if total.lines == 0 { none } else { Part { crossing: narrower, total } }
   })
 }

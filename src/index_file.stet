@@ -4,10 +4,14 @@
 // The first release had no version, and put a whole index in the Bytes format after the signature.
 
 import bytes
+import cores
 import crc
+import io
+import ./checksum
 import ./first_format/saved_index
 import ./index { Index }
 import ./outline { Outline }
+import ./store { read_span }
 import ./tally { Span }
 
 pub const signature = "spending index\n"
@@ -59,6 +63,71 @@ pub fn decode(take file: List<u8>) -> Index {
     outline_from(file[purposes.start..purposes.end]),
     :in_memory(file, purposes.end),
   )
+}
+
+// A file that's larger than this is checked in pieces of this size, on all cores.
+const usual_piece_size = 1 << 20
+
+// A piece passes through a buffer that fits in a core's own cache.
+const buffer_size = 1 << 17
+
+// Passes an index to `ask`. All of the file is checked first, but of a large one only the outlines
+// are kept, and the tree is read again where the questions lead.
+pub fn with_open<E>(
+  path: Path,
+  ask: fn(Index) -> Text fails E | io.Error,
+  piece_size: Size = usual_piece_size,
+) -> Text {
+  file = io.open(path)
+  before = file.stat()
+  if before.kind is not :file or before.size <= piece_size { return ask(decode(file.read_all())) }
+  index = open_large(file, before.size, piece_size)
+  answer = ask(index)
+
+  // A build replaces the file and leaves this one alone, but another program might write over it.
+  if index.lines is :on_disk(opened, _) and opened.stat() != before { fail opened.error(:changed) }
+  answer
+}
+
+data Piece { sum: u32, outline: Outline? = none }
+
+fn open_large(take file: io.File, size: Size, piece_size: Size) -> Index {
+  top = read_span(file, Span { start: 0, end: min(outlines_start, size) })
+  if not top.starts_with(signature) { fail Unreadable.not_an_index }
+  if top.get(signature.size) != version { return decode(file.read_all()) }
+
+  end = size - checksum_size
+  (departments, purposes) = find_outlines(top, end)
+  var pieces: List<Span> = [departments, purposes]
+  for start in purposes.end..end by piece_size {
+    pieces.push(Span { start, end: min(start + piece_size, end) })
+  }
+
+  var checked = cores.map(pieces, piece => {
+    if piece.start >= purposes.end { return Piece { sum: checksum_of(file, piece) } }
+    saved = read_span(file, piece)
+    Piece { sum: crc.crc32c(0, saved), outline: Outline.from_bytes(saved) }
+  })
+
+  var sum = crc.crc32c(0, top)
+  for at, piece in pieces { sum = checksum.join(sum, checked[at].sum, piece.size()) }
+  if read_span(file, Span { start: end, end: size }).load_le32(0) != sum { fail Unreadable.damaged }
+  Index(
+    checked[0].outline.take() else fail Unreadable.damaged,
+    checked[1].outline.take() else fail Unreadable.damaged,
+    :on_disk(file, Span { start: purposes.end, end }),
+  )
+}
+
+fn checksum_of(file: io.File, piece: Span) -> u32 {
+  var buffer = List.filled(min(buffer_size, piece.size()), u8(0)), sum = u32(0)
+  for at in piece.start..piece.end by buffer_size {
+    edit room = buffer.first_items(piece.end - at)
+    if file.read_at(at, edit room) < room.size { fail file.error(:changed) }
+    sum = crc.crc32c(sum, room)
+  }
+
+  sum
 }
 
 // Takes the first bytes of a file, whose checksum starts at `end`.

@@ -1,9 +1,16 @@
+import system { FakeDisk }
 import ./index { Crossing, Total }
 import ./indexer
 import ./ledger { Ledger }
+import ./drill { Plan }
+import ./explanation { Goal }
+import ./money { Money }
+import ./report
 
 const first_release: [u8] = embed "../test/two_lines.index"
 const second_release: [u8] = embed "../test/two_lines_v2.index"
+
+with Fs, Disk, FileInfo, FileControl = FakeDisk.new()
 
 fn sample_file() -> List<u8> {
   var ledger = Ledger()
@@ -45,4 +52,65 @@ test "a file that's cut short or added to is refused" {
   for size in 0..signature.size { expect decode(file[..size]) fails :not_an_index }
   for size in signature.size..file.size { expect decode(file[..size]) fails :damaged }
   expect decode(file + [0]) fails :damaged
+}
+
+// Tiny pieces make any file a large one.
+fn drill_from_disk(file: [u8], piece_size: Size = 100) -> Text {
+  Fs.files["index"] = file
+  with_open("index", drill_all, piece_size)
+}
+
+fn drill_all(index: Index) -> Text {
+  plan = Plan { goal: Goal { top: 3, cover: 100 }, depth: 2, tree: none }
+  report.drill_table(index, Crossing.everything(), plan)
+}
+
+test "a large file is refused for a flipped bit in any byte, or for any other size" {
+  var file = each(sample_file(), copy first_release)
+  expect drill_from_disk(file) == drill_all(decode(file))
+  for at in 0..file.size {
+    reason = if at < signature.size { Unreadable.not_an_index } else { Unreadable.damaged }
+    expect refusal_from_disk(file[..at]) == reason
+    file[at] ^= u8(1) << (at % 8)
+    expect refusal_from_disk(file) == reason
+    file[at] ^= u8(1) << (at % 8)
+  }
+
+  expect refusal_from_disk(file + [0]) == :damaged
+}
+
+fn refusal_from_disk(file: [u8]) -> Unreadable? {
+  _ = drill_from_disk(file, 500) catch Unreadable(reason) { return reason }
+  none
+}
+
+// Its tree is large enough that a narrow split reads it in place, and a wide one loads it.
+fn large_file() -> List<u8> {
+  var ledger = Ledger()
+  for n in 0..14_000 {
+    ledger.add(
+      "d{n % 3}/{n % 97}",
+      "p{n % 4}/{n % 37}",
+      Money.units((n % 7 - 2) * n * 10_000_000_007),
+    )
+  }
+
+  indexer.build([ledger])
+}
+
+test "a tree that's read in place gives the answers that it does in memory" {
+  file = large_file()
+  expect drill_from_disk(file, 1 << 14) == drill_all(decode(file))
+  _ = with_open("index", index => {
+    expect index.lines.loaded_for(5) is none and index.lines.loaded_for(32) is not none
+    ""
+  }, 1 << 14)
+}
+
+test "there's no answer if the file is written over after it's checked" {
+  io.save("index", sample_file())
+  expect with_open("index", _ => {
+    io.open_to_write("index").write_at(sample_file().size, [0])
+    ""
+  }, 100) fails io.Error { reason: :changed, .. }
 }

@@ -84,21 +84,18 @@ fn main() -> u8 {
 fn run(command: Command) -> Text {
   match command {
     :build(source, options) => build(source, options.out)
-    :total(file, options) => {
-      index = load(file)
+    :total(file, options) => index_file.with_open(file.path(), index => {
       report.total_line(index.total(index.find(options.department, options.purpose)))
-    }
-    :totals(file, crossings) => totals(load(file), crossings)
-    :split(file, options) => {
-      index = load(file)
+    })
+    :totals(file, crossings) => totals(index_file.decode(io.read(file.path())), crossings)
+    :split(file, options) => index_file.with_open(file.path(), index => {
       report.split_table(index, index.find(options.department, options.purpose), options.tree)
-    }
-    :drill(file, options) => {
-      index = load(file)
+    })
+    :drill(file, options) => index_file.with_open(file.path(), index => {
       goal = Goal { top: options.top, cover: options.cover }
       plan = Plan { goal, depth: options.depth, tree: options.tree }
       report.drill_table(index, index.find(options.department, options.purpose), plan)
-    }
+    })
   }
 }
 
@@ -139,5 +136,3 @@ fn totals(index: Index, crossings: cli.FileOrDash) -> Text {
   io.reader_or_stdin(crossings.path()).each_line(line => batch.add_line(index, line))
   batch.finish()
 }
-
-fn load(file: cli.File) -> Index { index_file.decode(io.read(file.path())) }

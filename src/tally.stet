@@ -1,6 +1,8 @@
 // The numbers in start..end.
 pub data Span { start: Size, end: Size } where start <= end
 
+pub fn Span.size(self) -> Size { @end - @start }
+
 pub fn Span.is_empty(self) -> Bool { @start == @end }
 
 // How many points there are, and what they weigh together.

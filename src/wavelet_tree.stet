@@ -31,7 +31,7 @@ pub const reach = max(family_reach, running_sums.block_reach)
 // Wherever a tree's bytes are kept.
 pub trait Source {
   type Failure
-  read(edit self, at: Size, size: Size) -> [u8] fails Self.Failure
+  view<R: Plain>(self, at: Size, size: Size, f: fn([u8]) -> R) -> R fails Self.Failure
 }
 
 // A node on the way to some values. Its tally is counted if it has only those values.
@@ -46,15 +46,14 @@ pub fn Route.nowhere() -> Route { Route { visits: [] } }
 // A tree of 2^32 values has fewer levels than this.
 const max_levels = 16
 
-pub fn Route.to<S: Source>(edit source: S, position_count: Size, values: Span) -> Route
-    fails S.Failure {
+pub fn Route.to<S: Source>(source: S, position_count: Size, values: Span) -> Route fails S.Failure {
   var visits = List<Visit>()
-  visit_family(edit source, 0, 0, position_count, values, edit visits)
+  visit_family(source, 0, 0, position_count, values, edit visits)
   Route { visits }
 }
 
 fn visit_family<S: Source>(
-  edit source: S,
+  source: S,
   start: Size,
   level: Size,
   parent_entries: Size,
@@ -65,72 +64,79 @@ fn visit_family<S: Source>(
 
   // Only the first and last of the nodes that are reached can have other values too.
   var partly_wanted = List<(Visit, Size)>()
-  family = source.read(start, family_reach)
-  for record in family[1..][..Int(family[0]) * record_size].chunks(record_size) {
-    (first, last) = (Int(record.load_le32(0)), Int(record.load_le32(4)))
-    if last < values.start or first >= values.end { continue }
-    bits_at = start + Int(record.load_le64(12))
-    visit = Visit {
-      level,
-      bits_at,
-      sums_at: bits_at + bit_vector.byte_size(parent_entries),
-      entries: record.load_le32(8),
-      is_counted: values.start <= first and last < values.end,
-    }
+  source.view(start, family_reach, family => {
+    for record in family[1..][..Int(family[0]) * record_size].chunks(record_size) {
+      (first, last) = (Int(record.load_le32(0)), Int(record.load_le32(4)))
+      if last < values.start or first >= values.end { continue }
+      bits_at = start + Int(record.load_le64(12))
+      visit = Visit {
+        level,
+        bits_at,
+        sums_at: bits_at + bit_vector.byte_size(parent_entries),
+        entries: record.load_le32(8),
+        is_counted: values.start <= first and last < values.end,
+      }
 
-    if visit.is_counted {
-      visits.push(visit)
-    } else {
-      partly_wanted.push((visit, start + Int(record.load_le64(20))))
+      if visit.is_counted {
+        visits.push(visit)
+      } else {
+        partly_wanted.push((visit, start + Int(record.load_le64(20))))
+      }
     }
-  }
+  })
 
   for (visit, children_at) in partly_wanted {
     visits.push(visit)
-    visit_family(edit source, children_at, level + 1, visit.entries, values, edit visits)
+    visit_family(source, children_at, level + 1, visit.entries, values, edit visits)
   }
 }
 
 // Adds up the route's points whose position is in the span.
-pub simd fn Route.tally<S: Source>(self, edit source: S, positions: Span) -> Tally fails S.Failure {
+pub simd fn Route.tally<S: Source>(self, source: S, positions: Span) -> Tally fails S.Failure {
   // A node's parent is the last to be visited at the level above, and its span is at `level` here.
   var spans = [positions; max_levels + 1], tally = Tally {}
   for visit in @visits {
     var span = spans[visit.level]
     if not span.is_empty() {
       span = Span {
-        start: entries_before(edit source, visit, span.start),
-        end: entries_before(edit source, visit, span.end),
+        start: entries_before(source, visit, span.start),
+        end: entries_before(source, visit, span.end),
       }
     }
 
     spans[visit.level + 1] = span
     if visit.is_counted and not span.is_empty() {
-      below = sum_before(edit source, visit, span.start)
-      tally = tally.plus(sum_before(edit source, visit, span.end).minus(below))
+      below = sum_before(source, visit, span.start)
+      tally = tally.plus(sum_before(source, visit, span.end).minus(below))
     }
   }
 
   tally
 }
 
-inline fn entries_before<S: Source>(edit source: S, node: Visit, parent_entry: Size) -> Size
+inline fn entries_before<S: Source>(source: S, node: Visit, parent_entry: Size) -> Size
     fails S.Failure {
-  block = source.read(node.bits_at + bit_vector.block_start(parent_entry), bit_vector.block_reach)
-  bit_vector.ones_before(block, parent_entry)
+  start = node.bits_at + bit_vector.block_start(parent_entry)
+  source.view(start, bit_vector.block_reach, block => bit_vector.ones_before(block, parent_entry))
 }
 
-inline fn sum_before<S: Source>(edit source: S, node: Visit, entry: Size) -> Tally fails S.Failure {
+inline fn sum_before<S: Source>(source: S, node: Visit, entry: Size) -> Tally fails S.Failure {
   if entry == 0 { return Tally {} }
-  pointer =
-    source.read(node.sums_at + running_sums.pointer_start(entry), running_sums.pointer_reach)
-  start = node.sums_at + running_sums.block_start(pointer)
-  running_sums.sum_before(source.read(start, running_sums.block_reach), entry, node.entries)
+  pointer_at = node.sums_at + running_sums.pointer_start(entry)
+  start =
+    node.sums_at + source.view(pointer_at, running_sums.pointer_reach, running_sums.block_start)
+  source.view(
+    start,
+    running_sums.block_reach,
+    block => running_sums.sum_before(block, entry, node.entries),
+  )
 }
 
 // A tree that's all in memory.
 pub data InMemory { bytes: [u8] }
 
 pub InMemory is Source {
-  inline fn read(edit self, at: Size, size: Size) -> [u8] { @bytes[at..at + size] }
+  inline fn view<R: Plain>(self, at: Size, size: Size, f: fn([u8]) -> R) -> R {
+    f(@bytes[at..at + size])
+  }
 }

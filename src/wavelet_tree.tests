@@ -33,8 +33,8 @@ fn tree_of(points: [Point], position_count: Size, fork_depth: fn(u32) -> Size) -
 }
 
 fn tally_in(tree: [u8], position_count: Size, positions: Span, values: Span) -> Tally {
-  var source = InMemory { bytes: tree }
-  Route.to(edit source, position_count, values).tally(edit source, positions)
+  source = InMemory { bytes: tree }
+  Route.to(source, position_count, values).tally(source, positions)
 }
 
 fn spans_up_to(limit: Size) -> List<Span> {
