@@ -51,7 +51,7 @@ fn Index.find_scope(self, tree: Tree, path: Str) -> Scope {
 }
 
 pub fn Index.total(self, crossing: Crossing) -> Total {
-  @total_in(@lines, @band_in(@lines, crossing.purpose), crossing.department)
+  @total_in(@lines, @band(crossing.purpose), crossing.department)
 }
 
 // Divides a crossing along one tree, into its branch's own lines and then each child. A part that
@@ -69,12 +69,17 @@ pub fn Index.split(self, crossing: Crossing, tree: Tree) -> List<Part> {
   })
 }
 
+// A crossing's total is the tally of its department's span in its purpose's band.
+pub fn Index.span(self, department: Scope) -> Span { department.span(@departments) }
+
+pub fn Index.band(self, purpose: Scope) -> Band { @band_in(@lines, purpose) }
+
 fn Index.band_in(self, lines: Store, purpose: Scope) -> Band {
   lines.band(@departments.size(), purpose.span(@purposes))
 }
 
 fn Index.total_in(self, lines: Store, band: Band, department: Scope) -> Total {
-  tally = lines.tally(band, department.span(@departments))
+  tally = lines.tally(band, @span(department))
   Total { amount: Money.units(tally.weight), lines: tally.count }
 }
 

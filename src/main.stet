@@ -1,7 +1,8 @@
 import cli
+import cores
 import io
 import system
-import ./batch { Batch }
+import ./batch { Batch, Questions }
 import ./budget
 import ./drill { Plan }
 import ./explanation { Count, Goal, Percent }
@@ -11,6 +12,7 @@ import ./indexer
 import ./ledger { Ledger }
 import ./report
 import ./sheet_file
+import ./tally { Span }
 
 // Totals city spending for any department and any purpose at once.
 type Command =
@@ -76,18 +78,22 @@ fn main() -> u8 {
     return io.report(1, "spending: {system.unquoted_line("{e}")}")
   }
 
-  Console.print(answer.trim_suffix("\n"))
+  Stdout.write(answer)
   0
 }
 
-// Returns all that there is to print, so that a command that fails prints no part of an answer.
+// Returns what's left to print. Nothing is printed before that until nothing more can be refused,
+// so that a command that fails prints no part of an answer.
 fn run(command: Command) -> Text {
   match command {
     :build(source, options) => build(source, options.out)
     :total(file, options) => index_file.with_open(file.path(), index => {
       report.total_line(index.total(index.find(options.department, options.purpose)))
     })
-    :totals(file, crossings) => totals(index_file.decode(io.read(file.path())), crossings)
+    :totals(file, crossings) => {
+      print_totals(index_file.decode(io.read(file.path())), crossings)
+      ""
+    }
     :split(file, options) => index_file.with_open(file.path(), index => {
       report.split_table(index, index.find(options.department, options.purpose), options.tree)
     })
@@ -131,8 +137,33 @@ fn may_replace(path: Path) -> Bool {
   file.fill(index_file.signature.size) == 0 or file.buffered().starts_with(index_file.signature)
 }
 
-fn totals(index: Index, crossings: cli.FileOrDash) -> Text {
-  var batch = Batch()
-  io.reader_or_stdin(crossings.path()).each_line(line => batch.add_line(index, line))
-  batch.finish()
+// The cores answer this many questions at a time.
+const chunk_size = 4096
+
+fn print_totals(index: Index, crossings: cli.FileOrDash) {
+  parts = sheet_file.read(
+    crossings.path(),
+    batch.columns,
+    Questions(),
+    (edit questions, stretch) => questions.add_stretch(index, stretch),
+    (edit questions, sheet) => questions.add_row(index, sheet),
+    _ => true,
+  )
+
+  batches = cores.map(parts, questions => Batch(index, questions))
+  var chunks = List<(Size, Span)>()
+  for number, part in batches {
+    for start in 0..part.size() by chunk_size {
+      chunks.push((number, Span { start, end: min(start + chunk_size, part.size()) }))
+    }
+  }
+
+  Stdout.write(batch.heading)
+  cores.fold(
+    chunks,
+    :in_order,
+    (),
+    ((number, chunk)) => batches[number].answers(index, chunk),
+    (edit _, take answers) => Stdout.write(answers),
+  )
 }

@@ -1,3 +1,4 @@
+import csv
 import server/scenarios {
   CommandResult, check_all_or_nothing, check_concurrent, read_file_bytes, run_command, write_file,
 }
@@ -267,5 +268,50 @@ test "an index from the first release gives the same answers, and can be replace
 
     _ = output("build budget.csv -o first")
     expect read_file_bytes("first") == read_file_bytes("city")
+  })
+}
+
+// The plain way to answer `totals`: the csv library reads and writes every row.
+fn plain_totals(index: Index, asked: Str) -> Text {
+  var answers = csv.Writer.for_programs(',', line_ending: :lf)
+  answers.write_row(["department", "purpose", "amount", "lines"])
+  for row in csv.rows(asked, ',')[1..] {
+    total = index.total(index.find(row[0], row[1]))
+    answers.write_row([row[0], row[1], total.amount.text(), total.lines.text()])
+  }
+
+  answers.take_text()
+}
+
+const odd_paths: List<Text> = [
+  "/",
+  "a",
+  " a ",
+  `"a"`,
+  "a/b",
+  `"a,b"`,
+  `"a""b"`,
+  "=1",
+  "\u{feff}a",
+  "#a",
+  "\ta",
+  "\"a\nb\"",
+]
+
+test "many totals repeat each path as the csv library writes it" with scenarios {
+  paths = odd_paths[..odd_paths.size - each(0, 1)]  // The last one makes a stretch irregular.
+  var budget: Text = header, asked = "department,purpose\n"
+  for i, department in paths {
+    for j, purpose in paths {
+      budget.add("{department},{purpose},{(i - j) * 7}.{(i * j % 100).zero_pad(2)}\n")
+      asked.add("{department},{purpose}\n")
+    }
+  }
+
+  asked.add("a,/\n".repeat(chunk_size))
+  with_sample(() => {
+    _ = output("build - -o city", budget)
+    index = index_file.decode(read_file_bytes("city") else panic("it was just built"))
+    expect output("totals city -", asked) == plain_totals(index, asked)
   })
 }

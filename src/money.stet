@@ -47,3 +47,11 @@ pub inline fn parse_usual(text: [u8], size: Size) -> Int? {
   dollars = Int((fours *% (10_000 << 32 | 1)) >> 32)
   (dollars * 100 + Int(tens) * 10 + units) * (1 - 2 * sign_size)
 }
+
+// Appends an amount as its `text` has it.
+pub inline fn write_cents(edit out: List<u8>, cents: Int) {
+  if cents < 0 { out.push('-') }
+  size = cents.abs()
+  out.extend_number(size / 100, 10)
+  out.extend(['.', '0' + u8(size / 10 % 10), '0' + u8(size % 10)])
+}

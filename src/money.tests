@@ -46,3 +46,10 @@ test "the quick way never disagrees, whichever byte is changed" {
     if usual(written[..at]) is some(cents) { expect parse(written[..at])?.units == cents }
   }
 }
+
+test "cents are written as an amount's text is" (cents: Int) {
+  if cents == Int.min_value() { return }  // No budget that's accepted has this total.
+  var out = List<u8>()
+  write_cents(edit out, cents)
+  expect out == Money.units(cents).text().bytes
+}
