@@ -45,10 +45,12 @@ pub inline fn write<T>(
 pub inline fn ones_before(block: [u8], position: Size) -> Size {
   require block.size >= block_reach
 
-  var ones = Int(block.load_le32(0))
-  for word in 0..block_bits / 64 {
-    wanted = (position % block_bits - 64 * word).clamp(0, 64)
-    ones += bits_below(block.load_le64(count_size + 8 * word), wanted).count_ones()
+  // Every word is counted, since it can't be predicted how many are wanted.
+  (whole_words, spare_bits) = (position % block_bits / 64, position % 64)
+  last = block.load_le64(count_size + 8 * whole_words)
+  var ones = Int(block.load_le32(0)) + (last & ((u64(1) << spare_bits) - 1)).count_ones()
+  for word in 0..block_bits / 64 - 1 {
+    ones += block.load_le64(count_size + 8 * word).count_ones() * Int(word < whole_words)
   }
 
   ones
@@ -61,6 +63,5 @@ pub inline fn bits_below(bits: u64, end: BitCount) -> u64 {
     (result >> at) & 1 == if at < end { (bits >> at) & 1 } else { 0 }
   }
 
-  // A shift by 64 isn't allowed, and two shifts avoid a branch that can't be predicted.
-  bits & ~((~u64(0) <<% (end / 2)) <<% (end - end / 2))
+  if end == 64 { bits } else { bits & ((u64(1) << end) - 1) }
 }

@@ -6,7 +6,7 @@
 
 import ./money { Money }
 import ./outline { Branch, Outline }
-import ./store { Band, Store }
+import ./store { Store }
 import ./tally { Span }
 
 pub type Tree = department | purpose
@@ -51,36 +51,41 @@ fn Index.find_scope(self, tree: Tree, path: Str) -> Scope {
 }
 
 pub fn Index.total(self, crossing: Crossing) -> Total {
-  @total_in(@lines, @band(crossing.purpose), crossing.department)
+  @totals(@lines, crossing.purpose, [crossing.department])[0]
+}
+
+// Totals one purpose in each of several departments. `lines` is the index's own, or a copy of them
+// from `loaded_for`.
+pub fn Index.totals(self, lines: Store, purpose: Scope, departments: [Scope]) -> List<Total> {
+  spans = departments.map(scope => scope.span(@departments))
+  lines.tallies(@departments.size(), purpose.span(@purposes), spans)
+    .map(tally => Total { amount: Money.units(tally.weight), lines: tally.count })
+}
+
+// Returns a copy of the lines in memory, if that's quicker for totals of this many purposes.
+pub fn Index.loaded_for(self, purpose_count: Size) -> Store? {
+  @lines.loaded_for(@departments.size(), purpose_count)
 }
 
 // Divides a crossing along one tree, into its branch's own lines and then each child. A part that
 // has no lines is left out.
 pub fn Index.split(self, crossing: Crossing, tree: Tree) -> List<Part> {
   scopes = crossing.scope(tree).parts(@outline(tree))
-  loaded = @lines.loaded_for(scopes.size)
-  lines: read Store = if loaded is some(store) { store } else { @lines }
-  var band = @band_in(lines, crossing.purpose)
-  scopes.filter_map(scope => {
-    narrower = crossing.with_scope(tree, scope)
-    if tree is :purpose { band = @band_in(lines, scope) }
-    total = @total_in(lines, band, narrower.department)
-    if total.lines == 0 { none } else { Part { crossing: narrower, total } }
-  })
-}
+  totals = match tree {
+    :department => @totals(@lines, crossing.purpose, scopes)
+    :purpose => {
+      loaded = @loaded_for(scopes.size)
+      lines: read Store = if loaded is some(store) { store } else { @lines }
+      scopes.map(scope => @totals(lines, scope, [crossing.department])[0])
+    }
+  }
 
-// A crossing's total is the tally of its department's span in its purpose's band.
-pub fn Index.span(self, department: Scope) -> Span { department.span(@departments) }
-
-pub fn Index.band(self, purpose: Scope) -> Band { @band_in(@lines, purpose) }
-
-fn Index.band_in(self, lines: Store, purpose: Scope) -> Band {
-  lines.band(@departments.size(), purpose.span(@purposes))
-}
-
-fn Index.total_in(self, lines: Store, band: Band, department: Scope) -> Total {
-  tally = lines.tally(band, @span(department))
-  Total { amount: Money.units(tally.weight), lines: tally.count }
+  List
+    .filled_by(scopes.size, at => Part {
+      crossing: crossing.with_scope(tree, scopes[at]),
+      total: totals[at],
+    })
+    .into_filtered(part => part.total.lines > 0)
 }
 
 pub fn Crossing.everything() -> Crossing {

@@ -11,7 +11,7 @@ import ./checksum
 import ./first_format/saved_index
 import ./index { Index }
 import ./outline { Outline }
-import ./store { read_span }
+import ./store { read_into, read_span }
 import ./tally { Span }
 
 pub const signature = "spending index\n"
@@ -73,11 +73,11 @@ const buffer_size = 1 << 17
 
 // Passes an index to `ask`. All of the file is checked first, but of a large one only the outlines
 // are kept, and the tree is read again where the questions lead.
-pub fn with_open<E>(
+pub fn with_open<R: Owned, E>(
   path: Path,
-  ask: fn(Index) -> Text fails E | io.Error,
+  ask: fn(Index) -> R fails E | io.Error,
   piece_size: Size = usual_piece_size,
-) -> Text {
+) -> R {
   file = io.open(path)
   before = file.stat()
   if before.kind is not :file or before.size <= piece_size { return ask(decode(file.read_all())) }
@@ -123,7 +123,7 @@ fn checksum_of(file: io.File, piece: Span) -> u32 {
   var buffer = List.filled(min(buffer_size, piece.size()), u8(0)), sum = u32(0)
   for at in piece.start..piece.end by buffer_size {
     edit room = buffer.first_items(piece.end - at)
-    if file.read_at(at, edit room) < room.size { fail file.error(:changed) }
+    read_into(file, at, edit room)
     sum = crc.crc32c(sum, room)
   }
 

@@ -87,10 +87,10 @@ fn refusal_from_disk(file: [u8]) -> Unreadable? {
 // Its tree is large enough that a narrow split reads it in place, and a wide one loads it.
 fn large_file() -> List<u8> {
   var ledger = Ledger()
-  for n in 0..14_000 {
+  for n in 0..8000 {
     ledger.add(
-      "d{n % 3}/{n % 97}",
-      "p{n % 4}/{n % 37}",
+      "d{n % 3}/{n % 997}",
+      "p{n % 4}/{n % 101}",
       Money.units((n % 7 - 2) * n * 10_000_000_007),
     )
   }
@@ -102,7 +102,7 @@ test "a tree that's read in place gives the answers that it does in memory" {
   file = large_file()
   expect drill_from_disk(file, 1 << 14) == drill_all(decode(file))
   _ = with_open("index", index => {
-    expect index.lines.loaded_for(5) is none and index.lines.loaded_for(32) is not none
+    expect index.loaded_for(5) is none and index.loaded_for(102) is not none
     ""
   }, 1 << 14)
 }

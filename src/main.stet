@@ -1,8 +1,7 @@
 import cli
-import cores
 import io
 import system
-import ./batch { Batch, Questions }
+import ./batch { Answers, Questions }
 import ./budget
 import ./drill { Plan }
 import ./explanation { Count, Goal, Percent }
@@ -12,7 +11,6 @@ import ./indexer
 import ./ledger { Ledger }
 import ./report
 import ./sheet_file
-import ./tally { Span }
 
 // Totals city spending for any department and any purpose at once.
 type Command =
@@ -91,7 +89,9 @@ fn run(command: Command) -> Text {
       report.total_line(index.total(index.find(options.department, options.purpose)))
     })
     :totals(file, crossings) => {
-      print_totals(index_file.decode(io.read(file.path())), crossings)
+      index_file
+        .with_open(file.path(), index => Answers(index, read_questions(index, crossings)))
+        .print()
       ""
     }
     :split(file, options) => index_file.with_open(file.path(), index => {
@@ -137,33 +137,13 @@ fn may_replace(path: Path) -> Bool {
   file.fill(index_file.signature.size) == 0 or file.buffered().starts_with(index_file.signature)
 }
 
-// The cores answer this many questions at a time.
-const chunk_size = 4096
-
-fn print_totals(index: Index, crossings: cli.FileOrDash) {
-  parts = sheet_file.read(
+fn read_questions(index: Index, crossings: cli.FileOrDash) -> List<Questions> {
+  sheet_file.read(
     crossings.path(),
     batch.columns,
     Questions(),
     (edit questions, stretch) => questions.add_stretch(index, stretch),
     (edit questions, sheet) => questions.add_row(index, sheet),
     _ => true,
-  )
-
-  batches = cores.map(parts, questions => Batch(index, questions))
-  var chunks = List<(Size, Span)>()
-  for number, part in batches {
-    for start in 0..part.size() by chunk_size {
-      chunks.push((number, Span { start, end: min(start + chunk_size, part.size()) }))
-    }
-  }
-
-  Stdout.write(batch.heading)
-  cores.fold(
-    chunks,
-    :in_order,
-    (),
-    ((number, chunk)) => batches[number].answers(index, chunk),
-    (edit _, take answers) => Stdout.write(answers),
   )
 }

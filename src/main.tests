@@ -308,7 +308,7 @@ test "many totals repeat each path as the csv library writes it" with scenarios 
     }
   }
 
-  asked.add("a,/\n".repeat(chunk_size))
+  asked.add("a,/\n".repeat(2 * batch.chunk_size))
   with_sample(() => {
     _ = output("build - -o city", budget)
     index = index_file.decode(read_file_bytes("city") else panic("it was just built"))

@@ -11,39 +11,46 @@ pub type Store =
   | on_disk(file: io.File, tree: Span)
   | first_format(saved_index.Index)
 
-// A span of values, with the work that all tallies of it share already done.
-pub type Band { values: Span, route: Route }
+// A short read takes about as long as a long one does for this many bytes.
+const bytes_per_read = 2 << 10
 
-pub fn Store.band(self, position_count: Size, values: Span) -> Band {
-  route = match self {
-    :in_memory(file, start) => Route.to(InMemory { bytes: file[start..] }, position_count, values)
-    :on_disk(file, tree) => Route.to(OnDisk { file, start: tree.start }, position_count, values)
-    :first_format(_) => Route.nowhere()
-  }
-
-  Band { values, route }
-}
-
-pub fn Store.tally(self, band: Band, positions: Span) -> Tally {
+// Adds up the points that have these values, in each span of positions.
+pub fn Store.tallies(self, position_count: Size, values: Span, wanted: [Span]) -> List<Tally> {
   match self {
-    :in_memory(file, start) => band.route.tally(InMemory { bytes: file[start..] }, positions)
-    :on_disk(file, tree) => band.route.tally(OnDisk { file, start: tree.start }, positions)
-    :first_format(saved) => saved.tally(positions, band.values)
+    :in_memory(file, start) => {
+      source = InMemory { bytes: file[start..] }
+      Route.to(source, position_count, values).tallies(source, wanted)
+    }
+    :on_disk(file, tree) => {
+      // A tally takes at least six short reads.
+      source = OnDisk { file, start: tree.start }
+      route = Route.to(source, position_count, values)
+      if wanted.size * 6 * bytes_per_read < route.byte_size() {
+        return route.tallies(source, wanted)
+      }
+
+      (bytes, moved) = route.copied((at, edit room) => read_into(file, tree.start + at, edit room))
+      moved.tallies(InMemory { bytes }, wanted)
+    }
+    :first_format(saved) => wanted.map(positions => saved.tally(positions, values))
   }
 }
 
-// The short reads for one tally take about as long as one read of this many bytes.
-const bytes_per_tally = 16 << 10
-
-// Returns a copy in memory, if that's the quicker way to make this many tallies.
-pub fn Store.loaded_for(self, tally_count: Size) -> Store? {
+// Returns a copy in memory, if this many calls of `tallies` would read more than all of the tree.
+// Each reads at least the root's bit vector.
+pub fn Store.loaded_for(self, position_count: Size, call_count: Size) -> Store? {
   :on_disk(file, tree) = self else return none
-  if tally_count < tree.size() / bytes_per_tally { return none }
+  if call_count < tree.size() / (position_count / 8 + bytes_per_read) { return none }
   :in_memory(read_span(file, tree), 0)
 }
 
+// The file's size is known, so these fail only if it has changed, or the disk does.
 pub fn read_span(file: io.File, span: Span) -> List<u8> {
   file.read_exact(span.start, span.size()) else fail file.error(:changed)
+}
+
+pub fn read_into(file: io.File, at: Size, edit room: [u8]) {
+  if file.read_at(at, edit room) < room.size { fail file.error(:changed) }
 }
 
 type OnDisk { file: read io.File, start: Size }
@@ -51,7 +58,7 @@ type OnDisk { file: read io.File, start: Size }
 OnDisk is Source {
   inline fn view<R: Plain>(self, at: Size, size: Size, f: fn([u8]) -> R) -> R fails io.Error {
     var buffer = [u8(0); wavelet_tree.reach]
-    if @file.read_at(@start + at, edit buffer[..size]) < size { fail @file.error(:changed) }
+    read_into(@file, @start + at, edit buffer[..size])
     f(buffer[..size])
   }
 }

@@ -22,6 +22,8 @@ import ./running_sums
 import ./tally { Span, Tally }
 import ./tree_shape { Leaf, max_children }
 
+const bits_field = 12
+const children_field = 20
 const record_size = 28
 const family_reach = 1 + max_children * record_size
 
@@ -34,14 +36,13 @@ pub trait Source {
   view<R: Plain>(self, at: Size, size: Size, f: fn([u8]) -> R) -> R fails Self.Failure
 }
 
-// A node on the way to some values. Its tally is counted if it has only those values.
-data Visit { level: Size, bits_at: Size, sums_at: Size, entries: Size, is_counted: Bool }
+// A node on the way to some values. Its tally is counted if it has only those values. Its bytes end
+// at `end`, which leaves out the running sums unless they're needed.
+data Visit { level: Size, bits_at: Size, sums_at: Size, end: Size, entries: Size, is_counted: Bool }
 
 // The nodes that make up a range of values, and their ancestors, in preorder. It depends on the
 // values alone, so one route serves for any number of tallies.
 pub type Route { visits: List<Visit> }
-
-pub fn Route.nowhere() -> Route { Route { visits: [] } }
 
 // A tree of 2^32 values has fewer levels than this.
 const max_levels = 16
@@ -65,22 +66,24 @@ fn visit_family<S: Source>(
   // Only the first and last of the nodes that are reached can have other values too.
   var partly_wanted = List<(Visit, Size)>()
   source.view(start, family_reach, family => {
-    for record in family[1..][..Int(family[0]) * record_size].chunks(record_size) {
+    records = family[1..][..Int(family[0]) * record_size]
+    for at in 0..records.size by record_size {
+      record = records[at..]
       (first, last) = (Int(record.load_le32(0)), Int(record.load_le32(4)))
       if last < values.start or first >= values.end { continue }
-      bits_at = start + Int(record.load_le64(12))
-      visit = Visit {
-        level,
-        bits_at,
-        sums_at: bits_at + bit_vector.byte_size(parent_entries),
-        entries: record.load_le32(8),
-        is_counted: values.start <= first and last < values.end,
-      }
+      bits_at = start + Int(record.load_le64(bits_field))
+      sums_at = bits_at + bit_vector.byte_size(parent_entries)
+      is_counted = values.start <= first and last < values.end
 
+      // A node is followed by its next sibling, or else by the children of its first.
+      next_at =
+        start + Int(record.le64(record_size + bits_field) else records.load_le64(children_field))
+      end = if is_counted { next_at } else { sums_at }
+      visit = Visit { level, bits_at, sums_at, end, entries: record.load_le32(8), is_counted }
       if visit.is_counted {
         visits.push(visit)
       } else {
-        partly_wanted.push((visit, start + Int(record.load_le64(20))))
+        partly_wanted.push((visit, start + Int(record.load_le64(children_field))))
       }
     }
   })
@@ -91,27 +94,47 @@ fn visit_family<S: Source>(
   }
 }
 
-// Adds up the route's points whose position is in the span.
-pub simd fn Route.tally<S: Source>(self, source: S, positions: Span) -> Tally fails S.Failure {
+// Adds up the route's points in each span of positions.
+pub simd fn Route.tallies<S: Source>(self, source: S, wanted: [Span]) -> List<Tally>
+    fails S.Failure {
   // A node's parent is the last to be visited at the level above, and its span is at `level` here.
-  var spans = [positions; max_levels + 1], tally = Tally {}
-  for visit in @visits {
-    var span = spans[visit.level]
-    if not span.is_empty() {
+  var spans = [Span { start: 0, end: 0 }; max_levels + 1]
+  wanted.map(positions => {
+    var tally = Tally {}
+    spans[0] = positions
+    for visit in @visits {
+      above = spans[visit.level]
       span = Span {
-        start: entries_before(source, visit, span.start),
-        end: entries_before(source, visit, span.end),
+        start: entries_before(source, visit, above.start),
+        end: entries_before(source, visit, above.end),
+      }
+
+      spans[visit.level + 1] = span
+      if visit.is_counted and not span.is_empty() {
+        below = sum_before(source, visit, span.start)
+        tally = tally.plus(sum_before(source, visit, span.end).minus(below))
       }
     }
 
-    spans[visit.level + 1] = span
-    if visit.is_counted and not span.is_empty() {
-      below = sum_before(source, visit, span.start)
-      tally = tally.plus(sum_before(source, visit, span.end).minus(below))
-    }
+    tally
+  })
+}
+
+// How many of the tree's bytes the route's tallies might need.
+pub fn Route.byte_size(self) -> Size { @visits.sum(visit => visit.end - visit.bits_at) }
+
+// Copies those bytes, by having `fill` read from each place in the tree. Returns the copy, and the
+// route through it.
+pub fn Route.copied<E>(take self, fill: fn(Size, edit [u8]) fails E) -> (List<u8>, Route) {
+  var bytes = List.filled(@byte_size() + reach, u8(0)), start: Size = 0
+  for edit visit in @visits {
+    end = start + visit.end - visit.bits_at
+    fill(visit.bits_at, edit bytes[start..end])
+    visit = Visit { ..visit, bits_at: start, sums_at: start + visit.sums_at - visit.bits_at, end }
+    start = end
   }
 
-  tally
+  (bytes, self)
 }
 
 inline fn entries_before<S: Source>(source: S, node: Visit, parent_entry: Size) -> Size
