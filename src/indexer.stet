@@ -2,8 +2,9 @@
 
 import parallel
 import ./index_file
-import ./ledger { Ledger, Line }
+import ./ledger { Ledger }
 import ./outline { Branch, Outline }
+import ./run { Run }
 import ./spellings { Spelling, Spellings }
 import ./tally { Tally }
 import ./tree_shape { Leaf }
@@ -13,40 +14,75 @@ import ./wavelet_tree { Merger, Points }
 pub fn build(take parts: List<Ledger>) -> List<u8> {
   require ledger.fit_together(parts)
 
+  parts.parallel_each((_, edit part) => part.pack())
   ((departments, department_of), (purposes, purpose_of)) = parallel.both_complete(
-    () => outline_of(parts.map(part => part.departments)),
-    () => outline_of(parts.map(part => part.purposes)),
+    () => outline_of(parts, part => part.departments),
+    () => outline_of(parts, part => part.purposes),
   )
 
-  var by_purpose = List.filled(purposes.size(), List<(Branch, Int)>())
-  for number, part in parts {
-    for line in part.lines {
-      by_purpose[purpose_of[number][line.purpose]].push(
-        (department_of[number][line.department], line.cents)
-      )
-    }
-  }
-
-  leaves = leaves_of(purposes, by_purpose.map(lines => lines.size))
-  tree = wavelet_tree.build(Lines { by_purpose }, leaves, departments.size())
-  index_file.encode(departments, purposes, tree)
+  lines = Lines(parts, department_of, purpose_of, purposes.size())
+  leaves = leaves_of(purposes, lines.counts)
+  index_file.encode(departments, purposes, wavelet_tree.build(lines, leaves, departments.size()))
 }
 
-data Lines { by_purpose: List<List<(Branch, Int)>> }
+// A budget's lines, by the purpose that they name. For each purpose, `spellings` lists the parts
+// that have it and what they call it, and `counts` has its number of lines.
+type Lines { parts: List<Part>, spellings: List<List<(Size, Spelling)>>, counts: List<Size> }
+
+data Part { runs: List<Run>, department_of: List<Branch> }
+
+fn Lines.new(
+  take ledgers: List<Ledger>,
+  department_of: [List<Branch>],
+  purpose_of: [List<Branch>],
+  purpose_count: Size,
+) -> Lines {
+  var lines = Lines {
+    parts: [],
+    spellings: List.filled(purpose_count, []),
+    counts: List.filled(purpose_count, Size(0)),
+  }
+
+  for number, ledger in take ledgers {
+    for spelling, purpose in purpose_of[number] {
+      lines.spellings[purpose].push((number, Spelling(spelling)))
+      lines.counts[purpose] += ledger.runs.sum(run => run.lines_of(Spelling(spelling)).size)
+    }
+
+    lines.parts.push(Part { runs: ledger.into_runs(), department_of: department_of[number] })
+  }
+
+  lines
+}
 
 Lines is Points {
   fn gather(self, value: u32, edit merger: Merger) {
-    lines = @by_purpose[value]
-    merger.add_each(lines.size, at => (lines[at].0, Tally { count: 1, weight: lines[at].1 }))
+    for (number, spelling) in @spellings[value] {
+      for run in @parts[number].runs { run.lines_of(spelling).prefetch() }
+    }
+
+    for (number, spelling) in @spellings[value] {
+      department_of = @parts[number].department_of[..]
+      for run in @parts[number].runs {
+        group = run.lines_of(spelling)
+        merger.add_each(group.size, at => {
+          (department, cents) = group.line(at)
+          (department_of[department], Tally { count: 1, weight: cents })
+        })
+      }
+    }
   }
 }
 
 // Returns the outline that the parts' paths spell out, and for each part, the branch that each of
 // its paths names.
-fn outline_of(parts: [Spellings]) -> (Outline, List<List<Branch>>) {
+fn outline_of(
+  parts: [Ledger],
+  paths_in: fn(Ledger) -> read Spellings,
+) -> (Outline, List<List<Branch>>) {
   // The parts have mostly the same paths.
   var paths = Spellings()
-  numbers = parts.map(part => paths.add_all(part))
+  numbers = parts.map(part => paths.add_all(paths_in(part)))
   (whole, branches) =
     outline.from_paths(List.filled_by(paths.size(), at => paths.text(Spelling(at))))
   (whole, numbers.map(part => part.map(spelling => branches[spelling])))

@@ -4,17 +4,21 @@ import ./index { Tree }
 import ./money { Money }
 import ./outline { is_path }
 import ./rows
+import ./run { Line, Run }
 import ./sheet { Stretch }
 import ./spellings { Spelling, Spellings }
 
-pub data Line { department: Spelling = 0, purpose: Spelling = 0, cents: Int = 0 }
+// Larger runs are quicker to gather a purpose from, and smaller ones to sort.
+const least_run_size = 1 << 17
 
 // `gross_cents` adds up the amounts without their signs. While that fits in an Int, so does the
 // total of any choice of lines.
 pub type Ledger {
   pub readonly departments: Spellings = Spellings(),
   pub readonly purposes: Spellings = Spellings(),
-  pub readonly lines: List<Line> = [],
+  pub readonly runs: List<Run> = [],
+  // The lines that aren't in a run yet.
+  lines: List<Line> = [],
   pub readonly gross_cents: Int = 0,
 }
 
@@ -30,6 +34,7 @@ pub fn Ledger.add(edit self, department_path: Str, purpose_path: Str, amount: Mo
   purpose = @purposes.number_text(purpose_path, is_path) else fail Refusal.blank_name(:purpose)
   @lines.push(Line { department, purpose, cents })
   @gross_cents = gross_cents
+  @pack_if_full()
 }
 
 // Adds rows of department, purpose and amount. If `add` would refuse one, this adds no lines and
@@ -43,12 +48,26 @@ pub fn Ledger.add_stretch(edit self, stretch: Stretch) -> Bool {
       and read_amounts(stretch, 2, edit lines)
       and Int.of(@gross_cents + gross_of(lines)) is some(gross_cents) {
     @gross_cents = gross_cents
+    @pack_if_full()
     return true
   }
 
   @lines.truncate(before)
   false
 }
+
+// A run has a count for each purpose, so it waits until it has at least as many lines.
+fn Ledger.pack_if_full(edit self) {
+  if @lines.size >= max(least_run_size, @purposes.size()) { @pack() }
+}
+
+// Moves the latest lines into a run.
+pub fn Ledger.pack(edit self) {
+  @runs.push(Run(@lines, u32(@departments.size()), @purposes.size()))
+  @lines.clear()
+}
+
+pub fn Ledger.into_runs(take self) -> List<Run> { take @runs }
 
 // Whether the parts of a budget are still within `add`'s limit when they're taken together.
 pub fn fit_together(parts: [Ledger]) -> Bool {

@@ -1,0 +1,79 @@
+// Some of a budget's lines, grouped by purpose and packed. A budget is nearly all in runs while
+// it's read, so they decide how much memory a build takes.
+
+import ./spellings { Spelling }
+
+pub data Line { department: Spelling = 0, purpose: Spelling = 0, cents: Int = 0 }
+
+// If they all fit, lines are narrow: the cents and then the department, in one 48-bit number.
+// Otherwise each has 8 bytes of cents and 4 of department.
+const narrow_size = 6
+const wide_size = 12
+
+type BitCount = Int where 0 <= it <= 32
+
+// `starts` has the number of each purpose's first line, and then the number of lines.
+pub type Run { starts: List<u32>, packed: List<u8>, is_narrow: Bool, department_bits: BitCount }
+
+// The counts are of the spellings that the lines may have.
+pub fn Run.new(lines: [Line], department_count: u32, purpose_count: Size) -> Run {
+  // A counting sort. Each purpose's place moves from its start to its end, which is the next one's
+  // start.
+  var starts = List.filled(purpose_count + 2, u32(0)), widest = 0
+  for line in lines {
+    starts[Int(line.purpose) + 2] += 1
+    widest |= line.cents ^ (line.cents >> 63)
+  }
+
+  for purpose in 2..starts.size { starts[purpose] += starts[purpose - 1] }
+
+  department_bits = u64(department_count).bit_width()
+  is_narrow = 1 + u64(widest).bit_width() + department_bits <= 8 * narrow_size
+  var packed = List.filled(lines.size * line_size(is_narrow) + 2, u8(0))
+  for line in lines {
+    edit place = starts[Int(line.purpose) + 1]
+    if is_narrow {
+      both = line.cents * (1 << department_bits) + line.department
+      edit room = packed[Int(place) * narrow_size..][..narrow_size]
+      room.store_le32(0, u32.wrap(both))
+      room.store_le16(4, u16.wrap(both >> 32))
+    } else {
+      edit room = packed[Int(place) * wide_size..][..wide_size]
+      room.store_le64(0, u64.wrap(line.cents))
+      room.store_le32(8, line.department)
+    }
+
+    place += 1
+  }
+
+  starts.pop()
+  Run { starts, packed, is_narrow, department_bits }
+}
+
+fn line_size(is_narrow: Bool) -> Size {
+  if is_narrow { narrow_size } else { wide_size }
+}
+
+// Returns the lines of a purpose, which may have first been seen after this run was made.
+pub inline fn Run.lines_of(self, purpose: Spelling) -> Group {
+  known = min(Int(purpose) + 1, @starts.size - 1)
+  (start, end) = (Int(@starts[min(purpose, known)]), Int(@starts[known]))
+  packed = @packed[start * line_size(@is_narrow)..]
+  Group { size: end - start, packed, is_narrow: @is_narrow, department_bits: @department_bits }
+}
+
+pub type Group { pub readonly size: Size, packed: [u8], is_narrow: Bool, department_bits: BitCount }
+
+// Returns a line's department and cents.
+pub inline fn Group.line(self, at: Size) -> (Spelling, Int) {
+  if @is_narrow {
+    both = Int.wrap(@packed.load_le64(at * narrow_size) <<% 16) >> 16
+    (Spelling(both & ((1 << @department_bits) - 1)), both >> @department_bits)
+  } else {
+    (@packed.load_le32(at * wide_size + 8), Int.wrap(@packed.load_le64(at * wide_size)))
+  }
+}
+
+pub inline fn Group.prefetch(self) {
+  for line in 0..3 { @packed.prefetch(64 * line) }
+}
