@@ -21,7 +21,7 @@ const heading = "department,purpose,amount,lines\n"
 type Paths { spellings: Spellings = Spellings(), branches: List<Branch> = [] }
 
 // `answer` is the question's place among its purpose's totals, once they've been made.
-data Question { department: Spelling = 0, purpose: Spelling = 0, answer: u32 = 0 }
+data Question { department: Spelling, purpose: Spelling, answer: u32 = 0 }
 
 // The questions in one part of a file.
 pub type Questions {
@@ -51,36 +51,30 @@ fn Paths.number(edit self, index: Index, tree: Tree, path: Str) -> Spelling {
 
 // Adds no questions, and returns false, if `add_row` would refuse one.
 pub fn Questions.add_stretch(edit self, index: Index, stretch: Stretch) -> Bool {
-  before = @asked.size
-  @asked.grow_by(stretch.row_count(), Question {})
-  edit asked = @asked[before..]
-  is_taken = @departments.number_all(index.outline(:department), stretch, 0, (row, path) => {
-    asked[row].department = path
-  })
-    and @purposes.number_all(index.outline(:purpose), stretch, 1, (row, path) => {
-      asked[row].purpose = path
-    })
+  departments = @departments.number_all(index.outline(:department), stretch, 0) else return false
+  purposes = @purposes.number_all(index.outline(:purpose), stretch, 1) else return false
+  for row, department in departments {
+    @asked.push(Question { department, purpose: purposes[row] })
+  }
 
-  if not is_taken { @asked.truncate(before) }
-  is_taken
+  true
 }
 
-simd fn Paths.number_all(
+fn Paths.number_all(
   edit self,
   within: Outline,
   stretch: Stretch,
   position: Size,
-  store: fn(Size, Spelling),
-) -> Bool {
+) -> List<Spelling>? {
+  var numbers = List.filled(stretch.row_count(), Spelling(0))
   edit branches = @branches
-  edit paths = @spellings
-  stretch.all_cells(position, (row, text, size) => {
-    store(
-      row,
-      paths.number(text, size, path => add_branch(edit branches, within, path)) else return false,
-    )
-    true
-  })
+  is_known = @spellings.number_all(
+    stretch,
+    position,
+    edit numbers,
+    path => add_branch(edit branches, within, path),
+  )
+  if is_known { numbers } else { none }
 }
 
 fn add_branch(edit branches: List<Branch>, within: Outline, path: Str) -> Bool {

@@ -4,9 +4,9 @@ import ./index { Tree }
 import ./money { Money }
 import ./outline { is_path }
 import ./rows
-import ./run { Line, Run }
+import ./run { Lines, Run }
 import ./sheet { Stretch }
-import ./spellings { Spelling, Spellings }
+import ./spellings { Spellings }
 
 // Larger runs are quicker to gather a purpose from, and smaller ones to sort.
 const least_run_size = 1 << 17
@@ -18,7 +18,7 @@ pub type Ledger {
   pub readonly purposes: Spellings = Spellings(),
   pub readonly runs: List<Run> = [],
   // The lines that aren't in a run yet.
-  lines: List<Line> = [],
+  lines: Lines = Lines {},
   pub readonly gross_cents: Int = 0,
 }
 
@@ -32,7 +32,7 @@ pub fn Ledger.add(edit self, department_path: Str, purpose_path: Str, amount: Mo
   department =
     @departments.number_text(department_path, is_path) else fail Refusal.blank_name(:department)
   purpose = @purposes.number_text(purpose_path, is_path) else fail Refusal.blank_name(:purpose)
-  @lines.push(Line { department, purpose, cents })
+  @lines.push(department, purpose, cents)
   @gross_cents = gross_cents
   @pack_if_full()
 }
@@ -40,31 +40,30 @@ pub fn Ledger.add(edit self, department_path: Str, purpose_path: Str, amount: Mo
 // Adds rows of department, purpose and amount. If `add` would refuse one, this adds no lines and
 // returns false.
 pub fn Ledger.add_stretch(edit self, stretch: Stretch) -> Bool {
-  before = @lines.size
-  @lines.grow_by(stretch.row_count(), Line {})
-  edit lines = @lines[before..]
-  if number_paths(edit @departments, stretch, 0, (row, path) => { lines[row].department = path })
-      and number_paths(edit @purposes, stretch, 1, (row, path) => { lines[row].purpose = path })
-      and read_amounts(stretch, 2, edit lines)
-      and Int.of(@gross_cents + gross_of(lines)) is some(gross_cents) {
+  before = @lines.size()
+  @lines.resize(before + stretch.row_count())
+  if @departments.number_all(stretch, 0, edit @lines.departments[before..], is_path)
+      and @purposes.number_all(stretch, 1, edit @lines.purposes[before..], is_path)
+      and read_amounts(stretch, 2, edit @lines.cents[before..])
+      and Int.of(@gross_cents + gross_of(@lines.cents[before..])) is some(gross_cents) {
     @gross_cents = gross_cents
     @pack_if_full()
     return true
   }
 
-  @lines.truncate(before)
+  @lines.resize(before)
   false
 }
 
 // A run has a count for each purpose, so it waits until it has at least as many lines.
 fn Ledger.pack_if_full(edit self) {
-  if @lines.size >= max(least_run_size, @purposes.size()) { @pack() }
+  if @lines.size() >= max(least_run_size, @purposes.size()) { @pack() }
 }
 
 // Moves the latest lines into a run.
 pub fn Ledger.pack(edit self) {
   @runs.push(Run(@lines, u32(@departments.size()), @purposes.size()))
-  @lines.clear()
+  @lines.resize(0)
 }
 
 pub fn Ledger.into_runs(take self) -> List<Run> { take @runs }
@@ -74,25 +73,13 @@ pub fn fit_together(parts: [Ledger]) -> Bool {
   parts.sum(part => i128(part.gross_cents)) <= Int.max_value()
 }
 
-simd fn number_paths(
-  edit paths: Spellings,
-  stretch: Stretch,
-  position: Size,
-  store: fn(Size, Spelling),
-) -> Bool {
+simd fn read_amounts(stretch: Stretch, position: Size, edit amounts: [Int]) -> Bool {
   stretch.all_cells(position, (row, text, size) => {
-    store(row, paths.number(text, size, is_path) else return false)
-    true
-  })
-}
-
-simd fn read_amounts(stretch: Stretch, position: Size, edit lines: [Line]) -> Bool {
-  stretch.all_cells(position, (row, text, size) => {
-    lines[row].cents = money.parse_usual(text, size)
+    amounts[row] = money.parse_usual(text, size)
       else money.parse(rows.cell_text(text[..size]))?.units
       else return false
     true
   })
 }
 
-fn gross_of(lines: [Line]) -> i128 { lines.sum(line => i128(line.cents).abs()) }
+fn gross_of(amounts: [Int]) -> i128 { amounts.sum(cents => i128(cents).abs()) }

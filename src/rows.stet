@@ -21,6 +21,7 @@ pub type Offset = u16
 pub type Rows {
   pub readonly count: Size = 0,
   width: Size = 0,
+  masks: Box<Masks> = Box.of(Masks {}),
   starts: List<Offset> = List.filled(max_stretch + 2 * block_size, Offset(0)),
 }
 
@@ -30,7 +31,7 @@ pub fn Rows.new() -> Rows { Rows {} }
 pub fn Rows.read(edit self, window: [u8], size: Size, width: Size) -> Bool {
   require window.size == window_size, 1 <= size <= max_stretch, window[size - 1] == '\n'
 
-  found = find_starts(window, size, edit @starts) else return false
+  found = @masks.find_starts(window, size, edit @starts) else return false
   if found.cells != found.lines * width { return false }
   if not found.is_ascii and window[..size].utf8() is none { return false }
 
@@ -64,45 +65,106 @@ pub inline fn Rows.all_cells(
   true
 }
 
+const max_blocks = max_stretch / block_size
+
+// For each block of a stretch, masks with a bit for each of its bytes. Blocks count from 1, and
+// block 0 stands for what came before.
+type Mask = [u64; max_blocks + 1]
+
+const no_bits: Mask = [0; max_blocks + 1]
+
+// `inside` marks an opening quote and all up to the one that closes it. A doubled quote counts as
+// closing the cell and opening it again.
+type Masks {
+  commas: Mask = no_bits,
+  lfs: Mask = no_bits,
+  crs: Mask = no_bits,
+  quotes: Mask = no_bits,
+  inside: Mask = no_bits,
+}
+
 data Found { cells: Size, lines: Size, is_ascii: Bool }
 
 // Stores the position after each comma and line ending that isn't in quotes, from starts[1] on.
 // Returns none if a quote or a CR is out of place, or a line ends in quotes.
-simd fn find_starts(window: [u8], size: Size, edit starts: [Offset]) -> Found? {
-  require window.size == window_size, size <= max_stretch
+//
+// It takes several passes, so that most of them can work on eight masks at once.
+simd fn Masks.find_starts(edit self, window: [u8], size: Size, edit starts: [Offset]) -> Found? {
+  require window.size == window_size, 1 <= size <= max_stretch
   require starts.size == max_stretch + 2 * block_size
 
-  // Each mask has a bit for each byte of a block. `carried` is what the last block left off with.
-  var cells = 0, lines = 0, faults = u64(0), high_bits = u64(0)
-  var carried_inside = u64(0), carried_boundary = u64(1), carried_close = u64(0)
-  var carried_cr = u64(0)
-  for at in 0..size by block_size {
-    wanted = if size - at >= block_size { ~u64(0) } else { (u64(1) << (size - at)) - 1 }
-    commas = bitmask_x64(k => window[at + k] == ',') & wanted
-    lfs = bitmask_x64(k => window[at + k] == '\n') & wanted
-    crs = bitmask_x64(k => window[at + k] == '\r') & wanted
-    quotes = bitmask_x64(k => window[at + k] == '"') & wanted
-    high_bits |= bitmask_x64(k => window[at + k] >= 128) & wanted
-
-    // A doubled quote counts as closing the cell and opening it again.
-    inside = odd_so_far(quotes) ^ carried_inside
-    (opens, closes) = (quotes & inside, quotes & ~inside)
-    boundaries = commas | lfs | quotes
-    faults |= opens & ~((boundaries <<% 1) | carried_boundary)
-    faults |= ((closes <<% 1) | carried_close) & ~(boundaries | crs)
-    faults |= ((crs <<% 1) | carried_cr) & ~lfs
-    faults |= lfs & inside
-    carried_inside = u64(0) -% (inside >> 63)
-    (carried_boundary, carried_close, carried_cr) = (boundaries >> 63, closes >> 63, crs >> 63)
-
-    separators = (commas | lfs) & ~inside
-    store_positions(separators, at + 1, edit starts[cells + 1..cells + 1 + block_size])
-    cells += separators.count_ones()
-    lines += lfs.count_ones()
+  last = size.ceil_div(block_size)
+  is_ascii = @mark(window, size)
+  for n in 1..=last { @inside[n] = odd_so_far(@quotes[n]) }
+  var is_open = u64(0)
+  for n in 1..=last {
+    odd = @inside[n]
+    @inside[n] = odd ^ is_open
+    is_open ^= u64(0) -% (odd >> 63)
   }
 
-  if faults != 0 { none } else { Found { cells, lines, is_ascii: high_bits == 0 } }
+  var faults = u64(0), lines = 0
+  for n in 1..=last {
+    faults |= @faults(n)
+    lines += @lfs[n].count_ones()
+  }
+
+  if faults != 0 { return none }
+  var cells: Size = 0
+  for n in 1..=last {
+    separators = (@commas[n] | @lfs[n]) & ~@inside[n]
+    store_positions(separators, (n - 1) * block_size + 1, edit starts[cells + 1..][..block_size])
+    cells += separators.count_ones()
+  }
+
+  Found { cells, lines, is_ascii }
 }
+
+// Marks the four bytes that matter to CSV. Returns true only if the stretch is ASCII.
+inline fn Masks.mark(edit self, window: [u8], size: Size) -> Bool {
+  require window.size == window_size, 1 <= size <= max_stretch
+
+  last = size.ceil_div(block_size)
+  var seen = [u8(0); block_size]
+  for n in 1..=last {
+    block = window[(n - 1) * block_size..][..block_size]
+    @commas[n] = bitmask_x64(k => block[k] == ',')
+    @lfs[n] = bitmask_x64(k => block[k] == '\n')
+    @crs[n] = bitmask_x64(k => block[k] == '\r')
+    @quotes[n] = bitmask_x64(k => block[k] == '"')
+    for k in 0..block_size { seen[k] |= block[k] }
+  }
+
+  // The stretch comes after a line ending, and what comes after it doesn't count.
+  @lfs[0] = u64(1) << 63
+  wanted = ~u64(0) >> (last * block_size - size)
+  @commas[last] &= wanted
+  @lfs[last] &= wanted
+  @crs[last] &= wanted
+  @quotes[last] &= wanted
+  bitmask_x64(k => seen[k] >= 128) == 0
+}
+
+// Marks each byte that mustn't follow the one before it, and each line ending that's in quotes.
+inline fn Masks.faults(self, n: Size) -> u64 {
+  require 1 <= n <= max_blocks
+
+  boundaries = @boundaries(n)
+  opens = @quotes[n] & @inside[n]
+  after_close = after(@quotes[n] & ~@inside[n], @quotes[n - 1] & ~@inside[n - 1])
+  (opens & ~after(boundaries, @boundaries(n - 1)))
+    | (after_close & ~(boundaries | @crs[n]))
+    | (after(@crs[n], @crs[n - 1]) & ~@lfs[n])
+    | (@lfs[n] & @inside[n])
+}
+
+inline fn Masks.boundaries(self, n: Size) -> u64 { @commas[n] | @lfs[n] | @quotes[n] }
+
+// Marks the bytes that come just after those of a mask, given also the mask of the block before.
+inline fn after(mask: u64, earlier: u64) -> u64 { (mask <<% 1) | (earlier >> 63) }
+
+// Few blocks of a budget have more cells than this.
+const usual_separators = 6
 
 // Stores the positions of a mask's ones, and after them some that mean nothing. Storing a fixed
 // number is cheaper than a loop whose end can't be predicted.
@@ -110,13 +172,17 @@ inline fn store_positions(mask: u64, first: Size, edit positions: [Offset]) {
   require first <= max_stretch + 1, positions.size == block_size
 
   var rest = mask
-  for group in 0..block_size by 8 {
-    for k in 0..8 {
+  for k in 0..usual_separators {
+    positions[k] = Offset(first + first_set_bit(rest))
+    rest = clear_first_set_bit(rest)
+  }
+
+  for group in usual_separators..block_size by 2 {
+    if rest == 0 { break }
+    for k in 0..2 {
       positions[group + k] = Offset(first + first_set_bit(rest))
       rest = clear_first_set_bit(rest)
     }
-
-    if rest == 0 { break }
   }
 }
 

@@ -3,7 +3,32 @@
 
 import ./spellings { Spelling }
 
-pub data Line { department: Spelling = 0, purpose: Spelling = 0, cents: Int = 0 }
+// Lines before they're packed, with a list for each of their columns.
+pub data Lines {
+  departments: List<Spelling> = [],
+  purposes: List<Spelling> = [],
+  cents: List<Int> = [],
+}
+
+pub fn Lines.size(self) -> Size { @cents.size }
+
+pub fn Lines.push(edit self, department: Spelling, purpose: Spelling, cents: Int) {
+  @departments.push(department)
+  @purposes.push(purpose)
+  @cents.push(cents)
+}
+
+// Drops the last lines, or adds blank ones.
+pub fn Lines.resize(edit self, size: Size) {
+  resize(edit @departments, size, 0)
+  resize(edit @purposes, size, 0)
+  resize(edit @cents, size, 0)
+}
+
+fn resize<T: Plain>(edit items: List<T>, size: Size, blank: T) {
+  items.truncate(size)
+  items.grow_to(size, blank)
+}
 
 // If they all fit, lines are narrow: the cents and then the department, in one 48-bit number.
 // Otherwise each has 8 bytes of cents and 4 of department.
@@ -16,31 +41,29 @@ type BitCount = Int where 0 <= it <= 32
 pub type Run { starts: List<u32>, packed: List<u8>, is_narrow: Bool, department_bits: BitCount }
 
 // The counts are of the spellings that the lines may have.
-pub fn Run.new(lines: [Line], department_count: u32, purpose_count: Size) -> Run {
+pub simd fn Run.new(lines: Lines, department_count: u32, purpose_count: Size) -> Run {
   // A counting sort. Each purpose's place moves from its start to its end, which is the next one's
   // start.
   var starts = List.filled(purpose_count + 2, u32(0)), widest = 0
-  for line in lines {
-    starts[Int(line.purpose) + 2] += 1
-    widest |= line.cents ^ (line.cents >> 63)
-  }
-
+  for purpose in lines.purposes { starts[Int(purpose) + 2] += 1 }
+  for cents in lines.cents { widest |= cents ^ (cents >> 63) }
   for purpose in 2..starts.size { starts[purpose] += starts[purpose - 1] }
 
   department_bits = u64(department_count).bit_width()
   is_narrow = 1 + u64(widest).bit_width() + department_bits <= 8 * narrow_size
-  var packed = List.filled(lines.size * line_size(is_narrow) + 2, u8(0))
-  for line in lines {
-    edit place = starts[Int(line.purpose) + 1]
+  var packed = List.filled(lines.size() * line_size(is_narrow) + 2, u8(0))
+  for at, cents in lines.cents {
+    department = lines.departments[at]
+    edit place = starts[Int(lines.purposes[at]) + 1]
     if is_narrow {
-      both = line.cents * (1 << department_bits) + line.department
+      both = cents * (1 << department_bits) + department
       edit room = packed[Int(place) * narrow_size..][..narrow_size]
       room.store_le32(0, u32.wrap(both))
       room.store_le16(4, u16.wrap(both >> 32))
     } else {
       edit room = packed[Int(place) * wide_size..][..wide_size]
-      room.store_le64(0, u64.wrap(line.cents))
-      room.store_le32(8, line.department)
+      room.store_le64(0, u64.wrap(cents))
+      room.store_le32(8, department)
     }
 
     place += 1

@@ -1,5 +1,13 @@
+data Line { department: Spelling = 0, purpose: Spelling = 0, cents: Int = 0 }
+
+fn run_of(lines: [Line], department_count: u32) -> Run {
+  var columns = Lines {}
+  for line in lines { columns.push(line.department, line.purpose, line.cents) }
+  Run(columns, department_count, 3)
+}
+
 fn expect_same_lines(lines: [Line], department_count: u32) {
-  run = Run(lines, department_count, 3)
+  run = run_of(lines, department_count)
   for purpose in 0..5 {
     group = run.lines_of(Spelling(purpose))
     expect List.filled_by(group.size, at => group.line(at))
@@ -23,5 +31,5 @@ test "amounts read back on both sides of the largest that's narrow" {
 }
 
 test "a large city's usual lines are narrow" {
-  expect Run([Line { department: 9999, cents: 5_000_000_000 }], 10_000, 1).is_narrow
+  expect run_of([Line { department: 9999, cents: 5_000_000_000 }], 10_000).is_narrow
 }

@@ -2,7 +2,9 @@
 // path is taken apart once, and after that costs one lookup.
 
 import hint
+import masks { bitmask_x64, first_set_bit }
 import ./rows
+import ./sheet { Stretch }
 
 // This many bytes have to be readable after a cell's end, since it's read by whole blocks.
 pub const slack = block_size
@@ -29,7 +31,8 @@ pub type Spelling = u32
 
 pub type Spellings {
   slots: List<u32> = List.filled(16, u32(0)),
-  entries: List<u8> = List.filled(entry_alignment + slack, u8(0)),
+  // The entry for a free slot has a size that no cell does.
+  entries: List<u8> = List.filled(entry_alignment + slack, u8(0xff)),
   starts: List<Size> = [],
 }
 
@@ -39,16 +42,45 @@ pub fn Spellings.size(self) -> Size { @starts.size }
 
 pub fn Spellings.text(self, spelling: Spelling) -> Text { rows.cell_text(@cell(spelling)) }
 
-// Returns the number of the cell that's written as text[..size]. A new one is added only if its
-// text is accepted.
-pub inline fn Spellings.number(
+// Numbers the cells in one column of a stretch. A new cell is added only if its text is accepted,
+// and otherwise this stops and returns false.
+//
+// Each step is taken for all the cells before the next, so that their waits for memory overlap.
+pub simd fn Spellings.number_all(
   edit self,
-  text: [u8],
-  size: Size,
+  stretch: Stretch,
+  position: Size,
+  edit numbers: [Spelling],
   accept: fn(Str) -> Bool,
-) -> Spelling? {
+) -> Bool {
+  require numbers.size == stretch.row_count()
+
+  // For now, `numbers` holds each cell's first slot, and then what's in that slot.
+  slots = @slots[..]
+  _ = stretch.all_cells(position, (row, text, size) => {
+    numbers[row] = u32(hash(text, size) & (slots.size - 1))
+    slots.prefetch(numbers[row])
+    true
+  })
+
+  entries = @entries[..]
+  for edit number in numbers {
+    number = slots[number]
+    for line in 0..2 { entries.prefetch(Int(number) * entry_alignment + 64 * line) }
+  }
+
+  stretch.all_cells(position, (row, text, size) => {
+    numbers[row] = @number_if_at(numbers[row], text, size)
+      else @number(text, size, cell => accept(cell))
+      else return false
+    true
+  })
+}
+
+// Returns the number of the cell that's written as text[..size], as `number_all` does.
+simd fn Spellings.number(edit self, text: [u8], size: Size, accept: fn(Str) -> Bool) -> Spelling? {
+  hint.no_inline()
   if @find(text, size) is some(known) { return known }
-  hint.cold_path()
   if accept(rows.cell_text(text[..size])) { @add(text[..size]) } else { none }
 }
 
@@ -77,15 +109,22 @@ inline fn Spellings.find(self, text: [u8], size: Size) -> Spelling? {
 
   home = hash(text, size)
   for probe in 0..max_probes {
-    start = Int(@slots[(home + probe) & (@slots.size - 1)]) * entry_alignment
-    if start == 0 { break }
-    entry = @entries[start..]
-    if entry.load_le64(0) == u64(size) and is_same(entry[cell_offset..], text, size) {
-      return entry.load_le32(number_offset)
-    }
+    slot = @slots[(home + probe) & (@slots.size - 1)]
+    if slot == 0 { break }
+    if @number_if_at(slot, text, size) is some(found) { return found }
   }
 
   none
+}
+
+// Returns the number in a slot's entry, if that's for this cell.
+inline fn Spellings.number_if_at(self, slot: u32, text: [u8], size: Size) -> Spelling? {
+  entry = @entries[Int(slot) * entry_alignment..]
+  if entry.load_le64(0) != u64(size) or not is_same(entry[cell_offset..], text, size) {
+    return none
+  }
+
+  entry.load_le32(number_offset)
 }
 
 // Gives a cell the next number.
@@ -128,49 +167,49 @@ const salts: Block = [
   0x4528_21e6_38d0_1377, 0xbe54_66cf_34e9_0c6c, 0xc0ac_29b7_c97c_50dd, 0x3f84_d5b5_b547_0917,
 ]
 
-// Multiplies the halves of each salted word, as UMAC does, which suits vector instructions.
 inline fn hash(text: [u8], size: Size) -> Size {
   require size + slack <= text.size
 
-  var sum = u64(0), at: Size = 0
-  loop {
-    block = block_at(text, at, size)
-    for k in 0..block_words {
-      salted = block[k] ^ salts[k]
-      sum = sum +% (salted & 0xffff_ffff) * (salted >> 32)
-    }
+  var sum = hash_block(text, min(size, block_size))
+  if size > block_size { sum ^= hash_rest(text, size) }
+  Int((sum *% golden_ratio) >> 32)
+}
 
-    sum = sum *% golden_ratio
-    at += block_size
-    if at >= size { return Int(sum >> 32) }
+simd fn hash_rest(text: [u8], size: Size) -> u64 {
+  hint.no_inline()
+  var sum = u64(0)
+  for at in block_size..size by block_size {
+    sum = (sum +% hash_block(text[at..], min(size - at, block_size))) *% golden_ratio
   }
+
+  sum
+}
+
+// Multiplies the halves of each salted word, as UMAC does, which suits vector instructions.
+inline fn hash_block(text: [u8], size: Size) -> u64 {
+  require size <= block_size <= text.size
+
+  kept = kept_bytes[block_size - size..][..block_size]
+  var sum = u64(0)
+  for k in 0..block_words {
+    salted = (text.load_le64(8 * k) & kept.load_le64(8 * k)) ^ salts[k]
+    sum = sum +% (salted & 0xffff_ffff) * (salted >> 32)
+  }
+
+  sum
 }
 
 inline fn is_same(a: [u8], b: [u8], size: Size) -> Bool {
-  require size + slack <= a.size, size + slack <= b.size
-
-  var differences = u64(0), at: Size = 0
-  loop {
-    (first, second) = (block_at(a, at, size), block_at(b, at, size))
-    for k in 0..block_words { differences |= first[k] ^ second[k] }
-    at += block_size
-    if at >= size { return differences == 0 }
-  }
+  (first, second) = (a[..block_size], b[..block_size])
+  shared = first_set_bit(bitmask_x64(k => first[k] != second[k]))
+  shared >= size or (shared == block_size and a[block_size..size] == b[block_size..size])
 }
 
 // From position `block_size - n`, this masks all but the first n bytes of a block.
-const kept_bytes: List<u8> =
-  List.filled_by(2 * block_size, at => if at < block_size { u8(0xff) } else { u8(0) })
+const kept_bytes: [u8; 2 * block_size] = ones_then_zeros()
 
-// Returns a block of text[..size], with zeros after its end.
-inline fn block_at(text: [u8], at: Size, size: Size) -> Block {
-  require at <= size, size + slack <= text.size
-
-  kept = kept_bytes[block_size - min(size - at, block_size)..][..block_size]
-  var block = [u64(0); block_words]
-  for k in 0..block_words {
-    block[k] = text.load_le64(at + 8 * k) & kept.load_le64(8 * k)
-  }
-
-  block
+fn ones_then_zeros() -> [u8; 2 * block_size] {
+  var bytes = [u8(0); 2 * block_size]
+  bytes[..block_size].fill(0xff)
+  bytes
 }
