@@ -16,17 +16,15 @@ pub fn byte_size(bit_count: Size) -> Size {
 // Returns where the block for a position starts.
 pub fn block_start(position: Size) -> Size { position / block_bits * block_reach }
 
-// Appends a row that has a one at the position of each item.
-pub inline fn write<T>(
-  edit out: List<u8>,
-  bit_count: Size,
-  items: [T],
-  position_of: fn(T) -> Size,
-) {
+// Appends a row that has a one at each of these positions, which have to be in order.
+pub inline fn write(edit out: List<u8>, bit_count: Size, positions: [u32]) {
+  // The latest word is kept in a register, so that no step waits for the last one's store.
   var words = List.filled((bit_count / block_bits + 1) * block_bits / 64, u64(0))
-  for item in items {
-    position = position_of(item)
-    words[position / 64] |= u64(1) << (position % 64)
+  var latest = u64(0), latest_at = u32(0)
+  for position in positions {
+    latest = (latest * u64(Int(position / 64 == latest_at))) | (u64(1) << (position % 64))
+    latest_at = position / 64
+    words[latest_at] = latest
   }
 
   end = out.size + byte_size(bit_count)

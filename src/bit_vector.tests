@@ -1,7 +1,7 @@
 fn expect_plain_counts(bits: [Bool]) {
-  ones = List.filled_by(bits.size, at => at).filter(at => bits[at])
+  ones = List.filled_by(bits.size, at => u32(at)).filter(at => bits[at])
   var saved: List<u8> = [0xff]
-  write(edit saved, bits.size, ones, at => at)
+  write(edit saved, bits.size, ones)
   expect saved.size == 1 + byte_size(bits.size)
 
   // Whatever comes after the row isn't counted.

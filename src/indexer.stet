@@ -56,22 +56,46 @@ fn Lines.new(
 }
 
 Lines is Points {
-  fn gather(self, value: u32, edit merger: Merger) {
-    for (number, spelling) in @spellings[value] {
-      for run in @parts[number].runs { run.lines_of(spelling).prefetch() }
-    }
+  fn gather(self, value: u32, edit merger: Merger) { @add_lines(value, edit merger) }
+}
 
-    for (number, spelling) in @spellings[value] {
-      department_of = @parts[number].department_of[..]
-      for run in @parts[number].runs {
-        group = run.lines_of(spelling)
-        merger.add_each(group.size, at => {
-          (department, cents) = group.line(at)
-          (department_of[department], Tally { count: 1, weight: cents })
-        })
+// Lines are unpacked in one loop and added up in another, which is quicker than doing both at once.
+// This many stay in the processor's nearest cache in between.
+const batch_size = 1024
+
+simd fn Lines.add_lines(self, purpose: Branch, edit merger: Merger) {
+  for (number, spelling) in @spellings[purpose] {
+    for run in @parts[number].runs { run.lines_of(spelling).prefetch() }
+  }
+
+  var departments = List<Branch>(), cents = List<Int>(), size: Size = 0
+  for (number, spelling) in @spellings[purpose] {
+    department_of = @parts[number].department_of[..]
+    for run in @parts[number].runs {
+      group = run.lines_of(spelling)
+      end = size + group.size
+      if end > cents.size {
+        departments.grow_to(2 * end, 0)
+        cents.grow_to(2 * end, 0)
+      }
+
+      group.unpack(
+        department => department_of[department],
+        edit departments[size..end],
+        edit cents[size..end],
+      )
+      size = end
+      if size >= batch_size {
+        add_batch(edit merger, departments[..replace(edit size, 0)], cents)
       }
     }
   }
+
+  add_batch(edit merger, departments[..size], cents)
+}
+
+inline fn add_batch(edit merger: Merger, departments: [Branch], cents: [Int]) {
+  merger.add(departments, at => Tally { count: 1, weight: cents[at] })
 }
 
 // Returns the outline that the parts' paths spell out, and for each part, the branch that each of

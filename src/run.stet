@@ -52,9 +52,14 @@ pub simd fn Run.new(lines: Lines, department_count: u32, purpose_count: Size) ->
   department_bits = u64(department_count).bit_width()
   is_narrow = 1 + u64(widest).bit_width() + department_bits <= 8 * narrow_size
   var packed = List.filled(lines.size() * line_size(is_narrow) + 2, u8(0))
-  for at, cents in lines.cents {
-    department = lines.departments[at]
-    edit place = starts[Int(lines.purposes[at]) + 1]
+  places = lines.purposes.map(purpose => {
+    edit next = starts[Int(purpose) + 1]
+    next += 1
+    next - 1
+  })
+
+  for at, place in places {
+    (department, cents) = (lines.departments[at], lines.cents[at])
     if is_narrow {
       both = cents * (1 << department_bits) + department
       edit room = packed[Int(place) * narrow_size..][..narrow_size]
@@ -65,8 +70,6 @@ pub simd fn Run.new(lines: Lines, department_count: u32, purpose_count: Size) ->
       room.store_le64(0, u64.wrap(cents))
       room.store_le32(8, department)
     }
-
-    place += 1
   }
 
   starts.pop()
@@ -87,13 +90,27 @@ pub inline fn Run.lines_of(self, purpose: Spelling) -> Group {
 
 pub type Group { pub readonly size: Size, packed: [u8], is_narrow: Bool, department_bits: BitCount }
 
-// Returns a line's department and cents.
-pub inline fn Group.line(self, at: Size) -> (Spelling, Int) {
+// Unpacks the lines, and has `number_of` renumber their departments.
+pub inline fn Group.unpack(
+  self,
+  number_of: fn(Int) -> u32,
+  edit departments: [u32],
+  edit cents: [Int],
+) {
+  require departments.size == @size, cents.size == @size
+
+  (packed, department_bits) = (@packed, @department_bits)
   if @is_narrow {
-    both = Int.wrap(@packed.load_le64(at * narrow_size) <<% 16) >> 16
-    (Spelling(both & ((1 << @department_bits) - 1)), both >> @department_bits)
+    for at in 0..@size {
+      both = Int.wrap(packed.load_le64(at * narrow_size) <<% 16) >> 16
+      departments[at] = number_of(both & ((1 << department_bits) - 1))
+      cents[at] = both >> department_bits
+    }
   } else {
-    (@packed.load_le32(at * wide_size + 8), Int.wrap(@packed.load_le64(at * wide_size)))
+    for at in 0..@size {
+      departments[at] = number_of(packed.load_le32(at * wide_size + 8))
+      cents[at] = Int.wrap(packed.load_le64(at * wide_size))
+    }
   }
 }
 

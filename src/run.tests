@@ -10,7 +10,9 @@ fn expect_same_lines(lines: [Line], department_count: u32) {
   run = run_of(lines, department_count)
   for purpose in 0..5 {
     group = run.lines_of(Spelling(purpose))
-    expect List.filled_by(group.size, at => group.line(at))
+    var departments = List.filled(group.size, u32(0)), cents = List.filled(group.size, 0)
+    group.unpack(department => u32(department), edit departments, edit cents)
+    expect List.filled_by(group.size, at => (departments[at], cents[at]))
       == lines.filter(line => line.purpose == purpose).map(line => (line.department, line.cents))
   }
 }

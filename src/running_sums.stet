@@ -15,6 +15,7 @@
 // There's always a block for the position at the list's end, even if that leaves it with no
 // tallies.
 
+import masks { bitmask_x64, clear_first_set_bit, first_set_bit }
 import ./bit_vector { BitCount, bits_below }
 import ./tally { Tally }
 
@@ -31,7 +32,7 @@ pub const pointer_reach = 8
 pub const block_reach = sample_size + (2 * max_digits + 1) * (block_size + 8)
 
 // Every count has to be at least 1, and the sum of every run of the weights has to fit in an Int.
-pub fn encode(tallies: [Tally]) -> List<u8> {
+pub simd fn encode(tallies: [Tally]) -> List<u8> {
   block_count = tallies.size / block_size + 1
   var out = List.filled(block_count * short_size, u8(0)), sum = Tally {}
   out.reserve(block_count * sample_size + 5 * tallies.size)
@@ -42,44 +43,53 @@ pub fn encode(tallies: [Tally]) -> List<u8> {
     packed.store_le64(0, u64.wrap(sum.weight))
     packed.store_le64(8, u64(sum.count))
 
-    var repeated = u64(0), repeat_count: Size = 0
     for at, tally in block {
       sum = sum.plus(tally)
-      (weights[at], repeats[repeat_count]) = (tally.weight, tally.count - 1)
-      repeated |= u64(Int(tally.count != 1)) << at
-      repeat_count += Int(tally.count != 1)
+      (weights[at], repeats[at]) = (tally.weight, tally.count - 1)
     }
 
-    middle = pack(edit weights[..block.size], edit packed, sample_size)
+    middle = pack(edit weights, block.size, edit packed, sample_size)
+    repeated = keep_nonzero(edit repeats, block.size)
     packed.store_le64(middle, repeated)
-    end = pack(edit repeats[..repeat_count], edit packed, middle + mask_size(block.size))
+    end = pack(edit repeats, repeated.count_ones(), edit packed, middle + mask_size(block.size))
     out.extend(packed[..end])
   }
 
   out
 }
 
-// Writes the numbers from `start`, uses them up, and returns where they end.
-inline fn pack(edit numbers: [Int], edit packed: [u8], start: Size) -> Size {
-  require numbers.size <= block_size
-
-  var end = start, size = numbers.size
+// Writes the first `count` numbers from `start`, uses them up, and returns where they end.
+inline fn pack(
+  edit numbers: [Int; block_size],
+  count: BitCount,
+  edit packed: [u8],
+  start: Size,
+) -> Size {
+  var end = start, size: BitCount = count
   for _ in 0..max_digits {
     if size == 0 { break }
-    edit digits = packed[end..end + size]
-    var mask = u64(0), longer: Size = 0
-    for at in 0..size {
-      (digits[at], numbers[longer]) = cut_digit(numbers[at])
-      has_more = numbers[longer] != 0
-      mask |= u64(Int(has_more)) << at
-      longer += Int(has_more)
-    }
 
-    packed.store_le64(end + size, mask)
-    (end, size) = (end + size + mask_size(size), longer)
+    // A whole row is quicker than part of one, and what comes next overwrites the excess.
+    edit row = packed[end..end + block_size + 8]
+    for k in 0..block_size { (row[k], numbers[k]) = cut_digit(numbers[k]) }
+    longer = keep_nonzero(edit numbers, size)
+    row.store_le64(size, longer)
+    (end, size) = (end + size + mask_size(size), longer.count_ones())
   }
 
   end
+}
+
+// Of the first `count` numbers, moves those that aren't zero to the front. Returns a mask of them.
+inline fn keep_nonzero(edit numbers: [Int; block_size], count: BitCount) -> u64 {
+  kept = bits_below(bitmask_x64(k => numbers[k] != 0), count)
+  var rest = kept
+  for to in 0..kept.count_ones() {
+    numbers[to] = numbers[first_set_bit(rest)]
+    rest = clear_first_set_bit(rest)
+  }
+
+  kept
 }
 
 // Returns a number's lowest digit, as it's stored, and the number that its other digits make.

@@ -6,10 +6,10 @@ data PointList { points: List<Point> }
 PointList is Points {
   fn gather(self, value: u32, edit merger: Merger) {
     found = @points.filter(point => point.value == value)
-    merger.add_each(
-      found.size,
-      at => (found[at].position, Tally { count: 1, weight: found[at].weight }),
-    )
+    merger.add(found.map(point => point.position), at => Tally {
+      count: 1,
+      weight: found[at].weight,
+    })
   }
 }
 

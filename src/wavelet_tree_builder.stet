@@ -2,7 +2,7 @@
 
 part of wavelet_tree
 
-import masks { clear_first_set_bit, first_set_bit }
+import masks { bitmask_x64, clear_first_set_bit, first_set_bit }
 import parallel
 
 // Where a tree's points come from.
@@ -62,15 +62,12 @@ fn subtree<P: Points>(points: P, leaves: [Leaf], level: Size, edit merger: Merge
   }
 
   for child in children {
-    merger.add_each(
-      child.entries.positions.size,
-      at => (child.entries.positions[at], child.entries.tallies[at]),
-    )
+    merger.add(child.entries.positions, at => child.entries.tallies[at])
   }
 
   entries = merger.take_entries()
-  for entry, position in entries.positions { merger.scratch[position] = u32(entry) }
-  descendants = family(children, entries.positions.size, merger.scratch)
+  for entry, position in entries.positions { merger.entry_at[position] = u32(entry) }
+  descendants = family(children, entries.positions.size, merger.entry_at)
   Subtree { first, last, sums: running_sums.encode(entries.tallies), entries, descendants }
 }
 
@@ -97,8 +94,7 @@ simd fn family(
     bit_vector.write(
       edit out,
       parent_entries,
-      node.entries.positions,
-      position => parent_entry_at[position],
+      node.entries.positions.map(position => parent_entry_at[position]),
     )
     out.extend(node.sums)
   }
@@ -108,54 +104,81 @@ simd fn family(
   pieces
 }
 
-// Adds up tallies by position. The first `used` numbers in `scratch` are the positions that have
-// any.
-pub type Merger { tallies: List<Tally>, scratch: List<u32>, used: Size = 0 }
+// Adds up tallies by position.
+pub type Merger {
+  tallies: List<Tally>,
+  // Whether each position has a tally. There's a whole number of groups of 64.
+  is_used: List<u8>,
+  // The positions that were added, as long as they're so few that sorting them is quicker than
+  // looking through `is_used`.
+  few: List<u32> = [],
+  has_many: Bool = false,
+  // Room to look up a node's entries by position.
+  entry_at: List<u32>,
+}
+
+const positions_per_few = 512
 
 fn Merger.new(position_count: Size) -> Merger {
   Merger {
     tallies: List.filled(position_count, Tally {}),
-    scratch: List.filled(position_count + 1, u32(0)),
+    is_used: List.filled(position_count.round_up(64), u8(0)),
+    entry_at: List.filled(position_count, u32(0)),
   }
 }
 
-// `item` gives a position and a tally, whose count is at least 1.
-pub inline fn Merger.add_each(edit self, count: Size, item: fn(Size) -> (u32, Tally)) {
+// `tally_at` gives the tally for each of the positions, by its place in the list.
+pub inline fn Merger.add(edit self, positions: [u32], tally_at: fn(Size) -> Tally) {
   edit tallies = @tallies[..]
-  edit positions = @scratch[..]
-  var used = @used
-  for at in 0..count {
-    (position, tally) = item(at)
-    edit sum = tallies[position]
-
-    // Every position is stored, and only a new one is kept, since that can't be predicted.
-    positions[used] = position
-    used += Int(sum.count == 0)
-    sum = sum.plus(tally)
+  edit is_used = @is_used[..]
+  for at, position in positions {
+    tallies[position] = tallies[position].plus(tally_at(at))
+    is_used[position] = 1
   }
 
-  @used = used
+  if (@few.size + positions.size) * positions_per_few > tallies.size { @has_many = true }
+  if not @has_many { @few.extend(positions) }
 }
 
 // Leaves the merger empty.
 simd fn Merger.take_entries(edit self) -> Entries {
-  var positions = copy @scratch[..replace(edit @used, 0)]
-  sort_distinct(edit positions, @tallies.size)
+  var positions = @few.take()
+  if replace(edit @has_many, false) {
+    positions = used_positions(@is_used)
+    @is_used.fill(0)
+  } else {
+    positions.sort()
+    positions.dedup()
+    for position in positions { @is_used[position] = 0 }
+  }
+
   edit sums = @tallies[..]
-  Entries { tallies: positions.map(position => replace(edit sums[position], Tally {})), positions }
+  tallies = positions.map(position => sums[position])
+  for position in positions { sums[position] = Tally {} }
+  Entries { positions, tallies }
 }
 
-// A mask of all positions sorts faster than comparing does, unless nearly all of it would be empty.
-inline fn sort_distinct(edit positions: [u32], limit: Size) {
-  if positions.size * 512 < limit { return positions.sort() }
-  var words = List.filled(limit.ceil_div(64), u64(0)), sorted: Size = 0
-  for position in positions { words[position / 64] |= u64(1) << (position % 64) }
-  for number, word in words {
-    var rest = word
-    while rest != 0 {
-      positions[sorted] = u32(64 * number + first_set_bit(rest))
-      rest = clear_first_set_bit(rest)
-      sorted += 1
+inline fn used_positions(is_used: [u8]) -> List<u32> {
+  groups = List.filled_by(is_used.size / 64, number => {
+    group = is_used[64 * number..][..64]
+    bitmask_x64(k => group[k] != 0)
+  })
+
+  // Positions are stored eight at a time, whether or not there are that many, to save on branches.
+  var positions = List.filled(groups.sum(mask => mask.count_ones()) + 8, u32(0)), size: Size = 0
+  for number, mask in groups {
+    var rest = mask
+    for at in size..size + mask.count_ones() by 8 {
+      edit eight = positions[at..at + 8]
+      for k in 0..8 {
+        eight[k] = u32(64 * number + first_set_bit(rest))
+        rest = clear_first_set_bit(rest)
+      }
     }
+
+    size += mask.count_ones()
   }
+
+  positions.truncate(size)
+  positions
 }
