@@ -66,15 +66,12 @@ fn Paths.number_all(
   stretch: Stretch,
   position: Size,
 ) -> List<Spelling>? {
-  var numbers = List.filled(stretch.row_count(), Spelling(0))
   edit branches = @branches
-  is_known = @spellings.number_all(
-    stretch,
-    position,
-    edit numbers,
+  @spellings.number_all(
+    stretch.window,
+    stretch.cells(position),
     path => add_branch(edit branches, within, path),
   )
-  if is_known { numbers } else { none }
 }
 
 fn add_branch(edit branches: List<Branch>, within: Outline, path: Str) -> Bool {

@@ -3,7 +3,6 @@
 import ./index { Tree }
 import ./money { Money }
 import ./outline { is_path }
-import ./rows
 import ./run { Lines, Run }
 import ./sheet { Stretch }
 import ./spellings { Spellings }
@@ -32,7 +31,7 @@ pub fn Ledger.add(edit self, department_path: Str, purpose_path: Str, amount: Mo
   department =
     @departments.number_text(department_path, is_path) else fail Refusal.blank_name(:department)
   purpose = @purposes.number_text(purpose_path, is_path) else fail Refusal.blank_name(:purpose)
-  @lines.push(department, purpose, cents)
+  @lines.extend([department], [purpose], [cents])
   @gross_cents = gross_cents
   @pack_if_full()
 }
@@ -40,19 +39,14 @@ pub fn Ledger.add(edit self, department_path: Str, purpose_path: Str, amount: Mo
 // Adds rows of department, purpose and amount. If `add` would refuse one, this adds no lines and
 // returns false.
 pub fn Ledger.add_stretch(edit self, stretch: Stretch) -> Bool {
-  before = @lines.size()
-  @lines.resize(before + stretch.row_count())
-  if @departments.number_all(stretch, 0, edit @lines.departments[before..], is_path)
-      and @purposes.number_all(stretch, 1, edit @lines.purposes[before..], is_path)
-      and read_amounts(stretch, 2, edit @lines.cents[before..])
-      and Int.of(@gross_cents + gross_of(@lines.cents[before..])) is some(gross_cents) {
-    @gross_cents = gross_cents
-    @pack_if_full()
-    return true
-  }
-
-  @lines.resize(before)
-  false
+  window = stretch.window
+  departments = @departments.number_all(window, stretch.cells(0), is_path) else return false
+  purposes = @purposes.number_all(window, stretch.cells(1), is_path) else return false
+  cents = money.parse_all(window, stretch.cells(2)) else return false
+  @gross_cents = Int.of(@gross_cents + gross_of(cents)) else return false
+  @lines.extend(departments, purposes, cents)
+  @pack_if_full()
+  true
 }
 
 // A run has a count for each purpose, so it waits until it has at least as many lines.
@@ -63,7 +57,7 @@ fn Ledger.pack_if_full(edit self) {
 // Moves the latest lines into a run.
 pub fn Ledger.pack(edit self) {
   @runs.push(Run(@lines, u32(@departments.size()), @purposes.size()))
-  @lines.resize(0)
+  @lines.clear()
 }
 
 pub fn Ledger.into_runs(take self) -> List<Run> { take @runs }
@@ -73,13 +67,15 @@ pub fn fit_together(parts: [Ledger]) -> Bool {
   parts.sum(part => i128(part.gross_cents)) <= Int.max_value()
 }
 
-simd fn read_amounts(stretch: Stretch, position: Size, edit amounts: [Int]) -> Bool {
-  stretch.all_cells(position, (row, text, size) => {
-    amounts[row] = money.parse_usual(text, size)
-      else money.parse(rows.cell_text(text[..size]))?.units
-      else return false
-    true
-  })
-}
+// Adds up the amounts without their signs. Their halves are added apart, which vectors can do.
+simd fn gross_of(amounts: [Int]) -> i128 {
+  require amounts.size <= 1 << 30
 
-fn gross_of(amounts: [Int]) -> i128 { amounts.sum(cents => i128(cents).abs()) }
+  var high = 0, low = 0
+  for cents in amounts {
+    size = cents.abs()
+    (high, low) = (high + (size >> 32), low + (size & 0xffff_ffff))
+  }
+
+  i128(high) * (1 << 32) + low
+}

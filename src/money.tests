@@ -25,7 +25,8 @@ test "nothing is rounded, and a decimal comma isn't taken for thousands" {
 }
 
 fn usual(text: [u8]) -> Int? {
-  parse_usual(concat([text, "9".repeat(usual_reach)]), text.size)
+  (digits, form) = pick_bytes(concat([text, "9".repeat(9)]), u16(text.size))
+  if usual_cents(digits, form) == unusual { none } else { usual_cents(digits, form) }
 }
 
 test "an amount of the usual form is read by the quick way" (cents: i32, shift: u8) {

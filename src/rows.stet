@@ -21,6 +21,7 @@ pub type Offset = u16
 pub type Rows {
   pub readonly count: Size = 0,
   width: Size = 0,
+  has_crs: Bool = false,
   masks: Box<Masks> = Box.of(Masks {}),
   starts: List<Offset> = List.filled(max_stretch + 2 * block_size, Offset(0)),
 }
@@ -40,29 +41,30 @@ pub fn Rows.read(edit self, window: [u8], size: Size, width: Size) -> Bool {
     if window[Int(@starts[last]) - 1] != '\n' { return false }
   }
 
-  (@count, @width) = (found.lines, width)
+  (@count, @width, @has_crs) = (found.lines, width, found.has_crs)
   true
 }
 
-// Calls `f` with each row's number, and the start and end of its cell in one column. A cell keeps
-// any quotes that it's written with.
-pub inline fn Rows.all_cells(
-  self,
-  window: [u8],
-  column: Size,
-  f: fn(Size, Offset, Offset) -> Bool,
-) -> Bool {
+// Where a cell is in its stretch, with any quotes that it's written with.
+pub data Cell { start: Offset, size: Offset }
+
+// Returns each row's cell in one column.
+pub fn Rows.cells(self, window: [u8], column: Size) -> List<Cell> {
   require window.size == window_size, column < @width
 
   (starts, width) = (@starts[column..], @width)
-  for row in 0..@count {
-    start = starts[row * width]
-    var end = starts[row * width + 1] - 1
-    if column == width - 1 and end > start and window[end - 1] == '\r' { end -= 1 }
-    if not f(row, start, end) { return false }
+  var cells = List.filled_by(@count, row => {
+    pair = starts[row * width..][..2]
+    Cell { start: pair[0], size: pair[1] - 1 - pair[0] }
+  })
+
+  if @has_crs and column == width - 1 {
+    for edit cell in cells {
+      if cell.size > 0 and window[Int(cell.start) + cell.size - 1] == '\r' { cell.size -= 1 }
+    }
   }
 
-  true
+  cells
 }
 
 const max_blocks = max_stretch / block_size
@@ -83,7 +85,7 @@ type Masks {
   inside: Mask = no_bits,
 }
 
-data Found { cells: Size, lines: Size, is_ascii: Bool }
+data Found { cells: Size, lines: Size, has_crs: Bool, is_ascii: Bool }
 
 // Stores the position after each comma and line ending that isn't in quotes, from starts[1] on.
 // Returns none if a quote or a CR is out of place, or a line ends in quotes.
@@ -103,9 +105,10 @@ simd fn Masks.find_starts(edit self, window: [u8], size: Size, edit starts: [Off
     is_open ^= u64(0) -% (odd >> 63)
   }
 
-  var faults = u64(0), lines = 0
+  var faults = u64(0), crs = u64(0), lines = 0
   for n in 1..=last {
     faults |= @faults(n)
+    crs |= @crs[n]
     lines += @lfs[n].count_ones()
   }
 
@@ -117,7 +120,7 @@ simd fn Masks.find_starts(edit self, window: [u8], size: Size, edit starts: [Off
     cells += separators.count_ones()
   }
 
-  Found { cells, lines, is_ascii }
+  Found { cells, lines, has_crs: crs != 0, is_ascii }
 }
 
 // Marks the four bytes that matter to CSV. Returns true only if the stretch is ASCII.

@@ -7,10 +7,9 @@ fn cells_in(text: [u8], width: Size) -> List<List<Text>>? {
   if not rows.read(window, text.size, width) { return none }
   var cells = List.filled(rows.count, List<Text>())
   for column in 0..width {
-    _ = rows.all_cells(window, column, (row, start, end) => {
-      cells[row].push(cell_text(window[start..end]))
-      true
-    })
+    for row, cell in rows.cells(window, column) {
+      cells[row].push(cell_text(window[cell.start..][..cell.size]))
+    }
   }
 
   cells
@@ -45,7 +44,7 @@ test "every short text is read as the csv library reads it, wherever a block end
   }
 }
 
-table Cell | written: Str {
+table Kind | written: Str {
   empty    | ""
   word     | "Parks"
   accented | "Café"
@@ -53,7 +52,7 @@ table Cell | written: Str {
   long     | `"It takes more than one block of sixty-four bytes, to hold all of this cell, and its commas"`
 }
 
-test "regular rows are all taken" (rows: List<(Cell, Cell, Cell, Bool)>) {
+test "regular rows are all taken" (rows: List<(Kind, Kind, Kind, Bool)>) {
   var text = "a,b,c\n"
   for (a, b, c, has_cr) in rows.first_items(100) {
     text.add("{a.written},{b.written},{c.written}{if has_cr { "\r" } else { "" }}\n")

@@ -12,22 +12,18 @@ pub data Lines {
 
 pub fn Lines.size(self) -> Size { @cents.size }
 
-pub fn Lines.push(edit self, department: Spelling, purpose: Spelling, cents: Int) {
-  @departments.push(department)
-  @purposes.push(purpose)
-  @cents.push(cents)
+pub fn Lines.extend(edit self, departments: [Spelling], purposes: [Spelling], cents: [Int]) {
+  require departments.size == cents.size, purposes.size == cents.size
+
+  @departments.extend(departments)
+  @purposes.extend(purposes)
+  @cents.extend(cents)
 }
 
-// Drops the last lines, or adds blank ones.
-pub fn Lines.resize(edit self, size: Size) {
-  resize(edit @departments, size, 0)
-  resize(edit @purposes, size, 0)
-  resize(edit @cents, size, 0)
-}
-
-fn resize<T: Plain>(edit items: List<T>, size: Size, blank: T) {
-  items.truncate(size)
-  items.grow_to(size, blank)
+pub fn Lines.clear(edit self) {
+  @departments.clear()
+  @purposes.clear()
+  @cents.clear()
 }
 
 // If they all fit, lines are narrow: the cents and then the department, in one 48-bit number.

@@ -2,7 +2,10 @@ data Line { department: Spelling = 0, purpose: Spelling = 0, cents: Int = 0 }
 
 fn run_of(lines: [Line], department_count: u32) -> Run {
   var columns = Lines {}
-  for line in lines { columns.push(line.department, line.purpose, line.cents) }
+  for line in lines {
+    columns.extend([line.department], [line.purpose], [line.cents])
+  }
+
   Run(columns, department_count, 3)
 }
 

@@ -4,7 +4,7 @@
 import csv
 import system
 import ./index { Tree, UnknownBranch }
-import ./rows { Rows, max_stretch, window_size }
+import ./rows { Cell, Rows, max_stretch, window_size }
 
 pub type Problem =
   | malformed(csv.ErrorKind)
@@ -47,17 +47,14 @@ pub unique type Sheet {
   quick_lines: Int = 0,
 }
 
-pub type Stretch { rows: read Rows, window: [u8], columns: [Int] }
+// Regular rows, at the start of a window.
+pub type Stretch { rows: read Rows, pub readonly window: [u8], columns: [Int] }
 
 pub fn Stretch.row_count(self) -> Size { @rows.count }
 
-// Tests each row's cell in the column that's at this position among the wanted ones. `f` gets the
-// row's number, the text from the cell's start on, and the cell's size as it's written.
-pub inline fn Stretch.all_cells(self, position: Size, f: fn(Size, [u8], Size) -> Bool) -> Bool {
-  window = @window[..window_size]
-  @rows.all_cells(window, @columns[position], (row, start, end) => {
-    f(row, window[start..], end - start)
-  })
+// Returns each row's cell in the column that's at this position among the wanted ones.
+pub fn Stretch.cells(self, position: Size) -> List<Cell> {
+  @rows.cells(@window, @columns[position])
 }
 
 // The names have to be in lower case. The file's may be in any case and any order.

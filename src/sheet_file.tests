@@ -5,10 +5,11 @@ with Fs, Disk, FileInfo, FileControl = FakeDisk.new()
 type Cells = List<Text>
 
 fn collect_stretch(edit cells: Cells, stretch: Stretch) -> Bool {
-  stretch.all_cells(0, (_, text, size) => {
-    cells.push(rows.cell_text(text[..size]))
-    true
-  })
+  for cell in stretch.cells(0) {
+    cells.push(rows.cell_text(stretch.window[cell.start..][..cell.size]))
+  }
+
+  true
 }
 
 fn collect_row(edit cells: Cells, sheet: Sheet) { cells.push(sheet.cell(0)) }

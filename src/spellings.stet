@@ -3,8 +3,7 @@
 
 import hint
 import masks { bitmask_x64, first_set_bit }
-import ./rows
-import ./sheet { Stretch }
+import ./rows { Cell }
 
 // This many bytes have to be readable after a cell's end, since it's read by whole blocks.
 pub const slack = block_size
@@ -42,44 +41,55 @@ pub fn Spellings.size(self) -> Size { @starts.size }
 
 pub fn Spellings.text(self, spelling: Spelling) -> Text { rows.cell_text(@cell(spelling)) }
 
-// Numbers the cells in one column of a stretch. A new cell is added only if its text is accepted,
-// and otherwise this stops and returns false.
+// Numbers some cells of a stretch. A new cell is added only if its text is accepted, and otherwise
+// this stops and returns none.
 //
 // Each step is taken for all the cells before the next, so that their waits for memory overlap.
 pub simd fn Spellings.number_all(
   edit self,
-  stretch: Stretch,
-  position: Size,
-  edit numbers: [Spelling],
+  window: [u8],
+  cells: [Cell],
   accept: fn(Str) -> Bool,
-) -> Bool {
-  require numbers.size == stretch.row_count()
+) -> List<Spelling>? {
+  require window.size == rows.window_size
 
-  // For now, `numbers` holds each cell's first slot, and then what's in that slot.
-  slots = @slots[..]
-  _ = stretch.all_cells(position, (row, text, size) => {
-    numbers[row] = u32(hash(text, size) & (slots.size - 1))
-    slots.prefetch(numbers[row])
-    true
+  // Until the end, this holds each cell's first slot, and then what's in that slot.
+  (slots, entries) = (@slots[..], @entries[..])
+  var numbers = cells.map(cell => {
+    home = hash(window[cell.start..], cell.size) & (slots.size - 1)
+    slots.prefetch(home)
+    u32(home)
   })
 
-  entries = @entries[..]
   for edit number in numbers {
     number = slots[number]
     for line in 0..2 { entries.prefetch(Int(number) * entry_alignment + 64 * line) }
   }
 
-  stretch.all_cells(position, (row, text, size) => {
-    numbers[row] = @number_if_at(numbers[row], text, size)
-      else @number(text, size, cell => accept(cell))
-      else return false
-    true
-  })
+  // The rows whose first slot wasn't theirs are left for a loop that can add to the table.
+  var missed = List<Size>()
+  for row, cell in cells {
+    if number_if_at(entries, numbers[row], window[cell.start..], cell.size) is some(number) {
+      numbers[row] = number
+    } else {
+      missed.push(row)
+    }
+  }
+
+  for row in missed {
+    numbers[row] = try @number(window[cells[row].start..], cells[row].size, text => accept(text))
+  }
+
+  numbers
 }
 
 // Returns the number of the cell that's written as text[..size], as `number_all` does.
-simd fn Spellings.number(edit self, text: [u8], size: Size, accept: fn(Str) -> Bool) -> Spelling? {
-  hint.no_inline()
+inline fn Spellings.number(
+  edit self,
+  text: [u8],
+  size: Size,
+  accept: fn(Str) -> Bool,
+) -> Spelling? {
   if @find(text, size) is some(known) { return known }
   if accept(rows.cell_text(text[..size])) { @add(text[..size]) } else { none }
 }
@@ -111,20 +121,17 @@ inline fn Spellings.find(self, text: [u8], size: Size) -> Spelling? {
   for probe in 0..max_probes {
     slot = @slots[(home + probe) & (@slots.size - 1)]
     if slot == 0 { break }
-    if @number_if_at(slot, text, size) is some(found) { return found }
+    if number_if_at(@entries, slot, text, size) is some(found) { return found }
   }
 
   none
 }
 
 // Returns the number in a slot's entry, if that's for this cell.
-inline fn Spellings.number_if_at(self, slot: u32, text: [u8], size: Size) -> Spelling? {
-  entry = @entries[Int(slot) * entry_alignment..]
-  if entry.load_le64(0) != u64(size) or not is_same(entry[cell_offset..], text, size) {
-    return none
-  }
-
-  entry.load_le32(number_offset)
+inline fn number_if_at(entries: [u8], slot: u32, text: [u8], size: Size) -> Spelling? {
+  entry = entries[Int(slot) * entry_alignment..]
+  (saved_size, number) = (entry.load_le64(0), entry.load_le32(number_offset))
+  if saved_size == u64(size) and is_same(entry[cell_offset..], text, size) { number } else { none }
 }
 
 // Gives a cell the next number.
@@ -168,8 +175,6 @@ const salts: Block = [
 ]
 
 inline fn hash(text: [u8], size: Size) -> Size {
-  require size + slack <= text.size
-
   var sum = hash_block(text, min(size, block_size))
   if size > block_size { sum ^= hash_rest(text, size) }
   Int((sum *% golden_ratio) >> 32)
