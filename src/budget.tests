@@ -26,7 +26,8 @@ fn quick_ledger(file: [u8]) -> Ledger {
 }
 
 fn grand_total(file: [u8]) -> Total {
-  index_file.decode(indexer.build([quick_ledger(file)])).total(Crossing.everything())
+  index_file.decode(indexer.build([quick_ledger(file)]).pieces.flatten())
+    .total(Crossing.everything())
 }
 
 fn refusal(file: [u8]) -> (Int, Problem)? {
@@ -68,7 +69,7 @@ test "a spreadsheet's unlabeled sum isn't counted as more spending" {
 
 // Returns the index that a ledger makes, or why there's none.
 fn outcome(read_ledger: fn() -> Ledger fails BadLine) -> List<u8> {
-  indexer.build([read_ledger()]) catch BadLine(bad) { copy bad.text().bytes }
+  indexer.build([read_ledger()]).pieces.flatten() catch BadLine(bad) { copy bad.text().bytes }
 }
 
 fn expect_plain_outcome(file: [u8]) {

@@ -7,7 +7,7 @@ import ./money { Money }
 fn top_rows(lines: [(Str, Str, Money)], top: Count = 5) -> List<Text> {
   var ledger = Ledger()
   for (department, purpose, amount) in lines { ledger.add(department, purpose, amount) }
-  index = index_file.decode(indexer.build([ledger]))
+  index = index_file.decode(indexer.build([ledger]).pieces.flatten())
   plan = Plan { goal: Goal { top, cover: 80 }, depth: 1, tree: none }
   drill(index, Crossing.everything(), plan).map(row => match row.subject {
     :remainder(count) => "{count} more = {row.total.amount}"

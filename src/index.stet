@@ -7,7 +7,7 @@
 import ./money { Money }
 import ./outline { Branch, Outline }
 import ./store { Store }
-import ./tally { Span }
+import ./tally { Span, Tally }
 
 pub type Tree = department | purpose
 
@@ -17,6 +17,10 @@ pub type Scope = whole(Branch) | own_lines(Branch)
 pub data Crossing { department: Scope, purpose: Scope }
 
 pub data Total { amount: Money = 0, lines: Int = 0 }
+
+pub fn Total.from_tally(tally: Tally) -> Total {
+  Total { amount: Money.units(tally.weight), lines: tally.count }
+}
 
 pub data Part { crossing: Crossing, total: Total }
 
@@ -59,7 +63,7 @@ pub fn Index.total(self, crossing: Crossing) -> Total {
 pub fn Index.totals(self, lines: Store, purpose: Scope, departments: [Scope]) -> List<Total> {
   spans = departments.map(scope => scope.span(@departments))
   lines.tallies(@departments.size(), purpose.span(@purposes), spans)
-    .map(tally => Total { amount: Money.units(tally.weight), lines: tally.count })
+    .map(tally => Total.from_tally(tally))
 }
 
 // Returns a copy of the lines in memory, if that's quicker for totals of this many purposes.

@@ -9,7 +9,7 @@ fn index_of(lines: [BudgetLine]) -> Index {
     ledger.add(path_of(line.department), path_of(line.purpose), Money.units(line.cents))
   }
 
-  index_file.decode(indexer.build([ledger]))
+  index_file.decode(indexer.build([ledger]).pieces.flatten())
 }
 
 // Each scope comes with the model's name for it.
@@ -52,7 +52,7 @@ test "a split keeps a child whose lines cancel, and leaves out one that has none
   ledger.add("Fire", "Fuel", -10)
   ledger.add("Parks", "Seeds", 3)
   fuel = Crossing { department: :whole(outline.root), purpose: :whole(1) }
-  expect index_file.decode(indexer.build([ledger])).split(fuel, :department)
+  expect index_file.decode(indexer.build([ledger]).pieces.flatten()).split(fuel, :department)
     == [Part { crossing: Crossing { ..fuel, department: :whole(1) }, total: Total { lines: 2 } }]
 }
 
@@ -62,6 +62,7 @@ test "a budget is refused one cent before any total could overflow" {
   ledger.add("a", "x", Money.units(sign * (Int.max_value() - 1)))
   ledger.add("b", "y", Money.units(sign))
   expect ledger.add("c", "z", Money.units(each(1, -1, Int.min_value()))) fails :too_much_money
-  expect index_file.decode(indexer.build([ledger])).total(Crossing.everything()).amount.units
+  expect index_file.decode(indexer.build([ledger]).pieces.flatten())
+      .total(Crossing.everything()).amount.units
     == sign * Int.max_value()
 }

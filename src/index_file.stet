@@ -32,17 +32,44 @@ pub Unreadable is Shown {
   fn text(self) -> LogLine { @message }
 }
 
-pub fn encode(departments: Outline, purposes: Outline, take tree: List<List<u8>>) -> List<u8> {
-  var file = concat([signature, [version]])
-  for whole in [departments.bytes[..], purposes.bytes[..]] { file.put_le64(u64(whole.size)) }
-  file.reserve_exact(
-    departments.bytes.size + purposes.bytes.size + tree.sum(piece => piece.size) + checksum_size
-  )
-  file.extend(departments.bytes)
-  file.extend(purposes.bytes)
-  for piece in take tree { file.extend(piece) }
-  file.put_le32(crc.crc32c(0, file))
-  file
+// Returns a file in pieces, which are never copied into one list.
+pub fn encode(
+  departments: Outline,
+  purposes: Outline,
+  take tree: List<List<u8>>,
+) -> List<List<u8>> {
+  var top = concat([signature, [version]])
+  top.put_le64(u64(departments.bytes.size))
+  top.put_le64(u64(purposes.bytes.size))
+
+  var pieces: List<List<u8>> = [top, departments.bytes, purposes.bytes], sum = u32(0)
+  pieces.append(tree)
+  for piece in pieces { sum = crc.crc32c(sum, piece) }
+  pieces.push(copy sum.le_bytes()[..])
+  pieces
+}
+
+// Linux caches a file in larger blocks if it was written in large, aligned ones. Every later
+// command reads all of the file, and takes about a tenth less time that way.
+const write_size = 1 << 18
+
+// Passes a file's pieces to `add`, in whole blocks.
+pub fn write<E>(pieces: [List<u8>], add: fn([u8]) fails E, block_size: Size = write_size) {
+  var block = List<u8>()
+  for piece in pieces {
+    var rest = piece[..]
+    while not rest.is_empty() {
+      taken = rest.first_items(block_size - block.size)
+      block.extend(taken)
+      rest = rest[taken.size..]
+      if block.size == block_size {
+        add(block)
+        block.clear()
+      }
+    }
+  }
+
+  add(block)
 }
 
 pub fn decode(take file: List<u8>) -> Index {

@@ -16,7 +16,7 @@ fn sample_file() -> List<u8> {
   var ledger = Ledger()
   ledger.add("Safety/Fire", "Goods/Fuel", 120.50)
   ledger.add("Parks", "Goods", -20.25)
-  indexer.build([ledger])
+  indexer.build([ledger]).pieces.flatten()
 }
 
 test "an index reads back as it was saved, by either release" {
@@ -95,7 +95,7 @@ fn large_file() -> List<u8> {
     )
   }
 
-  indexer.build([ledger])
+  indexer.build([ledger]).pieces.flatten()
 }
 
 test "a tree that's read in place gives the answers that it does in memory" {
@@ -113,4 +113,14 @@ test "there's no answer if the file is written over after it's checked" {
     io.open_to_write("index").write_at(sample_file().size, [0])
     ""
   }, 100) fails io.Error { reason: :changed, .. }
+}
+
+test "pieces are written in order, in whole blocks" (pieces: List<List<u8>>) {
+  var written = List<u8>()
+  write(pieces, block => {
+    expect written.size % 5 == 0
+    written.extend(block)
+  }, 5)
+
+  expect written == pieces.flatten()
 }

@@ -1,6 +1,7 @@
 // Makes an index from the lines of a budget.
 
 import parallel
+import ./index { Total }
 import ./index_file
 import ./ledger { Ledger }
 import ./outline { Branch, Outline }
@@ -10,8 +11,11 @@ import ./tally { Tally }
 import ./tree_shape { Leaf }
 import ./wavelet_tree { Merger, Points }
 
-// Returns the index's file, given all the parts of a budget.
-pub fn build(take parts: List<Ledger>) -> List<u8> {
+// An index's file, in pieces, and the total of all its lines.
+pub data Built { pieces: List<List<u8>>, total: Total }
+
+// Takes all the parts of a budget.
+pub fn build(take parts: List<Ledger>) -> Built {
   require ledger.fit_together(parts)
 
   parts.parallel_each((_, edit part) => part.pack())
@@ -22,7 +26,8 @@ pub fn build(take parts: List<Ledger>) -> List<u8> {
 
   lines = Lines(parts, department_of, purpose_of, purposes.size())
   leaves = leaves_of(purposes, lines.counts)
-  index_file.encode(departments, purposes, wavelet_tree.build(lines, leaves, departments.size()))
+  (tree, whole) = wavelet_tree.build(lines, leaves, departments.size())
+  Built { pieces: index_file.encode(departments, purposes, tree), total: Total.from_tally(whole) }
 }
 
 // A budget's lines, by the purpose that they name. For each purpose, `spellings` lists the parts
@@ -44,9 +49,11 @@ fn Lines.new(
   }
 
   for number, ledger in take ledgers {
+    var counts = List.filled(purpose_of[number].size, Size(0))
+    for run in ledger.runs { run.count_lines(edit counts) }
     for spelling, purpose in purpose_of[number] {
       lines.spellings[purpose].push((number, Spelling(spelling)))
-      lines.counts[purpose] += ledger.runs.sum(run => run.lines_of(Spelling(spelling)).size)
+      lines.counts[purpose] += counts[spelling]
     }
 
     lines.parts.push(Part { runs: ledger.into_runs(), department_of: department_of[number] })

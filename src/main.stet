@@ -5,7 +5,7 @@ import ./batch { Answers, Questions }
 import ./budget
 import ./drill { Plan }
 import ./explanation { Count, Goal, Percent }
-import ./index { Crossing, Index, Tree }
+import ./index { Index, Tree }
 import ./index_file
 import ./indexer
 import ./ledger { Ledger }
@@ -107,13 +107,12 @@ fn run(command: Command) -> Text {
 
 fn build(source: cli.FileOrDash, target: cli.File) -> Text {
   // Nothing is written until the whole budget has been accepted.
-  claim before io.save(_, _, _) { read_budget returned _ and may_replace returned true }
+  claim before io.save_with(_, _, _) { read_budget returned _ and may_replace returned true }
 
   if not may_replace(target.path()) { fail WouldOverwrite { name: target.text() } }
-  file = indexer.build(read_budget(source))
-  io.save(target.path(), file)
-  index = index_file.decode(file)
-  "Indexed {report.total_line(index.total(Crossing.everything()))}"
+  built = indexer.build(read_budget(source))
+  io.save_with(target.path(), add => index_file.write(built.pieces, add))
+  "Indexed {report.total_line(built.total)}"
 }
 
 fn read_budget(source: cli.FileOrDash) -> List<Ledger> {

@@ -150,9 +150,12 @@ fn names_in(path: Str) -> List<Str>? {
 pub fn from_paths(paths: [Text]) -> (Outline, List<Branch>) {
   // Sorting the paths, name by name, puts their branches in preorder.
   routes = paths.map(path => names_in(path) else panic("a path has no blank names"))
+  var sorted = List.filled_by(paths.size, at => (sort_key(routes[at]), at))
+  sorted.sort_by(((key, _)) => key[..])
+
   var branches: List<(Branch, Str)> = [(root, "")], named = List.filled(paths.size, Branch(root))
   var ancestors: List<Branch> = [root], previous: [Str] = []
-  for at in routes.sorted_indexes((a, b) => a < b) {
+  for (_, at) in sorted {
     names = routes[at]
     shared = names.common_prefix(previous).size
     ancestors.truncate(shared + 1)
@@ -165,4 +168,17 @@ pub fn from_paths(paths: [Text]) -> (Outline, List<Branch>) {
   }
 
   (Outline.from_branches(branches), named)
+}
+
+// Keys are in the same order as lists of names, and are quicker to compare. Each name ends in a
+// zero, and its own bytes go up by one, which can't overflow in UTF-8.
+fn sort_key(names: [Str]) -> List<u8> {
+  var key = List<u8>()
+  key.reserve(names.sum(name => name.size + 1))
+  for name in names {
+    for byte in name.bytes { key.push(byte + 1) }
+    key.push(0)
+  }
+
+  key
 }

@@ -76,6 +76,11 @@ fn line_size(is_narrow: Bool) -> Size {
   if is_narrow { narrow_size } else { wide_size }
 }
 
+// Adds to each purpose's count.
+pub fn Run.count_lines(self, edit counts: [Size]) {
+  for purpose in 0..@starts.size - 1 { counts[purpose] += @starts[purpose + 1] - @starts[purpose] }
+}
+
 // Returns the lines of a purpose, which may have first been seen after this run was made.
 pub inline fn Run.lines_of(self, purpose: Spelling) -> Group {
   known = min(Int(purpose) + 1, @starts.size - 1)

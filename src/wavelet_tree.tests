@@ -29,7 +29,9 @@ fn tree_of(points: [Point], position_count: Size, fork_depth: fn(u32) -> Size) -
     point_count: points.count(point => point.value == value),
   })
 
-  build(PointList { points }, leaves, position_count).flatten()
+  (pieces, whole) = build(PointList { points }, leaves, position_count)
+  expect whole == Tally { count: points.size, weight: points.sum(point => point.weight) }
+  pieces.flatten()
 }
 
 fn tally_in(tree: [u8], position_count: Size, positions: Span, values: Span) -> Tally {

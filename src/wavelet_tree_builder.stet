@@ -11,14 +11,24 @@ pub trait Points {
   gather(self, value: u32, edit merger: Merger) uses nothing
 }
 
-// Returns a tree's bytes, in pieces. The leaves have to be in order of their values, and the sum of
-// any choice of the weights has to fit in an Int.
-pub fn build<P: Points>(points: P, leaves: [Leaf], position_count: Size) -> List<List<u8>> {
+// Returns a tree's bytes, in pieces, and the tally of all its points. The leaves have to be in
+// order of their values, and the sum of any choice of the weights has to fit in an Int.
+pub fn build<P: Points>(
+  points: P,
+  leaves: [Leaf],
+  position_count: Size,
+) -> (List<List<u8>>, Tally) {
   var merger = Merger(position_count), roots = List<Subtree>()
   if not leaves.is_empty() { roots.push(subtree(points, leaves, 0, edit merger)) }
+
+  var whole = Tally {}
+  for root in roots {
+    for tally in root.entries.tallies { whole = whole.plus(tally) }
+  }
+
   var pieces = family(roots, position_count, List.filled_by(position_count, at => u32(at)))
   pieces.push(List.filled(reach, u8(0)))
-  pieces
+  (pieces, whole)
 }
 
 // A node's entries, in order of position.
