@@ -6,6 +6,8 @@
 
 import cores
 import csv
+import parallel
+import ./digits
 import ./index { Index, Scope, Total, Tree, UnknownBranch }
 import ./money
 import ./outline { Branch, Outline }
@@ -79,103 +81,111 @@ fn add_branch(edit branches: List<Branch>, within: Outline, path: Str) -> Bool {
   true
 }
 
+// A part's questions, in order of their purposes' branches. `starts` says where each purpose's
+// begin, and then where the last end.
+data Sorted { starts: List<Size>, departments: List<Branch> }
+
+// A counting sort.
+fn Questions.sorted(self, purpose_count: Size) -> Sorted {
+  purposes = @purpose_branches()
+  var starts = List.filled(purpose_count + 1, Size(0))
+  for purpose in purposes { starts[Int(purpose) + 1] += 1 }
+  for purpose in 1..starts.size { starts[purpose] += starts[purpose - 1] }
+
+  var departments = List.filled(purposes.size, Branch(0)), places = copy starts
+  for at, purpose in purposes {
+    departments[places[purpose]] = @departments.branches[@asked[at].department]
+    places[purpose] += 1
+  }
+
+  Sorted { starts, departments }
+}
+
+// Takes the answers in the order that `sorted` put the questions in.
+fn Questions.set_answers(edit self, starts: [Size], answers: [u32]) {
+  var places = copy starts
+  for at, purpose in @purpose_branches() {
+    @asked[at].answer = answers[places[purpose]]
+    places[purpose] += 1
+  }
+}
+
+fn Questions.purpose_branches(self) -> List<Branch> {
+  @asked.map(question => @purposes.branches[question.purpose])
+}
+
 // All of a file's questions, and the totals for each purpose.
 pub type Answers { parts: List<Questions>, totals: List<List<Total>> }
 
 pub fn Answers.new(index: Index, take parts: List<Questions>) -> Answers {
-  // A counting sort puts the departments that were asked about in order of their purposes.
-  var starts = List.filled(index.outline(:purpose).size() + 1, Size(0))
-  for part in parts {
-    for question in part.asked {
-      starts[Int(part.purposes.branches[question.purpose]) + 1] += 1
-    }
-  }
+  purpose_count = index.outline(:purpose).size()
+  var sorted = parallel.map(parts, part => part.sorted(purpose_count))
+  counts: List<Size> = List.filled_by(purpose_count, purpose => {
+    sorted.sum(part => part.starts[purpose + 1] - part.starts[purpose])
+  })
 
-  purpose_count = starts.count(count => count > 0)
-  for purpose in 1..starts.size { starts[purpose] += starts[purpose - 1] }
-  var sorted = List.filled(starts[starts.size - 1], Branch(0))
-  each_in_sorted_order(edit parts, starts, (edit _, department, at) => { sorted[at] = department })
-
-  loaded = index.loaded_for(purpose_count)
+  loaded = index.loaded_for(counts.count(count => count > 0))
   lines: read Store = if loaded is some(store) { store } else { index.lines }
-  shares = cores.map(share_out(starts, index.outline(:department).size()), purposes => {
-    total_each(index, lines, purposes, starts, sorted)
+  spans = share_out(counts, index.outline(:department).size())
+  var shares = cores.map(spans, purposes => total_each(index, lines, purposes, sorted))
+
+  // The departments have done their job, so their lists are reused for the answers.
+  sorted.parallel_each((number, edit part) => {
+    part.departments.clear()
+    for share in shares { part.departments.extend(share.answers[number]) }
   })
 
   var totals = List<List<Total>>()
-  sorted.clear()
-  for share in take shares {
-    sorted.extend(share.answers)
-    totals.append(take share.totals)
-  }
-
-  each_in_sorted_order(edit parts, starts, (edit question, _, at) => {
-    question.answer = sorted[at]
-  })
-
+  for share in take shares { totals.append(take share.totals) }
+  parts.parallel_each(
+    (number, edit part) => part.set_answers(sorted[number].starts, sorted[number].departments)
+  )
   Answers { parts, totals }
-}
-
-// Calls `f` with each question, its department, and its place once they're sorted by purpose.
-inline fn each_in_sorted_order(
-  edit parts: [Questions],
-  starts: [Size],
-  f: fn(edit Question, Branch, Size),
-) {
-  var places = copy starts
-  for edit part in parts {
-    for edit question in part.asked {
-      edit place = places[part.purposes.branches[question.purpose]]
-      f(edit question, part.departments.branches[question.department], place)
-      place += 1
-    }
-  }
 }
 
 // Cuts the purposes into spans for the cores to take. A span needs a table of all the departments,
 // so it has at least as many questions as that.
-fn share_out(starts: [Size], department_count: Size) -> List<Span> {
-  var spans = List<Span>(), start: Size = 0
-  for end in 1..starts.size {
-    if starts[end] - starts[start] >= max(department_count, 4096) or end == starts.size - 1 {
-      spans.push(Span { start, end })
-      start = end
+fn share_out(counts: [Size], department_count: Size) -> List<Span> {
+  var spans = List<Span>(), start: Size = 0, questions = 0
+  for purpose, count in counts {
+    questions += count
+    if questions >= max(department_count, 4096) or purpose == counts.size - 1 {
+      spans.push(Span { start, end: purpose + 1 })
+      (start, questions) = (purpose + 1, 0)
     }
   }
 
   spans
 }
 
-// The totals for each of some purposes, and which of them answers each question, in sorted order.
-data Share { totals: List<List<Total>> = [], answers: List<u32> = [] }
+// The totals for each of some purposes. For each part, `answers` says which of them answers each
+// question, in sorted order.
+data Share { totals: List<List<Total>> = [], answers: List<List<u32>> }
 
-fn total_each(
-  index: Index,
-  lines: Store,
-  purposes: Span,
-  starts: [Size],
-  sorted: [Branch],
-) -> Share {
-  var share = Share {}, distinct = List<Scope>()
+fn total_each(index: Index, lines: Store, purposes: Span, parts: [Sorted]) -> Share {
+  var share = Share { answers: List.filled(parts.size, []) }, distinct = List<Branch>()
 
   // This counts from 1, and is 0 for a department that hasn't come up for this purpose.
   var numbers = List.filled(index.outline(:department).size(), u32(0))
   for purpose in purposes.start..purposes.end {
-    departments = sorted[starts[purpose]..starts[purpose + 1]]
-    distinct.clear()
-    for department in departments {
-      if numbers[department] == 0 {
-        distinct.push(:whole(department))
-        numbers[department] = u32(distinct.size)
-      }
+    for number, part in parts {
+      edit answers = share.answers[number]
+      for department in part.departments[part.starts[purpose]..part.starts[purpose + 1]] {
+        if numbers[department] == 0 {
+          distinct.push(department)
+          numbers[department] = u32(distinct.size)
+        }
 
-      share.answers.push(numbers[department] - 1)
+        answers.push(numbers[department] - 1)
+      }
     }
 
-    for department in departments { numbers[department] = 0 }
+    scopes = distinct.map(department => Scope.whole(department))
     share.totals.push(
-      if distinct.is_empty() { [] } else { index.totals(lines, :whole(Branch(purpose)), distinct) }
+      if scopes.is_empty() { [] } else { index.totals(lines, :whole(Branch(purpose)), scopes) }
     )
+    for department in distinct { numbers[department] = 0 }
+    distinct.clear()
   }
 
   share
@@ -202,7 +212,7 @@ pub fn Answers.print(self) {
   )
 }
 
-fn Answers.rows(
+simd fn Answers.rows(
   self,
   part: Questions,
   start: Size,
@@ -211,23 +221,32 @@ fn Answers.rows(
 ) -> List<u8> {
   asked = part.asked[start..].first_items(chunk_size)
 
-  // In a loop of their own, these waits for memory overlap.
+  // In loops of their own, these waits for memory overlap.
   totals = asked.map(question => @totals[part.purposes.branches[question.purpose]][question.answer])
-  var out = List<u8>()
-  for at, question in asked {
-    out.extend(departments.cell(question.department))
-    out.extend(purposes.cell(question.purpose))
-    money.write_cents(edit out, totals[at].amount.units)
-    out.push(',')
-    out.extend_number(totals[at].lines, 10)
-    out.push('\n')
+  cells =
+    asked.map(question => (departments.span(question.department), purposes.span(question.purpose)))
+
+  most = cells.sum(((first, second)) => first.size() + second.size() + 2 * digits.max_size + 5)
+  var out = List.filled(most + copy_size, u8(0)), end: Size = 0
+  for at, (department, purpose) in cells {
+    end = departments.put(department, edit out, end)
+    end = purposes.put(purpose, edit out, end)
+    end = money.put_cents(totals[at].amount.units, edit out, end)
+    out[end] = ','
+    end = digits.put(totals[at].lines, edit out, end + 1)
+    out[end] = '\n'
+    end += 1
   }
 
+  out.truncate(end)
   out
 }
 
 // Each path as an answer repeats it: in quotes only if it needs them, and with a comma after it.
 type Cells { text: List<u8>, bounds: List<Size> }
+
+// Copying this many bytes is quicker than copying just those of a shorter cell.
+const copy_size = 64
 
 fn Cells.new(paths: Spellings) -> Cells {
   var writer = csv.Writer.for_programs(',', line_ending: :lf)
@@ -239,9 +258,21 @@ fn Cells.new(paths: Spellings) -> Cells {
     cells.bounds.push(cells.text.size)
   }
 
+  cells.text.grow_by(copy_size, 0)
   cells
 }
 
-fn Cells.cell(self, spelling: Spelling) -> [u8] {
-  @text[@bounds[spelling]..@bounds[Int(spelling) + 1]]
+inline fn Cells.span(self, spelling: Spelling) -> Span {
+  Span { start: @bounds[spelling], end: @bounds[Int(spelling) + 1] }
+}
+
+// Writes a cell at `at`, and returns its end. The bytes after that are overwritten too.
+inline fn Cells.put(self, cell: Span, edit out: [u8], at: Size) -> Size {
+  if cell.size() <= copy_size {
+    out[at..][..copy_size].copy_from(@text[cell.start..][..copy_size])
+  } else {
+    out[at..][..cell.size()].copy_from(@text[cell.start..cell.end])
+  }
+
+  at + cell.size()
 }

@@ -294,6 +294,8 @@ const odd_paths: List<Text> = [
   "=1",
   "\u{feff}a",
   "#a",
+  "a".repeat(63),
+  "a".repeat(64),
   "\ta",
   "\"a\nb\"",
 ]

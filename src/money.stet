@@ -1,4 +1,5 @@
 import cpu/simd512
+import ./digits
 import ./rows { Cell }
 
 pub type Money = Decimal(2)
@@ -34,14 +35,14 @@ pub simd fn parse_all(window: [u8], cells: [Cell]) -> List<Int>? {
   simd512.enable()
 
   // One loop picks out each amount's bytes, so that the next can work on several amounts at once.
-  var digits = List.filled(cells.size, u64(0)), forms = List.filled(cells.size, u64(0))
+  var eights = List.filled(cells.size, u64(0)), forms = List.filled(cells.size, u64(0))
   for row, cell in cells {
-    (digits[row], forms[row]) = pick_bytes(window[cell.start..], cell.size)
+    (eights[row], forms[row]) = pick_bytes(window[cell.start..], cell.size)
   }
 
   var amounts = List.filled(cells.size, 0), least = 0
   for row in 0..cells.size {
-    amounts[row] = usual_cents(digits[row], forms[row])
+    amounts[row] = usual_cents(eights[row], forms[row])
     least = min(least, amounts[row])
   }
 
@@ -90,10 +91,12 @@ inline fn non_digits(word: u64) -> u64 {
   (word | (word +% 0x0606_0606_0606_0606)) & 0xf0f0_f0f0_f0f0_f0f0
 }
 
-// Appends an amount as its `text` has it.
-pub inline fn write_cents(edit out: List<u8>, cents: Int) {
-  if cents < 0 { out.push('-') }
+// Writes an amount as its `text` has it, in the way of `digits.put`.
+pub inline fn put_cents(cents: Int, edit out: [u8], at: Size) -> Size {
+  out[at] = '-'
   size = cents.abs()
-  out.extend_number(size / 100, 10)
-  out.extend(['.', '0' + u8(size / 10 % 10), '0' + u8(size % 10)])
+  point = digits.put(size / 100, edit out, at + Int(cents < 0))
+  edit fraction = out[point..point + 3]
+  (fraction[0], fraction[1], fraction[2]) = ('.', '0' + u8(size / 10 % 10), '0' + u8(size % 10))
+  point + 3
 }

@@ -25,8 +25,8 @@ test "nothing is rounded, and a decimal comma isn't taken for thousands" {
 }
 
 fn usual(text: [u8]) -> Int? {
-  (digits, form) = pick_bytes(concat([text, "9".repeat(9)]), u16(text.size))
-  if usual_cents(digits, form) == unusual { none } else { usual_cents(digits, form) }
+  (eight, form) = pick_bytes(concat([text, "9".repeat(9)]), u16(text.size))
+  if usual_cents(eight, form) == unusual { none } else { usual_cents(eight, form) }
 }
 
 test "an amount of the usual form is read by the quick way" (cents: i32, shift: u8) {
@@ -50,7 +50,7 @@ test "the quick way never disagrees, whichever byte is changed" {
 
 test "cents are written as an amount's text is" (cents: Int) {
   if cents == Int.min_value() { return }  // No budget that's accepted has this total.
-  var out = List<u8>()
-  write_cents(edit out, cents)
-  expect out == Money.units(cents).text().bytes
+  var out = [u8(0); 32]
+  end = put_cents(cents, edit out, 1)
+  expect out[1..end] == Money.units(cents).text().bytes
 }

@@ -107,7 +107,17 @@ pub fn Outline.find(self, path: Str) -> Branch? {
   branch
 }
 
+const few_children = 24
+
 fn Outline.child(self, parent: Branch, name: [u8]) -> Branch? {
+  // Most branches have few children, and those are quicker to go through than to search for.
+  var next = Int(parent) + 1
+  for _ in 0..few_children {
+    if next == @end(parent) { return none }
+    if @name(Branch(next)) == name { return Branch(next) }
+    next = @end(Branch(next))
+  }
+
   var low: Size = 1, high = @size()
   while low < high {
     middle = (low + high) / 2

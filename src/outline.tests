@@ -66,3 +66,12 @@ test "keys sort as their names do" (a: List<Text>, b: List<Text>) {
       == (first < second)
   }
 }
+
+test "a child is found however many siblings it has" {
+  count = each(few_children - 1, few_children, few_children + 1, 100)
+  paths = List.filled_by(2 * count, n => "{n % 2}/{n / 2}")
+  (outline, branches) = from_paths(paths)
+  for at, path in paths {
+    expect outline.find(path) == branches[at] and outline.find("{path}x") is none
+  }
+}
