@@ -96,7 +96,7 @@ pub fn decode(take file: List<u8>) -> Index {
 const usual_piece_size = 1 << 20
 
 // A piece passes through a buffer that fits in a core's own cache.
-const buffer_size = 1 << 17
+const buffer_size = 1 << 16
 
 // Passes an index to `ask`. All of the file is checked first, but of a large one only the outlines
 // are kept, and the tree is read again where the questions lead.

@@ -24,7 +24,7 @@ const entry_alignment = 8
 const max_probes = 64
 
 // Few lookups should need a second probe, whose branch can't be predicted.
-const slots_per_cell = 4
+const slots_per_cell = 8
 
 pub type Spelling = u32
 
