@@ -13,7 +13,6 @@ import ./money
 import ./outline { Branch, Outline }
 import ./sheet { Sheet, Stretch }
 import ./spellings { Spelling, Spellings }
-import ./store { Store }
 import ./tally { Span }
 
 pub const columns: List<Text> = ["department", "purpose"]
@@ -125,9 +124,9 @@ pub fn Answers.new(index: Index, take parts: List<Questions>) -> Answers {
   })
 
   loaded = index.loaded_for(counts.count(count => count > 0))
-  lines: read Store = if loaded is some(store) { store } else { index.lines }
+  quickest: read Index = if loaded is some(in_memory) { in_memory } else { index }
   spans = share_out(counts, index.outline(:department).size())
-  var shares = cores.map(spans, purposes => total_each(index, lines, purposes, sorted))
+  var shares = cores.map(spans, purposes => total_each(quickest, purposes, sorted))
 
   // The departments have done their job, so their lists are reused for the answers.
   sorted.parallel_each((number, edit part) => {
@@ -162,7 +161,7 @@ fn share_out(counts: [Size], department_count: Size) -> List<Span> {
 // question, in sorted order.
 data Share { totals: List<List<Total>> = [], answers: List<List<u32>> }
 
-fn total_each(index: Index, lines: Store, purposes: Span, parts: [Sorted]) -> Share {
+fn total_each(index: Index, purposes: Span, parts: [Sorted]) -> Share {
   var share = Share { answers: List.filled(parts.size, []) }, distinct = List<Branch>()
 
   // This counts from 1, and is 0 for a department that hasn't come up for this purpose.
@@ -182,7 +181,7 @@ fn total_each(index: Index, lines: Store, purposes: Span, parts: [Sorted]) -> Sh
 
     scopes = distinct.map(department => Scope.whole(department))
     share.totals.push(
-      if scopes.is_empty() { [] } else { index.totals(lines, :whole(Branch(purpose)), scopes) }
+      if scopes.is_empty() { [] } else { index.totals(:whole(Branch(purpose)), scopes) }
     )
     for department in distinct { numbers[department] = 0 }
     distinct.clear()

@@ -11,14 +11,20 @@ pub type Subject = part(Crossing) | remainder(parts: Size)
 // The rows at depth 1 add up to the crossing, and any deeper ones to the row that they're under.
 pub data Row { depth: Size, tree: Tree, subject: Subject, total: Total }
 
+// About how many totals it takes to find a row. A long drill-down loads the index to make them.
+const totals_per_row = 10
+
 // Returns the rows in reading order.
 pub fn drill(index: Index, crossing: Crossing, plan: Plan) -> List<Row> {
   // The trees may be of any depth, so this keeps a stack in place of recursion.
   var rows = List<Row>(), pending = rows_under(index, crossing, plan, 1).reversed()
+  var loaded: Index? = none
   while pending.pop() is some(row) {
     rows.push(row)
     if row.depth < plan.depth and row.subject is :part(part) {
-      pending.append(rows_under(index, part, plan, row.depth + 1).reversed())
+      if loaded is none { loaded = index.loaded_for(rows.size * totals_per_row) }
+      quickest: read Index = if loaded is some(in_memory) { in_memory } else { index }
+      pending.append(rows_under(quickest, part, plan, row.depth + 1).reversed())
     }
   }
 

@@ -55,41 +55,69 @@ fn Index.find_scope(self, tree: Tree, path: Str) -> Scope {
 }
 
 pub fn Index.total(self, crossing: Crossing) -> Total {
-  @totals(@lines, crossing.purpose, [crossing.department])[0]
+  @totals(crossing.purpose, [crossing.department])[0]
 }
 
-// Totals one purpose in each of several departments. `lines` is the index's own, or a copy of them
-// from `loaded_for`.
-pub fn Index.totals(self, lines: Store, purpose: Scope, departments: [Scope]) -> List<Total> {
-  spans = departments.map(scope => scope.span(@departments))
-  lines.tallies(@departments.size(), purpose.span(@purposes), spans)
-    .map(tally => Total.from_tally(tally))
+// Totals one purpose in each of several departments.
+pub fn Index.totals(self, purpose: Scope, departments: [Scope]) -> List<Total> {
+  @tallies(purpose.span(@purposes), departments).map(tally => Total.from_tally(tally))
 }
 
-// Returns a copy of the lines in memory, if that's quicker for totals of this many purposes.
-pub fn Index.loaded_for(self, purpose_count: Size) -> Store? {
-  @lines.loaded_for(@departments.size(), purpose_count)
+fn Index.tallies(self, purposes: Span, departments: [Scope]) -> List<Tally> {
+  @lines.tallies(@departments.size(), purposes, departments.map(scope => scope.span(@departments)))
+}
+
+// Returns a copy that's all in memory, if that's quicker for this many calls of `totals`.
+pub fn Index.loaded_for(self, call_count: Size) -> Index? {
+  lines = try @lines.loaded_for(@departments.size(), call_count)
+  Index { departments: @departments, purposes: @purposes, lines }
 }
 
 // Divides a crossing along one tree, into its branch's own lines and then each child. A part that
 // has no lines is left out.
 pub fn Index.split(self, crossing: Crossing, tree: Tree) -> List<Part> {
   scopes = crossing.scope(tree).parts(@outline(tree))
-  totals = match tree {
-    :department => @totals(@lines, crossing.purpose, scopes)
-    :purpose => {
-      loaded = @loaded_for(scopes.size)
-      lines: read Store = if loaded is some(store) { store } else { @lines }
-      scopes.map(scope => @totals(lines, scope, [crossing.department])[0])
+  var parts = List<Part>()
+  match tree {
+    :department => for at, total in @totals(crossing.purpose, scopes) {
+      if total.lines > 0 {
+        parts.push(Part { crossing: Crossing { ..crossing, department: scopes[at] }, total })
+      }
+    }
+    :purpose => if @loaded_for(scopes.size) is some(loaded) {
+      loaded.split_purposes(crossing.department, scopes, edit parts)
+    } else {
+      @split_purposes(crossing.department, scopes, edit parts)
     }
   }
 
-  List
-    .filled_by(scopes.size, at => Part {
-      crossing: crossing.with_scope(tree, scopes[at]),
-      total: totals[at],
-    })
-    .into_filtered(part => part.total.lines > 0)
+  parts
+}
+
+// Each purpose takes its own route through the tree, so more than this many are first tried in
+// groups.
+const few_purposes = 256
+
+// Adds a part for each of these neighboring purposes that the department has lines in.
+fn Index.split_purposes(self, department: Scope, purposes: [Scope], edit parts: List<Part>) {
+  if purposes.size <= few_purposes {
+    for purpose in purposes {
+      crossing = Crossing { department, purpose }
+      total = @total(crossing)
+      if total.lines > 0 { parts.push(Part { crossing, total }) }
+    }
+
+    return
+  }
+
+  for group in purposes.chunks(purposes.size.ceil_div(8)) {
+    span = Span {
+      start: group[0].span(@purposes).start,
+      end: group[group.size - 1].span(@purposes).end,
+    }
+
+    if @tallies(span, [department])[0].count > 0 { @split_purposes(department, group, edit parts) }
+  }
 }
 
 pub fn Crossing.everything() -> Crossing {
@@ -100,13 +128,6 @@ pub fn Crossing.scope(self, tree: Tree) -> Scope {
   match tree {
     :department => @department
     :purpose => @purpose
-  }
-}
-
-fn Crossing.with_scope(self, tree: Tree, scope: Scope) -> Crossing {
-  match tree {
-    :department => Crossing { ..self, department: scope }
-    :purpose => Crossing { ..self, purpose: scope }
   }
 }
 

@@ -66,3 +66,19 @@ test "a budget is refused one cent before any total could overflow" {
       .total(Crossing.everything()).amount.units
     == sign * Int.max_value()
 }
+
+test "a split of very many purposes skips only those with no lines" {
+  var ledger = Ledger(), expected = List<Int>()
+  spacing = each(1, 37, 299)
+  for n in 0..3 * few_purposes {
+    ledger.add("all", "{n.zero_pad(3)}/under", 0.01)
+    if n % spacing == 0 or n == 3 * few_purposes - 1 {
+      ledger.add("some", "{n.zero_pad(3)}{if n % 2 == 0 { "/under" } else { "" }}", Money.units(n))
+      expected.push(n)
+    }
+  }
+
+  index = index_file.decode(indexer.build([ledger]).pieces.flatten())
+  expect index.split(index.find("some", "/"), :purpose).map(part => part.total.amount.units)
+    == expected
+}

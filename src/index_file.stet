@@ -125,6 +125,10 @@ fn open_large(take file: io.File, size: Size, piece_size: Size) -> Index {
 
   end = size - checksum_size
   (departments, purposes) = find_outlines(top, end)
+
+  // Such large outlines can make for very many totals, and the tree adds little to what's held.
+  if end - purposes.end < 4 * purposes.end { return decode(file.read_all()) }
+
   var pieces: List<Span> = [departments, purposes]
   for start in purposes.end..end by piece_size {
     pieces.push(Span { start, end: min(start + piece_size, end) })

@@ -89,7 +89,7 @@ fn large_file() -> List<u8> {
   var ledger = Ledger()
   for n in 0..8000 {
     ledger.add(
-      "d{n % 3}/{n % 997}",
+      "d{n % 3}/{n % 97}",
       "p{n % 4}/{n % 101}",
       Money.units((n % 7 - 2) * n * 10_000_000_007),
     )
