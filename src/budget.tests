@@ -2,6 +2,7 @@ import ./index { Crossing, Total }
 import ./index_file
 import ./indexer
 import ./sheet { BadLine, Problem }
+import ./money { Money }
 import ./rows
 
 const header = "department,purpose,amount\n"
@@ -140,4 +141,20 @@ test "lines are counted across stretches, and across a line that's longer than o
   file = "{header}{many}{long},x,1\n{many}\"a\n{long}\",x,1\n{many}"
   expect grand_total(file) == Total { amount: 4502, lines: 4502 }
   expect refusal("{file}a,x,y\n") == (4505, :bad_amount("y"))
+}
+
+// Every line that a ledger holds is counted toward its limit, however it was read.
+test "the gross is that of the lines that were kept" (amounts_read: List<(i32, Bool)>) {
+  var file: Text = header
+  for (cents, is_regular) in amounts_read {
+    file.add("a,x,{Money.units(cents)}\n{if is_regular { "" } else { "\n" }}")
+  }
+
+  var ledger = quick_ledger(file)
+  ledger.pack()
+  group = ledger.runs[0].lines_of(0)
+  var departments = List.filled(group.size, u32(0)), kept = List.filled(group.size, 0)
+  group.unpack(department => u32(department), edit departments, edit kept)
+  expect kept == amounts_read.map(((cents, _)) => Int(cents))
+  expect ledger.gross_cents == kept.sum(cents => cents.abs())
 }

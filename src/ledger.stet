@@ -21,11 +21,23 @@ pub type Ledger {
   pub readonly gross_cents: Int = 0,
 }
 
+spec fn magnitude(cents: Int) -> Int { max(cents, -cents) }
+
+// Whichever lines a crossing or a running sum takes in, their total is within the gross, and so
+// fits in an Int.
+pub proof fn no_total_overflows(amounts: [Int], is_taken: fn(Int) -> Bool) {
+  spec gross = amounts.sum(cents => magnitude(cents))
+  spec total = amounts.sum(cents => if is_taken(cents) { cents } else { 0 })
+  claim -gross <= total <= gross
+}
+
 pub type Refusal = blank_name(Tree) | too_much_money
 
 pub fn Ledger.new() -> Ledger { Ledger {} }
 
 pub fn Ledger.add(edit self, department_path: Str, purpose_path: Str, amount: Money) {
+  claim if succeeds { @gross_cents == old @gross_cents + magnitude(amount.units) }
+
   cents = amount.units
   gross_cents = Int.of(@gross_cents + i128(cents).abs()) else fail Refusal.too_much_money
   department =
@@ -70,6 +82,7 @@ pub fn fit_together(parts: [Ledger]) -> Bool {
 // Adds up the amounts without their signs. Their halves are added apart, which vectors can do.
 simd fn gross_of(amounts: [Int]) -> i128 {
   require amounts.size <= 1 << 30
+  claim result == amounts.sum(cents => magnitude(cents))
 
   var high = 0, low = 0
   for cents in amounts {

@@ -50,8 +50,6 @@ pub unique type Sheet {
 // Regular rows, at the start of a window.
 pub type Stretch { rows: read Rows, pub readonly window: [u8], columns: [Int] }
 
-pub fn Stretch.row_count(self) -> Size { @rows.count }
-
 // Returns each row's cell in the column that's at this position among the wanted ones.
 pub fn Stretch.cells(self, position: Size) -> List<Cell> {
   @rows.cells(@window, @columns[position])
@@ -85,6 +83,8 @@ pub inline fn Sheet.add_text<S>(
   add_stretch: fn(edit S, Stretch) -> Bool,
   add_row: fn(edit S, Sheet) fails BadLine,
 ) {
+  require size + window_size <= text.size
+
   var at: Size = 0
   while at < size {
     rest = text[at..size]

@@ -9,6 +9,8 @@
 // To add up the values below a bound, follow the bound's bits down the levels. Wherever it has a
 // one, the points that have a zero are all below it, and their weight is a difference of two
 // running sums. The ones are never added up, so a level keeps sums for its zeros alone.
+//
+// This is the first release's tree. The program only reads these now, and tests make them by `of`.
 
 import bytes { Bytes }
 import ../tally { Span, Tally }
