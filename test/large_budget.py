@@ -8,6 +8,7 @@ import random
 import subprocess
 
 LINES = 1_000_000
+HEADER = "department,purpose,amount\n"
 OWN = " (own lines)"
 rng = random.Random(1)
 
@@ -22,9 +23,29 @@ def number(text):
     return int(text.replace(",", "").replace(".", ""))
 
 
+def refusal(*arguments):
+    done = subprocess.run([os.environ["PROGRAM"], *arguments], capture_output=True, text=True)
+    assert (done.returncode, done.stdout) == (1, "")
+    return done.stderr
+
+
+def read(name):
+    with open(name, "rb") as file:
+        return file.read()
+
+
+def write(name, text):
+    with open(name, "w") as file:
+        file.write(text)
+
+
 def build(lines):
+    """A file is read on all cores and a pipe on one, and they have to make the same index."""
     rows = (f"{d},{p},{'-' * (c < 0)}{abs(c) // 100}.{abs(c) % 100:02}\n" for d, p, c in lines)
-    run("build", "-", "-o", "index", stdin="department,purpose,amount\n" + "".join(rows))
+    budget = HEADER + "".join(rows)
+    write("budget.csv", budget)
+    assert run("build", "budget.csv", "-o", "index") == run("build", "-", "-o", "piped", stdin=budget)
+    assert read("index") == read("piped")
 
 
 def random_tree(word, size):
@@ -82,11 +103,40 @@ def test_a_city():
     asked = [(d, p) for d, p in table if OWN not in d + p]
     asked += zip(rng.choices(list(departments), k=10_000), rng.choices(list(purposes), k=10_000))
     questions = "department,purpose\n" + "".join(f"{d},{p}\n" for d, p in asked)
-    answers = csv.reader(run("totals", "index", "-", stdin=questions)[1:])
+    write("asked.csv", questions)
+    printed = run("totals", "index", "asked.csv")
+    assert printed == run("totals", "index", "-", stdin=questions)
+    answers = csv.reader(printed[1:])
     assert [(d, p, number(a), int(n)) for d, p, a, n in answers] == [key + table[key] for key in asked]
 
     for command in ["split index --by department", "split index --by purpose", "drill index --depth 6"]:
         check_table(run(*command.split()), lambda d, p: table[d, p])
+
+    write("asked.csv", questions + "/,Nothing\n")
+    assert f"line {len(asked) + 2}: there's no purpose" in refusal("totals", "index", "asked.csv")
+
+    # Damage is found wherever it is, though a total needs only a little of the file.
+    index = read("index")
+    assert len(index) > 1 << 20
+    for at in [*range(15, len(index), 40_009), len(index) - 1]:
+        with open("damaged", "wb") as file:
+            file.write(index[:at] + bytes([index[at] ^ 1]) + index[at + 1 :])
+        assert "damaged" in refusal("total", "damaged")
+
+
+def test_trouble_in_a_later_part():
+    many = "a,x,1.00\n" * 300_000
+    write("budget.csv", f"{HEADER}{many}{many}a,x,oops\n{many}a,,1\n")
+    assert 'line 600002: "oops"' in refusal("build", "budget.csv", "-o", "index")
+
+    # Neither part is over the limit by itself.
+    half = "a,x,50000000000000000.00\n"
+    write("budget.csv", f"{HEADER}{half}{many}{many}{half}")
+    assert "line 600003: payments and refunds" in refusal("build", "budget.csv", "-o", "index")
+
+    # Every cut falls in this one cell, whose text would pass for rows.
+    write("budget.csv", f'{HEADER}"{many}{many}",x,2.00\n')
+    assert run("build", "budget.csv", "-o", "index") == ["Indexed 2.00 in 1 line"]
 
 
 def test_a_wide_tree():
@@ -110,5 +160,6 @@ def test_a_deep_tree():
 
 
 test_a_city()
+test_trouble_in_a_later_part()
 test_a_wide_tree()
 test_a_deep_tree()
