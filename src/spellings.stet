@@ -1,7 +1,6 @@
 // Numbers the different cells of a column. Millions of rows spell only thousands of paths, so each
 // path is taken apart once, and after that costs one lookup.
 
-import hint
 import masks { bitmask_x64, first_set_bit }
 import ./rows { Cell }
 
@@ -136,7 +135,6 @@ inline fn number_if_at(entries: [u8], slot: u32, text: [u8], size: Size) -> Spel
 
 // Gives a cell the next number.
 fn Spellings.add(edit self, cell: [u8]) -> Spelling {
-  hint.no_inline()
   spelling = Spelling(@size())
   @entries.truncate(@entries.size - slack)
   @starts.push(@entries.size)
@@ -181,7 +179,6 @@ inline fn hash(text: [u8], size: Size) -> Size {
 }
 
 simd fn hash_rest(text: [u8], size: Size) -> u64 {
-  hint.no_inline()
   var sum = u64(0)
   for at in block_size..size by block_size {
     sum = (sum +% hash_block(text[at..], min(size - at, block_size))) *% golden_ratio
