@@ -38,3 +38,8 @@ SPEC.md is a short brief, so these were decided without the owner.
 - `totals` repeats each path as it was asked, and doesn't guard it against a spreadsheet's formulas.
 - `build` replaces only an empty file or one that begins as an index does. Any other has to be
   removed by hand.
+- Damage anywhere in an index refuses every question, even one that doesn't need the damaged part.
+- An index from the first release is read as it is, and never rewritten. That release calls a newer
+  index damaged.
+- If another program writes over a large index in place during a command, the command fails, and says
+  that the file changed. A `build` replaces the file, and so doesn't disturb a command that's running.

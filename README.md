@@ -55,18 +55,28 @@ The exit code is 1 for a bad file or an unknown branch, and 2 for a bad command 
 
 ## How it works
 Both trees are numbered in preorder, which makes each branch a range (src/outline.stet) and each
-crossing a rectangle (src/index.stet). The lines are sorted by department, and go into a wavelet tree
-with a level for each bit of a purpose's number (src/wavelet_tree.stet). A level is a bit vector
-(src/bit_vector.stet) and running sums, sampled once in 32 with the rest packed as distances from the
-sample (src/running_sums.stet). A total takes two walks down the levels, however many lines it covers.
+crossing a rectangle (src/index.stet). The lines go into a wavelet tree (src/wavelet_tree.stet), whose
+nodes divide the purposes, up to 32 ways and along the outline where they can (src/tree_shape.stet).
+A node has one entry for each department that has lines of its own there. Its bit vector says which of
+its parent's entries those are (src/bit_vector.stet), and its running sums are sampled once in 64
+(src/running_sums.stet). A total is usually one walk down a few levels, however many lines it covers.
 
-These times are from one run on one core, with 11,100 departments and 4,820 purposes. Nearly all of
-a single total's time goes to loading the index.
+Every command checks the whole index first, so most of a single total's time goes to that. It then
+reads just the nodes that it needs (src/index_file.stet, src/store.stet). Indexes from the first release
+still open, at their old speed and size (src/first_format/), so build them again when you can.
 
-| Lines | CSV | Index | `build` | `total` | `totals`, for a million | Peak memory |
-|-:|-:|-:|-:|-:|-:|-:|
-| 1,000,000 | 59 MB | 27 MB | 0.4 s | 0.02 s | 2.6 s | 80 MB |
-| 10,000,000 | 592 MB | 269 MB | 3.1 s | 0.2 s | 4.2 s | 590 MB |
+A CSV file is read in parts, on all cores (src/sheet_file.stet). Regular rows are read with vector
+instructions (src/rows.stet), and any others by the csv library. A pipe is read on one core, and so is
+a file that would be cut inside a quoted cell.
+
+These times are for ten million lines in 900 MB of CSV, with about 10,000 departments and 5,000
+purposes, whose index takes 28 MB. `python3 bench/city.py FOLDER tmp/spending` measures them.
+
+| | Four cores | One core | Peak memory |
+|-|-:|-:|-:|
+| `build` | 0.2 s | 0.6 s | 115 MB |
+| 100 runs of `total`, `split` and `drill` | 0.27 s | 0.46 s | 4 MB |
+| `totals`, for a million | 0.06 s | 0.15 s | 45 MB |
 
 ## What's proved, and what isn't
 **Proved**
@@ -74,20 +84,26 @@ a single total's time goes to loading the index.
   in cents and in lines, and there's a remainder row whenever one is left out.
 - No part that's left out is larger than one that's shown beside it, and just enough are shown to
   reach `--cover` or `--top`.
-- In a budget that's accepted, the total of any choice of lines fits in 64 bits.
-- `build` saves only after the import has finished and its check of the output file has passed.
-- An index is loaded only if its checksum matches.
+- The total of any choice of amounts is no larger than their sum without signs, which is the sum that
+  a build limits to 64 bits.
+- `build` saves only after reading the budget has succeeded and its check of the output file has passed.
+- An index that's read whole, as one of up to 1 MB is, is loaded only if its checksum matches.
 
 **Checked at run time**
 - Whenever an index is built or loaded, each branch's range is its own number and then its children's
   ranges, with no gap or overlap.
 - Sums and positions are in range. The checksum is for accidents, so a file that's forged to match it
-  can give wrong totals or stop the program.
+  can give wrong totals or stop the program. So can one that's written over, in place, during a command,
+  though that's refused if its size or time has changed.
 
 **Only tested**
 - That totals are right, and that a branch equals its own lines plus its children. The wavelet tree,
   the index and the printed tables are compared with a plain scan on generated budgets, and the built
   program with a table of all crossings on a million lines.
+- That every line which a build keeps is counted toward its limit, so that no total overflows.
+- That a larger index, which is checked in pieces, is refused if it's damaged anywhere.
+- That indexes from the first release give the same answers.
 - Finding a drill-down's parts, choosing its tree, and nesting and printing its rows.
-- Reading CSV and amounts, and telling an index from a file that mustn't be replaced.
+- Reading CSV and amounts, where the quick ways are compared with the plain ones, and telling an index
+  from a file that mustn't be replaced.
 - That a crash, a power cut or a second command during a build leaves the old index or the new one.
