@@ -10,7 +10,11 @@ import ./index_file
 import ./indexer
 import ./ledger { Ledger }
 import ./report
+import ./sheet
 import ./sheet_file
+
+// No other code can spoil a budget or an index.
+claim never uses files except [files.read, build]
 
 // Totals city spending for any department and any purpose at once.
 type Command =
@@ -106,8 +110,13 @@ fn run(command: Command) -> Text {
 }
 
 fn build(source: cli.FileOrDash, target: cli.File) -> Text {
-  // Nothing is written until the whole budget has been accepted.
+  // Nothing is written until the whole budget has been accepted, and its end checked.
   claim before io.save_with(_, _, _) { read_budget returned _ and may_replace returned true }
+  claim before io.save_with(_, _, _) { sheet.Sheet.finish returned _ }
+
+  // The file that's saved is the one that was checked, and it's replaced in one step.
+  claim before io.save_with(path, _, _) { may_replace(path) returned true }
+  claim never uses files except [files.read, io.save_with]
 
   if not may_replace(target.path()) { fail WouldOverwrite { name: target.text() } }
   built = indexer.build(read_budget(source))

@@ -142,6 +142,11 @@ pub fn Sheet.cell(self, position: Size) -> Str {
 
 // Fails if the file ended too soon.
 pub fn Sheet.finish(edit self) {
+  claim csv.LineReader.end called
+  claim if succeeds {
+    @header is not none and csv.LineReader.end never returned :invalid(_)
+  }
+
   if @reader.end() is :invalid(kind) { fail @bad_line(:malformed(kind)) }
   if @header is none { fail BadLine { number: 1, problem: :no_header } }
 }

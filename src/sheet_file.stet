@@ -7,7 +7,7 @@
 import cores
 import io
 import ./rows { window_size }
-import ./sheet { BadLine, Sheet, Stretch }
+import ./sheet { BadLine, Header, Sheet, Stretch }
 
 // Text is read in pieces that fit in a core's own cache.
 const piece_size = 1 << 17
@@ -29,6 +29,13 @@ pub fn read<S: Copy + Owned>(
   may_join: fn([S]) -> Bool,
   part_size: Size = least_part_size,
 ) -> List<S> {
+  // Either all of the parts were read to their ends, or the whole file was.
+  claim if succeeds {
+    read_in_parts<S> returned some(_) or read_in_order returned _
+  }
+
+  claim if succeeds { Sheet.finish returned _ }
+
   opened = if path is some(name) { io.open(name) } else { io.open_stdin() }
   file = take opened else return [read_in_order(io.stdin(), wanted, start, add_stretch, add_row)]
   stat = file.stat()
@@ -51,6 +58,9 @@ fn read_in_order<S: Copy>(
   add_stretch: fn(edit S, Stretch) -> Bool,
   add_row: fn(edit S, Sheet) fails BadLine,
 ) -> S {
+  claim if succeeds { last io.Reader.fill returned 0 and is_accepted_to_end() }
+  claim before Sheet.add_text { Sheet.finish never called }
+
   var sheet = Sheet(wanted)
   skip_byte_order_mark(edit reader)
   each_piece(
@@ -67,6 +77,9 @@ fn read_in_order<S: Copy>(
   state
 }
 
+// No row was refused, and nor was the way that the text ended.
+spec fn is_accepted_to_end() -> Bool { Sheet.add_text never failed and Sheet.finish returned _ }
+
 // Returns none if the file has no rows, or has become shorter.
 fn read_in_parts<S: Copy + Owned>(
   file: io.File,
@@ -77,6 +90,17 @@ fn read_in_parts<S: Copy + Owned>(
   add_stretch: concurrent fn(edit S, Stretch) -> Bool,
   add_row: concurrent fn(edit S, Sheet) fails BadLine,
 ) -> List<S>? {
+  require count >= 1
+  claim if succeeds and result is some(states) {
+    states.size == count and read_part.calls.size == count and read_part never failed
+  }
+
+  claim before read_part(_, from, to) {
+    any cut returned some(parts) { parts.has((from, to)) }
+  }
+
+  claim if succeeds and result is not none { Sheet.finish returned _ }
+
   var reader = file.reader(max_bytes: size), top = Sheet(wanted)
   skip_byte_order_mark(edit reader)
   while top.header is none {
@@ -88,30 +112,68 @@ fn read_in_parts<S: Copy + Owned>(
   if reader.position() == size { return none }
   header = try top.header
 
+  parts = try cut(edit reader, size, count)
+  cores.map(parts, ((from, to)) => read_part(file, from, to, header, start, add_stretch, add_row))
+}
+
+// Cuts the rest of a file at line endings. Returns none if it has become shorter.
+fn cut(edit reader: io.Reader, size: Size, count: Int) -> List<(Int, Int)>? {
+  require count >= 1
+
+  // Each byte is in just one part.
+  claim if succeeds and result is some(parts) {
+    parts.size == count
+      and parts[0].0 == (old reader).position()
+      and (every at in 1..count { parts[at].0 == parts[at - 1].1 })
+      and parts[count - 1].1 == size
+  }
+
   var parts = List<(Int, Int)>()
-  for number in 1..=count {
+  for number in 1..count + 1 {
+    invariant parts.size == number - 1
+    invariant if number == 1 {
+      reader.position() == (old reader).position()
+    } else {
+      parts[0].0 == (old reader).position() and parts[number - 2].1 == reader.position()
+    }
+
+    invariant every at in 1..parts.size { parts[at].0 == parts[at - 1].1 }
+
     from = reader.position()
     _ = reader.seek(max(from, size * number / count))
     _ = reader.read_until('\n')
     parts.push((from, reader.position()))
   }
 
-  if reader.position() != size { return none }
-  cores.map(parts, ((from, to)) => {
-    var part = Sheet.under(header), state = copy start, at = from
-    each_piece(
-      (edit room) => {
-        wanted_size = min(to - at, room.size)
-        if file.read_at(at, edit room[..wanted_size]) < wanted_size { fail file.error(:changed) }
-        at += wanted_size
-        wanted_size
-      },
-      (text, end) => part.add_text(text, end, edit state, add_stretch, add_row),
-    )
+  if reader.position() == size { parts } else { none }
+}
 
-    part.finish()
-    state
-  })
+fn read_part<S: Copy>(
+  file: io.File,
+  from: Int,
+  to: Int,
+  header: Header,
+  take state: S,
+  add_stretch: fn(edit S, Stretch) -> Bool,
+  add_row: fn(edit S, Sheet) fails BadLine,
+) -> S {
+  claim if succeeds { is_accepted_to_end() }
+  claim before Sheet.add_text { Sheet.finish never called }
+
+  var sheet = Sheet.under(header), at = from
+  each_piece(
+    (edit room) => {
+      size = min(to - at, room.size)
+      if file.read_at(at, edit room[..size]) < size { fail file.error(:changed) }
+      at += size
+      size
+    },
+    (text, end) => sheet.add_text(text, end, edit state, add_stretch, add_row),
+  )
+
+  holds(proof_only(at == to))
+  sheet.finish()
+  state
 }
 
 fn skip_byte_order_mark(edit reader: io.Reader) {
@@ -123,17 +185,34 @@ fn skip_byte_order_mark(edit reader: io.Reader) {
 // needs.
 inline fn each_piece<E>(fill: fn(edit [u8]) -> Size fails E, add: fn([u8], Size) fails E) {
   var buffer = List<u8>(), held: Size = 0
+  spec var filled = List<u8>()
+  spec var passed_on = List<u8>()
   loop {
+    // Each byte is passed on once, and in order.
+    invariant held <= buffer.size and filled == passed_on + buffer[..held]
+
     buffer.grow_to(held + piece_size + window_size, 0)
     added = fill(edit buffer[held..held + piece_size])
-    if added == 0 { return add(buffer, held) }
-    if buffer[held..held + added].find_last('\n') is some(last) {
+    if added == 0 {
+      holds(proof_only(filled == passed_on + buffer[..held]))
+      return add(buffer, held)
+    }
+
+    newest = buffer[held..held + added]
+    spec filled += newest
+    if newest.find_last('\n') is some(last) {
       end = held + last + 1
       add(buffer, end)
+      spec passed_on += buffer[..end]
       held = added - last - 1
       buffer.copy_items(end, 0, held)
     } else {
       held += added
     }
   }
+}
+
+// States a claim partway through a function.
+inline fn holds(fact: ProofOnly<Bool>) {
+  proved require fact
 }
