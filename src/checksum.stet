@@ -77,12 +77,13 @@ fn Powers.new() -> Powers {
 }
 
 // A checksum can be carried on from one piece to the next.
-pub proof fn carries_on(data: [u8], from: Int, to: Int) {
-  require 0 <= from <= to <= data.size
-  claim crc.crc32c_of(crc.crc32c_of(0, data[..from]), data[from..to])
-    == crc.crc32c_of(0, data[..to])
+pub proof fn carries_on(data: [u8], start: Int, middle: Int, end: Int) {
+  require 0 <= start <= middle <= end <= data.size
+  claim crc.crc32c_of(crc.crc32c_of(0, data[start..middle]), data[middle..end])
+    == crc.crc32c_of(0, data[start..end])
 
-  crc.register_after_prefix(~u32(0), modulus, data[..to], from, from)
-  crc.register_after_split(~u32(0), modulus, data[..to], from, to - from)
-  prove data[..to][..from] == data[..from] and data[..to][from..] == data[from..to]
+  (both, size) = (data[start..end], middle - start)
+  crc.register_after_prefix(~u32(0), modulus, both, size, size)
+  crc.register_after_split(~u32(0), modulus, both, size, end - middle)
+  prove both[..size] == data[start..middle] and both[size..] == data[middle..end]
 }

@@ -32,6 +32,25 @@ pub Unreadable is Shown {
   fn text(self) -> LogLine { @message }
 }
 
+// Whether a file ends with the checksum of all that comes before.
+pub spec fn is_intact(file: [u8]) -> Bool {
+  file.size >= 4 and file.load_le32(file.size - 4) == crc.crc32c_of(0, file[..file.size - 4])
+}
+
+// No change to any one byte goes unnoticed.
+pub proof fn damage_shows(file: [u8], at: Int, byte: u8) {
+  require is_intact(file), 0 <= at < file.size, byte != file[at]
+  claim not is_intact(file.with_item_at(at, byte))
+
+  (damaged, end) = (file.with_item_at(at, byte), file.size - 4)
+  if at < end {
+    crc.crc32c_shows_change(0, file[..end], at, byte)
+    prove damaged[..end] == file[..end].with_item_at(at, byte)
+  } else {
+    prove damaged[..end] == file[..end]
+  }
+}
+
 // Returns a file in pieces, which are never copied into one list.
 pub fn encode(
   departments: Outline,
@@ -73,9 +92,7 @@ pub fn write<E>(pieces: [List<u8>], add: fn([u8]) fails E, block_size: Size = wr
 }
 
 pub fn decode(take file: List<u8>) -> Index {
-  claim if succeeds {
-    file.size >= 4 and file.load_le32(file.size - 4) == crc.crc32c(0, file[..file.size - 4])
-  }
+  claim if succeeds { is_intact(file) }
 
   if not file.starts_with(signature) { fail Unreadable.not_an_index }
   end = file.size - checksum_size
@@ -107,8 +124,7 @@ pub fn with_open<R: Owned, E>(
 ) -> R {
   file = io.open(path)
   before = file.stat()
-  if before.kind is not :file or before.size <= piece_size { return ask(decode(file.read_all())) }
-  index = open_large(file, before.size, piece_size)
+  index = open_checked(file, before, piece_size)
   answer = ask(index)
 
   // A build replaces the file and leaves this one alone, but another program might write over it.
@@ -116,9 +132,28 @@ pub fn with_open<R: Owned, E>(
   answer
 }
 
-data Piece { sum: u32, outline: Outline? = none }
+// Every index that a command answers from comes from here.
+pub fn open_checked(take file: io.File, stat: io.Stat, piece_size: Size) -> Index {
+  claim never uses files except [files.read]
+
+  // This is about a file that stays as it is, with the size that `stat` gives, while it's checked.
+  claim every contents: List<u8> {
+    if succeeds
+        and io.holds(file.name, contents)
+        and (stat.kind is not :file or stat.size == contents.size) {
+      is_intact(contents)
+    }
+  }
+
+  if stat.kind is not :file or stat.size <= piece_size { return decode(file.read_all()) }
+  open_large(file, stat.size, piece_size)
+}
 
 fn open_large(take file: io.File, size: Size, piece_size: Size) -> Index {
+  claim every contents: List<u8> {
+    if succeeds and io.holds(file.name, contents) and size == contents.size { is_intact(contents) }
+  }
+
   top = read_span(file, Span { start: 0, end: min(outlines_start, size) })
   if not top.starts_with(signature) { fail Unreadable.not_an_index }
   if top.get(signature.size) != version { return decode(file.read_all()) }
@@ -129,19 +164,9 @@ fn open_large(take file: io.File, size: Size, piece_size: Size) -> Index {
   // Such large outlines can make for very many totals, and the tree adds little to what's held.
   if end - purposes.end < 4 * purposes.end { return decode(file.read_all()) }
 
-  var pieces: List<Span> = [departments, purposes]
-  for start in purposes.end..end by piece_size {
-    pieces.push(Span { start, end: min(start + piece_size, end) })
-  }
-
-  var checked = cores.map(pieces, piece => {
-    if piece.start >= purposes.end { return Piece { sum: checksum_of(file, piece) } }
-    saved = read_span(file, piece)
-    Piece { sum: crc.crc32c(0, saved), outline: Outline.from_bytes(saved) }
-  })
-
-  var sum = crc.crc32c(0, top)
-  for at, piece in pieces { sum = checksum.join(sum, checked[at].sum, piece.size()) }
+  pieces = pieces_of(departments, purposes, end, piece_size)
+  var checked = check_pieces(file, pieces, purposes.end)
+  sum = join_pieces(top, pieces, checked)
   if read_span(file, Span { start: end, end: size }).load_le32(0) != sum { fail Unreadable.damaged }
   Index(
     checked[0].outline.take() else fail Unreadable.damaged,
@@ -150,12 +175,123 @@ fn open_large(take file: io.File, size: Size, piece_size: Size) -> Index {
   )
 }
 
+// Whether each piece starts where the one before it ends.
+spec fn tile(pieces: [Span], start: Int, end: Int) -> Bool {
+  pieces.size > 0
+    and pieces[0].start == start
+    and (every at in 1..pieces.size { pieces[at].start == pieces[at - 1].end })
+    and pieces[pieces.size - 1].end == end
+}
+
+fn pieces_of(departments: Span, purposes: Span, end: Size, piece_size: Size) -> List<Span> {
+  require departments.end == purposes.start, purposes.end <= end, piece_size > 0
+  claim tile(result, departments.start, end)
+
+  var pieces: List<Span> = [departments, purposes], start = purposes.end
+  while start < end {
+    invariant start <= end and tile(pieces, departments.start, start)
+
+    piece = Span { start, end: min(start + piece_size, end) }
+    pieces.push(piece)
+    start = piece.end
+  }
+
+  pieces
+}
+
+data Checked { sum: u32, outline: Outline? = none }
+
+spec fn is_checksum(sum: u32, contents: [u8], piece: Span) -> Bool {
+  piece.start == piece.end and sum == 0
+    or piece.end <= contents.size and sum == crc.crc32c_of(0, contents[piece.start..piece.end])
+}
+
+spec fn are_checksums(checked: [Checked], contents: [u8], pieces: [Span]) -> Bool {
+  checked.size == pieces.size
+    and every at in 0..pieces.size { is_checksum(checked[at].sum, contents, pieces[at]) }
+}
+
+fn check_pieces(file: io.File, pieces: [Span], tree_start: Size) -> List<Checked> {
+  claim every contents: List<u8> {
+    if succeeds and io.holds(file.name, contents) { are_checksums(result, contents, pieces) }
+  }
+
+  cores.map(pieces, piece => check_piece(file, piece, tree_start))
+}
+
+fn check_piece(file: io.File, piece: Span, tree_start: Size) -> Checked {
+  claim every contents: List<u8> {
+    if succeeds and io.holds(file.name, contents) { is_checksum(result.sum, contents, piece) }
+  }
+
+  if piece.start >= tree_start { return Checked { sum: checksum_of(file, piece) } }
+  saved = read_span(file, piece)
+  Checked { sum: crc.crc32c(0, saved), outline: Outline.from_bytes(saved) }
+}
+
 fn checksum_of(file: io.File, piece: Span) -> u32 {
-  var buffer = List.filled(min(buffer_size, piece.size()), u8(0)), sum = u32(0)
-  for at in piece.start..piece.end by buffer_size {
+  claim every contents: List<u8> {
+    if succeeds and io.holds(file.name, contents) { is_checksum(result, contents, piece) }
+  }
+
+  var buffer = List.filled(min(buffer_size, piece.size()), u8(0)), sum = u32(0), at = piece.start
+  while at < piece.end {
+    invariant piece.start <= at <= piece.end
+    invariant every contents: List<u8> {
+      if io.holds(file.name, contents) {
+        is_checksum(sum, contents, Span { start: piece.start, end: at })
+      }
+    }
+
     edit room = buffer.first_items(piece.end - at)
     read_into(file, at, edit room)
+    prove every contents: List<u8> {
+      if at + room.size <= contents.size {
+        crc.crc32c_of(crc.crc32c_of(0, contents[piece.start..at]), contents[at..at + room.size])
+          == crc.crc32c_of(0, contents[piece.start..at + room.size])
+      }
+    } by {
+      checksum.carries_on(contents, piece.start, at, at + room.size)
+    }
+
     sum = crc.crc32c(sum, room)
+    at += room.size
+  }
+
+  sum
+}
+
+// Returns the checksum of a file's top and all of its pieces.
+fn join_pieces(top: [u8], pieces: [Span], checked: [Checked]) -> u32 {
+  proved require pieces.size > 0 and tile(pieces, top.size, pieces[pieces.size - 1].end)
+  spec end = pieces[pieces.size - 1].end
+  claim every contents: List<u8> {
+    if top.is_prefix_of(contents) and are_checksums(checked, contents, pieces) {
+      end <= contents.size and result == crc.crc32c_of(0, contents[..end])
+    }
+  }
+
+  var sum = crc.crc32c(0, top)
+  spec var done = top.size
+  for at, piece in pieces {
+    invariant done == if at == 0 { top.size } else { pieces[at - 1].end }
+    invariant every contents: List<u8> {
+      if top.is_prefix_of(contents) and are_checksums(checked, contents, pieces) {
+        done <= contents.size and sum == crc.crc32c_of(0, contents[..done])
+      }
+    }
+
+    prove every contents: List<u8> {
+      if piece.end <= contents.size {
+        crc.crc32c_of(crc.crc32c_of(0, contents[..piece.start]), contents[piece.start..piece.end])
+          == crc.crc32c_of(0, contents[..piece.end])
+      }
+    } by {
+      checksum.carries_on(contents, 0, piece.start, piece.end)
+    }
+
+    sum = checksum.join(sum, checked[at].sum, piece.size())
+    spec done = piece.end
   }
 
   sum

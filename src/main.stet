@@ -16,6 +16,9 @@ import ./sheet_file
 // No other code can spoil a budget or an index.
 claim never uses files except [files.read, build]
 
+// No other code can open an index without its check.
+claim never uses Index.new except [index_file.open_checked]
+
 // Totals city spending for any department and any purpose at once.
 type Command =
   | build(budget: cli.FileOrDash, BuildOptions)  // index a CSV file of department,purpose,amount
