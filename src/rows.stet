@@ -3,6 +3,8 @@
 // This takes only regular rows: each on one line, and with as many cells as the header. It gives up
 // on anything else, valid or not, and leaves that to the csv library.
 
+part proofs/rows
+
 import masks { bitmask_x64, clear_first_set_bit, first_set_bit }
 
 // A stretch is short enough to stay in the processor's cache from one pass to the next.
@@ -47,6 +49,10 @@ pub fn Rows.read(edit self, window: [u8], size: Size, width: Size) -> Bool {
 
 // Where a cell is in its stretch, with any quotes that it's written with.
 pub data Cell { start: Offset, size: Offset }
+
+pub spec fn Cell.within(self, window: [u8]) -> [u8] {
+  window[min(@start, window.size)..min(Int(@start) + @size, window.size)]
+}
 
 // Returns each row's cell in one column.
 pub fn Rows.cells(self, window: [u8], column: Size) -> List<Cell> {
@@ -198,7 +204,20 @@ inline fn odd_so_far(mask: u64) -> u64 {
 
 // Returns the text of a cell that's written as valid CSV.
 pub fn cell_text(written: [u8]) -> Text {
+  claim result.bytes == unquoted(written)
+
   text = written.utf8() else panic("a row is checked before its cells are read")
   inside = text.strip_prefix("\"")?.strip_suffix("\"") else return text
   inside.replace("\"\"", "\"")
+}
+
+pub spec fn unquoted(written: [u8]) -> [u8] {
+  is_quoted = written.size >= 2 and written[0] == '"' and written[written.size - 1] == '"'
+  if is_quoted { written[1..written.size - 1].replace(['"', '"'], ['"']) } else { written }
+}
+
+pub proof fn quotes_come_off(text: [u8]) {
+  claim unquoted(['"'] + text.replace(['"'], ['"', '"']) + ['"']) == text
+
+  doubling_is_undone(text)
 }

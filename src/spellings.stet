@@ -1,8 +1,10 @@
 // Numbers the different cells of a column. Millions of rows spell only thousands of paths, so each
 // path is taken apart once, and after that costs one lookup.
 
+part proofs/spellings
+
 import masks { bitmask_x64, first_set_bit }
-import ./rows { Cell }
+import ./rows { Cell, unquoted }
 
 // This many bytes have to be readable after a cell's end, since it's read by whole blocks.
 pub const slack = block_size
@@ -32,13 +34,34 @@ pub type Spellings {
   // The entry for a free slot has a size that no cell does.
   entries: List<u8> = List.filled(entry_alignment + slack, u8(0xff)),
   starts: List<Size> = [],
+  // The cell that each number stands for.
+  pub readonly written: ProofOnly<List<List<u8>>> = proof_only([]),
+}
+  claim are_entries(@entries, @starts, @written)
+  claim every slot in @slots { is_slot(@entries, @starts, slot) }
+
+// Whether a number stands for this cell.
+pub spec fn Spellings.spells(self, number: Int, cell: [u8]) -> Bool {
+  0 <= number < @written.size and @written[number] == cell
 }
 
-pub fn Spellings.new() -> Spellings { Spellings {} }
+pub fn Spellings.new() -> Spellings {
+  claim result.written.size == 0
 
-pub fn Spellings.size(self) -> Size { @starts.size }
+  Spellings {}
+}
 
-pub fn Spellings.text(self, spelling: Spelling) -> Text { rows.cell_text(@cell(spelling)) }
+pub fn Spellings.size(self) -> Size {
+  claim result == @written.size
+
+  @starts.size
+}
+
+pub fn Spellings.text(self, spelling: Spelling) -> Text {
+  claim spelling < @written.size and result.bytes == unquoted(@written[spelling])
+
+  rows.cell_text(@cell(spelling))
+}
 
 // Numbers some cells of a stretch. A new cell is added only if its text is accepted, and otherwise
 // this stops and returns none.
@@ -52,6 +75,14 @@ pub simd fn Spellings.number_all(
 ) -> List<Spelling>? {
   require window.size == rows.window_size
 
+  // Two different cells never share a number, and no number changes its meaning.
+  claim if result is some(numbers) {
+    numbers.size == cells.size
+      and every row, cell in cells { @spells(numbers[row], cell.within(window)) }
+  }
+
+  claim (old @written).is_prefix_of(@written)
+
   // Until the end, this holds each cell's first slot, and then what's in that slot.
   (slots, entries) = (@slots[..], @entries[..])
   var numbers = cells.map(cell => {
@@ -60,7 +91,9 @@ pub simd fn Spellings.number_all(
     u32(home)
   })
 
-  for edit number in numbers {
+  for row, edit number in numbers {
+    invariant every done in 0..row { is_slot(entries, @starts, numbers[done]) }
+
     number = slots[number]
     for line in 0..2 { entries.prefetch(Int(number) * entry_alignment + 64 * line) }
   }
@@ -68,6 +101,11 @@ pub simd fn Spellings.number_all(
   // The rows whose first slot wasn't theirs are left for a loop that can add to the table.
   var missed = List<Size>()
   for row, cell in cells {
+    invariant every later in row..cells.size { is_slot(entries, @starts, numbers[later]) }
+    invariant every done in 0..row {
+      missed.has(done) or @spells(numbers[done], cells[done].within(window))
+    }
+
     if number_if_at(entries, numbers[row], window[cell.start..], cell.size) is some(number) {
       numbers[row] = number
     } else {
@@ -75,7 +113,12 @@ pub simd fn Spellings.number_all(
     }
   }
 
-  for row in missed {
+  for at, row in missed {
+    invariant numbers.size == cells.size and (old @written).is_prefix_of(@written)
+    invariant every done in 0..cells.size {
+      missed[at..].has(done) or @spells(numbers[done], cells[done].within(window))
+    }
+
     numbers[row] = try @number(window[cells[row].start..], cells[row].size, text => accept(text))
   }
 
@@ -89,25 +132,47 @@ inline fn Spellings.number(
   size: Size,
   accept: fn(Str) -> Bool,
 ) -> Spelling? {
+  claim if result is some(number) { @spells(number, text[..size]) }
+  claim (old @written).is_prefix_of(@written)
+
   if @find(text, size) is some(known) { return known }
   if accept(rows.cell_text(text[..size])) { @add(text[..size]) } else { none }
 }
 
 // The same, for a cell that has already been taken out of its quotes.
 pub fn Spellings.number_text(edit self, cell: Str, accept: fn(Str) -> Bool) -> Spelling? {
+  claim if result is some(number) {
+    number < @written.size and unquoted(@written[number]) == cell.bytes
+  }
+
+  claim (old @written).is_prefix_of(@written)
+
+  proof rows.quotes_come_off(cell.bytes)
   written = concat(["\"", cell.replace("\"", "\"\""), "\"", [0; slack]])
   @number(written, written.size - slack, text => accept(text))
 }
 
 // Returns the number here of each of the other's cells, after adding those that are new.
 pub simd fn Spellings.add_all(edit self, other: Spellings) -> List<Spelling> {
-  other.starts.map(start => {
+  claim result.size == other.written.size
+  claim every at, number in result { @spells(number, other.written[at]) }
+  claim (old @written).is_prefix_of(@written)
+
+  var numbers = List<Spelling>()
+  for at, start in other.starts {
+    invariant numbers.size == at and (old @written).is_prefix_of(@written)
+    invariant every done, number in numbers { @spells(number, other.written[done]) }
+
     (text, size) = (other.entries[start + cell_offset..], Int(other.entries.load_le64(start)))
-    @find(text, size) else @add(text[..size])
-  })
+    numbers.push(@find(text, size) else @add(text[..size]))
+  }
+
+  numbers
 }
 
 fn Spellings.cell(self, spelling: Spelling) -> [u8] {
+  claim @spells(spelling, result)
+
   start = @starts[spelling]
   @entries[start + cell_offset..][..Int(@entries.load_le64(start))]
 }
@@ -115,6 +180,7 @@ fn Spellings.cell(self, spelling: Spelling) -> [u8] {
 // Looks up text[..size].
 inline fn Spellings.find(self, text: [u8], size: Size) -> Spelling? {
   require size + slack <= text.size
+  claim if result is some(number) { @spells(number, text[..size]) }
 
   home = hash(text, size)
   for probe in 0..max_probes {
@@ -135,13 +201,20 @@ inline fn number_if_at(entries: [u8], slot: u32, text: [u8], size: Size) -> Spel
 
 // Gives a cell the next number.
 fn Spellings.add(edit self, cell: [u8]) -> Spelling {
+  claim @written == old @written + [cell] and result == old @written.size
+
   spelling = Spelling(@size())
-  @entries.truncate(@entries.size - slack)
-  @starts.push(@entries.size)
-  @entries.put_le64(u64(cell.size))
-  @entries.put_le32(spelling)
-  @entries.extend(cell)
-  @entries.grow_to(@entries.size.round_up(entry_alignment) + slack, 0)
+  spec (entries, starts) = (@entries, @starts)
+  start = add_entry(edit @entries, spelling, cell)
+  prove every number in 0..spelling {
+    is_entry(@entries, starts[number], number, @written[number])
+  } by {
+    entry_stays(entries, @entries, starts[number], number, @written[number])
+  }
+
+  @starts.push(start)
+  @written = proof_only(@written + [cell])
+  prove every slot in @slots { is_slot(@entries, @starts, slot) }
 
   if @size() * slots_per_cell > @slots.size {
     @slots = List.filled(@slots.size * 2, u32(0))
@@ -152,7 +225,24 @@ fn Spellings.add(edit self, cell: [u8]) -> Spelling {
   spelling
 }
 
+// Returns where the entry starts.
+fn add_entry(edit entries: List<u8>, number: Spelling, cell: [u8]) -> Size {
+  proved require entries.size >= slack and entries.size % entry_alignment == 0
+  claim is_entry(entries, result, number, cell) and entries.size % entry_alignment == 0
+  claim result == old entries.size - slack and entries[..result] == (old entries)[..result]
+
+  start = entries.size - slack
+  entries.truncate(start)
+  entries.put_le64(u64(cell.size))
+  entries.put_le32(number)
+  entries.extend(cell)
+  entries.grow_to(entries.size.round_up(entry_alignment) + slack, 0)
+  start
+}
+
 fn Spellings.give_slot(edit self, spelling: Spelling) {
+  claim @written == old @written
+
   start = @starts[spelling]
   eighths = u32.of(start / entry_alignment) else return
   home = hash(@entries[start + cell_offset..], @cell(spelling).size)
@@ -202,6 +292,8 @@ inline fn hash_block(text: [u8], size: Size) -> u64 {
 }
 
 inline fn is_same(a: [u8], b: [u8], size: Size) -> Bool {
+  claim if result and size <= min(a.size, b.size) { a[..size] == b[..size] }
+
   (first, second) = (a[..block_size], b[..block_size])
   shared = first_set_bit(bitmask_x64(k => first[k] != second[k]))
   shared >= size or (shared == block_size and a[block_size..size] == b[block_size..size])
