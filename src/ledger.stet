@@ -3,7 +3,7 @@
 import ./index { Tree }
 import ./money { Money }
 import ./outline { is_path }
-import ./run { Lines, Run }
+import ./run { Line, Lines, Run }
 import ./sheet { Stretch }
 import ./spellings { Spellings }
 
@@ -17,8 +17,13 @@ pub type Ledger {
   pub readonly purposes: Spellings = Spellings(),
   pub readonly runs: List<Run> = [],
   // The lines that aren't in a run yet.
-  lines: Lines = Lines {},
+  lines: Lines = Lines(),
   pub readonly gross_cents: Int = 0,
+}
+  claim every line in @lines.all() { is_spelled(line, @departments, @purposes) }
+
+pub spec fn is_spelled(line: Line, departments: Spellings, purposes: Spellings) -> Bool {
+  line.department < departments.written.size and line.purpose < purposes.written.size
 }
 
 spec fn magnitude(cents: Int) -> Int { max(cents, -cents) }

@@ -1,19 +1,37 @@
 // Some of a budget's lines, grouped by purpose and packed. A budget is nearly all in runs while
 // it's read, so they decide how much memory a build takes.
 
+part proofs/run
+
 import ./spellings { Spelling }
 
+pub data Line { department: Spelling = 0, purpose: Spelling = 0, cents: Int = 0 }
+
 // Lines before they're packed, with a list for each of their columns.
-pub data Lines {
-  departments: List<Spelling> = [],
-  purposes: List<Spelling> = [],
-  cents: List<Int> = [],
+pub type Lines {
+  pub readonly departments: List<Spelling> = [],
+  pub readonly purposes: List<Spelling> = [],
+  pub readonly cents: List<Int> = [],
+}
+  claim @departments.size == @cents.size and @purposes.size == @cents.size
+
+pub fn Lines.new() -> Lines { Lines {} }
+
+pub spec fn Lines.all(self) -> List<Line> { lines_from(@departments, @purposes, @cents) }
+
+pub spec fn lines_from(departments: [Spelling], purposes: [Spelling], cents: [Int]) -> List<Line> {
+  range_list(0, cents.size).map(at => Line {
+    department: departments.get(at) else 0,
+    purpose: purposes.get(at) else 0,
+    cents: (cents.get(at) else 0).clamp(Int.min_value(), Int.max_value()),
+  })
 }
 
 pub fn Lines.size(self) -> Size { @cents.size }
 
 pub fn Lines.extend(edit self, departments: [Spelling], purposes: [Spelling], cents: [Int]) {
   require departments.size == cents.size, purposes.size == cents.size
+  claim @all() == (old self).all() + lines_from(departments, purposes, cents)
 
   @departments.extend(departments)
   @purposes.extend(purposes)
@@ -34,42 +52,158 @@ const wide_size = 12
 type BitCount = Int where 0 <= it <= 32
 
 // `starts` has the number of each purpose's first line, and then the number of lines.
-pub type Run { starts: List<u32>, packed: List<u8>, is_narrow: Bool, department_bits: BitCount }
+pub type Run {
+  starts: List<u32>,
+  packed: List<u8>,
+  is_narrow: Bool,
+  department_bits: BitCount,
+  // The lines that it was made from.
+  pub readonly lines: ProofOnly<List<Line>>,
+}
+  claim are_starts(@starts, @lines)
+  claim every at, line in @lines {
+    holds_line(@packed, @is_narrow, @department_bits, place_of(@lines, at), line)
+  }
+
+pub spec fn with_purpose(lines: [Line], purpose: Int) -> List<Line> {
+  lines.filter(line => line.purpose == purpose)
+}
 
 // The counts are of the spellings that the lines may have.
 pub simd fn Run.new(lines: Lines, department_count: u32, purpose_count: Size) -> Run {
-  // A counting sort. Each purpose's place moves from its start to its end, which is the next one's
-  // start.
-  var starts = List.filled(purpose_count + 2, u32(0)), widest = 0
-  for purpose in lines.purposes { starts[Int(purpose) + 2] += 1 }
-  for cents in lines.cents { widest |= cents ^ (cents >> 63) }
-  for purpose in 2..starts.size { starts[purpose] += starts[purpose - 1] }
+  proved require every line in lines.all() {
+    line.department < department_count and line.purpose < purpose_count
+  }
+
+  claim result.lines == lines.all()
+
+  var widest = 0
+  for at, cents in lines.cents {
+    invariant widest >= 0 and every done in 0..at { -widest - 1 <= lines.cents[done] <= widest }
+
+    prove widest | (cents ^ (cents >> 63)) >= widest
+      and widest | (cents ^ (cents >> 63)) >= max(cents, -cents - 1) by bits
+    widest |= cents ^ (cents >> 63)
+  }
 
   department_bits = u64(department_count).bit_width()
   is_narrow = 1 + u64(widest).bit_width() + department_bits <= 8 * narrow_size
   var packed = List.filled(lines.size() * line_size(is_narrow) + 2, u8(0))
-  places = lines.purposes.map(purpose => {
-    edit next = starts[Int(purpose) + 1]
-    next += 1
-    next - 1
-  })
-
+  spec all = lines.all()
+  (starts, places) = sort(lines, purpose_count)
   for at, place in places {
-    (department, cents) = (lines.departments[at], lines.cents[at])
+    invariant packed.size == lines.cents.size * line_size(is_narrow) + 2
+    invariant every done in 0..at {
+      holds_line(packed, is_narrow, department_bits, place_of(all, done), all[done])
+    }
+
+    spec before = packed
+    prove all[at].department == lines.departments[at] and all[at].cents == lines.cents[at]
     if is_narrow {
-      both = cents * (1 << department_bits) + department
-      edit room = packed[Int(place) * narrow_size..][..narrow_size]
-      room.store_le32(0, u32.wrap(both))
-      room.store_le16(4, u16.wrap(both >> 32))
+      proof is_narrow_enough(all[at], widest, department_count, department_bits)
+      put_narrow(edit packed, place, department_bits, lines.departments[at], lines.cents[at])
     } else {
-      edit room = packed[Int(place) * wide_size..][..wide_size]
-      room.store_le64(0, u64.wrap(cents))
-      room.store_le32(8, department)
+      put_wide(edit packed, place, lines.departments[at], lines.cents[at])
+    }
+
+    prove every done in 0..at {
+      holds_line(packed, is_narrow, department_bits, place_of(all, done), all[done])
+    } by {
+      places_differ(all, done, at)
+      line_stays(before, packed, is_narrow, department_bits, place_of(all, done), all[done], place)
     }
   }
 
+  Run { starts, packed, is_narrow, department_bits, lines: proof_only(all) }
+}
+
+// A counting sort. Returns a run's starts, and each line's place in it.
+inline fn sort(lines: Lines, purpose_count: Size) -> (List<u32>, List<u32>) {
+  spec all = lines.all()
+  proved require every line in all { line.purpose < purpose_count }
+  claim are_starts(result.0, all)
+  claim result.1.size == all.size and every at in 0..all.size { result.1[at] == place_of(all, at) }
+
+  // Each purpose's place moves from its start to its end, which is the next one's start.
+  var starts = List.filled(purpose_count + 2, u32(0))
+  for at, purpose in lines.purposes {
+    invariant starts.size == purpose_count + 2
+    invariant every slot in 0..starts.size { starts[slot] == count_of(all[..at], slot - 2) }
+
+    prove every slot in 0..starts.size {
+      count_of(all[..at + 1], slot - 2) == count_of(all[..at], slot - 2) + Int(slot - 2 == purpose)
+    } by {
+      one_more(all, at, slot - 2)
+    }
+
+    starts[Int(purpose) + 2] += 1
+  }
+
+  for purpose in 2..starts.size {
+    invariant starts.size == purpose_count + 2
+    invariant every slot in 0..purpose { starts[slot] == count_below(all, slot - 1) }
+    invariant every slot in purpose..starts.size { starts[slot] == count_of(all, slot - 2) }
+
+    proof next_start(all, purpose - 2)
+    starts[purpose] += starts[purpose - 1]
+  }
+
+  var places = List.filled(lines.size(), u32(0))
+  for at, purpose in lines.purposes {
+    invariant starts.size == purpose_count + 2 and places.size == all.size
+    invariant every slot in 0..starts.size {
+      starts[slot] == count_below(all, slot - 1) + count_of(all[..at], slot - 1)
+    }
+
+    invariant every done in 0..at { places[done] == place_of(all, done) }
+
+    prove every slot in 0..starts.size {
+      count_of(all[..at + 1], slot - 1) == count_of(all[..at], slot - 1) + Int(slot - 1 == purpose)
+    } by {
+      one_more(all, at, slot - 1)
+    }
+
+    edit next = starts[Int(purpose) + 1]
+    places[at] = next
+    next += 1
+  }
+
+  prove every slot in 0..starts.size { starts[slot] == count_below(all, slot) } by {
+    next_start(all, slot - 1)
+  }
+
   starts.pop()
-  Run { starts, packed, is_narrow, department_bits }
+  (starts, places)
+}
+
+inline fn put_narrow(
+  edit packed: [u8],
+  place: u32,
+  department_bits: BitCount,
+  department: Spelling,
+  cents: Int,
+) {
+  proved require fits_narrow(department, cents, department_bits),
+    Int(place) * narrow_size + 8 <= packed.size
+  claim holds_line(packed, true, department_bits, place, Line { department, cents })
+  claim is_same_outside(old packed, packed, Int(place) * narrow_size, narrow_size)
+
+  both = cents * (1 << department_bits) + department
+  at = Int(place) * narrow_size
+  edit room = packed[at..][..narrow_size]
+  room.store_le32(0, u32.wrap(both))
+  room.store_le16(4, u16.wrap(both >> 32))
+  prove packed.load_le32(at) == u32.wrap(both) and packed.load_le16(at + 4) == u16.wrap(both >> 32)
+  prove narrow_at(packed, at) == both
+}
+
+inline fn put_wide(edit packed: [u8], place: u32, department: Spelling, cents: Int) {
+  claim holds_line(packed, false, 0, place, Line { department, cents })
+  claim is_same_outside(old packed, packed, Int(place) * wide_size, wide_size)
+
+  edit room = packed[Int(place) * wide_size..][..wide_size]
+  room.store_le64(0, u64.wrap(cents))
+  room.store_le32(8, department)
 }
 
 fn line_size(is_narrow: Bool) -> Size {
@@ -78,18 +212,54 @@ fn line_size(is_narrow: Bool) -> Size {
 
 // Adds to each purpose's count.
 pub fn Run.count_lines(self, edit counts: [Size]) {
-  for purpose in 0..@starts.size - 1 { counts[purpose] += @starts[purpose + 1] - @starts[purpose] }
+  claim every purpose in 0..counts.size {
+    counts[purpose] == (old counts)[purpose] + with_purpose(@lines, purpose).size
+  }
+
+  for purpose in 0..@starts.size - 1 {
+    invariant every other in 0..counts.size {
+      counts[other]
+        == (old counts)[other] + if other < purpose { count_of(@lines, other) } else { 0 }
+    }
+
+    proof next_start(@lines, purpose)
+    counts[purpose] += @starts[purpose + 1] - @starts[purpose]
+  }
 }
 
 // Returns the lines of a purpose, which may have first been seen after this run was made.
 pub inline fn Run.lines_of(self, purpose: Spelling) -> Group {
+  claim result.lines == with_purpose(@lines, purpose)
+
   known = min(Int(purpose) + 1, @starts.size - 1)
   (start, end) = (Int(@starts[min(purpose, known)]), Int(@starts[known]))
   packed = @packed[start * line_size(@is_narrow)..]
-  Group { size: end - start, packed, is_narrow: @is_narrow, department_bits: @department_bits }
+  spec lines = with_purpose(@lines, purpose)
+  proof next_start(@lines, purpose)
+  prove start == count_below(@lines, purpose) and end - start == lines.size
+  proof group_is_packed(@packed, @is_narrow, @department_bits, @lines, purpose, @lines.size)
+  prove every at, line in lines { holds_line(packed, @is_narrow, @department_bits, at, line) } by {
+    line_moves(@packed, @is_narrow, @department_bits, start, at, line)
+  }
+
+  Group {
+    size: end - start,
+    packed,
+    is_narrow: @is_narrow,
+    department_bits: @department_bits,
+    lines: proof_only(lines),
+  }
 }
 
-pub type Group { pub readonly size: Size, packed: [u8], is_narrow: Bool, department_bits: BitCount }
+pub type Group {
+  pub readonly size: Size,
+  packed: [u8],
+  is_narrow: Bool,
+  department_bits: BitCount,
+  pub readonly lines: ProofOnly<List<Line>>,
+}
+  claim @size == @lines.size
+  claim every at, line in @lines { holds_line(@packed, @is_narrow, @department_bits, at, line) }
 
 // Unpacks the lines, and has `number_of` renumber their departments.
 pub inline fn Group.unpack(
@@ -99,16 +269,31 @@ pub inline fn Group.unpack(
   edit cents: [Int],
 ) {
   require departments.size == @size, cents.size == @size
+  claim every at, line in @lines {
+    departments[at] == number_of(line.department) and cents[at] == line.cents
+  }
 
   (packed, department_bits) = (@packed, @department_bits)
   if @is_narrow {
     for at in 0..@size {
+      invariant every done in 0..at {
+        departments[done] == number_of(@lines[done].department)
+          and cents[done] == @lines[done].cents
+      }
+
       both = Int.wrap(packed.load_le64(at * narrow_size) <<% 16) >> 16
+      proof narrow_is_loaded(packed, at * narrow_size)
+      proof narrow_comes_apart(both, @lines[at], department_bits)
       departments[at] = number_of(both & ((1 << department_bits) - 1))
       cents[at] = both >> department_bits
     }
   } else {
     for at in 0..@size {
+      invariant every done in 0..at {
+        departments[done] == number_of(@lines[done].department)
+          and cents[done] == @lines[done].cents
+      }
+
       departments[at] = number_of(packed.load_le32(at * wide_size + 8))
       cents[at] = Int.wrap(packed.load_le64(at * wide_size))
     }

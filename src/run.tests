@@ -1,5 +1,3 @@
-data Line { department: Spelling = 0, purpose: Spelling = 0, cents: Int = 0 }
-
 fn run_of(lines: [Line], department_count: u32) -> Run {
   var columns = Lines {}
   for line in lines {
