@@ -17,6 +17,7 @@ pub data Built { pieces: List<List<u8>>, total: Total }
 // Takes all the parts of a budget.
 pub fn build(take parts: List<Ledger>) -> Built {
   require ledger.fit_together(parts)
+  proved require ledger.fit_together(parts)
 
   parts.parallel_each((_, edit part) => part.pack())
   ((departments, department_of), (purposes, purpose_of)) = parallel.both_complete(

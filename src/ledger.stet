@@ -3,6 +3,7 @@
 import ./index { Tree }
 import ./money { Money }
 import ./outline { is_path }
+import ./rows { unquoted }
 import ./run { Line, Lines, Run }
 import ./sheet { Stretch }
 import ./spellings { Spellings }
@@ -20,7 +21,16 @@ pub type Ledger {
   lines: Lines = Lines(),
   pub readonly gross_cents: Int = 0,
 }
-  claim every line in @lines.all() { is_spelled(line, @departments, @purposes) }
+  claim @gross_cents == gross_in(@kept())
+  claim every line in @kept() { is_spelled(line, @departments, @purposes) }
+
+// All of a ledger's lines, in the order that they came.
+pub spec fn Ledger.kept(self) -> List<Line> { lines_in(@runs) + @lines.all() }
+
+pub spec fn lines_in(runs: [Run]) -> List<Line> { runs.flat_map(run => run.lines) }
+
+// The lines of a whole budget.
+pub spec fn kept_in(parts: [Ledger]) -> List<Line> { parts.flat_map(part => part.kept()) }
 
 pub spec fn is_spelled(line: Line, departments: Spellings, purposes: Spellings) -> Bool {
   line.department < departments.written.size and line.purpose < purposes.written.size
@@ -28,20 +38,38 @@ pub spec fn is_spelled(line: Line, departments: Spellings, purposes: Spellings) 
 
 spec fn magnitude(cents: Int) -> Int { max(cents, -cents) }
 
-// Whichever lines a crossing or a running sum takes in, their total is within the gross, and so
-// fits in an Int.
-pub proof fn no_total_overflows(amounts: [Int], is_taken: fn(Int) -> Bool) {
-  spec gross = amounts.sum(cents => magnitude(cents))
-  spec total = amounts.sum(cents => if is_taken(cents) { cents } else { 0 })
-  claim -gross <= total <= gross
+spec fn gross_in(lines: [Line]) -> Int { lines.sum(line => magnitude(line.cents)) }
+
+// Whichever of a budget's lines a crossing or a running sum takes in, their total fits in an Int.
+pub proof fn no_total_overflows(parts: [Ledger], is_taken: fn(Line) -> Bool) {
+  require gross_in(kept_in(parts)) <= Int.max_value()
+
+  spec total = kept_in(parts).sum(line => if is_taken(line) { line.cents } else { 0 })
+  claim -Int.max_value() <= total <= Int.max_value()
+
+  prove -gross_in(kept_in(parts)) <= total <= gross_in(kept_in(parts))
 }
 
 pub type Refusal = blank_name(Tree) | too_much_money
 
-pub fn Ledger.new() -> Ledger { Ledger {} }
+pub fn Ledger.new() -> Ledger {
+  claim result.kept().size == 0
+
+  Ledger {}
+}
 
 pub fn Ledger.add(edit self, department_path: Str, purpose_path: Str, amount: Money) {
   claim if succeeds { @gross_cents == old @gross_cents + magnitude(amount.units) }
+  claim (fails :too_much_money) == (old @gross_cents + magnitude(amount.units) > Int.max_value())
+
+  // It adds just this line, or nothing.
+  claim @extends(old self, Int(succeeds))
+  claim if succeeds {
+    line = @kept()[@kept().size - 1]
+    unquoted(@departments.written[line.department]) == department_path.bytes
+      and unquoted(@purposes.written[line.purpose]) == purpose_path.bytes
+      and line.cents == amount.units
+  }
 
   cents = amount.units
   gross_cents = Int.of(@gross_cents + i128(cents).abs()) else fail Refusal.too_much_money
@@ -53,26 +81,54 @@ pub fn Ledger.add(edit self, department_path: Str, purpose_path: Str, amount: Mo
   @pack_if_full()
 }
 
+// Whether this has all the lines that it had before, with the same paths, and then `count` more.
+pub spec fn Ledger.extends(self, before: Ledger, count: Int) -> Bool {
+  before.kept().is_prefix_of(@kept())
+    and @kept().size == before.kept().size + count
+    and before.departments.written.is_prefix_of(@departments.written)
+    and before.purposes.written.is_prefix_of(@purposes.written)
+}
+
 // Adds rows of department, purpose and amount. If `add` would refuse one, this adds no lines and
 // returns false.
 pub fn Ledger.add_stretch(edit self, stretch: Stretch) -> Bool {
+  // It adds a line for each row, with that row's paths and amount, or nothing.
+  claim @extends(old self, if result { stretch.cells(2).size } else { 0 })
+  claim if result {
+    every row in 0..stretch.cells(2).size {
+      line = @kept()[(old self).kept().size + row]
+      @departments.spells(line.department, stretch.cells(0)[row].within(stretch.window))
+        and @purposes.spells(line.purpose, stretch.cells(1)[row].within(stretch.window))
+        and money.is_read_as(stretch.cells(2)[row].within(stretch.window), line.cents)
+    }
+  }
+
   window = stretch.window
   departments = @departments.number_all(window, stretch.cells(0), is_path) else return false
   purposes = @purposes.number_all(window, stretch.cells(1), is_path) else return false
   cents = money.parse_all(window, stretch.cells(2)) else return false
   @gross_cents = Int.of(@gross_cents + gross_of(cents)) else return false
+  spec added = run.lines_from(departments, purposes, cents)
+  prove gross_in(added) == cents.sum(amount => magnitude(amount))
   @lines.extend(departments, purposes, cents)
+  prove @kept() == (old self).kept() + added
   @pack_if_full()
   true
 }
 
 // A run has a count for each purpose, so it waits until it has at least as many lines.
 fn Ledger.pack_if_full(edit self) {
+  claim @kept() == (old self).kept()
+
   if @lines.size() >= max(least_run_size, @purposes.size()) { @pack() }
 }
 
 // Moves the latest lines into a run.
 pub fn Ledger.pack(edit self) {
+  claim @kept() == (old self).kept() and lines_in(@runs) == @kept()
+  claim @departments.written == old @departments.written
+    and @purposes.written == old @purposes.written
+
   @runs.push(Run(@lines, u32(@departments.size()), @purposes.size()))
   @lines.clear()
 }
@@ -81,6 +137,9 @@ pub fn Ledger.into_runs(take self) -> List<Run> { take @runs }
 
 // Whether the parts of a budget are still within `add`'s limit when they're taken together.
 pub fn fit_together(parts: [Ledger]) -> Bool {
+  claim result == (gross_in(kept_in(parts)) <= Int.max_value())
+
+  proof gross_adds_up(parts)
   parts.sum(part => i128(part.gross_cents)) <= Int.max_value()
 }
 
@@ -96,4 +155,8 @@ simd fn gross_of(amounts: [Int]) -> i128 {
   }
 
   i128(high) * (1 << 32) + low
+}
+
+proof fn gross_adds_up(parts: [Ledger]) {
+  claim gross_in(kept_in(parts)) == parts.sum(part => part.gross_cents)
 }

@@ -128,6 +128,8 @@ fn build(source: cli.FileOrDash, target: cli.File) -> Text {
 }
 
 fn read_budget(source: cli.FileOrDash) -> List<Ledger> {
+  claim if succeeds { ledger.fit_together(result) }
+
   sheet_file.read(
     source.path(),
     budget.columns,

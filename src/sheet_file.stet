@@ -35,6 +35,7 @@ pub fn read<S: Copy + Owned>(
   }
 
   claim if succeeds { Sheet.finish returned _ }
+  claim if succeeds { result.size == 1 or may_join(result) }
 
   opened = if path is some(name) { io.open(name) } else { io.open_stdin() }
   file = take opened else return [read_in_order(io.stdin(), wanted, start, add_stretch, add_row)]
