@@ -15,9 +15,11 @@
 // There's always a block for the position at the list's end, even if that leaves it with no
 // tallies.
 
+part proofs/running_sums
+
 import masks { bitmask_x64, clear_first_set_bit, first_set_bit }
-import ./bit_vector { BitCount, bits_below }
-import ./tally { Tally }
+import ./bit_vector { BitCount, bits_below, is_read_from, ones_at }
+import ./tally { Measure, Tally }
 
 const block_size = 64
 const short_size = 6
@@ -102,21 +104,72 @@ inline fn cut_digit(number: Int) -> (u8, Int) {
 // Returns where to find the start of a position's block.
 pub fn pointer_start(position: Size) -> Size { position / block_size * short_size }
 
-pub inline fn block_start(pointer: [u8]) -> Size { load_short(pointer, 0) }
+pub inline fn block_start(pointer: [u8]) -> Size {
+  claim result == short_at(pointer, 0)
+
+  load_short(pointer, 0)
+}
+
+pub spec fn short_at(bytes: [u8], at: Int) -> Int {
+  claim 0 <= result < 1 << 48
+
+  Int(bytes.le32(at) else 0) + (1 << 32) * Int(bytes.le16(at + 4) else 0)
+}
+
+// The plain way to read the sum of the tallies before a position, in a saved list of `size`.
+pub spec fn sum_in(saved: [u8], position: Int, size: Int, measure: Measure) -> Int {
+  opaque
+
+  if position == 0 { return 0 }
+  block_sum(
+    saved,
+    pointer_in(saved, position),
+    position % block_size,
+    held_at(position, size),
+    measure,
+  )
+}
+
+// Whether `sum_in` needs no bytes past the list's end.
+pub spec fn is_readable(saved: [u8], position: Int, size: Int) -> Bool {
+  start = pointer_in(saved, position)
+  position / block_size * short_size + short_size <= saved.size
+    and start + block_bytes(saved, start, held_at(position, size)) <= saved.size
+}
+
+pub spec fn pointer_in(saved: [u8], position: Int) -> Int {
+  short_at(saved, position / block_size * short_size)
+}
 
 // Returns the sum of the tallies before a position, in a list of `size`.
 pub inline fn sum_before(block: [u8], position: Size, size: Size) -> Tally {
   require block.size >= block_reach, position <= size
+  claim every saved: List<u8> {
+    if position > 0
+        and is_readable(saved, position, size)
+        and is_read_from(block, saved, pointer_in(saved, position)) {
+      every measure: Measure { result.of(measure) == sum_in(saved, position, size, measure) }
+    }
+  } by {
+    block_moves(saved, pointer_in(saved, position), block, 0, held_at(position, size))
+  }
 
   (wanted, held) = (position % block_size, min(size - position.round_down(block_size), block_size))
   (weight, middle) = add_up(block, sample_size, wanted, held)
   repeated = block.load_le64(middle)
+  proof bit_vector.word_has_ones(block, middle, wanted)
+  proof bit_vector.word_has_ones(block, middle, held)
   (repeats, _) =
     add_up(block, middle + mask_size(held), ones_in(repeated, wanted), ones_in(repeated, held))
-  Tally {
+  tally = Tally {
     count: load_short(block, 8) + wanted + repeats,
     weight: Int.wrap(block.load_le64(0)) + weight,
   }
+
+  prove held == held_at(position, size) and wanted <= held
+  prove tally.count == block_sum(block, 0, wanted, held, :count)
+  prove tally.weight == block_sum(block, 0, wanted, held, :weight)
+  tally
 }
 
 // Adds up the first few of the numbers at `start`, and also returns where they all end.
@@ -124,12 +177,37 @@ pub inline fn sum_before(block: [u8], position: Size, size: Size) -> Tally {
 // Eight digits give a number only modulo 2^64, as two's complement does, so the rows are added
 // that way too. The sum is known to fit, which makes it exact.
 inline fn add_up(block: [u8], start: Size, few: BitCount, all: BitCount) -> (Int, Size) {
+  claim result.0 == wrapped(sum_at(block, start, few, all, max_digits))
+  claim result.1 == start + size_at(block, start, all, max_digits)
+
   var sum = 0, end = start, wanted: BitCount = few, size: BitCount = all
   for place in 0..max_digits {
+    invariant wrapped(sum + scaled(sum_at(block, end, wanted, size, max_digits - place), place))
+      == wrapped(sum_at(block, start, few, all, max_digits))
+    invariant end + size_at(block, end, size, max_digits - place)
+      == start + size_at(block, start, all, max_digits)
+
     if size == 0 { break }
     row = block[end..end + block_size + 8]
-    sum = sum +% ((sum_of_first(row, wanted) - bias * wanted) <<% (8 * place))
+    digits = sum_of_first(row, wanted) - bias * wanted
     mask = row.load_le64(size)
+    proof digits_move(row, 0, block, end, wanted)
+    prove mask == block.load_le64(end + size)
+    proof bit_vector.word_has_ones(block, end + size, wanted)
+    proof bit_vector.word_has_ones(block, end + size, size)
+    proof row_is_added(
+      sum,
+      digits,
+      sum_at(
+        block,
+        end + size + mask_size(size),
+        ones_in(mask, wanted),
+        ones_in(mask, size),
+        max_digits - place - 1,
+      ),
+      place,
+    )
+    sum = sum +% (digits <<% (8 * place))
     end += size + mask_size(size)
     (wanted, size) = (ones_in(mask, wanted), ones_in(mask, size))
   }
@@ -139,9 +217,13 @@ inline fn add_up(block: [u8], start: Size, few: BitCount, all: BitCount) -> (Int
 
 inline fn sum_of_first(row: [u8], count: BitCount) -> Int {
   require row.size >= block_size
+  claim result - bias * count == digits_at(row, 0, count) and 0 <= result <= 255 * count
 
   var sum = u32(0)
   for k in 0..block_size {
+    invariant sum - bias * min(k, count) == digits_at(row, 0, min(k, count))
+      and sum <= 255 * min(k, count)
+
     sum += u32(if u8(k) < u8(count) { row[k] } else { 0 })
   }
 
@@ -153,5 +235,11 @@ inline fn ones_in(mask: u64, size: BitCount) -> BitCount { bits_below(mask, size
 fn mask_size(bit_count: BitCount) -> Size { (bit_count + 7) / 8 }
 
 inline fn load_short(bytes: [u8], at: Size) -> Size {
+  claim result == short_at(bytes, at)
+
+  prove if at + 8 <= bytes.size {
+    bits_below(bytes.load_le64(at), 8 * short_size) == short_at(bytes, at)
+  }
+
   Int(bits_below(bytes.load_le64(at), 8 * short_size))
 }

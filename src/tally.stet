@@ -15,3 +15,10 @@ pub fn Tally.plus(self, other: Tally) -> Tally {
 pub fn Tally.minus(self, other: Tally) -> Tally {
   Tally { count: @count - other.count, weight: @weight - other.weight }
 }
+
+// Claims say the same of both parts of a tally.
+pub spec type Measure = count | weight
+
+pub spec fn Tally.of(self, measure: Measure) -> Int {
+  if measure is :count { @count } else { @weight }
+}
