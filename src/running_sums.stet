@@ -15,16 +15,19 @@
 // There's always a block for the position at the list's end, even if that leaves it with no
 // tallies.
 
-part proofs/running_sums
+part proofs/running_sums, proofs/running_sums_encode
 
 import masks { bitmask_x64, clear_first_set_bit, first_set_bit }
 import ./bit_vector { BitCount, bits_below, is_read_from, ones_at }
-import ./tally { Measure, Tally }
+import ./tally { Measure, Tally, sum_of }
 
 const block_size = 64
 const short_size = 6
 const sample_size = 8 + short_size
 const max_digits = 8
+
+// What fits in `short_size` bytes.
+type Short = Int where 0 <= it < 1 << 48
 
 // A digit is stored with this added to it.
 const bias = 128
@@ -33,31 +36,114 @@ const bias = 128
 pub const pointer_reach = 8
 pub const block_reach = sample_size + (2 * max_digits + 1) * (block_size + 8)
 
+// Whether every running sum of these tallies reads back.
+pub spec fn are_sums(saved: [u8], tallies: [Tally]) -> Bool {
+  every position in 0..tallies.size + 1 {
+    is_readable(saved, position, tallies.size) and every measure: Measure {
+      sum_in(saved, position, tallies.size, measure) == sum_of(tallies[..position], measure)
+    }
+  }
+}
+
 // Every count has to be at least 1, and the sum of every run of the weights has to fit in an Int.
 pub simd fn encode(tallies: [Tally]) -> List<u8> {
+  claim are_sums(result, tallies)
+
   block_count = tallies.size / block_size + 1
   var out = List.filled(block_count * short_size, u8(0)), sum = Tally {}
   out.reserve(block_count * sample_size + 5 * tallies.size)
   var packed = [u8(0); block_reach], weights = [0; block_size], repeats = [0; block_size]
   for number in 0..block_count {
-    block = tallies[number * block_size..].first_items(block_size)
-    out[number * short_size..][..short_size].copy_from(u64(out.size).le_bytes()[..short_size])
-    packed.store_le64(0, u64.wrap(sum.weight))
-    packed.store_le64(8, u64(sum.count))
-
-    for at, tally in block {
-      sum = sum.plus(tally)
-      (weights[at], repeats[at]) = (tally.weight, tally.count - 1)
+    invariant out.size >= block_count * short_size
+    invariant every measure: Measure {
+      sum.of(measure) == sum_of(tallies[..min(number * block_size, tallies.size)], measure)
     }
 
-    middle = pack(edit weights, block.size, edit packed, sample_size)
-    repeated = keep_nonzero(edit repeats, block.size)
-    packed.store_le64(middle, repeated)
-    end = pack(edit repeats, repeated.count_ones(), edit packed, middle + mask_size(block.size))
+    invariant every done in 0..number { has_block(out, tallies, done) }
+
+    block = tallies[number * block_size..].first_items(block_size)
+    spec (before, sample) = (out, sum)
+    end = pack_block(block, edit sum, edit weights, edit repeats, edit packed)
+    start = out.size
+    put_short(edit out, number * short_size, Short(start))
     out.extend(packed[..end])
+    proof block_is_added(packed, out, start, sample, tallies, number)
+    prove every done in 0..number { has_block(out, tallies, done) } by {
+      block_stays(before, out, tallies, done, number)
+    }
+
+    prove every measure: Measure {
+      sum.of(measure) == sum_of(tallies[..number * block_size + block.size], measure)
+    } by {
+      sums_join(tallies, number * block_size, block.size, measure)
+    }
   }
 
+  proof blocks_are_sums(out, tallies)
   out
+}
+
+inline fn put_short(edit out: [u8], at: Size, number: Short) {
+  claim at + short_size <= out.size and short_at(out, at) == number
+  claim every other in 0..out.size {
+    at <= other < at + short_size or out[other] == (old out)[other]
+  }
+
+  out.store_le32(at, u32.wrap(number))
+  out.store_le16(at + 4, u16.wrap(number >> 32))
+}
+
+// Writes a block whose sample is `sum`, and adds the block to that. Returns the block's size.
+// `weights` and `repeats` are room to work in.
+inline fn pack_block(
+  block: [Tally],
+  edit sum: Tally,
+  edit weights: [Int; block_size],
+  edit repeats: [Int; block_size],
+  edit packed: [u8],
+) -> Size {
+  require block.size <= block_size, packed.size == block_reach
+  claim every measure: Measure {
+    sum.of(measure) == (old sum).of(measure) + sum_of(block, measure)
+  }
+
+  claim result == block_bytes(packed, 0, block.size) and is_block(packed, 0, old sum, block)
+
+  packed.store_le64(0, u64.wrap(sum.weight))
+  put_short(edit packed, 8, Short(sum.count))
+  for at, tally in block {
+    invariant every measure: Measure {
+      sum.of(measure) == (old sum).of(measure) + sum_of(block[..at], measure)
+    }
+
+    invariant every few in 0..at + 1 { fits(old sum, block, few) }
+    invariant every done in 0..at {
+      weights[done] == block[done].weight and repeats[done] == block[done].count - 1
+    }
+
+    prove every measure: Measure {
+      sum_of(block[..at + 1], measure) == sum_of(block[..at], measure) + tally.of(measure)
+    }
+
+    sum = sum.plus(tally)
+    (weights[at], repeats[at]) = (tally.weight, tally.count - 1)
+    prove sum.of(:count) == sum.count and sum.of(:weight) == sum.weight
+  }
+
+  spec (amounts, extras) = (weights[..block.size], repeats[..block.size])
+  prove amounts == weights_of(block) and extras == repeats_of(block)
+  middle = pack(edit weights, block.size, edit packed, sample_size)
+  spec with_weights = packed[..]
+  repeated = keep_nonzero(edit repeats, block.size)
+  packed.store_le64(middle, repeated)
+  proof mask_is_stored(packed, middle, extras)
+  spec with_mask = packed[..]
+  end = pack(edit repeats, repeated.count_ones(), edit packed, middle + mask_size(block.size))
+  proof numbers_stay(with_weights, packed, sample_size, amounts)
+  proof mask_stays(with_mask, packed, middle, extras)
+  prove Int.wrap(packed.load_le64(0)) == (old sum).weight and short_at(packed, 8) == (old sum).count
+  proof parts_make_block(packed, old sum, block)
+  end
 }
 
 // Writes the first `count` numbers from `start`, uses them up, and returns where they end.
@@ -67,30 +153,101 @@ inline fn pack(
   edit packed: [u8],
   start: Size,
 ) -> Size {
-  var end = start, size: BitCount = count
-  for _ in 0..max_digits {
-    if size == 0 { break }
+  spec given = (old numbers)[..count]
+  claim are_numbers(packed, start, given)
+    and result == start + size_at(packed, start, count, max_digits)
+  claim every at in 0..min(start, packed.size) { packed[at] == (old packed)[at] }
 
-    // A whole row is quicker than part of one, and what comes next overwrites the excess.
-    edit row = packed[end..end + block_size + 8]
-    for k in 0..block_size { (row[k], numbers[k]) = cut_digit(numbers[k]) }
-    longer = keep_nonzero(edit numbers, size)
-    row.store_le64(size, longer)
-    (end, size) = (end + size + mask_size(size), longer.count_ones())
+  var end = start, size: BitCount = count
+  spec var rows = 0
+  for place in 0..max_digits {
+    invariant rows == place
+      and numbers[..size] == left_after(given, rows)
+      and end == start + size_of(given, rows)
+    invariant every done in 0..rows {
+      is_row(packed, start + size_of(given, done), left_after(given, done))
+    }
+
+    invariant every at in 0..min(start, packed.size) { packed[at] == (old packed)[at] }
+
+    if size == 0 { break }
+    spec before = packed[..]
+    longer = put_row(edit numbers, size, edit packed, end)
+    prove every done in 0..rows {
+      is_row(packed, start + size_of(given, done), left_after(given, done))
+    } by {
+      size_grows(given, done + 1, rows)
+      row_stays(before, packed, start + size_of(given, done), left_after(given, done))
+    }
+
+    (end, size) = (end + size + mask_size(size), longer)
+    spec rows += 1
   }
 
+  proof rows_are_numbers(packed, start, given, rows)
   end
+}
+
+// Writes the lowest digits and their mask, and leaves the numbers that have more. Returns how many.
+inline fn put_row(
+  edit numbers: [Int; block_size],
+  size: BitCount,
+  edit packed: [u8],
+  start: Size,
+) -> BitCount {
+  spec given = (old numbers)[..size]
+  claim is_row(packed, start, given) and numbers[..result] == nonzero(higher(given))
+  claim every at in 0..min(start, packed.size) { packed[at] == (old packed)[at] }
+
+  // A whole row is quicker than part of one, and what comes next overwrites the excess.
+  edit row = packed[start..start + block_size + 8]
+  for k in 0..block_size {
+    invariant every done in 0..k {
+      Int(row[done]) - bias + 256 * numbers[done] == (old numbers)[done]
+    }
+
+    invariant every later in k..block_size { numbers[later] == (old numbers)[later] }
+
+    (row[k], numbers[k]) = cut_digit(numbers[k])
+  }
+
+  prove numbers[..size] == higher(given)
+  longer = keep_nonzero(edit numbers, size)
+  row.store_le64(size, longer)
+  prove packed.load_le64(start + size) == longer
+  proof mask_is_stored(packed, start + size, higher(given))
+  longer.count_ones()
 }
 
 // Of the first `count` numbers, moves those that aren't zero to the front. Returns a mask of them.
 inline fn keep_nonzero(edit numbers: [Int; block_size], count: BitCount) -> u64 {
+  spec given = (old numbers)[..count]
+  claim marks_nonzero(result, given) and numbers[..result.count_ones()] == nonzero(given)
+
   kept = bits_below(bitmask_x64(k => numbers[k] != 0), count)
+  prove marks_nonzero(kept, given)
+  proof mask_counts(kept, given, 64)
   var rest = kept
+  spec var from = 0
   for to in 0..kept.count_ones() {
+    invariant to <= from <= count and numbers[..to] == nonzero(given[..from])
+    invariant every later in from..count { numbers[later] == given[later] }
+    invariant every k in 0..64 { has_bit(rest, k) == (k >= from and has_bit(kept, k)) }
+
+    proof zero_has_no_bits()
+    prove rest != 0 by {
+      if rest == 0 { zeros_are_skipped(given, from, count) }
+    }
+
+    spec next = first_set_bit(rest)
+    proof zeros_are_skipped(given, from, next)
+    prove nonzero(given[..next + 1]) == nonzero(given[..next]) + [given[next]]
     numbers[to] = numbers[first_set_bit(rest)]
     rest = clear_first_set_bit(rest)
+    spec from = next + 1
   }
 
+  prove nonzero(given) == nonzero(given[..from]) + nonzero(given[from..])
   kept
 }
 

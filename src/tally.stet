@@ -22,3 +22,7 @@ pub spec type Measure = count | weight
 pub spec fn Tally.of(self, measure: Measure) -> Int {
   if measure is :count { @count } else { @weight }
 }
+
+pub spec fn sum_of(tallies: [Tally], measure: Measure) -> Int {
+  tallies.sum(tally => tally.of(measure))
+}
