@@ -3,7 +3,7 @@
 import io
 import ./first_format/saved_index
 import ./tally { Span, Tally }
-import ./wavelet_tree { InMemory, Route, Source }
+import ./wavelet_tree { InMemory, Origin, Route, Source }
 
 // `start` and `tree` say where the wavelet tree is in its file.
 pub type Store =
@@ -18,18 +18,18 @@ const bytes_per_read = 2 << 10
 pub fn Store.tallies(self, position_count: Size, values: Span, wanted: [Span]) -> List<Tally> {
   match self {
     :in_memory(file, start) => {
-      source = InMemory { bytes: file[start..] }
-      Route.to(source, position_count, values).tallies(source, wanted)
+      source = InMemory { bytes: file }
+      Route.to(source, start, position_count, values).tallies(source, wanted)
     }
     :on_disk(file, tree) => {
       // A tally takes at least six short reads.
-      source = OnDisk { file, start: tree.start }
-      route = Route.to(source, position_count, values)
+      source = OnDisk { file }
+      route = Route.to(source, tree.start, position_count, values)
       if wanted.size * 6 * bytes_per_read < route.byte_size() {
         return route.tallies(source, wanted)
       }
 
-      (bytes, moved) = route.copied((at, edit room) => read_into(file, tree.start + at, edit room))
+      (bytes, moved) = route.copied(source)
       moved.tallies(InMemory { bytes }, wanted)
     }
     :first_format(saved) => wanted.map(positions => saved.tally(positions, values))
@@ -53,12 +53,16 @@ pub fn read_into(file: io.File, at: Size, edit room: [u8]) {
   if file.read_at(at, edit room) < room.size { fail file.error(:changed) }
 }
 
-type OnDisk { file: read io.File, start: Size }
+type OnDisk { file: read io.File }
 
 OnDisk is Source {
+  spec fn origin(self) -> Origin { :disk(@file.name) }
+
   inline fn view<R: Plain>(self, at: Size, size: Size, f: fn([u8]) -> R) -> R fails io.Error {
     var buffer = [u8(0); wavelet_tree.reach]
-    read_into(@file, @start + at, edit buffer[..size])
+    read_into(@file, at, edit buffer[..size])
     f(buffer[..size])
   }
+
+  fn fill(self, at: Size, edit room: [u8]) fails io.Error { read_into(@file, at, edit room) }
 }

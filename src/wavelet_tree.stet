@@ -15,11 +15,12 @@
 //
 // The tree starts with the root's family, and ends with padding.
 
-part wavelet_tree_builder
+part wavelet_tree_builder, proofs/wavelet_tree_walk
 
+import io
 import ./bit_vector
 import ./running_sums
-import ./tally { Span, Tally }
+import ./tally { Measure, Span, Tally }
 import ./tree_shape { Leaf, max_children }
 
 const bits_field = 12
@@ -30,15 +31,32 @@ const family_reach = 1 + max_children * record_size
 // No read goes further than this, from a start that's before the padding.
 pub const reach = max(family_reach, running_sums.block_reach)
 
-// Wherever a tree's bytes are kept.
+// Wherever the file that has a tree is kept.
 pub trait Source {
   type Failure
+  spec origin(self) -> Origin
   view<R: Plain>(self, at: Size, size: Size, f: fn([u8]) -> R) -> R fails Self.Failure
+  fill(self, at: Size, edit room: [u8]) fails Self.Failure
+}
+
+pub spec type Origin = memory(List<u8>) | disk(Text)
+
+// Whether these are the file's bytes. On disk, that means that each read so far agreed with them.
+pub spec fn has_bytes<S: Source>(source: S, file: [u8]) -> Bool {
+  (source.origin() is :disk(name) and io.holds(name, file))
+    or (source.origin() is :memory(bytes) and bytes == file and follows_reads())
+}
+
+// This is always true. The prover passes over a helper's claim about reads unless it names a call
+// that the helper makes, so this names the reads from memory.
+pub spec fn follows_reads() -> Bool {
+  every part_of returned _ { true }
 }
 
 // A node on the way to some values. Its tally is counted if it has only those values. Its bytes end
 // at `end`, which leaves out the running sums unless they're needed.
 data Visit { level: Size, bits_at: Size, sums_at: Size, end: Size, entries: Size, is_counted: Bool }
+  where bits_at <= sums_at <= end
 
 // The nodes that make up a range of values, and their ancestors, in preorder. It depends on the
 // values alone, so one route serves for any number of tallies.
@@ -47,9 +65,11 @@ pub type Route { visits: List<Visit> }
 // A tree of 2^32 values has fewer levels than this.
 const max_levels = 16
 
-pub fn Route.to<S: Source>(source: S, position_count: Size, values: Span) -> Route fails S.Failure {
+// Takes where the tree starts in its file.
+pub fn Route.to<S: Source>(source: S, start: Size, position_count: Size, values: Span) -> Route
+    fails S.Failure {
   var visits = List<Visit>()
-  visit_family(source, 0, 0, position_count, values, edit visits)
+  visit_family(source, start, 0, position_count, values, edit visits)
   Route { visits }
 }
 
@@ -97,69 +117,191 @@ fn visit_family<S: Source>(
 // Adds up the route's points in each span of positions.
 pub simd fn Route.tallies<S: Source>(self, source: S, wanted: [Span]) -> List<Tally>
     fails S.Failure {
-  // A node's parent is the last to be visited at the level above, and its span is at `level` here.
-  var spans = [Span { start: 0, end: 0 }; max_levels + 1]
-  wanted.map(positions => {
-    var tally = Tally {}
-    spans[0] = positions
-    for visit in @visits {
-      above = spans[visit.level]
-      span = Span {
-        start: entries_before(source, visit, above.start),
-        end: entries_before(source, visit, above.end),
-      }
+  claim every file: List<u8> {
+    if succeeds and has_bytes(source, file) { are_walked(@stops(file), wanted, result) }
+  }
 
-      spans[visit.level + 1] = span
-      if visit.is_counted and not span.is_empty() {
-        below = sum_before(source, visit, span.start)
-        tally = tally.plus(sum_before(source, visit, span.end).minus(below))
+  var spans = [Span { start: 0, end: 0 }; max_levels + 1], tallies = List<Tally>()
+  tallies.reserve_exact(wanted.size)
+  for number, positions in wanted {
+    invariant tallies.size == number
+    invariant every file: List<u8> {
+      if has_bytes(source, file) {
+        every at in 0..number { is_walked(@stops(file), wanted[at], tallies[at]) }
       }
     }
 
-    tally
-  })
+    tallies.push(@tally(source, positions, edit spans))
+  }
+
+  tallies
+}
+
+// A node's parent is the last to be visited at the level above, and its span is at `level` in
+// `spans`.
+inline fn Route.tally<S: Source>(
+  self,
+  source: S,
+  positions: Span,
+  edit spans: [Span; max_levels + 1],
+) -> Tally fails S.Failure {
+  claim every file: List<u8> {
+    if succeeds and has_bytes(source, file) { is_walked(@stops(file), positions, result) }
+  }
+
+  var tally = Tally {}
+  spans[0] = positions
+  for at, visit in @visits {
+    invariant every file: List<u8> {
+      if has_bytes(source, file) { is_in_step(@stops(file)[..at], positions, spans, tally) }
+    }
+
+    spec (spans_before, tally_before) = (spans, tally)
+    (span, found) = visit_node(source, visit, spans[visit.level])
+    spans[visit.level + 1] = span
+    tally = tally.plus(found)
+    prove every file: List<u8> {
+      if has_bytes(source, file) { is_in_step(@stops(file)[..at + 1], positions, spans, tally) }
+    } by {
+      prove @stops(file)[..at + 1] == @stops(file)[..at] + [visit.stop(file)]
+      stays_in_step(
+        @stops(file)[..at],
+        visit.stop(file),
+        positions,
+        spans_before,
+        tally_before,
+        span,
+        found,
+        tally,
+      )
+    }
+  }
+
+  tally
+}
+
+// Carries a span of its parent's entries down to a node. Returns that, and what the node adds.
+inline fn visit_node<S: Source>(source: S, node: Visit, above: Span) -> (Span, Tally)
+    fails S.Failure {
+  claim every file: List<u8> {
+    if succeeds and has_bytes(source, file) {
+      is_visited(node.stop(file), above, result.0, result.1)
+    }
+  }
+
+  span = Span {
+    start: entries_before(source, node, above.start),
+    end: entries_before(source, node, above.end),
+  }
+
+  if not node.is_counted or span.is_empty() { return (span, Tally {}) }
+  below = sum_before(source, node, span.start)
+  (span, sum_before(source, node, span.end).minus(below))
 }
 
 // How many of the tree's bytes the route's tallies might need.
 pub fn Route.byte_size(self) -> Size { @visits.sum(visit => visit.end - visit.bits_at) }
 
-// Copies those bytes, by having `fill` read from each place in the tree. Returns the copy, and the
-// route through it.
-pub fn Route.copied<E>(take self, fill: fn(Size, edit [u8]) fails E) -> (List<u8>, Route) {
-  var bytes = List.filled(@byte_size() + reach, u8(0)), start: Size = 0
-  for edit visit in @visits {
+// Copies those bytes. Returns the copy, and the route through it.
+pub fn Route.copied<S: Source>(take self, source: S) -> (List<u8>, Route) fails S.Failure {
+  claim every file: List<u8> {
+    if succeeds and has_bytes(source, file) { result.1.stops(result.0) == @stops(file) }
+  }
+
+  var bytes = List.filled(@byte_size() + reach, u8(0)), start: Size = 0, visits = List<Visit>()
+  visits.reserve_exact(@visits.size)
+  for at, visit in @visits {
+    invariant visits.size == at
+      and start <= bytes.size
+      and every moved in visits { moved.end <= start }
+    invariant every file: List<u8> {
+      if has_bytes(source, file) {
+        every done in 0..at { visits[done].stop(bytes) == @visits[done].stop(file) }
+      }
+    }
+
+    spec before = bytes
     end = start + visit.end - visit.bits_at
-    fill(visit.bits_at, edit bytes[start..end])
-    visit = Visit { ..visit, bits_at: start, sums_at: start + visit.sums_at - visit.bits_at, end }
+    source.fill(visit.bits_at, edit bytes[start..end])
+    prove every moved in visits { moved.stop(bytes) == moved.stop(before) } by {
+      stop_stays(moved, before, bytes)
+    }
+
+    visits.push(Visit {
+      ..visit,
+      bits_at: start,
+      sums_at: start + visit.sums_at - visit.bits_at,
+      end,
+    })
+
+    prove every file: List<u8> {
+      if has_bytes(source, file) { visits[at].stop(bytes) == visit.stop(file) }
+    } by {
+      stop_moves(visit, file, visits[at], bytes)
+    }
+
     start = end
   }
 
-  (bytes, self)
+  (bytes, Route { visits })
 }
 
 inline fn entries_before<S: Source>(source: S, node: Visit, parent_entry: Size) -> Size
     fails S.Failure {
+  claim every file: List<u8> {
+    if succeeds and has_bytes(source, file) and node.stop(file).has_bit_for(parent_entry) {
+      result == node.stop(file).entry_for(parent_entry)
+    }
+  }
+
   start = node.bits_at + bit_vector.block_start(parent_entry)
   source.view(start, bit_vector.block_reach, block => bit_vector.ones_before(block, parent_entry))
 }
 
 inline fn sum_before<S: Source>(source: S, node: Visit, entry: Size) -> Tally fails S.Failure {
+  claim every file: List<u8> {
+    if succeeds
+        and has_bytes(source, file)
+        and running_sums.is_readable(node.stop(file).sums, entry, node.entries) {
+      every measure: Measure {
+        result.of(measure)
+          == running_sums.sum_in(node.stop(file).sums, entry, node.entries, measure)
+      }
+    }
+  }
+
   if entry == 0 { return Tally {} }
   pointer_at = node.sums_at + running_sums.pointer_start(entry)
-  start =
-    node.sums_at + source.view(pointer_at, running_sums.pointer_reach, running_sums.block_start)
+  offset = source.view(
+    pointer_at,
+    running_sums.pointer_reach,
+    pointer => running_sums.block_start(pointer),
+  )
+  prove every file: List<u8> {
+    if has_bytes(source, file)
+        and running_sums.is_readable(node.stop(file).sums, entry, node.entries) {
+      offset == running_sums.pointer_in(node.stop(file).sums, entry)
+    }
+  }
+
   source.view(
-    start,
+    node.sums_at + offset,
     running_sums.block_reach,
     block => running_sums.sum_before(block, entry, node.entries),
   )
 }
 
-// A tree that's all in memory.
+// A file that's all in memory.
 pub data InMemory { bytes: [u8] }
 
 pub InMemory is Source {
+  spec fn origin(self) -> Origin { :memory(@bytes) }
+
   inline fn view<R: Plain>(self, at: Size, size: Size, f: fn([u8]) -> R) -> R {
-    f(@bytes[at..at + size])
+    f(part_of(@bytes, at, size))
   }
+
+  fn fill(self, at: Size, edit room: [u8]) { room.copy_from(part_of(@bytes, at, room.size)) }
 }
+
+inline fn part_of(bytes: [u8], at: Size, size: Size) -> [u8] { bytes[at..at + size] }

@@ -36,11 +36,11 @@ fn tree_of(points: [Point], position_count: Size, fork_depth: fn(u32) -> Size) -
 
 fn tally_in(tree: [u8], position_count: Size, positions: Span, values: Span) -> Tally {
   source = InMemory { bytes: tree }
-  route = Route.to(source, position_count, values)
+  route = Route.to(source, 0, position_count, values)
   found = route.tallies(source, [positions])
 
   // A copy of just the route's bytes has to do as well as the whole tree.
-  (bytes, moved) = route.copied((at, edit room) => room.copy_from(tree[at..at + room.size]))
+  (bytes, moved) = route.copied(source)
   expect moved.tallies(InMemory { bytes }, [positions]) == found
   found[0]
 }
