@@ -15,7 +15,7 @@
 //
 // The tree starts with the root's family, and ends with padding.
 
-part wavelet_tree_builder, proofs/wavelet_tree_walk
+part wavelet_tree_builder, proofs/wavelet_tree_route, proofs/wavelet_tree_walk
 
 import io
 import ./bit_vector
@@ -68,6 +68,12 @@ const max_levels = 16
 // Takes where the tree starts in its file.
 pub fn Route.to<S: Source>(source: S, start: Size, position_count: Size, values: Span) -> Route
     fails S.Failure {
+  claim every file: List<u8> {
+    if succeeds and has_bytes(source, file) {
+      result.stops(file) == Family { file, start, parent_entries: position_count, values }.stops(0)
+    }
+  }
+
   var visits = List<Visit>()
   visit_family(source, start, 0, position_count, values, edit visits)
   Route { visits }
@@ -82,36 +88,151 @@ fn visit_family<S: Source>(
   edit visits: List<Visit>,
 ) fails S.Failure {
   require level < max_levels
+  claim every file: List<u8> {
+    if succeeds and has_bytes(source, file) {
+      stops_of(visits, file)
+        == stops_of(old visits, file) + Family { file, start, parent_entries, values }.stops(level)
+    }
+  }
 
   // Only the first and last of the nodes that are reached can have other values too.
-  var partly_wanted = List<(Visit, Size)>()
-  source.view(start, family_reach, family => {
-    records = family[1..][..Int(family[0]) * record_size]
-    for at in 0..records.size by record_size {
-      record = records[at..]
-      (first, last) = (Int(record.load_le32(0)), Int(record.load_le32(4)))
-      if last < values.start or first >= values.end { continue }
-      bits_at = start + Int(record.load_le64(bits_field))
-      sums_at = bits_at + bit_vector.byte_size(parent_entries)
-      is_counted = values.start <= first and last < values.end
-
-      // A node is followed by its next sibling, or else by the children of its first.
-      next_at =
-        start + Int(record.le64(record_size + bits_field) else records.load_le64(children_field))
-      end = if is_counted { next_at } else { sums_at }
-      visit = Visit { level, bits_at, sums_at, end, entries: record.load_le32(8), is_counted }
-      if visit.is_counted {
-        visits.push(visit)
-      } else {
-        partly_wanted.push((visit, start + Int(record.load_le64(children_field))))
-      }
-    }
+  var partly_wanted = List<Record>()
+  source.view(start, family_reach, bytes => {
+    partly_wanted = visit_counted(bytes, start, level, parent_entries, values, edit visits)
   })
 
-  for (visit, children_at) in partly_wanted {
-    visits.push(visit)
-    visit_family(source, children_at, level + 1, visit.entries, values, edit visits)
+  spec counted = visits
+  for at, record in partly_wanted {
+    invariant every file: List<u8> {
+      family = Family { file, start, parent_entries, values }
+      if has_bytes(source, file) {
+        stops_of(visits, file)
+          == stops_of(counted, file) + family.stops_under(partly_wanted[..at], level)
+      }
+    }
+
+    spec before = visits
+    visits.push(record.visit(start, level, parent_entries, false))
+    spec with_parent = visits
+    if record.children == 0 { panic("a node's children come after it") }
+    visit_family(
+      source,
+      start + Int(record.children),
+      level + 1,
+      record.entries,
+      values,
+      edit visits,
+    )
+    prove every file: List<u8> {
+      family = Family { file, start, parent_entries, values }
+      if has_bytes(source, file) {
+        stops_of(visits, file)
+          == stops_of(counted, file) + family.stops_under(partly_wanted[..at + 1], level)
+      }
+    } by {
+      family = Family { file, start, parent_entries, values }
+      prove start < file.size
+      prove stops_of(with_parent, file)
+        == stops_of(before, file) + [family.stop(record, level, false)]
+      one_more_under(family, partly_wanted, at, level)
+    }
   }
+}
+
+// Visits the nodes of a family that have only wanted values. Returns those that have others too.
+inline fn visit_counted(
+  bytes: [u8],
+  start: Size,
+  level: Size,
+  parent_entries: Size,
+  values: Span,
+  edit visits: List<Visit>,
+) -> List<Record> {
+  claim every file: List<u8> {
+    family = Family { file, start, parent_entries, values }
+    if appears_at(file, bytes, start) {
+      result == family.partly_wanted(family.records())
+        and stops_of(visits, file)
+          == stops_of(old visits, file) + family.counted_stops(family.records(), level)
+    }
+  }
+
+  var partly_wanted = List<Record>()
+  records = bytes[..1 + Int(bytes[0]) * record_size]
+  spec all = records_at(records, 0)
+  for number in 0..Int(bytes[0]) {
+    invariant partly_wanted == all[..number].filter(record => record.fit(values) is :partly)
+    invariant every file: List<u8> {
+      family = Family { file, start, parent_entries, values }
+      stops_of(visits, file)
+        == stops_of(old visits, file) + family.counted_stops(all[..number], level)
+    }
+
+    record = Record.read(records, number)
+    spec before = visits
+    prove all[..number + 1] == all[..number] + [record]
+    match record.fit(values) {
+      :outside => {}
+      :partly => partly_wanted.push(record)
+      :wholly => visits.push(record.visit(start, level, parent_entries, true))
+    }
+
+    prove every file: List<u8> {
+      family = Family { file, start, parent_entries, values }
+      stops_of(visits, file)
+        == stops_of(before, file)
+          + if record.fit(values) is :wholly { [family.stop(record, level, true)] } else { [] }
+    }
+  }
+
+  prove every file: List<u8> {
+    if appears_at(file, bytes, start) { records_at(file, start) == all }
+  } by {
+    records_move(file, start, records)
+  }
+
+  partly_wanted
+}
+
+// The last three say how far past its family's start are a node's bit vector, the end of its
+// running sums, and its children.
+pub data Record { first: u32, last: u32, entries: u32, bits: u64, end: u64, children: u64 }
+
+inline fn Record.read(family: [u8], number: Size) -> Record {
+  claim result == record_at(family, 0, number)
+
+  at = 1 + number * record_size
+
+  // A node is followed by its next sibling, or else by the children of its first.
+  end_at = if number + 1 < family[0] { at + record_size + bits_field } else { 1 + children_field }
+  Record {
+    first: family.load_le32(at),
+    last: family.load_le32(at + 4),
+    entries: family.load_le32(at + 8),
+    bits: family.load_le64(at + bits_field),
+    end: family.load_le64(end_at),
+    children: family.load_le64(at + children_field),
+  }
+}
+
+type Fit = outside | partly | wholly
+
+inline fn Record.fit(self, values: Span) -> Fit {
+  if @last < values.start or @first >= values.end { return :outside }
+  if values.start <= @first and @last < values.end { :wholly } else { :partly }
+}
+
+inline fn Record.visit(
+  self,
+  start: Size,
+  level: Size,
+  parent_entries: Size,
+  is_counted: Bool,
+) -> Visit {
+  bits_at = start + Int(@bits)
+  sums_at = bits_at + bit_vector.byte_size(parent_entries)
+  end = if is_counted { start + Int(@end) } else { sums_at }
+  Visit { level, bits_at, sums_at, end, entries: @entries, is_counted }
 }
 
 // Adds up the route's points in each span of positions.

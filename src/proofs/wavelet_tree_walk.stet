@@ -21,7 +21,11 @@ spec fn Visit.stop(self, file: [u8]) -> Stop {
   }
 }
 
-pub spec fn Route.stops(self, file: [u8]) -> List<Stop> { @visits.map(visit => visit.stop(file)) }
+spec fn stops_of(visits: [Visit], file: [u8]) -> List<Stop> {
+  visits.map(visit => visit.stop(file))
+}
+
+pub spec fn Route.stops(self, file: [u8]) -> List<Stop> { stops_of(@visits, file) }
 
 spec fn Stop.has_bit_for(self, parent_entry: Int) -> Bool {
   0 <= parent_entry <= 1 << 56 and @bits.size >= bit_vector.byte_size(parent_entry)
