@@ -15,12 +15,13 @@
 //
 // The tree starts with the root's family, and ends with padding.
 
-part wavelet_tree_builder, proofs/wavelet_tree_route, proofs/wavelet_tree_walk
+part wavelet_tree_builder, proofs/wavelet_tree_merger
+part proofs/wavelet_tree_route, proofs/wavelet_tree_walk
 
 import io
-import ./bit_vector
+import ./bit_vector { is_rising, rank }
 import ./running_sums
-import ./tally { Measure, Span, Tally }
+import ./tally { Measure, Span, Tally, sum_of }
 import ./tree_shape { Leaf, max_children }
 
 const bits_field = 12

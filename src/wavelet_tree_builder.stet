@@ -34,6 +34,15 @@ pub fn build<P: Points>(
 // A node's entries, in order of position.
 data Entries { positions: List<u32>, tallies: List<Tally> }
 
+spec fn Entries.are_in_order(self) -> Bool {
+  is_rising(@positions) and @tallies.size == @positions.size
+}
+
+// Adds up the entries before a position.
+spec fn Entries.before(self, end: Int, measure: Measure) -> Int {
+  sum_of(@tallies.first_items(rank(@positions, end)), measure)
+}
+
 // `sums` has the node's running sums, and `descendants` has its children's family.
 data Subtree {
   first: u32,
@@ -126,10 +135,49 @@ pub type Merger {
   // Room to look up a node's entries by position.
   entry_at: List<u32>,
 }
+  claim @is_used.size >= @tallies.size and @is_used.size % 64 == 0
+  claim are_marked(@tallies, @is_used)
+  claim if not @has_many { are_listed(@is_used, @few) }
+
+pub spec fn Merger.has(self, position: Int) -> Bool { is_marked(@is_used, position) }
+
+spec fn Merger.is_empty(self) -> Bool {
+  every mark in @is_used { mark == 0 }
+}
+
+// Adds up what's been added before a position.
+pub spec fn Merger.before(self, end: Int, measure: Measure) -> Int {
+  dense_sum(@tallies, end, measure)
+}
+
+// Whether it has all that it had, and these tallies at these positions too.
+pub spec fn Merger.has_added(self, earlier: Merger, positions: [u32], tallies: [Tally]) -> Bool {
+  every end: Size {
+    every measure: Measure {
+      @before(end, measure)
+        == earlier.before(end, measure) + sparse_sum(positions, tallies, end, measure)
+    }
+  }
+}
+
+// Adds up the tallies whose positions are before `end`.
+pub spec fn sparse_sum(positions: [u32], tallies: [Tally], end: Int, measure: Measure) -> Int {
+  decreases tallies.size
+
+  last = tallies.last() else return 0
+  sparse_sum(positions, tallies[..tallies.size - 1], end, measure)
+    + if positions.get(tallies.size - 1) is some(position) and position < end {
+      last.of(measure)
+    } else {
+      0
+    }
+}
 
 const positions_per_few = 512
 
 fn Merger.new(position_count: Size) -> Merger {
+  claim result.is_empty() and result.tallies.size == position_count
+
   Merger {
     tallies: List.filled(position_count, Tally {}),
     is_used: List.filled(position_count.round_up(64), u8(0)),
@@ -139,11 +187,55 @@ fn Merger.new(position_count: Size) -> Merger {
 
 // `tally_at` gives the tally for each of the positions, by its place in the list.
 pub inline fn Merger.add(edit self, positions: [u32], tally_at: fn(Size) -> Tally) {
+  claim every given: List<Tally> {
+    if given.size == positions.size and every at, tally in given { tally == tally_at(at) } {
+      @has_added(old self, positions, given)
+    }
+  }
+
+  claim @tallies.size == old @tallies.size
+  claim every position: u32 {
+    @has(position) == ((old self).has(position) or positions.has(position))
+  }
+
   edit tallies = @tallies[..]
   edit is_used = @is_used[..]
+  spec var added = List<Tally>()
   for at, position in positions {
-    tallies[position] = tallies[position].plus(tally_at(at))
+    invariant are_marked(tallies, is_used)
+    invariant every other: u32 {
+      is_marked(is_used, other) == ((old self).has(other) or positions[..at].has(other))
+    }
+
+    invariant added.size == at and every done in 0..at { added[done] == tally_at(done) }
+    invariant every end: Size {
+      every measure: Measure {
+        dense_sum(tallies, end, measure)
+          == (old self).before(end, measure) + sparse_sum(positions, added, end, measure)
+      }
+    }
+
+    tally = tally_at(at)
+    spec before = tallies[..]
+    tallies[position] = tallies[position].plus(tally)
     is_used[position] = 1
+    prove every end: Size {
+      every measure: Measure {
+        dense_sum(tallies, end, measure)
+          == (old self).before(end, measure) + sparse_sum(positions, added + [tally], end, measure)
+      }
+    } by {
+      one_is_added(before, tallies, position, tally, end, measure)
+      prove (added + [tally])[..at] == added
+    }
+
+    spec added += [tally]
+  }
+
+  prove every given: List<Tally> {
+    if given.size == positions.size and every at, tally in given { tally == tally_at(at) } {
+      given == added
+    }
   }
 
   if (@few.size + positions.size) * positions_per_few > tallies.size { @has_many = true }
@@ -152,6 +244,15 @@ pub inline fn Merger.add(edit self, positions: [u32], tally_at: fn(Size) -> Tall
 
 // Leaves the merger empty.
 simd fn Merger.take_entries(edit self) -> Entries {
+  claim result.are_in_order() and @is_empty() and @tallies.size == old @tallies.size
+  claim every position: u32 { result.positions.has(position) == (old self).has(position) }
+  claim every position in result.positions { position < @tallies.size }
+  claim every end: Size {
+    every measure: Measure {
+      result.before(end, measure) == (old self).before(end, measure)
+    }
+  }
+
   var positions = @few.take()
   if replace(edit @has_many, false) {
     positions = used_positions(@is_used)
@@ -159,36 +260,105 @@ simd fn Merger.take_entries(edit self) -> Entries {
   } else {
     positions.sort()
     positions.dedup()
-    for position in positions { @is_used[position] = 0 }
+    prove are_listed(old @is_used, positions) and is_rising(positions)
+    for at, position in positions {
+      invariant @is_used.size == old @is_used.size
+      invariant every other in 0..@is_used.size {
+        @is_used[other] == 0
+          or (is_marked(old @is_used, other)
+            and any later in at..positions.size { positions[later] == other })
+      }
+
+      @is_used[position] = 0
+    }
   }
 
+  prove are_listed(old @is_used, positions) and is_rising(positions)
   edit sums = @tallies[..]
-  tallies = positions.map(position => sums[position])
-  for position in positions { sums[position] = Tally {} }
-  Entries { positions, tallies }
+  entries = Entries { tallies: positions.map(position => sums[position]), positions }
+  prove every end: Size {
+    every measure: Measure {
+      entries.before(end, measure) == (old self).before(end, measure)
+    }
+  } by {
+    entries_are_all(old @tallies, old @is_used, entries, end, measure)
+  }
+
+  for at, position in entries.positions {
+    invariant every other in 0..sums.size {
+      sums[other] == Tally {}
+        or any later in at..entries.positions.size { entries.positions[later] == other }
+    }
+
+    sums[position] = Tally {}
+  }
+
+  entries
 }
 
 inline fn used_positions(is_used: [u8]) -> List<u32> {
+  proved require is_used.size % 64 == 0
+  claim are_listed(is_used, result) and is_rising(result)
+
   groups = List.filled_by(is_used.size / 64, number => {
     group = is_used[64 * number..][..64]
     bitmask_x64(k => group[k] != 0)
   })
 
-  // Positions are stored eight at a time, whether or not there are that many, to save on branches.
+  spec all = marked(is_used, is_used.size)
+  prove every number, mask in groups { is_group(mask, is_used, 64 * number) }
   var positions = List.filled(groups.sum(mask => mask.count_ones()) + 8, u32(0)), size: Size = 0
   for number, mask in groups {
-    var rest = mask
-    for at in size..size + mask.count_ones() by 8 {
-      edit eight = positions[at..at + 8]
-      for k in 0..8 {
-        eight[k] = u32(64 * number + first_set_bit(rest))
-        rest = clear_first_set_bit(rest)
-      }
-    }
+    invariant size == marked(is_used, 64 * number).size and size <= min(positions.size, all.size)
+    invariant every at in 0..size { positions[at] == all[at] }
 
+    proof group_counts(mask, is_used, 64 * number, 64)
+    proof marked_grows(is_used, 64 * number + 64, is_used.size)
+    put_positions(edit positions, size, mask, 64 * number, proof_only(is_used))
     size += mask.count_ones()
   }
 
   positions.truncate(size)
+  proof marked_are_listed(is_used, is_used.size)
   positions
+}
+
+// Positions are stored eight at a time, whether or not there are that many, to save on branches.
+inline fn put_positions(
+  edit positions: [u32],
+  start: Size,
+  mask: u64,
+  first: Size,
+  is_used: ProofOnly<List<u8>>,
+) {
+  spec all = marked(is_used, is_used.size)
+  spec end = start + mask.count_ones()
+  proved require is_group(mask, is_used, first) and start == marked(is_used, first).size
+  proved require end == marked(is_used, first + 64).size
+    and end <= all.size
+    and start <= positions.size
+  proved require every at in 0..start { positions[at] == all[at] }
+  claim end <= positions.size and every at in 0..end { positions[at] == all[at] }
+
+  var rest = mask, at = start
+  spec var from = 0
+  while at < start + mask.count_ones() {
+    invariant at <= positions.size
+      and is_left(rest, mask, from)
+      and marked(is_used, first + from).size == min(at, end)
+    invariant every done in 0..min(at, end) { positions[done] == all[done] }
+
+    if at + 8 > positions.size { panic("there's room for eight more") }
+    for k in 0..8 {
+      invariant is_left(rest, mask, from) and marked(is_used, first + from).size == min(at + k, end)
+      invariant every done in 0..min(at + k, end) { positions[done] == all[done] }
+
+      proof next_is_marked(mask, is_used, first, rest, from)
+      spec from = min(first_set_bit(rest) + 1, 64)
+      positions[at + k] = u32(first + first_set_bit(rest))
+      rest = clear_first_set_bit(rest)
+    }
+
+    at += 8
+  }
 }

@@ -68,7 +68,7 @@ proof fn one_more_mark(words: [u64], positions: [u32], next: u32) {
   set_bit_if(words[next / 64], next % 64, true)
 }
 
-proof fn next_rank(positions: [u32], end: Int) {
+pub proof fn next_rank(positions: [u32], end: Int) {
   require is_rising(positions)
   claim rank(positions, end + 1)
     == rank(positions, end) + Int(positions.any(position => position == end))
@@ -147,4 +147,14 @@ proof fn block_counts(
 pub proof fn size_grows(fewer: Size, more: Size) {
   require fewer <= more
   claim byte_size(fewer) <= byte_size(more)
+}
+
+// A rank divides rising positions into those before `end` and the rest.
+pub proof fn rank_divides(positions: [u32], end: Int) {
+  require is_rising(positions)
+  claim 0 <= rank(positions, end) <= positions.size
+  claim every at, position in positions { (position < end) == (at < rank(positions, end)) }
+  decreases positions.size
+
+  if positions.size > 0 { rank_divides(positions[..positions.size - 1], end) }
 }
