@@ -57,7 +57,7 @@ pub spec fn is_row(saved: [u8], bit_count: Size, positions: [u32]) -> Bool {
 
 // Appends a row that has a one at each of these positions, which have to be in order.
 pub inline fn write(edit out: List<u8>, bit_count: Size, positions: [u32]) {
-  claim (old out).is_prefix_of(out)
+  claim (old out).is_prefix_of(out) and out.size == old out.size + byte_size(bit_count)
   claim if is_rising(positions) { is_row(out[old out.size..], bit_count, positions) }
 
   words = words_of(bit_count, positions)

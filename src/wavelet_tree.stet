@@ -15,7 +15,7 @@
 //
 // The tree starts with the root's family, and ends with padding.
 
-part wavelet_tree_builder, proofs/wavelet_tree_merger
+part wavelet_tree_builder, proofs/wavelet_tree_layout, proofs/wavelet_tree_merger
 part proofs/wavelet_tree_route, proofs/wavelet_tree_walk
 
 import io
@@ -31,6 +31,8 @@ const family_reach = 1 + max_children * record_size
 
 // No read goes further than this, from a start that's before the padding.
 pub const reach = max(family_reach, running_sums.block_reach)
+
+pub spec fn joined(pieces: [List<u8>]) -> List<u8> { pieces.flat_map(piece => piece) }
 
 // Wherever the file that has a tree is kept.
 pub trait Source {

@@ -96,31 +96,79 @@ simd fn family(
   parent_entries: Size,
   parent_entry_at: [u32],
 ) -> List<List<u8>> {
+  spec layout = Layout { siblings: old siblings, parent_entries, parent_entry_at }
+  claim layout.is_at(joined(result), 0)
+
   bits_size = bit_vector.byte_size(parent_entries)
   var bits_at = 1 + siblings.size * record_size
   var children_at = bits_at + siblings.sum(node => bits_size + node.sums.size)
+  proof bodies_add_up(layout, siblings.size)
 
   var out: List<u8> = [u8(siblings.size)]
   out.reserve_exact(children_at + bit_vector.block_reach)
-  for node in siblings {
-    for field in [node.first, node.last, u32(node.entries.positions.size)] { out.put_le32(field) }
-    for field in [bits_at, children_at] { out.put_le64(u64(field)) }
+  for at, node in siblings {
+    invariant out.size == 1 + at * record_size and out[0] == siblings.size
+    invariant bits_at == layout.body_at(at) and children_at == layout.children_at(at)
+    invariant every done in 0..at { layout.has_record(out, 0, done) }
+
+    spec before = out
+    put_record(edit out, node, bits_at, children_at)
+    prove every done in 0..at { layout.has_record(out, 0, done) } by {
+      record_moves(layout, before, out, 0, done)
+    }
+
     bits_at += bits_size + node.sums.size
     children_at += node.descendants.sum(piece => piece.size)
+    proof sizes_add_up(node.descendants)
   }
 
-  for node in siblings {
-    bit_vector.write(
-      edit out,
-      parent_entries,
-      node.entries.positions.map(position => parent_entry_at[position]),
-    )
+  spec records = out
+  for at, node in siblings {
+    invariant records.is_prefix_of(out) and out.size == layout.body_at(at)
+    invariant every done in 0..at { layout.has_body(out, 0, done) }
+
+    spec before = out
+    entries = node.entries.positions.map(position => parent_entry_at[position])
+    prove entries == layout.entries_of(node)
+    bit_vector.write(edit out, parent_entries, entries)
+    spec with_bits = out
     out.extend(node.sums)
+    prove out[before.size..before.size + bits_size] == with_bits[before.size..]
+    prove every done in 0..at { layout.has_body(out, 0, done) } by {
+      body_moves(layout, before, out, 0, done)
+    }
   }
 
+  spec bodies = out
   var pieces = [out].list()
-  for node in take siblings { pieces.append(take node.descendants) }
+  for at, node in take siblings {
+    invariant bodies.is_prefix_of(joined(pieces)) and joined(pieces).size == layout.children_at(at)
+    invariant every done in 0..at { layout.has_children(joined(pieces), 0, done) }
+
+    spec before = joined(pieces)
+    pieces.append(take node.descendants)
+    prove joined(pieces) == before + joined(layout.siblings[at].descendants)
+  }
+
+  prove every at in 0..layout.siblings.size {
+    layout.has_record(joined(pieces), 0, at) and layout.has_body(joined(pieces), 0, at)
+  } by {
+    record_moves(layout, records, joined(pieces), 0, at)
+    body_moves(layout, bodies, joined(pieces), 0, at)
+  }
+
   pieces
+}
+
+inline fn put_record(edit out: List<u8>, node: Subtree, bits_at: Int, children_at: Int) {
+  claim (old out).is_prefix_of(out) and out.size == old out.size + record_size
+  claim is_record(out, old out.size, node, bits_at, children_at)
+
+  out.put_le32(node.first)
+  out.put_le32(node.last)
+  out.put_le32(u32(node.entries.positions.size))
+  out.put_le64(u64(bits_at))
+  out.put_le64(u64(children_at))
 }
 
 // Adds up tallies by position.
