@@ -1,13 +1,15 @@
 // Makes an index from the lines of a budget.
 
+part proofs/indexer
+
 import parallel
 import ./index { Total }
 import ./index_file
-import ./ledger { Ledger }
+import ./ledger { Ledger, lines_in }
 import ./outline { Branch, Outline }
-import ./run { Run }
+import ./run { Group, Line, Run, with_purpose }
 import ./spellings { Spelling, Spellings }
-import ./tally { Tally }
+import ./tally { Measure, Point, Tally, scan_before }
 import ./tree_shape { Leaf }
 import ./wavelet_tree { Merger, Points }
 
@@ -19,7 +21,13 @@ pub fn build(take parts: List<Ledger>) -> Built {
   require ledger.fit_together(parts)
   proved require ledger.fit_together(parts)
 
-  parts.parallel_each((_, edit part) => part.pack())
+  parts.parallel_each((number, edit part) => {
+    invariant every done in 0..number { is_packed(parts[done], (old parts)[done]) }
+    invariant every later in number..parts.size { identical(parts[later], (old parts)[later]) }
+
+    part.pack()
+  })
+
   ((departments, department_of), (purposes, purpose_of)) = parallel.both_complete(
     () => outline_of(parts, part => part.departments),
     () => outline_of(parts, part => part.purposes),
@@ -31,9 +39,32 @@ pub fn build(take parts: List<Ledger>) -> Built {
   Built { pieces: index_file.encode(departments, purposes, tree), total: Total.from_tally(whole) }
 }
 
+// A part's lines, and the branch that each of its paths names.
+pub spec data Numbered { lines: List<Line>, department_of: List<Branch>, purpose_of: List<Branch> }
+
+pub spec fn Numbered.point(self, line: Line) -> Point {
+  Point {
+    position: @department_of.get(line.department) else 0,
+    value: @purpose_of.get(line.purpose) else 0,
+    weight: line.cents,
+  }
+}
+
+pub spec fn points_in(parts: [Numbered]) -> List<Point> {
+  parts.flat_map(part => part.lines.map(line => part.point(line)))
+}
+
 // A budget's lines, by the purpose that they name. For each purpose, `spellings` lists the parts
 // that have it and what they call it, and `counts` has its number of lines.
-type Lines { parts: List<Part>, spellings: List<List<(Size, Spelling)>>, counts: List<Size> }
+type Lines {
+  parts: List<Part>,
+  spellings: List<List<(Size, Spelling)>>,
+  counts: List<Size>,
+  numbered: ProofOnly<List<Numbered>>,
+}
+  claim are_parts(@parts, @numbered) and @parts.size == @numbered.size
+  claim are_listed(@spellings, @numbered, @numbered.size, 0)
+  claim are_counted(@counts, points_in(@numbered))
 
 data Part { runs: List<Run>, department_of: List<Branch> }
 
@@ -43,27 +74,90 @@ fn Lines.new(
   purpose_of: [List<Branch>],
   purpose_count: Size,
 ) -> Lines {
-  var lines = Lines {
-    parts: [],
-    spellings: List.filled(purpose_count, []),
-    counts: List.filled(purpose_count, Size(0)),
+  spec numbered = numbered_from(old ledgers, department_of, purpose_of)
+  proved require every part in numbered {
+    every line in part.lines { line.purpose < part.purpose_of.size }
   }
 
+  proved require department_of.size == ledgers.size and purpose_of.size == ledgers.size
+  claim result.numbered == numbered and result.counts.size == purpose_count
+
+  var parts = List<Part>(), counts = List.filled(purpose_count, Size(0))
+  var spellings = List.filled(purpose_count, List<(Size, Spelling)>())
   for number, ledger in take ledgers {
-    var counts = List.filled(purpose_of[number].size, Size(0))
-    for run in ledger.runs { run.count_lines(edit counts) }
-    for spelling, purpose in purpose_of[number] {
-      lines.spellings[purpose].push((number, Spelling(spelling)))
-      lines.counts[purpose] += counts[spelling]
+    invariant parts.size == number and are_parts(parts, numbered) and counts.size == purpose_count
+    invariant are_listed(spellings, numbered, number, 0)
+    invariant are_counted(counts, points_in(numbered[..number]))
+
+    prove numbered[number].purpose_of == purpose_of[number]
+      and numbered[number].lines == lines_in(ledger.runs)
+    list_spellings(edit spellings, number, purpose_of[number], proof_only(numbered))
+    count_lines(edit counts, ledger.runs, purpose_of[number])
+    proof one_more_part(numbered, number)
+    parts.push(Part { runs: ledger.into_runs(), department_of: department_of[number] })
+  }
+
+  prove numbered[..numbered.size] == numbered
+  Lines { parts, spellings, counts, numbered: proof_only(numbered) }
+}
+
+fn list_spellings(
+  edit spellings: [List<(Size, Spelling)>],
+  number: Size,
+  purpose_of: [Branch],
+  numbered: ProofOnly<List<Numbered>>,
+) {
+  proved require numbered.get(number) is some(part)
+    and part.purpose_of == purpose_of
+    and every line in part.lines { line.purpose < purpose_of.size }
+  proved require are_listed(spellings, numbered, number, 0)
+  claim are_listed(spellings, numbered, number + 1, 0)
+
+  for spelling, purpose in purpose_of {
+    invariant are_listed(spellings, numbered, number, spelling)
+
+    spec before = spellings[..]
+    spellings[purpose].push((number, Spelling(spelling)))
+    proof spelling_is_listed(before, spellings, numbered, number, Spelling(spelling))
+  }
+
+  proof part_is_listed(spellings, numbered, number)
+}
+
+// Adds a part's lines to each purpose's count.
+fn count_lines(edit counts: [Size], runs: [Run], purpose_of: [Branch]) {
+  claim every purpose in 0..counts.size { counts[purpose] >= (old counts)[purpose] }
+  claim every line in lines_in(runs) {
+    if purpose_of.get(line.purpose) is some(purpose) {
+      purpose < counts.size and counts[purpose] > 0
+    }
+  }
+
+  var own = List.filled(purpose_of.size, Size(0))
+  for at, run in runs {
+    invariant own.size == purpose_of.size
+    invariant every line in lines_in(runs[..at]) {
+      line.purpose >= own.size or own[line.purpose] > 0
     }
 
-    lines.parts.push(Part { runs: ledger.into_runs(), department_of: department_of[number] })
+    run.count_lines(edit own)
+    prove every line in run.lines { with_purpose(run.lines, line.purpose).size > 0 }
+    prove lines_in(runs[..at + 1]) == lines_in(runs[..at]) + run.lines
   }
 
-  lines
+  for spelling, purpose in purpose_of {
+    invariant every other in 0..counts.size { counts[other] >= (old counts)[other] }
+    invariant every done in 0..spelling {
+      purpose_of[done] < counts.size and counts[purpose_of[done]] >= own[done]
+    }
+
+    counts[purpose] += own[spelling]
+  }
 }
 
 Lines is Points {
+  spec fn points(self) -> List<Point> { points_in(@numbered) }
+
   fn gather(self, value: u32, edit merger: Merger) { @add_lines(value, edit merger) }
 }
 
@@ -72,38 +166,121 @@ Lines is Points {
 const batch_size = 1024
 
 simd fn Lines.add_lines(self, purpose: Branch, edit merger: Merger) {
+  claim merger.has_gathered(old merger, points_in(@numbered), purpose)
+
   for (number, spelling) in @spellings[purpose] {
     for run in @parts[number].runs { run.lines_of(spelling).prefetch() }
   }
 
-  var departments = List<Branch>(), cents = List<Int>(), size: Size = 0
-  for (number, spelling) in @spellings[purpose] {
-    department_of = @parts[number].department_of[..]
-    for run in @parts[number].runs {
-      group = run.lines_of(spelling)
-      end = size + group.size
-      if end > cents.size {
-        departments.grow_to(2 * end, 0)
-        cents.grow_to(2 * end, 0)
+  var batch = Batch {}
+  listed = @spellings[purpose][..]
+  for at, (number, spelling) in listed {
+    invariant merger.size() == (old merger).size()
+    invariant every end: Size {
+      every measure: Measure {
+        batch.sum_with(merger, end, measure)
+          == (old merger).before(end, measure) + listed_sum(listed[..at], @numbered, end, measure)
       }
+    }
 
-      group.unpack(
-        department => department_of[department],
-        edit departments[size..end],
-        edit cents[size..end],
-      )
-      size = end
-      if size >= batch_size {
-        add_batch(edit merger, departments[..replace(edit size, 0)], cents)
-      }
+    batch.add_spelling(@parts[number], spelling, edit merger)
+    prove listed[..at + 1][..at] == listed[..at]
+  }
+
+  batch.flush(edit merger)
+  prove listed[..listed.size] == listed and @numbered[..@numbered.size] == @numbered
+}
+
+// Lines that are unpacked, but aren't in the merger yet. The lists have room for more.
+type Batch { departments: List<Branch> = [], cents: List<Int> = [], size: Size = 0 }
+  claim @size <= @departments.size == @cents.size
+
+inline fn Batch.add_spelling(edit self, part: Part, spelling: Spelling, edit merger: Merger) {
+  claim merger.size() == (old merger).size()
+  claim every end: Size {
+    every measure: Measure {
+      @sum_with(merger, end, measure)
+        == (old self).sum_with(old merger, end, measure)
+          + lines_sum(with_purpose(lines_in(part.runs), spelling), part.department_of, end, measure)
     }
   }
 
-  add_batch(edit merger, departments[..size], cents)
+  department_of = part.department_of[..]
+  for at, run in part.runs {
+    invariant merger.size() == (old merger).size()
+    invariant every end: Size {
+      every measure: Measure {
+        @sum_with(merger, end, measure)
+          == (old self).sum_with(old merger, end, measure) + lines_sum(
+            with_purpose(lines_in(part.runs[..at]), spelling),
+            department_of,
+            end,
+            measure,
+          )
+      }
+    }
+
+    @add_group(run.lines_of(spelling), department_of)
+    if @size >= batch_size { @flush(edit merger) }
+    prove lines_in(part.runs[..at + 1]) == lines_in(part.runs[..at]) + run.lines
+    prove every end: Size {
+      every measure: Measure {
+        lines_sum(
+          with_purpose(lines_in(part.runs[..at + 1]), spelling),
+          department_of,
+          end,
+          measure,
+        )
+          == lines_sum(
+            with_purpose(lines_in(part.runs[..at]), spelling),
+            department_of,
+            end,
+            measure,
+          ) + lines_sum(with_purpose(run.lines, spelling), department_of, end, measure)
+      }
+    }
+  }
 }
 
-inline fn add_batch(edit merger: Merger, departments: [Branch], cents: [Int]) {
-  merger.add(departments, at => Tally { count: 1, weight: cents[at] })
+inline fn Batch.add_group(edit self, group: Group, department_of: [Branch]) {
+  claim every end: Size {
+    every measure: Measure {
+      @sum(@size, end, measure)
+        == (old self).sum(old @size, end, measure)
+          + lines_sum(group.lines, department_of, end, measure)
+    }
+  } by {
+    group_is_added(old self, self, group.lines, department_of, group.size, end, measure)
+  }
+
+  end = @size + group.size
+  if end > @cents.size {
+    @departments.grow_to(2 * end, 0)
+    @cents.grow_to(2 * end, 0)
+  }
+
+  group.unpack(
+    department => department_of[department],
+    edit @departments[@size..end],
+    edit @cents[@size..end],
+  )
+  @size = end
+}
+
+inline fn Batch.flush(edit self, edit merger: Merger) {
+  claim @size == 0 and merger.size() == (old merger).size()
+  claim every end: Size {
+    every measure: Measure {
+      merger.before(end, measure) == (old self).sum_with(old merger, end, measure)
+    }
+  } by {
+    batch_is_sparse(old self, old @size, end, measure)
+  }
+
+  cents = @cents[..@size]
+  merger.add(@departments[..@size], at => Tally { count: 1, weight: cents[at] })
+  prove merger.has_added(old merger, @departments[..@size], @tallies(@size))
+  @size = 0
 }
 
 // Returns the outline that the parts' paths spell out, and for each part, the branch that each of
@@ -112,9 +289,19 @@ fn outline_of(
   parts: [Ledger],
   paths_in: fn(Ledger) -> read Spellings,
 ) -> (Outline, List<List<Branch>>) {
+  claim result.1.size == parts.size
+  claim every number, part in parts { result.1[number].size == paths_in(part).written.size }
+
   // The parts have mostly the same paths.
   var paths = Spellings()
-  numbers = parts.map(part => paths.add_all(paths_in(part)))
+  var numbers = List<List<Spelling>>()
+  for number, part in parts {
+    invariant numbers.size == number
+    invariant every done in 0..number { numbers[done].size == paths_in(parts[done]).written.size }
+
+    numbers.push(paths.add_all(paths_in(part)))
+  }
+
   (whole, branches) =
     outline.from_paths(List.filled_by(paths.size(), at => paths.text(Spelling(at))))
   (whole, numbers.map(part => part.map(spelling => branches[spelling])))

@@ -1,4 +1,5 @@
 import system { FakeDisk }
+import ./tally { Point }
 import ./tree_shape { Leaf }
 import ./wavelet_tree { Merger, Points }
 
@@ -10,6 +11,11 @@ const position_count = 3000
 data Grid { scale: Int }
 
 Grid is Points {
+  spec fn points(self) -> List<Point> {
+    range_list(0, 3 * position_count)
+      .map(at => Point { position: at / 3, value: at % 3, weight: at / 3 * @scale + at % 3 })
+  }
+
   fn gather(self, value: u32, edit merger: Merger) {
     merger.add(List.filled_by(position_count, at => u32(at)), at => Tally {
       count: 1,

@@ -26,3 +26,19 @@ pub spec fn Tally.of(self, measure: Measure) -> Int {
 pub spec fn sum_of(tallies: [Tally], measure: Measure) -> Int {
   tallies.sum(tally => tally.of(measure))
 }
+
+// What claims take a line to be: its department's number, its purpose's, and its cents.
+pub spec data Point { position: Int, value: Int, weight: Int }
+
+pub spec fn Point.of(self, measure: Measure) -> Int {
+  if measure is :count { 1 } else { @weight }
+}
+
+// Adds up the points that are before a position, and whose values are in low..high.
+pub spec fn scan_before(points: [Point], end: Int, low: Int, high: Int, measure: Measure) -> Int {
+  points.sum(point => if point.position < end and low <= point.value < high {
+    point.of(measure)
+  } else {
+    0
+  })
+}

@@ -21,7 +21,7 @@ part proofs/wavelet_tree_route, proofs/wavelet_tree_walk
 import io
 import ./bit_vector { is_rising, rank }
 import ./running_sums
-import ./tally { Measure, Span, Tally, sum_of }
+import ./tally { Measure, Point, Span, Tally, scan_before, sum_of }
 import ./tree_shape { Leaf, max_children }
 
 const bits_field = 12

@@ -1,11 +1,15 @@
 import random
 
-data Point { position: u32, value: u32, weight: Int }
-data PointList { points: List<Point> }
+data Mark { position: u32, value: u32, weight: Int }
+data PointList { marks: List<Mark> }
 
 PointList is Points {
+  spec fn points(self) -> List<Point> {
+    @marks.map(mark => Point { position: mark.position, value: mark.value, weight: mark.weight })
+  }
+
   fn gather(self, value: u32, edit merger: Merger) {
-    found = @points.filter(point => point.value == value)
+    found = @marks.filter(point => point.value == value)
     merger.add(found.map(point => point.position), at => Tally {
       count: 1,
       weight: found[at].weight,
@@ -13,7 +17,7 @@ PointList is Points {
   }
 }
 
-fn plain_tally(points: [Point], positions: Span, values: Span) -> Tally {
+fn plain_tally(points: [Mark], positions: Span, values: Span) -> Tally {
   found = points.filter(point => {
     positions.start <= point.position < positions.end and values.start <= point.value < values.end
   })
@@ -22,14 +26,14 @@ fn plain_tally(points: [Point], positions: Span, values: Span) -> Tally {
 }
 
 // `fork_depth` decides the tree's shape.
-fn tree_of(points: [Point], position_count: Size, fork_depth: fn(u32) -> Size) -> List<u8> {
+fn tree_of(points: [Mark], position_count: Size, fork_depth: fn(u32) -> Size) -> List<u8> {
   leaves = Set.of(points.map(point => point.value)).keys().sorted().map(value => Leaf {
     value,
     fork_depth: fork_depth(value),
     point_count: points.count(point => point.value == value),
   })
 
-  (pieces, whole) = build(PointList { points }, leaves, position_count)
+  (pieces, whole) = build(PointList { marks: points }, leaves, position_count)
   expect whole == Tally { count: points.size, weight: points.sum(point => point.weight) }
   pieces.flatten()
 }
@@ -54,7 +58,7 @@ fn spans_up_to(limit: Size) -> List<Span> {
   spans
 }
 
-fn expect_every_rectangle(points: [Point], position_count: Size, depths: [u8]) {
+fn expect_every_rectangle(points: [Mark], position_count: Size, depths: [u8]) {
   tree = tree_of(points, position_count, value => depths[value] % 3)
   for positions in spans_up_to(position_count) {
     for values in spans_up_to(depths.size) {
@@ -73,7 +77,7 @@ test "every rectangle of a small tree of any shape agrees with a scan" (
   drawn: List<(u8, u8, i32)>,
   depths: [u8; 8],
 ) {
-  points = drawn.map(((position, value, weight)) => Point {
+  points = drawn.map(((position, value, weight)) => Mark {
     position: position % 5,
     value: value % 8,
     weight,
@@ -87,7 +91,7 @@ test "random rectangles of a tree with many blocks and levels agree with a scan"
   limit = each(1, 2, 33, 2000, 0xffff_ffff)
   depth_limit = each(1, 4, 1 << 32)  // A wide outline, a usual one, and one long chain.
   var rng = random.new(7)
-  points = List.filled_by(1200, _ => Point {
+  points = List.filled_by(1200, _ => Mark {
     position: u32(rng.below(position_count)),
     value: u32(rng.below(limit)),
     weight: (rng.below(2001) - 1000) * (1 << rng.below(40)),
@@ -104,7 +108,6 @@ test "random rectangles of a tree with many blocks and levels agree with a scan"
 test "weights whose sizes add up to the largest Int don't overflow" {
   half = Int.max_value() / 2
   weights = [half * each(1, -1), each(1, -1), half * each(1, -1)]
-  points =
-    weights.map(weight => Point { position: u32(each(0..2)), value: u32(each(0..3)), weight })
+  points = weights.map(weight => Mark { position: u32(each(0..2)), value: u32(each(0..3)), weight })
   expect_every_rectangle(points, 2, [0, 1, 0])
 }

@@ -7,6 +7,8 @@ import parallel
 
 // Where a tree's points come from.
 pub trait Points {
+  spec points(self) -> List<Point>
+
   // Adds each point that has this value.
   gather(self, value: u32, edit merger: Merger) uses nothing
 }
@@ -187,6 +189,8 @@ pub type Merger {
   claim are_marked(@tallies, @is_used)
   claim if not @has_many { are_listed(@is_used, @few) }
 
+pub spec fn Merger.size(self) -> Int { @tallies.size }
+
 pub spec fn Merger.has(self, position: Int) -> Bool { is_marked(@is_used, position) }
 
 spec fn Merger.is_empty(self) -> Bool {
@@ -196,6 +200,16 @@ spec fn Merger.is_empty(self) -> Bool {
 // Adds up what's been added before a position.
 pub spec fn Merger.before(self, end: Int, measure: Measure) -> Int {
   dense_sum(@tallies, end, measure)
+}
+
+// Whether it has all that it had, and the points that have this value too.
+pub spec fn Merger.has_gathered(self, earlier: Merger, points: [Point], value: Int) -> Bool {
+  @size() == earlier.size() and every end: Size {
+    every measure: Measure {
+      @before(end, measure)
+        == earlier.before(end, measure) + scan_before(points, end, value, value + 1, measure)
+    }
+  }
 }
 
 // Whether it has all that it had, and these tallies at these positions too.
@@ -241,7 +255,7 @@ pub inline fn Merger.add(edit self, positions: [u32], tally_at: fn(Size) -> Tall
     }
   }
 
-  claim @tallies.size == old @tallies.size
+  claim @size() == (old self).size()
   claim every position: u32 {
     @has(position) == ((old self).has(position) or positions.has(position))
   }

@@ -1,0 +1,253 @@
+// Why gathering a purpose finds each of its lines once, in whichever parts and runs they are.
+
+part of indexer
+
+spec fn is_packed(ledger: Ledger, before: Ledger) -> Bool {
+  lines_in(ledger.runs) == before.kept()
+    and ledger.kept() == before.kept()
+    and ledger.departments.written == before.departments.written
+    and ledger.purposes.written == before.purposes.written
+}
+
+spec fn numbered_from(
+  ledgers: [Ledger],
+  department_of: [List<Branch>],
+  purpose_of: [List<Branch>],
+) -> List<Numbered> {
+  range_list(0, ledgers.size).map(number => Numbered {
+    lines: if ledgers.get(number) is some(ledger) { lines_in(ledger.runs) } else { [] },
+    department_of: department_of.get(number) else [],
+    purpose_of: purpose_of.get(number) else [],
+  })
+}
+
+spec fn are_parts(parts: [Part], numbered: [Numbered]) -> Bool {
+  parts.size <= numbered.size and every number, part in parts {
+    lines_in(part.runs) == numbered[number].lines
+      and part.department_of == numbered[number].department_of
+  }
+}
+
+spec fn are_counted(counts: [Size], points: [Point]) -> Bool {
+  every point in points { 0 <= point.value < counts.size and counts[point.value] > 0 }
+}
+
+proof fn one_more_part(numbered: [Numbered], number: Int) {
+  require 0 <= number < numbered.size
+
+  spec part = numbered[number]
+  claim points_in(numbered[..number + 1])
+    == points_in(numbered[..number]) + part.lines.map(line => part.point(line))
+}
+
+// What a line adds to the sum before a department.
+spec fn share_of(line: Line, department_of: [Branch], end: Int, measure: Measure) -> Int {
+  if (department_of.get(line.department) else 0) >= end { return 0 }
+  if measure is :count { 1 } else { line.cents }
+}
+
+spec fn lines_sum(lines: [Line], department_of: [Branch], end: Int, measure: Measure) -> Int {
+  lines.sum(line => share_of(line, department_of, end, measure))
+}
+
+spec fn listed_sum(
+  listed: [(Size, Spelling)],
+  numbered: [Numbered],
+  end: Int,
+  measure: Measure,
+) -> Int {
+  decreases listed.size
+
+  (number, spelling) = listed.last() else return 0
+  earlier = listed_sum(listed[..listed.size - 1], numbered, end, measure)
+  part = numbered.get(number) else return earlier
+  earlier + lines_sum(with_purpose(part.lines, spelling), part.department_of, end, measure)
+}
+
+// Adds up a purpose's lines among those that have a part's first few spellings.
+spec fn Numbered.sum(self, few: Int, purpose: Int, end: Int, measure: Measure) -> Int {
+  @lines.sum(line => if line.purpose < few and @point(line).value == purpose {
+    share_of(line, @department_of, end, measure)
+  } else {
+    0
+  })
+}
+
+// Whether the lists cover the parts before this one, and its first few spellings.
+spec fn are_listed(
+  spellings: [List<(Size, Spelling)>],
+  numbered: [Numbered],
+  number: Int,
+  few: Int,
+) -> Bool {
+  0 <= number <= numbered.size and every purpose, listed in spellings {
+    every end: Size {
+      every measure: Measure {
+        listed_sum(listed, numbered, end, measure)
+          == scan_before(points_in(numbered[..number]), end, purpose, purpose + 1, measure)
+            + if few > 0 and number < numbered.size {
+              numbered[number].sum(few, purpose, end, measure)
+            } else {
+              0
+            }
+      }
+    }
+  }
+}
+
+proof fn one_more_spelling(
+  part: Numbered,
+  spelling: Int,
+  purpose: Int,
+  end: Int,
+  measure: Measure,
+) {
+  require 0 <= spelling < part.purpose_of.size
+  claim part.sum(0, purpose, end, measure) == 0
+  claim part.sum(spelling + 1, purpose, end, measure)
+    == part.sum(spelling, purpose, end, measure)
+      + if part.purpose_of[spelling] == purpose {
+        lines_sum(with_purpose(part.lines, spelling), part.department_of, end, measure)
+      } else {
+        0
+      }
+
+  filter_sum(
+    part.lines,
+    line => line.purpose == spelling,
+    line => share_of(line, part.department_of, end, measure),
+  )
+}
+
+proof fn spelling_is_listed(
+  before: [List<(Size, Spelling)>],
+  after: [List<(Size, Spelling)>],
+  numbered: [Numbered],
+  number: Size,
+  spelling: Spelling,
+) {
+  require are_listed(before, numbered, number, spelling),
+    number < numbered.size,
+    spelling < numbered[number].purpose_of.size
+  require after.size == before.size,
+    every purpose, listed in before {
+      after[purpose]
+        == if purpose == numbered[number].purpose_of[spelling] {
+          listed + [(number, spelling)]
+        } else {
+          listed
+        }
+    }
+
+  claim are_listed(after, numbered, number, Int(spelling) + 1)
+
+  prove every purpose, listed in after {
+    every end: Size {
+      every measure: Measure {
+        listed_sum(listed, numbered, end, measure)
+          == scan_before(points_in(numbered[..number]), end, purpose, purpose + 1, measure)
+            + numbered[number].sum(Int(spelling) + 1, purpose, end, measure)
+      }
+    }
+  } by {
+    one_more_spelling(numbered[number], spelling, purpose, end, measure)
+    prove (before[purpose] + [(number, spelling)])[..before[purpose].size] == before[purpose]
+  }
+}
+
+proof fn all_spellings(part: Numbered, purpose: Int, end: Int, measure: Measure) {
+  require every line in part.lines { line.purpose < part.purpose_of.size }
+  claim part.sum(0, purpose, end, measure) == 0
+  claim part.sum(part.purpose_of.size, purpose, end, measure)
+    == scan_before(part.lines.map(line => part.point(line)), end, purpose, purpose + 1, measure)
+}
+
+proof fn part_is_listed(spellings: [List<(Size, Spelling)>], numbered: [Numbered], number: Size) {
+  require number < numbered.size,
+    are_listed(spellings, numbered, number, numbered[number].purpose_of.size)
+  require every line in numbered[number].lines { line.purpose < numbered[number].purpose_of.size }
+  claim are_listed(spellings, numbered, number + 1, 0)
+
+  one_more_part(numbered, number)
+  prove every purpose, listed in spellings {
+    every end: Size {
+      every measure: Measure {
+        listed_sum(listed, numbered, end, measure)
+          == scan_before(points_in(numbered[..number + 1]), end, purpose, purpose + 1, measure)
+      }
+    }
+  } by {
+    all_spellings(numbered[number], purpose, end, measure)
+  }
+}
+
+// Adds up those of a batch's first few lines that are before a department.
+spec fn Batch.sum(self, few: Int, end: Int, measure: Measure) -> Int {
+  decreases few
+
+  department = @departments.get(few - 1) else return 0
+  @sum(few - 1, end, measure)
+    + if department >= end { 0 } else if measure is :count { 1 } else { @cents.get(few - 1) else 0 }
+}
+
+spec fn Batch.sum_with(self, merger: Merger, end: Int, measure: Measure) -> Int {
+  merger.before(end, measure) + @sum(@size, end, measure)
+}
+
+spec fn Batch.tallies(self, few: Int) -> List<Tally> {
+  range_list(0, few).map(at => Tally { count: 1, weight: @cents.get(at) else 0 })
+}
+
+proof fn batch_is_sparse(batch: Batch, few: Int, end: Int, measure: Measure) {
+  require 0 <= few <= batch.size
+  claim wavelet_tree.sparse_sum(batch.departments[..batch.size], batch.tallies(few), end, measure)
+    == batch.sum(few, end, measure)
+  decreases few
+
+  if few > 0 {
+    batch_is_sparse(batch, few - 1, end, measure)
+    prove batch.tallies(few)[..few - 1] == batch.tallies(few - 1)
+  }
+}
+
+proof fn batch_stays(before: Batch, after: Batch, few: Int, end: Int, measure: Measure) {
+  require 0 <= few <= min(before.size, after.size)
+  require every at in 0..few {
+    after.departments[at] == before.departments[at] and after.cents[at] == before.cents[at]
+  }
+
+  claim after.sum(few, end, measure) == before.sum(few, end, measure)
+  decreases few
+
+  if few > 0 { batch_stays(before, after, few - 1, end, measure) }
+}
+
+proof fn group_is_added(
+  before: Batch,
+  after: Batch,
+  lines: [Line],
+  department_of: [Branch],
+  few: Int,
+  end: Int,
+  measure: Measure,
+) {
+  require 0 <= few <= lines.size, after.size == before.size + lines.size
+  require every at in 0..before.size {
+    after.departments[at] == before.departments[at] and after.cents[at] == before.cents[at]
+  }
+
+  require every at, line in lines {
+    department_of.get(line.department) == after.departments[before.size + at]
+      and after.cents[before.size + at] == line.cents
+  }
+
+  claim after.sum(before.size + few, end, measure)
+    == before.sum(before.size, end, measure) + lines_sum(lines[..few], department_of, end, measure)
+  decreases few
+
+  if few > 0 {
+    group_is_added(before, after, lines, department_of, few - 1, end, measure)
+  } else {
+    batch_stays(before, after, before.size, end, measure)
+  }
+}
