@@ -12,7 +12,7 @@ import ./first_format/saved_index
 import ./index { Index }
 import ./outline { Outline }
 import ./store { read_into, read_span }
-import ./tally { Span }
+import ./tally { Span, tile }
 
 pub const signature = "spending index\n"
 
@@ -173,14 +173,6 @@ fn open_large(take file: io.File, size: Size, piece_size: Size) -> Index {
     checked[1].outline.take() else fail Unreadable.damaged,
     :on_disk(file, Span { start: purposes.end, end }),
   )
-}
-
-// Whether each piece starts where the one before it ends.
-spec fn tile(pieces: [Span], start: Int, end: Int) -> Bool {
-  pieces.size > 0
-    and pieces[0].start == start
-    and (every at in 1..pieces.size { pieces[at].start == pieces[at - 1].end })
-    and pieces[pieces.size - 1].end == end
 }
 
 fn pieces_of(departments: Span, purposes: Span, end: Size, piece_size: Size) -> List<Span> {

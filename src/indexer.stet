@@ -35,6 +35,7 @@ pub fn build(take parts: List<Ledger>) -> Built {
 
   lines = Lines(parts, department_of, purpose_of, purposes.size())
   leaves = leaves_of(purposes, lines.counts)
+  proof leaves_have_points(leaves, lines.counts, lines.points())
   (tree, whole) = wavelet_tree.build(lines, leaves, departments.size())
   Built { pieces: index_file.encode(departments, purposes, tree), total: Total.from_tally(whole) }
 }
@@ -309,9 +310,14 @@ fn outline_of(
 
 // Returns the purposes that have lines of their own.
 fn leaves_of(purposes: Outline, line_counts: [Size]) -> List<Leaf> {
+  require line_counts.size == purposes.size()
+  claim are_nonzero(result, line_counts, line_counts.size)
+
   // On the way from one to the next, the highest branch that's passed is where they part.
   var leaves = List<Leaf>(), highest: Size? = none
   for branch, depth in purposes.depths() {
+    invariant are_nonzero(leaves, line_counts, branch)
+
     fork_depth = min(depth, highest else depth)
     highest = fork_depth
     if line_counts[branch] > 0 {

@@ -96,6 +96,8 @@ pub fn Outline.children(self, branch: Branch) -> List<Branch> {
 
 // Returns how far each branch is below the root.
 pub fn Outline.depths(self) -> List<Size> {
+  claim result.size == @size()
+
   var depths = List.filled(@size(), Size(0))
   for branch in 1..@size() { depths[branch] = depths[@parent(Branch(branch))] + 1 }
   depths

@@ -5,6 +5,14 @@ pub fn Span.size(self) -> Size { @end - @start }
 
 pub fn Span.is_empty(self) -> Bool { @start == @end }
 
+// Whether each piece starts where the one before it ends.
+pub spec fn tile(pieces: [Span], start: Int, end: Int) -> Bool {
+  pieces.size > 0
+    and pieces[0].start == start
+    and (every at in 1..pieces.size { pieces[at].start == pieces[at - 1].end })
+    and pieces[pieces.size - 1].end == end
+}
+
 // How many points there are, and what they weigh together.
 pub data Tally { count: Int = 0, weight: Int = 0 }
 

@@ -16,7 +16,7 @@
 // The tree starts with the root's family, and ends with padding.
 
 part wavelet_tree_builder, proofs/wavelet_tree_layout, proofs/wavelet_tree_merger
-part proofs/wavelet_tree_route, proofs/wavelet_tree_walk
+part proofs/wavelet_tree_nodes, proofs/wavelet_tree_route, proofs/wavelet_tree_walk
 
 import io
 import ./bit_vector { is_rising, rank }

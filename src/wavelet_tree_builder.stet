@@ -13,24 +13,97 @@ pub trait Points {
   gather(self, value: u32, edit merger: Merger) uses nothing
 }
 
-// Returns a tree's bytes, in pieces, and the tally of all its points. The leaves have to be in
-// order of their values, and the sum of any choice of the weights has to fit in an Int.
+// Whether these bytes, wherever they are in a file, give the right sum for every range of values
+// before every position.
+pub spec fn is_tree_of(tree: [u8], position_count: Size, points: [Point]) -> Bool {
+  opaque
+
+  every file: List<u8> {
+    every start: Size {
+      every values: Span {
+        every end in 0..position_count + 1 {
+          if appears_at(file, tree, start) {
+            Family { file, start, parent_entries: position_count, values }.gives(
+              end,
+              scan_before(points, end, values.start, values.end, :count),
+              scan_before(points, end, values.start, values.end, :weight),
+            )
+          }
+        }
+      }
+    }
+  }
+}
+
+// Whether the leaves are in order, and have every point's value.
+pub spec fn are_leaves_of(leaves: [Leaf], points: [Point]) -> Bool {
+  are_neighbors(leaves, points) and every point in points {
+    leaves.size > 0 and leaves[0].value <= point.value <= leaves[leaves.size - 1].value
+  }
+}
+
+pub spec fn are_neighbors(leaves: [Leaf], points: [Point]) -> Bool {
+  every at in 1..leaves.size {
+    is_gap(points, Int(leaves[at - 1].value) + 1, leaves[at].value)
+  }
+}
+
+// Whether no point has a value in low..high.
+pub spec fn is_gap(points: [Point], low: Int, high: Int) -> Bool {
+  low <= high and every point in points { not (low <= point.value < high) }
+}
+
+pub const value_limit = 1 << 32
+
+// Returns a tree's bytes, in pieces, and the tally of all its points. The sum of any choice of the
+// weights has to fit in an Int.
 pub fn build<P: Points>(
   points: P,
   leaves: [Leaf],
   position_count: Size,
 ) -> (List<List<u8>>, Tally) {
-  var merger = Merger(position_count), roots = List<Subtree>()
-  if not leaves.is_empty() { roots.push(subtree(points, leaves, 0, edit merger)) }
-
-  var whole = Tally {}
-  for root in roots {
-    for tally in root.entries.tallies { whole = whole.plus(tally) }
+  proved require are_leaves_of(leaves, points.points())
+  claim is_tree_of(joined(result.0), position_count, points.points())
+  claim every measure: Measure {
+    result.1.of(measure) == scan_before(points.points(), position_count, 0, value_limit, measure)
   }
 
-  var pieces = family(roots, position_count, List.filled_by(position_count, at => u32(at)))
+  var merger = Merger(position_count), roots = List<Subtree>(), whole = Tally {}
+  if not leaves.is_empty() {
+    root = subtree(points, leaves, 0, edit merger)
+    whole = add_up(root.entries.tallies)
+    proof root_has_all(root, points.points(), position_count)
+    roots.push(root)
+  }
+
+  everywhere = List.filled_by(position_count, at => u32(at))
+  spec layout = Layout {
+    siblings: roots,
+    parent_entries: position_count,
+    parent_entry_at: everywhere,
+  }
+
+  var pieces = family(roots, position_count, everywhere)
+  spec unpadded = joined(pieces)
   pieces.push(List.filled(reach, u8(0)))
+  prove unpadded.is_prefix_of(joined(pieces))
+  proof layout_moves(layout, unpadded, joined(pieces), 0)
+  prove are_siblings(layout.siblings, points.points(), 0, value_limit)
+  proof root_is_tree(layout, joined(pieces), points.points())
   (pieces, whole)
+}
+
+fn add_up(tallies: [Tally]) -> Tally {
+  claim every measure: Measure { result.of(measure) == sum_of(tallies, measure) }
+
+  var sum = Tally {}
+  for at, tally in tallies {
+    invariant every measure: Measure { sum.of(measure) == sum_of(tallies[..at], measure) }
+
+    sum = sum.plus(tally)
+  }
+
+  sum
 }
 
 // A node's entries, in order of position.
@@ -59,6 +132,11 @@ data Subtree {
 const points_to_share = 16
 
 fn subtree<P: Points>(points: P, leaves: [Leaf], level: Size, edit merger: Merger) -> Subtree {
+  proved require merger.is_empty()
+  claim is_built(result, leaves, points.points(), merger.size())
+  claim merger.is_empty() and merger.size() == (old merger).size()
+
+  proof nothing_is_added(merger)
   (first, last) = (leaves[0].value, leaves[leaves.size - 1].value)
   if leaves.size == 1 {
     points.gather(first, edit merger)
@@ -72,24 +150,150 @@ fn subtree<P: Points>(points: P, leaves: [Leaf], level: Size, edit merger: Merge
     }
   }
 
-  (parts, position_count) = (tree_shape.divide(leaves, level), merger.tallies.size)
-  children = if leaves.sum(leaf => leaf.point_count) > points_to_share * position_count {
-    parallel.map(parts, part => {
-      var own = Merger(position_count)
-      subtree(points, part, level + 1, edit own)
-    })
-  } else {
-    parts.map(part => subtree(points, part, level + 1, edit merger))
+  parts = tree_shape.divide(leaves, level)
+  children = subtrees(points, leaves, parts, level + 1, edit merger)
+  entries = merge(children, edit merger)
+  spec layout = Layout {
+    siblings: children,
+    parent_entries: entries.positions.size,
+    parent_entry_at: merger.entry_at,
   }
 
-  for child in children {
+  descendants = family(children, entries.positions.size, merger.entry_at)
+  prove if are_neighbors(leaves, points.points()) {
+    are_siblings(layout.siblings, points.points(), first, Int(last) + 1)
+      and first <= last
+      and is_family(joined(descendants), entries.positions, points.points(), first, Int(last) + 1)
+  } by {
+    parts_are_siblings(layout.siblings, leaves, parts, points.points(), merger.size())
+    layout_is_family(
+      layout,
+      joined(descendants),
+      entries.positions,
+      points.points(),
+      first,
+      Int(last) + 1,
+    )
+  }
+
+  prove every end: Size {
+    every measure: Measure {
+      if are_neighbors(leaves, points.points()) {
+        entries.before(end, measure)
+          == scan_before(points.points(), end, first, Int(last) + 1, measure)
+      }
+    }
+  } by {
+    siblings_add_up(
+      layout.siblings,
+      points.points(),
+      first,
+      Int(last) + 1,
+      layout.siblings.size,
+      end,
+      measure,
+    )
+  }
+
+  Subtree { first, last, sums: running_sums.encode(entries.tallies), entries, descendants }
+}
+
+// Builds a subtree for each part of the leaves.
+fn subtrees<P: Points>(
+  points: P,
+  leaves: [Leaf],
+  parts: [Span],
+  level: Size,
+  edit merger: Merger,
+) -> List<Subtree> {
+  proved require merger.is_empty()
+  claim are_built(result, leaves, parts, points.points(), merger.size())
+  claim merger.is_empty() and merger.size() == (old merger).size()
+
+  position_count = merger.tallies.size
+  if leaves.sum(leaf => leaf.point_count) > points_to_share * position_count {
+    return parallel.map(parts, part => subtree_apart(points, leaves, part, level, position_count))
+  }
+
+  var nodes = List<Subtree>()
+  nodes.reserve_exact(parts.size)
+  for at, part in parts {
+    invariant are_built(nodes, leaves, parts[..at], points.points(), position_count)
+    invariant merger.is_empty() and merger.size() == position_count
+
+    nodes.push(subtree(points, leaves[part.start..part.end], level, edit merger))
+  }
+
+  nodes
+}
+
+fn subtree_apart<P: Points>(
+  points: P,
+  leaves: [Leaf],
+  part: Span,
+  level: Size,
+  position_count: Size,
+) -> Subtree {
+  claim part.end <= leaves.size
+    and is_built(result, leaves[part.start..part.end], points.points(), position_count)
+
+  var own = Merger(position_count)
+  subtree(points, leaves[part.start..part.end], level, edit own)
+}
+
+// Returns a parent's entries, and leaves their numbers in the merger's `entry_at`.
+fn merge(children: [Subtree], edit merger: Merger) -> Entries {
+  proved require merger.is_empty() and every child in children { child.entries.are_in_order() }
+  claim merger.is_empty() and merger.size() == (old merger).size()
+  claim result.are_in_order() and every position in result.positions { position < merger.size() }
+  claim every child in children {
+    are_found(child.entries.positions, result.positions, merger.entry_at)
+  }
+
+  claim every end: Size {
+    every measure: Measure {
+      result.before(end, measure) == children.sum(child => child.entries.before(end, measure))
+    }
+  }
+
+  proof nothing_is_added(merger)
+  for number, child in children {
+    invariant merger.size() == (old merger).size()
+    invariant every done in children[..number] {
+      every position in done.entries.positions { merger.has(position) }
+    }
+
+    invariant every end: Size {
+      every measure: Measure {
+        merger.before(end, measure)
+          == children[..number].sum(done => done.entries.before(end, measure))
+      }
+    }
+
+    spec before = merger
     merger.add(child.entries.positions, at => child.entries.tallies[at])
+    prove merger.has_added(before, child.entries.positions, child.entries.tallies)
+    prove every end: Size {
+      every measure: Measure {
+        merger.before(end, measure)
+          == before.before(end, measure) + child.entries.before(end, measure)
+      }
+    } by {
+      entries_are_sparse(child.entries, child.entries.tallies.size, end, measure)
+    }
   }
 
   entries = merger.take_entries()
-  for entry, position in entries.positions { merger.entry_at[position] = u32(entry) }
-  descendants = family(children, entries.positions.size, merger.entry_at)
-  Subtree { first, last, sums: running_sums.encode(entries.tallies), entries, descendants }
+  edit entry_at = merger.entry_at[..]
+  for entry, position in entries.positions {
+    invariant every done in 0..entry {
+      entry_at.get(entries.positions[done]) is some(found) and found == done
+    }
+
+    entry_at[position] = u32(entry)
+  }
+
+  entries
 }
 
 // `parent_entry_at` has the number of the parent's entry for each position that it has.

@@ -251,3 +251,23 @@ proof fn group_is_added(
     batch_stays(before, after, before.size, end, measure)
   }
 }
+
+// Whether the leaves are, in order, all of the purposes before `end` that have lines.
+spec fn are_nonzero(leaves: [Leaf], counts: [Size], end: Int) -> Bool {
+  are_zero(counts, 0, if leaves.first() is some(first) { first.value } else { end })
+    and (every at in 1..leaves.size {
+      are_zero(counts, Int(leaves[at - 1].value) + 1, leaves[at].value)
+    })
+    and if leaves.last() is some(last) { are_zero(counts, Int(last.value) + 1, end) }
+}
+
+spec fn are_zero(counts: [Size], low: Int, high: Int) -> Bool {
+  low <= high and every at, count in counts {
+    if low <= at < high { count == 0 }
+  }
+}
+
+proof fn leaves_have_points(leaves: [Leaf], counts: [Size], points: [Point]) {
+  require are_nonzero(leaves, counts, counts.size), are_counted(counts, points)
+  claim wavelet_tree.are_leaves_of(leaves, points)
+}

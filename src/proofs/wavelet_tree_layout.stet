@@ -99,3 +99,18 @@ proof fn sizes_add_up(pieces: [List<u8>]) {
 
   if pieces.size > 0 { sizes_add_up(pieces[..pieces.size - 1]) }
 }
+
+// A family means the same wherever it is in a file.
+proof fn layout_moves(layout: Layout, bytes: [u8], file: [u8], start: Int) {
+  require layout.is_at(bytes, 0), appears_at(file, bytes, start)
+  claim layout.is_at(file, start)
+
+  prove every number in 0..layout.siblings.size {
+    layout.has_record(file, start, number)
+      and layout.has_body(file, start, number)
+      and layout.has_children(file, start, number)
+  } by {
+    record_moves(layout, bytes, file, start, number)
+    body_moves(layout, bytes, file, start, number)
+  }
+}
