@@ -2,8 +2,8 @@
 
 import io
 import ./first_format/saved_index
-import ./tally { Span, Tally }
-import ./wavelet_tree { InMemory, Origin, Route, Source }
+import ./tally { Point, Span, Tally }
+import ./wavelet_tree { Family, InMemory, Origin, Route, Source, are_scans, walks_are_scans }
 
 // `start` and `tree` say where the wavelet tree is in its file.
 pub type Store =
@@ -14,31 +14,105 @@ pub type Store =
 // A short read takes about as long as a long one does for this many bytes.
 const bytes_per_read = 2 << 10
 
+// Some points, the bytes of their tree, and all that's in the file which has those.
+pub spec data Saved { points: List<Point>, tree: List<u8>, file: List<u8> }
+
+// Whether the store has this tree, and each read of its file so far has agreed with that.
+pub spec fn Store.has(self, saved: Saved, position_count: Size) -> Bool {
+  wavelet_tree.is_tree_of(saved.tree, position_count, saved.points)
+    and wavelet_tree.follows_reads()
+    and ((self is :in_memory(file, start) and appears_at(file, saved.tree, start))
+      or (self is :on_disk(file, tree)
+        and io.holds(file.name, saved.file)
+        and saved.file.size <= 1 << 48
+        and tree.size() == saved.tree.size
+        and appears_at(saved.file, saved.tree, tree.start)))
+}
+
 // Adds up the points that have these values, in each span of positions.
 pub fn Store.tallies(self, position_count: Size, values: Span, wanted: [Span]) -> List<Tally> {
+  claim never uses files except [files.read]
+  claim every saved: Saved {
+    if succeeds and @has(saved, position_count) {
+      are_scans(result, saved.points, position_count, wanted, values)
+    }
+  }
+
   match self {
     :in_memory(file, start) => {
       source = InMemory { bytes: file }
-      Route.to(source, start, position_count, values).tallies(source, wanted)
-    }
-    :on_disk(file, tree) => {
-      // A tally takes at least six short reads.
-      source = OnDisk { file }
-      route = Route.to(source, tree.start, position_count, values)
-      if wanted.size * 6 * bytes_per_read < route.byte_size() {
-        return route.tallies(source, wanted)
+      tallies = Route.to(source, start, position_count, values).tallies(source, wanted)
+      prove every saved: Saved {
+        if @has(saved, position_count) {
+          are_scans(tallies, saved.points, position_count, wanted, values)
+        }
+      } by {
+        walks_are_scans(
+          saved.tree,
+          saved.points,
+          Family { file, start, parent_entries: position_count, values },
+          wanted,
+          tallies,
+        )
       }
 
-      (bytes, moved) = route.copied(source)
-      moved.tallies(InMemory { bytes }, wanted)
+      tallies
+    }
+    :on_disk(file, tree) => {
+      tallies = OnDisk { file }.tallies(tree.start, position_count, values, wanted)
+      prove every saved: Saved {
+        if @has(saved, position_count) {
+          are_scans(tallies, saved.points, position_count, wanted, values)
+        }
+      } by {
+        walks_are_scans(
+          saved.tree,
+          saved.points,
+          Family { file: saved.file, start: tree.start, parent_entries: position_count, values },
+          wanted,
+          tallies,
+        )
+      }
+
+      tallies
     }
     :first_format(saved) => wanted.map(positions => saved.tally(positions, values))
   }
 }
 
+fn OnDisk.tallies(
+  self,
+  start: Size,
+  position_count: Size,
+  values: Span,
+  wanted: [Span],
+) -> List<Tally> {
+  claim every file: List<u8> {
+    if succeeds and io.holds(@file.name, file) and wavelet_tree.follows_reads() {
+      wavelet_tree.are_walked(
+        Family { file, start, parent_entries: position_count, values }.stops(0),
+        wanted,
+        result,
+      )
+    }
+  }
+
+  // A tally takes at least six short reads.
+  route = Route.to(self, start, position_count, values)
+  if wanted.size * 6 * bytes_per_read < route.byte_size() { return route.tallies(self, wanted) }
+  (bytes, moved) = route.copied(self)
+  moved.tallies(InMemory { bytes }, wanted)
+}
+
 // Returns a copy in memory, if this many calls of `tallies` would read more than all of the tree.
 // Each reads at least the root's bit vector.
 pub fn Store.loaded_for(self, position_count: Size, call_count: Size) -> Store? {
+  claim every saved: Saved {
+    if succeeds and @has(saved, position_count) and result is some(loaded) {
+      loaded.has(saved, position_count)
+    }
+  }
+
   :on_disk(file, tree) = self else return none
   if call_count < tree.size() / (position_count / 8 + bytes_per_read) { return none }
   :in_memory(read_span(file, tree), 0)

@@ -5,6 +5,8 @@ pub fn Span.size(self) -> Size { @end - @start }
 
 pub fn Span.is_empty(self) -> Bool { @start == @end }
 
+pub spec fn Span.has(self, number: Int) -> Bool { @start <= number < @end }
+
 // Whether each piece starts where the one before it ends.
 pub spec fn tile(pieces: [Span], start: Int, end: Int) -> Bool {
   pieces.size > 0
@@ -49,4 +51,18 @@ pub spec fn scan_before(points: [Point], end: Int, low: Int, high: Int, measure:
   } else {
     0
   })
+}
+
+// Adds up the points in a rectangle, by looking at each one.
+pub spec fn scan(points: [Point], positions: Span, values: Span, measure: Measure) -> Int {
+  points.sum(point => if positions.has(point.position) and values.has(point.value) {
+    point.of(measure)
+  } else {
+    0
+  })
+}
+
+pub spec fn Tally.is_scan(self, points: [Point], positions: Span, values: Span) -> Bool {
+  @count == scan(points, positions, values, :count)
+    and @weight == scan(points, positions, values, :weight)
 }

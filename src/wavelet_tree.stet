@@ -21,7 +21,7 @@ part proofs/wavelet_tree_nodes, proofs/wavelet_tree_route, proofs/wavelet_tree_w
 import io
 import ./bit_vector { is_rising, rank }
 import ./running_sums
-import ./tally { Measure, Point, Span, Tally, scan_before, sum_of }
+import ./tally { Measure, Point, Span, Tally, scan, scan_before, sum_of }
 import ./tree_shape { Leaf, max_children }
 
 const bits_field = 12
@@ -236,6 +236,42 @@ inline fn Record.visit(
   sums_at = bits_at + bit_vector.byte_size(parent_entries)
   end = if is_counted { start + Int(@end) } else { sums_at }
   Visit { level, bits_at, sums_at, end, entries: @entries, is_counted }
+}
+
+// Whether each span that's in range has the tally of its points.
+pub spec fn are_scans(
+  tallies: [Tally],
+  points: [Point],
+  position_count: Size,
+  wanted: [Span],
+  values: Span,
+) -> Bool {
+  tallies.size == wanted.size and every at, positions in wanted {
+    if positions.end <= position_count { tallies[at].is_scan(points, positions, values) }
+  }
+}
+
+// A route through a tree that was built from some points gives their tallies.
+pub proof fn walks_are_scans(
+  tree: [u8],
+  points: [Point],
+  root: Family,
+  wanted: [Span],
+  tallies: [Tally],
+) {
+  require is_tree_of(tree, root.parent_entries, points), appears_at(root.file, tree, root.start)
+  require root.file.size <= 1 << 48, are_walked(root.stops(0), wanted, tallies)
+  claim are_scans(tallies, points, root.parent_entries, wanted, root.values)
+
+  prove every at, positions in wanted {
+    if positions.end <= root.parent_entries { tallies[at].is_scan(points, positions, root.values) }
+  } by {
+    tree_is_walked(tree, points, root, positions.start)
+    tree_is_walked(tree, points, root, positions.end)
+    scans_differ(points, positions, root.values, :count)
+    scans_differ(points, positions, root.values, :weight)
+    prove is_walked(root.stops(0), positions, tallies[at])
+  }
 }
 
 // Adds up the route's points in each span of positions.

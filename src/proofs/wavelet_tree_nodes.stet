@@ -498,3 +498,28 @@ proof fn root_is_tree(layout: Layout, bytes: [u8], points: [Point]) {
       == scan_before(points, end, values.start, values.end, :weight)
   }
 }
+
+proof fn tree_is_walked(tree: [u8], points: [Point], root: Family, position: Size) {
+  require is_tree_of(tree, root.parent_entries, points), appears_at(root.file, tree, root.start)
+  require root.file.size <= 1 << 48, position <= root.parent_entries
+
+  spec count = scan_before(points, position, root.values.start, root.values.end, :count)
+  spec weight = scan_before(points, position, root.values.start, root.values.end, :weight)
+  spec end = walk(root.stops(0), position)
+  claim end.is_sound and end.count == count and end.weight == weight
+
+  prove root == Family {
+    file: root.file,
+    start: root.start,
+    parent_entries: root.parent_entries,
+    values: root.values,
+  }
+
+  route_is_walked(root, position, count, weight)
+}
+
+proof fn scans_differ(points: [Point], positions: Span, values: Span, measure: Measure) {
+  claim scan(points, positions, values, measure)
+    == scan_before(points, positions.end, values.start, values.end, measure)
+      - scan_before(points, positions.start, values.start, values.end, measure)
+}

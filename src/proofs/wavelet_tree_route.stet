@@ -233,7 +233,7 @@ pub spec fn Family.gives(self, entry: Int, count: Int, weight: Int) -> Bool {
     and @sum(@records(), entry, :weight) == weight
 }
 
-pub proof fn route_is_walked(root: Family, position: Int, count: Int, weight: Int) {
+proof fn route_is_walked(root: Family, position: Int, count: Int, weight: Int) {
   require root.gives(position, count, weight)
 
   spec end = walk(root.stops(0), position)
