@@ -1,6 +1,6 @@
 // Chooses the few parts of a total that explain most of it.
 
-import ./index { Part, Total }
+import ./index { Part, Total, cents_in, lines_in }
 
 pub type Count = Int where it >= 1
 pub type Percent = Int where 1 <= it <= 100
@@ -48,10 +48,6 @@ pub fn total_weight(parts: [Part]) -> Int { parts.sum(part => weight(part)) }
 
 // A refund explains as much as a payment of the same size.
 fn weight(part: Part) -> Int { part.total.amount.units.abs() }
-
-spec fn cents_in(parts: [Part]) -> Int { parts.sum(part => part.total.amount.units) }
-
-spec fn lines_in(parts: [Part]) -> Int { parts.sum(part => part.total.lines) }
 
 spec fn magnitude(part: Part) -> Int { max(part.total.amount.units, -part.total.amount.units) }
 

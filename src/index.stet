@@ -4,10 +4,12 @@
 // its purpose's. A branch and all that's under it are a span of numbers, so a crossing is a
 // rectangle.
 
+part proofs/index
+
 import ./money { Money }
 import ./outline { Branch, Outline }
-import ./store { Store }
-import ./tally { Span, Tally }
+import ./store { Saved, Store }
+import ./tally { Measure, Span, Tally, scan }
 
 pub type Tree = department | purpose
 
@@ -29,6 +31,40 @@ pub type Index { departments: Outline, purposes: Outline, pub readonly lines: St
 pub fn Index.new(take departments: Outline, take purposes: Outline, take lines: Store) -> Index {
   Index { departments, purposes, lines }
 }
+
+// What an index stands for: its two outlines, and a point for each line.
+pub spec data Budget { departments: Outline, purposes: Outline, saved: Saved }
+
+pub spec fn Index.is_of(self, budget: Budget) -> Bool {
+  @departments.bytes == budget.departments.bytes
+    and @purposes.bytes == budget.purposes.bytes
+    and @lines.has(budget.saved, budget.departments.count())
+}
+
+// Adds up the lines that are under both of a crossing's branches, by looking at each one.
+pub spec fn Budget.sum(self, crossing: Crossing, measure: Measure) -> Int {
+  scan(
+    @saved.points,
+    crossing.department.numbers(@departments),
+    crossing.purpose.numbers(@purposes),
+    measure,
+  )
+}
+
+pub spec fn Budget.comes_to(self, crossing: Crossing, total: Total) -> Bool {
+  total.amount.units == @sum(crossing, :weight) and total.lines == @sum(crossing, :count)
+}
+
+// Whether each part's total is right, and together they make the crossing's.
+pub spec fn Budget.is_split(self, crossing: Crossing, parts: [Part]) -> Bool {
+  (every part in parts { @comes_to(part.crossing, part.total) })
+    and cents_in(parts) == @sum(crossing, :weight)
+    and lines_in(parts) == @sum(crossing, :count)
+}
+
+pub spec fn cents_in(parts: [Part]) -> Int { parts.sum(part => part.total.amount.units) }
+
+pub spec fn lines_in(parts: [Part]) -> Int { parts.sum(part => part.total.lines) }
 
 pub fn Index.outline(self, tree: Tree) -> read Outline {
   match tree {
@@ -55,20 +91,44 @@ fn Index.find_scope(self, tree: Tree, path: Str) -> Scope {
 }
 
 pub fn Index.total(self, crossing: Crossing) -> Total {
+  claim every budget: Budget {
+    if succeeds and @is_of(budget) { budget.comes_to(crossing, result) }
+  }
+
   @totals(crossing.purpose, [crossing.department])[0]
 }
 
 // Totals one purpose in each of several departments.
 pub fn Index.totals(self, purpose: Scope, departments: [Scope]) -> List<Total> {
+  claim every budget: Budget {
+    if succeeds and @is_of(budget) {
+      result.size == departments.size and every at, department in departments {
+        budget.comes_to(Crossing { department, purpose }, result[at])
+      }
+    }
+  }
+
   @tallies(purpose.span(@purposes), departments).map(tally => Total.from_tally(tally))
 }
 
 fn Index.tallies(self, purposes: Span, departments: [Scope]) -> List<Tally> {
+  claim every budget: Budget {
+    if succeeds and @is_of(budget) {
+      result.size == departments.size and every at, department in departments {
+        result[at].is_scan(budget.saved.points, department.numbers(budget.departments), purposes)
+      }
+    }
+  }
+
   @lines.tallies(@departments.size(), purposes, departments.map(scope => scope.span(@departments)))
 }
 
 // Returns a copy that's all in memory, if that's quicker for this many calls of `totals`.
 pub fn Index.loaded_for(self, call_count: Size) -> Index? {
+  claim every budget: Budget {
+    if succeeds and @is_of(budget) and result is some(loaded) { loaded.is_of(budget) }
+  }
+
   lines = try @lines.loaded_for(@departments.size(), call_count)
   Index { departments: @departments, purposes: @purposes, lines }
 }
@@ -76,18 +136,74 @@ pub fn Index.loaded_for(self, call_count: Size) -> Index? {
 // Divides a crossing along one tree, into its branch's own lines and then each child. A part that
 // has no lines is left out.
 pub fn Index.split(self, crossing: Crossing, tree: Tree) -> List<Part> {
+  // A branch equals its own lines plus its children.
+  claim every budget: Budget {
+    if succeeds and @is_of(budget) { budget.is_split(crossing, result) }
+  }
+
+  // No part that has lines is left out, even if they cancel.
+  claim every budget: Budget {
+    if succeeds and @is_of(budget) {
+      budget.has_parts(crossing, tree, crossing.scope(tree).parts(@outline(tree)), result)
+    }
+  }
+
   scopes = crossing.scope(tree).parts(@outline(tree))
   var parts = List<Part>()
   match tree {
-    :department => for at, total in @totals(crossing.purpose, scopes) {
-      if total.lines > 0 {
-        parts.push(Part { crossing: Crossing { ..crossing, department: scopes[at] }, total })
-      }
-    }
+    :department => parts = @split_departments(crossing, scopes)
     :purpose => if @loaded_for(scopes.size) is some(loaded) {
-      loaded.split_purposes(crossing.department, scopes, edit parts)
+      parts = loaded.split_purposes(crossing, scopes)
     } else {
-      @split_purposes(crossing.department, scopes, edit parts)
+      parts = @split_purposes(crossing, scopes)
+    }
+  }
+
+  prove every budget: Budget {
+    if @is_of(budget) { budget.is_split(crossing, parts) }
+  } by {
+    parts_add_up(budget, crossing, tree, scopes, parts)
+  }
+
+  parts
+}
+
+// Whether these are, in order, the parts for those of the scopes that have lines.
+pub spec fn Budget.has_parts(
+  self,
+  crossing: Crossing,
+  tree: Tree,
+  scopes: [Scope],
+  parts: [Part],
+) -> Bool {
+  parts.map(part => part.crossing) == @with_lines(crossing, tree, scopes)
+    and every part in parts { @comes_to(part.crossing, part.total) }
+}
+
+spec fn Budget.with_lines(self, crossing: Crossing, tree: Tree, scopes: [Scope]) -> List<Crossing> {
+  decreases scopes.size
+
+  last = scopes.last() else return []
+  (earlier, part) =
+    (@with_lines(crossing, tree, scopes[..scopes.size - 1]), crossing.narrowed(tree, last))
+  if @sum(part, :count) > 0 { earlier + [part] } else { earlier }
+}
+
+fn Index.split_departments(self, crossing: Crossing, scopes: [Scope]) -> List<Part> {
+  claim every budget: Budget {
+    if succeeds and @is_of(budget) { budget.has_parts(crossing, :department, scopes, result) }
+  }
+
+  var parts = List<Part>()
+  totals = @totals(crossing.purpose, scopes)
+  for at, scope in scopes {
+    invariant every budget: Budget {
+      if @is_of(budget) { budget.has_parts(crossing, :department, scopes[..at], parts) }
+    }
+
+    prove scopes[..at + 1][..at] == scopes[..at]
+    if totals[at].lines > 0 {
+      parts.push(Part { crossing: crossing.narrowed(:department, scope), total: totals[at] })
     }
   }
 
@@ -98,26 +214,59 @@ pub fn Index.split(self, crossing: Crossing, tree: Tree) -> List<Part> {
 // groups.
 const few_purposes = 256
 
-// Adds a part for each of these neighboring purposes that the department has lines in.
-fn Index.split_purposes(self, department: Scope, purposes: [Scope], edit parts: List<Part>) {
-  if purposes.size <= few_purposes {
-    for purpose in purposes {
-      crossing = Crossing { department, purpose }
-      total = @total(crossing)
-      if total.lines > 0 { parts.push(Part { crossing, total }) }
-    }
-
-    return
+// Returns a part for each of these neighboring purposes that the department has lines in.
+fn Index.split_purposes(self, crossing: Crossing, scopes: [Scope]) -> List<Part> {
+  proved require are_neighbors(scopes, @purposes)
+  claim every budget: Budget {
+    if succeeds and @is_of(budget) { budget.has_parts(crossing, :purpose, scopes, result) }
   }
 
-  for group in purposes.chunks(purposes.size.ceil_div(8)) {
+  var parts = List<Part>()
+  if scopes.size <= few_purposes {
+    for at, scope in scopes {
+      invariant every budget: Budget {
+        if @is_of(budget) { budget.has_parts(crossing, :purpose, scopes[..at], parts) }
+      }
+
+      prove scopes[..at + 1][..at] == scopes[..at]
+      part = crossing.narrowed(:purpose, scope)
+      total = @total(part)
+      if total.lines > 0 { parts.push(Part { crossing: part, total }) }
+    }
+
+    return parts
+  }
+
+  var start: Size = 0
+  while start < scopes.size {
+    invariant start <= scopes.size
+    invariant every budget: Budget {
+      if @is_of(budget) { budget.has_parts(crossing, :purpose, scopes[..start], parts) }
+    }
+
+    group = scopes[start..].first_items(scopes.size.ceil_div(8))
     span = Span {
       start: group[0].span(@purposes).start,
       end: group[group.size - 1].span(@purposes).end,
     }
 
-    if @tallies(span, [department])[0].count > 0 { @split_purposes(department, group, edit parts) }
+    has_lines = @tallies(span, [crossing.department])[0].count > 0
+    found = if has_lines { @split_purposes(crossing, group) } else { [] }
+    prove every budget: Budget {
+      if @is_of(budget) {
+        budget.has_parts(crossing, :purpose, scopes[..start] + group, parts + found)
+      }
+    } by {
+      if not has_lines { none_has_lines(budget, crossing, group, span) }
+      groups_join(budget, crossing, :purpose, scopes[..start], group)
+    }
+
+    prove scopes[..start] + group == scopes[..start + group.size]
+    parts.append(found)
+    start += group.size
   }
+
+  parts
 }
 
 pub fn Crossing.everything() -> Crossing {
@@ -131,7 +280,30 @@ pub fn Crossing.scope(self, tree: Tree) -> Scope {
   }
 }
 
+fn Crossing.narrowed(self, tree: Tree, scope: Scope) -> Crossing {
+  match tree {
+    :department => Crossing { ..self, department: scope }
+    :purpose => Crossing { ..self, purpose: scope }
+  }
+}
+
+pub spec fn Scope.numbers(self, within: Outline) -> Span {
+  match self {
+    :whole(branch) => within.span(branch)
+    :own_lines(branch) => outline.own_span(branch)
+  }
+}
+
+fn Scope.branch(self) -> Branch {
+  match self {
+    :whole(branch) | :own_lines(branch) => branch
+  }
+}
+
 fn Scope.span(self, within: Outline) -> Span {
+  require @branch() < within.size()
+  claim result == @numbers(within) and result.end <= within.count()
+
   match self {
     :whole(branch) => Span { start: branch, end: within.end(branch) }
     :own_lines(branch) => Span { start: branch, end: Int(branch) + 1 }
@@ -139,8 +311,15 @@ fn Scope.span(self, within: Outline) -> Span {
 }
 
 fn Scope.parts(self, within: Outline) -> List<Scope> {
+  claim result.size > 0 and are_neighbors(result, within)
+  claim result[0].numbers(within).start == @numbers(within).start
+  claim result[result.size - 1].numbers(within).end == @numbers(within).end
+
   :whole(branch) = self else return [self]
+  children = within.children(branch)
   var parts: List<Scope> = [:own_lines(branch)]
-  for child in within.children(branch) { parts.push(:whole(child)) }
+  parts.append(children.map(child => Scope.whole(child)))
+  prove parts.map(part => part.numbers(within))
+    == [outline.own_span(branch)] + children.map(child => within.span(child))
   parts
 }

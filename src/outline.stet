@@ -2,6 +2,7 @@
 // before all that's under it, so together they're one range of numbers.
 
 import unicode
+import ./tally { Span, tile }
 
 pub const root = 0
 pub const root_path = "/"
@@ -29,13 +30,20 @@ fn field(bytes: [u8], branch: Size, offset: Size) -> u32 {
 // Whether each branch's range is its own number and then its children's ranges, with no gap and no
 // overlap. That's what makes a branch equal its own lines plus its children.
 fn is_in_preorder(bytes: [u8]) -> Bool {
+  claim if result { is_nested(bytes) }
+
   size = Int(bytes.le32(end_field) else 0)
   if size == 0 or size * record_size > bytes.size { return false }
   for branch in 0..size {
+    invariant every done in 0..branch { is_divided(bytes, done) }
+
     end = field(bytes, branch, end_field)
     if end > size { return false }
     var child = branch + 1
     while child < end {
+      invariant child > branch
+      invariant if are_children(bytes, branch, child) { are_children(bytes, branch, branch + 1) }
+
       next = field(bytes, child, end_field)
       if next <= child or field(bytes, child, parent_field) != branch { return false }
       child = next
@@ -47,7 +55,39 @@ fn is_in_preorder(bytes: [u8]) -> Bool {
   true
 }
 
+spec fn end_in(bytes: [u8], branch: Int) -> Size {
+  bytes.le32(branch * record_size + end_field) else 0
+}
+
+spec fn is_nested(bytes: [u8]) -> Bool {
+  end_in(bytes, root) > 0 and every branch in 0..end_in(bytes, root) { is_divided(bytes, branch) }
+}
+
+spec fn is_divided(bytes: [u8], branch: Int) -> Bool {
+  branch < end_in(bytes, branch) <= end_in(bytes, root) and are_children(bytes, branch, branch + 1)
+}
+
+// Whether the rest of a branch's range, from `next` on, is the ranges of some of its children.
+spec fn are_children(bytes: [u8], branch: Int, next: Int) -> Bool {
+  decreases end_in(bytes, branch) - next
+
+  next == end_in(bytes, branch)
+    or (next < end_in(bytes, next) <= end_in(bytes, branch)
+      and bytes.le32(next * record_size + parent_field) is some(parent)
+      and parent == branch
+      and are_children(bytes, branch, end_in(bytes, next)))
+}
+
+pub spec fn Outline.count(self) -> Size { end_in(@bytes, root) }
+
+// The numbers of a branch and all that's under it.
+pub spec fn Outline.span(self, branch: Branch) -> Span {
+  Span { start: branch, end: max(end_in(@bytes, branch), branch) }
+}
+
 pub fn Outline.from_bytes(take bytes: List<u8>) -> Outline? {
+  claim if result is some(outline) { outline.bytes == old bytes }
+
   if is_in_preorder(bytes) { Outline { bytes } } else { none }
 }
 
@@ -72,9 +112,18 @@ pub fn Outline.from_branches(branches: [(Branch, Str)]) -> Outline {
   Outline { bytes }
 }
 
-pub fn Outline.size(self) -> Size { @end(root) }
+pub fn Outline.size(self) -> Size {
+  claim result == @count()
 
-pub fn Outline.end(self, branch: Branch) -> Size { field(@bytes, branch, end_field) }
+  field(@bytes, root, end_field)
+}
+
+pub fn Outline.end(self, branch: Branch) -> Size {
+  require branch < @size()
+  claim result == @span(branch).end and branch < result <= @count()
+
+  field(@bytes, branch, end_field)
+}
 
 fn Outline.parent(self, branch: Branch) -> Branch { field(@bytes, branch, parent_field) }
 
@@ -84,9 +133,18 @@ fn Outline.name(self, branch: Branch) -> [u8] {
   @bytes[Int(@bytes.load_le64(at - record_size))..Int(@bytes.load_le64(at))]
 }
 
+pub spec fn own_span(branch: Branch) -> Span { Span { start: branch, end: Int(branch) + 1 } }
+
 pub fn Outline.children(self, branch: Branch) -> List<Branch> {
+  // A branch's own number and its children's ranges make up its range.
+  claim tile([own_span(branch)] + result.map(child => @span(child)), branch, @span(branch).end)
+
   var children = List<Branch>(), next = Int(branch) + 1
-  while next < @end(branch) {
+  end = @end(branch)
+  while next < end {
+    invariant next <= end and are_children(@bytes, branch, next)
+    invariant tile([own_span(branch)] + children.map(child => @span(child)), branch, next)
+
     children.push(Branch(next))
     next = @end(Branch(next))
   }

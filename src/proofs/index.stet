@@ -1,0 +1,158 @@
+// Why the parts of a crossing add up to it. Their ranges are end to end, so each line is in one.
+
+part of index
+
+spec fn are_neighbors(scopes: [Scope], within: Outline) -> Bool {
+  every at in 1..scopes.size {
+    scopes[at].numbers(within).start == scopes[at - 1].numbers(within).end
+  }
+}
+
+spec fn Budget.outline(self, tree: Tree) -> Outline {
+  if tree is :department { @departments } else { @purposes }
+}
+
+// Adds up a crossing, with another range of numbers along one tree.
+spec fn Budget.sum_along(
+  self,
+  crossing: Crossing,
+  tree: Tree,
+  span: Span,
+  measure: Measure,
+) -> Int {
+  match tree {
+    :department => scan(@saved.points, span, crossing.purpose.numbers(@purposes), measure)
+    :purpose => scan(@saved.points, crossing.department.numbers(@departments), span, measure)
+  }
+}
+
+proof fn scans_join(
+  points: [tally.Point],
+  first: Span,
+  second: Span,
+  other: Span,
+  measure: Measure,
+) {
+  require first.end == second.start
+
+  spec both = Span { start: first.start, end: second.end }
+  claim scan(points, both, other, measure)
+    == scan(points, first, other, measure) + scan(points, second, other, measure)
+  claim scan(points, other, both, measure)
+    == scan(points, other, first, measure) + scan(points, other, second, measure)
+}
+
+proof fn no_lines_have_no_cents(points: [tally.Point], positions: Span, values: Span) {
+  claim scan(points, positions, values, :count) >= 0
+  claim if scan(points, positions, values, :count) == 0 {
+    scan(points, positions, values, :weight) == 0
+  }
+
+  decreases points.size
+
+  if points.size > 0 {
+    no_lines_have_no_cents(points[..points.size - 1], positions, values)
+  }
+}
+
+proof fn neighbors_add_up(
+  budget: Budget,
+  crossing: Crossing,
+  tree: Tree,
+  scopes: [Scope],
+  measure: Measure,
+) {
+  require scopes.size > 0, are_neighbors(scopes, budget.outline(tree))
+
+  spec start = scopes[0].numbers(budget.outline(tree)).start
+  spec end = scopes[scopes.size - 1].numbers(budget.outline(tree)).end
+  claim start <= end
+    and budget.with_lines(crossing, tree, scopes).sum(part => budget.sum(part, measure))
+      == budget.sum_along(crossing, tree, Span { start, end }, measure)
+
+  decreases scopes.size
+
+  (last, earlier) = (scopes[scopes.size - 1], scopes[..scopes.size - 1])
+  (part, span) = (crossing.narrowed(tree, last), last.numbers(budget.outline(tree)))
+  no_lines_have_no_cents(
+    budget.saved.points,
+    part.department.numbers(budget.departments),
+    part.purpose.numbers(budget.purposes),
+  )
+  prove budget.sum(part, measure) == budget.sum_along(crossing, tree, span, measure)
+  prove budget.with_lines(crossing, tree, scopes).sum(each => budget.sum(each, measure))
+    == budget.with_lines(crossing, tree, earlier).sum(each => budget.sum(each, measure))
+      + budget.sum(part, measure)
+  if earlier.size > 0 {
+    neighbors_add_up(budget, crossing, tree, earlier, measure)
+    other = if tree is :department {
+      crossing.purpose.numbers(budget.purposes)
+    } else {
+      crossing.department.numbers(budget.departments)
+    }
+
+    scans_join(budget.saved.points, Span { start, end: span.start }, span, other, measure)
+  }
+}
+
+proof fn parts_add_up(
+  budget: Budget,
+  crossing: Crossing,
+  tree: Tree,
+  scopes: [Scope],
+  parts: [Part],
+) {
+  spec within = budget.outline(tree)
+
+  require scopes.size > 0,
+    are_neighbors(scopes, within),
+    budget.has_parts(crossing, tree, scopes, parts)
+  require scopes[0].numbers(within).start == crossing.scope(tree).numbers(within).start
+  require scopes[scopes.size - 1].numbers(within).end == crossing.scope(tree).numbers(within).end
+
+  claim budget.is_split(crossing, parts)
+
+  neighbors_add_up(budget, crossing, tree, scopes, :count)
+  neighbors_add_up(budget, crossing, tree, scopes, :weight)
+  prove cents_in(parts) == parts.map(part => part.crossing).sum(part => budget.sum(part, :weight))
+  prove lines_in(parts) == parts.map(part => part.crossing).sum(part => budget.sum(part, :count))
+}
+
+proof fn each_has_lines(budget: Budget, crossing: Crossing, scopes: [Scope]) {
+  spec parts = budget.with_lines(crossing, :purpose, scopes)
+  claim parts.sum(part => budget.sum(part, :count)) >= parts.size
+
+  decreases scopes.size
+
+  if scopes.size > 0 { each_has_lines(budget, crossing, scopes[..scopes.size - 1]) }
+}
+
+proof fn none_has_lines(budget: Budget, crossing: Crossing, scopes: [Scope], span: Span) {
+  require scopes.size > 0, are_neighbors(scopes, budget.purposes)
+  require span.start == scopes[0].numbers(budget.purposes).start,
+    span.end == scopes[scopes.size - 1].numbers(budget.purposes).end
+  require budget.sum_along(crossing, :purpose, span, :count) <= 0
+  claim budget.with_lines(crossing, :purpose, scopes).size == 0
+
+  neighbors_add_up(budget, crossing, :purpose, scopes, :count)
+  each_has_lines(budget, crossing, scopes)
+}
+
+proof fn groups_join(
+  budget: Budget,
+  crossing: Crossing,
+  tree: Tree,
+  first: [Scope],
+  second: [Scope],
+) {
+  claim budget.with_lines(crossing, tree, first + second)
+    == budget.with_lines(crossing, tree, first) + budget.with_lines(crossing, tree, second)
+  decreases second.size
+
+  if second.size > 0 {
+    groups_join(budget, crossing, tree, first, second[..second.size - 1])
+    prove (first + second)[..first.size + second.size - 1] == first + second[..second.size - 1]
+  } else {
+    prove first + second == first
+  }
+}
