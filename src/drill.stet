@@ -1,7 +1,10 @@
 // Explains a crossing by its largest parts, and then each of those by its own.
 
+part proofs/drill
+
 import ./explanation { Count, Explanation, Goal, explain, total_weight }
-import ./index { Crossing, Index, Part, Total, Tree }
+import ./index { Budget, Crossing, Index, Part, Total, Tree, cents_in, lines_in }
+import ./tally { Measure }
 
 // With no tree, each crossing is divided along whichever explains it better.
 pub data Plan { goal: Goal, depth: Count, tree: Tree? }
@@ -14,26 +17,127 @@ pub data Row { depth: Size, tree: Tree, subject: Subject, total: Total }
 // About how many totals it takes to find a row. A long drill-down loads the index to make them.
 const totals_per_row = 10
 
+// Adds up the rows that are just below one at this depth, given all those that follow it.
+spec fn sum_under(rows: [Row], depth: Int, measure: Measure) -> Int {
+  decreases rows.size
+
+  first = rows.first() else return 0
+  if first.depth <= depth { return 0 }
+  sum_under(rows[1..], depth, measure)
+    + if first.depth == depth + 1 { first.total.of(measure) } else { 0 }
+}
+
+// Whether the rows that follow one at this depth add up to it, if any are under it.
+spec fn explain_all(rows: [Row], depth: Int, cents: Int, lines: Int) -> Bool {
+  if rows.first() is some(first) and first.depth > depth {
+    sum_under(rows, depth, :weight) == cents and sum_under(rows, depth, :count) == lines
+  }
+}
+
+spec fn add_up(rows: [Row]) -> Bool {
+  decreases rows.size
+
+  first = rows.first() else return true
+  explain_all(rows[1..], first.depth, first.total.amount.units, first.total.lines)
+    and add_up(rows[1..])
+}
+
+spec fn are_right(rows: [Row], budget: Budget) -> Bool {
+  every row in rows {
+    if row.subject is :part(part) { budget.comes_to(part, row.total) }
+  }
+}
+
+// Whether each branch's row has its true total, the top rows add up to the crossing, and so do
+// those under each row to that row.
+pub spec fn is_drill_down(rows: [Row], budget: Budget, crossing: Crossing) -> Bool {
+  are_right(rows, budget)
+    and (every row in rows { row.depth >= 1 })
+    and explain_all(rows, 0, budget.sum(crossing, :weight), budget.sum(crossing, :count))
+    and add_up(rows)
+}
+
 // Returns the rows in reading order.
 pub fn drill(index: Index, crossing: Crossing, plan: Plan) -> List<Row> {
+  claim every budget: Budget {
+    if succeeds and index.is_of(budget) { is_drill_down(result, budget, crossing) }
+  }
+
   // The trees may be of any depth, so this keeps a stack in place of recursion.
-  var rows = List<Row>(), pending = rows_under(index, crossing, plan, 1).reversed()
-  var loaded: Index? = none
-  while pending.pop() is some(row) {
+  first = rows_under(index, crossing, plan, 1)
+  prove every budget: Budget {
+    if index.is_of(budget) { is_drill_down(first, budget, crossing) }
+  } by {
+    level_adds_up(first, [], 1)
+    prove first + [] == first
+  }
+
+  var rows = List<Row>(), pending = first.reversed(), loaded: Index? = none
+  prove pending.reversed() == first
+  while not pending.is_empty() {
+    invariant if loaded is some(copied) { copied.lines is :in_memory(_, _) }
+    invariant every later in 0..pending.size {
+      every earlier in 0..later { pending[earlier].depth <= pending[later].depth }
+    }
+
+    invariant every budget: Budget {
+      if index.is_of(budget) {
+        is_drill_down(rows + pending.reversed(), budget, crossing)
+          and if loaded is some(copied) { copied.is_of(budget) }
+      }
+    }
+
+    spec (done, all) = (rows, rows + pending.reversed())
+    row = pending.pop() else panic("it isn't empty")
+    spec left = pending.reversed()
     rows.push(row)
+    prove all == done + [row] + left and all[done.size] == row
     if row.depth < plan.depth and row.subject is :part(part) {
       if loaded is none { loaded = index.loaded_for(rows.size * totals_per_row) }
       quickest: read Index = if loaded is some(in_memory) { in_memory } else { index }
-      pending.append(rows_under(quickest, part, plan, row.depth + 1).reversed())
+      under = rows_under(quickest, part, plan, row.depth + 1)
+      pending.append(under.reversed())
+      prove rows + pending.reversed() == done + [row] + under + left
+      prove every budget: Budget {
+        if index.is_of(budget) { is_drill_down(done + [row] + under + left, budget, crossing) }
+      } by {
+        level_is_inserted(budget, crossing, done, row, part, under, left)
+      }
     }
   }
 
+  prove rows + pending.reversed() == rows
   rows
 }
 
+// Whether these rows are right, and add up to a crossing if there are any.
+spec fn is_level(rows: [Row], budget: Budget, crossing: Crossing) -> Bool {
+  are_right(rows, budget)
+    and if rows.size > 0 {
+      sum_of(rows, :weight) == budget.sum(crossing, :weight)
+        and sum_of(rows, :count) == budget.sum(crossing, :count)
+    }
+}
+
+spec fn sum_of(rows: [Row], measure: Measure) -> Int { rows.sum(row => row.total.of(measure)) }
+
 fn rows_under(index: Index, crossing: Crossing, plan: Plan, depth: Size) -> List<Row> {
+  claim if succeeds {
+    every row in result { row.depth == depth }
+  }
+
+  claim every budget: Budget {
+    if succeeds and index.is_of(budget) { is_level(result, budget, crossing) }
+  }
+
   var choices = List<(Tree, Explanation)>()
   for tree in Tree.all {
+    invariant every budget: Budget {
+      if index.is_of(budget) {
+        every (_, choice) in choices { explains(choice, budget, crossing) }
+      }
+    }
+
     if plan.tree is some(wanted) and wanted != tree { continue }
     parts = nearest_fork(index, crossing, tree)
     if not parts.is_empty() { choices.push((tree, explain(parts, plan.goal))) }
@@ -43,14 +147,29 @@ fn rows_under(index: Index, crossing: Crossing, plan: Plan, depth: Size) -> List
   rows_of(best, tree, depth)
 }
 
+// Whether the parts that are shown are right, and with the remainder they make the crossing.
+spec fn explains(found: Explanation, budget: Budget, crossing: Crossing) -> Bool {
+  (every part in found.shown { budget.comes_to(part.crossing, part.total) })
+    and (found.left_out.size > 0 or found.remainder == Total {})
+    and cents_in(found.shown) + found.remainder.amount.units == budget.sum(crossing, :weight)
+    and lines_in(found.shown) + found.remainder.lines == budget.sum(crossing, :count)
+}
+
 fn rows_of(found: Explanation, tree: Tree, depth: Size) -> List<Row> {
   claim result.size == found.shown.size + Int(found.left_out.size > 0)
   claim every at, part in found.shown { result[at].total == part.total }
+  claim every at, part in found.shown { result[at].subject == :part(part.crossing) }
+  claim every row in result { row.depth == depth }
 
   // Whatever is left out gets a row, even if it comes to zero.
   claim if found.left_out.size > 0 {
     result[found.shown.size].subject is :remainder(_)
       and result[found.shown.size].total == found.remainder
+  }
+
+  claim if found.left_out.size > 0 or found.remainder == Total {} {
+    sum_of(result, :weight) == cents_in(found.shown) + found.remainder.amount.units
+      and sum_of(result, :count) == lines_in(found.shown) + found.remainder.lines
   }
 
   var rows =
@@ -66,8 +185,19 @@ fn rows_of(found: Explanation, tree: Tree, depth: Size) -> List<Row> {
 // them would only repeat the total. If they never do, this returns the one branch that they name,
 // or nothing if that's the crossing's own.
 fn nearest_fork(index: Index, crossing: Crossing, tree: Tree) -> List<Part> {
+  claim every budget: Budget {
+    if succeeds and index.is_of(budget) and result.size > 0 { budget.is_split(crossing, result) }
+  }
+
   var parts = index.split(crossing, tree), narrowest = List<Part>()
   while parts is [only] {
+    invariant every budget: Budget {
+      if index.is_of(budget) {
+        budget.is_split(crossing, parts)
+          and (narrowest.size == 0 or budget.is_split(crossing, narrowest))
+      }
+    }
+
     if only.crossing.scope(tree) is :own_lines(_) { return narrowest }
     narrowest = [only]
     parts = index.split(only.crossing, tree)

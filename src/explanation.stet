@@ -16,6 +16,7 @@ pub fn explain(parts: [Part], goal: Goal) -> Explanation {
   claim is_permutation(result.shown + result.left_out, parts)
   claim cents_in(result.shown) + result.remainder.amount.units == cents_in(parts)
   claim lines_in(result.shown) + result.remainder.lines == lines_in(parts)
+  claim result.left_out.size > 0 or result.remainder == Total {}
 
   // A large payment or refund is never hidden behind a smaller one.
   claim every shown in result.shown {
@@ -28,13 +29,27 @@ pub fn explain(parts: [Part], goal: Goal) -> Explanation {
   claim every fewer in 0..result.shown.size { not covers(result.shown[..fewer], parts, goal.cover) }
 
   ranked = parts.sorted_by(part => -weight(part))
-  needed = i128(total_weight(ranked)) * goal.cover
+  whole = total_weight(ranked)
+  prove whole == parts.sum(part => magnitude(part)) by {
+    permutation_sum(ranked, parts, part => magnitude(part))
+  }
+
+  needed = i128(whole) * goal.cover
   var count = 0, covered = 0
   while count < min(ranked.size, goal.top) and i128(covered) * 100 < needed {
+    invariant covered == ranked[..count].sum(part => magnitude(part))
+    invariant every fewer in 0..count { not covers(ranked[..fewer], parts, goal.cover) }
+
     covered += weight(ranked[count])
     count += 1
   }
 
+  prove count == goal.top or covers(ranked[..count], parts, goal.cover) by {
+    sum_bounds(ranked, part => magnitude(part), 0, 1 << 63)
+    prove whole * goal.cover <= whole * 100
+  }
+
+  prove every fewer in 0..count { ranked[..count][..fewer] == ranked[..fewer] }
   left_out = ranked[count..]
   remainder = Total {
     amount: left_out.sum(part => part.total.amount),

@@ -20,6 +20,10 @@ pub data Crossing { department: Scope, purpose: Scope }
 
 pub data Total { amount: Money = 0, lines: Int = 0 }
 
+pub spec fn Total.of(self, measure: Measure) -> Int {
+  if measure is :count { @lines } else { @amount.units }
+}
+
 pub fn Total.from_tally(tally: Tally) -> Total {
   Total { amount: Money.units(tally.weight), lines: tally.count }
 }
@@ -125,6 +129,7 @@ fn Index.tallies(self, purposes: Span, departments: [Scope]) -> List<Tally> {
 
 // Returns a copy that's all in memory, if that's quicker for this many calls of `totals`.
 pub fn Index.loaded_for(self, call_count: Size) -> Index? {
+  claim if succeeds and result is some(loaded) { loaded.lines is :in_memory(_, _) }
   claim every budget: Budget {
     if succeeds and @is_of(budget) and result is some(loaded) { loaded.is_of(budget) }
   }

@@ -107,6 +107,7 @@ fn OnDisk.tallies(
 // Returns a copy in memory, if this many calls of `tallies` would read more than all of the tree.
 // Each reads at least the root's bit vector.
 pub fn Store.loaded_for(self, position_count: Size, call_count: Size) -> Store? {
+  claim if succeeds and result is some(loaded) { loaded is :in_memory(_, _) }
   claim every saved: Saved {
     if succeeds and @has(saved, position_count) and result is some(loaded) {
       loaded.has(saved, position_count)
