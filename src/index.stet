@@ -40,9 +40,11 @@ pub fn Index.new(take departments: Outline, take purposes: Outline, take lines: 
 pub spec data Budget { departments: Outline, purposes: Outline, saved: Saved }
 
 pub spec fn Index.is_of(self, budget: Budget) -> Bool {
-  @departments.bytes == budget.departments.bytes
-    and @purposes.bytes == budget.purposes.bytes
-    and @lines.has(budget.saved, budget.departments.count())
+  @has_outlines(budget) and @lines.has(budget.saved, budget.departments.count())
+}
+
+pub spec fn Index.has_outlines(self, budget: Budget) -> Bool {
+  @departments.bytes == budget.departments.bytes and @purposes.bytes == budget.purposes.bytes
 }
 
 // Adds up the lines that are under both of a crossing's branches, by looking at each one.

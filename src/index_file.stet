@@ -8,11 +8,13 @@ import cores
 import crc
 import io
 import ./checksum
+import ./claim_here { claim_here }
 import ./first_format/saved_index
-import ./index { Index }
+import ./index { Budget, Index }
 import ./outline { Outline }
 import ./store { read_into, read_span }
 import ./tally { Span, tile }
+import ./wavelet_tree { joined }
 
 pub const signature = "spending index\n"
 
@@ -51,21 +53,75 @@ pub proof fn damage_shows(file: [u8], at: Int, byte: u8) {
   }
 }
 
+// Whether a file has these outlines and this tree.
+pub spec fn has_parts(file: [u8], departments: Outline, purposes: Outline, tree: [u8]) -> Bool {
+  purposes_start = outlines_start + departments.bytes.size
+  tree_start = purposes_start + purposes.bytes.size
+  file.size == tree_start + tree.size + checksum_size
+    and file[..signature.size] == signature.bytes
+    and file[signature.size] == version
+    and file.load_le64(sizes_start) == departments.bytes.size
+    and file.load_le64(sizes_start + 8) == purposes.bytes.size
+    and file[outlines_start..purposes_start] == departments.bytes
+    and file[purposes_start..tree_start] == purposes.bytes
+    and file[tree_start..tree_start + tree.size] == tree
+}
+
+// Whether a budget's file is an index of it, as `build` makes one.
+pub spec fn is_saved(budget: Budget) -> Bool {
+  has_parts(budget.saved.file, budget.departments, budget.purposes, budget.saved.tree)
+    and is_intact(budget.saved.file)
+    and wavelet_tree.is_tree_of(budget.saved.tree, budget.departments.count(), budget.saved.points)
+}
+
 // Returns a file in pieces, which are never copied into one list.
 pub fn encode(
   departments: Outline,
   purposes: Outline,
   take tree: List<List<u8>>,
 ) -> List<List<u8>> {
+  claim has_parts(joined(result), departments, purposes, joined(old tree))
+    and is_intact(joined(result))
+
   var top = concat([signature, [version]])
   top.put_le64(u64(departments.bytes.size))
   top.put_le64(u64(purposes.bytes.size))
+  prove top.size == outlines_start
+    and top[..signature.size] == signature.bytes
+    and top[signature.size] == version
+  prove top.load_le64(sizes_start) == departments.bytes.size
+    and top.load_le64(sizes_start + 8) == purposes.bytes.size
 
-  var pieces: List<List<u8>> = [top, departments.bytes, purposes.bytes], sum = u32(0)
+  spec body = top + departments.bytes + purposes.bytes + joined(tree)
+  var pieces: List<List<u8>> = [top, departments.bytes, purposes.bytes]
   pieces.append(tree)
-  for piece in pieces { sum = crc.crc32c(sum, piece) }
-  pieces.push(copy sum.le_bytes()[..])
+  prove joined(pieces) == body
+  sum = checksum_of_all(pieces)
+  var last = List<u8>()
+  last.put_le32(sum)
+  spec ending = last
+  pieces.push(last)
+  prove joined(pieces) == body + ending and joined(pieces)[..body.size] == body
+  prove joined(pieces).load_le32(body.size) == sum
   pieces
+}
+
+fn checksum_of_all(pieces: [List<u8>]) -> u32 {
+  claim result == crc.crc32c_of(0, joined(pieces))
+
+  var sum = u32(0)
+  for at, piece in pieces {
+    invariant sum == crc.crc32c_of(0, joined(pieces[..at]))
+
+    spec (before, both) = (joined(pieces[..at]), joined(pieces[..at + 1]))
+    prove both == before + piece
+      and both[0..before.size] == before
+      and both[before.size..both.size] == piece
+    proof checksum.carries_on(both, 0, before.size, both.size)
+    sum = crc.crc32c(sum, piece)
+  }
+
+  sum
 }
 
 // Linux caches a file in larger blocks if it was written in large, aligned ones. Every later
@@ -75,24 +131,38 @@ const write_size = 1 << 18
 // Passes a file's pieces to `add`, in whole blocks.
 pub fn write<E>(pieces: [List<u8>], add: fn([u8]) fails E, block_size: Size = write_size) {
   var block = List<u8>()
-  for piece in pieces {
+  spec var written = List<u8>()
+  for at, piece in pieces {
+    invariant written + block == joined(pieces[..at])
+
     var rest = piece[..]
     while not rest.is_empty() {
+      invariant written + block + rest == joined(pieces[..at + 1])
+
       taken = rest.first_items(block_size - block.size)
       block.extend(taken)
       rest = rest[taken.size..]
       if block.size == block_size {
         add(block)
+        spec written += block
         block.clear()
       }
     }
   }
 
+  claim_here(proof_only(written + block == joined(pieces)))
   add(block)
 }
 
 pub fn decode(take file: List<u8>) -> Index {
   claim if succeeds { is_intact(file) }
+  claim every budget: Budget {
+    if succeeds and is_saved(budget) and file == budget.saved.file {
+      result.has_outlines(budget)
+        and result.lines is :in_memory(_, _)
+        and result.lines.leads_to(budget.saved)
+    }
+  }
 
   if not file.starts_with(signature) { fail Unreadable.not_an_index }
   end = file.size - checksum_size
@@ -145,6 +215,17 @@ pub fn open_checked(take file: io.File, stat: io.Stat, piece_size: Size) -> Inde
     }
   }
 
+  // The index stands for the budget that its file was built from.
+  claim every budget: Budget {
+    if succeeds
+        and is_saved(budget)
+        and io.holds(file.name, budget.saved.file)
+        and budget.saved.file.size <= 1 << 48
+        and (stat.kind is not :file or stat.size == budget.saved.file.size) {
+      result.is_of(budget)
+    }
+  }
+
   if stat.kind is not :file or stat.size <= piece_size { return decode(file.read_all()) }
   open_large(file, stat.size, piece_size)
 }
@@ -152,6 +233,15 @@ pub fn open_checked(take file: io.File, stat: io.Stat, piece_size: Size) -> Inde
 fn open_large(take file: io.File, size: Size, piece_size: Size) -> Index {
   claim every contents: List<u8> {
     if succeeds and io.holds(file.name, contents) and size == contents.size { is_intact(contents) }
+  }
+
+  claim every budget: Budget {
+    if succeeds
+        and is_saved(budget)
+        and io.holds(file.name, budget.saved.file)
+        and size == budget.saved.file.size <= 1 << 48 {
+      result.is_of(budget)
+    }
   }
 
   top = read_span(file, Span { start: 0, end: min(outlines_start, size) })
@@ -178,10 +268,12 @@ fn open_large(take file: io.File, size: Size, piece_size: Size) -> Index {
 fn pieces_of(departments: Span, purposes: Span, end: Size, piece_size: Size) -> List<Span> {
   require departments.end == purposes.start, purposes.end <= end, piece_size > 0
   claim tile(result, departments.start, end)
+  claim result.size >= 2 and result[0] == departments and result[1] == purposes
 
   var pieces: List<Span> = [departments, purposes], start = purposes.end
   while start < end {
     invariant start <= end and tile(pieces, departments.start, start)
+    invariant pieces.size >= 2 and pieces[0] == departments and pieces[1] == purposes
 
     piece = Span { start, end: min(start + piece_size, end) }
     pieces.push(piece)
@@ -192,6 +284,12 @@ fn pieces_of(departments: Span, purposes: Span, end: Size, piece_size: Size) -> 
 }
 
 data Checked { sum: u32, outline: Outline? = none }
+
+spec fn Checked.is_read_from(self, contents: [u8], piece: Span) -> Bool {
+  if @outline is some(outline) and piece.end <= contents.size {
+    outline.bytes == contents[piece.start..piece.end]
+  }
+}
 
 spec fn is_checksum(sum: u32, contents: [u8], piece: Span) -> Bool {
   piece.start == piece.end and sum == 0
@@ -208,12 +306,20 @@ fn check_pieces(file: io.File, pieces: [Span], tree_start: Size) -> List<Checked
     if succeeds and io.holds(file.name, contents) { are_checksums(result, contents, pieces) }
   }
 
+  claim every contents: List<u8> {
+    if succeeds and io.holds(file.name, contents) {
+      every at, piece in pieces { result[at].is_read_from(contents, piece) }
+    }
+  }
+
   cores.map(pieces, piece => check_piece(file, piece, tree_start))
 }
 
 fn check_piece(file: io.File, piece: Span, tree_start: Size) -> Checked {
   claim every contents: List<u8> {
-    if succeeds and io.holds(file.name, contents) { is_checksum(result.sum, contents, piece) }
+    if succeeds and io.holds(file.name, contents) {
+      is_checksum(result.sum, contents, piece) and result.is_read_from(contents, piece)
+    }
   }
 
   if piece.start >= tree_start { return Checked { sum: checksum_of(file, piece) } }

@@ -3,23 +3,36 @@
 part proofs/indexer
 
 import parallel
-import ./index { Total }
+import ./index { Budget, Total }
 import ./index_file
 import ./ledger { Ledger, lines_in }
 import ./outline { Branch, Outline }
 import ./run { Group, Line, Run, with_purpose }
 import ./spellings { Spelling, Spellings }
+import ./store { Saved }
 import ./tally { Measure, Point, Tally, scan_before }
 import ./tree_shape { Leaf }
-import ./wavelet_tree { Merger, Points }
+import ./wavelet_tree { Merger, Points, joined }
 
 // An index's file, in pieces, and the total of all its lines.
-pub data Built { pieces: List<List<u8>>, total: Total }
+pub data Built {
+  pieces: List<List<u8>>,
+  total: Total,
+  // What the file stands for, and how each part's lines became its points.
+  budget: ProofOnly<Budget>,
+  numbered: ProofOnly<List<Numbered>>,
+}
 
 // Takes all the parts of a budget.
 pub fn build(take parts: List<Ledger>) -> Built {
   require ledger.fit_together(parts)
   proved require ledger.fit_together(parts)
+
+  // The file has a point for each line that was kept, and for nothing else.
+  claim index_file.is_saved(result.budget) and result.budget.saved.file == joined(result.pieces)
+  claim result.budget.saved.points == points_in(result.numbered)
+  claim result.numbered.size == old parts.size
+    and every at, part in old parts { result.numbered[at].lines == part.kept() }
 
   parts.parallel_each((number, edit part) => {
     invariant every done in 0..number { is_packed(parts[done], (old parts)[done]) }
@@ -37,7 +50,15 @@ pub fn build(take parts: List<Ledger>) -> Built {
   leaves = leaves_of(purposes, lines.counts)
   proof leaves_have_points(leaves, lines.counts, lines.points())
   (tree, whole) = wavelet_tree.build(lines, leaves, departments.size())
-  Built { pieces: index_file.encode(departments, purposes, tree), total: Total.from_tally(whole) }
+  spec tree_bytes = joined(tree)
+  pieces = index_file.encode(departments, purposes, tree)
+  spec saved = Saved { points: lines.points(), tree: tree_bytes, file: joined(pieces) }
+  Built {
+    total: Total.from_tally(whole),
+    budget: proof_only(Budget { departments, purposes, saved }),
+    numbered: lines.numbered,
+    pieces,
+  }
 }
 
 // A part's lines, and the branch that each of its paths names.

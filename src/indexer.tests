@@ -18,7 +18,8 @@ test "an index is the same however its lines were divided into parts and runs" (
     if choice % 5 == 0 { part.pack() }
   }
 
-  expect build(parts) == build([whole])
+  (from_parts, from_whole) = (build(parts), build([whole]))
+  expect (from_parts.pieces, from_parts.total) == (from_whole.pieces, from_whole.total)
 }
 
 test "parts that each fit may be too much together" {

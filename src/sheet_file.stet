@@ -6,6 +6,7 @@
 
 import cores
 import io
+import ./claim_here { claim_here }
 import ./rows { window_size }
 import ./sheet { BadLine, Header, Sheet, Stretch }
 
@@ -172,7 +173,7 @@ fn read_part<S: Copy>(
     (text, end) => sheet.add_text(text, end, edit state, add_stretch, add_row),
   )
 
-  holds(proof_only(at == to))
+  claim_here(proof_only(at == to))
   sheet.finish()
   state
 }
@@ -195,7 +196,7 @@ inline fn each_piece<E>(fill: fn(edit [u8]) -> Size fails E, add: fn([u8], Size)
     buffer.grow_to(held + piece_size + window_size, 0)
     added = fill(edit buffer[held..held + piece_size])
     if added == 0 {
-      holds(proof_only(filled == passed_on + buffer[..held]))
+      claim_here(proof_only(filled == passed_on + buffer[..held]))
       return add(buffer, held)
     }
 
@@ -211,9 +212,4 @@ inline fn each_piece<E>(fill: fn(edit [u8]) -> Size fails E, add: fn([u8], Size)
       held += added
     }
   }
-}
-
-// States a claim partway through a function.
-inline fn holds(fact: ProofOnly<Bool>) {
-  proved require fact
 }

@@ -20,13 +20,20 @@ pub spec data Saved { points: List<Point>, tree: List<u8>, file: List<u8> }
 // Whether the store has this tree, and each read of its file so far has agreed with that.
 pub spec fn Store.has(self, saved: Saved, position_count: Size) -> Bool {
   wavelet_tree.is_tree_of(saved.tree, position_count, saved.points)
+    and @leads_to(saved)
     and wavelet_tree.follows_reads()
-    and ((self is :in_memory(file, start) and appears_at(file, saved.tree, start))
-      or (self is :on_disk(file, tree)
-        and io.holds(file.name, saved.file)
-        and saved.file.size <= 1 << 48
-        and tree.size() == saved.tree.size
-        and appears_at(saved.file, saved.tree, tree.start)))
+    and (self is :in_memory(_, _)
+      or (self is :on_disk(file, _) and io.holds(file.name, saved.file)))
+}
+
+pub spec fn Store.leads_to(self, saved: Saved) -> Bool {
+  match self {
+    :in_memory(file, start) => appears_at(file, saved.tree, start)
+    :on_disk(_, tree) => saved.file.size <= 1 << 48
+      and tree.size() == saved.tree.size
+      and appears_at(saved.file, saved.tree, tree.start)
+    :first_format(_) => false
+  }
 }
 
 // Adds up the points that have these values, in each span of positions.
