@@ -48,10 +48,17 @@ pub unique type Sheet {
 }
 
 // Regular rows, at the start of a window.
-pub type Stretch { rows: read Rows, pub readonly window: [u8], columns: [Int] }
+pub type Stretch { rows: read Rows, pub readonly window: [u8], size: Size, columns: [Int] }
+  claim @size < window_size == @window.size and @rows.are_of(@window[..@size], @rows.width)
 
 // Returns each row's cell in the column that's at this position among the wanted ones.
 pub fn Stretch.cells(self, position: Size) -> List<Cell> {
+  claim result.size == @rows.count and position < @columns.size
+  claim every row, cell in result {
+    (column, width) = (@columns[position], @rows.width)
+    cell.is_in(@window[..@size], row * width + column, column == width - 1)
+  }
+
   @rows.cells(@window, @columns[position])
 }
 
@@ -94,8 +101,12 @@ pub inline fn Sheet.add_text<S>(
         and rest.first_items(max_stretch).find_last('\n') is some(last) {
       end = last + 1
       window = text[at..at + window_size]
-      if @rows.read(window, end, header.width)
-          and add_stretch(edit state, Stretch { rows: @rows, window, columns: header.columns }) {
+      if @rows.read(window, end, header.width) and add_stretch(edit state, Stretch {
+        rows: @rows,
+        window,
+        size: end,
+        columns: header.columns,
+      }) {
         @quick_lines += @rows.count
         at += end
         continue

@@ -20,6 +20,10 @@ part proofs/wavelet_tree_nodes, proofs/wavelet_tree_route, proofs/wavelet_tree_w
 
 import io
 import ./bit_vector { is_rising, rank }
+import ./proofs/marks {
+  group_counts, is_group, is_left, is_marked, marked, marked_are_listed, marked_grows,
+  next_is_marked,
+}
 import ./running_sums
 import ./tally { Measure, Point, Span, Tally, scan, scan_before, sum_of }
 import ./tree_shape { Leaf, max_children }

@@ -2,10 +2,6 @@
 
 part of wavelet_tree
 
-spec fn is_marked(is_used: [u8], position: Int) -> Bool {
-  0 <= position < is_used.size and is_used[position] != 0
-}
-
 // Whether only the positions that are marked have a tally.
 spec fn are_marked(tallies: [Tally], is_used: [u8]) -> Bool {
   every position, tally in tallies { is_marked(is_used, position) or tally == Tally {} }
@@ -72,101 +68,5 @@ proof fn entries_are_all(
     } else {
       prove not is_marked(is_used, end - 1)
     }
-  }
-}
-
-// The positions before `end` that are marked, in order.
-spec fn marked(is_used: [u8], end: Int) -> List<Int> {
-  decreases end
-
-  if end <= 0 { return [] }
-  if is_marked(is_used, end - 1) {
-    marked(is_used, end - 1) + [end - 1]
-  } else {
-    marked(is_used, end - 1)
-  }
-}
-
-proof fn marked_are_listed(is_used: [u8], end: Int) {
-  spec all = marked(is_used, end)
-  claim every position in all { position < end and is_marked(is_used, position) }
-  claim every position in 0..end {
-    if is_marked(is_used, position) {
-      any at in 0..all.size { all[at] == position }
-    }
-  }
-
-  claim every later in 0..all.size {
-    every earlier in 0..later { all[earlier] < all[later] }
-  }
-
-  decreases end
-
-  if end > 0 {
-    marked_are_listed(is_used, end - 1)
-    prove if is_marked(is_used, end - 1) { all[all.size - 1] == end - 1 }
-  }
-}
-
-proof fn marked_grows(is_used: [u8], from: Int, to: Int) {
-  require 0 <= from <= to
-  claim marked(is_used, from).is_prefix_of(marked(is_used, to))
-  claim if every at in from..to { not is_marked(is_used, at) } {
-    marked(is_used, from) == marked(is_used, to)
-  }
-
-  decreases to
-
-  if from < to { marked_grows(is_used, from, to - 1) }
-}
-
-spec fn is_group(mask: u64, is_used: [u8], first: Int) -> Bool {
-  0 <= first <= is_used.size - 64
-    and every k in 0..64 { has_bit(mask, k) == is_marked(is_used, first + k) }
-}
-
-proof fn group_counts(mask: u64, is_used: [u8], first: Int, few: bit_vector.BitCount) {
-  require is_group(mask, is_used, first)
-  claim marked(is_used, first + few).size
-    == marked(is_used, first).size + bit_vector.bits_below(mask, few).count_ones()
-  decreases few
-
-  if few > 0 {
-    group_counts(mask, is_used, first, few - 1)
-    bit_vector.one_more_bit(mask, few - 1)
-  }
-}
-
-spec fn is_left(rest: u64, mask: u64, from: Int) -> Bool {
-  0 <= from <= 64 and every k in 0..64 { has_bit(rest, k) == (k >= from and has_bit(mask, k)) }
-}
-
-proof fn next_is_marked(mask: u64, is_used: [u8], first: Int, rest: u64, from: Int) {
-  spec all = marked(is_used, is_used.size)
-  spec next = first_set_bit(rest)
-  spec done = marked(is_used, first + from).size
-  spec end = marked(is_used, first + 64).size
-
-  require is_group(mask, is_used, first), is_left(rest, mask, from)
-
-  claim is_left(clear_first_set_bit(rest), mask, min(next + 1, 64))
-  claim if rest == 0 {
-    done == end
-  } else {
-    done < end <= all.size
-      and all[done] == first + next
-      and marked(is_used, first + next + 1).size == done + 1
-  }
-
-  prove every at in first + from..first + next { not is_marked(is_used, at) } by {
-    prove not has_bit(rest, at - first)
-  }
-
-  marked_grows(is_used, first + from, first + next)
-  marked_grows(is_used, first + 64, is_used.size)
-  if rest != 0 {
-    marked_grows(is_used, first + next + 1, first + 64)
-    prove marked(is_used, first + next + 1) == marked(is_used, first + from) + [first + next]
-    prove marked(is_used, first + next + 1)[done] == first + next
   }
 }
