@@ -1,6 +1,8 @@
 // A tree of named branches, such as a city's departments, numbered in preorder. A branch comes just
 // before all that's under it, so together they're one range of numbers.
 
+part proofs/outline
+
 import unicode
 import ./tally { Span, tile }
 
@@ -85,6 +87,56 @@ pub spec fn Outline.span(self, branch: Branch) -> Span {
   Span { start: branch, end: max(end_in(@bytes, branch), branch) }
 }
 
+// A branch's names, from the top down.
+pub spec fn Outline.route(self, branch: Int) -> List<List<u8>> {
+  decreases branch
+
+  parent = @parent_of(branch)
+  if parent < branch { @route(parent) + [@name_of(branch)] } else { [] }
+}
+
+spec fn Outline.parent_of(self, branch: Int) -> Int {
+  claim result >= 0
+
+  @bytes.le32(branch * record_size + parent_field) else 0
+}
+
+spec fn Outline.name_of(self, branch: Int) -> List<u8> {
+  at = branch * record_size + name_end_field
+  (start, end) = (Int(@bytes.le64(at - record_size) else 0), Int(@bytes.le64(at) else 0))
+  if start <= end <= @bytes.size { @bytes[start..end] } else { [] }
+}
+
+spec fn as_route(names: [Str]) -> List<List<u8>> { names.map(name => name.bytes) }
+
+// Whether a path names this branch.
+pub spec fn Outline.is_named(self, branch: Int, path: [u8]) -> Bool {
+  0 <= branch < @count() and every text: Text {
+    if text.bytes == path and names_in(text) returns some(names) {
+      @route(branch) == as_route(names)
+    }
+  }
+}
+
+pub spec fn Outline.has_no_twins(self) -> Bool {
+  every later in 1..@count() {
+    every earlier in 1..later {
+      @parent_of(earlier) != @parent_of(later) or @name_of(earlier) != @name_of(later)
+    }
+  }
+}
+
+// A branch's range has just the branches whose paths begin with its own.
+pub proof fn ranges_follow_paths(outline: Outline, upper: Branch, lower: Branch) {
+  require outline.has_no_twins(), upper < outline.count(), lower < outline.count()
+  claim outline.span(upper).has(lower) == outline.route(upper).is_prefix_of(outline.route(lower))
+
+  if outline.span(upper).has(lower) { range_is_under(outline, upper, lower) }
+  if outline.route(upper).is_prefix_of(outline.route(lower)) {
+    under_is_in_range(outline, upper, lower)
+  }
+}
+
 pub fn Outline.from_bytes(take bytes: List<u8>) -> Outline? {
   claim if result is some(outline) { outline.bytes == old bytes }
 
@@ -125,9 +177,15 @@ pub fn Outline.end(self, branch: Branch) -> Size {
   field(@bytes, branch, end_field)
 }
 
-fn Outline.parent(self, branch: Branch) -> Branch { field(@bytes, branch, parent_field) }
+fn Outline.parent(self, branch: Branch) -> Branch {
+  require branch < @size()
+
+  field(@bytes, branch, parent_field)
+}
 
 fn Outline.name(self, branch: Branch) -> [u8] {
+  claim result == if branch == root { [] } else { @name_of(branch) }
+
   if branch == root { return [] }
   at = Int(branch) * record_size + name_end_field
   @bytes[Int(@bytes.load_le64(at - record_size))..Int(@bytes.load_le64(at))]
@@ -162,17 +220,34 @@ pub fn Outline.depths(self) -> List<Size> {
 }
 
 pub fn Outline.find(self, path: Str) -> Branch? {
+  claim if result is some(found) { @is_named(found, path.bytes) }
+
   var branch: Branch = root
-  for name in try names_in(path) { branch = try @child(branch, name) }
+  names = try names_in(path)
+  for depth, name in names {
+    invariant branch < @count() and @route(branch) == as_route(names[..depth])
+
+    branch = try @child(branch, name)
+    prove as_route(names[..depth + 1]) == as_route(names[..depth]) + [name.bytes]
+    proof parent_is_above(self, branch)
+  }
+
+  prove names[..names.size] == names
   branch
 }
 
 const few_children = 24
 
 fn Outline.child(self, parent: Branch, name: [u8]) -> Branch? {
+  claim if result is some(child) and name.size > 0 {
+    0 < child < @count() and @parent_of(child) == parent and @name_of(child) == name
+  }
+
   // Most branches have few children, and those are quicker to go through than to search for.
   var next = Int(parent) + 1
   for _ in 0..few_children {
+    invariant next > parent and (parent >= @count() or are_children(@bytes, parent, next))
+
     if next == @end(parent) { return none }
     if @name(Branch(next)) == name { return Branch(next) }
     next = @end(Branch(next))
@@ -210,6 +285,10 @@ pub fn is_path(path: Str) -> Bool {
 
 // Returns a path's names from the top down, or none if one of them is blank.
 fn names_in(path: Str) -> List<Str>? {
+  claim if result is some(names) {
+    every name in names { name.size > 0 }
+  }
+
   if unicode.trim(path) == root_path { return [] }
   var names = List<Str>()
   for name in path.split('/') { names.push(unicode.trim(name)) }

@@ -1,0 +1,83 @@
+// Why a branch's range and its path agree about what's under it.
+
+part of outline
+
+// Returns the child, from `next` on, whose range has a number that's under `branch`.
+spec fn child_toward(bytes: [u8], branch: Int, next: Int, lower: Int) -> Int {
+  claim if are_children(bytes, branch, next) and next <= lower < end_in(bytes, branch) {
+    next <= result <= lower < end_in(bytes, result) <= end_in(bytes, branch)
+      and bytes.le32(result * record_size + parent_field) is some(parent)
+      and parent == branch
+  }
+
+  decreases lower - next
+
+  if next < end_in(bytes, next) <= lower {
+    child_toward(bytes, branch, end_in(bytes, next), lower)
+  } else {
+    next
+  }
+}
+
+proof fn range_is_under(outline: Outline, upper: Int, lower: Int) {
+  require 0 <= upper <= lower < end_in(outline.bytes, upper), upper < outline.count()
+
+  spec parent = outline.parent_of(lower)
+  claim outline.route(upper).is_prefix_of(outline.route(lower))
+  claim upper == lower
+    or (upper <= parent < lower and end_in(outline.bytes, lower) <= end_in(outline.bytes, parent))
+
+  decreases lower - upper
+
+  prove is_divided(outline.bytes, upper)
+  if upper < lower {
+    child = child_toward(outline.bytes, upper, upper + 1, lower)
+    prove outline.route(child) == outline.route(upper) + [outline.name_of(child)]
+    range_is_under(outline, child, lower)
+  }
+}
+
+proof fn parent_is_above(outline: Outline, branch: Int) {
+  require 0 < branch < outline.count()
+
+  spec parent = outline.parent_of(branch)
+  claim parent < branch < end_in(outline.bytes, branch) <= end_in(outline.bytes, parent)
+  claim outline.route(branch) == outline.route(parent) + [outline.name_of(branch)]
+
+  prove is_divided(outline.bytes, branch)
+  range_is_under(outline, root, branch)
+}
+
+proof fn routes_differ(outline: Outline, a: Int, b: Int) {
+  require outline.has_no_twins(), 0 <= a < outline.count(), 0 <= b < outline.count()
+  require outline.route(a) == outline.route(b)
+  claim a == b
+  decreases a
+
+  if a > 0 { parent_is_above(outline, a) }
+  if b > 0 { parent_is_above(outline, b) }
+  if a > 0 and b > 0 {
+    last = outline.route(a).size - 1
+    prove outline.route(outline.parent_of(a)) == outline.route(a)[..last]
+      and outline.route(outline.parent_of(b)) == outline.route(b)[..last]
+    prove outline.name_of(a) == outline.route(a)[last]
+      and outline.name_of(b) == outline.route(b)[last]
+    routes_differ(outline, outline.parent_of(a), outline.parent_of(b))
+  }
+}
+
+proof fn under_is_in_range(outline: Outline, upper: Int, lower: Int) {
+  require outline.has_no_twins(), 0 <= upper < outline.count(), 0 <= lower < outline.count()
+  require outline.route(upper).is_prefix_of(outline.route(lower))
+  claim upper <= lower < end_in(outline.bytes, lower) <= end_in(outline.bytes, upper)
+  decreases lower
+
+  prove is_divided(outline.bytes, lower)
+
+  if outline.route(upper).size == outline.route(lower).size {
+    routes_differ(outline, upper, lower)
+  } else {
+    parent_is_above(outline, lower)
+    under_is_in_range(outline, upper, outline.parent_of(lower))
+  }
+}
