@@ -57,6 +57,40 @@ pub spec fn Budget.sum(self, crossing: Crossing, measure: Measure) -> Int {
   )
 }
 
+// Those are just the lines whose two paths begin with the branches' own.
+pub proof fn sums_follow_paths(
+  budget: Budget,
+  department: Branch,
+  purpose: Branch,
+  measure: Measure,
+) {
+  spec departments = budget.departments
+  spec purposes = budget.purposes
+
+  require departments.has_no_twins(), department < departments.count()
+  require purposes.has_no_twins(), purpose < purposes.count()
+  require every point in budget.saved.points {
+    0 <= point.position < departments.count() and 0 <= point.value < purposes.count()
+  }
+
+  claim budget.sum(Crossing { department: :whole(department), purpose: :whole(purpose) }, measure)
+    == budget.saved.points.sum(point => {
+      is_under = departments.route(department).is_prefix_of(departments.route(point.position))
+        and purposes.route(purpose).is_prefix_of(purposes.route(point.value))
+      if is_under { point.of(measure) } else { 0 }
+    })
+
+  prove every point in budget.saved.points {
+    departments.span(department).has(point.position)
+        == departments.route(department).is_prefix_of(departments.route(point.position))
+      and purposes.span(purpose).has(point.value)
+        == purposes.route(purpose).is_prefix_of(purposes.route(point.value))
+  } by {
+    outline.ranges_follow_paths(departments, department, Branch(point.position))
+    outline.ranges_follow_paths(purposes, purpose, Branch(point.value))
+  }
+}
+
 pub spec fn Budget.comes_to(self, crossing: Crossing, total: Total) -> Bool {
   total.amount.units == @sum(crossing, :weight) and total.lines == @sum(crossing, :count)
 }
@@ -86,6 +120,11 @@ pub UnknownBranch is Shown {
 }
 
 pub fn Index.find(self, department: Str, purpose: Str) -> Crossing {
+  claim if succeeds {
+    (result.department is :whole(branch) and @departments.is_named(branch, department.bytes))
+      and (result.purpose is :whole(other) and @purposes.is_named(other, purpose.bytes))
+  }
+
   Crossing {
     department: @find_scope(:department, department),
     purpose: @find_scope(:purpose, purpose),

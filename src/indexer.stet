@@ -7,6 +7,7 @@ import ./index { Budget, Total }
 import ./index_file
 import ./ledger { Ledger, lines_in }
 import ./outline { Branch, Outline }
+import ./rows
 import ./run { Group, Line, Run, with_purpose }
 import ./spellings { Spelling, Spellings }
 import ./store { Saved }
@@ -33,6 +34,21 @@ pub fn build(take parts: List<Ledger>) -> Built {
   claim result.budget.saved.points == points_in(result.numbered)
   claim result.numbered.size == old parts.size
     and every at, part in old parts { result.numbered[at].lines == part.kept() }
+
+  // Each point is at the branches that its line's paths name.
+  claim result.budget.departments.has_no_twins() and result.budget.purposes.has_no_twins()
+  claim every point in result.budget.saved.points {
+    0 <= point.position < result.budget.departments.count()
+      and 0 <= point.value < result.budget.purposes.count()
+  }
+
+  claim every at, part in old parts {
+    are_named(
+      result.numbered[at].department_of,
+      result.budget.departments,
+      part.departments.written,
+    ) and are_named(result.numbered[at].purpose_of, result.budget.purposes, part.purposes.written)
+  }
 
   parts.parallel_each((number, edit part) => {
     invariant every done in 0..number { is_packed(parts[done], (old parts)[done]) }
@@ -311,22 +327,34 @@ fn outline_of(
   parts: [Ledger],
   paths_in: fn(Ledger) -> read Spellings,
 ) -> (Outline, List<List<Branch>>) {
-  claim result.1.size == parts.size
-  claim every number, part in parts { result.1[number].size == paths_in(part).written.size }
+  claim result.0.has_no_twins() and result.1.size == parts.size
+  claim every number, part in parts {
+    are_named(result.1[number], result.0, paths_in(part).written)
+  }
 
   // The parts have mostly the same paths.
-  var paths = Spellings()
-  var numbers = List<List<Spelling>>()
+  var paths = Spellings(), numbers = List<List<Spelling>>()
   for number, part in parts {
     invariant numbers.size == number
-    invariant every done in 0..number { numbers[done].size == paths_in(parts[done]).written.size }
+    invariant every done in 0..number {
+      written = paths_in(parts[done]).written
+      numbers[done].size == written.size
+        and every at, cell in written { paths.spells(numbers[done][at], cell) }
+    }
 
     numbers.push(paths.add_all(paths_in(part)))
   }
 
   (whole, branches) =
     outline.from_paths(List.filled_by(paths.size(), at => paths.text(Spelling(at))))
+  prove are_named(branches, whole, paths.written)
   (whole, numbers.map(part => part.map(spelling => branches[spelling])))
+}
+
+// Whether each branch is the one that its cell's path names.
+pub spec fn are_named(branches: [Branch], within: Outline, cells: [List<u8>]) -> Bool {
+  branches.size == cells.size
+    and every at, branch in branches { within.is_named(branch, rows.unquoted(cells[at])) }
 }
 
 // Returns the purposes that have lines of their own.

@@ -145,23 +145,70 @@ pub fn Outline.from_bytes(take bytes: List<u8>) -> Outline? {
 
 // Takes each branch's parent and name, in preorder.
 pub fn Outline.from_branches(branches: [(Branch, Str)]) -> Outline {
+  claim result.count() == branches.size
+  claim every branch in 1..branches.size {
+    result.parent_of(branch) == branches[branch].0
+      and result.name_of(branch) == branches[branch].1.bytes
+  }
+
   var ends = List.filled_by(branches.size, branch => u32(branch + 1))
   for branch, (parent, _) in reverse branches { ends[parent] = max(ends[parent], ends[branch]) }
+  if ends[root] != branches.size { panic("every branch is under the root") }
 
   var sorted = List.filled_by(branches.size, branch => Branch(branch))
   sorted.sort_by_int(branch => branches[branch].0)
 
   var bytes = List<u8>(), name_end = branches.size * record_size
   for branch, (parent, name) in branches {
+    invariant bytes.size == branch * record_size and name_end == names_end(branches, branch)
+    invariant branch == 0 or end_in(bytes, root) == branches.size
+    invariant every done in 0..branch { has_record(bytes, branches, done) }
+
     name_end += name.size
-    for number in [ends[branch], parent, sorted[branch]] { bytes.put_le32(number) }
-    bytes.put_le64(u64(name_end))
+    put_record(edit bytes, ends[branch], parent, sorted[branch], name_end)
   }
 
-  for (_, name) in branches { bytes.extend(name) }
+  spec records = bytes
+  for branch, (_, name) in branches {
+    invariant records.is_prefix_of(bytes) and bytes.size == names_end(branches, branch)
+    invariant every done in 0..branch {
+      appears_at(bytes, branches[done].1.bytes, names_end(branches, done))
+    }
+
+    bytes.extend(name)
+  }
+
+  prove every branch in 0..branches.size { has_record(bytes, branches, branch) }
 
   // allow(slow-guard): the numbering is checked once in a build.
-  Outline { bytes }
+  outline = Outline { bytes }
+  prove every branch in 1..branches.size {
+    outline.name_of(branch) == branches[branch].1.bytes
+  } by {
+    prove has_record(outline.bytes, branches, branch - 1)
+      and has_record(outline.bytes, branches, branch)
+    prove appears_at(outline.bytes, branches[branch].1.bytes, names_end(branches, branch))
+  }
+
+  outline
+}
+
+inline fn put_record(
+  edit bytes: List<u8>,
+  end: u32,
+  parent: Branch,
+  sorted: Branch,
+  name_end: Int,
+) {
+  spec at = old bytes.size
+  claim (old bytes).is_prefix_of(bytes) and bytes.size == at + record_size
+  claim bytes.load_le32(at + end_field) == end and bytes.load_le32(at + parent_field) == parent
+  claim bytes.load_le64(at + name_end_field) == name_end
+
+  bytes.put_le32(end)
+  bytes.put_le32(parent)
+  bytes.put_le32(sorted)
+  bytes.put_le64(u64(name_end))
 }
 
 pub fn Outline.size(self) -> Size {
@@ -297,26 +344,108 @@ fn names_in(path: Str) -> List<Str>? {
 
 // Returns the outline that the paths spell out, and the branch that each of them names.
 pub fn from_paths(paths: [Text]) -> (Outline, List<Branch>) {
+  claim result.0.has_no_twins()
+  claim result.1.size == paths.size
+    and every at, path in paths { result.0.is_named(result.1[at], path.bytes) }
+
   // Sorting the paths, name by name, puts their branches in preorder.
   routes = paths.map(path => names_in(path) else panic("a path has no blank names"))
   var sorted = List.filled_by(paths.size, at => (sort_key(routes[at]), at))
+  spec unsorted = sorted
   sorted.sort_by(((key, _)) => key[..])
-
-  var branches: List<(Branch, Str)> = [(root, "")], named = List.filled(paths.size, Branch(root))
-  var ancestors: List<Branch> = [root], previous: [Str] = []
-  for (_, at) in sorted {
-    names = routes[at]
-    shared = names.common_prefix(previous).size
-    ancestors.truncate(shared + 1)
-    for name in names[shared..] {
-      branches.push((ancestors[ancestors.size - 1], name))
-      ancestors.push(Branch(branches.size - 1))
-    }
-
-    (named[at], previous) = (ancestors[names.size], names)
+  prove every at in 0..paths.size {
+    any place in 0..sorted.size { sorted[place].1 == at }
+  } by {
+    prove sorted.has(unsorted[at])
   }
 
-  (Outline.from_branches(branches), named)
+  var draft = Draft {}, named = List.filled(paths.size, Branch(root))
+  for place, (_, at) in sorted {
+    invariant named.size == paths.size and draft.is_tree()
+    invariant every done in 0..place {
+      0 <= sorted[done].1 < paths.size
+        and draft.routes.get(named[sorted[done].1]) == as_route(routes[sorted[done].1])
+    }
+
+    named[at] = draft.add(routes[at])
+  }
+
+  outline = Outline.from_branches(draft.branches)
+  proof draft_is_saved(draft, outline, draft.branches.size)
+  prove every at in 0..paths.size { draft.routes.get(named[at]) == as_route(routes[at]) }
+  (outline, named)
+}
+
+// The branches so far, each with its parent and name. `ancestors` leads from the root to the last.
+type Draft {
+  branches: List<(Branch, Str)> = [(root, "")],
+  ancestors: List<Branch> = [root],
+  routes: ProofOnly<List<List<List<u8>>>> = proof_only([[]]),
+}
+
+// Adds the branches that a path needs, and returns the one that it names.
+fn Draft.add(edit self, names: [Str]) -> Branch {
+  from names
+  proved require @is_tree()
+  claim @is_tree()
+    and (old @routes).is_prefix_of(@routes)
+    and @routes.get(result) == as_route(names)
+
+  var shared: Size = 0
+  while shared < min(names.size, @ancestors.size - 1)
+      and @branches[@ancestors[shared + 1]].1 == names[shared] {
+    invariant shared <= names.size
+      and shared < @ancestors.size
+      and @routes[@ancestors[shared]] == as_route(names[..shared])
+
+    prove as_route(names[..shared + 1]) == as_route(names[..shared]) + [names[shared].bytes]
+    shared += 1
+  }
+
+  if shared + 1 < @ancestors.size
+      and not @branches[@ancestors[shared + 1]].1.bytes.less(names[shared].bytes) {
+    panic("the paths are sorted")
+  }
+
+  for depth in shared..names.size {
+    invariant @is_tree() and (old @routes).is_prefix_of(@routes)
+    invariant depth < @ancestors.size and @routes[@ancestors[depth]] == as_route(names[..depth])
+    invariant depth + 1 == @ancestors.size or (depth == shared and identical(self, old self))
+
+    @add_child(depth, names[depth])
+    prove as_route(names[..depth + 1]) == as_route(names[..depth]) + [names[depth].bytes]
+  }
+
+  prove names[..names.size] == names
+  @ancestors[names.size]
+}
+
+// Gives the ancestor at this depth a new last child.
+fn Draft.add_child(edit self, depth: Size, name: Str) {
+  from name
+  proved require @is_tree() and depth < @ancestors.size
+  proved require depth + 1 == @ancestors.size
+    or @branches[@ancestors[depth + 1]].1.bytes.less(name.bytes)
+  claim @is_tree() and (old @routes).is_prefix_of(@routes) and @ancestors.size == depth + 2
+  claim @routes[@ancestors[depth + 1]] == (old @routes)[(old @ancestors)[depth]] + [name.bytes]
+
+  parent = @ancestors[depth]
+  prove every earlier in 1..@branches.size {
+    if @branches[earlier].0 == parent { @branches[earlier].1.bytes.less(name.bytes) }
+  } by {
+    if depth + 1 < @ancestors.size {
+      less_is_transitive(
+        @branches[earlier].1.bytes,
+        @branches[@ancestors[depth + 1]].1.bytes,
+        name.bytes,
+      )
+    }
+  }
+
+  @ancestors.truncate(depth + 1)
+  @ancestors.push(Branch(@branches.size))
+  @branches.push((parent, name))
+  @routes = proof_only(@routes + [@routes[parent] + [name.bytes]])
 }
 
 // Keys are in the same order as lists of names, and are quicker to compare. Each name ends in a

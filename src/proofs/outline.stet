@@ -81,3 +81,68 @@ proof fn under_is_in_range(outline: Outline, upper: Int, lower: Int) {
     under_is_in_range(outline, upper, outline.parent_of(lower))
   }
 }
+
+// Where the names of the first few branches end among an outline's bytes.
+spec fn names_end(branches: [(Branch, Str)], few: Int) -> Int {
+  decreases few
+
+  (_, name) = branches.get(few - 1) else return branches.size * record_size
+  names_end(branches, few - 1) + name.size
+}
+
+spec fn has_record(bytes: [u8], branches: [(Branch, Str)], branch: Int) -> Bool {
+  at = branch * record_size
+  0 <= branch < branches.size
+    and at + record_size <= bytes.size
+    and bytes.load_le32(at + parent_field) == branches[branch].0
+    and bytes.load_le64(at + name_end_field) == names_end(branches, branch + 1)
+}
+
+// Whether `routes` has each branch's names, siblings are in order of their names, and each of the
+// `ancestors` is the last child of the one before.
+spec fn Draft.is_tree(self) -> Bool {
+  size = @branches.size
+  size > 0
+    and @routes.size == size
+    and @routes[root].size == 0
+    and (every branch in 1..size {
+      @branches[branch].0 < branch
+        and @routes[branch] == @routes[@branches[branch].0] + [@branches[branch].1.bytes]
+    })
+    and (every later in 1..size {
+      every earlier in 1..later {
+        @branches[earlier].0 != @branches[later].0
+          or @branches[earlier].1.bytes.less(@branches[later].1.bytes)
+      }
+    })
+    and @ancestors.first() == root
+    and @ancestors[@ancestors.size - 1] == size - 1
+    and (every ancestor in @ancestors { ancestor < size })
+    and (every later in 0..@ancestors.size {
+      every earlier in 0..later { @ancestors[earlier] < @ancestors[later] }
+    })
+    and every depth in 1..@ancestors.size {
+      @branches[@ancestors[depth]].0 == @ancestors[depth - 1]
+        and every later in Int(@ancestors[depth]) + 1..size {
+          @branches[later].0 != @ancestors[depth - 1]
+        }
+    }
+}
+
+proof fn less_is_transitive(a: [u8], b: [u8], c: [u8]) {
+  claim if a.less(b) and b.less(c) { a.less(c) }
+}
+
+proof fn draft_is_saved(draft: Draft, outline: Outline, few: Int) {
+  require draft.is_tree(), outline.count() == draft.branches.size, 0 <= few <= draft.branches.size
+  require every branch in 1..draft.branches.size {
+    outline.parent_of(branch) == draft.branches[branch].0
+      and outline.name_of(branch) == draft.branches[branch].1.bytes
+  }
+
+  claim outline.has_no_twins()
+  claim every branch in 0..few { outline.route(branch) == draft.routes[branch] }
+  decreases few
+
+  if few > 0 { draft_is_saved(draft, outline, few - 1) }
+}
