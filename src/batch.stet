@@ -4,11 +4,13 @@
 // then totaled a purpose at a time, which reads each part of the tree once, and each crossing once
 // however often it's asked for. The answers are printed as they're written out.
 
+part proofs/batch
+
 import cores
 import csv
 import parallel
 import ./digits
-import ./index { Index, Scope, Total, Tree, UnknownBranch }
+import ./index { Budget, Crossing, Index, Scope, Total, Tree, UnknownBranch }
 import ./money
 import ./outline { Branch, Outline }
 import ./sheet { Sheet, Stretch }
@@ -86,13 +88,21 @@ data Sorted { starts: List<Size>, departments: List<Branch> }
 
 // A counting sort.
 fn Questions.sorted(self, purpose_count: Size) -> Sorted {
-  purposes = @purpose_branches()
-  var starts = List.filled(purpose_count + 1, Size(0))
-  for purpose in purposes { starts[Int(purpose) + 1] += 1 }
-  for purpose in 1..starts.size { starts[purpose] += starts[purpose - 1] }
+  claim result.has_starts(purpose_count) and result.has_questions(self)
 
+  purposes = @purpose_branches()
+  starts = starts_of(purposes, purpose_count)
   var departments = List.filled(purposes.size, Branch(0)), places = copy starts
   for at, purpose in purposes {
+    invariant are_places(places, starts, purposes, at) and departments.size == purposes.size
+    invariant every done in 0..at {
+      place = place_of(purposes, starts, done)
+      starts[purposes[done]] <= place < min(places[purposes[done]], starts[Int(purposes[done]) + 1])
+        and @asked[done].department < @departments.branches.size
+        and departments.get(place) == @departments.branches[@asked[done].department]
+    }
+
+    proof times_grow(purposes, at + 1, purposes.size, purpose)
     departments[places[purpose]] = @departments.branches[@asked[at].department]
     places[purpose] += 1
   }
@@ -100,23 +110,109 @@ fn Questions.sorted(self, purpose_count: Size) -> Sorted {
   Sorted { starts, departments }
 }
 
+fn starts_of(purposes: [Branch], purpose_count: Size) -> List<Size> {
+  claim are_starts(result, purpose_count) and every purpose in purposes { purpose < purpose_count }
+  claim every purpose in 0..purpose_count {
+    result[purpose + 1] == result[purpose] + times(purposes, purposes.size, purpose)
+  }
+
+  var starts = List.filled(purpose_count + 1, Size(0))
+  for at, purpose in purposes {
+    invariant starts.size == purpose_count + 1 and starts[0] == 0
+    invariant every done in 0..at { purposes[done] < purpose_count }
+    invariant every other in 0..purpose_count { starts[other + 1] == times(purposes, at, other) }
+
+    starts[Int(purpose) + 1] += 1
+  }
+
+  for purpose in 1..starts.size {
+    invariant starts.size == purpose_count + 1 and are_starts(starts[..purpose], purpose - 1)
+    invariant every other in 0..purpose_count {
+      starts[other + 1]
+        == times(purposes, purposes.size, other)
+          + if other + 1 < purpose { starts[other] } else { 0 }
+    }
+
+    starts[purpose] += starts[purpose - 1]
+  }
+
+  starts
+}
+
 // Takes the answers in the order that `sorted` put the questions in.
 fn Questions.set_answers(edit self, starts: [Size], answers: [u32]) {
+  claim @asks_the_same(old self)
+  claim every at, question in @asked {
+    answers.get(place_of((old self).purposes_asked(), starts, at)) == question.answer
+  }
+
   var places = copy starts
-  for at, purpose in @purpose_branches() {
+  purposes = @purpose_branches()
+  for at, purpose in purposes {
+    invariant are_places(places, starts, purposes, at) and @asks_the_same(old self)
+    invariant every done in 0..at {
+      answers.get(place_of(purposes, starts, done)) == @asked[done].answer
+    }
+
     @asked[at].answer = answers[places[purpose]]
     places[purpose] += 1
   }
 }
 
 fn Questions.purpose_branches(self) -> List<Branch> {
+  claim result == @purposes_asked()
+
   @asked.map(question => @purposes.branches[question.purpose])
 }
 
 // All of a file's questions, and the totals for each purpose.
 pub type Answers { parts: List<Questions>, totals: List<List<Total>> }
 
+// Whether each question leads to the true total of the crossing that it asks about.
+spec fn Questions.are_answered(self, totals: [List<Total>], budget: Budget) -> Bool {
+  every question in @asked {
+    purpose = @purposes.branches.get(question.purpose) else 0
+    department = @departments.branches.get(question.department) else 0
+    is_answer(totals.get(purpose) else [], question.answer, department, purpose, budget)
+  }
+}
+
+spec fn is_answer(
+  totals: [Total],
+  answer: Int,
+  department: Branch,
+  purpose: Branch,
+  budget: Budget,
+) -> Bool {
+  0 <= answer < totals.size
+    and budget.comes_to(
+      Crossing { department: :whole(department), purpose: :whole(purpose) },
+      totals[answer],
+    )
+}
+
+spec fn Questions.asks_the_same(self, other: Questions) -> Bool {
+  identical(@departments, other.departments)
+    and identical(@purposes, other.purposes)
+    and @asked.size == other.asked.size
+    and every at, question in @asked {
+      question.department == other.asked[at].department
+        and question.purpose == other.asked[at].purpose
+    }
+}
+
 pub fn Answers.new(index: Index, take parts: List<Questions>) -> Answers {
+  claim if succeeds {
+    result.parts.size == old parts.size
+      and every at, part in result.parts { part.asks_the_same((old parts)[at]) }
+  }
+
+  claim every budget: Budget {
+    if succeeds and index.is_of(budget) {
+      every part in result.parts { part.are_answered(result.totals, budget) }
+    }
+  }
+
   purpose_count = index.outline(:purpose).size()
   var sorted = parallel.map(parts, part => part.sorted(purpose_count))
   counts: List<Size> = List.filled_by(purpose_count, purpose => {
@@ -126,27 +222,104 @@ pub fn Answers.new(index: Index, take parts: List<Questions>) -> Answers {
   loaded = index.loaded_for(counts.count(count => count > 0))
   quickest: read Index = if loaded is some(in_memory) { in_memory } else { index }
   spans = share_out(counts, index.outline(:department).size())
-  var shares = cores.map(spans, purposes => total_each(quickest, purposes, sorted))
+  shares = total_all(quickest, spans, sorted)
+  prove every budget: Budget {
+    every number, part in sorted {
+      if index.is_of(budget) {
+        part.is_answered(
+          Span { start: 0, end: purpose_count },
+          answers_in(shares, number),
+          totals_in(shares),
+          budget,
+        )
+      }
+    }
+  } by {
+    shares_join(shares, spans, shares.size, number, part, purpose_count, budget)
+    prove shares[..shares.size] == shares
+  }
 
   // The departments have done their job, so their lists are reused for the answers.
+  spec asked = sorted
   sorted.parallel_each((number, edit part) => {
-    part.departments.clear()
-    for share in shares { part.departments.extend(share.answers[number]) }
+    invariant every done in 0..number {
+      sorted[done].starts == asked[done].starts
+        and sorted[done].departments == answers_in(shares, done)
+    }
+
+    invariant every later in number..sorted.size { identical(sorted[later], asked[later]) }
+
+    join_answers(shares, number, edit part.departments)
   })
 
-  var totals = List<List<Total>>()
-  for share in take shares { totals.append(take share.totals) }
-  parts.parallel_each(
-    (number, edit part) => part.set_answers(sorted[number].starts, sorted[number].departments)
-  )
+  spec all = shares
+  totals = join_totals(shares)
+  parts.parallel_each((number, edit part) => {
+    invariant every done in 0..number {
+      parts[done].asks_the_same((old parts)[done])
+        and parts[done].has_answers(asked[done], answers_in(all, done))
+    }
+
+    invariant every later in number..parts.size { identical(parts[later], (old parts)[later]) }
+
+    part.set_answers(sorted[number].starts, sorted[number].departments)
+  })
+
+  prove every budget: Budget {
+    every number in 0..parts.size {
+      if index.is_of(budget) { parts[number].are_answered(totals, budget) }
+    }
+  } by {
+    answers_are_found(
+      (old parts)[number],
+      parts[number],
+      asked[number],
+      answers_in(all, number),
+      totals,
+      budget,
+    )
+  }
+
   Answers { parts, totals }
+}
+
+fn join_answers(shares: [Share], number: Size, edit answers: List<u32>) {
+  claim answers == answers_in(shares, number)
+
+  answers.clear()
+  for at, share in shares {
+    invariant answers == answers_in(shares[..at], number)
+
+    answers.extend(share.answers[number])
+    prove shares[..at + 1] == shares[..at] + [share]
+  }
+}
+
+fn join_totals(take shares: List<Share>) -> List<List<Total>> {
+  claim result == totals_in(old shares)
+
+  var totals = List<List<Total>>()
+  for at, share in take shares {
+    invariant totals == totals_in((old shares)[..at])
+
+    prove (old shares)[..at + 1] == (old shares)[..at] + [share]
+    totals.append(take share.totals)
+  }
+
+  totals
 }
 
 // Cuts the purposes into spans for the cores to take. A span needs a table of all the departments,
 // so it has at least as many questions as that.
 fn share_out(counts: [Size], department_count: Size) -> List<Span> {
+  claim lead_to(result, counts.size)
+
   var spans = List<Span>(), start: Size = 0, questions = 0
   for purpose, count in counts {
+    invariant lead_to(spans, start)
+      and start <= purpose
+      and (purpose < counts.size or start == purpose)
+
     questions += count
     if questions >= max(department_count, 4096) or purpose == counts.size - 1 {
       spans.push(Span { start, end: purpose + 1 })
@@ -161,33 +334,136 @@ fn share_out(counts: [Size], department_count: Size) -> List<Span> {
 // question, in sorted order.
 data Share { totals: List<List<Total>> = [], answers: List<List<u32>> }
 
+fn total_all(index: Index, spans: [Span], parts: [Sorted]) -> List<Share> {
+  claim every budget: Budget {
+    if succeeds and index.is_of(budget) {
+      result.size == spans.size
+        and every at, purposes in spans { result[at].is_for(purposes, parts, budget) }
+    }
+  }
+
+  cores.map(spans, purposes => total_each(index, purposes, parts))
+}
+
 fn total_each(index: Index, purposes: Span, parts: [Sorted]) -> Share {
-  var share = Share { answers: List.filled(parts.size, []) }, distinct = List<Branch>()
+  claim every budget: Budget {
+    if succeeds and index.is_of(budget) { result.is_for(purposes, parts, budget) }
+  }
 
-  // This counts from 1, and is 0 for a department that hasn't come up for this purpose.
-  var numbers = List.filled(index.outline(:department).size(), u32(0))
+  var share = Share { answers: List.filled(parts.size, []) }
+  var distinct = Distinct { numbers: List.filled(index.outline(:department).size(), u32(0)) }
   for purpose in purposes.start..purposes.end {
-    for number, part in parts {
-      edit answers = share.answers[number]
-      for department in part.departments[part.starts[purpose]..part.starts[purpose + 1]] {
-        if numbers[department] == 0 {
-          distinct.push(department)
-          numbers[department] = u32(distinct.size)
+    invariant share.answers.size == parts.size and distinct.is_numbered()
+    invariant every budget: Budget {
+      if index.is_of(budget) {
+        every number, part in parts {
+          part.is_answered(
+            Span { start: purposes.start, end: purpose },
+            share.answers[number],
+            share.totals,
+            budget,
+          )
         }
-
-        answers.push(numbers[department] - 1)
       }
     }
 
-    scopes = distinct.map(department => Scope.whole(department))
+    spec before = share
+    distinct.clear()
+    for number, part in parts {
+      invariant share.answers.size == parts.size
+        and distinct.is_numbered()
+        and share.totals == before.totals
+      invariant every done in 0..number {
+        are_places_in(
+          distinct.departments,
+          parts[done].asked_for(purpose),
+          before.answers[done],
+          share.answers[done],
+        )
+      }
+
+      invariant every done in 0..number { parts[done].has_range(purpose) }
+      invariant every later in number..parts.size { share.answers[later] == before.answers[later] }
+
+      distinct.add(
+        part.departments[part.starts[purpose]..part.starts[purpose + 1]],
+        edit share.answers[number],
+      )
+    }
+
+    scopes = distinct.departments.map(department => Scope.whole(department))
     share.totals.push(
       if scopes.is_empty() { [] } else { index.totals(:whole(Branch(purpose)), scopes) }
     )
-    for department in distinct { numbers[department] = 0 }
-    distinct.clear()
+    spec totals = share.totals[before.totals.size]
+    prove share.totals == before.totals + [totals]
+    prove every budget: Budget {
+      every number, part in parts {
+        if index.is_of(budget) {
+          part.is_answered(
+            Span { start: purposes.start, end: purpose + 1 },
+            share.answers[number],
+            before.totals + [totals],
+            budget,
+          )
+        }
+      }
+    } by {
+      spec added = share.answers[number][before.answers[number].size..]
+      prove share.answers[number] == before.answers[number] + added
+      prove part.is_answered(Span { start: purpose, end: purpose + 1 }, added, [totals], budget)
+      answers_join(
+        part,
+        Span { start: purposes.start, end: purpose },
+        Span { start: purpose, end: purpose + 1 },
+        before.answers[number],
+        added,
+        before.totals,
+        [totals],
+        budget,
+      )
+    }
   }
 
   share
+}
+
+// The departments that have come up for one purpose. `numbers` has each one's place among them,
+// counting from 1, and 0 for any other.
+type Distinct { departments: List<Branch> = [], numbers: List<u32> }
+
+// Adds the place of each of these departments to `places`.
+inline fn Distinct.add(edit self, departments: [Branch], edit places: List<u32>) {
+  proved require @is_numbered()
+  claim @is_numbered() and (old @departments).is_prefix_of(@departments)
+  claim are_places_in(@departments, departments, old places, places)
+
+  for at, department in departments {
+    invariant @is_numbered() and (old @departments).is_prefix_of(@departments)
+    invariant are_places_in(@departments, departments[..at], old places, places)
+
+    if @numbers[department] == 0 {
+      @departments.push(department)
+      @numbers[department] = u32(@departments.size)
+    }
+
+    places.push(@numbers[department] - 1)
+  }
+}
+
+inline fn Distinct.clear(edit self) {
+  proved require @is_numbered()
+  claim @is_numbered() and @departments.size == 0
+
+  for at, department in @departments {
+    invariant every other, number in @numbers {
+      number == 0 or (number > at and @departments.get(number - 1) == other)
+    }
+
+    @numbers[department] = 0
+  }
+
+  @departments.clear()
 }
 
 // The cores write out this many answers at a time.

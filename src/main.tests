@@ -244,6 +244,27 @@ test "many totals at once, in the order asked" with scenarios {
   })
 }
 
+test "each of many totals agrees with a scan" (lines: List<BudgetLine>) with scenarios {
+  var asked = List<(Text, Text)>()
+  for at, line in lines.first_items(8) {
+    other = lines[lines.size - 1 - at]
+    asked.push(
+      (path_of(line.department.first_items(at % 4)), path_of(other.purpose.first_items(2)))
+    )
+  }
+
+  asked.extend(asked.reversed())
+  with_sample(() => {
+    _ = output("build - -o city", csv_of(lines))
+    questions = asked.map(((department, purpose)) => "{department},{purpose}\n").join("")
+    answers = csv.rows(output("totals city -", "department,purpose\n{questions}"), ',')[1..]
+    expect answers.map(row => (row[0], row[1])) == asked
+    for row in answers {
+      expect (number_in(row[2]), number_in(row[3])) == model.scan(lines, row[0], row[1])
+    }
+  })
+}
+
 test "one unknown branch among many gives no totals" with scenarios {
   with_sample(() => {
     expect run_command("totals city -", "department,purpose\n/,/\nWorks,Fuel\n")
