@@ -2,6 +2,7 @@
 
 import ./ledger { Ledger }
 import ./money
+import ./rows { unquoted }
 import ./sheet { Sheet, Stretch }
 
 pub const columns: List<Text> = ["department", "purpose", "amount"]
@@ -9,6 +10,15 @@ pub const columns: List<Text> = ["department", "purpose", "amount"]
 pub fn add_stretch(edit ledger: Ledger, stretch: Stretch) -> Bool { ledger.add_stretch(stretch) }
 
 pub fn add_row(edit ledger: Ledger, sheet: Sheet) {
+  // A row is refused, or else becomes one line with its paths and its amount.
+  claim ledger.extends(old ledger, Int(succeeds))
+  claim if succeeds {
+    line = ledger.kept()[ledger.kept().size - 1]
+    unquoted(ledger.departments.written[line.department]) == sheet.cell(0).bytes
+      and unquoted(ledger.purposes.written[line.purpose]) == sheet.cell(1).bytes
+      and money.parse(sheet.cell(2))?.units == line.cents
+  }
+
   (department, purpose, written) = (sheet.cell(0), sheet.cell(1), sheet.cell(2))
   amount = money.parse(written) else fail sheet.bad_line(:bad_amount(written))
   ledger.add(department, purpose, amount) catch refusal {
