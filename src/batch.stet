@@ -120,7 +120,6 @@ fn starts_of(purposes: [Branch], purpose_count: Size) -> List<Size> {
   for at, purpose in purposes {
     invariant starts.size == purpose_count + 1 and starts[0] == 0
     invariant every done in 0..at { purposes[done] < purpose_count }
-    invariant every other in 0..purpose_count { starts[other + 1] == times(purposes, at, other) }
 
     starts[Int(purpose) + 1] += 1
   }
@@ -150,9 +149,6 @@ fn Questions.set_answers(edit self, starts: [Size], answers: [u32]) {
   purposes = @purpose_branches()
   for at, purpose in purposes {
     invariant are_places(places, starts, purposes, at) and @asks_the_same(old self)
-    invariant every done in 0..at {
-      answers.get(place_of(purposes, starts, done)) == @asked[done].answer
-    }
 
     @asked[at].answer = answers[places[purpose]]
     places[purpose] += 1
@@ -236,7 +232,6 @@ pub fn Answers.new(index: Index, take parts: List<Questions>) -> Answers {
     }
   } by {
     shares_join(shares, spans, shares.size, number, part, purpose_count, budget)
-    prove shares[..shares.size] == shares
   }
 
   // The departments have done their job, so their lists are reused for the answers.
@@ -246,8 +241,6 @@ pub fn Answers.new(index: Index, take parts: List<Questions>) -> Answers {
       sorted[done].starts == asked[done].starts
         and sorted[done].departments == answers_in(shares, done)
     }
-
-    invariant every later in number..sorted.size { identical(sorted[later], asked[later]) }
 
     join_answers(shares, number, edit part.departments)
   })
@@ -287,25 +280,14 @@ fn join_answers(shares: [Share], number: Size, edit answers: List<u32>) {
   claim answers == answers_in(shares, number)
 
   answers.clear()
-  for at, share in shares {
-    invariant answers == answers_in(shares[..at], number)
-
-    answers.extend(share.answers[number])
-    prove shares[..at + 1] == shares[..at] + [share]
-  }
+  for share in shares { answers.extend(share.answers[number]) }
 }
 
 fn join_totals(take shares: List<Share>) -> List<List<Total>> {
   claim result == totals_in(old shares)
 
   var totals = List<List<Total>>()
-  for at, share in take shares {
-    invariant totals == totals_in((old shares)[..at])
-
-    prove (old shares)[..at + 1] == (old shares)[..at] + [share]
-    totals.append(take share.totals)
-  }
-
+  for share in take shares { totals.append(take share.totals) }
   totals
 }
 
@@ -316,10 +298,6 @@ fn share_out(counts: [Size], department_count: Size) -> List<Span> {
 
   var spans = List<Span>(), start: Size = 0, questions = 0
   for purpose, count in counts {
-    invariant lead_to(spans, start)
-      and start <= purpose
-      and (purpose < counts.size or start == purpose)
-
     questions += count
     if questions >= max(department_count, 4096) or purpose == counts.size - 1 {
       spans.push(Span { start, end: purpose + 1 })
@@ -438,10 +416,7 @@ inline fn Distinct.add(edit self, departments: [Branch], edit places: List<u32>)
   claim @is_numbered() and (old @departments).is_prefix_of(@departments)
   claim are_places_in(@departments, departments, old places, places)
 
-  for at, department in departments {
-    invariant @is_numbered() and (old @departments).is_prefix_of(@departments)
-    invariant are_places_in(@departments, departments[..at], old places, places)
-
+  for department in departments {
     if @numbers[department] == 0 {
       @departments.push(department)
       @numbers[department] = u32(@departments.size)

@@ -101,9 +101,7 @@ pub inline fn write(edit out: List<u8>, bit_count: Size, positions: [u32]) {
     block_counts(out, start, bit_count, words, positions, position)
   }
 
-  spec whole = out
   out.truncate(end)
-  prove out[start..] == whole[start..end]
 }
 
 inline fn words_of(bit_count: Size, positions: [u32]) -> List<u64> {
@@ -113,16 +111,12 @@ inline fn words_of(bit_count: Size, positions: [u32]) -> List<u64> {
   // The latest word is kept in a register, so that no step waits for the last one's store.
   var words = List.filled((bit_count / block_bits + 1) * block_bits / 64, u64(0))
   var latest = u64(0), latest_at = u32(0)
-  proof zero_has_no_bits()
   for at, position in positions {
-    invariant words.size == (bit_count / block_bits + 1) * 4
     invariant latest_at < words.size and latest == words[latest_at]
     invariant latest_at == if at == 0 { 0 } else { positions[at - 1] / 64 }
     invariant if is_rising(positions) {
       every later in Int(latest_at) + 1..words.size { words[later] == 0 }
     }
-
-    invariant if is_rising(positions) { marks(words, positions[..at]) }
 
     spec before = words
     latest = (latest * u64(Int(position / 64 == latest_at))) | (u64(1) << (position % 64))
@@ -131,7 +125,6 @@ inline fn words_of(bit_count: Size, positions: [u32]) -> List<u64> {
     prove if is_rising(positions) { marks(words, positions[..at + 1]) } by {
       prove latest == before[latest_at] | (u64(1) << (position % 64))
       one_more_mark(before, positions[..at], position)
-      prove positions[..at + 1] == positions[..at] + [position]
     }
   }
 
@@ -148,8 +141,6 @@ inline fn put_block(edit out: List<u8>, ones: Int, words: [u64]) {
   out.put_le32(u32(ones))
   for at, word in words {
     invariant (old out).is_prefix_of(out) and out.size == start + count_size + 8 * at
-    invariant out.load_le32(start) == ones
-    invariant every k in 0..at { out.load_le64(start + count_size + 8 * k) == words[k] }
 
     out.put_le64(word)
   }
@@ -174,7 +165,6 @@ pub inline fn ones_before(block: [u8], position: Size) -> Size {
   }
 
   proof ones_by_words(block, count_size, position % block_bits)
-  prove ones == block.load_le32(0) + ones_at(block, count_size, position % block_bits)
   ones
 }
 

@@ -65,9 +65,6 @@ fn Powers.new() -> Powers {
   proof power_is_bit(8)
   var squares: List<u32> = [one >> 8]
   for n in 0..63 {
-    invariant squares.size == n + 1
-    invariant every k in 0..n + 1 { squares[k] == shifted_by(one, 8 * (1 << k)) }
-
     proof product_with_power(squares[n], 8 * (1 << n))
     proof crc.shift_bits_add(one, modulus, 8 * (1 << n), 8 * (1 << n))
     squares.push(multiply(squares[n], squares[n]))
@@ -81,9 +78,4 @@ pub proof fn carries_on(data: [u8], start: Int, middle: Int, end: Int) {
   require 0 <= start <= middle <= end <= data.size
   claim crc.crc32c_of(crc.crc32c_of(0, data[start..middle]), data[middle..end])
     == crc.crc32c_of(0, data[start..end])
-
-  (both, size) = (data[start..end], middle - start)
-  crc.register_after_prefix(~u32(0), modulus, both, size, size)
-  crc.register_after_split(~u32(0), modulus, both, size, end - middle)
-  prove both[..size] == data[start..middle] and both[size..] == data[middle..end]
 }

@@ -243,11 +243,6 @@ fn Index.split_departments(self, crossing: Crossing, scopes: [Scope]) -> List<Pa
   var parts = List<Part>()
   totals = @totals(crossing.purpose, scopes)
   for at, scope in scopes {
-    invariant every budget: Budget {
-      if @is_of(budget) { budget.has_parts(crossing, :department, scopes[..at], parts) }
-    }
-
-    prove scopes[..at + 1][..at] == scopes[..at]
     if totals[at].lines > 0 {
       parts.push(Part { crossing: crossing.narrowed(:department, scope), total: totals[at] })
     }
@@ -365,7 +360,5 @@ fn Scope.parts(self, within: Outline) -> List<Scope> {
   children = within.children(branch)
   var parts: List<Scope> = [:own_lines(branch)]
   parts.append(children.map(child => Scope.whole(child)))
-  prove parts.map(part => part.numbers(within))
-    == [outline.own_span(branch)] + children.map(child => within.span(child))
   parts
 }

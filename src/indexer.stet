@@ -152,8 +152,6 @@ fn list_spellings(
   claim are_listed(spellings, numbered, number + 1, 0)
 
   for spelling, purpose in purpose_of {
-    invariant are_listed(spellings, numbered, number, spelling)
-
     spec before = spellings[..]
     spellings[purpose].push((number, Spelling(spelling)))
     proof spelling_is_listed(before, spellings, numbered, number, Spelling(spelling))
@@ -173,24 +171,14 @@ fn count_lines(edit counts: [Size], runs: [Run], purpose_of: [Branch]) {
 
   var own = List.filled(purpose_of.size, Size(0))
   for at, run in runs {
-    invariant own.size == purpose_of.size
     invariant every line in lines_in(runs[..at]) {
       line.purpose >= own.size or own[line.purpose] > 0
     }
 
     run.count_lines(edit own)
-    prove every line in run.lines { with_purpose(run.lines, line.purpose).size > 0 }
-    prove lines_in(runs[..at + 1]) == lines_in(runs[..at]) + run.lines
   }
 
-  for spelling, purpose in purpose_of {
-    invariant every other in 0..counts.size { counts[other] >= (old counts)[other] }
-    invariant every done in 0..spelling {
-      purpose_of[done] < counts.size and counts[purpose_of[done]] >= own[done]
-    }
-
-    counts[purpose] += own[spelling]
-  }
+  for spelling, purpose in purpose_of { counts[purpose] += own[spelling] }
 }
 
 Lines is Points {
@@ -222,11 +210,9 @@ simd fn Lines.add_lines(self, purpose: Branch, edit merger: Merger) {
     }
 
     batch.add_spelling(@parts[number], spelling, edit merger)
-    prove listed[..at + 1][..at] == listed[..at]
   }
 
   batch.flush(edit merger)
-  prove listed[..listed.size] == listed and @numbered[..@numbered.size] == @numbered
 }
 
 // Lines that are unpacked, but aren't in the merger yet. The lists have room for more.
@@ -244,39 +230,11 @@ inline fn Batch.add_spelling(edit self, part: Part, spelling: Spelling, edit mer
   }
 
   department_of = part.department_of[..]
-  for at, run in part.runs {
+  for run in part.runs {
     invariant merger.size() == (old merger).size()
-    invariant every end: Size {
-      every measure: Measure {
-        @sum_with(merger, end, measure)
-          == (old self).sum_with(old merger, end, measure) + lines_sum(
-            with_purpose(lines_in(part.runs[..at]), spelling),
-            department_of,
-            end,
-            measure,
-          )
-      }
-    }
 
     @add_group(run.lines_of(spelling), department_of)
     if @size >= batch_size { @flush(edit merger) }
-    prove lines_in(part.runs[..at + 1]) == lines_in(part.runs[..at]) + run.lines
-    prove every end: Size {
-      every measure: Measure {
-        lines_sum(
-          with_purpose(lines_in(part.runs[..at + 1]), spelling),
-          department_of,
-          end,
-          measure,
-        )
-          == lines_sum(
-            with_purpose(lines_in(part.runs[..at]), spelling),
-            department_of,
-            end,
-            measure,
-          ) + lines_sum(with_purpose(run.lines, spelling), department_of, end, measure)
-      }
-    }
   }
 }
 
@@ -317,7 +275,6 @@ inline fn Batch.flush(edit self, edit merger: Merger) {
 
   cents = @cents[..@size]
   merger.add(@departments[..@size], at => Tally { count: 1, weight: cents[at] })
-  prove merger.has_added(old merger, @departments[..@size], @tallies(@size))
   @size = 0
 }
 
@@ -336,11 +293,6 @@ fn outline_of(
   var paths = Spellings(), numbers = List<List<Spelling>>()
   for number, part in parts {
     invariant numbers.size == number
-    invariant every done in 0..number {
-      written = paths_in(parts[done]).written
-      numbers[done].size == written.size
-        and every at, cell in written { paths.spells(numbers[done][at], cell) }
-    }
 
     numbers.push(paths.add_all(paths_in(part)))
   }

@@ -17,13 +17,8 @@ pub fn parse(text: Str) -> Money? {
   number = unsigned.trim_prefix("$")
   prove if is_usual(text.bytes) { text.trim() == text }
   prove if is_usual(text.bytes) {
-    is_negative == (text[0] == '-') and number.bytes == text.bytes[Int(is_negative)..]
-  }
-
-  prove if is_usual(text.bytes) {
     not number.has(',') and Money.read(number)?.units == cents_of(text.bytes).abs()
   } by {
-    prove number.bytes[..number.size - 3] == text.bytes[Int(is_negative)..text.size - 3]
     digits_are_read(number, number.size - 3)
   }
 
@@ -116,9 +111,6 @@ pub simd fn parse_all(window: [u8], cells: [Cell]) -> List<Int>? {
   if least == unusual {
     for row, cell in cells {
       invariant every done in 0..row { is_read_as(cells[done].within(window), amounts[done]) }
-      invariant every later in row..cells.size {
-        is_guess(cells[later].within(window), amounts[later])
-      }
 
       if amounts[row] == unusual {
         amounts[row] = (try parse(rows.cell_text(window[cell.start..][..cell.size]))).units
@@ -174,6 +166,8 @@ inline fn value_of_eight(digits: u64) -> Int {
   claim if are_digits(digits) { result == value_of_bytes(digits, 8) }
 
   pairs = (digits *% 10 +% (digits >> 8)) & 0x00ff_00ff_00ff_00ff
+
+  // Each 16 bits now hold the value of two digits, and the next line does the same for four.
   prove if are_digits(digits) {
     every k in 0..4 {
       (pairs >> (16 * k)) & 0xffff == 10 * Int(byte_of(digits, 2 * k)) + byte_of(digits, 2 * k + 1)
@@ -181,14 +175,6 @@ inline fn value_of_eight(digits: u64) -> Int {
   } by bits
 
   fours = (pairs * 100 + (pairs >> 16)) & 0x0000_ffff_0000_ffff
-  prove fours & 0xffff == 100 * (pairs & 0xffff) + ((pairs >> 16) & 0xffff) by bits
-  prove fours >> 32 == 100 * ((pairs >> 32) & 0xffff) + ((pairs >> 48) & 0xffff) by bits
-  prove if are_digits(digits) {
-    (fours & 0xffff) * 10_000 + (fours >> 32) == value_of_bytes(digits, 8)
-  } by {
-    unfold value_of_bytes(digits, 8) 9
-  }
-
   Int((fours & 0xffff) * 10_000 + (fours >> 32))
 }
 

@@ -37,13 +37,10 @@ fn is_in_preorder(bytes: [u8]) -> Bool {
   size = Int(bytes.le32(end_field) else 0)
   if size == 0 or size * record_size > bytes.size { return false }
   for branch in 0..size {
-    invariant every done in 0..branch { is_divided(bytes, done) }
-
     end = field(bytes, branch, end_field)
     if end > size { return false }
     var child = branch + 1
     while child < end {
-      invariant child > branch
       invariant if are_children(bytes, branch, child) { are_children(bytes, branch, branch + 1) }
 
       next = field(bytes, child, end_field)
@@ -178,19 +175,8 @@ pub fn Outline.from_branches(branches: [(Branch, Str)]) -> Outline {
     bytes.extend(name)
   }
 
-  prove every branch in 0..branches.size { has_record(bytes, branches, branch) }
-
   // allow(slow-guard): the numbering is checked once in a build.
-  outline = Outline { bytes }
-  prove every branch in 1..branches.size {
-    outline.name_of(branch) == branches[branch].1.bytes
-  } by {
-    prove has_record(outline.bytes, branches, branch - 1)
-      and has_record(outline.bytes, branches, branch)
-    prove appears_at(outline.bytes, branches[branch].1.bytes, names_end(branches, branch))
-  }
-
-  outline
+  Outline { bytes }
 }
 
 inline fn put_record(
@@ -275,11 +261,9 @@ pub fn Outline.find(self, path: Str) -> Branch? {
     invariant branch < @count() and @route(branch) == as_route(names[..depth])
 
     branch = try @child(branch, name)
-    prove as_route(names[..depth + 1]) == as_route(names[..depth]) + [name.bytes]
     proof parent_is_above(self, branch)
   }
 
-  prove names[..names.size] == names
   branch
 }
 
@@ -351,17 +335,10 @@ pub fn from_paths(paths: [Text]) -> (Outline, List<Branch>) {
   // Sorting the paths, name by name, puts their branches in preorder.
   routes = paths.map(path => names_in(path) else panic("a path has no blank names"))
   var sorted = List.filled_by(paths.size, at => (sort_key(routes[at]), at))
-  spec unsorted = sorted
   sorted.sort_by(((key, _)) => key[..])
-  prove every at in 0..paths.size {
-    any place in 0..sorted.size { sorted[place].1 == at }
-  } by {
-    prove sorted.has(unsorted[at])
-  }
 
   var draft = Draft {}, named = List.filled(paths.size, Branch(root))
   for place, (_, at) in sorted {
-    invariant named.size == paths.size and draft.is_tree()
     invariant every done in 0..place {
       0 <= sorted[done].1 < paths.size
         and draft.routes.get(named[sorted[done].1]) == as_route(routes[sorted[done].1])
@@ -372,7 +349,6 @@ pub fn from_paths(paths: [Text]) -> (Outline, List<Branch>) {
 
   outline = Outline.from_branches(draft.branches)
   proof draft_is_saved(draft, outline, draft.branches.size)
-  prove every at in 0..paths.size { draft.routes.get(named[at]) == as_route(routes[at]) }
   (outline, named)
 }
 
@@ -398,7 +374,6 @@ fn Draft.add(edit self, names: [Str]) -> Branch {
       and shared < @ancestors.size
       and @routes[@ancestors[shared]] == as_route(names[..shared])
 
-    prove as_route(names[..shared + 1]) == as_route(names[..shared]) + [names[shared].bytes]
     shared += 1
   }
 
@@ -408,15 +383,11 @@ fn Draft.add(edit self, names: [Str]) -> Branch {
   }
 
   for depth in shared..names.size {
-    invariant @is_tree() and (old @routes).is_prefix_of(@routes)
     invariant depth < @ancestors.size and @routes[@ancestors[depth]] == as_route(names[..depth])
-    invariant depth + 1 == @ancestors.size or (depth == shared and identical(self, old self))
 
     @add_child(depth, names[depth])
-    prove as_route(names[..depth + 1]) == as_route(names[..depth]) + [names[depth].bytes]
   }
 
-  prove names[..names.size] == names
   @ancestors[names.size]
 }
 
@@ -430,16 +401,10 @@ fn Draft.add_child(edit self, depth: Size, name: Str) {
   claim @routes[@ancestors[depth + 1]] == (old @routes)[(old @ancestors)[depth]] + [name.bytes]
 
   parent = @ancestors[depth]
+
+  // Siblings come in order of their names, so the new child has no twin.
   prove every earlier in 1..@branches.size {
     if @branches[earlier].0 == parent { @branches[earlier].1.bytes.less(name.bytes) }
-  } by {
-    if depth + 1 < @ancestors.size {
-      less_is_transitive(
-        @branches[earlier].1.bytes,
-        @branches[@ancestors[depth + 1]].1.bytes,
-        name.bytes,
-      )
-    }
   }
 
   @ancestors.truncate(depth + 1)

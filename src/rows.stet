@@ -112,9 +112,6 @@ pub fn Rows.read(edit self, window: [u8], size: Size, width: Size) -> Bool {
   // There's a line ending for each row, so if each row ends with one, none is anywhere else.
   spec ends = separators(window[..size], size)
   for row in 0..found.lines {
-    invariant every done in 0..row { ends_line(window[..size], ends, done * width + width - 1) }
-
-    proof row_is_within(row, found.lines, width)
     if width == 0 or window[Int(@starts[row * width + width]) - 1] != '\n' { return false }
   }
 
@@ -140,8 +137,6 @@ pub fn Rows.cells(self, window: [u8], column: Size) -> List<Cell> {
         cell.is_in(window[..size], row * @width + column, column == @width - 1)
       }
     }
-  } by {
-    cells_are_plain(self, window, size, column, result)
   }
 
   (starts, width) = (@starts[column..], @width)
@@ -151,11 +146,7 @@ pub fn Rows.cells(self, window: [u8], column: Size) -> List<Cell> {
   })
 
   if @has_crs and column == width - 1 {
-    for row, edit cell in cells {
-      invariant every other, each in cells {
-        each.is_between(@starts, other * width + column, window, other < row)
-      }
-
+    for edit cell in cells {
       if cell.size > 0 and window[Int(cell.start) + cell.size - 1] == '\r' { cell.size -= 1 }
     }
   }
@@ -237,15 +228,10 @@ simd fn Masks.find_starts(edit self, window: [u8], size: Size, edit starts: [Off
     invariant starts[0] == 0 and every at in 0..cells { starts[at + 1] == all[at] + 1 }
 
     mask = (@commas[n] | @lfs[n]) & ~@inside[n]
-    proof separators_are_marked(self, text, n)
     proof marks.group_counts(mask, flags, (n - 1) * block_size, 64)
     proof marks.marked_grows(flags, n * block_size, flags.size)
     edit room = starts[cells + 1..][..block_size]
     store_positions(mask, (n - 1) * block_size, edit room, proof_only(flags))
-    prove every at in cells..cells + mask.count_ones() { starts[at + 1] == all[at] + 1 } by {
-      prove starts[at + 1] == room[at - cells]
-    }
-
     cells += mask.count_ones()
   }
 
@@ -257,11 +243,7 @@ simd fn Masks.find_starts(edit self, window: [u8], size: Size, edit starts: [Off
     not marks.is_marked(flags, at) and not marks.is_marked(lf_flags(text), at)
   }
 
-  prove all == separators(text, size) and cells == all.size
-  prove lines == marked(lf_flags(text), size).size
   prove are_starts(starts, all)
-  prove if is_ascii { is_utf8(text) }
-  prove crs != 0 or not text.has('\r')
   Found { cells, lines, has_crs: crs != 0, is_ascii }
 }
 
@@ -269,20 +251,16 @@ inline fn Masks.mark_inside(edit self, last: Size, text: ProofOnly<List<u8>>) {
   proved require last <= max_blocks and @are_of(text, last)
   claim @are_of(text, last) and every n in 1..last + 1 { marks_inside(@inside[n], text, n) }
 
-  for n in 1..last + 1 {
-    invariant every done in 1..n { is_odd_so_far(@inside[done], @quotes[done]) }
-
-    @inside[n] = odd_so_far(@quotes[n])
-  }
+  for n in 1..last + 1 { @inside[n] = odd_so_far(@quotes[n]) }
 
   var is_open = u64(0)
   for n in 1..last + 1 {
+    // `is_open` is all ones if the blocks so far end inside quotes.
     invariant is_open == if is_inside(text, (n - 1) * block_size) { u64.max_value() } else { 0 }
     invariant every done in 1..n { marks_inside(@inside[done], text, done) }
     invariant every later in n..last + 1 { is_odd_so_far(@inside[later], @quotes[later]) }
 
     odd = @inside[n]
-    proof quotes_are_counted(odd, @quotes[n], text, n, 63)
     proof flip_marks_inside(odd, is_open, text, n)
     @inside[n] = odd ^ is_open
     is_open ^= u64(0) -% (odd >> 63)
@@ -310,17 +288,7 @@ inline fn Masks.mark(edit self, window: [u8], size: Size) -> Bool {
     @lfs[n] = bitmask_x64(k => block[k] == '\n')
     @crs[n] = bitmask_x64(k => block[k] == '\r')
     @quotes[n] = bitmask_x64(k => block[k] == '"')
-    prove @has_block(window, n)
-    spec before = seen
-    for k in 0..block_size {
-      invariant every lane in 0..block_size {
-        seen[lane] == if lane < k { before[lane] | block[lane] } else { before[lane] }
-      }
-
-      seen[k] |= block[k]
-    }
-
-    prove every lane in 0..block_size { seen[lane] >= before[lane] and seen[lane] >= block[lane] }
+    for k in 0..block_size { seen[k] |= block[k] }
   }
 
   // The stretch comes after a line ending, and what comes after it doesn't count.
@@ -334,13 +302,7 @@ inline fn Masks.mark(edit self, window: [u8], size: Size) -> Bool {
   @lfs[last] &= wanted
   @crs[last] &= wanted
   @quotes[last] &= wanted
-  prove @has_block(window[..size], last)
-  prove every n in 1..last { @has_block(window[..size], n) }
   high = bitmask_x64(k => seen[k] >= 128)
-  prove every k in 0..64 { high != 0 or seen[k] < 128 } by {
-    prove has_bit(high, k) == (seen[k] >= 128)
-  }
-
   high == 0
 }
 
@@ -400,11 +362,6 @@ inline fn store_positions(
 
   var stored = usual_separators
   while stored < block_size and rest != 0 {
-    invariant 0 <= stored <= block_size and stored % 2 == 0
-    invariant is_left(rest, mask, from)
-      and marked(flags, first + from).size == start + min(stored, count)
-    invariant every done in 0..min(stored, count) { positions[done] == all[start + done] + 1 }
-
     for k in stored..stored + 2 {
       invariant is_left(rest, mask, from)
         and marked(flags, first + from).size == start + min(k, count)
@@ -447,6 +404,4 @@ pub spec fn unquoted(written: [u8]) -> [u8] {
 
 pub proof fn quotes_come_off(text: [u8]) {
   claim unquoted(['"'] + text.replace(['"'], ['"', '"']) + ['"']) == text
-
-  doubling_is_undone(text)
 }

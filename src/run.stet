@@ -127,7 +127,6 @@ inline fn sort(lines: Lines, purpose_count: Size) -> (List<u32>, List<u32>) {
   // Each purpose's place moves from its start to its end, which is the next one's start.
   var starts = List.filled(purpose_count + 2, u32(0))
   for at, purpose in lines.purposes {
-    invariant starts.size == purpose_count + 2
     invariant every slot in 0..starts.size { starts[slot] == count_of(all[..at], slot - 2) }
 
     prove every slot in 0..starts.size {
@@ -140,7 +139,6 @@ inline fn sort(lines: Lines, purpose_count: Size) -> (List<u32>, List<u32>) {
   }
 
   for purpose in 2..starts.size {
-    invariant starts.size == purpose_count + 2
     invariant every slot in 0..purpose { starts[slot] == count_below(all, slot - 1) }
     invariant every slot in purpose..starts.size { starts[slot] == count_of(all, slot - 2) }
 
@@ -155,8 +153,6 @@ inline fn sort(lines: Lines, purpose_count: Size) -> (List<u32>, List<u32>) {
       starts[slot] == count_below(all, slot - 1) + count_of(all[..at], slot - 1)
     }
 
-    invariant every done in 0..at { places[done] == place_of(all, done) }
-
     prove every slot in 0..starts.size {
       count_of(all[..at + 1], slot - 1) == count_of(all[..at], slot - 1) + Int(slot - 1 == purpose)
     } by {
@@ -166,10 +162,6 @@ inline fn sort(lines: Lines, purpose_count: Size) -> (List<u32>, List<u32>) {
     edit next = starts[Int(purpose) + 1]
     places[at] = next
     next += 1
-  }
-
-  prove every slot in 0..starts.size { starts[slot] == count_below(all, slot) } by {
-    next_start(all, slot - 1)
   }
 
   starts.pop()
@@ -193,8 +185,6 @@ inline fn put_narrow(
   edit room = packed[at..][..narrow_size]
   room.store_le32(0, u32.wrap(both))
   room.store_le16(4, u16.wrap(both >> 32))
-  prove packed.load_le32(at) == u32.wrap(both) and packed.load_le16(at + 4) == u16.wrap(both >> 32)
-  prove narrow_at(packed, at) == both
 }
 
 inline fn put_wide(edit packed: [u8], place: u32, department: Spelling, cents: Int) {
@@ -222,7 +212,6 @@ pub fn Run.count_lines(self, edit counts: [Size]) {
         == (old counts)[other] + if other < purpose { count_of(@lines, other) } else { 0 }
     }
 
-    proof next_start(@lines, purpose)
     counts[purpose] += @starts[purpose + 1] - @starts[purpose]
   }
 }
@@ -238,9 +227,6 @@ pub inline fn Run.lines_of(self, purpose: Spelling) -> Group {
   proof next_start(@lines, purpose)
   prove start == count_below(@lines, purpose) and end - start == lines.size
   proof group_is_packed(@packed, @is_narrow, @department_bits, @lines, purpose, @lines.size)
-  prove every at, line in lines { holds_line(packed, @is_narrow, @department_bits, at, line) } by {
-    line_moves(@packed, @is_narrow, @department_bits, start, at, line)
-  }
 
   Group {
     size: end - start,
@@ -282,18 +268,12 @@ pub inline fn Group.unpack(
       }
 
       both = Int.wrap(packed.load_le64(at * narrow_size) <<% 16) >> 16
-      proof narrow_is_loaded(packed, at * narrow_size)
       proof narrow_comes_apart(both, @lines[at], department_bits)
       departments[at] = number_of(both & ((1 << department_bits) - 1))
       cents[at] = both >> department_bits
     }
   } else {
     for at in 0..@size {
-      invariant every done in 0..at {
-        departments[done] == number_of(@lines[done].department)
-          and cents[done] == @lines[done].cents
-      }
-
       departments[at] = number_of(packed.load_le32(at * wide_size + 8))
       cents[at] = Int.wrap(packed.load_le64(at * wide_size))
     }

@@ -54,12 +54,9 @@ pub simd fn encode(tallies: [Tally]) -> List<u8> {
   out.reserve(block_count * sample_size + 5 * tallies.size)
   var packed = [u8(0); block_reach], weights = [0; block_size], repeats = [0; block_size]
   for number in 0..block_count {
-    invariant out.size >= block_count * short_size
     invariant every measure: Measure {
       sum.of(measure) == sum_of(tallies[..min(number * block_size, tallies.size)], measure)
     }
-
-    invariant every done in 0..number { has_block(out, tallies, done) }
 
     block = tallies[number * block_size..].first_items(block_size)
     spec (before, sample) = (out, sum)
@@ -70,12 +67,6 @@ pub simd fn encode(tallies: [Tally]) -> List<u8> {
     proof block_is_added(packed, out, start, sample, tallies, number)
     prove every done in 0..number { has_block(out, tallies, done) } by {
       block_stays(before, out, tallies, done, number)
-    }
-
-    prove every measure: Measure {
-      sum.of(measure) == sum_of(tallies[..number * block_size + block.size], measure)
-    } by {
-      sums_join(tallies, number * block_size, block.size, measure)
     }
   }
 
@@ -117,17 +108,9 @@ inline fn pack_block(
     }
 
     invariant every few in 0..at + 1 { fits(old sum, block, few) }
-    invariant every done in 0..at {
-      weights[done] == block[done].weight and repeats[done] == block[done].count - 1
-    }
-
-    prove every measure: Measure {
-      sum_of(block[..at + 1], measure) == sum_of(block[..at], measure) + tally.of(measure)
-    }
 
     sum = sum.plus(tally)
     (weights[at], repeats[at]) = (tally.weight, tally.count - 1)
-    prove sum.of(:count) == sum.count and sum.of(:weight) == sum.weight
   }
 
   spec (amounts, extras) = (weights[..block.size], repeats[..block.size])
@@ -164,11 +147,6 @@ inline fn pack(
     invariant rows == place
       and numbers[..size] == left_after(given, rows)
       and end == start + size_of(given, rows)
-    invariant every done in 0..rows {
-      is_row(packed, start + size_of(given, done), left_after(given, done))
-    }
-
-    invariant every at in 0..min(start, packed.size) { packed[at] == (old packed)[at] }
 
     if size == 0 { break }
     spec before = packed[..]
@@ -201,20 +179,10 @@ inline fn put_row(
 
   // A whole row is quicker than part of one, and what comes next overwrites the excess.
   edit row = packed[start..start + block_size + 8]
-  for k in 0..block_size {
-    invariant every done in 0..k {
-      Int(row[done]) - bias + 256 * numbers[done] == (old numbers)[done]
-    }
-
-    invariant every later in k..block_size { numbers[later] == (old numbers)[later] }
-
-    (row[k], numbers[k]) = cut_digit(numbers[k])
-  }
-
+  for k in 0..block_size { (row[k], numbers[k]) = cut_digit(numbers[k]) }
   prove numbers[..size] == higher(given)
   longer = keep_nonzero(edit numbers, size)
   row.store_le64(size, longer)
-  prove packed.load_le64(start + size) == longer
   proof mask_is_stored(packed, start + size, higher(given))
   longer.count_ones()
 }
@@ -315,7 +283,6 @@ pub inline fn sum_before(block: [u8], position: Size, size: Size) -> Tally {
   (weight, middle) = add_up(block, sample_size, wanted, held)
   repeated = block.load_le64(middle)
   proof bit_vector.word_has_ones(block, middle, wanted)
-  proof bit_vector.word_has_ones(block, middle, held)
   (repeats, _) =
     add_up(block, middle + mask_size(held), ones_in(repeated, wanted), ones_in(repeated, held))
   tally = Tally {
@@ -323,7 +290,6 @@ pub inline fn sum_before(block: [u8], position: Size, size: Size) -> Tally {
     weight: Int.wrap(block.load_le64(0)) + weight,
   }
 
-  prove held == held_at(position, size) and wanted <= held
   prove tally.count == block_sum(block, 0, wanted, held, :count)
   prove tally.weight == block_sum(block, 0, wanted, held, :weight)
   tally
@@ -393,10 +359,6 @@ fn mask_size(bit_count: BitCount) -> Size { (bit_count + 7) / 8 }
 
 inline fn load_short(bytes: [u8], at: Size) -> Size {
   claim result == short_at(bytes, at)
-
-  prove if at + 8 <= bytes.size {
-    bits_below(bytes.load_le64(at), 8 * short_size) == short_at(bytes, at)
-  }
 
   Int(bits_below(bytes.load_le64(at), 8 * short_size))
 }

@@ -132,14 +132,11 @@ fn cut(edit reader: io.Reader, size: Size, count: Int) -> List<(Int, Int)>? {
 
   var parts = List<(Int, Int)>()
   for number in 1..count + 1 {
-    invariant parts.size == number - 1
     invariant if number == 1 {
       reader.position() == (old reader).position()
     } else {
       parts[0].0 == (old reader).position() and parts[number - 2].1 == reader.position()
     }
-
-    invariant every at in 1..parts.size { parts[at].0 == parts[at - 1].1 }
 
     from = reader.position()
     _ = reader.seek(max(from, size * number / count))

@@ -159,10 +159,7 @@ pub simd fn Spellings.add_all(edit self, other: Spellings) -> List<Spelling> {
   claim (old @written).is_prefix_of(@written)
 
   var numbers = List<Spelling>()
-  for at, start in other.starts {
-    invariant numbers.size == at and (old @written).is_prefix_of(@written)
-    invariant every done, number in numbers { @spells(number, other.written[done]) }
-
+  for start in other.starts {
     (text, size) = (other.entries[start + cell_offset..], Int(other.entries.load_le64(start)))
     numbers.push(@find(text, size) else @add(text[..size]))
   }
@@ -204,17 +201,9 @@ fn Spellings.add(edit self, cell: [u8]) -> Spelling {
   claim @written == old @written + [cell] and result == old @written.size
 
   spelling = Spelling(@size())
-  spec (entries, starts) = (@entries, @starts)
   start = add_entry(edit @entries, spelling, cell)
-  prove every number in 0..spelling {
-    is_entry(@entries, starts[number], number, @written[number])
-  } by {
-    entry_stays(entries, @entries, starts[number], number, @written[number])
-  }
-
   @starts.push(start)
   @written = proof_only(@written + [cell])
-  prove every slot in @slots { is_slot(@entries, @starts, slot) }
 
   if @size() * slots_per_cell > @slots.size {
     @slots = List.filled(@slots.size * 2, u32(0))

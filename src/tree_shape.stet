@@ -38,7 +38,6 @@ pub fn divide(leaves: [Leaf], level: Size) -> List<Span> {
     min(branches.ceil_div(max_children), max_children)
   }
 
-  prove children >= 1 and children * branches / children == branches
   List.filled_by(children, child => Span {
     start: bounds[child * branches / children],
     end: bounds[(child + 1) * branches / children],

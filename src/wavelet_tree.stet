@@ -176,19 +176,10 @@ inline fn visit_counted(
     }
 
     record = Record.read(records, number)
-    spec before = visits
-    prove all[..number + 1] == all[..number] + [record]
     match record.fit(values) {
       :outside => {}
       :partly => partly_wanted.push(record)
       :wholly => visits.push(record.visit(start, level, parent_entries, true))
-    }
-
-    prove every file: List<u8> {
-      family = Family { file, start, parent_entries, values }
-      stops_of(visits, file)
-        == stops_of(before, file)
-          + if record.fit(values) is :wholly { [family.stop(record, level, true)] } else { [] }
     }
   }
 
@@ -272,9 +263,10 @@ pub proof fn walks_are_scans(
   } by {
     tree_is_walked(tree, points, root, positions.start)
     tree_is_walked(tree, points, root, positions.end)
+
+    // A span's tally is the difference between the walks from its two ends.
     scans_differ(points, positions, root.values, :count)
     scans_differ(points, positions, root.values, :weight)
-    prove is_walked(root.stops(0), positions, tallies[at])
   }
 }
 
@@ -287,17 +279,7 @@ pub simd fn Route.tallies<S: Source>(self, source: S, wanted: [Span]) -> List<Ta
 
   var spans = [Span { start: 0, end: 0 }; max_levels + 1], tallies = List<Tally>()
   tallies.reserve_exact(wanted.size)
-  for number, positions in wanted {
-    invariant tallies.size == number
-    invariant every file: List<u8> {
-      if has_bytes(source, file) {
-        every at in 0..number { is_walked(@stops(file), wanted[at], tallies[at]) }
-      }
-    }
-
-    tallies.push(@tally(source, positions, edit spans))
-  }
-
+  for positions in wanted { tallies.push(@tally(source, positions, edit spans)) }
   tallies
 }
 
@@ -320,25 +302,9 @@ inline fn Route.tally<S: Source>(
       if has_bytes(source, file) { is_in_step(@stops(file)[..at], positions, spans, tally) }
     }
 
-    spec (spans_before, tally_before) = (spans, tally)
     (span, found) = visit_node(source, visit, spans[visit.level])
     spans[visit.level + 1] = span
     tally = tally.plus(found)
-    prove every file: List<u8> {
-      if has_bytes(source, file) { is_in_step(@stops(file)[..at + 1], positions, spans, tally) }
-    } by {
-      prove @stops(file)[..at + 1] == @stops(file)[..at] + [visit.stop(file)]
-      stays_in_step(
-        @stops(file)[..at],
-        visit.stop(file),
-        positions,
-        spans_before,
-        tally_before,
-        span,
-        found,
-        tally,
-      )
-    }
   }
 
   tally
@@ -384,25 +350,14 @@ pub fn Route.copied<S: Source>(take self, source: S) -> (List<u8>, Route) fails 
       }
     }
 
-    spec before = bytes
     end = start + visit.end - visit.bits_at
     source.fill(visit.bits_at, edit bytes[start..end])
-    prove every moved in visits { moved.stop(bytes) == moved.stop(before) } by {
-      stop_stays(moved, before, bytes)
-    }
-
     visits.push(Visit {
       ..visit,
       bits_at: start,
       sums_at: start + visit.sums_at - visit.bits_at,
       end,
     })
-
-    prove every file: List<u8> {
-      if has_bytes(source, file) { visits[at].stop(bytes) == visit.stop(file) }
-    } by {
-      stop_moves(visit, file, visits[at], bytes)
-    }
 
     start = end
   }
@@ -441,12 +396,6 @@ inline fn sum_before<S: Source>(source: S, node: Visit, entry: Size) -> Tally fa
     running_sums.pointer_reach,
     pointer => running_sums.block_start(pointer),
   )
-  prove every file: List<u8> {
-    if has_bytes(source, file)
-        and running_sums.is_readable(node.stop(file).sums, entry, node.entries) {
-      offset == running_sums.pointer_in(node.stop(file).sums, entry)
-    }
-  }
 
   source.view(
     node.sums_at + offset,

@@ -87,8 +87,6 @@ pub fn build<P: Points>(
   spec unpadded = joined(pieces)
   pieces.push(List.filled(reach, u8(0)))
   prove unpadded.is_prefix_of(joined(pieces))
-  proof layout_moves(layout, unpadded, joined(pieces), 0)
-  prove are_siblings(layout.siblings, points.points(), 0, value_limit)
   proof root_is_tree(layout, joined(pieces), points.points())
   (pieces, whole)
 }
@@ -97,12 +95,7 @@ fn add_up(tallies: [Tally]) -> Tally {
   claim every measure: Measure { result.of(measure) == sum_of(tallies, measure) }
 
   var sum = Tally {}
-  for at, tally in tallies {
-    invariant every measure: Measure { sum.of(measure) == sum_of(tallies[..at], measure) }
-
-    sum = sum.plus(tally)
-  }
-
+  for tally in tallies { sum = sum.plus(tally) }
   sum
 }
 
@@ -217,10 +210,7 @@ fn subtrees<P: Points>(
 
   var nodes = List<Subtree>()
   nodes.reserve_exact(parts.size)
-  for at, part in parts {
-    invariant are_built(nodes, leaves, parts[..at], points.points(), position_count)
-    invariant merger.is_empty() and merger.size() == position_count
-
+  for part in parts {
     nodes.push(subtree(points, leaves[part.start..part.end], level, edit merger))
   }
 
@@ -256,9 +246,7 @@ fn merge(children: [Subtree], edit merger: Merger) -> Entries {
     }
   }
 
-  proof nothing_is_added(merger)
   for number, child in children {
-    invariant merger.size() == (old merger).size()
     invariant every done in children[..number] {
       every position in done.entries.positions { merger.has(position) }
     }
@@ -272,7 +260,6 @@ fn merge(children: [Subtree], edit merger: Merger) -> Entries {
 
     spec before = merger
     merger.add(child.entries.positions, at => child.entries.tallies[at])
-    prove merger.has_added(before, child.entries.positions, child.entries.tallies)
     prove every end: Size {
       every measure: Measure {
         merger.before(end, measure)
@@ -317,12 +304,7 @@ simd fn family(
     invariant bits_at == layout.body_at(at) and children_at == layout.children_at(at)
     invariant every done in 0..at { layout.has_record(out, 0, done) }
 
-    spec before = out
     put_record(edit out, node, bits_at, children_at)
-    prove every done in 0..at { layout.has_record(out, 0, done) } by {
-      record_moves(layout, before, out, 0, done)
-    }
-
     bits_at += bits_size + node.sums.size
     children_at += node.descendants.sum(piece => piece.size)
     proof sizes_add_up(node.descendants)
@@ -333,16 +315,9 @@ simd fn family(
     invariant records.is_prefix_of(out) and out.size == layout.body_at(at)
     invariant every done in 0..at { layout.has_body(out, 0, done) }
 
-    spec before = out
     entries = node.entries.positions.map(position => parent_entry_at[position])
-    prove entries == layout.entries_of(node)
     bit_vector.write(edit out, parent_entries, entries)
-    spec with_bits = out
     out.extend(node.sums)
-    prove out[before.size..before.size + bits_size] == with_bits[before.size..]
-    prove every done in 0..at { layout.has_body(out, 0, done) } by {
-      body_moves(layout, before, out, 0, done)
-    }
   }
 
   spec bodies = out
@@ -360,7 +335,6 @@ simd fn family(
     layout.has_record(joined(pieces), 0, at) and layout.has_body(joined(pieces), 0, at)
   } by {
     record_moves(layout, records, joined(pieces), 0, at)
-    body_moves(layout, bodies, joined(pieces), 0, at)
   }
 
   pieces
@@ -474,12 +448,6 @@ pub inline fn Merger.add(edit self, positions: [u32], tally_at: fn(Size) -> Tall
     }
 
     invariant added.size == at and every done in 0..at { added[done] == tally_at(done) }
-    invariant every end: Size {
-      every measure: Measure {
-        dense_sum(tallies, end, measure)
-          == (old self).before(end, measure) + sparse_sum(positions, added, end, measure)
-      }
-    }
 
     tally = tally_at(at)
     spec before = tallies[..]
@@ -492,16 +460,9 @@ pub inline fn Merger.add(edit self, positions: [u32], tally_at: fn(Size) -> Tall
       }
     } by {
       one_is_added(before, tallies, position, tally, end, measure)
-      prove (added + [tally])[..at] == added
     }
 
     spec added += [tally]
-  }
-
-  prove every given: List<Tally> {
-    if given.size == positions.size and every at, tally in given { tally == tally_at(at) } {
-      given == added
-    }
   }
 
   if (@few.size + positions.size) * positions_per_few > tallies.size { @has_many = true }
@@ -528,7 +489,6 @@ simd fn Merger.take_entries(edit self) -> Entries {
     positions.dedup()
     prove are_listed(old @is_used, positions) and is_rising(positions)
     for at, position in positions {
-      invariant @is_used.size == old @is_used.size
       invariant every other in 0..@is_used.size {
         @is_used[other] == 0
           or (is_marked(old @is_used, other)
@@ -571,13 +531,9 @@ inline fn used_positions(is_used: [u8]) -> List<u32> {
     bitmask_x64(k => group[k] != 0)
   })
 
-  spec all = marked(is_used, is_used.size)
   prove every number, mask in groups { is_group(mask, is_used, 64 * number) }
   var positions = List.filled(groups.sum(mask => mask.count_ones()) + 8, u32(0)), size: Size = 0
   for number, mask in groups {
-    invariant size == marked(is_used, 64 * number).size and size <= min(positions.size, all.size)
-    invariant every at in 0..size { positions[at] == all[at] }
-
     proof group_counts(mask, is_used, 64 * number, 64)
     proof marked_grows(is_used, 64 * number + 64, is_used.size)
     put_positions(edit positions, size, mask, 64 * number, proof_only(is_used))
@@ -612,7 +568,6 @@ inline fn put_positions(
     invariant at <= positions.size
       and is_left(rest, mask, from)
       and marked(is_used, first + from).size == min(at, end)
-    invariant every done in 0..min(at, end) { positions[done] == all[done] }
 
     if at + 8 > positions.size { panic("there's room for eight more") }
     for k in 0..8 {

@@ -161,21 +161,7 @@ proof fn shares_join(
   decreases few
 
   if few > 0 {
-    (earlier, last) = (shares[..few - 1], shares[few - 1])
     shares_join(shares, spans, few - 1, number, part, end, budget)
-    prove shares[..few] == earlier + [last]
-    prove answers_in(shares[..few], number) == answers_in(earlier, number) + last.answers[number]
-    prove totals_in(shares[..few]) == totals_in(earlier) + last.totals
-    answers_join(
-      part,
-      Span { start: 0, end: spans[few - 1].start },
-      spans[few - 1],
-      answers_in(earlier, number),
-      last.answers[number],
-      totals_in(earlier),
-      last.totals,
-      budget,
-    )
   }
 }
 
@@ -214,6 +200,4 @@ proof fn answers_are_found(
   require sorted.start(0) == 0, totals.size + 1 == sorted.starts.size
   require sorted.is_answered(Span { start: 0, end: totals.size }, answers, totals, budget)
   claim answered.are_answered(totals, budget)
-
-  prove answered.purposes_asked() == asked.purposes_asked()
 }

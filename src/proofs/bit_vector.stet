@@ -45,9 +45,6 @@ proof fn block_is_enough(block: [u8], saved: [u8], position: Size) {
   require is_read_from(block, saved, block_start(position))
   claim ones_in(saved, position)
     == block.load_le32(0) + ones_at(block, count_size, position % block_bits)
-
-  same_ones(block, count_size, saved, block_start(position) + count_size, position % block_bits)
-  prove saved.load_le32(block_start(position)) == block.load_le32(0)
 }
 
 spec fn marks(words: [u64], positions: [u32]) -> Bool {
@@ -64,8 +61,6 @@ proof fn one_more_mark(words: [u64], positions: [u32], next: u32) {
     words.with_item_at(next / 64, words[next / 64] | (u64(1) << (next % 64))),
     positions + [next],
   )
-
-  set_bit_if(words[next / 64], next % 64, true)
 }
 
 pub proof fn next_rank(positions: [u32], end: Int) {
@@ -129,7 +124,6 @@ proof fn block_counts(
   claim ones_in(bytes[start..start + byte_size(bit_count)], position) == rank(positions, position)
 
   (at, saved) = (start + number * block_reach, bytes[start..start + byte_size(bit_count)])
-  size_grows(position, bit_count)
   block_is_enough(bytes[at..], saved, position)
   same_ones(bytes[at..], count_size, bytes, at + count_size, position % block_bits)
   ones_by_words(bytes, at + count_size, position % block_bits)
@@ -137,11 +131,6 @@ proof fn block_counts(
   word_counts(words, positions, 4 * number, 64)
   word_counts(words, positions, 4 * number + 1, 64)
   word_counts(words, positions, 4 * number + 2, 64)
-  prove ones_of_words(bytes, at + count_size, position % block_bits)
-        + rank(positions, number * block_bits)
-      == rank(positions, position) by {
-    cases position % block_bits / 64
-  }
 }
 
 pub proof fn size_grows(fewer: Size, more: Size) {

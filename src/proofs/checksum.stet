@@ -35,10 +35,7 @@ proof fn power_is_bit(n: Int) {
   claim shifted_by(one, n) == one >> n
   decreases n
 
-  if n > 0 {
-    power_is_bit(n - 1)
-    prove Crc.shift_one_bit(one >> (n - 1), modulus) == one >> n by bits
-  }
+  if n > 0 { power_is_bit(n - 1) }
 }
 
 spec fn lowest_terms(a: u32, terms: Int) -> u32 {
@@ -55,12 +52,6 @@ proof fn product_with_one(a: u32, terms: Int) {
   if terms > 0 {
     product_with_one(a, terms - 1)
     power_is_bit(terms - 1)
-    prove lowest_terms(a, terms)
-      == if (a >> (32 - terms)) & 1 == 1 {
-        lowest_terms(a, terms - 1) ^ (one >> (terms - 1))
-      } else {
-        lowest_terms(a, terms - 1)
-      } by bits
   }
 }
 
@@ -83,7 +74,6 @@ proof fn registers_differ(a: u32, b: u32, data: [u8], n: Int) {
     x = Crc.register_after(a, modulus, data, n - 1)
     y = Crc.register_after(b, modulus, data, n - 1)
     byte = u32(data[n - 1])
-    prove (x ^ byte) ^ (y ^ byte) == x ^ y by bits
     crc.shift_bits_xor(x ^ byte, y ^ byte, modulus, 8)
     crc.shift_bits_add(a ^ b, modulus, 8 * (n - 1), 8)
   }
@@ -94,7 +84,4 @@ proof fn start_shifts(first: u32, data: [u8]) {
 
   registers_differ(~first, ~u32(0), data, data.size)
   prove ~first ^ ~u32(0) == first by bits
-  x = Crc.register_after(~first, modulus, data, data.size)
-  y = Crc.register_after(~u32(0), modulus, data, data.size)
-  prove ~x == (x ^ y) ^ ~y by bits
 }

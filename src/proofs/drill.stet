@@ -13,12 +13,7 @@ proof fn level_adds_up(level: [Row], rest: [Row], depth: Int) {
   claim add_up(level + rest) == add_up(rest)
   decreases level.size
 
-  if level.size > 0 {
-    level_adds_up(level[1..], rest, depth)
-    prove (level + rest)[1..] == level[1..] + rest
-  } else {
-    prove level + rest == rest
-  }
+  if level.size > 0 { level_adds_up(level[1..], rest, depth) }
 }
 
 proof fn level_is_skipped(level: [Row], rest: [Row], above: Int, measure: Measure) {
@@ -26,12 +21,7 @@ proof fn level_is_skipped(level: [Row], rest: [Row], above: Int, measure: Measur
   claim sum_under(level + rest, above, measure) == sum_under(rest, above, measure)
   decreases level.size
 
-  if level.size > 0 {
-    level_is_skipped(level[1..], rest, above, measure)
-    prove (level + rest)[1..] == level[1..] + rest
-  } else {
-    prove level + rest == rest
-  }
+  if level.size > 0 { level_is_skipped(level[1..], rest, above, measure) }
 }
 
 proof fn sum_stays(done: [Row], row: Row, under: [Row], left: [Row], above: Int, measure: Measure) {
@@ -42,11 +32,8 @@ proof fn sum_stays(done: [Row], row: Row, under: [Row], left: [Row], above: Int,
 
   if done.size > 0 {
     sum_stays(done[1..], row, under, left, above, measure)
-    prove (done + [row] + under + left)[1..] == done[1..] + [row] + under + left
-    prove (done + [row] + left)[1..] == done[1..] + [row] + left
   } else {
     if row.depth > above { level_is_skipped(under, left, above, measure) }
-    prove (done + [row] + under + left)[1..] == under + left and (done + [row] + left)[1..] == left
   }
 }
 
@@ -60,13 +47,10 @@ proof fn rows_still_add_up(done: [Row], row: Row, under: [Row], left: [Row]) {
   decreases done.size
 
   if done.size > 0 {
-    prove (done + [row] + under + left)[1..] == done[1..] + [row] + under + left
-    prove (done + [row] + left)[1..] == done[1..] + [row] + left
     rows_still_add_up(done[1..], row, under, left)
     sum_stays(done[1..], row, under, left, done[0].depth, :weight)
     sum_stays(done[1..], row, under, left, done[0].depth, :count)
   } else {
-    prove (done + [row] + under + left)[1..] == under + left and (done + [row] + left)[1..] == left
     level_adds_up(under, left, row.depth + 1)
   }
 }

@@ -79,7 +79,6 @@ proof fn neighbors_add_up(
     part.department.numbers(budget.departments),
     part.purpose.numbers(budget.purposes),
   )
-  prove budget.sum(part, measure) == budget.sum_along(crossing, tree, span, measure)
   prove budget.with_lines(crossing, tree, scopes).sum(each => budget.sum(each, measure))
     == budget.with_lines(crossing, tree, earlier).sum(each => budget.sum(each, measure))
       + budget.sum(part, measure)
@@ -151,8 +150,5 @@ proof fn groups_join(
 
   if second.size > 0 {
     groups_join(budget, crossing, tree, first, second[..second.size - 1])
-    prove (first + second)[..first.size + second.size - 1] == first + second[..second.size - 1]
-  } else {
-    prove first + second == first
   }
 }

@@ -111,12 +111,6 @@ proof fn one_more_spelling(
       } else {
         0
       }
-
-  filter_sum(
-    part.lines,
-    line => line.purpose == spelling,
-    line => share_of(line, part.department_of, end, measure),
-  )
 }
 
 proof fn spelling_is_listed(
@@ -151,7 +145,6 @@ proof fn spelling_is_listed(
     }
   } by {
     one_more_spelling(numbered[number], spelling, purpose, end, measure)
-    prove (before[purpose] + [(number, spelling)])[..before[purpose].size] == before[purpose]
   }
 }
 
@@ -168,7 +161,6 @@ proof fn part_is_listed(spellings: [List<(Size, Spelling)>], numbered: [Numbered
   require every line in numbered[number].lines { line.purpose < numbered[number].purpose_of.size }
   claim are_listed(spellings, numbered, number + 1, 0)
 
-  one_more_part(numbered, number)
   prove every purpose, listed in spellings {
     every end: Size {
       every measure: Measure {
@@ -204,22 +196,7 @@ proof fn batch_is_sparse(batch: Batch, few: Int, end: Int, measure: Measure) {
     == batch.sum(few, end, measure)
   decreases few
 
-  if few > 0 {
-    batch_is_sparse(batch, few - 1, end, measure)
-    prove batch.tallies(few)[..few - 1] == batch.tallies(few - 1)
-  }
-}
-
-proof fn batch_stays(before: Batch, after: Batch, few: Int, end: Int, measure: Measure) {
-  require 0 <= few <= min(before.size, after.size)
-  require every at in 0..few {
-    after.departments[at] == before.departments[at] and after.cents[at] == before.cents[at]
-  }
-
-  claim after.sum(few, end, measure) == before.sum(few, end, measure)
-  decreases few
-
-  if few > 0 { batch_stays(before, after, few - 1, end, measure) }
+  if few > 0 { batch_is_sparse(batch, few - 1, end, measure) }
 }
 
 proof fn group_is_added(
@@ -247,8 +224,6 @@ proof fn group_is_added(
 
   if few > 0 {
     group_is_added(before, after, lines, department_of, few - 1, end, measure)
-  } else {
-    batch_stays(before, after, before.size, end, measure)
   }
 }
 

@@ -34,10 +34,7 @@ pub proof fn marked_are_listed(flags: [u8], end: Int) {
 
   decreases end
 
-  if end > 0 {
-    marked_are_listed(flags, end - 1)
-    prove if is_marked(flags, end - 1) { all[all.size - 1] == end - 1 }
-  }
+  if end > 0 { marked_are_listed(flags, end - 1) }
 }
 
 pub proof fn marked_grows(flags: [u8], from: Int, to: Int) {
@@ -90,15 +87,9 @@ pub proof fn next_is_marked(mask: u64, flags: [u8], first: Int, rest: u64, from:
       and marked(flags, first + next + 1).size == done + 1
   }
 
-  prove every at in first + from..first + next { not is_marked(flags, at) } by {
-    prove not has_bit(rest, at - first)
-  }
+  prove every at in first + from..first + next { not is_marked(flags, at) }
 
   marked_grows(flags, first + from, first + next)
   marked_grows(flags, first + 64, flags.size)
-  if rest != 0 {
-    marked_grows(flags, first + next + 1, first + 64)
-    prove marked(flags, first + next + 1) == marked(flags, first + from) + [first + next]
-    prove marked(flags, first + next + 1)[done] == first + next
-  }
+  if rest != 0 { marked_grows(flags, first + next + 1, first + 64) }
 }

@@ -55,10 +55,7 @@ proof fn word_has_value(word: u64, text: [u8], count: Int) {
   if count > 0 {
     word_has_value(word, text, count - 1)
     at = count - 1 - (8 - text.size)
-    if at >= 0 {
-      digit_is_low_half(text[at])
-      prove text[..at + 1][..at] == text[..at]
-    }
+    if at >= 0 { digit_is_low_half(text[at]) }
   }
 }
 
@@ -96,7 +93,6 @@ proof fn dollars_are_right(text: [u8], first: Int, count: Int) {
 
   prove every at in first..first + count { text[at] is '0'..='9' } by {
     digit_is_low_half(text[at])
-    prove byte_of(word, at - first + 8 - count) < 10
   }
 
   word_has_value(word, text[first..first + count], 8)
@@ -139,9 +135,6 @@ proof fn usual_is_right(text: [u8], size: Int, eight: u64, form: u64, cents: Int
 
   first = Int(text[0] == '-')
   dollars_are_right(text, first, size - first - 3)
-  prove text[..size][first..size - 3] == text[first..size - 3]
-  prove is_usual(text[..size]) and cents == cents_of(text[..size])
-  prove rows.unquoted(text[..size]) == text[..size]
 }
 
 proof fn digits_are_read(number: Str, point: Int) {

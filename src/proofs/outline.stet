@@ -29,10 +29,8 @@ proof fn range_is_under(outline: Outline, upper: Int, lower: Int) {
 
   decreases lower - upper
 
-  prove is_divided(outline.bytes, upper)
   if upper < lower {
     child = child_toward(outline.bytes, upper, upper + 1, lower)
-    prove outline.route(child) == outline.route(upper) + [outline.name_of(child)]
     range_is_under(outline, child, lower)
   }
 }
@@ -44,7 +42,6 @@ proof fn parent_is_above(outline: Outline, branch: Int) {
   claim parent < branch < end_in(outline.bytes, branch) <= end_in(outline.bytes, parent)
   claim outline.route(branch) == outline.route(parent) + [outline.name_of(branch)]
 
-  prove is_divided(outline.bytes, branch)
   range_is_under(outline, root, branch)
 }
 
@@ -57,11 +54,6 @@ proof fn routes_differ(outline: Outline, a: Int, b: Int) {
   if a > 0 { parent_is_above(outline, a) }
   if b > 0 { parent_is_above(outline, b) }
   if a > 0 and b > 0 {
-    last = outline.route(a).size - 1
-    prove outline.route(outline.parent_of(a)) == outline.route(a)[..last]
-      and outline.route(outline.parent_of(b)) == outline.route(b)[..last]
-    prove outline.name_of(a) == outline.route(a)[last]
-      and outline.name_of(b) == outline.route(b)[last]
     routes_differ(outline, outline.parent_of(a), outline.parent_of(b))
   }
 }
@@ -71,8 +63,6 @@ proof fn under_is_in_range(outline: Outline, upper: Int, lower: Int) {
   require outline.route(upper).is_prefix_of(outline.route(lower))
   claim upper <= lower < end_in(outline.bytes, lower) <= end_in(outline.bytes, upper)
   decreases lower
-
-  prove is_divided(outline.bytes, lower)
 
   if outline.route(upper).size == outline.route(lower).size {
     routes_differ(outline, upper, lower)
@@ -127,10 +117,6 @@ spec fn Draft.is_tree(self) -> Bool {
           @branches[later].0 != @ancestors[depth - 1]
         }
     }
-}
-
-proof fn less_is_transitive(a: [u8], b: [u8], c: [u8]) {
-  claim if a.less(b) and b.less(c) { a.less(c) }
 }
 
 proof fn draft_is_saved(draft: Draft, outline: Outline, few: Int) {

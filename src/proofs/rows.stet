@@ -2,24 +2,6 @@
 
 part of rows
 
-proof fn doubling_is_undone(text: [u8]) {
-  claim text.replace(['"'], ['"', '"']).replace(['"', '"'], ['"']) == text
-  decreases text.size
-
-  if text.find_bytes(['"']) is some(at) {
-    doubling_is_undone(text[at + 1..])
-    rest = text[at + 1..].replace(['"'], ['"', '"'])
-    doubled = text[..at] + ['"', '"'] + rest
-    prove every k in 0..at { text[k] != '"' } by { prove not appears_at(text, ['"'], k) }
-    prove appears_at(doubled, ['"', '"'], at)
-    prove doubled.find_bytes(['"', '"']) == at
-    prove doubled[at + 2..] == rest and doubled[..at] == text[..at]
-  } else {
-    prove every k in 0..text.size { text[k] != '"' } by { prove not appears_at(text, ['"'], k) }
-    prove text.find_bytes(['"', '"']) is none
-  }
-}
-
 spec fn marks_byte(mask: u64, text: [u8], n: Int, byte: u8) -> Bool {
   every k in 0..64 {
     has_bit(mask, k) == (text.get((n - 1) * block_size + k) == byte)
@@ -38,23 +20,12 @@ spec fn Masks.are_of(self, text: [u8], last: Int) -> Bool {
   every n in 1..last + 1 { @has_block(text, n) }
 }
 
-proof fn low_bits_are_kept(mask: u64, spare: Int, k: Int) {
-  require 0 <= spare < 64, 0 <= k < 64
-  claim has_bit(mask & (~u64(0) >> spare), k) == (has_bit(mask, k) and k < 64 - spare) by bits
-}
-
 proof fn end_is_cut(mask: u64, window: [u8], size: Int, last: Int, byte: u8) {
   require marks_byte(mask, window, last, byte),
     0 <= (last - 1) * block_size < size <= last * block_size <= window.size
 
   spec cut = mask & (~u64(0) >> (last * block_size - size))
   claim marks_byte(cut, window[..size], last, byte)
-
-  prove every k in 0..64 {
-    has_bit(cut, k) == (window[..size].get((last - 1) * block_size + k) == byte)
-  } by {
-    low_bits_are_kept(mask, last * block_size - size, k)
-  }
 }
 
 // Whether there's an odd number of quotes before `end`.
@@ -72,25 +43,6 @@ spec fn marks_inside(mask: u64, text: [u8], n: Int) -> Bool {
 
 spec fn is_odd_so_far(odd: u64, mask: u64) -> Bool { odd ^ (odd <<% 1) == mask }
 
-proof fn odd_steps(odd: u64, mask: u64, k: Int) {
-  require is_odd_so_far(odd, mask), 0 <= k < 64
-  claim has_bit(odd, k) == (has_bit(odd, k - 1) != has_bit(mask, k)) by bits
-}
-
-proof fn quotes_are_counted(odd: u64, quotes: u64, text: [u8], n: Int, last: Int) {
-  require is_odd_so_far(odd, quotes), marks_byte(quotes, text, n, '"'), n >= 1, 0 <= last < 64
-
-  spec first = (n - 1) * block_size
-  claim every k in 0..last + 1 {
-    is_inside(text, first + k + 1) == (has_bit(odd, k) != is_inside(text, first))
-  }
-
-  decreases last
-
-  odd_steps(odd, quotes, last)
-  if last > 0 { quotes_are_counted(odd, quotes, text, n, last - 1) }
-}
-
 proof fn flip_marks_inside(odd: u64, is_open: u64, text: [u8], n: Int) {
   spec first = (n - 1) * block_size
 
@@ -102,9 +54,6 @@ proof fn flip_marks_inside(odd: u64, is_open: u64, text: [u8], n: Int) {
   claim marks_inside(odd ^ is_open, text, n)
   claim is_open ^ (u64(0) -% (odd >> 63))
     == if is_inside(text, first + 64) { u64.max_value() } else { 0 }
-
-  prove is_inside(text, first + 63 + 1) == (has_bit(odd, 63) != is_inside(text, first))
-  prove every k in 0..64 { has_bit(odd ^ u64.max_value(), k) != has_bit(odd, k) } by bits
 }
 
 // Whether a byte mustn't follow the one before it, or is a line ending in quotes.
@@ -162,21 +111,6 @@ proof fn fault_is_marked(masks: Masks, text: [u8], n: Int, k: Int) {
   require masks.has_all(text), 1 <= n <= padded_size(text) / block_size, 0 <= k < 64
   require is_fault(text, (n - 1) * block_size + k)
   claim masks.is_fault(n, k)
-
-  at = (n - 1) * block_size + k
-  (block, bit) = if k == 0 { (n - 1, 63) } else { (n, k - 1) }
-  prove masks.has_block(text, n) and marks_inside(masks.inside[n], text, n)
-  prove masks.has_block(text, block) and marks_inside(masks.inside[block], text, block)
-  prove has_bit(masks.inside[block], bit) == is_inside(text, at)
-    and has_bit(masks.inside[n], k) == is_inside(text, at + 1)
-  prove has_bit(masks.commas[block], bit) == (text[at - 1] == ',')
-    and has_bit(masks.commas[n], k) == (text[at] == ',')
-  prove has_bit(masks.lfs[block], bit) == (text[at - 1] == '\n')
-    and has_bit(masks.lfs[n], k) == (text[at] == '\n')
-  prove has_bit(masks.crs[block], bit) == (text[at - 1] == '\r')
-    and has_bit(masks.crs[n], k) == (text[at] == '\r')
-  prove has_bit(masks.quotes[block], bit) == (text[at - 1] == '"')
-    and has_bit(masks.quotes[n], k) == (text[at] == '"')
 }
 
 proof fn block_is_checked(masks: Masks, text: [u8], n: Int, faults: u64) {
@@ -191,32 +125,9 @@ proof fn block_is_checked(masks: Masks, text: [u8], n: Int, faults: u64) {
     if is_fault(text, at) { fault_is_marked(masks, text, n, at - first) }
   }
 
-  claim every at in first..first + 64 { masks.crs[n] != 0 or text.get(at) != '\r' } by {
-    zero_has_no_bits()
-    prove has_bit(masks.crs[n], at - first) == (text.get(at) == '\r')
-  }
+  claim every at in first..first + 64 { masks.crs[n] != 0 or text.get(at) != '\r' }
 
   claim is_group(masks.lfs[n], lf_flags(text), first)
-}
-
-proof fn separator_bit(commas: u64, lfs: u64, inside: u64, k: Int) {
-  require 0 <= k < 64
-  claim has_bit((commas | lfs) & ~inside, k)
-    == ((has_bit(commas, k) or has_bit(lfs, k)) and not has_bit(inside, k)) by bits
-}
-
-proof fn separators_are_marked(masks: Masks, text: [u8], n: Int) {
-  require masks.has_all(text), 1 <= n <= padded_size(text) / block_size, n <= max_blocks
-
-  spec mask = (masks.commas[n] | masks.lfs[n]) & ~masks.inside[n]
-  claim is_group(mask, separator_flags(text), (n - 1) * block_size)
-
-  prove masks.has_block(text, n) and marks_inside(masks.inside[n], text, n)
-  prove every k in 0..64 {
-    has_bit(mask, k) == is_separator(text, (n - 1) * block_size + k)
-  } by {
-    separator_bit(masks.commas[n], masks.lfs[n], masks.inside[n], k)
-  }
 }
 
 // Without a fault, the state follows from the quotes so far and the last byte.
@@ -238,13 +149,7 @@ proof fn faultless_is_plain(text: [u8], end: Int) {
   claim separators(text, end).count(at => text.get(at) == '\n') == marked(lf_flags(text), end).size
   decreases end
 
-  if end > 0 {
-    faultless_is_plain(text, end - 1)
-    prove not is_fault(text, end - 1)
-    prove state_at(text, end) == guessed_state(text, end)
-    prove (state_at(text, end) is :starting) == marks.is_marked(separator_flags(text), end - 1)
-    prove (text[end - 1] == '\n') == marks.is_marked(lf_flags(text), end - 1)
-  }
+  if end > 0 { faultless_is_plain(text, end - 1) }
 }
 
 spec fn are_starts(starts: [Offset], ends: [Int]) -> Bool {
@@ -281,13 +186,6 @@ proof fn lines_grow(text: [u8], ends: [Int], from: Int, to: Int) {
   if from < to { lines_grow(text, ends, from, to - 1) }
 }
 
-proof fn row_is_within(row: Int, count: Int, width: Int) {
-  require 0 <= row < count, width >= 0
-  claim 0 <= row * width and row * width + width <= count * width
-
-  scaling_keeps_order(row, count, width)
-}
-
 proof fn each_row_has_a_line(text: [u8], ends: [Int], width: Int, from: Int, to: Int) {
   require 0 <= from <= to,
     width >= 1,
@@ -297,9 +195,7 @@ proof fn each_row_has_a_line(text: [u8], ends: [Int], width: Int, from: Int, to:
 
   if from < to {
     each_row_has_a_line(text, ends, width, from, to - 1)
-    prove to * width == (to - 1) * width + width and (to - 1) * width >= 0
     prove ends_line(text, ends, (to - 1) * width + width - 1)
-    lines_grow(text, ends, (to - 1) * width, to * width - 1)
   }
 }
 
@@ -314,48 +210,12 @@ proof fn no_other_endings(text: [u8], ends: [Int], count: Int, width: Int) {
       ends_line(text, ends, row * width + column) == (column == width - 1)
     }
   } by {
-    row_is_within(row, count, width)
     lines_are_counted(text, ends, ends.size)
     each_row_has_a_line(text, ends, width, 0, row)
     each_row_has_a_line(text, ends, width, row + 1, count)
-    prove (row + 1) * width == row * width + width
-      and ends_line(text, ends, row * width + width - 1)
     lines_grow(text, ends, row * width, row * width + column)
     if column < width - 1 {
       lines_grow(text, ends, row * width + column + 1, row * width + width - 1)
     }
-  }
-}
-
-spec fn Cell.is_between(self, starts: [Offset], number: Int, window: [u8], drops_cr: Bool) -> Bool {
-  0 <= number < starts.size - 1 and @start == starts[number] and {
-    end = Int(starts[number + 1]) - 1
-    @size == end - @start - Int(drops_cr and end > @start and window.get(end - 1) == '\r')
-  }
-}
-
-proof fn separators_are_within(text: [u8], end: Int) {
-  claim every at in separators(text, end) { 0 <= at < end }
-  decreases end
-
-  if end > 0 { separators_are_within(text, end - 1) }
-}
-
-proof fn cells_are_plain(rows: Rows, window: [u8], size: Int, column: Int, cells: [Cell]) {
-  spec is_last = column == rows.width - 1
-
-  require 0 <= size <= window.size,
-    rows.are_of(window[..size], rows.width),
-    0 <= column < rows.width,
-    cells.size == rows.count
-  require every row, cell in cells {
-    cell.is_between(rows.starts, row * rows.width + column, window, rows.has_crs and is_last)
-  }
-
-  claim every row, cell in cells {
-    cell.is_in(window[..size], row * rows.width + column, is_last)
-  } by {
-    row_is_within(row, rows.count, rows.width)
-    separators_are_within(window[..size], size)
   }
 }

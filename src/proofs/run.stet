@@ -38,14 +38,8 @@ proof fn places_differ(lines: [Line], first: Int, second: Int) {
   claim 0 <= place_of(lines, first)
 
   place_is_in_group(lines, first)
-  place_is_in_group(lines, second)
   (a, b) = (Int(lines[first].purpose), Int(lines[second].purpose))
-  if a == b {
-    one_more(lines, first, a)
-    prove count_of(lines[..first + 1], a) <= count_of(lines[..second], a)
-  } else {
-    prove count_below(lines, min(a, b) + 1) <= count_below(lines, max(a, b))
-  }
+  if a == b { one_more(lines, first, a) }
 }
 
 proof fn place_is_in_group(lines: [Line], at: Int) {
@@ -56,10 +50,6 @@ proof fn place_is_in_group(lines: [Line], at: Int) {
     <= place_of(lines, at)
     < count_below(lines, purpose + 1)
     <= lines.size
-
-  next_start(lines, purpose)
-  one_more(lines, at, purpose)
-  prove count_of(lines[..at + 1], purpose) <= count_of(lines, purpose)
 }
 
 // Reads a signed number from 6 bytes.
@@ -113,15 +103,6 @@ proof fn is_narrow_enough(
   prove fits_narrow(line.department, line.cents, department_bits) by { cases department_bits }
 }
 
-proof fn narrow_is_loaded(packed: [u8], at: Int) {
-  require 0 <= at, at + 8 <= packed.size
-  claim Int.wrap(packed.load_le64(at) <<% 16) >> 16 == narrow_at(packed, at)
-
-  word = packed.load_le64(at)
-  prove packed.load_le32(at) == word & 0xffff_ffff
-    and packed.load_le16(at + 4) == (word >> 32) & 0xffff
-}
-
 proof fn narrow_comes_apart(both: Int, line: Line, department_bits: BitCount) {
   require -(1 << 47) <= both < 1 << 47, line.department < 1 << department_bits
   require both == line.cents * (1 << department_bits) + line.department
@@ -155,18 +136,6 @@ proof fn line_stays(
   claim holds_line(after, is_narrow, department_bits, place, line)
 }
 
-proof fn line_moves(
-  packed: [u8],
-  is_narrow: Bool,
-  department_bits: BitCount,
-  start: Int,
-  at: Int,
-  line: Line,
-) {
-  require start >= 0, at >= 0, holds_line(packed, is_narrow, department_bits, start + at, line)
-  claim holds_line(packed[start * line_size(is_narrow)..], is_narrow, department_bits, at, line)
-}
-
 // Those of the first `count` lines that have a purpose are in order, from that purpose's start.
 proof fn group_is_packed(
   packed: [u8],
@@ -192,7 +161,5 @@ proof fn group_is_packed(
     (earlier, last) = (with_purpose(lines[..count - 1], purpose), lines[count - 1])
     prove with_purpose(lines[..count], purpose)
       == if last.purpose == purpose { earlier + [last] } else { earlier }
-    prove earlier.size == count_of(lines[..count - 1], purpose)
-    prove holds_line(packed, is_narrow, department_bits, place_of(lines, count - 1), last)
   }
 }

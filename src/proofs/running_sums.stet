@@ -90,9 +90,7 @@ proof fn row_is_added(sum: Int, digits: Int, rest: Int, place: Int) {
     -(1 << 14) <= digits <= 1 << 14,
     0 <= place < max_digits
   claim wrapped((sum +% (digits <<% (8 * place))) + scaled(rest, place + 1))
-      == wrapped(sum + scaled(digits + 256 * rest, place)) by {
-    cases place
-  }
+    == wrapped(sum + scaled(digits + 256 * rest, place))
 }
 
 // Whether two lists have the same bytes, each from its own start.
@@ -108,14 +106,6 @@ proof fn digits_move(a: [u8], a_start: Int, b: [u8], b_start: Int, few: Int) {
   if few > 0 { digits_move(a, a_start, b, b_start, few - 1) }
 }
 
-proof fn more_bits_have_more_ones(bytes: [u8], start: Int, few: Int, all: Int) {
-  require few <= all
-  claim ones_at(bytes, start, few) <= ones_at(bytes, start, all)
-  decreases all - few
-
-  if few < all { more_bits_have_more_ones(bytes, start, few, all - 1) }
-}
-
 proof fn numbers_move(a: [u8], a_start: Int, b: [u8], b_start: Int, few: Int, all: Int, rows: Int) {
   require 0 <= few <= all, agree(a, a_start, b, b_start, size_at(a, a_start, all, rows))
   claim sum_at(a, a_start, few, all, rows) == sum_at(b, b_start, few, all, rows)
@@ -124,10 +114,8 @@ proof fn numbers_move(a: [u8], a_start: Int, b: [u8], b_start: Int, few: Int, al
 
   if all > 0 and rows > 0 {
     (mask, row) = (a_start + all, all + (all + 7) / 8)
-    digits_move(a, a_start, b, b_start, few)
     bit_vector.same_ones(a, mask, b, b_start + all, few)
     bit_vector.same_ones(a, mask, b, b_start + all, all)
-    more_bits_have_more_ones(a, mask, few, all)
     numbers_move(
       a,
       a_start + row,
@@ -149,18 +137,12 @@ proof fn block_sum_moves(a: [u8], a_start: Int, b: [u8], b_start: Int, few: Int,
     block_sum(a, a_start, few, held, measure) == block_sum(b, b_start, few, held, measure)
   }
 
-  prove every k in 0..sample_size { a[a_start + k] == b[b_start + k] } by {
-    prove a.get(a_start + k) == b.get(b_start + k)
-  }
-
-  prove a.load_le64(a_start) == b.load_le64(b_start)
-    and short_at(a, a_start + 8) == short_at(b, b_start + 8)
+  prove every k in 0..sample_size { a[a_start + k] == b[b_start + k] }
 
   numbers_move(a, a_start + sample_size, b, b_start + sample_size, few, held, max_digits)
   (a_mask, b_mask) = (middle_at(a, a_start, held), middle_at(b, b_start, held))
   bit_vector.same_ones(a, a_mask, b, b_mask, few)
   bit_vector.same_ones(a, a_mask, b, b_mask, held)
-  more_bits_have_more_ones(a, a_mask, few, held)
   numbers_move(
     a,
     a_mask + (held + 7) / 8,

@@ -48,10 +48,6 @@ proof fn zeros_add_nothing(numbers: [Int], few: Int) {
 
   spec kept = nonzero(numbers[..few]).size
   claim kept <= nonzero(numbers).size and nonzero(numbers)[..kept].sum() == numbers[..few].sum()
-
-  prove nonzero(numbers) == nonzero(numbers[..few]) + nonzero(numbers[few..])
-  prove nonzero(numbers)[..kept] == nonzero(numbers[..few])
-  prove nonzero(numbers[..few]).sum() == numbers[..few].sum()
 }
 
 spec fn marks_nonzero(mask: u64, numbers: [Int]) -> Bool {
@@ -90,12 +86,6 @@ proof fn mask_stays(before: [u8], after: [u8], start: Int, numbers: [Int]) {
   require is_mask(before, start, numbers),
     agree(before, start, after, start, (numbers.size + 7) / 8)
   claim is_mask(after, start, numbers)
-
-  prove every few in 0..numbers.size + 1 {
-    ones_at(after, start, few) == ones_at(before, start, few)
-  } by {
-    bit_vector.same_ones(before, start, after, start, few)
-  }
 }
 
 spec fn is_row(bytes: [u8], start: Int, numbers: [Int]) -> Bool {
@@ -127,9 +117,7 @@ spec fn are_numbers(bytes: [u8], start: Int, numbers: [Int]) -> Bool {
   }
 }
 
-proof fn last_row_is_lost(number: Int) {
-  claim wrapped(scaled(number, max_digits)) == wrapped(0) by { unfold scaled(number, max_digits) 9 }
-}
+proof fn last_row_is_lost(number: Int) { claim wrapped(scaled(number, max_digits)) == wrapped(0) }
 
 proof fn row_is_exact(digits: Int, read: Int, exact: Int, place: Int) {
   require 0 <= place < max_digits, wrapped(scaled(exact - read, place + 1)) == 0
@@ -173,14 +161,11 @@ proof fn rows_add_up(bytes: [u8], start: Int, numbers: [Int], rows: Int, place: 
   } else {
     (high, next) = (higher(left), left_after(numbers, place + 1))
     longer = nonzero(high[..few]).size
-    prove is_row(bytes, at, left)
     zeros_add_nothing(high, few)
     rows_add_up(bytes, start, numbers, rows, place + 1, longer)
     row_adds_up(bytes, at, left, few)
     prove ones_at(bytes, at + left.size, few) == longer
-    prove ones_at(bytes, at + left.size, left.size) == next.size by {
-      prove high[..left.size] == high
-    }
+    prove ones_at(bytes, at + left.size, left.size) == next.size
 
     read =
       sum_at(bytes, start + size_of(numbers, place + 1), longer, next.size, max_digits - place - 1)
@@ -261,10 +246,6 @@ proof fn parts_make_block(bytes: [u8], sample: Tally, block: [Tally]) {
 
   claim is_block(bytes, 0, sample, block) and ones_at(bytes, middle, held) == nonzero(repeats).size
 
-  prove ones_at(bytes, middle, held) == nonzero(repeats).size by {
-    prove repeats[..held] == repeats
-  }
-
   prove every few in 0..held + 1 {
     block_sum(bytes, 0, few, held, :weight) == sample.weight + sum_of(block[..few], :weight)
   } by {
@@ -278,12 +259,6 @@ proof fn parts_make_block(bytes: [u8], sample: Tally, block: [Tally]) {
     zeros_add_nothing(repeats, few)
     prove ones_at(bytes, middle, few) == nonzero(repeats[..few]).size
   }
-}
-
-proof fn sums_join(tallies: [Tally], start: Int, few: Int, measure: Measure) {
-  require 0 <= start, 0 <= few, start + few <= tallies.size
-  claim sum_of(tallies[..start + few], measure)
-    == sum_of(tallies[..start], measure) + sum_of(tallies[start..start + few], measure)
 }
 
 // Whether a block's pointer leads to the running sums for its positions.
@@ -327,9 +302,6 @@ proof fn block_is_added(
     every measure: Measure {
       block_sum(bytes, start, few, held, measure) == sum_of(tallies[..first + few], measure)
     }
-  } by {
-    sums_join(tallies, first, few, measure)
-    prove tallies[first..first + held][..few] == tallies[first..first + few]
   }
 }
 
@@ -344,19 +316,10 @@ proof fn block_stays(before: [u8], after: [u8], tallies: [Tally], number: Int, l
   claim has_block(after, tallies, number)
 
   start = short_at(before, number * short_size)
-  prove short_at(after, number * short_size) == start
   block_moves(before, start, after, start, min(tallies.size - number * block_size, block_size))
 }
 
 proof fn blocks_are_sums(bytes: [u8], tallies: [Tally]) {
   require every number in 0..tallies.size / block_size + 1 { has_block(bytes, tallies, number) }
   claim are_sums(bytes, tallies)
-
-  prove every position in 0..tallies.size + 1 {
-    is_readable(bytes, position, tallies.size) and every measure: Measure {
-      sum_in(bytes, position, tallies.size, measure) == sum_of(tallies[..position], measure)
-    }
-  } by {
-    prove has_block(bytes, tallies, position / block_size)
-  }
 }

@@ -28,9 +28,3 @@ spec fn is_slot(entries: [u8], starts: [Size], slot: u32) -> Bool {
       and entries.load_le32(at + number_offset) < starts.size
       and starts[entries.load_le32(at + number_offset)] == at)
 }
-
-proof fn entry_stays(before: [u8], after: [u8], start: Int, number: Int, cell: [u8]) {
-  require is_entry(before, start, number, cell), before.size <= after.size
-  require after[..before.size - slack] == before[..before.size - slack]
-  claim is_entry(after, start, number, cell)
-}

@@ -84,15 +84,6 @@ proof fn record_moves(layout: Layout, bytes: [u8], file: [u8], start: Int, numbe
   claim layout.has_record(file, start, number)
 }
 
-proof fn body_moves(layout: Layout, bytes: [u8], file: [u8], start: Int, number: Int) {
-  require layout.has_body(bytes, 0, number), appears_at(file, bytes, start)
-  claim layout.has_body(file, start, number)
-
-  bits_at = layout.body_at(number)
-  sums_at = bits_at + bit_vector.byte_size(layout.parent_entries)
-  prove file[start + bits_at..start + sums_at] == bytes[bits_at..sums_at]
-}
-
 proof fn sizes_add_up(pieces: [List<u8>]) {
   claim pieces.sum(piece => piece.size) == joined(pieces).size
   decreases pieces.size
@@ -104,13 +95,4 @@ proof fn sizes_add_up(pieces: [List<u8>]) {
 proof fn layout_moves(layout: Layout, bytes: [u8], file: [u8], start: Int) {
   require layout.is_at(bytes, 0), appears_at(file, bytes, start)
   claim layout.is_at(file, start)
-
-  prove every number in 0..layout.siblings.size {
-    layout.has_record(file, start, number)
-      and layout.has_body(file, start, number)
-      and layout.has_children(file, start, number)
-  } by {
-    record_moves(layout, bytes, file, start, number)
-    body_moves(layout, bytes, file, start, number)
-  }
 }

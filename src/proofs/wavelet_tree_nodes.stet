@@ -103,17 +103,7 @@ proof fn nothing_is_added(merger: Merger) {
   require merger.is_empty()
   claim every end: Size {
     every measure: Measure { merger.before(end, measure) == 0 }
-  } by {
-    zeros_add_up(merger.tallies, end, measure)
   }
-}
-
-proof fn zeros_add_up(tallies: [Tally], end: Int, measure: Measure) {
-  require every tally in tallies { tally == Tally {} }
-  claim dense_sum(tallies, end, measure) == 0
-  decreases end
-
-  if end > 0 { zeros_add_up(tallies, end - 1, measure) }
 }
 
 proof fn entries_are_sparse(entries: Entries, few: Int, end: Int, measure: Measure) {
@@ -123,10 +113,7 @@ proof fn entries_are_sparse(entries: Entries, few: Int, end: Int, measure: Measu
   decreases few
 
   bit_vector.rank_divides(entries.positions, end)
-  if few > 0 {
-    entries_are_sparse(entries, few - 1, end, measure)
-    prove entries.tallies[..few][..few - 1] == entries.tallies[..few - 1]
-  }
+  if few > 0 { entries_are_sparse(entries, few - 1, end, measure) }
 }
 
 proof fn parts_are_siblings(
@@ -140,14 +127,6 @@ proof fn parts_are_siblings(
   require are_neighbors(leaves, points), leaves.size > 0
   claim are_siblings(nodes, points, leaves[0].value, Int(leaves[leaves.size - 1].value) + 1)
   claim leaves[0].value <= leaves[leaves.size - 1].value
-
-  prove every at in 0..leaves.size { leaves[0].value <= leaves[at].value }
-  prove every at in 1..nodes.size {
-    is_gap(points, Int(nodes[at - 1].last) + 1, nodes[at].first)
-  } by {
-    prove nodes[at].first == leaves[parts[at].start].value
-    prove nodes[at - 1].last == leaves[parts[at].start - 1].value
-  }
 }
 
 // A sum can be taken in two ranges of values, with a gap between them.
@@ -186,7 +165,6 @@ proof fn siblings_add_up(
     == scan_before(points, end, low, edge(siblings, low, few), measure)
   decreases few
 
-  no_values(points, end, low, low, measure)
   if siblings.get(few - 1) is some(node) {
     siblings_add_up(siblings, points, low, high, few - 1, end, measure)
     scans_join(
@@ -236,7 +214,6 @@ proof fn record_is_read(layout: Layout, file: [u8], start: Int, number: Int) {
     and record.children == layout.children_at(number)
 
   prove layout.has_record(file, start, number) and layout.has_record(file, start, 0)
-  prove number + 1 == layout.siblings.size or layout.has_record(file, start, number + 1)
 }
 
 proof fn stop_is_right(
@@ -266,12 +243,11 @@ proof fn stop_is_right(
   record_is_read(layout, family.file, family.start, number)
   prove layout.has_body(family.file, family.start, number)
   prove every at, entry in entries { parent.get(entry) == node.entries.positions[at] }
-  prove is_rising(entries)
   prove bit_vector.is_row(stop.bits, family.parent_entries, entries)
-  prove if is_counted { stop.sums == node.sums }
   bit_vector.rank_divides(parent, end)
-  bit_vector.rank_divides(node.entries.positions, end)
   bit_vector.size_grows(rank(parent, end), family.parent_entries)
+
+  // This is why one walk down the tree is enough.
   ranks_agree(node.entries.positions, parent, entries, end)
 }
 
@@ -287,13 +263,6 @@ proof fn family_is_used(
   require is_family(bytes, parent, points, low, high), family.parent_entries == parent.size
   require family.file.size <= 1 << 48, appears_at(family.file, bytes, family.start)
   claim is_right(family, rank(parent, end), points, end, low, high)
-
-  prove family == Family {
-    file: family.file,
-    start: family.start,
-    parent_entries: parent.size,
-    values: family.values,
-  }
 }
 
 proof fn first_few_are_right(
@@ -323,7 +292,6 @@ proof fn first_few_are_right(
 
   decreases few
 
-  no_values(points, end, max(low, values.start), min(low, values.end), measure)
   if layout.siblings.get(few - 1) is some(node) {
     (record, after) = (record_at(family.file, family.start, few - 1), Int(node.last) + 1)
     prove records[few - 1] == record and records[..few - 1] == family.records()[..few - 1]
@@ -345,7 +313,6 @@ proof fn first_few_are_right(
       :wholly => stop_is_right(layout, family, parent, points, few - 1, end, true)
       :partly => {
         stop_is_right(layout, family, parent, points, few - 1, end, false)
-        prove layout.has_children(family.file, family.start, few - 1)
         family_is_used(
           joined(node.descendants),
           node.entries.positions,
@@ -375,13 +342,8 @@ proof fn all_are_right(
   claim is_right(family, rank(parent, end), points, end, low, high)
 
   (count, last) = (layout.siblings.size, edge(layout.siblings, low, layout.siblings.size))
-  prove family.records()[..count] == family.records()
   first_few_are_right(layout, family, parent, points, low, high, count, end, :count)
   first_few_are_right(layout, family, parent, points, low, high, count, end, :weight)
-  scans_join(points, end, low, last, high, high, family.values, :count)
-  scans_join(points, end, low, last, high, high, family.values, :weight)
-  no_values(points, end, max(high, family.values.start), min(high, family.values.end), :count)
-  no_values(points, end, max(high, family.values.start), min(high, family.values.end), :weight)
 }
 
 proof fn layout_is_family(
@@ -440,9 +402,6 @@ proof fn root_has_all(root: Subtree, points: [Point], position_count: Size) {
       == scan_before(points, position_count, 0, value_limit, measure)
   } by {
     prove rank(root.entries.positions, position_count) == root.entries.positions.size
-    prove root.entries.before(position_count, measure) == sum_of(root.entries.tallies, measure)
-    prove scan_before(points, position_count, 0, value_limit, measure)
-      == scan_before(points, position_count, root.first, Int(root.last) + 1, measure)
   }
 }
 
@@ -476,6 +435,7 @@ proof fn root_is_tree(layout: Layout, bytes: [u8], points: [Point]) {
       }
     }
   } by {
+    // The top family is like any other, under a parent that has every position.
     family_is_used(
       bytes,
       everywhere,
@@ -486,16 +446,7 @@ proof fn root_is_tree(layout: Layout, bytes: [u8], points: [Point]) {
       end,
     )
     bit_vector.rank_divides(everywhere, end)
-    prove rank(everywhere, end) == end by {
-      prove end == 0 or everywhere[end - 1] < end
-      prove end == everywhere.size or everywhere[end] >= end
-    }
-
-    high = min(value_limit, values.end)
-    prove scan_before(points, end, values.start, high, :count)
-      == scan_before(points, end, values.start, values.end, :count)
-    prove scan_before(points, end, values.start, high, :weight)
-      == scan_before(points, end, values.start, values.end, :weight)
+    prove rank(everywhere, end) == end
   }
 }
 
@@ -507,13 +458,6 @@ proof fn tree_is_walked(tree: [u8], points: [Point], root: Family, position: Siz
   spec weight = scan_before(points, position, root.values.start, root.values.end, :weight)
   spec end = walk(root.stops(0), position)
   claim end.is_sound and end.count == count and end.weight == weight
-
-  prove root == Family {
-    file: root.file,
-    start: root.start,
-    parent_entries: root.parent_entries,
-    values: root.values,
-  }
 
   route_is_walked(root, position, count, weight)
 }

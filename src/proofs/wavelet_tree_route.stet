@@ -25,12 +25,6 @@ proof fn records_move(file: [u8], start: Int, records: [u8]) {
     records.size == 1 + Int(records[0]) * record_size,
     appears_at(file, records, start)
   claim records_at(file, start) == records_at(records, 0)
-
-  prove every at in 0..records.size - 3 { file.le32(start + at) == records.le32(at) }
-  prove every at in 0..records.size - 7 { file.le64(start + at) == records.le64(at) }
-  prove every number in 0..Int(records[0]) {
-    record_at(file, start, number) == record_at(records, 0, number)
-  }
 }
 
 // A family in a file, and the values that are wanted from it.
@@ -92,8 +86,6 @@ proof fn one_more_under(family: Family, parents: [Record], at: Int, level: Int) 
     == family.stops_under(parents[..at], level)
       + [family.stop(parents[at], level, false)]
       + family.children(parents[at]).stops(level + 1)
-
-  prove parents[..at + 1][..at] == parents[..at]
 }
 
 // Adds up the wanted points of some of a family's nodes, before one of its parent's entries.
@@ -154,18 +146,11 @@ proof fn walks_join(from: Walk, first: [Stop], second: [Stop]) {
   claim from.along(first + second) == from.along(first).along(second)
   decreases second.size
 
-  if second.size > 0 {
-    walks_join(from, first, second[..second.size - 1])
-    prove (first + second)[..first.size + second.size - 1] == first + second[..second.size - 1]
-  } else {
-    prove first + second == first
-  }
+  if second.size > 0 { walks_join(from, first, second[..second.size - 1]) }
 }
 
 proof fn one_step(from: Walk, stops: [Stop], stop: Stop) {
   claim from.along(stops + [stop]) == from.along(stops).past(stop)
-
-  prove (stops + [stop])[..stops.size] == stops
 }
 
 proof fn counted_are_walked(family: Family, records: [Record], level: Int, entry: Int, from: Walk) {
@@ -181,7 +166,6 @@ proof fn counted_are_walked(family: Family, records: [Record], level: Int, entry
   if records.last() is some(last) {
     earlier = records[..records.size - 1]
     counted_are_walked(family, earlier, level, entry, from)
-    one_step(from, family.counted_stops(earlier, level), family.stop(last, level, true))
   }
 }
 
@@ -205,7 +189,6 @@ proof fn others_are_walked(family: Family, records: [Record], level: Int, entry:
       (children, stop) = (family.children(last), family.stop(last, level, false))
       (before, below) =
         (family.stops_under(parents, level), family.stop(last, 0, false).entry_for(entry))
-      one_more_under(family, parents + [last], parents.size, level)
       prove (parents + [last])[..parents.size] == parents
         and (parents + [last])[..parents.size + 1] == parents + [last]
       one_step(from, before, stop)

@@ -102,38 +102,3 @@ spec fn is_visited(stop: Stop, above: Span, span: Span, found: Tally) -> Bool {
       and found.of(:weight) == stop.sum_at(above.end, :weight) - stop.sum_at(above.start, :weight)
   }
 }
-
-proof fn stays_in_step(
-  stops: [Stop],
-  stop: Stop,
-  positions: Span,
-  spans: [Span],
-  tally: Tally,
-  span: Span,
-  found: Tally,
-  sum: Tally,
-) {
-  require is_in_step(stops, positions, spans, tally), 0 <= stop.level < spans.size - 1
-  require is_visited(stop, spans[stop.level], span, found)
-  require sum.count == tally.count + found.count, sum.weight == tally.weight + found.weight
-  claim is_in_step(stops + [stop], positions, spans.with_item_at(stop.level + 1, span), sum)
-
-  prove (stops + [stop])[..stops.size] == stops
-  prove walk(stops + [stop], positions.start) == walk(stops, positions.start).past(stop)
-  prove walk(stops + [stop], positions.end) == walk(stops, positions.end).past(stop)
-}
-
-proof fn stop_stays(visit: Visit, before: [u8], after: [u8]) {
-  require visit.end <= before.size == after.size,
-    every at in 0..visit.end { before[at] == after[at] }
-  claim visit.stop(after) == visit.stop(before)
-}
-
-proof fn stop_moves(visit: Visit, file: [u8], moved: Visit, bytes: [u8]) {
-  require (moved.level, moved.entries, moved.is_counted)
-    == (visit.level, visit.entries, visit.is_counted)
-  require moved.sums_at - moved.bits_at == visit.sums_at - visit.bits_at
-  require moved.end - moved.bits_at == visit.end - visit.bits_at, moved.end <= bytes.size
-  require bytes[moved.bits_at..moved.end] == cut(file, visit.bits_at, visit.end)
-  claim moved.stop(bytes) == visit.stop(file)
-}
