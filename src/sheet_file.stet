@@ -60,7 +60,8 @@ fn read_in_order<S: Copy>(
   add_stretch: fn(edit S, Stretch) -> Bool,
   add_row: fn(edit S, Sheet) fails BadLine,
 ) -> S {
-  claim if succeeds { last io.Reader.fill returned 0 and is_accepted_to_end() }
+  claim if succeeds { last io.Reader.fill returned 0 }
+  claim if succeeds { is_accepted_to_end() }
   claim before Sheet.add_text { Sheet.finish never called }
 
   var sheet = Sheet(wanted)
