@@ -79,31 +79,57 @@ purposes, whose index takes 28 MB. `python3 bench/city.py FOLDER tmp/spending` m
 | `totals`, for a million | 0.06 s | 0.15 s | 45 MB |
 
 ## What's proved, and what isn't
-**Proved**
-- Given a crossing's parts, those that a drill-down shows plus its remainder equal all of the parts,
-  in cents and in lines, and there's a remainder row whenever one is left out.
-- No part that's left out is larger than one that's shown beside it, and just enough are shown to
-  reach `--cover` or `--top`.
-- The total of any choice of amounts is no larger than their sum without signs, which is the sum that
-  a build limits to 64 bits.
-- `build` saves only after reading the budget has succeeded and its check of the output file has passed.
-- An index that's read whole, as one of up to 1 MB is, is loaded only if its checksum matches.
+The proofs are about calls that return, and about a file that stays as it is while it's read. The
+claims are beside the code, and most of their lemmas are in src/proofs/.
+
+**Proved of an index that `build` wrote,** in the present format, whether it's read whole or in place:
+- A crossing's total is the sum of just the lines whose two paths begin with those of its branches, in
+  cents and in lines. That goes for each total that `total`, `totals`, `split` and `drill` work out.
+- A split has a part for the branch's own lines and for each child, unless that has no lines, and its
+  parts add up to the branch, along either tree.
+- A drill-down's top rows, with their remainder, add up to the crossing. The rows just under any row
+  add up to that row.
+- Of the parts that a step of a drill-down chooses among, none that's left out is larger than one
+  that's shown. Just enough are shown to reach `--cover` or `--top`, and there's a remainder row
+  whenever one is left out.
+- The branch that's found for a path has that path's names.
+
+**Proved of a build**
+- The quick reader of rows takes only valid CSV of the header's width, and finds the cells that a
+  byte-at-a-time reader does. The quick reader of amounts gives what `money.parse` does, and two
+  different paths never share a number.
+- Each row that's accepted becomes one line, with its paths and its amount. The index has each of those
+  lines once, at the branches that its paths name, and has no others.
+- The sum without signs that a build limits is that of the lines which it keeps, in all of the file's
+  parts. So the total of any choice of them fits in 64 bits.
+- `build` saves only after the end of the file was checked, in each part, and only to a path that has
+  passed its check. No other code writes to a file.
+
+**Proved of any index**
+- It's opened only if its checksum matches, whatever its size or release. A change to any one byte
+  spoils that match.
+
+**Where the proofs stop.** Each is of one stage: reading, indexing, opening or answering. That
+src/main.stet hands each stage's result to the next is only tested. So is that a good budget, index or
+path is accepted, and that a drill-down has rows wherever there's something to explain.
 
 **Checked at run time**
 - Whenever an index is built or loaded, each branch's range is its own number and then its children's
-  ranges, with no gap or overlap.
+  ranges, with no gap or overlap. A build also checks that its paths come in order.
 - Sums and positions are in range. The checksum is for accidents, so a file that's forged to match it
   can give wrong totals or stop the program. So can one that's written over, in place, during a command,
   though that's refused if its size or time has changed.
 
 **Only tested**
-- That totals are right, and that a branch equals its own lines plus its children. The wavelet tree,
-  the index and the printed tables are compared with a plain scan on generated budgets, and the built
-  program with a table of all crossings on a million lines.
-- That every line which a build keeps is counted toward its limit, so that no total overflows.
-- That a larger index, which is checked in pieces, is refused if it's damaged anywhere.
+- Finding the columns, skipping blank rows, and passing each line to either the quick reader or the csv
+  library. Also that the byte-at-a-time reader agrees with that library.
+- Cutting a path into names, and what `money.parse` makes of an amount, unless that's a plain one such
+  as `-1234.50`, with up to eight digits before the point.
+- Reading the questions of `totals`, and matching their paths to branches.
+- All printing, including the total that `build` reports. Printed answers are compared with a plain
+  scan on generated budgets, and the built program with a table of all crossings on a million lines.
+- Choosing a drill-down's tree, passing over a child that has every line, giving each step its
+  `--cover` and `--top`, and stopping at `--depth`.
 - That indexes from the first release give the same answers.
-- Finding a drill-down's parts, choosing its tree, and nesting and printing its rows.
-- Reading CSV and amounts, where the quick ways are compared with the plain ones, and telling an index
-  from a file that mustn't be replaced.
+- Telling an index from a file that mustn't be replaced.
 - That a crash, a power cut or a second command during a build leaves the old index or the new one.
