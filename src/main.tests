@@ -1,6 +1,7 @@
 import csv
 import server/scenarios {
-  CommandResult, check_all_or_nothing, check_concurrent, read_file_bytes, run_command, write_file,
+  CommandResult, check_all_or_nothing, check_concurrent, read_file_bytes, run_command,
+  start_command, wait, write_file,
 }
 import ./model { BudgetLine, path_of }
 
@@ -100,6 +101,21 @@ test "a build replaces an empty file, but never a budget" with scenarios {
     expect read_file_bytes("budget.csv") == sample
     write_file("empty", "")
     expect output("build - -o empty", header) == "Indexed 0.00 in 0 lines\n"
+  })
+}
+
+// As in `export | tee copy.csv | spending build - -o copy.csv`.
+test "a budget that arrives at the index's path during a build isn't replaced" with scenarios {
+  with_sample(() => {
+    write_file("copy.csv", "")
+    building = start_command("build - -o copy.csv")
+    wait(1s)
+    write_file("copy.csv", sample)
+    building.type_text(header)
+    building.close_input()
+    expect building.wait_for_exit(1m) == 1
+    expect building.stderr() == refused(`"copy.csv" isn't an index, so it won't be replaced`).stderr
+    expect read_file_bytes("copy.csv") == sample
   })
 }
 
