@@ -121,6 +121,11 @@ fn build(source: cli.FileOrDash, target: cli.File) -> Text {
   claim before io.save_with(path, _, _) { may_replace(path) returned true }
   claim never uses files except [files.read, io.save_with]
 
+  // Reading and indexing may take any time, so a check from before them doesn't count.
+  claim before io.save_with(path, _, _) {
+    after indexer.build returned _ { may_replace(path) returned true }
+  }
+
   if not may_replace(target.path()) { fail WouldOverwrite { name: target.text() } }
   built = indexer.build(read_budget(source))
   io.save_with(target.path(), add => index_file.write(built.pieces, add))
