@@ -37,7 +37,8 @@ SPEC.md is a short brief, so these were decided without the owner.
 - Shares are rounded, so they needn't add up. A total of zero has `-` for its shares.
 - `totals` repeats each path as it was asked, and doesn't guard it against a spreadsheet's formulas.
 - `build` replaces only an empty file or one that begins as an index does. Any other has to be
-  removed by hand.
+  removed by hand. It looks when it starts and again just before it saves, but takes no lock, so
+  what's put there during the save itself is replaced.
 - Damage anywhere in an index refuses every question, even one that doesn't need the damaged part.
 - An index from the first release is read as it is, and never rewritten. That release calls a newer
   index damaged.

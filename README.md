@@ -103,7 +103,7 @@ claims are beside the code, and most of their lemmas are in src/proofs/.
 - The sum without signs that a build limits is that of the lines which it keeps, in all of the file's
   parts. So the total of any choice of them fits in 64 bits.
 - `build` saves only after the end of the file was checked, in each part, and only to a path that has
-  passed its check. No other code writes to a file.
+  passed its check since the budget was read and indexed. No other code writes to a file.
 
 **Proved of any index**
 - It's opened only if its checksum matches, whatever its size or release. A change to any one byte

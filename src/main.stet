@@ -126,8 +126,10 @@ fn build(source: cli.FileOrDash, target: cli.File) -> Text {
     after indexer.build returned _ { may_replace(path) returned true }
   }
 
+  // The first check spares a long wait for a refusal.
   if not may_replace(target.path()) { fail WouldOverwrite { name: target.text() } }
   built = indexer.build(read_budget(source))
+  if not may_replace(target.path()) { fail WouldOverwrite { name: target.text() } }
   io.save_with(target.path(), add => index_file.write(built.pieces, add))
   "Indexed {report.total_line(built.total)}"
 }
