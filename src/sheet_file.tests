@@ -92,3 +92,23 @@ test "a line may span several pieces" {
   expect read("sheet", ["name"], Cells(), collect_stretch, collect_row, _ => true)
     == [["b", long, "c"]]
 }
+
+fn collect_and_write_over(edit cells: Cells, stretch: Stretch) -> Bool {
+  io.open_to_write("sheet").write_at(0, "name,note\nnew,1\nnew,2\n") catch _ {
+    panic("the disk works")
+  }
+
+  collect_stretch(edit cells, stretch)
+}
+
+test "a file that's written over while it's read is refused" {
+  io.save("sheet", "name,note\nold,1\n")
+  expect read(
+    "sheet",
+    ["name"],
+    Cells(),
+    collect_and_write_over,
+    collect_row,
+    _ => true,
+  ) fails io.Error { reason: :changed, .. }
+}
