@@ -1,4 +1,5 @@
 import csv
+import sim
 import server/scenarios {
   CommandResult, check_all_or_nothing, check_concurrent, read_file_bytes, run_command,
   start_command, wait, write_file,
@@ -116,6 +117,36 @@ test "a budget that arrives at the index's path during a build isn't replaced" w
     expect building.wait_for_exit(1m) == 1
     expect building.stderr() == refused(`"copy.csv" isn't an index, so it won't be replaced`).stderr
     expect read_file_bytes("copy.csv") == sample
+  })
+}
+
+// What another program might do to a budget, in place.
+table Rewrite | rows: Str {
+  same_size   | "a,x,30\na,x,40\n"
+  longer      | "a,x,30\na,x,40\na,x,50\n"
+  shorter     | "a,x,30\n"
+}
+
+test "whenever a budget is rewritten, a build takes one version whole or fails" with scenarios {
+  (rewritten, operation) = ("{header}{each(Rewrite.all).rows}", each(1..=30))
+  with_sample(() => {
+    versions = ["{header}a,x,10\na,x,20\n", rewritten].map(text => output("build - -o i", text))
+    last_total = output("total city")
+    write_file("new.csv", "{header}a,x,10\na,x,20\n")
+    (outcome, rewrite) = sim.pause_at_file_operation(
+      operation,
+      1m,
+      () => run_command("build new.csv -o city"),
+      _ => write_file("new.csv", rewritten),
+    )
+
+    if operation == 30 { expect rewrite is none }  // So no operation was left out.
+    if outcome.exit_code == 0 {
+      expect versions.has(outcome.stdout) and outcome.stdout == "Indexed {output("total city")}"
+    } else {
+      expect outcome == refused(`"new.csv": it has changed since it was read`)
+      expect rewrite is not none and output("total city") == last_total
+    }
   })
 }
 
