@@ -24,6 +24,8 @@ SPEC.md is a short brief, so these were decided without the owner.
 - A blank department or purpose is refused, so that a spreadsheet's unlabeled sum isn't counted as
   more spending. A row whose cells are all blank is skipped.
 - Repeated rows and amounts of zero each count as a line.
+- A CSV file whose size or time changes while it's read is refused, even if it only grew. One that was
+  already cut short, or a pipe whose writer died, can't be told from a whole one.
 - An amount with an exponent or a decimal comma is refused.
 - Asking for a branch that the budget doesn't have is an error, and not a total of zero.
 - A command that's refused prints no part of its answer.

@@ -128,11 +128,12 @@ table Rewrite | rows: Str {
 }
 
 test "whenever a budget is rewritten, a build takes one version whole or fails" with scenarios {
-  (rewritten, operation) = ("{header}{each(Rewrite.all).rows}", each(1..=30))
+  (kind, operation) = (each(Rewrite.all), each(1..=30))
+  (first, rewritten) = ("{header}a,x,10\na,x,20\n", "{header}{kind.rows}")
   with_sample(() => {
-    versions = ["{header}a,x,10\na,x,20\n", rewritten].map(text => output("build - -o i", text))
+    versions = [first, rewritten].map(text => output("build - -o i", text))
     last_total = output("total city")
-    write_file("new.csv", "{header}a,x,10\na,x,20\n")
+    write_file("new.csv", first)
     (outcome, rewrite) = sim.pause_at_file_operation(
       operation,
       1m,
@@ -144,7 +145,9 @@ test "whenever a budget is rewritten, a build takes one version whole or fails" 
     if outcome.exit_code == 0 {
       expect versions.has(outcome.stdout) and outcome.stdout == "Indexed {output("total city")}"
     } else {
+      // A reader that runs out of bytes too soon calls its file busy.
       expect outcome == refused(`"new.csv": it has changed since it was read`)
+        or (kind is :shorter and outcome == refused(`"new.csv": it's busy`))
       expect rewrite is not none and output("total city") == last_total
     }
   })

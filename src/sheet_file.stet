@@ -40,17 +40,23 @@ pub fn read<S: Copy + Owned>(
 
   opened = if path is some(name) { io.open(name) } else { io.open_stdin() }
   file = take opened else return [read_in_order(io.stdin(), wanted, start, add_stretch, add_row)]
-  stat = file.stat()
-  count = if stat.kind is :file { min(cores.count(), stat.size / part_size) } else { 1 }
-  if count > 1
-      and (read_in_parts(file, stat.size, count, wanted, start, add_stretch, add_row) catch _ {
-        none
-      }) is some(parts)
-      and may_join(parts) {
-    return parts
+  if file.stat().kind is not :file {
+    return [read_in_order(file.into_reader(), wanted, start, add_stretch, add_row)]
   }
 
-  [read_in_order(file.into_reader(), wanted, start, add_stretch, add_row)]
+  // A file that was written over meanwhile could give some rows of each version.
+  file.fail_if_changed(() => {
+    size = file.size()
+    count = min(cores.count(), size / part_size)
+    if count > 1
+        and (read_in_parts(file, size, count, wanted, start, add_stretch, add_row) catch _ { none })
+          is some(parts)
+        and may_join(parts) {
+      return parts
+    }
+
+    [read_in_order(file.reader(), wanted, start, add_stretch, add_row)]
+  })
 }
 
 fn read_in_order<S: Copy>(
