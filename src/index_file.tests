@@ -115,6 +115,15 @@ test "there's no answer if the file is written over after it's checked" {
   }, 100) fails io.Error { reason: :changed, .. }
 }
 
+test "a tree that's written over after it's checked is refused, and not followed" {
+  file = sample_file()
+  io.save("index", file)
+  expect with_open("index", index => {
+    io.open_to_write("index").write_at(0, List.filled(file.size + 1, u8(0xff)))
+    drill_all(index)
+  }, 100) fails io.Error { reason: :changed, .. }
+}
+
 test "pieces are written in order, in whole blocks" (pieces: List<List<u8>>) {
   var written = List<u8>()
   write(pieces, block => {
