@@ -1,5 +1,6 @@
 import system { FakeDisk }
-import ./index { Crossing, Total }
+import tasks
+import ./index { Crossing, Total, Tree }
 import ./indexer
 import ./ledger { Ledger }
 import ./drill { Plan }
@@ -122,6 +123,25 @@ test "a tree that's written over after it's checked is refused, and not followed
     io.open_to_write("index").write_at(0, List.filled(file.size + 1, u8(0xff)))
     drill_all(index)
   }, 100) fails io.Error { reason: :changed, .. }
+}
+
+const large: List<u8> = large_file()
+
+test "whatever is written over a checked index, a question about it is refused" (
+  noise: (u8, List<u8>),
+  eighths: u8,
+  tree: Tree,
+  is_wide: Bool,
+) {
+  start = large.size * (eighths % 8) / 8
+  pattern = [noise.0] + noise.1
+  io.save("index", large)
+  expect with_open("index", index => {
+    _ = tasks.sleep(1s)
+    io.open_to_write("index")
+      .write_at(start, List.filled_by(large.size - start, at => pattern[at % pattern.size]))
+    index.split(index.find("/", if is_wide { "p0" } else { "/" }), tree)
+  }, 1 << 14) fails io.Error { reason: :changed, .. }
 }
 
 test "pieces are written in order, in whole blocks" (pieces: List<List<u8>>) {
