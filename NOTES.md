@@ -45,4 +45,4 @@ SPEC.md is a short brief, so these were decided without the owner.
 - An index from the first release is read as it is, and never rewritten. That release calls a newer
   index damaged.
 - If another program writes over a large index in place during a command, the command fails, and says
-  that the file changed. A `build` replaces the file, and so doesn't disturb a command that's running.
+  that the file changed or is damaged. A `build` replaces the file, and so doesn't disturb a command that's running.

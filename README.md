@@ -117,8 +117,9 @@ path is accepted, and that a drill-down has rows wherever there's something to e
 - Whenever an index is built or loaded, each branch's range is its own number and then its children's
   ranges, with no gap or overlap. A build also checks that its paths come in order.
 - Sums and positions are in range. The checksum is for accidents, so a file that's forged to match it
-  can give wrong totals or stop the program. So can one that's written over, in place, during a command,
-  though that's refused if its size or time has changed.
+  can give wrong totals or stop the program.
+- A CSV file has the same size and time once it's read, and so has a large index after each read of its
+  tree. A change in place that keeps both isn't noticed, and can do what a forged file can.
 
 **Only tested**
 - Finding the columns, skipping blank rows, and passing each line to either the quick reader or the csv

@@ -175,8 +175,8 @@ pub fn with_open<R: Owned, E>(
   index = open_checked(file, before, piece_size)
   answer = ask(index)
 
-  // A build replaces the file and leaves this one alone, but another program might write over it.
-  if index.lines is :on_disk(opened, _) and opened.stat() != before { fail opened.error(:changed) }
+  // Each read of the tree was checked, but a change may have come after the last of them.
+  if index.lines is :on_disk(opened, _, _) { store.fail_if_changed(opened, before) }
   answer
 }
 
@@ -205,23 +205,26 @@ pub fn open_checked(take file: io.File, stat: io.Stat, piece_size: Size) -> Inde
   }
 
   if stat.kind is not :file or stat.size <= piece_size { return decode(file.read_all()) }
-  open_large(file, stat.size, piece_size)
+  open_large(file, stat, piece_size)
 }
 
-fn open_large(take file: io.File, size: Size, piece_size: Size) -> Index {
+fn open_large(take file: io.File, stat: io.Stat, piece_size: Size) -> Index {
   claim every contents: List<u8> {
-    if succeeds and io.holds(file.name, contents) and size == contents.size { is_intact(contents) }
+    if succeeds and io.holds(file.name, contents) and stat.size == contents.size {
+      is_intact(contents)
+    }
   }
 
   claim every budget: Budget {
     if succeeds
         and is_saved(budget)
         and io.holds(file.name, budget.saved.file)
-        and size == budget.saved.file.size <= 1 << 48 {
+        and stat.size == budget.saved.file.size <= 1 << 48 {
       result.is_of(budget)
     }
   }
 
+  size: Size = stat.size
   top = read_span(file, Span { start: 0, end: min(outlines_start, size) })
   if not top.starts_with(signature) { fail Unreadable.not_an_index }
   if top.get(signature.size) != version { return decode(file.read_all()) }
@@ -239,7 +242,7 @@ fn open_large(take file: io.File, size: Size, piece_size: Size) -> Index {
   Index(
     checked[0].outline.take() else fail Unreadable.damaged,
     checked[1].outline.take() else fail Unreadable.damaged,
-    :on_disk(file, Span { start: purposes.end, end }),
+    :on_disk(file, Span { start: purposes.end, end }, stat),
   )
 }
 

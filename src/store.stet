@@ -5,10 +5,11 @@ import ./first_format/saved_index
 import ./tally { Point, Span, Tally }
 import ./wavelet_tree { Family, InMemory, Origin, Route, Source, are_scans, walks_are_scans }
 
-// `start` and `tree` say where the wavelet tree is in its file.
+// `start` and `tree` say where the wavelet tree is in its file, and `checked` is how that file
+// looked when its checksum was tested.
 pub type Store =
   | in_memory(file: List<u8>, start: Size)
-  | on_disk(file: io.File, tree: Span)
+  | on_disk(file: io.File, tree: Span, checked: io.Stat)
   | first_format(saved_index.Index)
 
 // A short read takes about as long as a long one does for this many bytes.
@@ -23,13 +24,13 @@ pub spec fn Store.has(self, saved: Saved, position_count: Size) -> Bool {
     and @leads_to(saved)
     and wavelet_tree.follows_reads()
     and (self is :in_memory(_, _)
-      or (self is :on_disk(file, _) and io.holds(file.name, saved.file)))
+      or (self is :on_disk(file, _, _) and io.holds(file.name, saved.file)))
 }
 
 pub spec fn Store.leads_to(self, saved: Saved) -> Bool {
   match self {
     :in_memory(file, start) => appears_at(file, saved.tree, start)
-    :on_disk(_, tree) => saved.file.size <= 1 << 48
+    :on_disk(_, tree, _) => saved.file.size <= 1 << 48
       and tree.size() == saved.tree.size
       and appears_at(saved.file, saved.tree, tree.start)
     :first_format(_) => false
@@ -39,6 +40,7 @@ pub spec fn Store.leads_to(self, saved: Saved) -> Bool {
 // Adds up the points that have these values, in each span of positions.
 pub fn Store.tallies(self, position_count: Size, values: Span, wanted: [Span]) -> List<Tally> {
   claim never uses files except [files.read]
+  claim never uses files except [OnDisk.read_unchanged]
   claim every saved: Saved {
     if succeeds and @has(saved, position_count) {
       are_scans(result, saved.points, position_count, wanted, values)
@@ -65,8 +67,8 @@ pub fn Store.tallies(self, position_count: Size, values: Span, wanted: [Span]) -
 
       tallies
     }
-    :on_disk(file, tree) => {
-      tallies = OnDisk { file }.tallies(tree.start, position_count, values, wanted)
+    :on_disk(file, tree, checked) => {
+      tallies = OnDisk { file, checked }.tallies(tree.start, position_count, values, wanted)
       prove every saved: Saved {
         if @has(saved, position_count) {
           are_scans(tallies, saved.points, position_count, wanted, values)
@@ -115,15 +117,21 @@ fn OnDisk.tallies(
 // Each reads at least the root's bit vector.
 pub fn Store.loaded_for(self, position_count: Size, call_count: Size) -> Store? {
   claim if succeeds and result is some(loaded) { loaded is :in_memory(_, _) }
+  claim if succeeds {
+    after read_span returned _ { fail_if_changed returned _ }
+  }
+
   claim every saved: Saved {
     if succeeds and @has(saved, position_count) and result is some(loaded) {
       loaded.has(saved, position_count)
     }
   }
 
-  :on_disk(file, tree) = self else return none
+  :on_disk(file, tree, checked) = self else return none
   if call_count < tree.size() / (position_count / 8 + bytes_per_read) { return none }
-  :in_memory(read_span(file, tree), 0)
+  bytes = read_span(file, tree)
+  fail_if_changed(file, checked)
+  :in_memory(bytes, 0)
 }
 
 // The file's size is known, so these fail only if it has changed, or the disk does.
@@ -135,16 +143,35 @@ pub fn read_into(file: io.File, at: Size, edit room: [u8]) {
   if file.read_at(at, edit room) < room.size { fail file.error(:changed) }
 }
 
-type OnDisk { file: read io.File }
+// A build replaces an index and leaves the open file alone, but another program might write over
+// it.
+pub fn fail_if_changed(file: io.File, checked: io.Stat) {
+  claim if succeeds { last io.File.stat returned now and now == checked }
+
+  if file.stat() != checked { fail file.error(:changed) }
+}
+
+type OnDisk { file: read io.File, checked: io.Stat }
+
+// Bytes that the checksum didn't cover could lead anywhere, so each read is checked before it's
+// used.
+fn OnDisk.read_unchanged(self, at: Size, edit room: [u8]) {
+  claim if succeeds {
+    after read_into returned _ { fail_if_changed returned _ }
+  }
+
+  read_into(@file, at, edit room)
+  fail_if_changed(@file, @checked)
+}
 
 OnDisk is Source {
   spec fn origin(self) -> Origin { :disk(@file.name) }
 
   inline fn view<R: Plain>(self, at: Size, size: Size, f: fn([u8]) -> R) -> R fails io.Error {
     var buffer = [u8(0); wavelet_tree.reach]
-    read_into(@file, at, edit buffer[..size])
+    @read_unchanged(at, edit buffer[..size])
     f(buffer[..size])
   }
 
-  fn fill(self, at: Size, edit room: [u8]) fails io.Error { read_into(@file, at, edit room) }
+  fn fill(self, at: Size, edit room: [u8]) fails io.Error { @read_unchanged(at, edit room) }
 }

@@ -35,7 +35,8 @@ test "a tree on disk gives the same tallies by short reads as by one copy" {
   file = concat(["top", pieces.flatten()])
   io.save("tree", file)
   in_memory = Store.in_memory(file, 3)
-  on_disk = Store.on_disk(io.open("tree"), Span { start: 3, end: file.size })
+  on_disk =
+    Store.on_disk(io.open("tree"), Span { start: 3, end: file.size }, io.open("tree").stat())
 
   values = each(Span { start: 0, end: 3 }, Span { start: 1, end: 3 }, Span { start: 0, end: 1 })
   spans = List.filled_by(20, n => Span { start: 7 * n, end: position_count - 64 * n })
