@@ -267,6 +267,16 @@ test "a command line that makes no sense exits with 2" with scenarios {
   with_sample(() => { expect run_command("drill city {options}").exit_code == 2 })
 }
 
+test "a second branch is refused, and doesn't silently replace the first" with scenarios {
+  command = each("total city", "split city --by purpose", "drill city")
+  options = each("-d Safety -d Works", "-p Nothing --purpose Staff")
+  with_sample(() => {
+    outcome = run_command("{command} {options}")
+    expect (outcome.exit_code, outcome.stdout) == (2, "")
+    expect outcome.stderr.contains("was given twice")
+  })
+}
+
 test "a drill-down of the sample" with scenarios {
   with_sample(() => {
     expect output("drill city -p Staff/Overtime") == """
