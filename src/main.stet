@@ -78,7 +78,7 @@ WouldOverwrite is Shown {
 }
 
 fn main() -> u8 {
-  command = cli.read<Command>("spending") catch e { return cli.report(e) }
+  command = cli.read<Command>("spending", reject_repeats: true) catch e { return cli.report(e) }
   answer = run(command) catch e {
     return io.report(1, "spending: {system.unquoted_line("{e}")}")
   }
