@@ -352,7 +352,13 @@ fn Scope.span(self, within: Outline) -> Span {
 }
 
 fn Scope.parts(self, within: Outline) -> List<Scope> {
-  claim result.size > 0 and are_neighbors(result, within)
+  // The claims of `split` rest on this list, so these leave it no choice.
+  claim result.size > 0 and result[0] == :own_lines(@branch())
+  claim every part in result[1..] {
+    part is :whole(child) and within.parent_of(child) == @branch()
+  }
+
+  claim are_neighbors(result, within)
   claim result[0].numbers(within).start == @numbers(within).start
   claim result[result.size - 1].numbers(within).end == @numbers(within).end
 

@@ -92,7 +92,7 @@ pub spec fn Outline.route(self, branch: Int) -> List<List<u8>> {
   if parent < branch { @route(parent) + [@name_of(branch)] } else { [] }
 }
 
-spec fn Outline.parent_of(self, branch: Int) -> Int {
+pub spec fn Outline.parent_of(self, branch: Int) -> Int {
   claim result >= 0
 
   @bytes.le32(branch * record_size + parent_field) else 0
@@ -229,6 +229,7 @@ pub spec fn own_span(branch: Branch) -> Span { Span { start: branch, end: Int(br
 pub fn Outline.children(self, branch: Branch) -> List<Branch> {
   // A branch's own number and its children's ranges make up its range.
   claim tile([own_span(branch)] + result.map(child => @span(child)), branch, @span(branch).end)
+  claim every child in result { @parent_of(child) == branch }
 
   var children = List<Branch>(), next = Int(branch) + 1
   end = @end(branch)
