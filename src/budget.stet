@@ -7,7 +7,12 @@ import ./sheet { Sheet, Stretch }
 
 pub const columns: List<Text> = ["department", "purpose", "amount"]
 
-pub fn add_stretch(edit ledger: Ledger, stretch: Stretch) -> Bool { ledger.add_stretch(stretch) }
+pub fn add_stretch(edit ledger: Ledger, stretch: Stretch) -> Bool {
+  // Rows that aren't taken here are read again, so a wrong answer would drop them or double them.
+  claim ledger.extends(old ledger, if result { stretch.cells(2).size } else { 0 })
+
+  ledger.add_stretch(stretch)
+}
 
 pub fn add_row(edit ledger: Ledger, sheet: Sheet) {
   // A row is refused, or else becomes one line with its paths and its amount.

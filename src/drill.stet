@@ -130,6 +130,8 @@ fn rows_under(index: Index, crossing: Crossing, plan: Plan, depth: Size) -> List
     if succeeds and index.is_of(budget) { is_level(result, budget, crossing) }
   }
 
+  claim if succeeds and result.size > 0 { last rows_of returned rows and rows == result }
+
   var choices = List<(Tree, Explanation)>()
   for tree in Tree.all {
     invariant every budget: Budget {
@@ -159,11 +161,11 @@ fn rows_of(found: Explanation, tree: Tree, depth: Size) -> List<Row> {
   claim result.size == found.shown.size + Int(found.left_out.size > 0)
   claim every at, part in found.shown { result[at].total == part.total }
   claim every at, part in found.shown { result[at].subject == :part(part.crossing) }
-  claim every row in result { row.depth == depth }
+  claim every row in result { row.depth == depth and row.tree == tree }
 
   // Whatever is left out gets a row, even if it comes to zero.
   claim if found.left_out.size > 0 {
-    result[found.shown.size].subject is :remainder(_)
+    result[found.shown.size].subject == :remainder(found.left_out.size)
       and result[found.shown.size].total == found.remainder
   }
 

@@ -8,8 +8,13 @@ pub type Percent = Int where 1 <= it <= 100
 // Parts are shown until they cover this share of the weight, or there are `top` of them.
 pub data Goal { top: Count, cover: Percent }
 
-// `remainder` is the total of the parts that are left out.
-pub data Explanation { shown: List<Part>, left_out: List<Part>, remainder: Total }
+// `remainder` is the total of the parts that are left out. Other modules can't make or change one
+// of these, so what `explain` claims holds of any that they have.
+pub type Explanation {
+  pub readonly shown: List<Part>,
+  pub readonly left_out: List<Part>,
+  pub readonly remainder: Total,
+}
 
 pub fn explain(parts: [Part], goal: Goal) -> Explanation {
   // Every part is either shown or left out, and not a cent or a line goes missing.
