@@ -9,6 +9,17 @@ SPEC.md is a short brief, so these were decided without the owner.
 - **What is "most" of a total that has refunds in it?** Branches are weighed by their net amount
   without its sign, so a large refund explains as much as a large payment. "Most" is 80% of those
   weights, and "few" is five, unless the analyst says otherwise.
+- **Is `1.500` a dollar and a half?** It's read so, since zeros after the cents lose nothing. A budget
+  that marks thousands with a point would be read a thousand times too small, if all such amounts end
+  in a zero. Refusing three decimals would stop that, and also stop exports that pad their amounts.
+- **Is a line break inside a quoted name part of it, byte for byte?** CR LF is read as LF there, so
+  converting a file's line endings changes no name. Keeping the CR would make two branches of them.
+- **May an index or a list of crossings come from someone who isn't trusted?** It's assumed not. An
+  index that's forged to match its checksum can give wrong totals, crash or use up memory, and only a
+  signature would stop the first. `totals` repeats a path such as `=1+1`, which a spreadsheet would run.
+- **Does anyone drill down to thousands of branches?** It's assumed not. Each row that's explained
+  looks at every child of its branches, so showing all of 80,000 departments, against as many purposes,
+  takes 22 s. Skipping the children that have no lines would mend that.
 
 ## Rules that must always hold
 1. A crossing's total is the sum of exactly the lines that are under both of its branches, to the
@@ -20,7 +31,8 @@ SPEC.md is a short brief, so these were decided without the owner.
 6. A damaged index is refused, and a build that fails never spoils the budget or the last index.
 
 ## Other rules
-- Names are compared exactly, so `Fire` and `fire` are two branches. Spaces around a name don't count.
+- Names are compared exactly, so `Fire` and `fire` are two branches. Spaces around a name don't count,
+  and CR LF inside one counts as LF.
 - A blank department or purpose is refused, so that a spreadsheet's unlabeled sum isn't counted as
   more spending. A row whose cells are all blank is skipped.
 - Repeated rows and amounts of zero each count as a line.

@@ -51,7 +51,8 @@ one. Shares are of the first row.
     Works,Goods/Fuel,-96000.00,1
     /,Capital,6190000.00,4
 
-The exit code is 1 for a bad file or an unknown branch, and 2 for a bad command line.
+The exit code is 1 for a bad file or an unknown branch, and 2 for a bad command line. It's 101 if
+the output can't be written, and 141 if its pipe was closed. A `build` has saved its index by then.
 
 ## How it works
 Both trees are numbered in preorder, which makes each branch a range (src/outline.stet) and each
@@ -90,8 +91,8 @@ claims are beside the code, and most of their lemmas are in src/proofs/.
 - A drill-down's top rows, with their remainder, add up to the crossing. The rows just under any row
   add up to that row.
 - Of the parts that a step of a drill-down chooses among, none that's left out is larger than one
-  that's shown. Just enough are shown to reach `--cover` or `--top`, and there's a remainder row
-  whenever one is left out.
+  that's shown. Just enough are shown to reach `--cover` or `--top`, and a remainder row counts any
+  that are left out.
 - The branch that's found for a path has that path's names.
 
 **Proved of a build**
@@ -122,6 +123,8 @@ path is accepted, and that a drill-down has rows wherever there's something to e
   tree. A change in place that keeps both isn't noticed, and can do what a forged file can.
 
 **Only tested**
+- That each byte of a budget is read once, whether or not the file is cut into parts, and that each
+  byte of an index is written once.
 - Finding the columns, skipping blank rows, and passing each line to either the quick reader or the csv
   library. Also that the byte-at-a-time reader agrees with that library.
 - Cutting a path into names, and what `money.parse` makes of an amount, unless that's a plain one such

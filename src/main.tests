@@ -197,6 +197,14 @@ test "a name can't add a row to a table, or control the terminal" with scenarios
   })
 }
 
+test "a line break in a name is an LF, however the file ends its lines" with scenarios {
+  with_sample(() => {
+    _ = output("build - -o city", "{header}\"a\r\nb\",x,1\r\n\"a\nb\",x,2\n")
+    expect output("totals city -", "department,purpose\r\n\"a\r\nb\",x\r\n")
+      == "department,purpose,amount,lines\n\"a\nb\",x,3.00,2\n"
+  })
+}
+
 data PrintedRow { depth: Int, name: Text, cents: Int, lines: Int }
 
 fn rows_in(table: Str) -> List<PrintedRow> {
