@@ -11,6 +11,9 @@ and any case. Other columns are ignored. The first two are paths, such as `Safet
 line may name any branch, or `/` for the top of a tree. An amount is written as `1234.5`, `-1,234.50`,
 `$1,234.50` or `(1,234.50)`. Without their signs, the amounts may add up to 2^63 - 1 cents.
 
+A point is always the decimal point, so `1.500` is 1.50. A budget that marks thousands with points has
+to be converted first, or its amounts may be read a thousand times too small.
+
 Index the budget once, and then ask for any crossing. Leave out `-d` or `-p` to take the whole tree.
 
     $ tmp/spending build sample/budget.csv -o tmp/city
@@ -50,6 +53,10 @@ one. Shares are of the first row.
     department,purpose,amount,lines
     Works,Goods/Fuel,-96000.00,1
     /,Capital,6190000.00,4
+
+Indexes and lists of crossings are trusted, so take them only from people you trust. An index that's
+forged to match its checksum can give wrong totals, crash or use up memory. `totals` repeats each path
+as it was asked, even one such as `=1+1`, which a spreadsheet would run.
 
 The exit code is 1 for a bad file or an unknown branch, and 2 for a bad command line. It's 101 if
 the output can't be written, and 141 if its pipe was closed. A `build` has saved its index by then.
