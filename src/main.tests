@@ -1,7 +1,7 @@
 import csv
 import sim
 import server/scenarios {
-  CommandResult, check_all_or_nothing, check_concurrent, read_file_bytes, run_command,
+  CommandResult, check_all_or_nothing, check_concurrent, main_host, read_file_bytes, run_command,
   start_command, wait, write_file,
 }
 import ./model { BudgetLine, path_of }
@@ -157,6 +157,53 @@ test "whatever fails in a build, the index is the old one or the new one" with s
   with_sample(() => {
     write_file("new.csv", "{header}a,x,1\n")
     check_all_or_nothing("build new.csv -o city", reads: ["total city"])
+  })
+}
+
+// Just enough for two parts. Each row has its own amount, and a size that divides a piece's, so
+// that bytes which are left over from the last read still pass for rows.
+const wide_rows = "department,purpose,amount,note\n"
+  + List.filled_by(2048, n => "a,x,{n + 1}.00,".pad_end(1023, '-') + "\n").join("")
+
+// Makes one of the disk's calls fail while a command runs. Returns none if it made too few calls.
+fn run_with_failing_call(call: Int, arguments: Str) -> CommandResult? {
+  main_host().edit_disk(disk => { disk.failing_calls = [call] })
+  outcome = run_command(arguments)
+  var has_failed = false
+  main_host().edit_disk(disk => {
+    has_failed = disk.failing_calls.is_empty()
+    disk.failing_calls = []
+  })
+
+  if has_failed { outcome } else { none }
+}
+
+test "whichever read fails, a build takes the whole budget or keeps the last index" with scenarios {
+  command = "STET_CORES={each(1, 2)} build new.csv -o city"
+  indexed = CommandResult { exit_code: 0, stdout: "Indexed 2,098,176.00 in 2,048 lines\n" }
+  refusals = ["new.csv", "city"].map(name => refused("\"{name}\": the system reported an error"))
+  with_sample(() => {
+    last_index = read_file_bytes("city") else panic("it was just built")
+    write_file("new.csv", wide_rows)
+    expect run_command(command) == indexed
+    new_index = read_file_bytes("city")
+
+    var endings = List<(CommandResult, List<u8>?)>()
+    loop {
+      write_file("city", last_index)
+      outcome = run_with_failing_call(endings.size, command) else break
+      endings.push((outcome, read_file_bytes("city")))
+    }
+
+    // The last call isn't a read. It syncs the folder, once the new index is in place.
+    expect endings.pop() == (refusals[1], new_index)
+    for (outcome, index) in endings {
+      expect if outcome == indexed {
+        index == new_index
+      } else {
+        refusals.has(outcome) and index == last_index
+      }
+    }
   })
 }
 

@@ -93,6 +93,20 @@ test "a line may span several pieces" {
     == [["b", long, "c"]]
 }
 
+// Saves rows that all differ, and returns their names. The rows' size divides a piece's, so a piece
+// that's read from the wrong place, or left over from the last read, still passes for rows.
+fn save_numbered_rows(piece_count: Size) -> Cells {
+  names = List.filled_by(piece_count * piece_size / 1024, number => number.zero_pad(6))
+  io.save("sheet", "name,note\n{names.map(name => "{name},".pad_end(1023, 'x') + "\n").join("")}")
+  names
+}
+
+// `read` would hide a part that's wrongly refused, by reading the file again in order.
+test "parts of several pieces have each row once, in order" {
+  names = save_numbered_rows(11)
+  expect cells_in_parts(each(1..=5))?.flatten() == names
+}
+
 fn collect_and_write_over(edit cells: Cells, stretch: Stretch) -> Bool {
   io.open_to_write("sheet").write_at(0, "name,note\nnew,1\nnew,2\n") catch _ {
     panic("the disk works")

@@ -13,9 +13,10 @@ OWN = " (own lines)"
 rng = random.Random(1)
 
 
-def run(*arguments, stdin=""):
+def run(*arguments, stdin="", cores=None):
     command = [os.environ["PROGRAM"], *arguments]
-    done = subprocess.run(command, input=stdin, stdout=subprocess.PIPE, text=True, check=True)
+    env = {**os.environ, "STET_CORES": str(cores)} if cores else None
+    done = subprocess.run(command, input=stdin, stdout=subprocess.PIPE, text=True, check=True, env=env)
     return done.stdout.splitlines()
 
 
@@ -124,6 +125,14 @@ def test_a_city():
         assert "damaged" in refusal("total", "damaged")
 
 
+def test_each_row_counts_once():
+    """Rows of 16 bytes fill each piece exactly, so one that's read from the wrong place isn't refused."""
+    write("budget.csv", HEADER + "".join(f"A,B,{n:08}.00\n" for n in range(1, 400_001)))
+    for cores in range(1, 7):
+        printed = run("build", "budget.csv", "-o", "index", cores=cores)
+        assert printed == ["Indexed 80,000,200,000.00 in 400,000 lines"], (cores, printed)
+
+
 def test_trouble_in_a_later_part():
     many = "a,x,1.00\n" * 300_000
     write("budget.csv", f"{HEADER}{many}{many}a,x,oops\n{many}a,,1\n")
@@ -160,6 +169,7 @@ def test_a_deep_tree():
 
 
 test_a_city()
+test_each_row_counts_once()
 test_trouble_in_a_later_part()
 test_a_wide_tree()
 test_a_deep_tree()
