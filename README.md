@@ -103,6 +103,10 @@ claims are beside the code, and most of their lemmas are in src/proofs/.
 - The branch that's found for a path has that path's names.
 
 **Proved of a build**
+- A budget that's read in order is passed on to be parsed exactly as it is, less any byte-order mark:
+  each byte once, and in whole lines. If it's cut into parts, they leave no gap or overlap up to the
+  file's end, and the same holds of each part's bytes. Neither kind of reading succeeds after one of
+  its reads has failed. That goes for the questions of `totals` too.
 - The quick reader of rows takes only valid CSV of the header's width, and finds the cells that a
   byte-at-a-time reader does. The quick reader of amounts gives what `money.parse` does, and two
   different paths never share a number.
@@ -130,8 +134,9 @@ path is accepted, and that a drill-down has rows wherever there's something to e
   tree. A change in place that keeps both isn't noticed, and can do what a forged file can.
 
 **Only tested**
-- That each byte of a budget is read once, whether or not the file is cut into parts, and that each
-  byte of an index is written once.
+- That a budget's first part starts just after its header, that each cut is at a line's end, and that
+  each part goes to a core once. A build is also tried with each of its disk's calls failing in turn.
+- That each byte of an index is written once.
 - Finding the columns, skipping blank rows, and passing each line to either the quick reader or the csv
   library. Also that the byte-at-a-time reader agrees with that library.
 - Cutting a path into names, and what `money.parse` makes of an amount, unless that's a plain one such

@@ -45,6 +45,8 @@ pub unique type Sheet {
   pub readonly header: Header? = none,
   rows: Rows = Rows(),
   quick_lines: Int = 0,
+  // All that has been passed to `add_text`.
+  pub readonly given: ProofOnly<List<u8>> = proof_only([]),
 }
 
 // Regular rows, at the start of a window.
@@ -91,6 +93,7 @@ pub inline fn Sheet.add_text<S>(
   add_row: fn(edit S, Sheet) fails BadLine,
 ) {
   require size + window_size <= text.size
+  claim if succeeds { @given == old @given + text[..size] }
 
   var at: Size = 0
   while at < size {
@@ -119,6 +122,8 @@ pub inline fn Sheet.add_text<S>(
 
     at += end
   }
+
+  @given = proof_only(@given + text[..size])
 }
 
 fn without_ending(line: [u8]) -> [u8] {

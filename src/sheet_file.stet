@@ -6,6 +6,7 @@
 
 import cores
 import io
+import system
 import ./claim_here { claim_here }
 import ./rows { window_size }
 import ./sheet { BadLine, Header, Sheet, Stretch }
@@ -37,6 +38,10 @@ pub fn read<S: Copy + Owned>(
 
   claim if succeeds { Sheet.finish returned _ }
   claim if succeeds { result.size == 1 or may_join(result) }
+
+  // Either way, it reads all of the file.
+  claim before read_in_order(reader) { reader.position() == 0 and reader.end == system.no_limit }
+  claim before read_in_parts(_, size) { last io.File.size returned size }
 
   opened = if path is some(name) { io.open(name) } else { io.open_stdin() }
   file = take opened else return [read_in_order(io.stdin(), wanted, start, add_stretch, add_row)]
@@ -70,20 +75,46 @@ fn read_in_order<S: Copy>(
   claim if succeeds { is_accepted_to_end() }
   claim before Sheet.add_text { Sheet.finish never called }
 
-  var sheet = Sheet(wanted)
+  // The sheet is given each byte once, and in order.
+  claim if succeeds { io.Reader.fill never failed }
+  claim before Sheet.finish(sheet) {
+    every contents: List<u8> {
+      if io.holds(reader.name, contents) and is_at_start(reader, contents) {
+        sheet.given == contents[mark_size(contents)..]
+      }
+    }
+  }
+
+  var sheet = Sheet(wanted), pieces = Pieces()
   skip_byte_order_mark(edit reader)
-  each_piece(
-    (edit room) => {
-      size = min(reader.fill(1), room.size)
-      room[..size].copy_from(reader.buffered()[..size])
-      reader.skip(size)
-      size
-    },
-    (text, size) => sheet.add_text(text, size, edit state, add_stretch, add_row),
-  )
+  loop {
+    invariant reader.name == (old reader).name and reader.end == (old reader).end
+    invariant every contents: List<u8> {
+      if io.holds(reader.name, contents) and is_at_start(old reader, contents) {
+        mark_size(contents) <= reader.position() <= contents.size
+          and sheet.given + pieces.waiting() == contents[mark_size(contents)..reader.position()]
+      }
+    }
+
+    edit room = pieces.room()
+    size = min(reader.fill(1), room.size)
+    room[..size].copy_from(reader.buffered()[..size])
+    reader.skip(size)
+    pieces.pass_on(size, edit sheet, edit state, add_stretch, add_row)
+    if size == 0 { break }
+  }
 
   sheet.finish()
   state
+}
+
+// Whether all of a file is still to come from this reader.
+spec fn is_at_start(reader: io.Reader, contents: [u8]) -> Bool {
+  reader.position() == 0 and contents.size <= reader.end
+}
+
+spec fn mark_size(contents: [u8]) -> Int {
+  if contents.starts_with(byte_order_mark) { byte_order_mark.size } else { 0 }
 }
 
 // No row was refused, and nor was the way that the text ended.
@@ -106,6 +137,11 @@ fn read_in_parts<S: Copy + Owned>(
 
   claim before read_part(_, from, to) {
     any cut returned some(parts) { parts.has((from, to)) }
+  }
+
+  claim before cut(_, end) { end == size }
+  claim if succeeds {
+    io.Reader.read_until never failed and io.Reader.seek never failed
   }
 
   claim if succeeds and result is not none { Sheet.finish returned _ }
@@ -166,20 +202,42 @@ fn read_part<S: Copy>(
   claim if succeeds { is_accepted_to_end() }
   claim before Sheet.add_text { Sheet.finish never called }
 
-  var sheet = Sheet.under(header), at = from
-  each_piece(
-    (edit room) => {
-      size = min(to - at, room.size)
-      if file.read_at(at, edit room[..size]) < size { fail file.error(:changed) }
-      at += size
-      size
-    },
-    (text, end) => sheet.add_text(text, end, edit state, add_stretch, add_row),
-  )
+  // The sheet is given each of the part's bytes once, and in order.
+  claim if succeeds { io.File.read_at never failed }
+  claim before Sheet.finish(sheet) {
+    every contents: List<u8> {
+      if io.holds(file.name, contents) { is_between(sheet.given, contents, from, to) }
+    }
+  }
+
+  var sheet = Sheet.under(header), pieces = Pieces(), at = from
+  loop {
+    invariant every contents: List<u8> {
+      if io.holds(file.name, contents) {
+        is_between(sheet.given + pieces.waiting(), contents, from, at)
+      }
+    }
+
+    edit room = pieces.room()
+    size = min(to - at, room.size)
+    if file.read_at(at, edit room[..size]) < size { fail file.error(:changed) }
+    at += size
+    pieces.pass_on(size, edit sheet, edit state, add_stretch, add_row)
+    if size == 0 { break }
+  }
 
   claim_here(proof_only(at == to))
   sheet.finish()
   state
+}
+
+// Whether this is the text between two places in a file.
+spec fn is_between(text: [u8], contents: [u8], from: Int, to: Int) -> Bool {
+  if from == to {
+    text.size == 0
+  } else {
+    0 <= from < to <= contents.size and text == contents[from..to]
+  }
 }
 
 fn skip_byte_order_mark(edit reader: io.Reader) {
@@ -187,33 +245,51 @@ fn skip_byte_order_mark(edit reader: io.Reader) {
   if reader.buffered().starts_with(byte_order_mark) { reader.skip(byte_order_mark.size) }
 }
 
-// Calls `fill` until it adds no bytes, and passes them on in whole lines, as `Sheet.add_text`
-// needs.
-inline fn each_piece<E>(fill: fn(edit [u8]) -> Size fails E, add: fn([u8], Size) fails E) {
-  var buffer = List<u8>(), held: Size = 0
-  spec var filled = List<u8>()
-  spec var passed_on = List<u8>()
-  loop {
-    // Each byte is passed on once, and in order.
-    invariant held <= buffer.size and filled == passed_on + buffer[..held]
+// Takes text in pieces, and passes it on in whole lines, as `Sheet.add_text` needs. The first
+// `held` bytes are waiting for their line to end.
+type Pieces { buffer: List<u8>, held: Size }
+  claim @held + piece_size + window_size <= @buffer.size
 
-    buffer.grow_to(held + piece_size + window_size, 0)
-    added = fill(edit buffer[held..held + piece_size])
-    if added == 0 {
-      claim_here(proof_only(filled == passed_on + buffer[..held]))
-      return add(buffer, held)
-    }
+fn Pieces.new() -> Pieces {
+  Pieces { buffer: List.filled(piece_size + window_size, 0), held: 0 }
+}
 
-    newest = buffer[held..held + added]
-    spec filled += newest
-    if newest.find_last('\n') is some(last) {
-      end = held + last + 1
-      add(buffer, end)
-      spec passed_on += buffer[..end]
-      held = added - last - 1
-      buffer.copy_items(end, 0, held)
-    } else {
-      held += added
-    }
+spec fn Pieces.waiting(self) -> [u8] { @buffer[..@held] }
+
+// Where to put the next piece.
+fn Pieces.room(self) -> edit [u8] { @buffer[@held..@held + piece_size] }
+
+// Takes a piece of this size from the start of the room. An empty one ends the text.
+inline fn Pieces.pass_on<S>(
+  edit self,
+  size: Size,
+  edit sheet: Sheet,
+  edit state: S,
+  add_stretch: fn(edit S, Stretch) -> Bool,
+  add_row: fn(edit S, Sheet) fails BadLine,
+) {
+  require size <= piece_size
+
+  // Each byte is passed on once, and in order, and none is left at the end.
+  claim if succeeds {
+    sheet.given + @waiting() == old sheet.given + (old @buffer)[..old @held + size]
+      and (size > 0 or @held == 0)
   }
+
+  // No line is cut in two.
+  claim before Sheet.add_text(_, text, end) { size == 0 or text.get(end - 1) == '\n' }
+
+  if size == 0 {
+    sheet.add_text(@buffer, @held, edit state, add_stretch, add_row)
+    @held = 0
+  } else if @room()[..size].find_last('\n') is some(last) {
+    end = @held + last + 1
+    sheet.add_text(@buffer, end, edit state, add_stretch, add_row)
+    @held = size - last - 1
+    @buffer.copy_items(end, 0, @held)
+  } else {
+    @held += size
+  }
+
+  @buffer.grow_to(@held + piece_size + window_size, 0)
 }
