@@ -65,6 +65,97 @@ test "a printed total agrees with a scan" (lines: List<BudgetLine>) with scenari
   })
 }
 
+test "an export's codes and budgeted amounts aren't taken for its columns" with scenarios {
+  export = """
+    department_code,Department,purpose_code,purpose,amount_budgeted,Amount
+    210,Safety/Fire,51,Staff/Overtime,500.00,640.25
+    310,Works,62,Goods/Fuel,100.00,-96.00
+
+    """
+  with_sample(() => {
+    write_file("export.csv", export)
+    expect output("build export.csv -o city") == "Indexed 544.25 in 2 lines\n"
+    expect output("total city -d Safety -p Staff") == "640.25 in 1 line\n"
+    expect output("totals city export.csv") == """
+      department,purpose,amount,lines
+      Safety/Fire,Staff/Overtime,640.25,1
+      Works,Goods/Fuel,-96.00,1
+
+      """
+    write_file("plan.csv", "department,purpose,amount_budgeted\nWorks,Goods/Fuel,100.00\n")
+    expect run_command("build plan.csv -o city") == refused(`line 1: no column is named "amount"`)
+    expect run_command("totals city -", "department_code,purpose\nWorks,Goods\n")
+      == refused(`line 1: no column is named "department"`)
+  })
+}
+
+// Names that are nearly this one.
+fn lookalikes(name: Str) -> List<Text> {
+  [
+    "{name}_code",
+    "{name} 2026",
+    "{name}s",
+    "old_{name}",
+    "old {name}",
+    "{name}.",
+    name[..name.size - 1],
+    name[1..],
+    "",
+  ]
+}
+
+// Takes each column's name, its cell, and a wrong cell that would be accepted too. That goes in a
+// lookalike on either side of it.
+fn among_lookalikes(columns: [(Str, Str, Str)], lookalike: Int) -> Text {
+  var headings = List<Text>(), cells = List<Text>()
+  for (name, right, wrong) in columns {
+    other = lookalikes(name)[lookalike]
+    headings.extend([other, " {name.upper_ascii()} ", other])
+    cells.extend([wrong, right, wrong])
+  }
+
+  "{headings.join(",")}\n{cells.join(",")}"
+}
+
+test "a column is found by its whole name, wherever it is" with scenarios {
+  // Only a row that ends is read as a stretch.
+  (lookalike, ending) = (each(0..lookalikes("name").size), each("\n", ""))
+  department = ("department", "Works", "/")
+  purpose = ("purpose", "Goods", "/")
+  amount = ("amount", "1.00", "2.00")
+  with_sample(() => {
+    for columns in [
+      [department, purpose, amount],
+      [amount, department, purpose],
+      [purpose, amount, department],
+    ] {
+      file = among_lookalikes(columns, lookalike) + ending
+      expect output("build - -o city", file) == "Indexed 1.00 in 1 line\n"
+      expect output("totals city -", file)
+        == "department,purpose,amount,lines\nWorks,Goods,1.00,1\n"
+    }
+  })
+}
+
+test "a lookalike can't stand in for a missing column" with scenarios {
+  missing = each("department", "purpose", "amount")
+  refusal = refused("line 1: no column is named \"{missing}\"")
+  with_sample(() => {
+    for other in lookalikes(missing) {
+      file = header.replace(missing, other)
+      expect run_command("build - -o city", file) == refusal
+      if missing != "amount" { expect run_command("totals city -", file) == refusal }
+    }
+  })
+}
+
+test "a point is always the decimal point" with scenarios {
+  with_sample(() => {
+    write_file("padded.csv", "{header}Works,Goods,1.500\nWorks,Goods,20.2500\n")
+    expect output("build padded.csv -o city") == "Indexed 21.75 in 2 lines\n"
+  })
+}
+
 test "a mistyped branch is an error, and not a total of zero" with scenarios {
   with_sample(() => {
     expect run_command("total city -d Police") == refused(`there's no department "Police"`)

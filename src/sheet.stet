@@ -171,7 +171,26 @@ pub fn Sheet.bad_line(self, take problem: Problem) -> BadLine {
   BadLine { number: @reader.line + @quick_lines, problem }
 }
 
+// A column goes by its whole name, in any case.
+spec fn is_named(heading: Str, name: Str) -> Bool { heading.trim().lower_ascii() == name }
+
 fn Sheet.read_header(self) -> Header {
+  spec headings = @reader.row
+
+  // Other columns make no difference to whether it's accepted.
+  claim succeeds
+    == every name in @wanted { headings.count(heading => is_named(heading, name)) == 1 }
+  claim if succeeds {
+    result.width == headings.size and result.columns.size == @wanted.size
+  }
+
+  // No column is taken for one that has another name.
+  claim if succeeds {
+    every at, column in result.columns {
+      0 <= column < headings.size and is_named(headings[column], @wanted[at])
+    }
+  }
+
   names = @reader.row.map(name => name.trim().lower_ascii())
   columns = @wanted.map(wanted => {
     if names.count(name => name == wanted) > 1 { fail @bad_line(:repeated_column(wanted)) }

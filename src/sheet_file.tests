@@ -81,6 +81,11 @@ test "regular rows are shared among the parts" {
   expect cells_in_parts(3)?.map(part => part.size) == [9, 11, 10]
 }
 
+test "every part takes its cells from the column that the header named" {
+  io.save("sheet", "name_code,Name,old_name\n{"x,a,y\n".repeat(30)}")
+  expect cells_in_parts(3)?.flatten() == List.filled(30, "a")
+}
+
 test "parts that may not be joined are read again as one" {
   io.save("sheet", "name,note\n{"a,1\n".repeat(30)}")
   expect read("sheet", ["name"], Cells(), collect_stretch, collect_row, _ => false, 1).size == 1
