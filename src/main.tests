@@ -4,7 +4,7 @@ import server/scenarios {
   CommandResult, check_all_or_nothing, check_concurrent, main_host, read_file_bytes, run_command,
   start_command, wait, write_file,
 }
-import ./model { BudgetLine, path_of }
+import ./model { Asked, BudgetLine, Name, PrintedRow, path_of }
 
 const sample: [u8] = embed "../sample/budget.csv"
 const header = "department,purpose,amount\n"
@@ -343,8 +343,6 @@ test "a line break in a name is an LF, however the file ends its lines" with sce
   })
 }
 
-data PrintedRow { depth: Int, name: Text, cents: Int, lines: Int }
-
 fn rows_in(table: Str) -> List<PrintedRow> {
   column = table.find_bytes("Branch") else panic("a table has a heading")
   table.lines()[1..].map(line => {
@@ -405,6 +403,85 @@ test "each printed row agrees with a scan, and with the rows under it" (
       expect rows.all(row => row.name.contains(along.name))
       expect_true_rows(rows_in(output("split city{along.option}")), lines, "/", "/")
     }
+  })
+}
+
+fn expect_plain_drill(lines: [BudgetLine], cover: Int, top: Int, depth: Int, along: Along) {
+  trees: List<Text> = if along == :either { ["department", "purpose"] } else { [along.name] }
+  printed = output("drill city --top {top} --depth {depth} --cover {cover}{along.option}")
+  expect rows_in(printed)[1..] == model.drill(lines, Asked { cover, top, depth, trees })
+}
+
+test "a drill-down has just the rows that a plain one does" (
+  lines: List<BudgetLine>,
+  top: Few,
+  depth: Few,
+  cover: Percent,
+  along: Along,
+) with scenarios {
+  with_sample(() => {
+    _ = output("build - -o city", csv_of(lines))
+    expect_plain_drill(lines, cover, top, depth, along)
+  })
+}
+
+// Generated budgets are often too thin for an option to matter at their deeper levels.
+test "every level of a bushy budget follows the options" with scenarios {
+  (cover, top, along) = (each(50, 80, 100), each(1, 2, 5), each(Along.all))
+  lines = List.filled_by(81, n => BudgetLine {
+    department: [n % 3, n / 3 % 3, n / 9 % 3].map(at => Name.all[at]),
+    purpose: [n / 27, n * 7 / 5 % 3, n * 5 / 7 % 3].map(at => Name.all[at]),
+    cents: i32((n * 37 % 101 - 30).pow(3)),
+  })
+
+  with_sample(() => {
+    _ = output("build - -o city", csv_of(lines))
+    for depth in 1..=4 { expect_plain_drill(lines, cover, top, depth, along) }
+  })
+}
+
+test "a drill-down's cover holds below its first level" with scenarios {
+  budget = """
+    department,purpose,amount
+    Safety/Police,Staff,540.00
+    Safety/Fire,Staff,300.00
+    Safety/Animals,Staff,60.00
+    Works/Streets,Capital,105.00
+    Works/Streets,Goods,-20.00
+    Works/Water,Capital,15.00
+
+    """
+  with_sample(() => {
+    write_file("budget.csv", budget)
+    expect output("build budget.csv -o city") == "Indexed 1,000.00 in 6 lines\n"
+    expect output("drill city --by department --cover 100") == """
+        Amount   Share  Lines  Branch
+      1,000.00  100.0%      6  department /, purpose /
+        900.00   90.0%      3    department Safety
+        540.00   54.0%      1      department Safety/Police
+        300.00   30.0%      1      department Safety/Fire
+         60.00    6.0%      1      department Safety/Animals
+        100.00   10.0%      3    department Works
+         85.00    8.5%      2      department Works/Streets
+         15.00    1.5%      1      department Works/Water
+
+      """
+    expect output("drill city --by department --cover 50") == """
+        Amount   Share  Lines  Branch
+      1,000.00  100.0%      6  department /, purpose /
+        900.00   90.0%      3    department Safety
+        540.00   54.0%      1      department Safety/Police
+        360.00   36.0%      2      remainder (2 more by department)
+        100.00   10.0%      3    remainder (1 more by department)
+
+      """
+    expect output("drill city -d Works --depth 1") == """
+      Amount   Share  Lines  Branch
+      100.00  100.0%      3  department Works, purpose /
+      120.00  120.0%      2    purpose Capital
+      -20.00  -20.0%      1    remainder (1 more by purpose)
+
+      """
   })
 }
 

@@ -24,3 +24,89 @@ pub fn scan(lines: [BudgetLine], department: Str, purpose: Str) -> (Int, Int) {
   )
   (found.sum(line => Int(line.cents)), found.size)
 }
+
+pub data PrintedRow { depth: Int, name: Text, cents: Int, lines: Int }
+
+// What an analyst asks of a drill-down. `trees` has the names of those that it may use.
+pub data Asked { cover: Int, top: Int, depth: Int, trees: List<Text> }
+
+// A row, and the two labels that it's the total of.
+data Piece { department: Text, purpose: Text, name: Text, cents: Int, lines: Int }
+
+// One way to explain a total.
+data Step { tree: Text, shown: List<Piece>, hidden: List<Piece> }
+
+// Returns the rows under a crossing's own.
+pub fn drill(
+  lines: [BudgetLine],
+  asked: Asked,
+  department: Str = "/",
+  purpose: Str = "/",
+  depth: Int = 1,
+) -> List<PrintedRow> {
+  if depth > asked.depth { return [] }
+  steps = asked.trees.map(tree => step(tree, fork(lines, tree, department, purpose), asked))
+  best = steps.filter(way => way.shown.size + way.hidden.size > 0).min_by(way => rank(way))
+    else return []
+
+  var rows = List<PrintedRow>()
+  for piece in best.shown {
+    rows.push(PrintedRow { depth, name: piece.name, cents: piece.cents, lines: piece.lines })
+    rows.append(drill(lines, asked, piece.department, piece.purpose, depth + 1))
+  }
+
+  if not best.hidden.is_empty() {
+    rows.push(PrintedRow {
+      depth,
+      name: "remainder ({best.hidden.size} more by {best.tree})",
+      cents: best.hidden.sum(piece => piece.cents),
+      lines: best.hidden.sum(piece => piece.lines),
+    })
+  }
+
+  rows
+}
+
+// Returns a branch's own lines and its children, passing over a child that has all of the lines.
+fn fork(lines: [BudgetLine], tree: Str, department: Str, purpose: Str) -> List<Piece> {
+  branch = if tree == "department" { department } else { purpose }
+  if branch.ends_with(" (own lines)") { return [] }
+  children = Name.all.map(name => "{branch}/{name.name}".trim_prefix("//").text())
+  pieces = (["{branch} (own lines)"] + children).filter_map(label => {
+    (across, down) = if tree == "department" {
+      (label[..], purpose)
+    } else {
+      (department, label[..])
+    }
+
+    (cents, count) = scan(lines, across, down)
+    if count == 0 { return none }
+    Piece { department: across, purpose: down, name: "{tree} {label}", cents, lines: count }
+  })
+
+  [only] = pieces else return pieces
+  if only.name.ends_with(" (own lines)") { return [] }
+  further = fork(lines, tree, only.department, only.purpose)
+  if further.is_empty() { pieces } else { further }
+}
+
+fn step(tree: Str, pieces: [Piece], asked: Asked) -> Step {
+  var shown = List<Piece>(), hidden = pieces.sorted_by(piece => -piece.cents.abs())
+  while shown.size < asked.top and 100 * weight(shown) < asked.cover * weight(pieces) {
+    shown.push(hidden.remove(0))
+  }
+
+  Step { tree, shown, hidden }
+}
+
+fn weight(pieces: [Piece]) -> Int { pieces.sum(piece => piece.cents.abs()) }
+
+fn rank(way: Step) -> (Bool, Bool, Int, F64) {
+  all = way.shown + way.hidden
+  (
+    weight(all) == 0,
+    all.size == 1,
+    way.shown.size,
+    F64(weight(way.hidden)) / F64(max(weight(all), 1)),
+  )
+}
