@@ -100,6 +100,8 @@ claims are beside the code, and most of their lemmas are in src/proofs/.
 - Of the parts that a step of a drill-down chooses among, none that's left out is larger than one
   that's shown. Just enough are shown to reach `--cover` or `--top`, and a remainder row counts any
   that are left out.
+- Every step, at every level, is given the `--cover` and `--top` that were read from the command line.
+  No row is along a tree that `--by` rules out, or deeper than `--depth`.
 - The branch that's found for a path has that path's names.
 
 **Proved of a build**
@@ -147,8 +149,8 @@ path is accepted, and that a drill-down has rows wherever there's something to e
 - Reading the questions of `totals`, and matching their paths to branches.
 - All printing, including the total that `build` reports. Printed answers are compared with a plain
   scan on generated budgets, and the built program with a table of all crossings on a million lines.
-- Choosing a drill-down's tree, passing over a child that has every line, giving each step its
-  `--cover` and `--top`, and stopping at `--depth`.
+- Reading the command line, choosing a drill-down's tree when `--by` doesn't, passing over a child that
+  has every line, and going all the way to `--depth`. Whole drill-downs are compared with a plain model.
 - That indexes from the first release give the same answers.
 - Telling an index from a file that mustn't be replaced.
 - That a crash, a power cut or a second command during a build leaves the old index or the new one.

@@ -57,10 +57,21 @@ pub spec fn is_drill_down(rows: [Row], budget: Budget, crossing: Crossing) -> Bo
     and add_up(rows)
 }
 
+spec fn Plan.allows(self, row: Row) -> Bool {
+  row.depth <= @depth and if @tree is some(wanted) { row.tree == wanted }
+}
+
 // Returns the rows in reading order.
 pub fn drill(index: Index, crossing: Crossing, plan: Plan) -> List<Row> {
   claim every budget: Budget {
     if succeeds and index.is_of(budget) { is_drill_down(result, budget, crossing) }
+  }
+
+  // Every step follows the plan, however deep it is.
+  claim before explain(_, goal) { goal == plan.goal }
+  claim before rows_under(_, _, followed, _) { followed == plan }
+  claim if succeeds {
+    every row in result { plan.allows(row) }
   }
 
   // The trees may be of any depth, so this keeps a stack in place of recursion.
@@ -76,6 +87,8 @@ pub fn drill(index: Index, crossing: Crossing, plan: Plan) -> List<Row> {
   prove pending.reversed() == first
   while not pending.is_empty() {
     invariant if loaded is some(copied) { copied.lines is :in_memory(_, _) }
+    invariant every row in rows { plan.allows(row) }
+    invariant every row in pending { plan.allows(row) }
     invariant every later in 0..pending.size {
       every earlier in 0..later { pending[earlier].depth <= pending[later].depth }
     }
@@ -132,12 +145,24 @@ fn rows_under(index: Index, crossing: Crossing, plan: Plan, depth: Size) -> List
 
   claim if succeeds and result.size > 0 { last rows_of returned rows and rows == result }
 
+  // The rows come from a tree that the plan allows, and all of that tree's parts were weighed.
+  claim if succeeds and plan.tree is some(wanted) {
+    every row in result { row.tree == wanted }
+  }
+
+  claim before nearest_fork(_, _, tree) { plan.tree is none or plan.tree == tree }
+  claim before explain(parts, _) { last nearest_fork returned found and found == parts }
+
   var choices = List<(Tree, Explanation)>()
   for tree in Tree.all {
     invariant every budget: Budget {
       if index.is_of(budget) {
         every (_, choice) in choices { explains(choice, budget, crossing) }
       }
+    }
+
+    invariant if plan.tree is some(wanted) {
+      every (along, _) in choices { along == wanted }
     }
 
     if plan.tree is some(wanted) and wanted != tree { continue }

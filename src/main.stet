@@ -90,6 +90,13 @@ fn main() -> u8 {
 // Returns what's left to print. Nothing is printed before that until nothing more can be refused,
 // so that a command that fails prints no part of an answer.
 fn run(command: Command) -> Text {
+  // A drill-down's plan is the one that the analyst gave.
+  claim before drill.drill(_, _, plan) {
+    command is :drill(_, options)
+      and (plan.goal.cover, plan.goal.top) == (options.cover, options.top)
+      and (plan.depth, plan.tree) == (options.depth, options.tree)
+  }
+
   match command {
     :build(source, options) => build(source, options.out)
     :total(file, options) => index_file.with_open(file.path(), index => {
