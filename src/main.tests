@@ -485,6 +485,21 @@ test "a drill-down's cover holds below its first level" with scenarios {
   })
 }
 
+// Returns the names in a drill-down that's given no options.
+fn drilled_by_default(rows: Str) -> List<Text> {
+  _ = output("build - -o city", "{header}{rows}")
+  rows_in(output("drill city"))[1..].map(row => row.name.trim_prefix("department ").text())
+}
+
+test "by default, most is 80% and few is five" with scenarios {
+  with_sample(() => {
+    expect drilled_by_default("a,/,-80\nb,/,20\n") == ["a", "remainder (1 more by department)"]
+    expect drilled_by_default("a,/,-79.99\nb,/,20.01\n") == ["a", "b"]
+    expect drilled_by_default(List.filled_by(7, n => "{n},/,1\n").join(""))
+      == ["0", "1", "2", "3", "4", "remainder (2 more by department)"]
+  })
+}
+
 test "a command line that makes no sense exits with 2" with scenarios {
   options = each("--top 0", "--depth 0", "--cover 0", "--cover 101", "--by year")
   with_sample(() => { expect run_command("drill city {options}").exit_code == 2 })
