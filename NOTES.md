@@ -46,7 +46,8 @@ None.
 - `build` replaces only an empty file or one that begins as an index does. Any other has to be
   removed by hand. It looks when it starts and again just before it saves, but takes no lock, so
   what's put there during the save itself is replaced.
-- If the disk fails at the very end of a save, `build` exits with 1 though the new index is in place, whole.
+- If the disk fails at the very end of a save, `build` exits with 1 though the whole new index is
+  in place.
 - Every command checks every byte of its index. So damage anywhere refuses every question, even one
   that doesn't need the damaged part.
 - An index from the first release is read as it is, and never rewritten. That release calls a newer

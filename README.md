@@ -108,7 +108,8 @@ claims are beside the code, and most of their lemmas are in src/proofs/.
 - A budget that's read in order is passed on to be parsed exactly as it is, less any byte-order mark:
   each byte once, and in whole lines. If it's cut into parts, they leave no gap or overlap up to the
   file's end, and the same holds of each part's bytes. Neither kind of reading succeeds after one of
-  its reads has failed. That goes for the questions of `totals` too.
+  its reads has failed, though a failure in parts is followed by a try in order. All that goes for the
+  questions of `totals` too.
 - A header is accepted just if each column that's needed is named once, by its whole name in any case,
   and the column that's found has that name. That also goes for `totals`.
 - The quick reader of rows takes only valid CSV of the header's width, and finds the cells that a
@@ -142,11 +143,11 @@ path is accepted, and that a drill-down has rows wherever there's something to e
   each part goes to a core once. A build is also tried with each of its disk's calls failing in turn.
 - That each byte of an index is written once.
 - Which names each command asks for, and taking each row's cells from the columns that were found.
-- Skipping blank rows, and passing each line to either the quick reader or the csv library. Also that
-  the byte-at-a-time reader agrees with that library.
+- Skipping blank rows, and passing each line once to either the quick reader or the csv library. Also
+  that the byte-at-a-time reader agrees with that library.
 - Cutting a path into names, and what `money.parse` makes of an amount, unless that's a plain one such
   as `-1234.50`, with up to eight digits before the point.
-- Reading the questions of `totals`, and matching their paths to branches.
+- Turning rows into the questions of `totals`, and matching their paths to branches.
 - All printing, including the total that `build` reports. Printed answers are compared with a plain
   scan on generated budgets, and the built program with a table of all crossings on a million lines.
 - Reading the command line, choosing a drill-down's tree when `--by` doesn't, passing over a child that

@@ -140,8 +140,12 @@ fn read_in_parts<S: Copy + Owned>(
   }
 
   claim before cut(_, end) { end == size }
+
+  // No failed read is ignored on the way to the parts.
   claim if succeeds {
-    io.Reader.read_until never failed and io.Reader.seek never failed
+    skip_byte_order_mark never failed
+      and io.Reader.read_until never failed
+      and io.Reader.seek never failed
   }
 
   claim if succeeds and result is not none { Sheet.finish returned _ }
@@ -241,6 +245,8 @@ spec fn is_between(text: [u8], contents: [u8], from: Int, to: Int) -> Bool {
 }
 
 fn skip_byte_order_mark(edit reader: io.Reader) {
+  claim if succeeds { io.Reader.fill never failed }
+
   _ = reader.fill(byte_order_mark.size)
   if reader.buffered().starts_with(byte_order_mark) { reader.skip(byte_order_mark.size) }
 }
