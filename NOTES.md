@@ -8,14 +8,20 @@ None.
    cent, refunds included.
 2. A branch equals its own lines plus its children, along either tree.
 3. What a drill-down shows, plus its remainder, equals the total that it explains.
-4. A drill-down never leaves out a branch that's larger than one it shows beside it.
+4. A drill-down never leaves out a branch that's larger than one it shows beside it. In a
+   comparison, rule 12 says what's larger.
 5. No line is rounded, dropped or guessed at. A budget that can't be read exactly is refused.
 6. A damaged index is refused, and a build that fails never spoils the budget or the last index.
 7. Every row of a budget counts exactly once, or the build fails. Whichever read fails, a build either
    indexes the whole budget exactly, or fails and keeps the last index.
 8. A column is found by its whole name, in any case, and other columns are ignored. That goes for a
-   budget and for the questions of `totals`.
+   budget, its `--date` column included, and for the questions of `totals`.
 9. Every level of a drill-down follows the analyst's `--cover`, `--top` and `--by`.
+10. A period's total is exactly that of the crossing's lines dated in it, so a crossing's months add
+    up to its total.
+11. In a comparison, every row's change is its amount less its amount against. In each of those
+    columns, and in Lines, the rows just under a row add up to it, remainder included.
+12. A comparison's drill-down never leaves out a larger change than one it shows beside it.
 
 ## Other rules
 - A budget is one CSV file, and its trees are whatever its paths spell out. So a name can't contain a
@@ -27,6 +33,12 @@ None.
 - Repeated rows and amounts of zero each count as a line.
 - A CSV file whose size or time changes while it's read is refused, even if it only grew. One that was
   already cut short, or a pipe whose writer died, can't be told from a whole one.
+- A date or a period has all of its digits, so `2025-7` and `25` are refused. So is a date with a time
+  after it, and a period with a space in it or a day. Leap years are Gregorian in every year.
+- A period is backward only if it has no months, so `2025..2025-03` and `2025-07..2025` are fine.
+- A period is refused for being outside the months of the whole budget, and not those of the crossing.
+  That goes for `--against` too. One that's partly outside is answered.
+- A dated budget with no lines can be split by month, and has no months to list.
 - An amount with an exponent or a decimal comma is refused.
 - Asking for a branch that the budget doesn't have is an error, and not a total of zero.
 - An option that's given twice is refused, so that `-d Fire -d Police` isn't taken for both.
@@ -35,8 +47,8 @@ None.
   drill-down keep that order.
 - A part with no lines in the crossing isn't listed, or counted in a remainder. One whose lines
   cancel is, so a remainder can be 0.00.
-- A drill-down weighs branches by their net amounts without their signs. By default, "most" is 80% of
-  those weights, and "few" is five.
+- A drill-down weighs branches by their net amounts without their signs, or in a comparison by their
+  changes. By default, "most" is 80% of those weights, and "few" is five.
 - Drilling down to tens of thousands of branches in one step may be slow, and needs no tuning. Showing
   all of 80,000 departments, against as many purposes, takes 22 s.
 - A drill-down passes over a child that has all of the lines, and goes on to where they divide.
@@ -51,6 +63,6 @@ None.
 - Every command checks every byte of its index. So damage anywhere refuses every question, even one
   that doesn't need the damaged part.
 - An index from the first release is read as it is, and never rewritten. That release calls a newer
-  index damaged.
+  index damaged, and so does any release from before `--date` that's given a dated one.
 - If another program writes over a large index in place during a command, the command fails, and says
   that the file changed or is damaged. A `build` replaces the file, and so doesn't disturb a command that's running.
