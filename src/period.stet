@@ -1,0 +1,58 @@
+// Months, and the periods that an analyst asks about.
+
+import time
+import unicode
+import ./tally { Span }
+
+// A month's number is twelve times its year, plus the months that came before it in that year.
+pub type Month = Int where 12 <= it < 12 * 10_000
+
+// Returns the month of a date such as 2025-07-14 or 2025-07, which may have spaces around it.
+pub fn month_of(cell: Str) -> Month? {
+  date = unicode.trim(cell)
+  if time.Date.parse(date) is some(day) { number_of(day.year_month()) } else { read_month(date) }
+}
+
+fn read_month(text: Str) -> Month? { number_of(try time.YearMonth.parse(text)) }
+
+fn number_of(written: time.YearMonth) -> Month? { Month.of(12 * written.year + written.month - 1) }
+
+pub fn month_text(month: Month) -> Text {
+  "{(month / 12).zero_pad(4)}-{(month % 12 + 1).zero_pad(2)}"
+}
+
+// One month or more. Answers repeat it as it was typed.
+pub type Period { pub readonly months: Span, typed: Text }
+  claim @months.start < @months.end
+
+pub Period is Shown {
+  fn text(self) -> Text { @typed }
+}
+
+pub Period is FromText {
+  misfit = "a year, a month, or A..B with A first, such as 2025 or 2024-07..2025-06"
+
+  fn read(text: Str) -> Period? {
+    (from, to) = text.cut_text("..")
+    (start, end) = ((try months_in(from)).start, (try months_in(to else from)).end)
+    if start < end { Period { months: Span { start, end }, typed: text } } else { none }
+  }
+}
+
+// Takes a year or a month.
+fn months_in(text: Str) -> Span? {
+  if read_month(text) is some(month) { return Span { start: month, end: month + 1 } }
+  january = try read_month("{text}-01")
+  Span { start: january, end: january + 12 }
+}
+
+pub fn Period.overlaps(self, months: Span) -> Bool {
+  claim result == any month: Int { @months.has(month) and months.has(month) }
+
+  latest_start = max(@months.start, months.start)
+  prove if latest_start < min(@months.end, months.end) {
+    @months.has(latest_start) and months.has(latest_start)
+  }
+
+  latest_start < min(@months.end, months.end)
+}
