@@ -8,8 +8,8 @@ import ./rows
 const header = "department,purpose,amount\n"
 
 // The plain way to read a budget: every line goes through the csv library.
-fn plain_ledger(file: [u8]) -> Ledger {
-  var sheet = Sheet(columns), ledger = Ledger()
+fn plain_ledger(file: [u8], date: Text? = none) -> Ledger {
+  var sheet = Sheet(columns(date)), ledger = Ledger(date is not none)
   for line in file.lines() {
     if sheet.add_line(line) { add_row(edit ledger, sheet) }
   }
@@ -18,8 +18,8 @@ fn plain_ledger(file: [u8]) -> Ledger {
   ledger
 }
 
-fn quick_ledger(file: [u8]) -> Ledger {
-  var sheet = Sheet(columns), ledger = Ledger(), text = copy file
+fn quick_ledger(file: [u8], date: Text? = none) -> Ledger {
+  var sheet = Sheet(columns(date)), ledger = Ledger(date is not none), text = copy file
   text.grow_by(rows.window_size, 0)
   sheet.add_text(text, file.size, edit ledger, add_stretch, add_row)
   sheet.finish()
@@ -157,4 +157,34 @@ test "the gross is that of the lines that were kept" (amounts_read: List<(i32, B
   group.unpack(department => u32(department), edit departments, edit kept)
   expect kept == amounts_read.map(((cents, _)) => Int(cents))
   expect ledger.gross_cents == kept.sum(cents => cents.abs())
+}
+
+// Returns the month and the department of each slot, or why the budget is refused.
+fn slots_read(file: [u8], date: Text = "paid") -> List<Text> {
+  ledger = quick_ledger(file, date) catch BadLine(bad) { return [bad.text()] }
+  ledger.slots.all.map(
+    slot => "{period.month_text(slot.month)} {ledger.departments.text(slot.department)}"
+  )
+}
+
+test "each line's month is read from the date column" {
+  ending = each("\n", "\r\n", "\n\n")  // A blank line makes a stretch irregular.
+  lines = ["a,x,1,2025-07-14", "a,x,1, 2025-07 ", `b,x,1,"2025-07-31"`, "a,x,1,0001-01", ",,,", ""]
+  expect slots_read("department,purpose,amount,paid\n{lines[..4].join(ending)}{ending}")
+    == ["2025-07 a", "2025-07 b", "0001-01 a"]
+  expect slots_read("department,purpose,amount,paid\n{lines.join(ending)}").size == 3
+}
+
+test "a bad date refuses the budget, by its line and its cell" {
+  cell = each("", " ", "2025-02-29", "2025", "0000-01", "July")
+  expect slots_read("paid,{header}2025-01,a,x,1\n{cell},a,x,1\n2025-01,a,x,1\n")
+    == ["line 3: \"{cell}\" isn't a date, such as 2025-07-14 or 2025-07"]
+}
+
+test "the date column is found by its whole name, in any case" {
+  file = "paid_on, PAID ,Échéance,{header}2020-01,2021-01,2022-01,a,x,1\n"
+  expect slots_read(file, each("paid", "Paid", " paid")) == ["2021-01 a"]
+  expect slots_read(file, each("Échéance", "échéance")) == ["2022-01 a"]
+  expect slots_read(file, "Pai") == [`line 1: no column is named "Pai"`]
+  expect slots_read("paid,{file}") == [`line 1: more than one column is named "paid"`]
 }

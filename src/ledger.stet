@@ -3,9 +3,11 @@
 import ./index { Tree }
 import ./money { Money }
 import ./outline { is_path }
+import ./period { Month }
 import ./rows { unquoted }
 import ./run { Line, Lines, Run }
 import ./sheet { Stretch }
+import ./slots { Slot, Slots }
 import ./spellings { Spellings }
 
 // Larger runs are quicker to gather a purpose from, and smaller ones to sort.
@@ -14,15 +16,22 @@ const least_run_size = 1 << 17
 // `gross_cents` adds up the amounts without their signs. While that fits in an Int, so does the
 // total of any choice of lines.
 pub type Ledger {
+  pub readonly is_dated: Bool,
   pub readonly departments: Spellings = Spellings(),
   pub readonly purposes: Spellings = Spellings(),
+  pub readonly slots: Slots = Slots(),
   pub readonly runs: List<Run> = [],
   // The lines that aren't in a run yet.
   lines: Lines = Lines(),
   pub readonly gross_cents: Int = 0,
 }
   claim @gross_cents == gross_in(@kept())
-  claim every line in @kept() { is_spelled(line, @departments, @purposes) }
+  claim every line in @kept() {
+    line.department < (if @is_dated { @slots.all.size } else { @departments.written.size })
+      and line.purpose < @purposes.written.size
+  }
+
+  claim every slot in @slots.all { slot.department < @departments.written.size }
 
 // All of a ledger's lines, in the order that they came.
 pub spec fn Ledger.kept(self) -> List<Line> { lines_in(@runs) + @lines.all() }
@@ -32,8 +41,17 @@ pub spec fn lines_in(runs: [Run]) -> List<Line> { runs.flat_map(run => run.lines
 // The lines of a whole budget.
 pub spec fn kept_in(parts: [Ledger]) -> List<Line> { parts.flat_map(part => part.kept()) }
 
-pub spec fn is_spelled(line: Line, departments: Spellings, purposes: Spellings) -> Bool {
-  line.department < departments.written.size and line.purpose < purposes.written.size
+// The spelling of a line's department.
+pub spec fn Ledger.department_of(self, line: Line) -> Int {
+  if @is_dated and @slots.all.get(line.department) is some(slot) {
+    slot.department
+  } else {
+    line.department
+  }
+}
+
+pub spec fn Ledger.month_of(self, line: Line) -> Month? {
+  if @is_dated { @slots.all.get(line.department)?.month } else { none }
 }
 
 spec fn magnitude(cents: Int) -> Int { max(cents, -cents) }
@@ -52,13 +70,20 @@ pub proof fn no_total_overflows(parts: [Ledger], is_taken: fn(Line) -> Bool) {
 
 pub type Refusal = blank_name(Tree) | too_much_money
 
-pub fn Ledger.new() -> Ledger {
-  claim result.kept().size == 0
+pub fn Ledger.new(is_dated: Bool = false) -> Ledger {
+  claim result.kept().size == 0 and result.is_dated == is_dated
 
-  Ledger {}
+  Ledger { is_dated }
 }
 
-pub fn Ledger.add(edit self, department_path: Str, purpose_path: Str, amount: Money) {
+pub fn Ledger.add(
+  edit self,
+  department_path: Str,
+  purpose_path: Str,
+  amount: Money,
+  month: Month? = none,
+) {
+  require (month is not none) == @is_dated
   claim if succeeds { @gross_cents == old @gross_cents + magnitude(amount.units) }
   claim (fails :too_much_money) == (old @gross_cents + magnitude(amount.units) > Int.max_value())
 
@@ -66,9 +91,10 @@ pub fn Ledger.add(edit self, department_path: Str, purpose_path: Str, amount: Mo
   claim @extends(old self, Int(succeeds))
   claim if succeeds {
     line = @kept()[@kept().size - 1]
-    unquoted(@departments.written[line.department]) == department_path.bytes
+    unquoted(@departments.written[@department_of(line)]) == department_path.bytes
       and unquoted(@purposes.written[line.purpose]) == purpose_path.bytes
       and line.cents == amount.units
+      and @month_of(line) == month
   }
 
   cents = amount.units
@@ -76,38 +102,57 @@ pub fn Ledger.add(edit self, department_path: Str, purpose_path: Str, amount: Mo
   department =
     @departments.number_text(department_path, is_path) else fail Refusal.blank_name(:department)
   purpose = @purposes.number_text(purpose_path, is_path) else fail Refusal.blank_name(:purpose)
-  @lines.extend([department], [purpose], [cents])
+  number = if month is some(dated) {
+    @slots.number(Slot { month: dated, department })
+  } else {
+    department
+  }
+
+  @lines.extend([number], [purpose], [cents])
   @gross_cents = gross_cents
   @pack_if_full()
 }
 
-// Whether this has all the lines that it had before, with the same paths, and then `count` more.
+// Whether this has all the lines that it had before, with the same paths and months, and then
+// `count` more.
 pub spec fn Ledger.extends(self, before: Ledger, count: Int) -> Bool {
   before.kept().is_prefix_of(@kept())
     and @kept().size == before.kept().size + count
     and before.departments.written.is_prefix_of(@departments.written)
     and before.purposes.written.is_prefix_of(@purposes.written)
+    and before.slots.all.is_prefix_of(@slots.all)
+    and before.is_dated == @is_dated
 }
 
-// Adds rows of department, purpose and amount. If `add` would refuse one, this adds no lines and
-// returns false.
+// Adds rows of department, purpose, amount and, if the budget is dated, date. If one would be
+// refused, this adds no lines and returns false.
 pub fn Ledger.add_stretch(edit self, stretch: Stretch) -> Bool {
-  // It adds a line for each row, with that row's paths and amount, or nothing.
+  // It adds a line for each row, with that row's paths, amount and month, or nothing.
   claim @extends(old self, if result { stretch.cells(2).size } else { 0 })
   claim if result {
     every row in 0..stretch.cells(2).size {
       line = @kept()[(old self).kept().size + row]
-      @departments.spells(line.department, stretch.cells(0)[row].within(stretch.window))
+      @departments.spells(@department_of(line), stretch.cells(0)[row].within(stretch.window))
         and @purposes.spells(line.purpose, stretch.cells(1)[row].within(stretch.window))
         and money.is_read_as(stretch.cells(2)[row].within(stretch.window), line.cents)
+        and if @is_dated {
+          @month_of(line) is some(month)
+            and period.is_read_as(stretch.cells(3)[row].within(stretch.window), month)
+        }
     }
   }
 
   window = stretch.window
-  departments = @departments.number_all(window, stretch.cells(0), is_path) else return false
+  var departments = @departments.number_all(window, stretch.cells(0), is_path) else return false
   purposes = @purposes.number_all(window, stretch.cells(1), is_path) else return false
   cents = money.parse_all(window, stretch.cells(2)) else return false
-  @gross_cents = Int.of(@gross_cents + gross_of(cents)) else return false
+  gross_cents = Int.of(@gross_cents + gross_of(cents)) else return false
+  if @is_dated {
+    months = period.months_of(window, stretch.cells(3)) else return false
+    departments = @slots.number_all(months, departments)
+  }
+
+  @gross_cents = gross_cents
   spec added = run.lines_from(departments, purposes, cents)
   prove gross_in(added) == cents.sum(amount => magnitude(amount))
   @lines.extend(departments, purposes, cents)
@@ -129,7 +174,8 @@ pub fn Ledger.pack(edit self) {
   claim @departments.written == old @departments.written
     and @purposes.written == old @purposes.written
 
-  @runs.push(Run(@lines, u32(@departments.size()), @purposes.size()))
+  department_count = if @is_dated { @slots.all.size } else { @departments.size() }
+  @runs.push(Run(@lines, u32(department_count), @purposes.size()))
   @lines.clear()
 }
 

@@ -146,7 +146,7 @@ fn read_budget(source: cli.FileOrDash) -> List<Ledger> {
 
   sheet_file.read(
     source.path(),
-    budget.columns,
+    budget.columns(),
     Ledger(),
     budget.add_stretch,
     budget.add_row,

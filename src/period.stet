@@ -2,6 +2,7 @@
 
 import time
 import unicode
+import ./rows { Cell }
 import ./tally { Span }
 
 // A month's number is twelve times its year, plus the months that came before it in that year.
@@ -11,6 +12,29 @@ pub type Month = Int where 12 <= it < 12 * 10_000
 pub fn month_of(cell: Str) -> Month? {
   date = unicode.trim(cell)
   if time.Date.parse(date) is some(day) { number_of(day.year_month()) } else { read_month(date) }
+}
+
+// Whether `month_of` gives this month for a cell.
+pub spec fn is_read_as(cell: [u8], month: Month) -> Bool {
+  every text: Text {
+    if text.bytes == rows.unquoted(cell) and month_of(text) returns found { found == month }
+  }
+}
+
+// Reads some cells of a stretch as months. Returns none if `month_of` would refuse one.
+pub fn months_of(window: [u8], cells: [Cell]) -> List<Month>? {
+  require window.size == rows.window_size
+  claim if result is some(months) {
+    months.size == cells.size
+      and every row, cell in cells { is_read_as(cell.within(window), months[row]) }
+  }
+
+  var months = List<Month>()
+  for cell in cells {
+    months.push(try month_of(rows.cell_text(window[cell.start..][..cell.size])))
+  }
+
+  months
 }
 
 fn read_month(text: Str) -> Month? { number_of(try time.YearMonth.parse(text)) }

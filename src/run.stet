@@ -5,6 +5,7 @@ part proofs/run
 
 import ./spellings { Spelling }
 
+// In a dated budget, `department` is the number of a slot (src/slots.stet).
 pub data Line { department: Spelling = 0, purpose: Spelling = 0, cents: Int = 0 }
 
 // Lines before they're packed, with a list for each of their columns.

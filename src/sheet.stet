@@ -3,6 +3,7 @@
 
 import csv
 import system
+import unicode
 import ./index { Tree, UnknownBranch }
 import ./rows { Cell, Rows, max_stretch, window_size }
 
@@ -12,6 +13,7 @@ pub type Problem =
   | missing_column(Text)
   | repeated_column(Text)
   | bad_amount(Text)
+  | bad_date(Text)
   | blank_name(Tree)
   | too_much_money
   | unknown_branch(UnknownBranch)
@@ -26,6 +28,7 @@ pub BadLine is Shown {
       :missing_column(name) => "no column is named \"{name}\""
       :repeated_column(name) => "more than one column is named \"{name}\""
       :bad_amount(cell) => "\"{cell}\" isn't an amount in whole cents, such as -1234.50"
+      :bad_date(cell) => "\"{cell}\" isn't a date, such as 2025-07-14 or 2025-07"
       :blank_name(tree) => "the {tree.name} has a blank name. Write / for the top of the tree"
       :too_much_money => "payments and refunds together come to more than 92,233,720,368,547,758.07"
       :unknown_branch(unknown) => unknown.text()
@@ -64,7 +67,7 @@ pub fn Stretch.cells(self, position: Size) -> List<Cell> {
   @rows.cells(@window, @columns[position])
 }
 
-// The names have to be in lower case. The file's may be in any case and any order.
+// The file may have these columns in any case and any order.
 pub fn Sheet.new(take wanted: List<Text>) -> Sheet {
   var reader = csv.line_reader(',')
   reader.max_row_bytes = system.no_limit
@@ -172,7 +175,9 @@ pub fn Sheet.bad_line(self, take problem: Problem) -> BadLine {
 }
 
 // A column goes by its whole name, in any case.
-spec fn is_named(heading: Str, name: Str) -> Bool { heading.trim().lower_ascii() == name }
+spec fn is_named(heading: Str, name: Str) -> Bool {
+  unicode.lower(heading.trim()) == unicode.lower(name.trim())
+}
 
 fn Sheet.read_header(self) -> Header {
   spec headings = @reader.row
@@ -191,10 +196,11 @@ fn Sheet.read_header(self) -> Header {
     }
   }
 
-  names = @reader.row.map(name => name.trim().lower_ascii())
+  names = @reader.row.map(name => unicode.lower(name.trim()))
   columns = @wanted.map(wanted => {
-    if names.count(name => name == wanted) > 1 { fail @bad_line(:repeated_column(wanted)) }
-    names.find(wanted) else fail @bad_line(:missing_column(wanted))
+    lower = unicode.lower(wanted.trim())
+    if names.count(name => name == lower) > 1 { fail @bad_line(:repeated_column(wanted)) }
+    names.find(lower) else fail @bad_line(:missing_column(wanted))
   })
 
   Header { columns, width: names.size }
