@@ -6,7 +6,9 @@ import ./rows { Cell }
 import ./tally { Span }
 
 // A month's number is twelve times its year, plus the months that came before it in that year.
-pub type Month = Int where 12 <= it < 12 * 10_000
+pub type Month = u32 where 12 <= it < 12 * 10_000
+
+pub const all_months = Span { start: 12, end: 12 * 10_000 }
 
 // Returns the month of a date such as 2025-07-14 or 2025-07, which may have spaces around it.
 pub fn month_of(cell: Str) -> Month? {

@@ -1,0 +1,17 @@
+// Why the spans that a calendar gives have each of a period's lines once.
+
+part of calendar
+
+pub spec fn Calendar.is_page(self, page: Page) -> Bool {
+  page.positions.end <= @slots.size
+    and every at, slot in @slots { page.positions.has(at) == (slot.month == page.month) }
+}
+
+// Whether these are, in order, the pages for all of these months that have slots.
+pub spec fn Calendar.are_pages(self, pages: [Page], months: Span) -> Bool {
+  (every page in pages { @is_page(page) and months.has(page.month) })
+    and (every at in 1..pages.size { pages[at - 1].month < pages[at].month })
+    and every slot in @slots {
+      pages.count(page => page.month == slot.month) == Int(months.has(slot.month))
+    }
+}
