@@ -88,11 +88,23 @@ pub inline fn Calendar.span_in(self, page: Page, departments: Span) -> Span {
   Span { start: page.positions.start + before, end: page.positions.start + before + within }
 }
 
+// Adds the positions of some departments on each page, unless they have none there.
+pub fn Calendar.add_spans(self, pages: [Page], departments: Span, edit spans: List<Span>) {
+  proved require every page in pages { @is_page(page) }
+
+  for page in pages {
+    span = @span_in(page, departments)
+    if not span.is_empty() { spans.push(span) }
+  }
+}
+
 // A slot is saved as its month and then its department, in 4 bytes each.
 const slot_size = 8
 
+pub spec fn Calendar.byte_size(self) -> Int { @slots.size * slot_size }
+
 pub spec fn Calendar.is_saved_as(self, bytes: [u8]) -> Bool {
-  bytes.size == @slots.size * slot_size and every at, slot in @slots {
+  bytes.size == @byte_size() and every at, slot in @slots {
     bytes.load_le32(at * slot_size) == slot.month
       and bytes.load_le32(at * slot_size + 4) == slot.department
   }
@@ -111,9 +123,7 @@ pub fn Calendar.to_bytes(self) -> List<u8> {
 }
 
 pub fn Calendar.from_bytes(bytes: [u8]) -> Calendar? {
-  claim every saved: Calendar {
-    if saved.is_saved_as(bytes) and result is some(loaded) { loaded.slots == saved.slots }
-  }
+  claim if result is some(loaded) { loaded.is_saved_as(bytes) }
 
   if bytes.size % slot_size != 0 { return none }
   var slots = List<Slot>()

@@ -2,14 +2,17 @@
 //
 // A line is a point in a wavelet tree. Its position is its department's number, and its value is
 // its purpose's. A branch and all that's under it are a span of numbers, so a crossing is a
-// rectangle.
+// rectangle. In a dated budget, positions go by month first (src/calendar.stet), so a crossing is a
+// rectangle in each month.
 
 part proofs/index
 
+import ./calendar { Calendar }
 import ./money { Money }
 import ./outline { Branch, Outline }
+import ./period { all_months }
 import ./store { Saved, Store }
-import ./tally { Measure, Span, Tally, scan }
+import ./tally { Measure, Point, Span, Tally }
 
 pub type Tree = department | purpose
 
@@ -30,31 +33,60 @@ pub fn Total.from_tally(tally: Tally) -> Total {
 
 pub data Part { crossing: Crossing, total: Total }
 
-pub type Index { departments: Outline, purposes: Outline, pub readonly lines: Store }
-
-pub fn Index.new(take departments: Outline, take purposes: Outline, take lines: Store) -> Index {
-  Index { departments, purposes, lines }
+// Only a dated budget has a calendar.
+pub type Index {
+  departments: Outline,
+  purposes: Outline,
+  calendar: Calendar?,
+  pub readonly lines: Store,
 }
 
-// What an index stands for: its two outlines, and a point for each line.
-pub spec data Budget { departments: Outline, purposes: Outline, saved: Saved }
+pub fn Index.new(
+  take departments: Outline,
+  take purposes: Outline,
+  take calendar: Calendar?,
+  take lines: Store,
+) -> Index {
+  Index { departments, purposes, calendar, lines }
+}
+
+pub fn position_count(departments: Outline, dates: Calendar?) -> Size {
+  dates?.slots.size else departments.size()
+}
+
+// What an index stands for: its two outlines, any calendar, and a point for each line.
+pub spec data Budget { departments: Outline, purposes: Outline, calendar: Calendar?, saved: Saved }
+
+pub spec fn Budget.position_count(self) -> Int {
+  if @calendar is some(dates) { dates.slots.size } else { @departments.count() }
+}
+
+// The number of a line's department. A position that isn't in the calendar is in no branch.
+pub spec fn Budget.department_of(self, point: Point) -> Int {
+  dates = @calendar else return point.position
+  if dates.slots.get(point.position) is some(slot) { slot.department } else { -1 }
+}
 
 pub spec fn Index.is_of(self, budget: Budget) -> Bool {
-  @has_outlines(budget) and @lines.has(budget.saved, budget.departments.count())
+  @has_outlines(budget) and @lines.has(budget.saved, budget.position_count())
 }
 
 pub spec fn Index.has_outlines(self, budget: Budget) -> Bool {
-  @departments.bytes == budget.departments.bytes and @purposes.bytes == budget.purposes.bytes
+  @departments.bytes == budget.departments.bytes
+    and @purposes.bytes == budget.purposes.bytes
+    and @calendar == budget.calendar
 }
 
 // Adds up the lines that are under both of a crossing's branches, by looking at each one.
 pub spec fn Budget.sum(self, crossing: Crossing, measure: Measure) -> Int {
-  scan(
-    @saved.points,
-    crossing.department.numbers(@departments),
-    crossing.purpose.numbers(@purposes),
-    measure,
-  )
+  @scan(crossing.department.numbers(@departments), crossing.purpose.numbers(@purposes), measure)
+}
+
+spec fn Budget.scan(self, departments: Span, purposes: Span, measure: Measure) -> Int {
+  @saved.points.sum(point => {
+    is_under = departments.has(@department_of(point)) and purposes.has(point.value)
+    if is_under { point.of(measure) } else { 0 }
+  })
 }
 
 // Those are just the lines whose two paths begin with the branches' own.
@@ -70,23 +102,25 @@ pub proof fn sums_follow_paths(
   require departments.has_no_twins(), department < departments.count()
   require purposes.has_no_twins(), purpose < purposes.count()
   require every point in budget.saved.points {
-    0 <= point.position < departments.count() and 0 <= point.value < purposes.count()
+    0 <= budget.department_of(point) < departments.count() and 0 <= point.value < purposes.count()
   }
 
   claim budget.sum(Crossing { department: :whole(department), purpose: :whole(purpose) }, measure)
     == budget.saved.points.sum(point => {
-      is_under = departments.route(department).is_prefix_of(departments.route(point.position))
+      is_under = departments.route(department)
+          .is_prefix_of(departments.route(budget.department_of(point)))
         and purposes.route(purpose).is_prefix_of(purposes.route(point.value))
       if is_under { point.of(measure) } else { 0 }
     })
 
   prove every point in budget.saved.points {
-    departments.span(department).has(point.position)
-        == departments.route(department).is_prefix_of(departments.route(point.position))
+    departments.span(department).has(budget.department_of(point))
+        == departments.route(department)
+          .is_prefix_of(departments.route(budget.department_of(point)))
       and purposes.span(purpose).has(point.value)
         == purposes.route(purpose).is_prefix_of(purposes.route(point.value))
   } by {
-    outline.ranges_follow_paths(departments, department, Branch(point.position))
+    outline.ranges_follow_paths(departments, department, Branch(budget.department_of(point)))
     outline.ranges_follow_paths(purposes, purpose, Branch(point.value))
   }
 }
@@ -160,12 +194,38 @@ fn Index.tallies(self, purposes: Span, departments: [Scope]) -> List<Tally> {
   claim every budget: Budget {
     if succeeds and @is_of(budget) {
       result.size == departments.size and every at, department in departments {
-        result[at].is_scan(budget.saved.points, department.numbers(budget.departments), purposes)
+        every measure: Measure {
+          result[at].of(measure)
+            == budget.scan(department.numbers(budget.departments), purposes, measure)
+        }
       }
     }
   }
 
-  @lines.tallies(@departments.size(), purposes, departments.map(scope => scope.span(@departments)))
+  spans = departments.map(scope => scope.span(@departments))
+  dates = @calendar else return @lines.tallies(@departments.size(), purposes, spans)
+  @tallies_in(dates, all_months, purposes, spans)
+}
+
+// Adds up some purposes in each span of departments, over these months.
+fn Index.tallies_in(
+  self,
+  dates: Calendar,
+  months: Span,
+  purposes: Span,
+  departments: [Span],
+) -> List<Tally> {
+  // The spans are asked for together, so that they share one route through the tree.
+  pages = dates.pages(months)
+  var wanted = List<Span>(), groups = List<Span>()
+  for span in departments {
+    start = wanted.size
+    dates.add_spans(pages, span, edit wanted)
+    groups.push(Span { start, end: wanted.size })
+  }
+
+  tallies = @lines.tallies(dates.slots.size, purposes, wanted)
+  groups.map(group => tally.add_up(tallies[group.start..group.end]))
 }
 
 // Returns a copy that's all in memory, if that's quicker for this many calls of `totals`.
@@ -175,8 +235,8 @@ pub fn Index.loaded_for(self, call_count: Size) -> Index? {
     if succeeds and @is_of(budget) and result is some(loaded) { loaded.is_of(budget) }
   }
 
-  lines = try @lines.loaded_for(@departments.size(), call_count)
-  Index { departments: @departments, purposes: @purposes, lines }
+  lines = try @lines.loaded_for(position_count(@departments, @calendar), call_count)
+  Index { departments: @departments, purposes: @purposes, calendar: @calendar, lines }
 }
 
 // Divides a crossing along one tree, into its branch's own lines and then each child. A part that

@@ -1,5 +1,6 @@
 // An index as it's saved: a signature, a version, the sizes of its two outlines in 8 bytes each,
 // those outlines, the wavelet tree, and then a CRC-32C of all that. Numbers are little-endian.
+// A dated index has a version of its own, with a third size, and its calendar after the outlines.
 //
 // The first release had no version, and put a whole index in the Bytes format after the signature.
 
@@ -7,6 +8,7 @@ import bytes
 import cores
 import crc
 import io
+import ./calendar { Calendar }
 import ./checksum
 import ./claim_here { claim_here }
 import ./first_format/saved_index
@@ -19,10 +21,12 @@ import ./wavelet_tree { joined }
 pub const signature = "spending index\n"
 
 // The first release's files have 0x84 here.
-const version: u8 = 2
+const undated_version: u8 = 2
+const dated_version: u8 = 3
 
 const sizes_start = signature.size + 1
-const outlines_start = sizes_start + 2 * 8
+const undated_top_size = sizes_start + 2 * 8
+const dated_top_size = sizes_start + 3 * 8
 const checksum_size = 4
 
 pub table Unreadable | message: LogLine {
@@ -48,42 +52,59 @@ pub proof fn damage_shows(file: [u8], at: Int, byte: u8) {
   if at < end { crc.crc32c_shows_change(0, file[..end], at, byte) }
 }
 
-// Whether a file has these outlines and this tree.
-pub spec fn has_parts(file: [u8], departments: Outline, purposes: Outline, tree: [u8]) -> Bool {
+// Whether a file has these outlines, this calendar or none, and this tree.
+pub spec fn has_parts(
+  file: [u8],
+  departments: Outline,
+  purposes: Outline,
+  dates: Calendar?,
+  tree: [u8],
+) -> Bool {
+  outlines_start = if dates is none { undated_top_size } else { dated_top_size }
   purposes_start = outlines_start + departments.bytes.size
-  tree_start = purposes_start + purposes.bytes.size
+  calendar_start = purposes_start + purposes.bytes.size
+  tree_start = calendar_start + if dates is some(listed) { listed.byte_size() } else { 0 }
   file.size == tree_start + tree.size + checksum_size
     and file[..signature.size] == signature.bytes
-    and file[signature.size] == version
+    and file[signature.size] == (if dates is none { undated_version } else { dated_version })
     and file.load_le64(sizes_start) == departments.bytes.size
     and file.load_le64(sizes_start + 8) == purposes.bytes.size
     and file[outlines_start..purposes_start] == departments.bytes
-    and file[purposes_start..tree_start] == purposes.bytes
+    and file[purposes_start..calendar_start] == purposes.bytes
     and file[tree_start..tree_start + tree.size] == tree
+    and if dates is some(listed) {
+      file.load_le64(sizes_start + 16) == listed.byte_size()
+        and listed.is_saved_as(file[calendar_start..tree_start])
+    }
 }
 
 // Whether a budget's file is an index of it, as `build` makes one.
 pub spec fn is_saved(budget: Budget) -> Bool {
-  has_parts(budget.saved.file, budget.departments, budget.purposes, budget.saved.tree)
+  has_parts(
+    budget.saved.file, budget.departments, budget.purposes, budget.calendar, budget.saved.tree,
+  )
     and is_intact(budget.saved.file)
-    and wavelet_tree.is_tree_of(budget.saved.tree, budget.departments.count(), budget.saved.points)
+    and wavelet_tree.is_tree_of(budget.saved.tree, budget.position_count(), budget.saved.points)
 }
 
 // Returns a file in pieces, which are never copied into one list.
 pub fn encode(
   departments: Outline,
   purposes: Outline,
+  dates: Calendar?,
   take tree: List<List<u8>>,
 ) -> List<List<u8>> {
-  claim has_parts(joined(result), departments, purposes, joined(old tree))
+  claim has_parts(joined(result), departments, purposes, dates, joined(old tree))
     and is_intact(joined(result))
 
-  var top = concat([signature, [version]])
+  slots: List<u8> = dates?.to_bytes() else []
+  var top = concat([signature, [if dates is none { undated_version } else { dated_version }]])
   top.put_le64(u64(departments.bytes.size))
   top.put_le64(u64(purposes.bytes.size))
+  if dates is not none { top.put_le64(u64(slots.size)) }
 
-  spec body = top + departments.bytes + purposes.bytes + joined(tree)
-  var pieces: List<List<u8>> = [top, departments.bytes, purposes.bytes]
+  spec body = top + departments.bytes + purposes.bytes + slots + joined(tree)
+  var pieces: List<List<u8>> = [top, departments.bytes, purposes.bytes, slots]
   pieces.append(tree)
   prove joined(pieces) == body
   sum = checksum_of_all(pieces)
@@ -148,12 +169,13 @@ pub fn decode(take file: List<u8>) -> Index {
     fail Unreadable.damaged
   }
 
-  if file[signature.size] != version { return decode_first_format(file[signature.size..end]) }
-  (departments, purposes) = find_outlines(file, end)
+  layout = find_layout(file, end) else return decode_first_format(file[signature.size..end])
+  Layout { departments, purposes, slots, is_dated } = layout
   Index(
     outline_from(file[departments.start..departments.end]),
     outline_from(file[purposes.start..purposes.end]),
-    :in_memory(file, purposes.end),
+    if is_dated { calendar_from(file[slots.start..slots.end]) } else { none },
+    :in_memory(file, slots.end),
   )
 }
 
@@ -164,7 +186,7 @@ const usual_piece_size = 1 << 20
 const buffer_size = 1 << 16
 
 // Passes an index to `ask`. All of the file is checked first, but of a large one only the outlines
-// are kept, and the tree is read again where the questions lead.
+// and the calendar are kept, and the tree is read again where the questions lead.
 pub fn with_open<R: Owned, E>(
   path: Path,
   ask: fn(Index) -> R fails E | io.Error,
@@ -225,33 +247,36 @@ fn open_large(take file: io.File, stat: io.Stat, piece_size: Size) -> Index {
   }
 
   size: Size = stat.size
-  top = read_span(file, Span { start: 0, end: min(outlines_start, size) })
+  top = read_span(file, Span { start: 0, end: min(dated_top_size, size) })
   if not top.starts_with(signature) { fail Unreadable.not_an_index }
-  if top.get(signature.size) != version { return decode(file.read_all()) }
 
   end = size - checksum_size
-  (departments, purposes) = find_outlines(top, end)
+  layout = find_layout(top, end) else return decode(file.read_all())
+  tree_start = layout.slots.end
 
   // Such large outlines can make for very many totals, and the tree adds little to what's held.
-  if end - purposes.end < 4 * purposes.end { return decode(file.read_all()) }
+  if end - tree_start < 4 * layout.purposes.end { return decode(file.read_all()) }
 
-  pieces = pieces_of(departments, purposes, end, piece_size)
-  var checked = check_pieces(file, pieces, purposes.end)
-  sum = join_pieces(top, pieces, checked)
+  pieces = pieces_of(layout, end, piece_size)
+  var checked = check_pieces(file, pieces, layout)
+  sum = join_pieces(top[..layout.departments.start], pieces, checked)
   if read_span(file, Span { start: end, end: size }).load_le32(0) != sum { fail Unreadable.damaged }
   Index(
     checked[0].outline.take() else fail Unreadable.damaged,
     checked[1].outline.take() else fail Unreadable.damaged,
-    :on_disk(file, Span { start: purposes.end, end }, stat),
+    if layout.is_dated { checked[2].calendar.take() else fail Unreadable.damaged } else { none },
+    :on_disk(file, Span { start: tree_start, end }, stat),
   )
 }
 
-fn pieces_of(departments: Span, purposes: Span, end: Size, piece_size: Size) -> List<Span> {
-  require departments.end == purposes.start, purposes.end <= end, piece_size > 0
-  claim tile(result, departments.start, end)
-  claim result.size >= 2 and result[0] == departments and result[1] == purposes
+fn pieces_of(layout: Layout, end: Size, piece_size: Size) -> List<Span> {
+  require layout.slots.end <= end, piece_size > 0
+  claim tile(result, layout.departments.start, end)
+  claim result.size >= 3
+    and (result[0], result[1], result[2]) == (layout.departments, layout.purposes, layout.slots)
 
-  var pieces: List<Span> = [departments, purposes], start = purposes.end
+  var pieces: List<Span> = [layout.departments, layout.purposes, layout.slots]
+  var start = layout.slots.end
   while start < end {
     piece = Span { start, end: min(start + piece_size, end) }
     pieces.push(piece)
@@ -261,12 +286,13 @@ fn pieces_of(departments: Span, purposes: Span, end: Size, piece_size: Size) -> 
   pieces
 }
 
-data Checked { sum: u32, outline: Outline? = none }
+data Checked { sum: u32, outline: Outline? = none, calendar: Calendar? = none }
 
 spec fn Checked.is_read_from(self, contents: [u8], piece: Span) -> Bool {
-  if @outline is some(outline) and piece.end <= contents.size {
-    outline.bytes == contents[piece.start..piece.end]
-  }
+  if piece.end > contents.size { return true }
+  saved = contents[piece.start..piece.end]
+  (if @outline is some(outline) { outline.bytes == saved })
+    and if @calendar is some(dates) { dates.is_saved_as(saved) }
 }
 
 spec fn is_checksum(sum: u32, contents: [u8], piece: Span) -> Bool {
@@ -279,7 +305,7 @@ spec fn are_checksums(checked: [Checked], contents: [u8], pieces: [Span]) -> Boo
     and every at in 0..pieces.size { is_checksum(checked[at].sum, contents, pieces[at]) }
 }
 
-fn check_pieces(file: io.File, pieces: [Span], tree_start: Size) -> List<Checked> {
+fn check_pieces(file: io.File, pieces: [Span], layout: Layout) -> List<Checked> {
   claim every contents: List<u8> {
     if succeeds and io.holds(file.name, contents) { are_checksums(result, contents, pieces) }
   }
@@ -290,19 +316,21 @@ fn check_pieces(file: io.File, pieces: [Span], tree_start: Size) -> List<Checked
     }
   }
 
-  cores.map(pieces, piece => check_piece(file, piece, tree_start))
+  cores.map(pieces, piece => check_piece(file, piece, layout))
 }
 
-fn check_piece(file: io.File, piece: Span, tree_start: Size) -> Checked {
+fn check_piece(file: io.File, piece: Span, layout: Layout) -> Checked {
   claim every contents: List<u8> {
     if succeeds and io.holds(file.name, contents) {
       is_checksum(result.sum, contents, piece) and result.is_read_from(contents, piece)
     }
   }
 
-  if piece.start >= tree_start { return Checked { sum: checksum_of(file, piece) } }
+  if piece.end > layout.slots.end { return Checked { sum: checksum_of(file, piece) } }
   saved = read_span(file, piece)
-  Checked { sum: crc.crc32c(0, saved), outline: Outline.from_bytes(saved) }
+  sum = crc.crc32c(0, saved)
+  if piece == layout.slots { return Checked { sum, calendar: Calendar.from_bytes(saved) } }
+  Checked { sum, outline: Outline.from_bytes(saved) }
 }
 
 fn checksum_of(file: io.File, piece: Span) -> u32 {
@@ -357,13 +385,24 @@ fn join_pieces(top: [u8], pieces: [Span], checked: [Checked]) -> u32 {
   sum
 }
 
-// Takes the first bytes of a file, whose checksum starts at `end`.
-fn find_outlines(top: [u8], end: Size) -> (Span, Span) {
-  first = span_from(outlines_start, top.le_i64(sizes_start), end)
-  (first, span_from(first.end, top.le_i64(sizes_start + 8), end))
+// Where a file has its outlines, and its calendar's slots. The tree comes after those.
+data Layout { departments: Span, purposes: Span, slots: Span, is_dated: Bool }
+  where departments.end == purposes.start and purposes.end == slots.start
+
+// Takes the first bytes of a file, whose checksum starts at `end`. Returns none if it has no
+// version.
+fn find_layout(top: [u8], end: Int) -> Layout? {
+  is_dated = top.get(signature.size) == dated_version
+  if not is_dated and top.get(signature.size) != undated_version { return none }
+
+  start = if is_dated { dated_top_size } else { undated_top_size }
+  departments = span_from(start, top.le_i64(sizes_start), end)
+  purposes = span_from(departments.end, top.le_i64(sizes_start + 8), end)
+  slots = span_from(purposes.end, if is_dated { top.le_i64(sizes_start + 16) } else { 0 }, end)
+  Layout { departments, purposes, slots, is_dated }
 }
 
-fn span_from(start: Size, saved_size: Int?, limit: Size) -> Span {
+fn span_from(start: Size, saved_size: Int?, limit: Int) -> Span {
   size = saved_size else fail Unreadable.damaged
   if not (0 <= size <= limit - start) { fail Unreadable.damaged }
   Span { start, end: start + size }
@@ -373,7 +412,11 @@ fn outline_from(take saved: List<u8>) -> Outline {
   Outline.from_bytes(saved) else fail Unreadable.damaged
 }
 
+fn calendar_from(saved: [u8]) -> Calendar {
+  Calendar.from_bytes(saved) else fail Unreadable.damaged
+}
+
 fn decode_first_format(encoded: [u8]) -> Index {
   saved = bytes.try_decode<saved_index.Index>(encoded) else fail Unreadable.damaged
-  Index(saved.departments.upgraded(), saved.purposes.upgraded(), :first_format(saved))
+  Index(saved.departments.upgraded(), saved.purposes.upgraded(), none, :first_format(saved))
 }

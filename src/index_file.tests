@@ -6,6 +6,7 @@ import ./ledger { Ledger }
 import ./drill { Plan }
 import ./explanation { Goal }
 import ./money { Money }
+import ./period
 import ./report
 
 const first_release: [u8] = embed "../test/two_lines.index"
@@ -20,8 +21,15 @@ fn sample_file() -> List<u8> {
   indexer.build([ledger]).pieces.flatten()
 }
 
+fn dated_file() -> List<u8> {
+  var ledger = Ledger(is_dated: true)
+  ledger.add("Safety/Fire", "Goods/Fuel", 120.50, period.month_of("2025-07"))
+  ledger.add("Parks", "Goods", -20.25, period.month_of("1900-01"))
+  indexer.build([ledger]).pieces.flatten()
+}
+
 test "an index reads back as it was saved, by either release" {
-  loaded = decode(each(sample_file(), copy first_release))
+  loaded = decode(each(sample_file(), dated_file(), copy first_release))
   expect loaded.total(Crossing.everything()) == Total { amount: 100.25, lines: 2 }
   expect loaded.total(loaded.find("Safety", "Goods/Fuel")) == Total { amount: 120.50, lines: 1 }
 }
@@ -33,7 +41,7 @@ test "an index is laid out as it was in the second release" {
 }
 
 test "a flipped bit anywhere is refused" {
-  var file = each(sample_file(), copy first_release)
+  var file = each(sample_file(), dated_file(), copy first_release)
   for at in 0..file.size {
     for bit in 0..8 {
       file[at] ^= u8(1) << bit
@@ -49,7 +57,7 @@ test "a flipped bit anywhere is refused" {
 }
 
 test "a file that's cut short or added to is refused" {
-  file = each(sample_file(), copy first_release)
+  file = each(sample_file(), dated_file(), copy first_release)
   for size in 0..signature.size { expect decode(file[..size]) fails :not_an_index }
   for size in signature.size..file.size { expect decode(file[..size]) fails :damaged }
   expect decode(file + [0]) fails :damaged
@@ -67,7 +75,7 @@ fn drill_all(index: Index) -> Text {
 }
 
 test "a large file is refused for a flipped bit in any byte, or for any other size" {
-  var file = each(sample_file(), copy first_release)
+  var file = each(sample_file(), dated_file(), copy first_release)
   expect drill_from_disk(file) == drill_all(decode(file))
   for at in 0..file.size {
     reason = if at < signature.size { Unreadable.not_an_index } else { Unreadable.damaged }

@@ -3,22 +3,25 @@
 part proofs/indexer
 
 import parallel
+import ./calendar { Calendar, Extent }
 import ./index { Budget, Total }
 import ./index_file
 import ./ledger { Ledger, lines_in }
 import ./outline { Branch, Outline }
 import ./rows
 import ./run { Group, Line, Run, with_purpose }
+import ./slots { Slot }
 import ./spellings { Spelling, Spellings }
 import ./store { Saved }
 import ./tally { Measure, Point, Tally, scan_before }
 import ./tree_shape { Leaf }
 import ./wavelet_tree { Merger, Points, joined }
 
-// An index's file, in pieces, and the total of all its lines.
+// An index's file, in pieces, the total of all its lines, and their months if they have any.
 pub data Built {
   pieces: List<List<u8>>,
   total: Total,
+  extent: Extent?,
   // What the file stands for, and how each part's lines became its points.
   budget: ProofOnly<Budget>,
   numbered: ProofOnly<List<Numbered>>,
@@ -26,7 +29,7 @@ pub data Built {
 
 // Takes all the parts of a budget.
 pub fn build(take parts: List<Ledger>) -> Built {
-  require ledger.fit_together(parts)
+  require ledger.fit_together(parts), parts.all(part => part.is_dated == parts[0].is_dated)
   proved require ledger.fit_together(parts)
 
   // The file has a point for each line that was kept, and for nothing else.
@@ -35,19 +38,16 @@ pub fn build(take parts: List<Ledger>) -> Built {
   claim result.numbered.size == old parts.size
     and every at, part in old parts { result.numbered[at].lines == part.kept() }
 
-  // Each point is at the branches that its line's paths name.
+  // Each point is at the branches that its line's paths name, and in its line's month.
   claim result.budget.departments.has_no_twins() and result.budget.purposes.has_no_twins()
   claim every point in result.budget.saved.points {
-    0 <= point.position < result.budget.departments.count()
+    0 <= result.budget.department_of(point) < result.budget.departments.count()
       and 0 <= point.value < result.budget.purposes.count()
   }
 
   claim every at, part in old parts {
-    are_named(
-      result.numbered[at].department_of,
-      result.budget.departments,
-      part.departments.written,
-    ) and are_named(result.numbered[at].purpose_of, result.budget.purposes, part.purposes.written)
+    are_placed(result.numbered[at].department_of, result.budget, part)
+      and are_named(result.numbered[at].purpose_of, result.budget.purposes, part.purposes.written)
   }
 
   parts.parallel_each((number, edit part) => {
@@ -57,27 +57,61 @@ pub fn build(take parts: List<Ledger>) -> Built {
     part.pack()
   })
 
-  ((departments, department_of), (purposes, purpose_of)) = parallel.both_complete(
+  ((departments, branches), (purposes, purpose_of)) = parallel.both_complete(
     () => outline_of(parts, part => part.departments),
     () => outline_of(parts, part => part.purposes),
   )
 
+  (dates, department_of) = place_departments(parts, branches)
   lines = Lines(parts, department_of, purpose_of, purposes.size())
   leaves = leaves_of(purposes, lines.counts)
   proof leaves_have_points(leaves, lines.counts, lines.points())
-  (tree, whole) = wavelet_tree.build(lines, leaves, departments.size())
+  (tree, whole) = wavelet_tree.build(lines, leaves, index.position_count(departments, dates))
   spec tree_bytes = joined(tree)
-  pieces = index_file.encode(departments, purposes, tree)
+  pieces = index_file.encode(departments, purposes, dates, tree)
   spec saved = Saved { points: lines.points(), tree: tree_bytes, file: joined(pieces) }
   Built {
     total: Total.from_tally(whole),
-    budget: proof_only(Budget { departments, purposes, saved }),
+    extent: dates?.extent(),
+    budget: proof_only(Budget { departments, purposes, calendar: dates, saved }),
     numbered: lines.numbered,
     pieces,
   }
 }
 
-// A part's lines, and the branch that each of its paths names.
+// Takes the branch that each part's departments name. Returns the calendar of a dated budget, and
+// for each part, the position that each department or slot has in the tree.
+fn place_departments(
+  parts: [Ledger],
+  take branches: List<List<Branch>>,
+) -> (Calendar?, List<List<u32>>) {
+  if not parts.any(part => part.is_dated) { return (none, branches) }
+  named = List.filled_by(parts.size, number => parts[number].slots.all.map(slot => Slot {
+    month: slot.month,
+    department: branches[number][slot.department],
+  }))
+
+  dates = Calendar(named.flatten())
+  positions = parallel.map(named, slots => slots.map(slot => dates.position_of(slot)))
+  (dates, positions)
+}
+
+// Whether each of a part's departments, or each of its slots, has the position that stands for it.
+pub spec fn are_placed(positions: [u32], budget: Budget, part: Ledger) -> Bool {
+  cells = part.departments.written
+  dates = budget.calendar
+    else return not part.is_dated and are_named(positions, budget.departments, cells)
+
+  part.is_dated and positions.size == part.slots.all.size and every at, slot in part.slots.all {
+    dates.slots.get(positions[at]) is some(found)
+      and found.month == slot.month
+      and slot.department < cells.size
+      and budget.departments.is_named(found.department, rows.unquoted(cells[slot.department]))
+  }
+}
+
+// A part's lines, and the branch that each of its paths names. In a dated budget, `department_of`
+// has the position of each slot instead.
 pub spec data Numbered { lines: List<Line>, department_of: List<Branch>, purpose_of: List<Branch> }
 
 pub spec fn Numbered.point(self, line: Line) -> Point {

@@ -29,6 +29,7 @@ type Command =
 
 data BuildOptions {
   out: cli.File,  // where to save the index
+  date: Text?,    // the column that has each line's date, such as 2025-07-14 or 2025-07
 }
 
 data TotalOptions {
@@ -52,7 +53,7 @@ data DrillOptions {
 }
 
 Command is cli.Cli
-BuildOptions is cli.Cli { out as "-o --out INDEX" }
+BuildOptions is cli.Cli { out as "-o --out INDEX", date as "--date COLUMN" }
 
 TotalOptions is cli.Cli {
   department as "-d --department PATH", purpose as "-p --purpose PATH"
@@ -98,7 +99,7 @@ fn run(command: Command) -> Text {
   }
 
   match command {
-    :build(source, options) => build(source, options.out)
+    :build(source, options) => build(source, options.out, options.date)
     :total(file, options) => index_file.with_open(file.path(), index => {
       report.total_line(index.total(index.find(options.department, options.purpose)))
     })
@@ -119,7 +120,7 @@ fn run(command: Command) -> Text {
   }
 }
 
-fn build(source: cli.FileOrDash, target: cli.File) -> Text {
+fn build(source: cli.FileOrDash, target: cli.File, date: Text?) -> Text {
   // Nothing is written until the whole budget has been accepted, and its end checked.
   claim before io.save_with(_, _, _) { read_budget returned _ and may_replace returned true }
   claim before io.save_with(_, _, _) { sheet.Sheet.finish returned _ }
@@ -135,19 +136,19 @@ fn build(source: cli.FileOrDash, target: cli.File) -> Text {
 
   // The first check spares a long wait for a refusal.
   if not may_replace(target.path()) { fail WouldOverwrite { name: target.text() } }
-  built = indexer.build(read_budget(source))
+  built = indexer.build(read_budget(source, date))
   if not may_replace(target.path()) { fail WouldOverwrite { name: target.text() } }
   io.save_with(target.path(), add => index_file.write(built.pieces, add))
-  "Indexed {report.total_line(built.total)}"
+  report.indexed_line(built.total, built.extent)
 }
 
-fn read_budget(source: cli.FileOrDash) -> List<Ledger> {
+fn read_budget(source: cli.FileOrDash, date: Text?) -> List<Ledger> {
   claim if succeeds { ledger.fit_together(result) }
 
   sheet_file.read(
     source.path(),
-    budget.columns(),
-    Ledger(),
+    budget.columns(date),
+    Ledger(is_dated: date is not none),
     budget.add_stretch,
     budget.add_row,
     ledger.fit_together,

@@ -636,3 +636,50 @@ test "many totals repeat each path as the csv library writes it" with scenarios 
     expect output("totals city -", asked) == plain_totals(index, asked)
   })
 }
+
+const ledger_csv: [u8] = embed "../sample/ledger.csv"
+
+// The same, with the index of the sample ledger, which has dates.
+fn with_ledger(scene: fn()) {
+  scenarios.run(main, autostart: false, files: [("ledger.csv", ledger_csv)], () => {
+    expect output("build ledger.csv -o city --date paid")
+      == "Indexed 13,100.00 in 12 lines, 2023-11 to 2025-07\n"
+    scene()
+  })
+}
+
+test "without a period, a dated index gives the answers that an undated one does" with scenarios {
+  with_ledger(() => {
+    expect output("build ledger.csv -o undated") == "Indexed 13,100.00 in 12 lines\n"
+    for (name, options) in [
+      ("total", "-d Safety -p Staff/Overtime"),
+      ("split", "--by purpose -d Works"),
+      ("split", "--by department -d Safety"),
+      ("drill", "--cover 100 --top 99 --depth 9"),
+      ("totals", "ledger.csv"),
+    ] {
+      expect output("{name} city {options}") == output("{name} undated {options}")
+    }
+  })
+}
+
+test "a build reports its months, if it has lines" with scenarios {
+  with_ledger(() => {
+    building = "build - -o city --date paid"
+    expect output(building, "paid,{header}") == "Indexed 0.00 in 0 lines\n"
+    expect output("total city") == "0.00 in 0 lines\n"
+    expect output(building, "paid,{header}2025-07,a,x,0\n")
+      == "Indexed 0.00 in 1 line, 2025-07 to 2025-07\n"
+    expect output(building, "paid,{header}9999-12-31,a,x,1\n0001-01-01,a,x,1\n")
+      == "Indexed 2.00 in 2 lines, 0001-01 to 9999-12\n"
+  })
+}
+
+test "a day that doesn't exist refuses the budget, and keeps the last index" with scenarios {
+  with_ledger(() => {
+    write_file("bad.csv", "paid,{header}2025-02-28,Works,Goods,1.00\n2025-02-29,Works,Goods,2.00\n")
+    expect run_command("build bad.csv -o city --date paid")
+      == refused(`line 3: "2025-02-29" isn't a date, such as 2025-07-14 or 2025-07`)
+    expect output("total city") == "13,100.00 in 12 lines\n"
+  })
+}

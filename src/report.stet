@@ -1,13 +1,21 @@
 // How answers are printed.
 
 import unicode
+import ./calendar { Extent }
 import ./drill { Plan }
 import ./index { Crossing, Index, Total, Tree }
 import ./money { Money }
 
-pub fn total_line(total: Total) -> Text {
+pub fn indexed_line(total: Total, extent: Extent?) -> Text {
+  months = if extent is some(known) { ", {known}" } else { "" }
+  "Indexed {amount_in_lines(total)}{months}\n"
+}
+
+pub fn total_line(total: Total) -> Text { "{amount_in_lines(total)}\n" }
+
+fn amount_in_lines(total: Total) -> Text {
   noun = if total.lines == 1 { "line" } else { "lines" }
-  "{total.amount.text().with_commas()} in {total.lines.with_commas()} {noun}\n"
+  "{total.amount.text().with_commas()} in {total.lines.with_commas()} {noun}"
 }
 
 pub fn split_table(index: Index, crossing: Crossing, tree: Tree) -> Text {

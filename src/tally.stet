@@ -37,7 +37,15 @@ pub spec fn sum_of(tallies: [Tally], measure: Measure) -> Int {
   tallies.sum(tally => tally.of(measure))
 }
 
-// What claims take a line to be: its department's number, its purpose's, and its cents.
+pub fn add_up(tallies: [Tally]) -> Tally {
+  claim every measure: Measure { result.of(measure) == sum_of(tallies, measure) }
+
+  var sum = Tally {}
+  for tally in tallies { sum = sum.plus(tally) }
+  sum
+}
+
+// What claims take a line to be: its position, its purpose's number, and its cents.
 pub spec data Point { position: Int, value: Int, weight: Int }
 
 pub spec fn Point.of(self, measure: Measure) -> Int {

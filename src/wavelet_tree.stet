@@ -25,7 +25,7 @@ import ./proofs/marks {
   next_is_marked,
 }
 import ./running_sums
-import ./tally { Measure, Point, Span, Tally, scan, scan_before, sum_of }
+import ./tally { Measure, Point, Span, Tally, add_up, scan, scan_before, sum_of }
 import ./tree_shape { Leaf, max_children }
 
 const bits_field = 12

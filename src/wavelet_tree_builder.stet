@@ -91,14 +91,6 @@ pub fn build<P: Points>(
   (pieces, whole)
 }
 
-fn add_up(tallies: [Tally]) -> Tally {
-  claim every measure: Measure { result.of(measure) == sum_of(tallies, measure) }
-
-  var sum = Tally {}
-  for tally in tallies { sum = sum.plus(tally) }
-  sum
-}
-
 // A node's entries, in order of position.
 data Entries { positions: List<u32>, tallies: List<Tally> }
 

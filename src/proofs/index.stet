@@ -21,37 +21,25 @@ spec fn Budget.sum_along(
   measure: Measure,
 ) -> Int {
   match tree {
-    :department => scan(@saved.points, span, crossing.purpose.numbers(@purposes), measure)
-    :purpose => scan(@saved.points, crossing.department.numbers(@departments), span, measure)
+    :department => @scan(span, crossing.purpose.numbers(@purposes), measure)
+    :purpose => @scan(crossing.department.numbers(@departments), span, measure)
   }
 }
 
-proof fn scans_join(
-  points: [tally.Point],
-  first: Span,
-  second: Span,
-  other: Span,
-  measure: Measure,
-) {
+proof fn scans_join(budget: Budget, first: Span, second: Span, other: Span, measure: Measure) {
   require first.end == second.start
 
   spec both = Span { start: first.start, end: second.end }
-  claim scan(points, both, other, measure)
-    == scan(points, first, other, measure) + scan(points, second, other, measure)
-  claim scan(points, other, both, measure)
-    == scan(points, other, first, measure) + scan(points, other, second, measure)
+  claim budget.scan(both, other, measure)
+    == budget.scan(first, other, measure) + budget.scan(second, other, measure)
+  claim budget.scan(other, both, measure)
+    == budget.scan(other, first, measure) + budget.scan(other, second, measure)
 }
 
-proof fn no_lines_have_no_cents(points: [tally.Point], positions: Span, values: Span) {
-  claim scan(points, positions, values, :count) >= 0
-  claim if scan(points, positions, values, :count) == 0 {
-    scan(points, positions, values, :weight) == 0
-  }
-
-  decreases points.size
-
-  if points.size > 0 {
-    no_lines_have_no_cents(points[..points.size - 1], positions, values)
+proof fn no_lines_have_no_cents(budget: Budget, departments: Span, purposes: Span) {
+  claim budget.scan(departments, purposes, :count) >= 0
+  claim if budget.scan(departments, purposes, :count) == 0 {
+    budget.scan(departments, purposes, :weight) == 0
   }
 }
 
@@ -75,7 +63,7 @@ proof fn neighbors_add_up(
   (last, earlier) = (scopes[scopes.size - 1], scopes[..scopes.size - 1])
   (part, span) = (crossing.narrowed(tree, last), last.numbers(budget.outline(tree)))
   no_lines_have_no_cents(
-    budget.saved.points,
+    budget,
     part.department.numbers(budget.departments),
     part.purpose.numbers(budget.purposes),
   )
@@ -90,7 +78,7 @@ proof fn neighbors_add_up(
       crossing.department.numbers(budget.departments)
     }
 
-    scans_join(budget.saved.points, Span { start, end: span.start }, span, other, measure)
+    scans_join(budget, Span { start, end: span.start }, span, other, measure)
   }
 }
 
