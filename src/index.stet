@@ -7,10 +7,10 @@
 
 part proofs/index
 
-import ./calendar { Calendar }
+import ./calendar { Calendar, Extent }
 import ./money { Money }
 import ./outline { Branch, Outline }
-import ./period { all_months }
+import ./period { Period, Periods, all_months }
 import ./store { Saved, Store }
 import ./tally { Measure, Point, Span, Tally }
 
@@ -33,13 +33,15 @@ pub fn Total.from_tally(tally: Tally) -> Total {
 
 pub data Part { crossing: Crossing, total: Total }
 
-// Only a dated budget has a calendar.
+// Only a dated budget has a calendar. Every answer keeps to `periods`.
 pub type Index {
   departments: Outline,
   purposes: Outline,
   calendar: Calendar?,
   pub readonly lines: Store,
+  pub readonly periods: Periods = Periods {},
 }
+  claim @calendar is not none or @periods == Periods {}
 
 pub fn Index.new(
   take departments: Outline,
@@ -50,12 +52,56 @@ pub fn Index.new(
   Index { departments, purposes, calendar, lines }
 }
 
+pub type WrongDates = undated | no_lines | outside(Period, Extent)
+
+pub WrongDates is Shown {
+  fn text(self) -> Text {
+    match self {
+      :undated => "this index has no dates. Build it with --date"
+      :no_lines => "this budget has no lines in any period"
+      :outside(wanted, extent) => "{wanted} is outside this budget, which runs from {extent}"
+    }
+  }
+}
+
+// From now on, answers as if the budget had only the lines of these periods.
+pub fn Index.keep_to(edit self, periods: Periods) {
+  claim if succeeds { @periods == periods }
+  claim every budget: Budget {
+    if succeeds and (old self).is_of(budget) { @is_of(Budget { ..budget, periods }) }
+  }
+
+  if periods.during is some(during) { @check(during) }
+  @periods = periods
+}
+
+// A period that's wholly before the budget or after it is probably a typo.
+fn Index.check(self, wanted: Period) {
+  claim succeeds
+    == (@calendar is some(dates)
+      and dates.slots.any(slot => slot.month < wanted.months.end)
+      and dates.slots.any(slot => slot.month >= wanted.months.start))
+
+  dates = @calendar else fail WrongDates.undated
+  extent = dates.extent() else fail WrongDates.no_lines
+  if wanted.months.end <= extent.first or wanted.months.start > extent.last {
+    fail WrongDates.outside(wanted, extent)
+  }
+}
+
 pub fn position_count(departments: Outline, dates: Calendar?) -> Size {
   dates?.slots.size else departments.size()
 }
 
-// What an index stands for: its two outlines, any calendar, and a point for each line.
-pub spec data Budget { departments: Outline, purposes: Outline, calendar: Calendar?, saved: Saved }
+// What an index stands for: its two outlines, any calendar, a point for each line, and the periods
+// that are asked about.
+pub spec data Budget {
+  departments: Outline,
+  purposes: Outline,
+  calendar: Calendar?,
+  saved: Saved,
+  periods: Periods = Periods {},
+}
 
 pub spec fn Budget.position_count(self) -> Int {
   if @calendar is some(dates) { dates.slots.size } else { @departments.count() }
@@ -67,8 +113,27 @@ pub spec fn Budget.department_of(self, point: Point) -> Int {
   if dates.slots.get(point.position) is some(slot) { slot.department } else { -1 }
 }
 
+spec fn Budget.is_dated_in(self, point: Point, months: Span) -> Bool {
+  @calendar is some(dates)
+    and dates.slots.get(point.position) is some(slot)
+    and months.has(slot.month)
+}
+
+// What a line adds to the total of a crossing that it's in.
+spec fn Budget.share(self, point: Point, measure: Measure) -> Int {
+  is_counted = if @periods.during is some(during) {
+    @is_dated_in(point, during.months)
+  } else {
+    true
+  }
+
+  if is_counted { point.of(measure) } else { 0 }
+}
+
 pub spec fn Index.is_of(self, budget: Budget) -> Bool {
-  @has_outlines(budget) and @lines.has(budget.saved, budget.position_count())
+  @has_outlines(budget)
+    and @periods == budget.periods
+    and @lines.has(budget.saved, budget.position_count())
 }
 
 pub spec fn Index.has_outlines(self, budget: Budget) -> Bool {
@@ -85,7 +150,7 @@ pub spec fn Budget.sum(self, crossing: Crossing, measure: Measure) -> Int {
 spec fn Budget.scan(self, departments: Span, purposes: Span, measure: Measure) -> Int {
   @saved.points.sum(point => {
     is_under = departments.has(@department_of(point)) and purposes.has(point.value)
-    if is_under { point.of(measure) } else { 0 }
+    if is_under { @share(point, measure) } else { 0 }
   })
 }
 
@@ -110,7 +175,7 @@ pub proof fn sums_follow_paths(
       is_under = departments.route(department)
           .is_prefix_of(departments.route(budget.department_of(point)))
         and purposes.route(purpose).is_prefix_of(purposes.route(point.value))
-      if is_under { point.of(measure) } else { 0 }
+      if is_under { budget.share(point, measure) } else { 0 }
     })
 
   prove every point in budget.saved.points {
@@ -204,7 +269,7 @@ fn Index.tallies(self, purposes: Span, departments: [Scope]) -> List<Tally> {
 
   spans = departments.map(scope => scope.span(@departments))
   dates = @calendar else return @lines.tallies(@departments.size(), purposes, spans)
-  @tallies_in(dates, all_months, purposes, spans)
+  @tallies_in(dates, @periods.during?.months else all_months, purposes, spans)
 }
 
 // Adds up some purposes in each span of departments, over these months.
@@ -236,7 +301,13 @@ pub fn Index.loaded_for(self, call_count: Size) -> Index? {
   }
 
   lines = try @lines.loaded_for(position_count(@departments, @calendar), call_count)
-  Index { departments: @departments, purposes: @purposes, calendar: @calendar, lines }
+  Index {
+    departments: @departments,
+    purposes: @purposes,
+    calendar: @calendar,
+    lines,
+    periods: @periods,
+  }
 }
 
 // Divides a crossing along one tree, into its branch's own lines and then each child. A part that

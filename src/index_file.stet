@@ -14,6 +14,7 @@ import ./claim_here { claim_here }
 import ./first_format/saved_index
 import ./index { Budget, Index }
 import ./outline { Outline }
+import ./period { Periods }
 import ./store { read_into, read_span }
 import ./tally { Span, tile }
 import ./wavelet_tree { joined }
@@ -78,12 +79,13 @@ pub spec fn has_parts(
     }
 }
 
-// Whether a budget's file is an index of it, as `build` makes one.
+// Whether a budget's file is an index of it, as `build` makes one. It has no periods yet.
 pub spec fn is_saved(budget: Budget) -> Bool {
   has_parts(
     budget.saved.file, budget.departments, budget.purposes, budget.calendar, budget.saved.tree,
   )
     and is_intact(budget.saved.file)
+    and budget.periods == Periods {}
     and wavelet_tree.is_tree_of(budget.saved.tree, budget.position_count(), budget.saved.points)
 }
 
@@ -158,6 +160,7 @@ pub fn decode(take file: List<u8>) -> Index {
   claim every budget: Budget {
     if succeeds and is_saved(budget) and file == budget.saved.file {
       result.has_outlines(budget)
+        and result.periods == Periods {}
         and result.lines is :in_memory(_, _)
         and result.lines.leads_to(budget.saved)
     }
@@ -185,16 +188,20 @@ const usual_piece_size = 1 << 20
 // A piece passes through a buffer that fits in a core's own cache.
 const buffer_size = 1 << 16
 
-// Passes an index to `ask`. All of the file is checked first, but of a large one only the outlines
-// and the calendar are kept, and the tree is read again where the questions lead.
+// Passes `ask` an index that keeps to these periods. All of the file is checked first, but of a
+// large one only the outlines and the calendar are kept, and the tree is read again where the
+// questions lead.
 pub fn with_open<R: Owned, E>(
   path: Path,
+  periods: Periods,
   ask: fn(Index) -> R fails E | io.Error,
   piece_size: Size = usual_piece_size,
 ) -> R {
   file = io.open(path)
   before = file.stat()
-  index = open_checked(file, before, piece_size)
+  var index = open_checked(file, before, piece_size)
+  index.keep_to(periods)
+  claim_here(proof_only(index.periods == periods))
   answer = ask(index)
 
   // Each read of the tree was checked, but a change may have come after the last of them.

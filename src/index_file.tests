@@ -6,7 +6,6 @@ import ./ledger { Ledger }
 import ./drill { Plan }
 import ./explanation { Goal }
 import ./money { Money }
-import ./period
 import ./report
 
 const first_release: [u8] = embed "../test/two_lines.index"
@@ -66,7 +65,7 @@ test "a file that's cut short or added to is refused" {
 // Tiny pieces make any file a large one.
 fn drill_from_disk(file: [u8], piece_size: Size = 100) -> Text {
   Fs.files["index"] = file
-  with_open("index", drill_all, piece_size)
+  with_open("index", Periods {}, drill_all, piece_size)
 }
 
 fn drill_all(index: Index) -> Text {
@@ -110,7 +109,7 @@ fn large_file() -> List<u8> {
 test "a tree that's read in place gives the answers that it does in memory" {
   file = large_file()
   expect drill_from_disk(file, 1 << 14) == drill_all(decode(file))
-  _ = with_open("index", index => {
+  _ = with_open("index", Periods {}, index => {
     expect index.loaded_for(5) is none and index.loaded_for(102) is not none
     ""
   }, 1 << 14)
@@ -118,7 +117,7 @@ test "a tree that's read in place gives the answers that it does in memory" {
 
 test "there's no answer if the file is written over after it's checked" {
   io.save("index", sample_file())
-  expect with_open("index", _ => {
+  expect with_open("index", Periods {}, _ => {
     io.open_to_write("index").write_at(sample_file().size, [0])
     ""
   }, 100) fails io.Error { reason: :changed, .. }
@@ -127,7 +126,7 @@ test "there's no answer if the file is written over after it's checked" {
 test "a tree that's written over after it's checked is refused, and not followed" {
   file = sample_file()
   io.save("index", file)
-  expect with_open("index", index => {
+  expect with_open("index", Periods {}, index => {
     io.open_to_write("index").write_at(0, List.filled(file.size + 1, u8(0xff)))
     drill_all(index)
   }, 100) fails io.Error { reason: :changed, .. }
@@ -144,7 +143,7 @@ test "whatever is written over a checked index, a question about it is refused" 
   start = large.size * (eighths % 8) / 8
   pattern = [noise.0] + noise.1
   io.save("index", large)
-  expect with_open("index", index => {
+  expect with_open("index", Periods {}, index => {
     _ = tasks.sleep(1s)
     io.open_to_write("index")
       .write_at(start, List.filled_by(large.size - start, at => pattern[at % pattern.size]))

@@ -9,6 +9,7 @@ import ./index { Index, Tree }
 import ./index_file
 import ./indexer
 import ./ledger { Ledger }
+import ./period { Periods }
 import ./report
 import ./sheet
 import ./sheet_file
@@ -21,11 +22,14 @@ claim never uses Index.new except [index_file.open_checked]
 
 // Totals city spending for any department and any purpose at once.
 type Command =
-  | build(budget: cli.FileOrDash, BuildOptions)  // index a CSV file of department,purpose,amount
-  | total(index: cli.File, TotalOptions)  // print one crossing's total
-  | totals(index: cli.File, crossings: cli.FileOrDash)  // total a CSV file of department,purpose
-  | split(index: cli.File, SplitOptions)  // list a branch's own lines and all of its children
-  | drill(index: cli.File, DrillOptions)  // show the few branches that explain most of a total
+  | build(budget: cli.FileOrDash, BuildOptions)    // index a CSV file of department,purpose,amount
+  | total(index: cli.File, TotalOptions, Periods)  // print one crossing's total
+  // total a CSV file of department,purpose
+  | totals(index: cli.File, crossings: cli.FileOrDash, Periods)
+  // list a branch's own lines and all of its children
+  | split(index: cli.File, SplitOptions, Periods)
+  // show the few branches that explain most of a total
+  | drill(index: cli.File, DrillOptions, Periods)
 
 data BuildOptions {
   out: cli.File,  // where to save the index
@@ -93,26 +97,35 @@ fn main() -> u8 {
 fn run(command: Command) -> Text {
   // A drill-down's plan is the one that the analyst gave.
   claim before drill.drill(_, _, plan) {
-    command is :drill(_, options)
+    command is :drill(_, options, _)
       and (plan.goal.cover, plan.goal.top) == (options.cover, options.top)
       and (plan.depth, plan.tree) == (options.depth, options.tree)
   }
 
+  // So are the periods of every question.
+  claim before index_file.with_open(_, periods) {
+    match command {
+      :build(_, _) => false
+      :total(_, _, given) | :totals(_, _, given) | :split(_, _, given) | :drill(_, _, given) =>
+        periods == given
+    }
+  }
+
   match command {
     :build(source, options) => build(source, options.out, options.date)
-    :total(file, options) => index_file.with_open(file.path(), index => {
+    :total(file, options, periods) => index_file.with_open(file.path(), periods, index => {
       report.total_line(index.total(index.find(options.department, options.purpose)))
     })
-    :totals(file, crossings) => {
+    :totals(file, crossings, periods) => {
       index_file
-        .with_open(file.path(), index => Answers(index, read_questions(index, crossings)))
+        .with_open(file.path(), periods, index => Answers(index, read_questions(index, crossings)))
         .print()
       ""
     }
-    :split(file, options) => index_file.with_open(file.path(), index => {
+    :split(file, options, periods) => index_file.with_open(file.path(), periods, index => {
       report.split_table(index, index.find(options.department, options.purpose), options.tree)
     })
-    :drill(file, options) => index_file.with_open(file.path(), index => {
+    :drill(file, options, periods) => index_file.with_open(file.path(), periods, index => {
       goal = Goal { top: options.top, cover: options.cover }
       plan = Plan { goal, depth: options.depth, tree: options.tree }
       report.drill_table(index, index.find(options.department, options.purpose), plan)

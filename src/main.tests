@@ -4,7 +4,7 @@ import server/scenarios {
   CommandResult, check_all_or_nothing, check_concurrent, main_host, read_file_bytes, run_command,
   start_command, wait, write_file,
 }
-import ./model { Asked, BudgetLine, Name, PrintedRow, path_of }
+import ./model { Asked, BudgetLine, DatedLine, Name, PrintedRow, When, lines_during, path_of }
 
 const sample: [u8] = embed "../sample/budget.csv"
 const header = "department,purpose,amount\n"
@@ -682,4 +682,129 @@ test "a day that doesn't exist refuses the budget, and keeps the last index" wit
       == refused(`line 3: "2025-02-29" isn't a date, such as 2025-07-14 or 2025-07`)
     expect output("total city") == "13,100.00 in 12 lines\n"
   })
+}
+
+test "a period's total, worked by hand" with scenarios {
+  with_ledger(() => {
+    expect output("total city --during 2024") == "5,850.00 in 5 lines\n"
+    expect output("total city --during 2025-03") == "120.00 in 2 lines\n"
+    expect output("total city -d Safety/Fire --during 2024-07..2025-06") == "800.00 in 2 lines\n"
+    expect output("total city --during 0001..9999") == "13,100.00 in 12 lines\n"
+    expect output("drill city -d Works --during 2025..2025-03 --by purpose") == """
+      Amount   Share  Lines  Branch
+      120.00  100.0%      2  department Works, purpose /, during 2025..2025-03
+      120.00  100.0%      2    purpose Goods/Fuel
+
+      """
+  })
+}
+
+test "a period or a branch without lines totals zero" with scenarios {
+  with_ledger(() => {
+    expect output("total city --during 2024-03..2024-05") == "0.00 in 0 lines\n"
+    expect output("total city -d Culture/Festival --during 2025") == "0.00 in 0 lines\n"
+  })
+}
+
+const every_question: List<Text> = [
+  "total city",
+  "totals city ledger.csv",
+  "split city --by purpose",
+  "drill city",
+]
+
+test "a period outside the budget is refused, with the budget's months" with scenarios {
+  question = every_question[each(0..every_question.size)]
+  with_ledger(() => {
+    for typed in ["2026", "2025-08", "2023-10", "0001..2023-10", "2025-08..9999"] {
+      expect run_command("{question} --during {typed}")
+        == refused("{typed} is outside this budget, which runs from 2023-11 to 2025-07")
+    }
+
+    for typed in ["2023", "2023-11", "2025-07..2026"] { _ = output("{question} --during {typed}") }
+    _ = output("build - -o city --date paid", "paid,{header}")
+    expect run_command("{question} --during 0001..9999")
+      == refused("this budget has no lines in any period")
+  })
+}
+
+const no_dates = "this index has no dates. Build it with --date"
+
+test "a period needs an index that was built with dates" with scenarios {
+  question = every_question[each(0..every_question.size)]
+  with_ledger(() => {
+    _ = output("build ledger.csv -o city")
+    expect run_command("{question} --during 2025") == refused(no_dates)
+    write_file("city", sample_v1)
+    expect run_command("{question} --during 2025") == refused(no_dates)
+  })
+}
+
+fn expect_bad_command_line(arguments: Str) {
+  outcome = run_command(arguments)
+  expect (outcome.exit_code, outcome.stdout) == (2, "")
+}
+
+test "a malformed, backward or repeated period is a bad command line" with scenarios {
+  question = every_question[each(0..every_question.size)]
+  with_ledger(() => {
+    for typed in ["25", "2025-13", "2025-07-14", "2025..2024", "2024 --during 2025"] {
+      expect_bad_command_line("{question} --during {typed}")
+    }
+  })
+}
+
+// Builds an index of these lines. Two strays at the top of both trees are returned with them, so
+// that no period is refused.
+fn build_dated(drawn: [DatedLine]) -> List<DatedLine> {
+  top = BudgetLine { department: [], purpose: [], cents: 1 }
+  lines = drawn + [When.stray_late, When.stray_early].map(when => DatedLine { line: top, when })
+  rows = csv_of(lines.map(dated => dated.line)).lines().map(row => row.text())
+  dates = ["Paid"] + lines.map(dated => dated.when.date.text())
+  file = List.filled_by(rows.size, at => "{dates[at]},{rows[at]}\n").join("")
+  _ = output("build - -o city --date paid", file)
+  lines
+}
+
+// Two periods that share no month.
+table Pair  | one: Str           | other: Str {
+  years     | "2025"             | "2024"
+  months    | "2024-06"          | "2024-07"
+  fiscal    | "2024-07..2025-06" | "2023..2024-06"
+  strays    | "1900..2024-01"    | "2024-12..9999"
+  one_empty | "2024-02..2024-05" | "2024-06..2025"
+}
+
+test "a period is answered as if the budget had only its lines" (drawn: List<DatedLine>, pair: Pair)
+    with scenarios {
+  with_ledger(() => {
+    lines = build_dated(drawn)
+    for typed in [pair.one, pair.other] {
+      kept = lines_during(lines, typed)
+      _ = output("build - -o only", csv_of(kept))
+      for (name, options) in [
+        ("split", "--by department"),
+        ("split", "--by purpose"),
+        ("drill", ""),
+      ] {
+        expect output("{name} city {options} --during {typed}").replace(", during {typed}\n", "\n")
+          == output("{name} only {options}")
+      }
+
+      for row in csv.rows(output("totals city - --during {typed}", crossings_of(lines)), ',')[1..] {
+        expect (number_in(row[2]), number_in(row[3])) == model.scan(kept, row[0], row[1])
+      }
+    }
+  })
+}
+
+// Some crossings of branches that the whole budget has.
+fn crossings_of(lines: [DatedLine]) -> Text {
+  var text = "department,purpose\n"
+  for at, dated in lines.first_items(8) {
+    department = path_of(dated.line.department.first_items(at % 4))
+    text.add("{department},{path_of(lines[at / 2].line.purpose.first_items(at % 3))}\n")
+  }
+
+  text
 }

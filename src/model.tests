@@ -110,3 +110,24 @@ fn rank(way: Step) -> (Bool, Bool, Int, F64) {
     F64(weight(way.hidden)) / F64(max(weight(all), 1)),
   )
 }
+
+// The months that generated lines are in: both ends of a year, a gap, and strays far from the rest.
+pub table When | date: Str {
+  stray_early  | "1900-01-01"
+  january      | "2024-01-31"
+  june         | "2024-06"
+  july         | "2024-07-01"
+  december     | "2024-12-31"
+  next_january | "2025-01"
+  stray_late   | "9999-12-31"
+}
+
+pub data DatedLine { line: BudgetLine, when: When }
+
+// Compares dates as text. A year's start comes before all of its dates, and "~" after them.
+pub fn lines_during(lines: [DatedLine], period: Str) -> List<BudgetLine> {
+  (first, last) = period.cut_text("..")
+  lines
+    .filter(dated => first <= dated.when.date and dated.when.date < "{last else first}~")
+    .map(dated => dated.line)
+}

@@ -1,5 +1,6 @@
 // Months, and the periods that an analyst asks about.
 
+import cli
 import time
 import unicode
 import ./rows { Cell }
@@ -82,3 +83,10 @@ pub fn Period.overlaps(self, months: Span) -> Bool {
 
   latest_start < min(@months.end, months.end)
 }
+
+// The lines that a question is about. With no period, every line counts.
+pub data Periods {
+  during: Period? = none,  // count only this period, such as 2025, 2025-07 or 2024-07..2025-06
+}
+
+pub Periods is cli.Cli { during as "--during PERIOD" }

@@ -47,7 +47,9 @@ type Table { whole: Money, rows: List<List<Text>> }
 fn Table.new(index: Index, crossing: Crossing) -> Table {
   total = index.total(crossing)
   var table = Table { whole: total.amount, rows: [["Amount", "Share", "Lines", "Branch"]] }
-  table.add(0, Tree.all.map(tree => label(index, crossing, tree)).join(", "), total)
+  var names = Tree.all.map(tree => label(index, crossing, tree))
+  if index.periods.during is some(during) { names.push("during {during}") }
+  table.add(0, names.join(", "), total)
   table
 }
 
