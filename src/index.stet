@@ -10,7 +10,7 @@ part proofs/index
 import ./calendar { Calendar, Extent }
 import ./money { Money }
 import ./outline { Branch, Outline }
-import ./period { Period, Periods, all_months }
+import ./period { Month, Period, Periods }
 import ./store { Saved, Store }
 import ./tally { Measure, Point, Span, Tally }
 
@@ -269,7 +269,7 @@ fn Index.tallies(self, purposes: Span, departments: [Scope]) -> List<Tally> {
 
   spans = departments.map(scope => scope.span(@departments))
   dates = @calendar else return @lines.tallies(@departments.size(), purposes, spans)
-  @tallies_in(dates, @periods.during?.months else all_months, purposes, spans)
+  @tallies_in(dates, @periods.months(), purposes, spans)
 }
 
 // Adds up some purposes in each span of departments, over these months.
@@ -439,6 +439,59 @@ fn Index.split_purposes(self, crossing: Crossing, scopes: [Scope]) -> List<Part>
   }
 
   parts
+}
+
+pub data Monthly { month: Month, total: Total }
+
+// Divides a crossing into the months that it has lines in, oldest first.
+pub fn Index.split_by_month(self, crossing: Crossing) -> List<Monthly> {
+  claim every budget: Budget {
+    if succeeds and @is_of(budget) { budget.has_months(crossing, result) }
+  }
+
+  dates = @calendar else fail WrongDates.undated
+  (departments, purposes) =
+    (crossing.department.span(@departments), crossing.purpose.span(@purposes))
+  pages = dates.pages(@periods.months())
+  spans = pages.map(page => dates.span_in(page, departments))
+  var months = List<Monthly>()
+  for at, found in @lines.tallies(dates.slots.size, purposes, spans) {
+    if found.count > 0 {
+      months.push(Monthly { month: pages[at].month, total: Total.from_tally(found) })
+    }
+  }
+
+  months
+}
+
+// Whether each month has the total of just the crossing's lines that are dated in it, and together
+// they make the crossing's.
+pub spec fn Budget.has_months(self, crossing: Crossing, months: [Monthly]) -> Bool {
+  (departments, purposes) =
+    (crossing.department.numbers(@departments), crossing.purpose.numbers(@purposes))
+  (every at in 1..months.size { months[at - 1].month < months[at].month })
+    and (every each in months { each.total.lines > 0 and @periods.months().has(each.month) })
+    and every measure: Measure {
+      months.sum(each => each.total.of(measure)) == @sum(crossing, measure)
+        and every each in months {
+          month = Span { start: each.month, end: Int(each.month) + 1 }
+          each.total.of(measure) == @scan_in(month, departments, purposes, measure)
+        }
+    }
+}
+
+// Adds up the lines of some months, whatever the periods are.
+spec fn Budget.scan_in(
+  self,
+  months: Span,
+  departments: Span,
+  purposes: Span,
+  measure: Measure,
+) -> Int {
+  @saved.points.sum(point => {
+    is_under = departments.has(@department_of(point)) and purposes.has(point.value)
+    if is_under and @is_dated_in(point, months) { point.of(measure) } else { 0 }
+  })
 }
 
 pub fn Crossing.everything() -> Crossing {

@@ -44,8 +44,10 @@ data TotalOptions {
 data SplitOptions {
   department: Text = "/",  // a path, such as Safety/Police
   purpose: Text = "/",     // a path, such as Staff/Overtime
-  tree: Tree,              // the tree to split along
+  axis: Axis,              // what to split it by
 }
+
+type Axis = department | purpose | month
 
 data DrillOptions {
   department: Text = "/",  // a path, such as Safety/Police
@@ -66,7 +68,7 @@ TotalOptions is cli.Cli {
 SplitOptions is cli.Cli {
   department as "-d --department PATH"
   purpose as "-p --purpose PATH"
-  tree as "--by"
+  axis as "--by"
 }
 
 DrillOptions is cli.Cli {
@@ -123,7 +125,12 @@ fn run(command: Command) -> Text {
       ""
     }
     :split(file, options, periods) => index_file.with_open(file.path(), periods, index => {
-      report.split_table(index, index.find(options.department, options.purpose), options.tree)
+      crossing = index.find(options.department, options.purpose)
+      match options.axis {
+        :department => report.split_table(index, crossing, :department)
+        :purpose => report.split_table(index, crossing, :purpose)
+        :month => report.month_table(index, crossing)
+      }
     })
     :drill(file, options, periods) => index_file.with_open(file.path(), periods, index => {
       goal = Goal { top: options.top, cover: options.cover }

@@ -808,3 +808,59 @@ fn crossings_of(lines: [DatedLine]) -> Text {
 
   text
 }
+
+test "a split by month lists the months that have lines, oldest first" with scenarios {
+  with_ledger(() => {
+    expect output("split city --by month --during 2024-12..2025") == """
+        Amount   Share  Lines  Branch
+      6,500.00  100.0%      7  department /, purpose /, during 2024-12..2025
+        150.00    2.3%      1    month 2024-12
+      5,000.00   76.9%      1    month 2025-01
+        120.00    1.8%      2    month 2025-03
+        730.00   11.2%      2    month 2025-06
+        500.00    7.7%      1    month 2025-07
+
+      """
+    expect output("split city --by month -d Works -p Goods") == """
+      Amount   Share  Lines  Branch
+      270.00  100.0%      3  department Works, purpose Goods
+      150.00   55.6%      1    month 2024-12
+      120.00   44.4%      2    month 2025-03
+
+      """
+  })
+}
+
+test "a split by month needs dates, though not lines, and a drill-down can't use it"
+    with scenarios {
+  with_ledger(() => {
+    expect_bad_command_line("drill city --by month")
+    _ = output("build ledger.csv -o city")
+    expect run_command("split city --by month") == refused(no_dates)
+    _ = output("build - -o city --date paid", "paid,{header}")
+    expect rows_in(output("split city --by month")).size == 1
+  })
+}
+
+test "a crossing's months agree with a scan, and add up to it" (drawn: List<DatedLine>, pair: Pair)
+    with scenarios {
+  with_ledger(() => {
+    lines = build_dated(drawn)
+    for asked in csv.rows(crossings_of(lines), ',')[1..].first_items(3) {
+      for (option, typed) in [("", "0001..9999"), ("--during {pair.other}", pair.other)] {
+        kept = lines.filter(dated => not lines_during([dated], typed).is_empty())
+        expected = When.all.filter_map(when => {
+          month = when.date[..7]
+          (cents, count) = model.scan(lines_during(kept, month), asked[0], asked[1])
+          if count == 0 { return none }
+          PrintedRow { depth: 1, name: "month {month}", cents, lines: count }
+        })
+
+        rows = rows_in(output("split city --by month -d {asked[0]} -p {asked[1]} {option}"))
+        expect rows[1..] == expected
+        expect (rows[0].cents, rows[0].lines)
+          == (expected.sum(row => row.cents), expected.sum(row => row.lines))
+      }
+    }
+  })
+}

@@ -90,3 +90,5 @@ pub data Periods {
 }
 
 pub Periods is cli.Cli { during as "--during PERIOD" }
+
+pub fn Periods.months(self) -> Span { @during?.months else all_months }

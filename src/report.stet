@@ -5,6 +5,7 @@ import ./calendar { Extent }
 import ./drill { Plan }
 import ./index { Crossing, Index, Total, Tree }
 import ./money { Money }
+import ./period { month_text }
 
 pub fn indexed_line(total: Total, extent: Extent?) -> Text {
   months = if extent is some(known) { ", {known}" } else { "" }
@@ -22,6 +23,15 @@ pub fn split_table(index: Index, crossing: Crossing, tree: Tree) -> Text {
   var table = Table(index, crossing)
   for part in index.split(crossing, tree) {
     table.add(1, label(index, part.crossing, tree), part.total)
+  }
+
+  table.text()
+}
+
+pub fn month_table(index: Index, crossing: Crossing) -> Text {
+  var table = Table(index, crossing)
+  for part in index.split_by_month(crossing) {
+    table.add(1, "month {month_text(part.month)}", part.total)
   }
 
   table.text()
