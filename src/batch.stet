@@ -11,14 +11,15 @@ import csv
 import parallel
 import ./digits
 import ./index { Budget, Crossing, Index, Scope, Total, Tree, UnknownBranch }
-import ./money
+import ./money { Money }
 import ./outline { Branch, Outline }
 import ./sheet { Sheet, Stretch }
 import ./spellings { Spelling, Spellings }
 import ./tally { Span }
 
 pub const columns: List<Text> = ["department", "purpose"]
-const heading = "department,purpose,amount,lines\n"
+const heading = "department,purpose,amount,lines"
+const comparison_heading = ",against_amount,against_lines,change"
 
 // The paths that were asked about in one tree, and the branch that each of them names.
 type Paths { spellings: Spellings = Spellings(), branches: List<Branch> = [] }
@@ -162,7 +163,7 @@ fn Questions.purpose_branches(self) -> List<Branch> {
 }
 
 // All of a file's questions, and the totals for each purpose.
-pub type Answers { parts: List<Questions>, totals: List<List<Total>> }
+pub type Answers { parts: List<Questions>, totals: List<List<Total>>, is_comparison: Bool }
 
 // Whether each question leads to the true total of the crossing that it asks about.
 spec fn Questions.are_answered(self, totals: [List<Total>], budget: Budget) -> Bool {
@@ -273,7 +274,7 @@ pub fn Answers.new(index: Index, take parts: List<Questions>) -> Answers {
     )
   }
 
-  Answers { parts, totals }
+  Answers { parts, totals, is_comparison: index.periods.is_comparison() }
 }
 
 fn join_answers(shares: [Share], number: Size, edit answers: List<u32>) {
@@ -452,7 +453,7 @@ pub fn Answers.print(self) {
     for start in 0..part.asked.size by chunk_size { chunks.push((number, start)) }
   }
 
-  Stdout.write(heading)
+  Stdout.write("{heading}{if @is_comparison { comparison_heading } else { "" }}\n")
   cores.fold(
     chunks,
     :in_order,
@@ -476,20 +477,34 @@ simd fn Answers.rows(
   cells =
     asked.map(question => (departments.span(question.department), purposes.span(question.purpose)))
 
-  most = cells.sum(((first, second)) => first.size() + second.size() + 2 * digits.max_size + 5)
+  // A number may have a sign and a point, and has a comma or a line ending after it.
+  numbers_size = (if @is_comparison { 5 } else { 2 }) * (digits.max_size + 3)
+  most = cells.sum(((first, second)) => first.size() + second.size() + numbers_size)
   var out = List.filled(most + copy_size, u8(0)), end: Size = 0
   for at, (department, purpose) in cells {
     end = departments.put(department, edit out, end)
     end = purposes.put(purpose, edit out, end)
-    end = money.put_cents(totals[at].amount.units, edit out, end)
-    out[end] = ','
-    end = digits.put(totals[at].lines, edit out, end + 1)
+    total = totals[at]
+    end = put_tally(total.amount, total.lines, edit out, end)
+    if @is_comparison {
+      out[end] = ','
+      end = put_tally(total.against_amount, total.against_lines, edit out, end + 1)
+      out[end] = ','
+      end = money.put_cents(total.change().units, edit out, end + 1)
+    }
+
     out[end] = '\n'
     end += 1
   }
 
   out.truncate(end)
   out
+}
+
+inline fn put_tally(amount: Money, lines: Int, edit out: [u8], at: Size) -> Size {
+  end = money.put_cents(amount.units, edit out, at)
+  out[end] = ','
+  digits.put(lines, edit out, end + 1)
 }
 
 // Each path as an answer repeats it: in quotes only if it needs them, and with a comma after it.

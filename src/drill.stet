@@ -3,8 +3,7 @@
 part proofs/drill
 
 import ./explanation { Count, Explanation, Goal, explain, total_weight }
-import ./index { Budget, Crossing, Index, Part, Total, Tree, cents_in, lines_in }
-import ./tally { Measure }
+import ./index { Budget, Crossing, Figure, Index, Part, Total, Tree, sum_in }
 
 // With no tree, each crossing is divided along whichever explains it better.
 pub data Plan { goal: Goal, depth: Count, tree: Tree? }
@@ -18,28 +17,25 @@ pub data Row { depth: Size, tree: Tree, subject: Subject, total: Total }
 const totals_per_row = 10
 
 // Adds up the rows that are just below one at this depth, given all those that follow it.
-spec fn sum_under(rows: [Row], depth: Int, measure: Measure) -> Int {
+spec fn sum_under(rows: [Row], depth: Int, figure: Figure) -> Int {
   decreases rows.size
 
   first = rows.first() else return 0
   if first.depth <= depth { return 0 }
-  sum_under(rows[1..], depth, measure)
-    + if first.depth == depth + 1 { first.total.of(measure) } else { 0 }
+  sum_under(rows[1..], depth, figure)
+    + if first.depth == depth + 1 { first.total.of(figure) } else { 0 }
 }
 
 // Whether the rows that follow one at this depth add up to it, if any are under it.
-spec fn explain_all(rows: [Row], depth: Int, cents: Int, lines: Int) -> Bool {
-  if rows.first() is some(first) and first.depth > depth {
-    sum_under(rows, depth, :weight) == cents and sum_under(rows, depth, :count) == lines
-  }
+spec fn explain_all(rows: [Row], depth: Int, figure: Figure, whole: Int) -> Bool {
+  if rows.first() is some(first) and first.depth > depth { sum_under(rows, depth, figure) == whole }
 }
 
-spec fn add_up(rows: [Row]) -> Bool {
+spec fn add_up(rows: [Row], figure: Figure) -> Bool {
   decreases rows.size
 
   first = rows.first() else return true
-  explain_all(rows[1..], first.depth, first.total.amount.units, first.total.lines)
-    and add_up(rows[1..])
+  explain_all(rows[1..], first.depth, figure, first.total.of(figure)) and add_up(rows[1..], figure)
 }
 
 spec fn are_right(rows: [Row], budget: Budget) -> Bool {
@@ -51,10 +47,9 @@ spec fn are_right(rows: [Row], budget: Budget) -> Bool {
 // Whether each branch's row has its true total, the top rows add up to the crossing, and so do
 // those under each row to that row.
 pub spec fn is_drill_down(rows: [Row], budget: Budget, crossing: Crossing) -> Bool {
-  are_right(rows, budget)
-    and (every row in rows { row.depth >= 1 })
-    and explain_all(rows, 0, budget.sum(crossing, :weight), budget.sum(crossing, :count))
-    and add_up(rows)
+  are_right(rows, budget) and (every row in rows { row.depth >= 1 }) and every figure: Figure {
+    explain_all(rows, 0, figure, budget.sum(crossing, figure)) and add_up(rows, figure)
+  }
 }
 
 spec fn Plan.allows(self, row: Row) -> Bool {
@@ -79,8 +74,7 @@ pub fn drill(index: Index, crossing: Crossing, plan: Plan) -> List<Row> {
   prove every budget: Budget {
     if index.is_of(budget) { is_drill_down(first, budget, crossing) }
   } by {
-    level_adds_up(first, [], 1)
-    prove first + [] == first
+    first_level_adds_up(budget, crossing, first)
   }
 
   var rows = List<Row>(), pending = first.reversed(), loaded: Index? = none
@@ -127,12 +121,11 @@ pub fn drill(index: Index, crossing: Crossing, plan: Plan) -> List<Row> {
 spec fn is_level(rows: [Row], budget: Budget, crossing: Crossing) -> Bool {
   are_right(rows, budget)
     and if rows.size > 0 {
-      sum_of(rows, :weight) == budget.sum(crossing, :weight)
-        and sum_of(rows, :count) == budget.sum(crossing, :count)
+      every figure: Figure { sum_of(rows, figure) == budget.sum(crossing, figure) }
     }
 }
 
-spec fn sum_of(rows: [Row], measure: Measure) -> Int { rows.sum(row => row.total.of(measure)) }
+spec fn sum_of(rows: [Row], figure: Figure) -> Int { rows.sum(row => row.total.of(figure)) }
 
 fn rows_under(index: Index, crossing: Crossing, plan: Plan, depth: Size) -> List<Row> {
   claim if succeeds {
@@ -178,8 +171,9 @@ fn rows_under(index: Index, crossing: Crossing, plan: Plan, depth: Size) -> List
 spec fn explains(found: Explanation, budget: Budget, crossing: Crossing) -> Bool {
   (every part in found.shown { budget.comes_to(part.crossing, part.total) })
     and (found.left_out.size > 0 or found.remainder == Total {})
-    and cents_in(found.shown) + found.remainder.amount.units == budget.sum(crossing, :weight)
-    and lines_in(found.shown) + found.remainder.lines == budget.sum(crossing, :count)
+    and every figure: Figure {
+      sum_in(found.shown, figure) + found.remainder.of(figure) == budget.sum(crossing, figure)
+    }
 }
 
 fn rows_of(found: Explanation, tree: Tree, depth: Size) -> List<Row> {
@@ -195,8 +189,9 @@ fn rows_of(found: Explanation, tree: Tree, depth: Size) -> List<Row> {
   }
 
   claim if found.left_out.size > 0 or found.remainder == Total {} {
-    sum_of(result, :weight) == cents_in(found.shown) + found.remainder.amount.units
-      and sum_of(result, :count) == lines_in(found.shown) + found.remainder.lines
+    every figure: Figure {
+      sum_of(result, figure) == sum_in(found.shown, figure) + found.remainder.of(figure)
+    }
   }
 
   var rows =

@@ -1,6 +1,6 @@
 // Chooses the few parts of a total that explain most of it.
 
-import ./index { Part, Total, cents_in, lines_in }
+import ./index { Figure, Part, Total, sum_in }
 
 pub type Count = Int where it >= 1
 pub type Percent = Int where 1 <= it <= 100
@@ -19,11 +19,13 @@ pub type Explanation {
 pub fn explain(parts: [Part], goal: Goal) -> Explanation {
   // Every part is either shown or left out, and not a cent or a line goes missing.
   claim is_permutation(result.shown + result.left_out, parts)
-  claim cents_in(result.shown) + result.remainder.amount.units == cents_in(parts)
-  claim lines_in(result.shown) + result.remainder.lines == lines_in(parts)
+  claim every figure: Figure {
+    sum_in(result.shown, figure) + result.remainder.of(figure) == sum_in(parts, figure)
+  }
+
   claim result.left_out.size > 0 or result.remainder == Total {}
 
-  // A large payment or refund is never hidden behind a smaller one.
+  // A large payment, refund or change is never hidden behind a smaller one.
   claim every shown in result.shown {
     every hidden in result.left_out { magnitude(hidden) <= magnitude(shown) }
   }
@@ -59,6 +61,8 @@ pub fn explain(parts: [Part], goal: Goal) -> Explanation {
   remainder = Total {
     amount: left_out.sum(part => part.total.amount),
     lines: left_out.sum(part => part.total.lines),
+    against_amount: left_out.sum(part => part.total.against_amount),
+    against_lines: left_out.sum(part => part.total.against_lines),
   }
 
   Explanation { shown: ranked[..count], left_out, remainder }
@@ -66,10 +70,14 @@ pub fn explain(parts: [Part], goal: Goal) -> Explanation {
 
 pub fn total_weight(parts: [Part]) -> Int { parts.sum(part => weight(part)) }
 
-// A refund explains as much as a payment of the same size.
-fn weight(part: Part) -> Int { part.total.amount.units.abs() }
+// A refund explains as much as a payment of the same size, and a cut as much as a rise. With
+// nothing to compare it with, a part's change is its amount.
+fn weight(part: Part) -> Int { part.total.change().units.abs() }
 
-spec fn magnitude(part: Part) -> Int { max(part.total.amount.units, -part.total.amount.units) }
+spec fn magnitude(part: Part) -> Int {
+  (amount, against) = (part.total.amount.units, part.total.against_amount.units)
+  max(amount - against, against - amount)
+}
 
 spec fn covers(chosen: [Part], parts: [Part], percent: Int) -> Bool {
   100 * chosen.sum(part => magnitude(part)) >= percent * parts.sum(part => magnitude(part))

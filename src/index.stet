@@ -21,14 +21,46 @@ pub type Scope = whole(Branch) | own_lines(Branch)
 
 pub data Crossing { department: Scope, purpose: Scope }
 
-pub data Total { amount: Money = 0, lines: Int = 0 }
-
-pub spec fn Total.of(self, measure: Measure) -> Int {
-  if measure is :count { @lines } else { @amount.units }
+// The last two are zero unless periods are compared.
+pub data Total {
+  amount: Money = 0,
+  lines: Int = 0,
+  against_amount: Money = 0,
+  against_lines: Int = 0,
 }
 
-pub fn Total.from_tally(tally: Tally) -> Total {
-  Total { amount: Money.units(tally.weight), lines: tally.count }
+// Claims say the same of each number in a total.
+pub spec type Figure = amount | lines | against_amount | against_lines
+
+pub spec fn Total.of(self, figure: Figure) -> Int {
+  match figure {
+    :amount => @amount.units
+    :lines => @lines
+    :against_amount => @against_amount.units
+    :against_lines => @against_lines
+  }
+}
+
+pub fn Total.from_tally(during: Tally, against: Tally = Tally {}) -> Total {
+  Total {
+    amount: Money.units(during.weight),
+    lines: during.count,
+    against_amount: Money.units(against.weight),
+    against_lines: against.count,
+  }
+}
+
+// No line is in both periods, so this is within the limit on a budget's amounts.
+pub fn Total.change(self) -> Money {
+  claim result.units == @of(:amount) - @of(:against_amount)
+
+  @amount - @against_amount
+}
+
+pub fn Total.all_lines(self) -> Int {
+  claim result == @of(:lines) + @of(:against_lines)
+
+  @lines + @against_lines
 }
 
 pub data Part { crossing: Crossing, total: Total }
@@ -72,6 +104,7 @@ pub fn Index.keep_to(edit self, periods: Periods) {
   }
 
   if periods.during is some(during) { @check(during) }
+  if periods.against is some(against) { @check(against) }
   @periods = periods
 }
 
@@ -120,14 +153,20 @@ spec fn Budget.is_dated_in(self, point: Point, months: Span) -> Bool {
 }
 
 // What a line adds to the total of a crossing that it's in.
-spec fn Budget.share(self, point: Point, measure: Measure) -> Int {
-  is_counted = if @periods.during is some(during) {
+spec fn Budget.share(self, point: Point, figure: Figure) -> Int {
+  is_during = if @periods.during is some(during) {
     @is_dated_in(point, during.months)
   } else {
     true
   }
 
-  if is_counted { point.of(measure) } else { 0 }
+  is_against = @periods.against is some(against) and @is_dated_in(point, against.months)
+  match figure {
+    :amount => if is_during { point.weight } else { 0 }
+    :lines => Int(is_during)
+    :against_amount => if is_against { point.weight } else { 0 }
+    :against_lines => Int(is_against)
+  }
 }
 
 pub spec fn Index.is_of(self, budget: Budget) -> Bool {
@@ -143,14 +182,14 @@ pub spec fn Index.has_outlines(self, budget: Budget) -> Bool {
 }
 
 // Adds up the lines that are under both of a crossing's branches, by looking at each one.
-pub spec fn Budget.sum(self, crossing: Crossing, measure: Measure) -> Int {
-  @scan(crossing.department.numbers(@departments), crossing.purpose.numbers(@purposes), measure)
+pub spec fn Budget.sum(self, crossing: Crossing, figure: Figure) -> Int {
+  @scan(crossing.department.numbers(@departments), crossing.purpose.numbers(@purposes), figure)
 }
 
-spec fn Budget.scan(self, departments: Span, purposes: Span, measure: Measure) -> Int {
+spec fn Budget.scan(self, departments: Span, purposes: Span, figure: Figure) -> Int {
   @saved.points.sum(point => {
     is_under = departments.has(@department_of(point)) and purposes.has(point.value)
-    if is_under { @share(point, measure) } else { 0 }
+    if is_under { @share(point, figure) } else { 0 }
   })
 }
 
@@ -159,7 +198,7 @@ pub proof fn sums_follow_paths(
   budget: Budget,
   department: Branch,
   purpose: Branch,
-  measure: Measure,
+  figure: Figure,
 ) {
   spec departments = budget.departments
   spec purposes = budget.purposes
@@ -170,12 +209,12 @@ pub proof fn sums_follow_paths(
     0 <= budget.department_of(point) < departments.count() and 0 <= point.value < purposes.count()
   }
 
-  claim budget.sum(Crossing { department: :whole(department), purpose: :whole(purpose) }, measure)
+  claim budget.sum(Crossing { department: :whole(department), purpose: :whole(purpose) }, figure)
     == budget.saved.points.sum(point => {
       is_under = departments.route(department)
           .is_prefix_of(departments.route(budget.department_of(point)))
         and purposes.route(purpose).is_prefix_of(purposes.route(point.value))
-      if is_under { budget.share(point, measure) } else { 0 }
+      if is_under { budget.share(point, figure) } else { 0 }
     })
 
   prove every point in budget.saved.points {
@@ -191,19 +230,18 @@ pub proof fn sums_follow_paths(
 }
 
 pub spec fn Budget.comes_to(self, crossing: Crossing, total: Total) -> Bool {
-  total.amount.units == @sum(crossing, :weight) and total.lines == @sum(crossing, :count)
+  every figure: Figure { total.of(figure) == @sum(crossing, figure) }
 }
 
 // Whether each part's total is right, and together they make the crossing's.
 pub spec fn Budget.is_split(self, crossing: Crossing, parts: [Part]) -> Bool {
   (every part in parts { @comes_to(part.crossing, part.total) })
-    and cents_in(parts) == @sum(crossing, :weight)
-    and lines_in(parts) == @sum(crossing, :count)
+    and every figure: Figure { sum_in(parts, figure) == @sum(crossing, figure) }
 }
 
-pub spec fn cents_in(parts: [Part]) -> Int { parts.sum(part => part.total.amount.units) }
-
-pub spec fn lines_in(parts: [Part]) -> Int { parts.sum(part => part.total.lines) }
+pub spec fn sum_in(parts: [Part], figure: Figure) -> Int {
+  parts.sum(part => part.total.of(figure))
+}
 
 pub fn Index.outline(self, tree: Tree) -> read Outline {
   match tree {
@@ -252,16 +290,16 @@ pub fn Index.totals(self, purpose: Scope, departments: [Scope]) -> List<Total> {
     }
   }
 
-  @tallies(purpose.span(@purposes), departments).map(tally => Total.from_tally(tally))
+  @totals_over(purpose.span(@purposes), departments)
 }
 
-fn Index.tallies(self, purposes: Span, departments: [Scope]) -> List<Tally> {
+fn Index.totals_over(self, purposes: Span, departments: [Scope]) -> List<Total> {
   claim every budget: Budget {
     if succeeds and @is_of(budget) {
       result.size == departments.size and every at, department in departments {
-        every measure: Measure {
-          result[at].of(measure)
-            == budget.scan(department.numbers(budget.departments), purposes, measure)
+        every figure: Figure {
+          result[at].of(figure)
+            == budget.scan(department.numbers(budget.departments), purposes, figure)
         }
       }
     }
@@ -269,7 +307,12 @@ fn Index.tallies(self, purposes: Span, departments: [Scope]) -> List<Tally> {
 
   spans = departments.map(scope => scope.span(@departments))
   dates = @calendar else return @lines.tallies(@departments.size(), purposes, spans)
-  @tallies_in(dates, @periods.months(), purposes, spans)
+    .map(found => Total.from_tally(found))
+
+  during = @tallies_in(dates, @periods.months(), purposes, spans)
+  other = @periods.against else return during.map(found => Total.from_tally(found))
+  against = @tallies_in(dates, other.months, purposes, spans)
+  List.filled_by(spans.size, at => Total.from_tally(during[at], against[at]))
 }
 
 // Adds up some purposes in each span of departments, over these months.
@@ -311,7 +354,7 @@ pub fn Index.loaded_for(self, call_count: Size) -> Index? {
 }
 
 // Divides a crossing along one tree, into its branch's own lines and then each child. A part that
-// has no lines is left out.
+// has no lines, in either period, is left out.
 pub fn Index.split(self, crossing: Crossing, tree: Tree) -> List<Part> {
   // A branch equals its own lines plus its children.
   claim every budget: Budget {
@@ -363,7 +406,7 @@ spec fn Budget.with_lines(self, crossing: Crossing, tree: Tree, scopes: [Scope])
   last = scopes.last() else return []
   (earlier, part) =
     (@with_lines(crossing, tree, scopes[..scopes.size - 1]), crossing.narrowed(tree, last))
-  if @sum(part, :count) > 0 { earlier + [part] } else { earlier }
+  if @sum(part, :lines) + @sum(part, :against_lines) > 0 { earlier + [part] } else { earlier }
 }
 
 fn Index.split_departments(self, crossing: Crossing, scopes: [Scope]) -> List<Part> {
@@ -374,7 +417,7 @@ fn Index.split_departments(self, crossing: Crossing, scopes: [Scope]) -> List<Pa
   var parts = List<Part>()
   totals = @totals(crossing.purpose, scopes)
   for at, scope in scopes {
-    if totals[at].lines > 0 {
+    if totals[at].all_lines() > 0 {
       parts.push(Part { crossing: crossing.narrowed(:department, scope), total: totals[at] })
     }
   }
@@ -403,7 +446,7 @@ fn Index.split_purposes(self, crossing: Crossing, scopes: [Scope]) -> List<Part>
       prove scopes[..at + 1][..at] == scopes[..at]
       part = crossing.narrowed(:purpose, scope)
       total = @total(part)
-      if total.lines > 0 { parts.push(Part { crossing: part, total }) }
+      if total.all_lines() > 0 { parts.push(Part { crossing: part, total }) }
     }
 
     return parts
@@ -422,7 +465,7 @@ fn Index.split_purposes(self, crossing: Crossing, scopes: [Scope]) -> List<Part>
       end: group[group.size - 1].span(@purposes).end,
     }
 
-    has_lines = @tallies(span, [crossing.department])[0].count > 0
+    has_lines = @totals_over(span, [crossing.department])[0].all_lines() > 0
     found = if has_lines { @split_purposes(crossing, group) } else { [] }
     prove every budget: Budget {
       if @is_of(budget) {
@@ -445,6 +488,7 @@ pub data Monthly { month: Month, total: Total }
 
 // Divides a crossing into the months that it has lines in, oldest first.
 pub fn Index.split_by_month(self, crossing: Crossing) -> List<Monthly> {
+  require not @periods.is_comparison()
   claim every budget: Budget {
     if succeeds and @is_of(budget) { budget.has_months(crossing, result) }
   }
@@ -471,12 +515,13 @@ pub spec fn Budget.has_months(self, crossing: Crossing, months: [Monthly]) -> Bo
     (crossing.department.numbers(@departments), crossing.purpose.numbers(@purposes))
   (every at in 1..months.size { months[at - 1].month < months[at].month })
     and (every each in months { each.total.lines > 0 and @periods.months().has(each.month) })
-    and every measure: Measure {
-      months.sum(each => each.total.of(measure)) == @sum(crossing, measure)
-        and every each in months {
-          month = Span { start: each.month, end: Int(each.month) + 1 }
-          each.total.of(measure) == @scan_in(month, departments, purposes, measure)
-        }
+    and (every figure: Figure {
+      months.sum(each => each.total.of(figure)) == @sum(crossing, figure)
+    })
+    and every each in months {
+      month = Span { start: each.month, end: Int(each.month) + 1 }
+      each.total.amount.units == @scan_in(month, departments, purposes, :weight)
+        and each.total.lines == @scan_in(month, departments, purposes, :count)
     }
 }
 

@@ -86,6 +86,10 @@ WouldOverwrite is Shown {
 
 fn main() -> u8 {
   command = cli.read<Command>("spending", reject_repeats: true) catch e { return cli.report(e) }
+  if command is :split(_, options, periods) and options.axis is :month and periods.is_comparison() {
+    return cli.report(cli.invalid("spending", "--by month can't be used with --against"))
+  }
+
   answer = run(command) catch e {
     return io.report(1, "spending: {system.unquoted_line("{e}")}")
   }
@@ -116,7 +120,7 @@ fn run(command: Command) -> Text {
   match command {
     :build(source, options) => build(source, options.out, options.date)
     :total(file, options, periods) => index_file.with_open(file.path(), periods, index => {
-      report.total_line(index.total(index.find(options.department, options.purpose)))
+      report.total_line(index, index.find(options.department, options.purpose))
     })
     :totals(file, crossings, periods) => {
       index_file

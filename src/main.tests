@@ -864,3 +864,69 @@ test "a crossing's months agree with a scan, and add up to it" (drawn: List<Date
     }
   })
 }
+
+test "a comparison's total, with either period the earlier" with scenarios {
+  with_ledger(() => {
+    expect output("total city -d Safety/Fire --during 2024-07..2025-06 --against 2023..2024-06")
+      == "800.00 in 2 lines against 200.00 in 1 line, a change of 600.00\n"
+    expect output("total city --during 2023 --against 2025")
+      == "900.00 in 1 line against 6,350.00 in 6 lines, a change of -5,450.00\n"
+    asked = "department,purpose\nCulture,/\nSafety,Staff\nWorks,Capital\n"
+    expect output("totals city - --during 2025 --against 2024", asked) == """
+      department,purpose,amount,lines,against_amount,against_lines,change
+      Culture,/,0.00,0,400.00,1,-400.00
+      Safety,Staff,6200.00,3,5300.00,3,900.00
+      Works,Capital,0.00,0,0.00,0,0.00
+
+      """
+  })
+}
+
+test "a comparison's tables have shares of the change" with scenarios {
+  with_ledger(() => {
+    expect output("split city -d Safety --by department --during 2025 --against 2024") == """
+        Amount   Against  Change   Share  Lines  Branch
+      6,230.00  5,300.00  930.00  100.0%      7  department Safety, purpose /, during 2025, against 2024
+         30.00      0.00   30.00    3.2%      1    department Safety (own lines)
+      1,200.00    300.00  900.00   96.8%      4    department Safety/Fire
+      5,000.00  5,000.00    0.00    0.0%      2    department Safety/Police
+
+      """
+    expect output("drill city --during 2025 --against 2024") == """
+        Amount   Against   Change   Share  Lines  Branch
+      6,350.00  5,850.00   500.00  100.0%     11  department /, purpose /, during 2025, against 2024
+      6,200.00  5,300.00   900.00  180.0%      6    purpose Staff
+      1,200.00    300.00   900.00  180.0%      4      department Safety/Fire
+      5,000.00  5,000.00     0.00    0.0%      2      remainder (1 more by department)
+        150.00    550.00  -400.00  -80.0%      5    purpose Goods
+         30.00    400.00  -370.00  -74.0%      2      purpose Goods (own lines)
+        120.00    150.00   -30.00   -6.0%      3      remainder (1 more by purpose)
+
+      """
+    expect output("drill city -d Safety/Police --during 2025 --against 2024") == """
+        Amount   Against  Change  Share  Lines  Branch
+      5,000.00  5,000.00    0.00      -      2  department Safety/Police, purpose /, during 2025, against 2024
+      5,000.00  5,000.00    0.00      -      2    remainder (1 more by purpose)
+
+      """
+  })
+}
+
+test "a comparison needs two periods that share no month, and are in the budget" with scenarios {
+  question = every_question[each(0..every_question.size)]
+  with_ledger(() => {
+    for options in [
+      "--against 2024",
+      "--during 2025 --against 2025",
+      "--during 2024-12..2025 --against 2024",
+      "--during 2024-06 --against 2023..2025",
+      "--during 2025 --against 2024..2023",
+    ] {
+      expect_bad_command_line("{question} {options}")
+    }
+
+    expect_bad_command_line("split city --by month --during 2025 --against 2024")
+    expect run_command("{question} --during 2025 --against 2022")
+      == refused("2022 is outside this budget, which runs from 2023-11 to 2025-07")
+  })
+}

@@ -73,7 +73,7 @@ fn months_in(text: Str) -> Span? {
   Span { start: january, end: january + 12 }
 }
 
-pub fn Period.overlaps(self, months: Span) -> Bool {
+fn Period.overlaps(self, months: Span) -> Bool {
   claim result == any month: Int { @months.has(month) and months.has(month) }
 
   latest_start = max(@months.start, months.start)
@@ -86,9 +86,19 @@ pub fn Period.overlaps(self, months: Span) -> Bool {
 
 // The lines that a question is about. With no period, every line counts.
 pub data Periods {
-  during: Period? = none,  // count only this period, such as 2025, 2025-07 or 2024-07..2025-06
+  during: Period? = none,   // count only this period, such as 2025, 2025-07 or 2024-07..2025-06
+  against: Period? = none,  // compare it with this period
+}
+  where against is none or during is not none, "--against needs --during",
+    not share_a_month(during, against), "--during and --against can't share a month"
+
+fn share_a_month(first: Period?, second: Period?) -> Bool {
+  first is some(one) and second is some(other) and one.overlaps(other.months)
 }
 
-pub Periods is cli.Cli { during as "--during PERIOD" }
+pub Periods is cli.Cli { during as "--during PERIOD", against as "--against PERIOD" }
 
+pub fn Periods.is_comparison(self) -> Bool { @against is not none }
+
+// The months of the lines that count toward an amount.
 pub fn Periods.months(self) -> Span { @during?.months else all_months }

@@ -9,15 +9,22 @@ import ./period { month_text }
 
 pub fn indexed_line(total: Total, extent: Extent?) -> Text {
   months = if extent is some(known) { ", {known}" } else { "" }
-  "Indexed {amount_in_lines(total)}{months}\n"
+  "Indexed {amount_in_lines(total.amount, total.lines)}{months}\n"
 }
 
-pub fn total_line(total: Total) -> Text { "{amount_in_lines(total)}\n" }
-
-fn amount_in_lines(total: Total) -> Text {
-  noun = if total.lines == 1 { "line" } else { "lines" }
-  "{total.amount.text().with_commas()} in {total.lines.with_commas()} {noun}"
+pub fn total_line(index: Index, crossing: Crossing) -> Text {
+  total = index.total(crossing)
+  during = amount_in_lines(total.amount, total.lines)
+  if not index.periods.is_comparison() { return "{during}\n" }
+  against = amount_in_lines(total.against_amount, total.against_lines)
+  "{during} against {against}, a change of {money_text(total.change())}\n"
 }
+
+fn amount_in_lines(amount: Money, lines: Int) -> Text {
+  "{money_text(amount)} in {lines.with_commas()} {if lines == 1 { "line" } else { "lines" }}"
+}
+
+fn money_text(amount: Money) -> Text { amount.text().with_commas() }
 
 pub fn split_table(index: Index, crossing: Crossing, tree: Tree) -> Text {
   var table = Table(index, crossing)
@@ -51,28 +58,40 @@ pub fn drill_table(index: Index, crossing: Crossing, plan: Plan) -> Text {
   table.text()
 }
 
-// A crossing's total, and then its parts, indented and with their shares of it.
-type Table { whole: Money, rows: List<List<Text>> }
+// A crossing's total, and then its parts, indented and with their shares of its change. Unless
+// periods are compared, that's its amount.
+type Table { whole: Money, is_comparison: Bool, rows: List<List<Text>> }
 
 fn Table.new(index: Index, crossing: Crossing) -> Table {
-  total = index.total(crossing)
-  var table = Table { whole: total.amount, rows: [["Amount", "Share", "Lines", "Branch"]] }
+  (total, is_comparison) = (index.total(crossing), index.periods.is_comparison())
+  var headings: List<Text> = ["Amount"]
+  if is_comparison { headings.extend(["Against", "Change"]) }
+  headings.extend(["Share", "Lines", "Branch"])
+  var table = Table { whole: total.change(), is_comparison, rows: [headings] }
   var names = Tree.all.map(tree => label(index, crossing, tree))
   if index.periods.during is some(during) { names.push("during {during}") }
+  if index.periods.against is some(against) { names.push("against {against}") }
   table.add(0, names.join(", "), total)
   table
 }
 
 fn Table.add(edit self, depth: Size, name: Str, total: Total) {
-  @rows.push([
-    total.amount.text().with_commas(),
-    share(total.amount, @whole),
-    total.lines.with_commas(),
-    "  ".repeat(depth) + name,
-  ])
+  var cells = List<Text>()
+  cells.push(money_text(total.amount))
+  if @is_comparison {
+    cells.append([money_text(total.against_amount), money_text(total.change())])
+  }
+
+  cells.push(share(total.change(), @whole))
+  cells.push(total.all_lines().with_commas())
+  cells.push("  ".repeat(depth) + name)
+  @rows.push(cells)
 }
 
-fn Table.text(self) -> Text { unicode.format_table(@rows, [:right, :right, :right]) }
+// All but the last column are numbers.
+fn Table.text(self) -> Text {
+  unicode.format_table(@rows, List.filled(@rows[0].size - 1, :right))
+}
 
 fn label(index: Index, crossing: Crossing, tree: Tree) -> Text {
   match crossing.scope(tree) {

@@ -13,34 +13,29 @@ spec fn Budget.outline(self, tree: Tree) -> Outline {
 }
 
 // Adds up a crossing, with another range of numbers along one tree.
-spec fn Budget.sum_along(
-  self,
-  crossing: Crossing,
-  tree: Tree,
-  span: Span,
-  measure: Measure,
-) -> Int {
+spec fn Budget.sum_along(self, crossing: Crossing, tree: Tree, span: Span, figure: Figure) -> Int {
   match tree {
-    :department => @scan(span, crossing.purpose.numbers(@purposes), measure)
-    :purpose => @scan(crossing.department.numbers(@departments), span, measure)
+    :department => @scan(span, crossing.purpose.numbers(@purposes), figure)
+    :purpose => @scan(crossing.department.numbers(@departments), span, figure)
   }
 }
 
-proof fn scans_join(budget: Budget, first: Span, second: Span, other: Span, measure: Measure) {
+proof fn scans_join(budget: Budget, first: Span, second: Span, other: Span, figure: Figure) {
   require first.end == second.start
 
   spec both = Span { start: first.start, end: second.end }
-  claim budget.scan(both, other, measure)
-    == budget.scan(first, other, measure) + budget.scan(second, other, measure)
-  claim budget.scan(other, both, measure)
-    == budget.scan(other, first, measure) + budget.scan(other, second, measure)
+  claim budget.scan(both, other, figure)
+    == budget.scan(first, other, figure) + budget.scan(second, other, figure)
+  claim budget.scan(other, both, figure)
+    == budget.scan(other, first, figure) + budget.scan(other, second, figure)
 }
 
 proof fn no_lines_have_no_cents(budget: Budget, departments: Span, purposes: Span) {
-  claim budget.scan(departments, purposes, :count) >= 0
-  claim if budget.scan(departments, purposes, :count) == 0 {
-    budget.scan(departments, purposes, :weight) == 0
-  }
+  spec (during, against) =
+    (budget.scan(departments, purposes, :lines), budget.scan(departments, purposes, :against_lines))
+  claim during >= 0 and against >= 0
+  claim if during == 0 { budget.scan(departments, purposes, :amount) == 0 }
+  claim if against == 0 { budget.scan(departments, purposes, :against_amount) == 0 }
 }
 
 proof fn neighbors_add_up(
@@ -48,15 +43,15 @@ proof fn neighbors_add_up(
   crossing: Crossing,
   tree: Tree,
   scopes: [Scope],
-  measure: Measure,
+  figure: Figure,
 ) {
   require scopes.size > 0, are_neighbors(scopes, budget.outline(tree))
 
   spec start = scopes[0].numbers(budget.outline(tree)).start
   spec end = scopes[scopes.size - 1].numbers(budget.outline(tree)).end
   claim start <= end
-    and budget.with_lines(crossing, tree, scopes).sum(part => budget.sum(part, measure))
-      == budget.sum_along(crossing, tree, Span { start, end }, measure)
+    and budget.with_lines(crossing, tree, scopes).sum(part => budget.sum(part, figure))
+      == budget.sum_along(crossing, tree, Span { start, end }, figure)
 
   decreases scopes.size
 
@@ -67,18 +62,18 @@ proof fn neighbors_add_up(
     part.department.numbers(budget.departments),
     part.purpose.numbers(budget.purposes),
   )
-  prove budget.with_lines(crossing, tree, scopes).sum(each => budget.sum(each, measure))
-    == budget.with_lines(crossing, tree, earlier).sum(each => budget.sum(each, measure))
-      + budget.sum(part, measure)
+  prove budget.with_lines(crossing, tree, scopes).sum(each => budget.sum(each, figure))
+    == budget.with_lines(crossing, tree, earlier).sum(each => budget.sum(each, figure))
+      + budget.sum(part, figure)
   if earlier.size > 0 {
-    neighbors_add_up(budget, crossing, tree, earlier, measure)
+    neighbors_add_up(budget, crossing, tree, earlier, figure)
     other = if tree is :department {
       crossing.purpose.numbers(budget.purposes)
     } else {
       crossing.department.numbers(budget.departments)
     }
 
-    scans_join(budget, Span { start, end: span.start }, span, other, measure)
+    scans_join(budget, Span { start, end: span.start }, span, other, figure)
   }
 }
 
@@ -99,15 +94,18 @@ proof fn parts_add_up(
 
   claim budget.is_split(crossing, parts)
 
-  neighbors_add_up(budget, crossing, tree, scopes, :count)
-  neighbors_add_up(budget, crossing, tree, scopes, :weight)
-  prove cents_in(parts) == parts.map(part => part.crossing).sum(part => budget.sum(part, :weight))
-  prove lines_in(parts) == parts.map(part => part.crossing).sum(part => budget.sum(part, :count))
+  prove every figure: Figure { sum_in(parts, figure) == budget.sum(crossing, figure) } by {
+    neighbors_add_up(budget, crossing, tree, scopes, figure)
+    prove sum_in(parts, figure)
+      == parts.map(part => part.crossing).sum(part => budget.sum(part, figure))
+  }
 }
 
 proof fn each_has_lines(budget: Budget, crossing: Crossing, scopes: [Scope]) {
   spec parts = budget.with_lines(crossing, :purpose, scopes)
-  claim parts.sum(part => budget.sum(part, :count)) >= parts.size
+  claim parts.sum(part => budget.sum(part, :lines))
+      + parts.sum(part => budget.sum(part, :against_lines))
+    >= parts.size
 
   decreases scopes.size
 
@@ -118,10 +116,13 @@ proof fn none_has_lines(budget: Budget, crossing: Crossing, scopes: [Scope], spa
   require scopes.size > 0, are_neighbors(scopes, budget.purposes)
   require span.start == scopes[0].numbers(budget.purposes).start,
     span.end == scopes[scopes.size - 1].numbers(budget.purposes).end
-  require budget.sum_along(crossing, :purpose, span, :count) <= 0
+  require budget.sum_along(crossing, :purpose, span, :lines)
+      + budget.sum_along(crossing, :purpose, span, :against_lines)
+    <= 0
   claim budget.with_lines(crossing, :purpose, scopes).size == 0
 
-  neighbors_add_up(budget, crossing, :purpose, scopes, :count)
+  neighbors_add_up(budget, crossing, :purpose, scopes, :lines)
+  neighbors_add_up(budget, crossing, :purpose, scopes, :against_lines)
   each_has_lines(budget, crossing, scopes)
 }
 
