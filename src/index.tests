@@ -82,3 +82,21 @@ test "a split of very many purposes skips only those with no lines" {
   expect index.split(index.find("some", "/"), :purpose).map(part => part.total.amount.units)
     == expected
 }
+
+test "a comparison of very many purposes keeps those with lines in either period" {
+  var ledger = Ledger(is_dated: true)
+  for n in 0..3 * few_purposes {
+    date = match n {
+      5 => "2024-06"
+      700 => "2025-06"
+      else => "2023-06"
+    }
+
+    ledger.add("a", n.zero_pad(3), Money.units(n), period.month_of(date))
+  }
+
+  var index = index_file.decode(indexer.build([ledger]).pieces.flatten())
+  index.keep_to(Periods { during: Period.read("2025"), against: Period.read("2024") })
+  expect index.split(Crossing.everything(), :purpose).map(part => part.total.change().units)
+    == [-5, 700]
+}

@@ -10,6 +10,7 @@ import ./report
 
 const first_release: [u8] = embed "../test/two_lines.index"
 const second_release: [u8] = embed "../test/two_lines_v2.index"
+const first_dated: [u8] = embed "../test/two_lines_v3.index"
 
 with Fs, Disk, FileInfo, FileControl = FakeDisk.new()
 
@@ -37,6 +38,10 @@ test "an index reads back as it was saved, by either release" {
 // those change, so must the version, or an older file would give wrong totals.
 test "an index is laid out as it was in the second release" {
   expect sample_file() == second_release
+}
+
+test "a dated index is laid out as it was when dates were added" {
+  expect dated_file() == first_dated
 }
 
 test "a flipped bit anywhere is refused" {

@@ -1,6 +1,7 @@
 import ./index { Crossing }
-import ./model { BudgetLine, path_of }
+import ./model { BudgetLine, DatedLine, path_of }
 import ./money { Money }
+import ./period
 
 test "an index is the same however its lines were divided into parts and runs" (
   lines: List<(BudgetLine, u8)>,
@@ -37,4 +38,18 @@ test "leaves part where their purposes do" {
   (purposes, _) = outline.from_paths(["a/b/c", "a/b/d", "a/e", "f/g"])
   expect leaves_of(purposes, [0, 1, 0, 1, 1, 1, 0, 1]).map(leaf => leaf.fork_depth)
     == [0, 2, 3, 2, 1]
+}
+
+test "a dated index is the same however its lines were divided" (lines: List<(DatedLine, u8)>) {
+  var whole = Ledger(is_dated: true), parts = List.filled(3, Ledger(is_dated: true))
+  for (dated, choice) in lines {
+    (department, purpose) = (path_of(dated.line.department), path_of(dated.line.purpose))
+    (amount, month) = (Money.units(dated.line.cents), period.month_of(dated.when.date))
+    whole.add(department, purpose, amount, month)
+    edit part = parts[choice % 3]
+    part.add(" ".repeat(choice % 2) + department, purpose, amount, month)
+    if choice % 5 == 0 { part.pack() }
+  }
+
+  expect build(parts).pieces == build([whole]).pieces
 }

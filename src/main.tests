@@ -4,7 +4,9 @@ import server/scenarios {
   CommandResult, check_all_or_nothing, check_concurrent, main_host, read_file_bytes, run_command,
   start_command, wait, write_file,
 }
-import ./model { Asked, BudgetLine, DatedLine, Name, PrintedRow, When, lines_during, path_of }
+import ./model {
+  Asked, BudgetLine, Column, DatedLine, Name, PrintedRow, When, lines_during, path_of,
+}
 
 const sample: [u8] = embed "../sample/budget.csv"
 const header = "department,purpose,amount\n"
@@ -343,13 +345,19 @@ test "a line break in a name is an LF, however the file ends its lines" with sce
   })
 }
 
-fn rows_in(table: Str) -> List<PrintedRow> {
+// `money` is the position of the column to take cents from.
+fn rows_in(table: Str, money: Size = 0) -> List<PrintedRow> {
   column = table.find_bytes("Branch") else panic("a table has a heading")
   table.lines()[1..].map(line => {
-    words = line.words().list()
+    words = line[..column].words().list()
     name = line[column..].trim_start()
     depth = (line.size - column - name.size) / 2
-    PrintedRow { depth, name, cents: number_in(words[0]), lines: number_in(words[2]) }
+    PrintedRow {
+      depth,
+      name,
+      cents: number_in(words[money]),
+      lines: number_in(words[words.size - 1]),
+    }
   })
 }
 
@@ -407,7 +415,7 @@ test "each printed row agrees with a scan, and with the rows under it" (
 }
 
 fn expect_plain_drill(lines: [BudgetLine], cover: Int, top: Int, depth: Int, along: Along) {
-  trees: List<Text> = if along == :either { ["department", "purpose"] } else { [along.name] }
+  trees = trees_of(along)
   printed = output("drill city --top {top} --depth {depth} --cover {cover}{along.option}")
   expect rows_in(printed)[1..] == model.drill(lines, Asked { cover, top, depth, trees })
 }
@@ -928,5 +936,84 @@ test "a comparison needs two periods that share no month, and are in the budget"
     expect_bad_command_line("split city --by month --during 2025 --against 2024")
     expect run_command("{question} --during 2025 --against 2022")
       == refused("2022 is outside this budget, which runs from 2023-11 to 2025-07")
+  })
+}
+
+// Checks every column of each command's comparison, and the drill-down's choice of rows.
+fn expect_plain_comparison(lines: [DatedLine], during: Str, against: Str, asked: Asked) {
+  periods = "--during {during} --against {against}"
+  along = if asked.trees is [tree] { "--by {tree}" } else { "" }
+  drilled = output(
+    "drill city --top {asked.top} --depth {asked.depth} --cover {asked.cover} {along} {periods}"
+  )
+  splits = asked.trees.map(tree => output("split city --by {tree} {periods}"))
+  for column in Column.all {
+    for table in splits + [drilled] {
+      expect_true_rows(
+        rows_in(table, Int(column)),
+        model.compared(lines, during, against, column),
+        "/",
+        "/",
+      )
+    }
+  }
+
+  changes = model.compared(lines, during, against, :change)
+  expect rows_in(drilled, Int(Column.change))[1..] == model.drill(changes, asked)
+  for row in csv.rows(output("totals city - {periods}", crossings_of(lines)), ',')[1..] {
+    numbers = row[2..].map(cell => number_in(cell))
+    expect (numbers[0], numbers[1]) == model.scan(lines_during(lines, during), row[0], row[1])
+    expect (numbers[2], numbers[3]) == model.scan(lines_during(lines, against), row[0], row[1])
+    expect numbers[4..] == [model.scan(changes, row[0], row[1]).0]
+  }
+}
+
+fn trees_of(along: Along) -> List<Text> {
+  if along == :either { ["department", "purpose"] } else { [along.name] }
+}
+
+test "a comparison agrees with a plain one" (
+  drawn: List<DatedLine>,
+  pair: Pair,
+  top: Few,
+  depth: Few,
+  cover: Percent,
+  along: Along,
+) with scenarios {
+  with_ledger(() => {
+    asked = Asked { cover, top, depth, trees: trees_of(along) }
+    expect_plain_comparison(build_dated(drawn), pair.one, pair.other, asked)
+  })
+}
+
+// Generated budgets often have few lines in either period.
+test "so does that of a bushy budget, whichever period is the earlier" with scenarios {
+  (pair, along) = (each(Pair.all), each(Along.all))
+  drawn = List.filled_by(200, n => DatedLine {
+    line: BudgetLine {
+      department: [n % 3, n / 3 % 3, n / 9 % 3].map(at => Name.all[at]).first_items(1 + n % 4),
+      purpose: [n / 27 % 3, n * 7 / 5 % 3].map(at => Name.all[at]),
+      cents: (n * 37 % 11 - 3) * 100,
+    },
+    when: When.all[n % When.all.size],
+  })
+
+  with_ledger(() => {
+    (lines, asked) =
+      (build_dated(drawn), Asked { cover: 80, top: 2, depth: 3, trees: trees_of(along) })
+    expect_plain_comparison(lines, pair.one, pair.other, asked)
+    expect_plain_comparison(lines, pair.other, pair.one, asked)
+  })
+}
+
+test "the largest change that a budget can have is exact" with scenarios {
+  with_ledger(() => {
+    budget = "paid,{header}2024-01,a,x,-46116860184273879.04\n2025-01,a,x,46116860184273879.03\n"
+    _ = output("build - -o city --date paid", budget)
+    asked = "department,purpose\n" + "/,/\n".repeat(100)
+    expect output("totals city - --during 2024 --against 2025", asked).lines()[100]
+      == "/,/,-46116860184273879.04,1,46116860184273879.03,1,-92233720368547758.07"
+    expect rows_in(output("drill city --during 2025 --against 2024"), Int(Column.change))
+      .all(row => row.cents == Int.max_value())
   })
 }

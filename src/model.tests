@@ -4,7 +4,8 @@
 // One name begins another, as "Park" does "Parking".
 pub type Name = a | ab | b
 pub type Names = List<Name> where it.size <= 3
-pub data BudgetLine { department: Names, purpose: Names, cents: i32 }
+type Cents = Int where -(1 << 31) <= it <= 1 << 31
+pub data BudgetLine { department: Names, purpose: Names, cents: Cents }
 
 pub fn path_of(names: [Name]) -> Text {
   if names.is_empty() { "/" } else { names.map(name => name.name).join("/") }
@@ -130,4 +131,21 @@ pub fn lines_during(lines: [DatedLine], period: Str) -> List<BudgetLine> {
   lines
     .filter(dated => first <= dated.when.date and dated.when.date < "{last else first}~")
     .map(dated => dated.line)
+}
+
+// A comparison has the lines of both periods. In each of its columns of money, a period's amounts
+// are added, subtracted or left out.
+pub table Column | times_during: Int | times_against: Int {
+  amount         | 1                 | 0
+  against        | 0                 | 1
+  change         | 1                 | -1
+}
+
+pub fn compared(lines: [DatedLine], during: Str, against: Str, column: Column) -> List<BudgetLine> {
+  times(lines_during(lines, during), column.times_during)
+    + times(lines_during(lines, against), column.times_against)
+}
+
+fn times(lines: [BudgetLine], factor: Int) -> List<BudgetLine> {
+  lines.map(line => BudgetLine { ..line, cents: line.cents * factor })
 }
