@@ -71,30 +71,42 @@ pub fn Calendar.pages(self, months: Span) -> List<Page> {
   pages
 }
 
-// Returns the positions of some departments in a page's month.
-pub inline fn Calendar.span_in(self, page: Page, departments: Span) -> Span {
-  proved require @is_page(page)
-  claim result.end <= @slots.size and every position in 0..@slots.size {
-    result.has(position)
-      == (@slots[position].month == page.month and departments.has(@slots[position].department))
-  }
+// Returns the positions of some departments on each page.
+pub fn Calendar.spans(self, pages: [Page], departments: Span) -> List<Span> {
+  proved require every page in pages { @is_page(page) }
+  claim result.size == pages.size
+    and every at, page in pages { @is_span(result[at], page.month, departments) }
 
-  listed = @slots[page.positions.start..page.positions.end]
-  before = listed.partition_point(slot => slot.department < departments.start)
-
-  // No department is listed twice, so a small branch needs only a short search.
-  within = listed[before..].first_items(departments.size())
-    .partition_point(slot => slot.department < departments.end)
-  Span { start: page.positions.start + before, end: page.positions.start + before + within }
+  var starts = pages.map(page => page.positions.start)
+  @skip(pages, edit starts, Span { start: 0, end: departments.start })
+  var ends = copy starts
+  @skip(pages, edit ends, departments)
+  List.filled_by(pages.size, at => Span { start: starts[at], end: ends[at] })
 }
 
-// Adds the positions of some departments on each page, unless they have none there.
-pub fn Calendar.add_spans(self, pages: [Page], departments: Span, edit spans: List<Span>) {
-  proved require every page in pages { @is_page(page) }
+// Moves each page's position from the start of some departments to their end.
+//
+// Each step of this binary search is taken on all the pages before the next, so that their waits
+// for memory overlap.
+fn Calendar.skip(self, pages: [Page], edit positions: [Size], departments: Span) {
+  proved require positions.size == pages.size and every at, page in pages {
+    @is_page(page) and @is_near(page, positions[at], departments.start, 0)
+  }
 
-  for page in pages {
-    span = @span_in(page, departments)
-    if not span.is_empty() { spans.push(span) }
+  claim every at, page in pages { @is_near(page, positions[at], departments.end, 0) }
+
+  // No page lists a department twice, so there are at most this many to pass.
+  var most = departments.size()
+  slots = @slots[..]
+  while most > 0 {
+    step = most - most / 2
+    for at, page in pages {
+      further = min(positions[at] + step, page.positions.end)
+      is_passed = slots[further - 1].department < departments.end
+      positions[at] += (further - positions[at]) * Int(is_passed)
+    }
+
+    most -= step
   }
 }
 

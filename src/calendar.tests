@@ -19,11 +19,8 @@ test "a branch's spans have just its slots in those months" (drawn: List<(Few, F
   ] {
     for (start, end) in [(0, 1), (1, 3), (3, 4), (2, 5), (0, 1 << 32)] {
       branch = Span { start: Size(start), end: Size(end) }
-      found = calendar.pages(wanted).flat_map(page => {
-        span = calendar.span_in(page, branch)
-        copy calendar.slots[span.start..span.end]
-      })
-
+      found = calendar.spans(calendar.pages(wanted), branch)
+        .flat_map(span => copy calendar.slots[span.start..span.end])
       expected = slots_of(drawn).filter(slot => {
         wanted.start <= slot.month < wanted.end and start <= slot.department < end
       })

@@ -328,7 +328,7 @@ fn Index.tallies_in(
   var wanted = List<Span>(), groups = List<Span>()
   for span in departments {
     start = wanted.size
-    dates.add_spans(pages, span, edit wanted)
+    wanted.extend(dates.spans(pages, span).filter(found => not found.is_empty()))
     groups.push(Span { start, end: wanted.size })
   }
 
@@ -497,7 +497,7 @@ pub fn Index.split_by_month(self, crossing: Crossing) -> List<Monthly> {
   (departments, purposes) =
     (crossing.department.span(@departments), crossing.purpose.span(@purposes))
   pages = dates.pages(@periods.months())
-  spans = pages.map(page => dates.span_in(page, departments))
+  spans = dates.spans(pages, departments)
   var months = List<Monthly>()
   for at, found in @lines.tallies(dates.slots.size, purposes, spans) {
     if found.count > 0 {

@@ -3,7 +3,7 @@
 part of calendar
 
 pub spec fn Calendar.is_page(self, page: Page) -> Bool {
-  page.positions.end <= @slots.size
+  page.positions.start < page.positions.end <= @slots.size
     and every at, slot in @slots { page.positions.has(at) == (slot.month == page.month) }
 }
 
@@ -14,4 +14,21 @@ pub spec fn Calendar.are_pages(self, pages: [Page], months: Span) -> Bool {
     and every slot in @slots {
       pages.count(page => page.month == slot.month) == Int(months.has(slot.month))
     }
+}
+
+// Whether these are just the positions of some departments in one month.
+pub spec fn Calendar.is_span(self, positions: Span, month: Int, departments: Span) -> Bool {
+  positions.end <= @slots.size and every at, slot in @slots {
+    positions.has(at) == (slot.month == month and departments.has(slot.department))
+  }
+}
+
+// Whether the page's slots before a position are before a department, and at most a few more are.
+spec fn Calendar.is_near(self, page: Page, position: Int, department: Int, few: Int) -> Bool {
+  page.positions.start <= position <= page.positions.end and every at, slot in @slots {
+    if page.positions.has(at) {
+      (if at < position { slot.department < department })
+        and if at >= position + few { slot.department >= department }
+    }
+  }
 }
