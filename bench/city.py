@@ -1,8 +1,9 @@
-"""Times TICKET.md's load: one build, 100 separate questions, and a million totals in one run.
+"""Times a city's load: one build, 100 separate questions, and a million totals in one run.
 
-    python3 bench/city.py FOLDER PROGRAM...
+    python3 bench/city.py FOLDER [--dated] PROGRAM...
 
 The first run writes the load into FOLDER, which takes 1 GB. Every program has to print the same.
+With --dated, the index has the ledger's sixty months, and each question compares their two halves.
 """
 
 import hashlib
@@ -17,7 +18,7 @@ import time
 WORDS = """Parks Safety Police Fire Works Water Sewer Roads Transit Health Housing Library Finance
 Legal Plans Permits Fleet Records North South East West Field Admin Youth Senior Capital Staff Goods
 Fuel Rent Repairs Travel Grants Tools Care Arts Courts Tax Waste""".split()
-rng = random.Random(5)
+rng, date_rng = random.Random(5), random.Random(6)
 
 
 def random_tree(fan_outs):
@@ -48,8 +49,10 @@ def write_load():
         file.write("date,department,vendor,purpose,amount\n")
         for _, department, purpose in zip(range(10_000_000), busy_paths(departments), busy_paths(purposes)):
             cents, sign = int(10 ** (rng.random() * 8.7)), "-" * (rng.random() < 0.04)
-            file.write(f"{2020 + cents % 6}-{1 + cents % 12:02}-{1 + cents % 28:02},{department},"
+            month = date_rng.randrange(60)
+            file.write(f"{2021 + month // 12}-{1 + month % 12:02}-{1 + cents % 28:02},{department},"
                        f"{rng.choice(vendors)},{purpose},{sign}{cents // 100}.{cents % 100:02}\n")
+        file.write("1900-01-01,/,Stray,/,1.00\n9999-12-31,/,Stray,/,1.00\n")
     with open("crossings.csv", "w") as file:
         file.write("department,purpose\n")
         for _ in range(1_000_000):
@@ -74,16 +77,19 @@ def run(program, commands):
         return seconds, hashlib.sha256(printed.read()).digest()
 
 
-programs = [os.path.abspath(program) for program in sys.argv[2:]]
+programs = [os.path.abspath(program) for program in sys.argv[2:] if program != "--dated"]
+dates, periods = [], []
+if "--dated" in sys.argv:
+    dates, periods = ["--date", "date"], ["--during", "2023-07..9999", "--against", "1900..2023-06"]
 os.makedirs(sys.argv[1], exist_ok=True)
 os.chdir(sys.argv[1])
 if not os.path.exists("crossings.csv"):
     write_load()
 
 jobs = {
-    "build": [["build", "ledger.csv", "-o", "index"]],
-    "100 questions": questions(),
-    "totals": [["totals", "index", "crossings.csv"]],
+    "build": [["build", "ledger.csv", "-o", "index", *dates]],
+    "100 questions": [question + periods for question in questions()],
+    "totals": [["totals", "index", "crossings.csv", *periods]],
 }
 answers = {}
 for program in programs:

@@ -40,12 +40,16 @@ def write(name, text):
         file.write(text)
 
 
-def build(lines):
+def build(lines, dates=None):
     """A file is read on all cores and a pipe on one, and they have to make the same index."""
-    rows = (f"{d},{p},{'-' * (c < 0)}{abs(c) // 100}.{abs(c) % 100:02}\n" for d, p, c in lines)
-    budget = HEADER + "".join(rows)
+    rows = [HEADER, *(f"{d},{p},{'-' * (c < 0)}{abs(c) // 100}.{abs(c) % 100:02}\n" for d, p, c in lines)]
+    options = []
+    if dates:
+        rows, options = [f"{date},{row}" for date, row in zip(["paid", *dates], rows)], ["--date", "paid"]
+    budget = "".join(rows)
     write("budget.csv", budget)
-    assert run("build", "budget.csv", "-o", "index") == run("build", "-", "-o", "piped", stdin=budget)
+    printed = run("build", "budget.csv", "-o", "index", *options)
+    assert printed == run("build", "-", "-o", "piped", *options, stdin=budget)
     assert read("index") == read("piped")
 
 
@@ -67,11 +71,11 @@ def check_table(printed, expected):
     column = printed[0].index("Branch")
     rows, ancestors = [], []
     for line in printed[1:]:
-        amount, _, count = line[:column].split()
+        *amounts, _, count = line[:column].split()
         name = line[column:].lstrip()
         del ancestors[(len(line) - column - len(name)) // 2 :]
         row = {"department": "/", "purpose": "/"}
-        total = (number(amount), number(count))
+        total = (*map(number, amounts), number(count))
         kind, label = name.split(" ", 1)
         if ancestors:
             ancestors[-1]["under"].append(total)
@@ -93,14 +97,7 @@ def test_a_city():
     lines = [(d, p, rng.randint(-200, 999) * 7 ** rng.randrange(9)) for d, p in rng.choices(pairs, k=LINES)]
     build(lines)
 
-    by_pair = collections.defaultdict(list)
-    for d, p, cents in lines:
-        by_pair[d, p].append(cents)
-    table = collections.defaultdict(lambda: (0, 0))
-    for (d, p), amounts in by_pair.items():
-        for key in ((a, b) for a in departments[d] for b in purposes[p]):
-            table[key] = (table[key][0] + sum(amounts), table[key][1] + len(amounts))
-
+    table = table_of(lines, departments, purposes)
     asked = [(d, p) for d, p in table if OWN not in d + p]
     asked += zip(rng.choices(list(departments), k=10_000), rng.choices(list(purposes), k=10_000))
     questions = "department,purpose\n" + "".join(f"{d},{p}\n" for d, p in asked)
@@ -123,6 +120,67 @@ def test_a_city():
         with open("damaged", "wb") as file:
             file.write(index[:at] + bytes([index[at] ^ 1]) + index[at + 1 :])
         assert "damaged" in refusal("total", "damaged")
+
+
+def table_of(lines, departments, purposes):
+    """Returns the cents and the number of lines of every crossing."""
+    by_pair = collections.defaultdict(list)
+    for d, p, cents in lines:
+        by_pair[d, p].append(cents)
+    table = collections.defaultdict(lambda: (0, 0))
+    for (d, p), amounts in by_pair.items():
+        for key in ((a, b) for a in departments[d] for b in purposes[p]):
+            table[key] = (table[key][0] + sum(amounts), table[key][1] + len(amounts))
+    return table
+
+
+def test_five_years():
+    departments, purposes = random_tree("Office", 2000), random_tree("Item", 1500)
+    pairs = list(zip(rng.choices(list(departments), k=20_000), rng.choices(list(purposes), k=20_000)))
+    lines = [(d, p, rng.randint(-200, 999) * 7 ** rng.randrange(9)) for d, p in rng.choices(pairs, k=LINES)]
+    months = [f"{year}-{month:02}" for year in range(2021, 2026) for month in range(1, 13)]
+    dates = ["9999-12-31", *(f"{month}-28" for month in rng.choices(months, k=LINES - 2)), "1900-01"]
+    build(lines, dates)
+
+    during, against = (
+        table_of((line for line, date in zip(lines, dates) if first <= date[:7] <= last), departments, purposes)
+        for first, last in [("2024-07", "9999-12"), ("1900-01", "2022-03")]
+    )
+    periods = ["--during", "2024-07..9999", "--against", "1900..2022-03"]
+    asked = [(d, p) for d, p in {**during, **against} if OWN not in d + p]
+    write("asked.csv", "department,purpose\n" + "".join(f"{d},{p}\n" for d, p in asked))
+    answers = csv.reader(run("totals", "index", "asked.csv", *periods)[1:])
+    assert [(d, p, *map(number, numbers)) for d, p, *numbers in answers] == [
+        (*key, *during[key], *against[key], during[key][0] - against[key][0]) for key in asked
+    ]
+
+    def compared(*key):
+        (amount, count), (other, other_count) = during[key], against[key]
+        return amount, other, amount - other, count + other_count
+
+    for command in ["split index --by department", "split index --by purpose", "drill index --depth 6"]:
+        check_table(run(*command.split(), *periods), compared)
+        check_table(run(*command.split(), *periods[:2]), lambda d, p: during[d, p])
+    check_months(lines, dates)
+
+
+def check_months(lines, dates):
+    by_month = collections.defaultdict(list)
+    for (_, _, cents), date in zip(lines, dates):
+        by_month[date[:7]].append(cents)
+    rows = map(str.split, run("split", "index", "--by", "month")[2:])
+    assert [(month, number(amount), number(count)) for amount, _, count, _, month in rows] == [
+        (month, sum(amounts), len(amounts)) for month, amounts in sorted(by_month.items())
+    ]
+
+
+def test_every_month():
+    """Each has a department of its own, so a table of months by departments would be far too large."""
+    dates = [f"{year:04}-{month:02}" for year in range(1, 10_000) for month in range(1, 13)]
+    lines = [(str(n), "x", n) for n in range(len(dates))]
+    build(lines, dates)
+    check_months(lines, dates)
+    assert run("total", "index", "-d", "13", "--during", "0002..9999") == ["0.13 in 1 line"]
 
 
 def test_each_row_counts_once():
@@ -169,6 +227,8 @@ def test_a_deep_tree():
 
 
 test_a_city()
+test_five_years()
+test_every_month()
 test_each_row_counts_once()
 test_trouble_in_a_later_part()
 test_a_wide_tree()
