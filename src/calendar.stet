@@ -7,7 +7,7 @@ part proofs/calendar
 
 import ./period { Month }
 import ./slots { Slot }
-import ./tally { Span }
+import ./tally { Measure, Point, Span, scan }
 
 pub type Calendar { pub readonly slots: List<Slot> }
   claim are_in_order(@slots)
@@ -19,6 +19,25 @@ spec fn are_in_order(slots: [Slot]) -> Bool {
 }
 
 inline fn key_of(slot: Slot) -> Int { Int(slot.month) * (1 << 32) + slot.department }
+
+// Adds up the points of some departments in the months low..high, by looking at each one.
+pub spec fn Calendar.scan(
+  self,
+  points: [Point],
+  low: Int,
+  high: Int,
+  departments: Span,
+  values: Span,
+  measure: Measure,
+) -> Int {
+  points.sum(point => {
+    is_in = @slots.get(point.position) is some(slot)
+      and low <= slot.month < high
+      and departments.has(slot.department)
+      and values.has(point.value)
+    if is_in { point.of(measure) } else { 0 }
+  })
+}
 
 // Takes the slots in any order, and any number of times.
 pub fn Calendar.new(take slots: List<Slot>) -> Calendar {
@@ -60,8 +79,14 @@ pub data Page { month: Month, positions: Span }
 pub fn Calendar.pages(self, months: Span) -> List<Page> {
   claim @are_pages(result, months)
 
+  proof months_rise(self)
   var pages = List<Page>(), start: Size = @slots.partition_point(slot => slot.month < months.start)
   while start < @slots.size and @slots[start].month < months.end {
+    invariant @lead_from(pages, months) and start <= @slots.size
+    invariant every at, slot in @slots {
+      (at < start) == (slot.month < month_after(pages, pages.size, months))
+    }
+
     month = @slots[start].month
     end = @slots.partition_point(slot => slot.month <= month)
     pages.push(Page { month, positions: Span { start, end } })
@@ -74,8 +99,7 @@ pub fn Calendar.pages(self, months: Span) -> List<Page> {
 // Returns the positions of some departments on each page.
 pub fn Calendar.spans(self, pages: [Page], departments: Span) -> List<Span> {
   proved require every page in pages { @is_page(page) }
-  claim result.size == pages.size
-    and every at, page in pages { @is_span(result[at], page.month, departments) }
+  claim @are_spans(result, pages, departments)
 
   var starts = pages.map(page => page.positions.start)
   @skip(pages, edit starts, Span { start: 0, end: departments.start })
@@ -98,12 +122,27 @@ fn Calendar.skip(self, pages: [Page], edit positions: [Size], departments: Span)
   // No page lists a department twice, so there are at most this many to pass.
   var most = departments.size()
   slots = @slots[..]
+  prove every at, page in pages { @is_near(page, positions[at], departments.end, most) } by {
+    end_is_near(self, page, positions[at], departments)
+  }
+
   while most > 0 {
+    invariant every at, page in pages { @is_near(page, positions[at], departments.end, most) }
+
     step = most - most / 2
     for at, page in pages {
+      invariant every done in 0..at {
+        @is_near(pages[done], positions[done], departments.end, most / 2)
+      }
+
+      invariant every later in at..pages.size {
+        @is_near(pages[later], positions[later], departments.end, most)
+      }
+
+      proof step_halves(self, page, positions[at], departments.end, most)
       further = min(positions[at] + step, page.positions.end)
       is_passed = slots[further - 1].department < departments.end
-      positions[at] += (further - positions[at]) * Int(is_passed)
+      positions[at] = if is_passed { further } else { positions[at] }
     }
 
     most -= step

@@ -58,14 +58,27 @@ pub fn explain(parts: [Part], goal: Goal) -> Explanation {
 
   prove every fewer in 0..count { ranked[..count][..fewer] == ranked[..fewer] }
   left_out = ranked[count..]
-  remainder = Total {
-    amount: left_out.sum(part => part.total.amount),
-    lines: left_out.sum(part => part.total.lines),
-    against_amount: left_out.sum(part => part.total.against_amount),
-    against_lines: left_out.sum(part => part.total.against_lines),
+  remainder = sum_of(left_out)
+  prove every figure: Figure {
+    sum_in(ranked[..count], figure) + remainder.of(figure) == sum_in(parts, figure)
+  } by {
+    sum_join(ranked[..count], left_out, part => part.total.of(figure))
+    prove ranked[..count] + left_out == ranked
+    permutation_sum(ranked, parts, part => part.total.of(figure))
   }
 
   Explanation { shown: ranked[..count], left_out, remainder }
+}
+
+fn sum_of(parts: [Part]) -> Total {
+  claim every figure: Figure { result.of(figure) == sum_in(parts, figure) } by { cases figure }
+
+  Total {
+    amount: parts.sum(part => part.total.amount),
+    lines: parts.sum(part => part.total.lines),
+    against_amount: parts.sum(part => part.total.against_amount),
+    against_lines: parts.sum(part => part.total.against_lines),
+  }
 }
 
 pub fn total_weight(parts: [Part]) -> Int { parts.sum(part => weight(part)) }

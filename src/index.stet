@@ -7,12 +7,13 @@
 
 part proofs/index
 
-import ./calendar { Calendar, Extent }
+import ./calendar { Calendar, Extent, Page }
 import ./money { Money }
 import ./outline { Branch, Outline }
 import ./period { Month, Period, Periods }
 import ./store { Saved, Store }
 import ./tally { Measure, Point, Span, Tally }
+import ./wavelet_tree
 
 pub type Tree = department | purpose
 
@@ -306,6 +307,12 @@ fn Index.totals_over(self, purposes: Span, departments: [Scope]) -> List<Total> 
   }
 
   spans = departments.map(scope => scope.span(@departments))
+  prove every budget: Budget {
+    every span in spans { budget.has_scans(span, purposes) }
+  } by {
+    figures_are_scans(budget, span, purposes)
+  }
+
   dates = @calendar else return @lines.tallies(@departments.size(), purposes, spans)
     .map(found => Total.from_tally(found))
 
@@ -323,17 +330,44 @@ fn Index.tallies_in(
   purposes: Span,
   departments: [Span],
 ) -> List<Tally> {
+  claim every saved: Saved {
+    if succeeds and @lines.has(saved, dates.slots.size) {
+      are_sums(dates, result, saved.points, months, departments, purposes)
+    }
+  }
+
   // The spans are asked for together, so that they share one route through the tree.
   pages = dates.pages(months)
   var wanted = List<Span>(), groups = List<Span>()
-  for span in departments {
-    start = wanted.size
-    wanted.extend(dates.spans(pages, span).filter(found => not found.is_empty()))
+  for at, span in departments {
+    invariant are_grouped(dates, wanted, groups, months, departments[..at])
+
+    (start, spans) = (wanted.size, dates.spans(pages, span))
+    proof calendar.spans_cover(dates, spans, pages, months, span)
+    wanted.extend(spans.filter(found => not found.is_empty()))
     groups.push(Span { start, end: wanted.size })
   }
 
   tallies = @lines.tallies(dates.slots.size, purposes, wanted)
-  groups.map(group => tally.add_up(tallies[group.start..group.end]))
+  prove are_grouped(dates, wanted, groups, months, departments)
+  sums = add_up_each(tallies, groups)
+  prove every saved: Saved {
+    if @lines.has(saved, dates.slots.size) {
+      are_sums(dates, sums, saved.points, months, departments, purposes)
+    }
+  } by {
+    groups_add_up(dates, tallies, wanted, groups, sums, saved.points, months, departments, purposes)
+  }
+
+  sums
+}
+
+fn add_up_each(tallies: [Tally], groups: [Span]) -> List<Tally> {
+  claim are_subtotals(result, tallies, groups)
+
+  var sums = List<Tally>()
+  for group in groups { sums.push(tally.add_up(tallies[group.start..group.end])) }
+  sums
 }
 
 // Returns a copy that's all in memory, if that's quicker for this many calls of `totals`.
@@ -498,10 +532,27 @@ pub fn Index.split_by_month(self, crossing: Crossing) -> List<Monthly> {
     (crossing.department.span(@departments), crossing.purpose.span(@purposes))
   pages = dates.pages(@periods.months())
   spans = dates.spans(pages, departments)
+  tallies = @lines.tallies(dates.slots.size, purposes, spans)
+  months = months_with_lines(pages, tallies)
+  prove every budget: Budget {
+    if @is_of(budget) { budget.has_months(crossing, months) }
+  } by {
+    months_are_right(budget, dates, crossing, pages, spans, tallies, months)
+  }
+
+  months
+}
+
+fn months_with_lines(pages: [Page], tallies: [Tally]) -> List<Monthly> {
+  require pages.size == tallies.size
+  claim result == kept_months(pages, tallies, pages.size)
+
   var months = List<Monthly>()
-  for at, found in @lines.tallies(dates.slots.size, purposes, spans) {
-    if found.count > 0 {
-      months.push(Monthly { month: pages[at].month, total: Total.from_tally(found) })
+  for at, page in pages {
+    invariant months == kept_months(pages, tallies, at)
+
+    if tallies[at].count > 0 {
+      months.push(Monthly { month: page.month, total: Total.from_tally(tallies[at]) })
     }
   }
 
@@ -511,32 +562,23 @@ pub fn Index.split_by_month(self, crossing: Crossing) -> List<Monthly> {
 // Whether each month has the total of just the crossing's lines that are dated in it, and together
 // they make the crossing's.
 pub spec fn Budget.has_months(self, crossing: Crossing, months: [Monthly]) -> Bool {
-  (departments, purposes) =
-    (crossing.department.numbers(@departments), crossing.purpose.numbers(@purposes))
   (every at in 1..months.size { months[at - 1].month < months[at].month })
-    and (every each in months { each.total.lines > 0 and @periods.months().has(each.month) })
-    and (every figure: Figure {
+    and (every each in months { @is_month_of(crossing, each) })
+    and every figure: Figure {
       months.sum(each => each.total.of(figure)) == @sum(crossing, figure)
-    })
-    and every each in months {
-      month = Span { start: each.month, end: Int(each.month) + 1 }
-      each.total.amount.units == @scan_in(month, departments, purposes, :weight)
-        and each.total.lines == @scan_in(month, departments, purposes, :count)
     }
 }
 
-// Adds up the lines of some months, whatever the periods are.
-spec fn Budget.scan_in(
-  self,
-  months: Span,
-  departments: Span,
-  purposes: Span,
-  measure: Measure,
-) -> Int {
-  @saved.points.sum(point => {
-    is_under = departments.has(@department_of(point)) and purposes.has(point.value)
-    if is_under and @is_dated_in(point, months) { point.of(measure) } else { 0 }
-  })
+spec fn Budget.is_month_of(self, crossing: Crossing, part: Monthly) -> Bool {
+  dates = @calendar else return false
+  (departments, purposes) =
+    (crossing.department.numbers(@departments), crossing.purpose.numbers(@purposes))
+  (low, high) = (Int(part.month), Int(part.month) + 1)
+  @periods.months().has(part.month)
+    and part.total.lines > 0
+    and part.total.lines == dates.scan(@saved.points, low, high, departments, purposes, :count)
+    and part.total.amount.units
+      == dates.scan(@saved.points, low, high, departments, purposes, :weight)
 }
 
 pub fn Crossing.everything() -> Crossing {

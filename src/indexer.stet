@@ -70,10 +70,12 @@ pub fn build(take parts: List<Ledger>) -> Built {
   spec tree_bytes = joined(tree)
   pieces = index_file.encode(departments, purposes, dates, tree)
   spec saved = Saved { points: lines.points(), tree: tree_bytes, file: joined(pieces) }
+  spec budget = Budget { departments, purposes, calendar: dates, saved }
+  proof points_have_departments(budget, lines.numbered, old parts)
   Built {
     total: Total.from_tally(whole),
     extent: dates?.extent(),
-    budget: proof_only(Budget { departments, purposes, calendar: dates, saved }),
+    budget: proof_only(budget),
     numbered: lines.numbered,
     pieces,
   }
@@ -85,6 +87,16 @@ fn place_departments(
   parts: [Ledger],
   take branches: List<List<Branch>>,
 ) -> (Calendar?, List<List<u32>>) {
+  proved require branches.size == parts.size,
+    every part in parts { part.is_dated == parts[0].is_dated }
+  claim result.1.size == parts.size and every number, part in parts {
+    if result.0 is some(dates) {
+      part.is_dated and are_slots(result.1[number], dates, part.slots.all, (old branches)[number])
+    } else {
+      not part.is_dated and result.1[number] == (old branches)[number]
+    }
+  }
+
   if not parts.any(part => part.is_dated) { return (none, branches) }
   named = List.filled_by(parts.size, number => parts[number].slots.all.map(slot => Slot {
     month: slot.month,

@@ -9,11 +9,31 @@ pub spec fn Calendar.is_page(self, page: Page) -> Bool {
 
 // Whether these are, in order, the pages for all of these months that have slots.
 pub spec fn Calendar.are_pages(self, pages: [Page], months: Span) -> Bool {
-  (every page in pages { @is_page(page) and months.has(page.month) })
-    and (every at in 1..pages.size { pages[at - 1].month < pages[at].month })
-    and every slot in @slots {
-      pages.count(page => page.month == slot.month) == Int(months.has(slot.month))
-    }
+  @lead_from(pages, months) and @is_gap(month_after(pages, pages.size, months), months.end)
+}
+
+spec fn Calendar.lead_from(self, pages: [Page], months: Span) -> Bool {
+  every at, page in pages {
+    @is_page(page)
+      and months.has(page.month)
+      and @is_gap(month_after(pages, at, months), page.month)
+  }
+}
+
+// The first month that the first few pages don't account for.
+spec fn month_after(pages: [Page], few: Int, months: Span) -> Int {
+  if pages.get(few - 1) is some(last) { Int(last.month) + 1 } else { months.start }
+}
+
+// Whether no slot has a month in low..high.
+spec fn Calendar.is_gap(self, low: Int, high: Int) -> Bool {
+  low <= high and every slot in @slots { not (low <= slot.month < high) }
+}
+
+proof fn months_rise(calendar: Calendar) {
+  claim every later, slot in calendar.slots {
+    every earlier in 0..later { calendar.slots[earlier].month <= slot.month }
+  }
 }
 
 // Whether these are just the positions of some departments in one month.
@@ -23,6 +43,11 @@ pub spec fn Calendar.is_span(self, positions: Span, month: Int, departments: Spa
   }
 }
 
+pub spec fn Calendar.are_spans(self, spans: [Span], pages: [Page], departments: Span) -> Bool {
+  spans.size == pages.size
+    and every at, page in pages { @is_span(spans[at], page.month, departments) }
+}
+
 // Whether the page's slots before a position are before a department, and at most a few more are.
 spec fn Calendar.is_near(self, page: Page, position: Int, department: Int, few: Int) -> Bool {
   page.positions.start <= position <= page.positions.end and every at, slot in @slots {
@@ -30,5 +55,178 @@ spec fn Calendar.is_near(self, page: Page, position: Int, department: Int, few: 
       (if at < position { slot.department < department })
         and if at >= position + few { slot.department >= department }
     }
+  }
+}
+
+proof fn departments_rise(calendar: Calendar, page: Page, earlier: Int, later: Int) {
+  require calendar.is_page(page), page.positions.start <= earlier <= later < page.positions.end
+  claim calendar.slots[later].department >= calendar.slots[earlier].department + (later - earlier)
+  decreases later - earlier
+
+  if earlier < later { departments_rise(calendar, page, earlier, later - 1) }
+}
+
+proof fn end_is_near(calendar: Calendar, page: Page, position: Int, departments: Span) {
+  require calendar.is_page(page), calendar.is_near(page, position, departments.start, 0)
+  claim calendar.is_near(page, position, departments.end, departments.size())
+
+  prove every at in position..page.positions.end {
+    calendar.slots[at].department >= departments.start + (at - position)
+  } by {
+    departments_rise(calendar, page, position, at)
+  }
+}
+
+proof fn step_halves(calendar: Calendar, page: Page, position: Int, department: Int, most: Int) {
+  require calendar.is_page(page), calendar.is_near(page, position, department, most), most > 0
+
+  spec further = min(position + most - most / 2, page.positions.end)
+  spec is_passed = calendar.slots[further - 1].department < department
+  claim calendar.is_near(page, if is_passed { further } else { position }, department, most / 2)
+}
+
+// An `every` over a plain List leaves out those that are too long for code.
+spec data AnyPoints { points: List<Point> }
+
+// Whether these spans of positions have each point of some months and departments once, and no
+// other.
+pub spec fn Calendar.are_covered(self, spans: [Span], months: Span, departments: Span) -> Bool {
+  opaque
+
+  (every span in spans { span.end <= @slots.size }) and every lines: AnyPoints {
+    every values: Span {
+      every measure: Measure {
+        spans.sum(span => scan(lines.points, span, values, measure))
+          == @scan(lines.points, months.start, months.end, departments, values, measure)
+      }
+    }
+  }
+}
+
+pub proof fn covering_adds_up(
+  calendar: Calendar,
+  spans: [Span],
+  months: Span,
+  departments: Span,
+  points: [Point],
+  values: Span,
+  measure: Measure,
+) {
+  require calendar.are_covered(spans, months, departments)
+  claim every span in spans { span.end <= calendar.slots.size }
+  claim spans.sum(span => scan(points, span, values, measure))
+    == calendar.scan(points, months.start, months.end, departments, values, measure)
+
+  lines = AnyPoints { points }
+  prove spans.sum(span => scan(lines.points, span, values, measure))
+    == calendar.scan(lines.points, months.start, months.end, departments, values, measure)
+}
+
+pub proof fn spans_cover(
+  calendar: Calendar,
+  spans: [Span],
+  pages: [Page],
+  months: Span,
+  departments: Span,
+) {
+  require calendar.are_pages(pages, months), calendar.are_spans(spans, pages, departments)
+  claim calendar.are_covered(spans, months, departments)
+  claim calendar.are_covered(spans.filter(span => not span.is_empty()), months, departments)
+
+  prove every lines: AnyPoints {
+    every values: Span {
+      every measure: Measure {
+        points = lines.points
+        whole = calendar.scan(points, months.start, months.end, departments, values, measure)
+        spans.sum(span => scan(points, span, values, measure)) == whole
+          and spans
+              .filter(span => not span.is_empty())
+              .sum(span => scan(points, span, values, measure))
+            == whole
+      }
+    }
+  } by {
+    points = lines.points
+    spans_add_up(calendar, spans, pages, spans.size, months, departments, points, values, measure)
+    month_is_added(
+      calendar,
+      months.start,
+      month_after(pages, pages.size, months),
+      months.end,
+      Span { start: 0, end: 0 },
+      departments,
+      points,
+      values,
+      measure,
+    )
+    empty_spans_add_nothing(spans, points, values, measure)
+  }
+}
+
+proof fn empty_spans_add_nothing(spans: [Span], points: [Point], values: Span, measure: Measure) {
+  claim spans.filter(span => not span.is_empty()).sum(span => scan(points, span, values, measure))
+    == spans.sum(span => scan(points, span, values, measure))
+}
+
+// A span that has just the departments' slots in the months middle..high adds those months.
+pub proof fn month_is_added(
+  calendar: Calendar,
+  low: Int,
+  middle: Int,
+  high: Int,
+  span: Span,
+  departments: Span,
+  points: [Point],
+  values: Span,
+  measure: Measure,
+) {
+  require low <= middle <= high, span.end <= calendar.slots.size
+  require every at, slot in calendar.slots {
+    span.has(at) == (middle <= slot.month < high and departments.has(slot.department))
+  }
+
+  claim scan(points, span, values, measure)
+    == calendar.scan(points, middle, high, departments, values, measure)
+  claim calendar.scan(points, low, high, departments, values, measure)
+    == calendar.scan(points, low, middle, departments, values, measure)
+      + scan(points, span, values, measure)
+}
+
+proof fn spans_add_up(
+  calendar: Calendar,
+  spans: [Span],
+  pages: [Page],
+  few: Int,
+  months: Span,
+  departments: Span,
+  points: [Point],
+  values: Span,
+  measure: Measure,
+) {
+  require calendar.lead_from(pages, months), calendar.are_spans(spans, pages, departments)
+  require 0 <= few <= pages.size
+  claim spans[..few].sum(span => scan(points, span, values, measure)) == calendar.scan(
+    points,
+    months.start,
+    month_after(pages, few, months),
+    departments,
+    values,
+    measure,
+  )
+  decreases few
+
+  if few > 0 {
+    spans_add_up(calendar, spans, pages, few - 1, months, departments, points, values, measure)
+    month_is_added(
+      calendar,
+      months.start,
+      month_after(pages, few - 1, months),
+      month_after(pages, few, months),
+      spans[few - 1],
+      departments,
+      points,
+      values,
+      measure,
+    )
   }
 }

@@ -141,3 +141,292 @@ proof fn groups_join(
     groups_join(budget, crossing, tree, first, second[..second.size - 1])
   }
 }
+
+// Whether each figure is the scan that the tree is asked for.
+spec fn Budget.has_scans(self, departments: Span, purposes: Span) -> Bool {
+  (points, during) = (@saved.points, @periods.months())
+  against = @periods.against?.months else Span { start: 0, end: 0 }
+  dates = @calendar else {
+    return if @periods == Periods {} {
+      @scan(departments, purposes, :amount) == tally.scan(points, departments, purposes, :weight)
+        and @scan(departments, purposes, :lines)
+          == tally.scan(points, departments, purposes, :count)
+        and @scan(departments, purposes, :against_amount) == 0
+        and @scan(departments, purposes, :against_lines) == 0
+    }
+  }
+
+  @scan(departments, purposes, :amount)
+      == dates.scan(points, during.start, during.end, departments, purposes, :weight)
+    and @scan(departments, purposes, :lines)
+      == dates.scan(points, during.start, during.end, departments, purposes, :count)
+    and @scan(departments, purposes, :against_amount)
+      == dates.scan(points, against.start, against.end, departments, purposes, :weight)
+    and @scan(departments, purposes, :against_lines)
+      == dates.scan(points, against.start, against.end, departments, purposes, :count)
+    and if @periods.against is none {
+      @scan(departments, purposes, :against_amount) == 0
+        and @scan(departments, purposes, :against_lines) == 0
+    }
+}
+
+proof fn figures_are_scans(budget: Budget, departments: Span, purposes: Span) {
+  claim budget.has_scans(departments, purposes)
+}
+
+proof fn tallies_add_up(
+  dates: Calendar,
+  tallies: [Tally],
+  spans: [Span],
+  points: [Point],
+  months: Span,
+  departments: Span,
+  values: Span,
+  measure: Measure,
+) {
+  require wavelet_tree.are_scans(tallies, points, dates.slots.size, spans, values)
+  require dates.are_covered(spans, months, departments)
+  claim tally.sum_of(tallies, measure)
+    == dates.scan(points, months.start, months.end, departments, values, measure)
+
+  calendar.covering_adds_up(dates, spans, months, departments, points, values, measure)
+  prove tally.sum_of(tallies, measure)
+    == spans.sum(span => tally.scan(points, span, values, measure))
+}
+
+// Whether each group of the spans covers its departments.
+spec fn are_grouped(
+  dates: Calendar,
+  spans: [Span],
+  groups: [Span],
+  months: Span,
+  departments: [Span],
+) -> Bool {
+  groups.size == departments.size and every at, group in groups {
+    group.end <= spans.size
+      and dates.are_covered(spans[group.start..group.end], months, departments[at])
+  }
+}
+
+// Whether each tally is that of its departments in these months.
+spec fn are_sums(
+  dates: Calendar,
+  sums: [Tally],
+  points: [Point],
+  months: Span,
+  departments: [Span],
+  values: Span,
+) -> Bool {
+  opaque
+
+  sums.size == departments.size and every at, span in departments {
+    every measure: Measure {
+      sums[at].of(measure) == dates.scan(points, months.start, months.end, span, values, measure)
+    }
+  }
+}
+
+spec fn are_subtotals(sums: [Tally], tallies: [Tally], groups: [Span]) -> Bool {
+  opaque
+
+  sums.size == groups.size and every at, group in groups {
+    group.end <= tallies.size and every measure: Measure {
+      sums[at].of(measure) == tally.sum_of(tallies[group.start..group.end], measure)
+    }
+  }
+}
+
+proof fn groups_add_up(
+  dates: Calendar,
+  tallies: [Tally],
+  spans: [Span],
+  groups: [Span],
+  sums: [Tally],
+  points: [Point],
+  months: Span,
+  departments: [Span],
+  values: Span,
+) {
+  require wavelet_tree.are_scans(tallies, points, dates.slots.size, spans, values)
+  require are_grouped(dates, spans, groups, months, departments),
+    are_subtotals(sums, tallies, groups)
+  claim are_sums(dates, sums, points, months, departments, values)
+
+  prove every at, span in departments {
+    every measure: Measure {
+      sums[at].of(measure) == dates.scan(points, months.start, months.end, span, values, measure)
+    }
+  } by {
+    (start, end) = (groups[at].start, groups[at].end)
+    tallies_add_up(
+      dates,
+      tallies[start..end],
+      spans[start..end],
+      points,
+      months,
+      span,
+      values,
+      measure,
+    )
+  }
+}
+
+// The months with lines among the first few pages.
+spec fn kept_months(pages: [Page], tallies: [Tally], few: Int) -> List<Monthly> {
+  decreases few
+
+  (some(page), some(found)) = (pages.get(few - 1), tallies.get(few - 1)) else return []
+  earlier = kept_months(pages, tallies, few - 1)
+  if found.count > 0 {
+    earlier + [Monthly { month: page.month, total: Total.from_tally(found) }]
+  } else {
+    earlier
+  }
+}
+
+proof fn no_points_weigh_nothing(points: [Point], positions: Span, values: Span) {
+  claim tally.scan(points, positions, values, :count) >= 0
+  claim if tally.scan(points, positions, values, :count) == 0 {
+    tally.scan(points, positions, values, :weight) == 0
+  }
+}
+
+proof fn kept_months_add_up(pages: [Page], tallies: [Tally], few: Int) {
+  require 0 <= few <= pages.size == tallies.size
+  require every found in tallies { found.count > 0 or found == Tally {} }
+  require every at in 1..pages.size { pages[at - 1].month < pages[at].month }
+
+  spec months = kept_months(pages, tallies, few)
+  claim months.sum(each => each.total.of(:amount)) == tally.sum_of(tallies[..few], :weight)
+  claim months.sum(each => each.total.of(:lines)) == tally.sum_of(tallies[..few], :count)
+  claim months.sum(each => each.total.of(:against_amount)) == 0
+  claim months.sum(each => each.total.of(:against_lines)) == 0
+  claim every each in months { each.month <= pages[few - 1].month }
+  claim every at in 1..months.size { months[at - 1].month < months[at].month }
+
+  decreases few
+
+  if few > 0 { kept_months_add_up(pages, tallies, few - 1) }
+}
+
+proof fn kept_months_are_right(
+  budget: Budget,
+  crossing: Crossing,
+  pages: [Page],
+  tallies: [Tally],
+  few: Int,
+) {
+  require 0 <= few <= pages.size == tallies.size
+  require every at, found in tallies {
+    if found.count > 0 {
+      budget.is_month_of(crossing, Monthly {
+        month: pages[at].month,
+        total: Total.from_tally(found),
+      })
+    }
+  }
+
+  claim every each in kept_months(pages, tallies, few) { budget.is_month_of(crossing, each) }
+  decreases few
+
+  if few > 0 {
+    kept_months_are_right(budget, crossing, pages, tallies, few - 1)
+  }
+}
+
+proof fn tallies_make_total(
+  budget: Budget,
+  dates: Calendar,
+  crossing: Crossing,
+  spans: [Span],
+  tallies: [Tally],
+) {
+  spec departments = crossing.department.numbers(budget.departments)
+  spec purposes = crossing.purpose.numbers(budget.purposes)
+  spec (points, months) = (budget.saved.points, budget.periods.months())
+
+  require budget.calendar == dates, budget.periods.against is none
+  require dates.are_covered(spans, months, departments)
+  require wavelet_tree.are_scans(tallies, points, dates.slots.size, spans, purposes)
+
+  claim tally.sum_of(tallies, :weight) == budget.sum(crossing, :amount)
+  claim tally.sum_of(tallies, :count) == budget.sum(crossing, :lines)
+  claim budget.sum(crossing, :against_amount) == 0 and budget.sum(crossing, :against_lines) == 0
+
+  tallies_add_up(dates, tallies, spans, points, months, departments, purposes, :count)
+  tallies_add_up(dates, tallies, spans, points, months, departments, purposes, :weight)
+  figures_are_scans(budget, departments, purposes)
+}
+
+proof fn months_are_right(
+  budget: Budget,
+  dates: Calendar,
+  crossing: Crossing,
+  pages: [Page],
+  spans: [Span],
+  tallies: [Tally],
+  months: [Monthly],
+) {
+  spec departments = crossing.department.numbers(budget.departments)
+  spec purposes = crossing.purpose.numbers(budget.purposes)
+  spec points = budget.saved.points
+
+  require budget.calendar == dates, budget.periods.against is none
+  require dates.are_pages(pages, budget.periods.months()),
+    dates.are_spans(spans, pages, departments)
+  require tallies.size == spans.size,
+    every at, span in spans { tallies[at].is_scan(points, span, purposes) }
+  require months == kept_months(pages, tallies, pages.size)
+
+  claim budget.has_months(crossing, months)
+
+  prove every at, found in tallies { found.count > 0 or found == Tally {} } by {
+    no_points_weigh_nothing(points, spans[at], purposes)
+  }
+
+  prove every at, found in tallies {
+    if found.count > 0 {
+      budget.is_month_of(crossing, Monthly {
+        month: pages[at].month,
+        total: Total.from_tally(found),
+      })
+    }
+  } by {
+    month = Int(pages[at].month)
+    calendar.month_is_added(
+      dates,
+      month,
+      month,
+      month + 1,
+      spans[at],
+      departments,
+      points,
+      purposes,
+      :count,
+    )
+    calendar.month_is_added(
+      dates,
+      month,
+      month,
+      month + 1,
+      spans[at],
+      departments,
+      points,
+      purposes,
+      :weight,
+    )
+  }
+
+  kept_months_are_right(budget, crossing, pages, tallies, pages.size)
+  kept_months_add_up(pages, tallies, pages.size)
+  calendar.spans_cover(dates, spans, pages, budget.periods.months(), departments)
+  tallies_make_total(budget, dates, crossing, spans, tallies)
+  prove tallies[..pages.size] == tallies
+  prove months.sum(each => each.total.of(:amount)) == budget.sum(crossing, :amount)
+  prove months.sum(each => each.total.of(:lines)) == budget.sum(crossing, :lines)
+  prove every figure: Figure {
+    months.sum(each => each.total.of(figure)) == budget.sum(crossing, figure)
+  } by {
+    cases figure
+  }
+}

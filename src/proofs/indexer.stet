@@ -246,3 +246,29 @@ proof fn leaves_have_points(leaves: [Leaf], counts: [Size], points: [Point]) {
   require are_nonzero(leaves, counts, counts.size), are_counted(counts, points)
   claim wavelet_tree.are_leaves_of(leaves, points)
 }
+
+// Whether each position is that of its slot, given the branch that each spelling names.
+spec fn are_slots(positions: [u32], dates: Calendar, slots: [Slot], branches: [Branch]) -> Bool {
+  positions.size == slots.size and every at, slot in slots {
+    dates.slots.get(positions[at]) is some(found)
+      and found.month == slot.month
+      and branches.get(slot.department) == found.department
+  }
+}
+
+proof fn points_have_departments(budget: Budget, numbered: [Numbered], parts: [Ledger]) {
+  require numbered.size == parts.size,
+    every at, part in parts {
+      numbered[at].lines == part.kept() and are_placed(numbered[at].department_of, budget, part)
+    }
+
+  claim every point in points_in(numbered) {
+    0 <= budget.department_of(point) < budget.departments.count()
+  }
+
+  prove every part in numbered {
+    every line in part.lines {
+      0 <= budget.department_of(part.point(line)) < budget.departments.count()
+    }
+  }
+}
