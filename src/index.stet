@@ -99,6 +99,7 @@ pub WrongDates is Shown {
 
 // From now on, answers as if the budget had only the lines of these periods.
 pub fn Index.keep_to(edit self, periods: Periods) {
+  claim succeeds == ((old self).reaches(periods.during) and (old self).reaches(periods.against))
   claim if succeeds { @periods == periods }
   claim every budget: Budget {
     if succeeds and (old self).is_of(budget) { @is_of(Budget { ..budget, periods }) }
@@ -109,12 +110,17 @@ pub fn Index.keep_to(edit self, periods: Periods) {
   @periods = periods
 }
 
+// Whether the budget starts before a period ends, and ends after it starts.
+spec fn Index.reaches(self, asked: Period?) -> Bool {
+  wanted = asked else return true
+  @calendar is some(dates)
+    and dates.slots.any(slot => slot.month < wanted.months.end)
+    and dates.slots.any(slot => slot.month >= wanted.months.start)
+}
+
 // A period that's wholly before the budget or after it is probably a typo.
 fn Index.check(self, wanted: Period) {
-  claim succeeds
-    == (@calendar is some(dates)
-      and dates.slots.any(slot => slot.month < wanted.months.end)
-      and dates.slots.any(slot => slot.month >= wanted.months.start))
+  claim succeeds == @reaches(wanted)
 
   dates = @calendar else fail WrongDates.undated
   extent = dates.extent() else fail WrongDates.no_lines
@@ -168,6 +174,11 @@ spec fn Budget.share(self, point: Point, figure: Figure) -> Int {
     :against_amount => if is_against { point.weight } else { 0 }
     :against_lines => Int(is_against)
   }
+}
+
+// A comparison never counts a line on both of its sides, where it would cancel itself.
+pub proof fn no_line_counts_twice(budget: Budget, point: Point) {
+  claim budget.share(point, :lines) + budget.share(point, :against_lines) <= 1
 }
 
 pub spec fn Index.is_of(self, budget: Budget) -> Bool {
