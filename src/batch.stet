@@ -10,7 +10,7 @@ import cores
 import csv
 import parallel
 import ./digits
-import ./index { Budget, Crossing, Index, Scope, Total, Tree, UnknownBranch }
+import ./index { Budget, Crossing, Index, Scope, Totals, Tree, UnknownBranch }
 import ./money { Money }
 import ./outline { Branch, Outline }
 import ./sheet { Sheet, Stretch }
@@ -163,28 +163,29 @@ fn Questions.purpose_branches(self) -> List<Branch> {
 }
 
 // All of a file's questions, and the totals for each purpose.
-pub type Answers { parts: List<Questions>, totals: List<List<Total>>, is_comparison: Bool }
+pub type Answers { parts: List<Questions>, totals: List<Totals>, is_comparison: Bool }
 
 // Whether each question leads to the true total of the crossing that it asks about.
-spec fn Questions.are_answered(self, totals: [List<Total>], budget: Budget) -> Bool {
+spec fn Questions.are_answered(self, totals: [Totals], budget: Budget) -> Bool {
   every question in @asked {
     purpose = @purposes.branches.get(question.purpose) else 0
     department = @departments.branches.get(question.department) else 0
-    is_answer(totals.get(purpose) else [], question.answer, department, purpose, budget)
+    totals.get(purpose) is some(listed)
+      and is_answer(listed, question.answer, department, purpose, budget)
   }
 }
 
 spec fn is_answer(
-  totals: [Total],
+  totals: Totals,
   answer: Int,
   department: Branch,
   purpose: Branch,
   budget: Budget,
 ) -> Bool {
-  0 <= answer < totals.size
+  0 <= answer < totals.size()
     and budget.comes_to(
       Crossing { department: :whole(department), purpose: :whole(purpose) },
-      totals[answer],
+      totals.at(answer),
     )
 }
 
@@ -284,10 +285,10 @@ fn join_answers(shares: [Share], number: Size, edit answers: List<u32>) {
   for share in shares { answers.extend(share.answers[number]) }
 }
 
-fn join_totals(take shares: List<Share>) -> List<List<Total>> {
+fn join_totals(take shares: List<Share>) -> List<Totals> {
   claim result == totals_in(old shares)
 
-  var totals = List<List<Total>>()
+  var totals = List<Totals>()
   for share in take shares { totals.append(take share.totals) }
   totals
 }
@@ -311,7 +312,7 @@ fn share_out(counts: [Size], department_count: Size) -> List<Span> {
 
 // The totals for each of some purposes. For each part, `answers` says which of them answers each
 // question, in sorted order.
-data Share { totals: List<List<Total>> = [], answers: List<List<u32>> }
+data Share { totals: List<Totals> = [], answers: List<List<u32>> }
 
 fn total_all(index: Index, spans: [Span], parts: [Sorted]) -> List<Share> {
   claim every budget: Budget {
@@ -372,7 +373,7 @@ fn total_each(index: Index, purposes: Span, parts: [Sorted]) -> Share {
 
     scopes = distinct.departments.map(department => Scope.whole(department))
     share.totals.push(
-      if scopes.is_empty() { [] } else { index.totals(:whole(Branch(purpose)), scopes) }
+      if scopes.is_empty() { Totals() } else { index.totals(:whole(Branch(purpose)), scopes) }
     )
     spec totals = share.totals[before.totals.size]
     prove share.totals == before.totals + [totals]
@@ -473,7 +474,8 @@ simd fn Answers.rows(
   asked = part.asked[start..].first_items(chunk_size)
 
   // In loops of their own, these waits for memory overlap.
-  totals = asked.map(question => @totals[part.purposes.branches[question.purpose]][question.answer])
+  totals =
+    asked.map(question => @totals[part.purposes.branches[question.purpose]].at(question.answer))
   cells =
     asked.map(question => (departments.span(question.department), purposes.span(question.purpose)))
 

@@ -64,6 +64,24 @@ pub fn Total.all_lines(self) -> Int {
   @lines + @against_lines
 }
 
+// A list of totals. There may be millions, so `against` is empty unless periods are compared.
+pub type Totals { during: List<Tally> = [], against: List<Tally> = [] }
+
+pub fn Totals.new() -> Totals {
+  claim result.size() == 0
+
+  Totals {}
+}
+
+pub spec fn Totals.size(self) -> Int { @during.size }
+
+pub inline fn Totals.at(self, position: Size) -> Total {
+  require position < @during.size
+  claim never panics
+
+  Total.from_tally(@during[position], @against.get(position) else Tally {})
+}
+
 pub data Part { crossing: Crossing, total: Total }
 
 // Only a dated budget has a calendar. Every answer keeps to `periods`.
@@ -289,15 +307,15 @@ pub fn Index.total(self, crossing: Crossing) -> Total {
     if succeeds and @is_of(budget) { budget.comes_to(crossing, result) }
   }
 
-  @totals(crossing.purpose, [crossing.department])[0]
+  @totals(crossing.purpose, [crossing.department]).at(0)
 }
 
 // Totals one purpose in each of several departments.
-pub fn Index.totals(self, purpose: Scope, departments: [Scope]) -> List<Total> {
+pub fn Index.totals(self, purpose: Scope, departments: [Scope]) -> Totals {
   claim every budget: Budget {
     if succeeds and @is_of(budget) {
-      result.size == departments.size and every at, department in departments {
-        budget.comes_to(Crossing { department, purpose }, result[at])
+      result.size() == departments.size and every at, department in departments {
+        budget.comes_to(Crossing { department, purpose }, result.at(at))
       }
     }
   }
@@ -305,12 +323,12 @@ pub fn Index.totals(self, purpose: Scope, departments: [Scope]) -> List<Total> {
   @totals_over(purpose.span(@purposes), departments)
 }
 
-fn Index.totals_over(self, purposes: Span, departments: [Scope]) -> List<Total> {
+fn Index.totals_over(self, purposes: Span, departments: [Scope]) -> Totals {
   claim every budget: Budget {
     if succeeds and @is_of(budget) {
-      result.size == departments.size and every at, department in departments {
+      result.size() == departments.size and every at, department in departments {
         every figure: Figure {
-          result[at].of(figure)
+          result.at(at).of(figure)
             == budget.scan(department.numbers(budget.departments), purposes, figure)
         }
       }
@@ -324,13 +342,12 @@ fn Index.totals_over(self, purposes: Span, departments: [Scope]) -> List<Total> 
     figures_are_scans(budget, span, purposes)
   }
 
-  dates = @calendar else return @lines.tallies(@departments.size(), purposes, spans)
-    .map(found => Total.from_tally(found))
+  dates = @calendar
+    else return Totals { during: @lines.tallies(@departments.size(), purposes, spans) }
 
   during = @tallies_in(dates, @periods.months(), purposes, spans)
-  other = @periods.against else return during.map(found => Total.from_tally(found))
-  against = @tallies_in(dates, other.months, purposes, spans)
-  List.filled_by(spans.size, at => Total.from_tally(during[at], against[at]))
+  other = @periods.against else return Totals { during }
+  Totals { during, against: @tallies_in(dates, other.months, purposes, spans) }
 }
 
 // Adds up some purposes in each span of departments, over these months.
@@ -462,8 +479,9 @@ fn Index.split_departments(self, crossing: Crossing, scopes: [Scope]) -> List<Pa
   var parts = List<Part>()
   totals = @totals(crossing.purpose, scopes)
   for at, scope in scopes {
-    if totals[at].all_lines() > 0 {
-      parts.push(Part { crossing: crossing.narrowed(:department, scope), total: totals[at] })
+    total = totals.at(at)
+    if total.all_lines() > 0 {
+      parts.push(Part { crossing: crossing.narrowed(:department, scope), total })
     }
   }
 
@@ -510,7 +528,7 @@ fn Index.split_purposes(self, crossing: Crossing, scopes: [Scope]) -> List<Part>
       end: group[group.size - 1].span(@purposes).end,
     }
 
-    has_lines = @totals_over(span, [crossing.department])[0].all_lines() > 0
+    has_lines = @totals_over(span, [crossing.department]).at(0).all_lines() > 0
     found = if has_lines { @split_purposes(crossing, group) } else { [] }
     prove every budget: Budget {
       if @is_of(budget) {

@@ -91,7 +91,7 @@ spec fn Sorted.is_answered(
   self,
   purposes: Span,
   answers: [u32],
-  totals: [List<Total>],
+  totals: [Totals],
   budget: Budget,
 ) -> Bool {
   first = @start(purposes.start)
@@ -135,7 +135,7 @@ spec fn answers_in(shares: [Share], number: Int) -> List<u32> {
   shares.flat_map(share => share.answers.get(number) else [])
 }
 
-spec fn totals_in(shares: [Share]) -> List<List<Total>> { shares.flat_map(share => share.totals) }
+spec fn totals_in(shares: [Share]) -> List<Totals> { shares.flat_map(share => share.totals) }
 
 proof fn shares_join(
   shares: [Share],
@@ -171,8 +171,8 @@ proof fn answers_join(
   second: Span,
   answers: [u32],
   more_answers: [u32],
-  totals: [List<Total>],
-  more_totals: [List<Total>],
+  totals: [Totals],
+  more_totals: [Totals],
   budget: Budget,
 ) {
   require first.end == second.start
@@ -191,7 +191,7 @@ proof fn answers_are_found(
   answered: Questions,
   sorted: Sorted,
   answers: [u32],
-  totals: [List<Total>],
+  totals: [Totals],
   budget: Budget,
 ) {
   require answered.asks_the_same(asked),
