@@ -79,7 +79,6 @@ pub data Page { month: Month, positions: Span }
 pub fn Calendar.pages(self, months: Span) -> List<Page> {
   claim @are_pages(result, months)
 
-  proof months_rise(self)
   var pages = List<Page>(), start: Size = @slots.partition_point(slot => slot.month < months.start)
   while start < @slots.size and @slots[start].month < months.end {
     invariant @lead_from(pages, months) and start <= @slots.size
@@ -127,19 +126,11 @@ fn Calendar.skip(self, pages: [Page], edit positions: [Size], departments: Span)
   }
 
   while most > 0 {
+    // On each page, the end is at most this many slots further on.
     invariant every at, page in pages { @is_near(page, positions[at], departments.end, most) }
 
     step = most - most / 2
     for at, page in pages {
-      invariant every done in 0..at {
-        @is_near(pages[done], positions[done], departments.end, most / 2)
-      }
-
-      invariant every later in at..pages.size {
-        @is_near(pages[later], positions[later], departments.end, most)
-      }
-
-      proof step_halves(self, page, positions[at], departments.end, most)
       further = min(positions[at] + step, page.positions.end)
       is_passed = slots[further - 1].department < departments.end
       positions[at] = if is_passed { further } else { positions[at] }

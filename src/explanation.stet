@@ -71,7 +71,7 @@ pub fn explain(parts: [Part], goal: Goal) -> Explanation {
 }
 
 fn sum_of(parts: [Part]) -> Total {
-  claim every figure: Figure { result.of(figure) == sum_in(parts, figure) } by { cases figure }
+  claim every figure: Figure { result.of(figure) == sum_in(parts, figure) }
 
   Total {
     amount: parts.sum(part => part.total.amount),

@@ -367,9 +367,7 @@ fn Index.tallies_in(
   // The spans are asked for together, so that they share one route through the tree.
   pages = dates.pages(months)
   var wanted = List<Span>(), groups = List<Span>()
-  for at, span in departments {
-    invariant are_grouped(dates, wanted, groups, months, departments[..at])
-
+  for span in departments {
     (start, spans) = (wanted.size, dates.spans(pages, span))
     proof calendar.spans_cover(dates, spans, pages, months, span)
     wanted.extend(spans.filter(found => not found.is_empty()))
@@ -377,7 +375,6 @@ fn Index.tallies_in(
   }
 
   tallies = @lines.tallies(dates.slots.size, purposes, wanted)
-  prove are_grouped(dates, wanted, groups, months, departments)
   sums = add_up_each(tallies, groups)
   prove every saved: Saved {
     if @lines.has(saved, dates.slots.size) {
@@ -578,8 +575,6 @@ fn months_with_lines(pages: [Page], tallies: [Tally]) -> List<Monthly> {
 
   var months = List<Monthly>()
   for at, page in pages {
-    invariant months == kept_months(pages, tallies, at)
-
     if tallies[at].count > 0 {
       months.push(Monthly { month: page.month, total: Total.from_tally(tallies[at]) })
     }

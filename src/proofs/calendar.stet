@@ -30,12 +30,6 @@ spec fn Calendar.is_gap(self, low: Int, high: Int) -> Bool {
   low <= high and every slot in @slots { not (low <= slot.month < high) }
 }
 
-proof fn months_rise(calendar: Calendar) {
-  claim every later, slot in calendar.slots {
-    every earlier in 0..later { calendar.slots[earlier].month <= slot.month }
-  }
-}
-
 // Whether these are just the positions of some departments in one month.
 pub spec fn Calendar.is_span(self, positions: Span, month: Int, departments: Span) -> Bool {
   positions.end <= @slots.size and every at, slot in @slots {
@@ -58,31 +52,13 @@ spec fn Calendar.is_near(self, page: Page, position: Int, department: Int, few: 
   }
 }
 
-proof fn departments_rise(calendar: Calendar, page: Page, earlier: Int, later: Int) {
-  require calendar.is_page(page), page.positions.start <= earlier <= later < page.positions.end
-  claim calendar.slots[later].department >= calendar.slots[earlier].department + (later - earlier)
-  decreases later - earlier
-
-  if earlier < later { departments_rise(calendar, page, earlier, later - 1) }
-}
-
 proof fn end_is_near(calendar: Calendar, page: Page, position: Int, departments: Span) {
   require calendar.is_page(page), calendar.is_near(page, position, departments.start, 0)
   claim calendar.is_near(page, position, departments.end, departments.size())
 
   prove every at in position..page.positions.end {
     calendar.slots[at].department >= departments.start + (at - position)
-  } by {
-    departments_rise(calendar, page, position, at)
   }
-}
-
-proof fn step_halves(calendar: Calendar, page: Page, position: Int, department: Int, most: Int) {
-  require calendar.is_page(page), calendar.is_near(page, position, department, most), most > 0
-
-  spec further = min(position + most - most / 2, page.positions.end)
-  spec is_passed = calendar.slots[further - 1].department < department
-  claim calendar.is_near(page, if is_passed { further } else { position }, department, most / 2)
 }
 
 // An `every` over a plain List leaves out those that are too long for code.
@@ -101,25 +77,6 @@ pub spec fn Calendar.are_covered(self, spans: [Span], months: Span, departments:
       }
     }
   }
-}
-
-pub proof fn covering_adds_up(
-  calendar: Calendar,
-  spans: [Span],
-  months: Span,
-  departments: Span,
-  points: [Point],
-  values: Span,
-  measure: Measure,
-) {
-  require calendar.are_covered(spans, months, departments)
-  claim every span in spans { span.end <= calendar.slots.size }
-  claim spans.sum(span => scan(points, span, values, measure))
-    == calendar.scan(points, months.start, months.end, departments, values, measure)
-
-  lines = AnyPoints { points }
-  prove spans.sum(span => scan(lines.points, span, values, measure))
-    == calendar.scan(lines.points, months.start, months.end, departments, values, measure)
 }
 
 pub proof fn spans_cover(
@@ -148,17 +105,6 @@ pub proof fn spans_cover(
   } by {
     points = lines.points
     spans_add_up(calendar, spans, pages, spans.size, months, departments, points, values, measure)
-    month_is_added(
-      calendar,
-      months.start,
-      month_after(pages, pages.size, months),
-      months.end,
-      Span { start: 0, end: 0 },
-      departments,
-      points,
-      values,
-      measure,
-    )
     empty_spans_add_nothing(spans, points, values, measure)
   }
 }
@@ -217,16 +163,5 @@ proof fn spans_add_up(
 
   if few > 0 {
     spans_add_up(calendar, spans, pages, few - 1, months, departments, points, values, measure)
-    month_is_added(
-      calendar,
-      months.start,
-      month_after(pages, few - 1, months),
-      month_after(pages, few, months),
-      spans[few - 1],
-      departments,
-      points,
-      values,
-      measure,
-    )
   }
 }

@@ -17,7 +17,6 @@ proof fn first_level_adds_up(budget: Budget, crossing: Crossing, level: [Row]) {
   require is_level(level, budget, crossing), every row in level { row.depth == 1 }
   claim is_drill_down(level, budget, crossing)
 
-  prove level + [] == level
   prove every figure: Figure {
     explain_all(level, 0, figure, budget.sum(crossing, figure)) and add_up(level, figure)
   } by {

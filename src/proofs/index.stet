@@ -188,10 +188,6 @@ proof fn tallies_add_up(
   require dates.are_covered(spans, months, departments)
   claim tally.sum_of(tallies, measure)
     == dates.scan(points, months.start, months.end, departments, values, measure)
-
-  calendar.covering_adds_up(dates, spans, months, departments, points, values, measure)
-  prove tally.sum_of(tallies, measure)
-    == spans.sum(span => tally.scan(points, span, values, measure))
 }
 
 // Whether each group of the spans covers its departments.
@@ -421,12 +417,7 @@ proof fn months_are_right(
   kept_months_add_up(pages, tallies, pages.size)
   calendar.spans_cover(dates, spans, pages, budget.periods.months(), departments)
   tallies_make_total(budget, dates, crossing, spans, tallies)
-  prove tallies[..pages.size] == tallies
-  prove months.sum(each => each.total.of(:amount)) == budget.sum(crossing, :amount)
-  prove months.sum(each => each.total.of(:lines)) == budget.sum(crossing, :lines)
   prove every figure: Figure {
     months.sum(each => each.total.of(figure)) == budget.sum(crossing, figure)
-  } by {
-    cases figure
   }
 }
