@@ -759,6 +759,8 @@ test "a malformed, backward or repeated period is a bad command line" with scena
     for typed in ["25", "2025-13", "2025-07-14", "2025..2024", "2024 --during 2025"] {
       expect_bad_command_line("{question} --during {typed}")
     }
+
+    expect run_command("{question} --during 25").stderr.contains("--during has to be a year")
   })
 }
 

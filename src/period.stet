@@ -57,7 +57,7 @@ pub Period is Shown {
 }
 
 pub Period is FromText {
-  misfit = "a year, a month, or A..B with A first, such as 2025 or 2024-07..2025-06"
+  misfit = "has to be a year, a month or EARLIER..LATER, such as 2025 or 2024-07..2025-06"
 
   fn read(text: Str) -> Period? {
     (from, to) = text.cut_text("..")
