@@ -51,6 +51,8 @@ None.
   changes. By default, "most" is 80% of those weights, and "few" is five.
 - Drilling down to tens of thousands of branches in one step may be slow, and needs no tuning. Showing
   all of 80,000 departments, against as many purposes, takes 22 s.
+- With dates, a question takes longer for each month of its period that has lines, and with no period
+  that's all of them. A drill-down of a million lines spread over every month of 9,999 years takes 26 s.
 - A drill-down passes over a child that has all of the lines, and goes on to where they divide.
 - A drill-down that's free to choose prefers a tree in which something doesn't cancel, then one that
   divides the total, then fewer branches, then a smaller share left out, and then departments.

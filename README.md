@@ -1,7 +1,8 @@
 # spending
 
 Totals a city's spending for any department and any purpose at once, exactly, and drills down to the
-few branches that explain most of it.
+few branches that explain most of it. With dates, it does that for any period, and explains what
+changed between two.
 
     stet build -o tmp/spending
 
@@ -54,12 +55,56 @@ one. Shares are of the first row.
     Works,Goods/Fuel,-96000.00,1
     /,Capital,6190000.00,4
 
+### Periods
+`build --date COLUMN` reads each line's month from that column, which is found as the others are. A
+date is `2025-07-14` or `2025-07`, in the years 0001 to 9999. Any other cell refuses the budget.
+
+    $ tmp/spending build sample/ledger.csv -o tmp/years --date paid
+    Indexed 13,100.00 in 12 lines, 2023-11 to 2025-07
+
+All four questions take `--during PERIOD`, and answer as if the budget had only that period's lines,
+though any of its branches may still be asked for. A period is a year (`2025`), a month (`2025-07`), or
+`A..B`, from the start of A to the end of B. So a fiscal year is `2024-07..2025-06`. One that's wholly
+before the budget's first month or after its last is refused, as a likely typo.
+
+`split --by month` lists the months in which a crossing has lines.
+
+    $ tmp/spending split tmp/years -d Safety/Fire --by month --during 2024-07..2025-06
+    Amount   Share  Lines  Branch
+    800.00  100.0%      2  department Safety/Fire, purpose /, during 2024-07..2025-06
+    100.00   12.5%      1    month 2024-07
+    700.00   87.5%      1    month 2025-06
+
+### Comparing
+`--against PERIOD` compares `--during` with a period that shares no month with it, earlier or later.
+The change is the amount during, less the amount against.
+
+    $ tmp/spending total tmp/years -d Safety/Fire --during 2024-07..2025-06 --against 2023..2024-06
+    800.00 in 2 lines against 200.00 in 1 line, a change of 600.00
+
+`drill` then looks for the parts that changed most, up or down. In its table and that of `split`, shares
+are of the first row's change, and Lines counts both periods. A split by month can't be compared.
+
+    $ tmp/spending drill tmp/years --during 2025 --against 2024
+      Amount   Against   Change   Share  Lines  Branch
+    6,350.00  5,850.00   500.00  100.0%     11  department /, purpose /, during 2025, against 2024
+    6,200.00  5,300.00   900.00  180.0%      6    purpose Staff
+    1,200.00    300.00   900.00  180.0%      4      department Safety/Fire
+    5,000.00  5,000.00     0.00    0.0%      2      remainder (1 more by department)
+      150.00    550.00  -400.00  -80.0%      5    purpose Goods
+       30.00    400.00  -370.00  -74.0%      2      purpose Goods (own lines)
+      120.00    150.00   -30.00   -6.0%      3      remainder (1 more by purpose)
+
+`totals` adds the columns `against_amount,against_lines,change`.
+
+### Trust and exit codes
 Indexes and lists of crossings are trusted, so take them only from people you trust. An index that's
 forged to match its checksum can give wrong totals, crash or use up memory. `totals` repeats each path
 as it was asked, even one such as `=1+1`, which a spreadsheet would run.
 
-The exit code is 1 for a bad file or an unknown branch, and 2 for a bad command line. It's 101 if
-the output can't be written, and 141 if its pipe was closed. A `build` has saved its index by then.
+The exit code is 1 for a bad file, an unknown branch, a period outside the budget, or a period or
+`--by month` on an index without dates. It's 2 for a bad command line, 101 if the output can't be
+written, and 141 if its pipe was closed. A `build` has saved its index by then.
 
 ## How it works
 Both trees are numbered in preorder, which makes each branch a range (src/outline.stet) and each
@@ -68,6 +113,10 @@ nodes divide the purposes, up to 32 ways and along the outline where they can (s
 A node has one entry for each department that has lines of its own there. Its bit vector says which of
 its parent's entries those are (src/bit_vector.stet), and its running sums are sampled once in 64
 (src/running_sums.stet). A total is usually one walk down a few levels, however many lines it covers.
+
+In a dated index, each department in each month takes the place of a department (src/slots.stet). Those
+that have lines are numbered by month first (src/calendar.stet), so a crossing is a rectangle in each
+month. A total takes a walk for each of its months that has lines, however far apart those are.
 
 Every command checks the whole index first, so most of a single total's time goes to that. It then
 reads just the nodes that it needs (src/index_file.stet, src/store.stet). Indexes from the first release
@@ -86,6 +135,16 @@ purposes, whose index takes 28 MB. `python3 bench/city.py FOLDER tmp/spending` m
 | 100 runs of `total`, `split` and `drill` | 0.27 s | 0.46 s | 4 MB |
 | `totals`, for a million | 0.06 s | 0.15 s | 45 MB |
 
+With `--dated`, it indexes the same ledger's sixty months and two stray dates in 98 MB, and each question
+compares half of those months with the other half. These times are from a machine that takes about three
+times as long over the table above.
+
+| | Four cores | One core | Peak memory |
+|-|-:|-:|-:|
+| `build --date` | 4 s | 7 s | 370 MB |
+| 100 runs of `total`, `split` and `drill` | 2.6 s | 5 s | 15 MB |
+| `totals`, for a million | 2.2 s | 11 s | 165 MB |
+
 ## What's proved, and what isn't
 The proofs are about calls that return, and about a file that stays as it is while it's read. The
 claims are beside the code, and most of their lemmas are in src/proofs/.
@@ -93,15 +152,22 @@ claims are beside the code, and most of their lemmas are in src/proofs/.
 **Proved of an index that `build` wrote,** in the present format, whether it's read whole or in place:
 - A crossing's total is the sum of just the lines whose two paths begin with those of its branches, in
   cents and in lines. That goes for each total that `total`, `totals`, `split` and `drill` work out.
-- A split has a part for the branch's own lines and for each child, unless that has no lines, and its
-  parts add up to the branch, along either tree.
+- With `--during`, that's just those of the lines that are dated in the period. The amount and the lines
+  against are likewise those of `--against`, and no line is in both. What follows holds of all four
+  numbers, and a change is worked out as the one amount less the other.
+- A split by month has each month in which the crossing has lines, oldest first, with the total of just
+  those lines. The months add up to the crossing.
+- A split has a part for the branch's own lines and for each child, unless that has no lines in
+  either period, and its parts add up to the branch, along either tree.
 - A drill-down's top rows, with their remainder, add up to the crossing. The rows just under any row
   add up to that row.
 - Of the parts that a step of a drill-down chooses among, none that's left out is larger than one
-  that's shown. Just enough are shown to reach `--cover` or `--top`, and a remainder row counts any
-  that are left out.
+  that's shown, or in a comparison, has a larger change. Just enough are shown to reach `--cover` or
+  `--top`, and a remainder row counts any that are left out.
 - Every step, at every level, is given the `--cover` and `--top` that were read from the command line.
   No row is along a tree that `--by` rules out, or deeper than `--depth`.
+- Each question's index keeps to the periods that were read from the command line. A period is refused
+  just if the index lists no months, or the period is wholly before or after those that it lists.
 - The branch that's found for a path has that path's names.
 
 **Proved of a build**
@@ -115,8 +181,9 @@ claims are beside the code, and most of their lemmas are in src/proofs/.
 - The quick reader of rows takes only valid CSV of the header's width, and finds the cells that a
   byte-at-a-time reader does. The quick reader of amounts gives what `money.parse` does, and two
   different paths never share a number.
-- Each row that's accepted becomes one line, with its paths and its amount. The index has each of those
-  lines once, at the branches that its paths name, and has no others.
+- Each row that's accepted becomes one line, with its paths, its amount and, with `--date`, the month
+  that's read from its date. The index has each of those lines once, at the branches that its paths name
+  and in its month, and has no others.
 - The sum without signs that a build limits is that of the lines which it keeps, in all of the file's
   parts. So the total of any choice of them fits in 64 bits.
 - `build` saves only after the end of the file was checked, in each part, and only to a path that has
@@ -132,7 +199,9 @@ path is accepted, and that a drill-down has rows wherever there's something to e
 
 **Checked at run time**
 - Whenever an index is built or loaded, each branch's range is its own number and then its children's
-  ranges, with no gap or overlap. A build also checks that its paths come in order.
+  ranges, with no gap or overlap. A build also checks that its paths come in order. A dated
+  index's months and departments are checked to be in order when it's loaded, and a build checks that
+  each line's are among them.
 - Sums and positions are in range. The checksum is for accidents, so a file that's forged to match it
   can give wrong totals or stop the program.
 - A CSV file has the same size and time once it's read, and so has a large index after each read of its
@@ -147,11 +216,15 @@ path is accepted, and that a drill-down has rows wherever there's something to e
   that the byte-at-a-time reader agrees with that library.
 - Cutting a path into names, and what `money.parse` makes of an amount, unless that's a plain one such
   as `-1234.50`, with up to eight digits before the point.
+- Which cells are dates, which month each one is in, and which months a typed period covers.
+- That an index lists no month without lines, which the report of `build` and the refusal of a period
+  rely on.
 - Turning rows into the questions of `totals`, and matching their paths to branches.
 - All printing, including the total that `build` reports. Printed answers are compared with a plain
   scan on generated budgets, and the built program with a table of all crossings on a million lines.
 - Reading the command line, choosing a drill-down's tree when `--by` doesn't, passing over a child that
-  has every line, and going all the way to `--depth`. Whole drill-downs are compared with a plain model.
+  has every line, and going all the way to `--depth`. Whole drill-downs are compared with a plain model,
+  and so are comparisons.
 - That indexes from the first release give the same answers.
 - Telling an index from a file that mustn't be replaced.
 - That a crash, a power cut or a second command during a build leaves the old index or the new one.
