@@ -1,7 +1,10 @@
 # Notes
 
 ## Open questions
-None.
+- Should a table in thousands still add up, where the nearest thousands don't? Two parts of 1,400.00
+  are each nearest to 1, and their total to 3. The ticket asks for the nearest "as a rule", and doesn't
+  lift rules 2, 3, 10 and 11. So they're kept, and those parts are shown as 2 and 1. The price is that
+  one branch can differ by 1 between two tables.
 
 ## Rules that must always hold
 1. A crossing's total is the sum of exactly the lines that are under both of its branches, to the
@@ -22,6 +25,11 @@ None.
 11. In a comparison, every row's change is its amount less its amount against. In each of those
     columns, and in Lines, the rows just under a row add up to it, remainder included.
 12. A comparison's drill-down never leaves out a larger change than one it shows beside it.
+13. No figure in thousands is more than a thousand away from the exact amount that it stands for.
+14. A table in thousands has the same branches as the exact one, in the same order, with the same
+    shares and lines. So rules 4 and 12 go by the exact amounts.
+15. A table in thousands adds up as it's printed, as rules 2, 3, 10 and 11 ask. Each figure is the nearest
+    thousand, with halves away from zero, unless the nearest ones wouldn't add up.
 
 ## Other rules
 - A budget is one CSV file, and its trees are whatever its paths spell out. So a name can't contain a
@@ -57,6 +65,12 @@ None.
 - A drill-down that's free to choose prefers a tree in which something doesn't cancel, then one that
   divides the total, then fewer branches, then a smaller share left out, and then departments.
 - Shares are rounded, so they needn't add up. A total of zero has `-` for its shares.
+- Thousands are settled from the top row down, so a deeper `--depth` never changes the rows above.
+  Among the rows under one row, those closest to whole thousands choose first, and each stays as close
+  as the rest allow. Of two equal amounts there, the earlier never gets the smaller figure, ignoring
+  signs, unless periods are compared.
+- In a comparison in thousands, the first row's Amount and Against are the nearest, and its Change is
+  their difference. If that would be a full thousand off, as for 500.00 against -500.00, Against gives way.
 - `build` replaces only an empty file or one that begins as an index does. Any other has to be
   removed by hand. It looks when it starts and again just before it saves, but takes no lock, so
   what's put there during the save itself is replaced.
