@@ -75,7 +75,7 @@ fn drill_from_disk(file: [u8], piece_size: Size = 100) -> Text {
 
 fn drill_all(index: Index) -> Text {
   plan = Plan { goal: Goal { top: 3, cover: 100 }, depth: 2, tree: none }
-  report.drill_table(index, Crossing.everything(), plan)
+  report.drill_table(index, Crossing.everything(), plan).text()
 }
 
 test "a large file is refused for a flipped bit in any byte, or for any other size" {

@@ -130,16 +130,18 @@ fn run(command: Command) -> Text {
     }
     :split(file, options, periods) => index_file.with_open(file.path(), periods, index => {
       crossing = index.find(options.department, options.purpose)
-      match options.axis {
+      table = match options.axis {
         :department => report.split_table(index, crossing, :department)
         :purpose => report.split_table(index, crossing, :purpose)
         :month => report.month_table(index, crossing)
       }
+
+      table.text()
     })
     :drill(file, options, periods) => index_file.with_open(file.path(), periods, index => {
       goal = Goal { top: options.top, cover: options.cover }
       plan = Plan { goal, depth: options.depth, tree: options.tree }
-      report.drill_table(index, index.find(options.department, options.purpose), plan)
+      report.drill_table(index, index.find(options.department, options.purpose), plan).text()
     })
   }
 }

@@ -26,25 +26,25 @@ fn amount_in_lines(amount: Money, lines: Int) -> Text {
 
 fn money_text(amount: Money) -> Text { amount.text().with_commas() }
 
-pub fn split_table(index: Index, crossing: Crossing, tree: Tree) -> Text {
+pub fn split_table(index: Index, crossing: Crossing, tree: Tree) -> Table {
   var table = Table(index, crossing)
   for part in index.split(crossing, tree) {
     table.add(1, label(index, part.crossing, tree), part.total)
   }
 
-  table.text()
+  table
 }
 
-pub fn month_table(index: Index, crossing: Crossing) -> Text {
+pub fn month_table(index: Index, crossing: Crossing) -> Table {
   var table = Table(index, crossing)
   for part in index.split_by_month(crossing) {
     table.add(1, "month {month_text(part.month)}", part.total)
   }
 
-  table.text()
+  table
 }
 
-pub fn drill_table(index: Index, crossing: Crossing, plan: Plan) -> Text {
+pub fn drill_table(index: Index, crossing: Crossing, plan: Plan) -> Table {
   var table = Table(index, crossing)
   for row in drill.drill(index, crossing, plan) {
     name = match row.subject {
@@ -55,42 +55,54 @@ pub fn drill_table(index: Index, crossing: Crossing, plan: Plan) -> Text {
     table.add(row.depth, name, row.total)
   }
 
-  table.text()
+  table
 }
 
 // A crossing's total, and then its parts, indented and with their shares of its change. Unless
 // periods are compared, that's its amount.
-type Table { whole: Money, is_comparison: Bool, rows: List<List<Text>> }
+pub type Table { is_comparison: Bool, rows: List<Row> }
+
+data Row { depth: Size, name: Text, total: Total }
 
 fn Table.new(index: Index, crossing: Crossing) -> Table {
-  (total, is_comparison) = (index.total(crossing), index.periods.is_comparison())
-  var headings: List<Text> = ["Amount"]
-  if is_comparison { headings.extend(["Against", "Change"]) }
-  headings.extend(["Share", "Lines", "Branch"])
-  var table = Table { whole: total.change(), is_comparison, rows: [headings] }
+  var table = Table { is_comparison: index.periods.is_comparison(), rows: [] }
   var names = Tree.all.map(tree => label(index, crossing, tree))
   if index.periods.during is some(during) { names.push("during {during}") }
   if index.periods.against is some(against) { names.push("against {against}") }
-  table.add(0, names.join(", "), total)
+  table.add(0, names.join(", "), index.total(crossing))
   table
 }
 
-fn Table.add(edit self, depth: Size, name: Str, total: Total) {
-  var cells = List<Text>()
-  cells.push(money_text(total.amount))
-  if @is_comparison {
-    cells.append([money_text(total.against_amount), money_text(total.change())])
-  }
-
-  cells.push(share(total.change(), @whole))
-  cells.push(total.all_lines().with_commas())
-  cells.push("  ".repeat(depth) + name)
-  @rows.push(cells)
+fn Table.add(edit self, depth: Size, take name: Text, total: Total) {
+  @rows.push(Row { depth, name, total })
 }
 
 // All but the last column are numbers.
-fn Table.text(self) -> Text {
-  unicode.format_table(@rows, List.filled(@rows[0].size - 1, :right))
+pub fn Table.text(take self) -> Text {
+  var headings: List<Text> = ["Amount"]
+  if @is_comparison { headings.extend(["Against", "Change"]) }
+  headings.extend(["Share", "Lines", "Branch"])
+  alignments = List.filled(headings.size - 1, unicode.Align.right)
+  unicode.format_table([headings] + @cells(), alignments)
+}
+
+fn Table.cells(take self) -> List<List<Text>> {
+  whole = @rows[0].total.change()
+  var lines = List<List<Text>>()
+  for row in take @rows {
+    var cells = List<Text>()
+    cells.push(money_text(row.total.amount))
+    if @is_comparison {
+      cells.append([money_text(row.total.against_amount), money_text(row.total.change())])
+    }
+
+    cells.push(share(row.total.change(), whole))
+    cells.push(row.total.all_lines().with_commas())
+    cells.push("  ".repeat(row.depth) + row.name)
+    lines.push(cells)
+  }
+
+  lines
 }
 
 fn label(index: Index, crossing: Crossing, tree: Tree) -> Text {
