@@ -45,6 +45,7 @@ data SplitOptions {
   department: Text = "/",  // a path, such as Safety/Police
   purpose: Text = "/",     // a path, such as Staff/Overtime
   axis: Axis,              // what to split it by
+  thousands: Bool,         // show amounts in whole thousands
 }
 
 type Axis = department | purpose | month
@@ -56,6 +57,7 @@ data DrillOptions {
   cover: Percent = 80,     // how much of each total to explain
   top: Count = 5,          // the most branches to show under each total
   depth: Count = 2,        // how many times to drill down
+  thousands: Bool,         // show amounts in whole thousands
 }
 
 Command is cli.Cli
@@ -136,12 +138,13 @@ fn run(command: Command) -> Text {
         :month => report.month_table(index, crossing)
       }
 
-      table.text()
+      table.text(in_thousands: options.thousands)
     })
     :drill(file, options, periods) => index_file.with_open(file.path(), periods, index => {
       goal = Goal { top: options.top, cover: options.cover }
       plan = Plan { goal, depth: options.depth, tree: options.tree }
-      report.drill_table(index, index.find(options.department, options.purpose), plan).text()
+      report.drill_table(index, index.find(options.department, options.purpose), plan)
+        .text(in_thousands: options.thousands)
     })
   }
 }

@@ -1019,3 +1019,119 @@ test "the largest change that a budget can have is exact" with scenarios {
       .all(row => row.cents == Int.max_value())
   })
 }
+
+const briefing = """
+  paid,department,purpose,amount
+  2025-02-14,Safety/Police,Staff,1456525.35
+  2025-06-30,Safety/Fire,Staff,640210.00
+  2025-03-10,Works/Streets,Capital,310900.00
+  2025-03-28,Works/Fleet,Goods/Fuel,-96000.00
+  2025-06-02,Culture,Goods,-120.00
+  2024-03-15,Safety/Police,Staff,1299800.00
+  2024-07-01,Safety/Fire,Staff,700100.00
+  2024-09-09,Works/Streets,Capital,250000.00
+  2024-12-20,Parks,Goods,-2500.00
+
+  """
+
+fn with_briefing(scene: fn()) {
+  scenarios.run(main, autostart: false, files: [("ledger.csv", briefing.bytes)], () => {
+    expect output("build ledger.csv -o city --date paid")
+      == "Indexed 4,558,915.35 in 9 lines, 2024-03 to 2025-06\n"
+    scene()
+  })
+}
+
+test "a split in thousands, and without the option" with scenarios {
+  with_briefing(() => {
+    expect output("split city --by department --during 2025 --thousands") == """
+      Amount   Share  Lines  Branch
+       2,312  100.0%      5  department /, purpose /, during 2025, in thousands
+           0    0.0%      1    department Culture
+       2,097   90.7%      2    department Safety
+         215    9.3%      2    department Works
+
+      """
+    expect output("split city --by department --during 2024 --thousands") == """
+      Amount   Share  Lines  Branch
+       2,247  100.0%      4  department /, purpose /, during 2024, in thousands
+          -3   -0.1%      1    department Parks
+       2,000   89.0%      2    department Safety
+         250   11.1%      1    department Works
+
+      """
+    expect output("split city -d Safety/Fire --by month --thousands") == """
+      Amount   Share  Lines  Branch
+       1,340  100.0%      2  department Safety/Fire, purpose /, in thousands
+         700   52.2%      1    month 2024-07
+         640   47.8%      1    month 2025-06
+
+      """
+    expect output("split city --by department --during 2025") == """
+            Amount   Share  Lines  Branch
+      2,311,515.35  100.0%      5  department /, purpose /, during 2025
+           -120.00    0.0%      1    department Culture
+      2,096,735.35   90.7%      2    department Safety
+        214,900.00    9.3%      2    department Works
+
+      """
+  })
+}
+
+test "a drill-down and a comparison in thousands" with scenarios {
+  with_briefing(() => {
+    expect output("drill city --by department --during 2025 --thousands") == """
+      Amount   Share  Lines  Branch
+       2,312  100.0%      5  department /, purpose /, during 2025, in thousands
+       2,097   90.7%      2    department Safety
+       1,457   63.0%      1      department Safety/Police
+         640   27.7%      1      department Safety/Fire
+         215    9.3%      3    remainder (2 more by department)
+
+      """
+    expect output("drill city -d Safety --during 2025 --against 2024 --thousands") == """
+      Amount  Against  Change   Share  Lines  Branch
+       2,097    2,000      97  100.0%      4  department Safety, purpose /, during 2025, against 2024, in thousands
+       1,457    1,300     157  161.8%      2    department Safety/Police
+       1,457    1,300     157  161.8%      2      purpose Staff
+         640      700     -60  -61.8%      2    department Safety/Fire
+         640      700     -60  -61.8%      2      purpose Staff
+
+      """
+  })
+}
+
+test "only a table can be in thousands" with scenarios {
+  with_briefing(() => {
+    expect_bad_command_line("total city --thousands")
+    expect_bad_command_line("totals city ledger.csv --thousands")
+    expect output("drill city --thousands --thousands") == output("drill city --thousands")
+  })
+}
+
+test "a table in thousands adds up where the nearest ones wouldn't" with scenarios {
+  with_briefing(() => {
+    _ = output("build - -o city", "{header}a,x,1400\nb,x,1400\n")
+    expect output("drill city --top 1 --depth 1 --thousands") == """
+      Amount   Share  Lines  Branch
+           3  100.0%      2  department /, purpose /, in thousands
+           2   50.0%      1    department a
+           1   50.0%      1    remainder (1 more by department)
+
+      """
+  })
+}
+
+test "an index of any age or size can be shown in thousands" with scenarios {
+  with_sample(() => {
+    write_file("first", sample_v1)
+    expect output("drill first --thousands") == output("drill city --thousands")
+    _ = output("build - -o city", header)
+    expect rows_in(output("drill city --thousands")).map(row => row.cents) == [0]
+    budget = "paid,{header}2024-01,a,x,-46116860184273879.04\n2025-01,a,x,46116860184273879.03\n"
+    _ = output("build - -o city --date paid", budget)
+    expect output("split city --by purpose --during 2025 --against 2024 --thousands")
+      .lines()[2]
+      .starts_with("46,116,860,184,274  -46,116,860,184,274  92,233,720,368,548  100.0%")
+  })
+}

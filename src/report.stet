@@ -6,6 +6,7 @@ import ./drill { Plan }
 import ./index { Crossing, Index, Total, Tree }
 import ./money { Money }
 import ./period { month_text }
+import ./thousands { Amounts }
 
 pub fn indexed_line(total: Total, extent: Extent?) -> Text {
   months = if extent is some(known) { ", {known}" } else { "" }
@@ -78,31 +79,52 @@ fn Table.add(edit self, depth: Size, take name: Text, total: Total) {
 }
 
 // All but the last column are numbers.
-pub fn Table.text(take self) -> Text {
+pub fn Table.text(take self, in_thousands: Bool = false) -> Text {
   var headings: List<Text> = ["Amount"]
   if @is_comparison { headings.extend(["Against", "Change"]) }
   headings.extend(["Share", "Lines", "Branch"])
   alignments = List.filled(headings.size - 1, unicode.Align.right)
-  unicode.format_table([headings] + @cells(), alignments)
+  if in_thousands { @rows[0].name.add(", in thousands") }
+  unicode.format_table([headings] + @cells(in_thousands), alignments)
 }
 
-fn Table.cells(take self) -> List<List<Text>> {
+fn Table.cells(take self, in_thousands: Bool) -> List<List<Text>> {
   whole = @rows[0].total.change()
-  var lines = List<List<Text>>()
-  for row in take @rows {
-    var cells = List<Text>()
-    cells.push(money_text(row.total.amount))
-    if @is_comparison {
-      cells.append([money_text(row.total.against_amount), money_text(row.total.change())])
-    }
-
-    cells.push(share(row.total.change(), whole))
-    cells.push(row.total.all_lines().with_commas())
-    cells.push("  ".repeat(row.depth) + row.name)
-    lines.push(cells)
+  var lines = if in_thousands { @rounded_amounts() } else { @exact_amounts() }
+  for at, row in take @rows {
+    lines[at].push(share(row.total.change(), whole))
+    lines[at].push(row.total.all_lines().with_commas())
+    lines[at].push("  ".repeat(row.depth) + row.name)
   }
 
   lines
+}
+
+fn Table.exact_amounts(self) -> List<List<Text>> {
+  @rows.map(row => {
+    amounts = [row.total.amount, row.total.against_amount, row.total.change()]
+    amounts[..@money_columns()].map(amount => money_text(amount))
+  })
+}
+
+fn Table.rounded_amounts(self) -> List<List<Text>> {
+  exact = @rows.map(row => thousands.Row { depth: row.depth, cents: cents_of(row.total) })
+  thousands.round(exact).map(row => {
+    figures = [row.amount, row.against, row.change]
+    figures[..@money_columns()].map(figure => figure.with_commas())
+  })
+}
+
+fn Table.money_columns(self) -> Size {
+  if @is_comparison { 3 } else { 1 }
+}
+
+fn cents_of(total: Total) -> Amounts {
+  Amounts {
+    amount: total.amount.units,
+    against: total.against_amount.units,
+    change: total.change().units,
+  }
 }
 
 fn label(index: Index, crossing: Crossing, tree: Tree) -> Text {
