@@ -988,21 +988,26 @@ test "a comparison agrees with a plain one" (
   })
 }
 
-// Generated budgets often have few lines in either period.
-test "so does that of a bushy budget, whichever period is the earlier" with scenarios {
-  (pair, along) = (each(Pair.all), each(Along.all))
-  drawn = List.filled_by(200, n => DatedLine {
+// Each amount is a small multiple of `step` cents.
+fn bushy_ledger(step: Int) -> List<DatedLine> {
+  List.filled_by(200, n => DatedLine {
     line: BudgetLine {
       department: [n % 3, n / 3 % 3, n / 9 % 3].map(at => Name.all[at]).first_items(1 + n % 4),
       purpose: [n / 27 % 3, n * 7 / 5 % 3].map(at => Name.all[at]),
-      cents: (n * 37 % 11 - 3) * 100,
+      cents: (n * 37 % 11 - 3) * step,
     },
     when: When.all[n % When.all.size],
   })
+}
 
+// Generated budgets often have few lines in either period.
+test "so does that of a bushy budget, whichever period is the earlier" with scenarios {
+  (pair, along) = (each(Pair.all), each(Along.all))
   with_ledger(() => {
-    (lines, asked) =
-      (build_dated(drawn), Asked { cover: 80, top: 2, depth: 3, trees: trees_of(along) })
+    (lines, asked) = (
+      build_dated(bushy_ledger(step: 100)),
+      Asked { cover: 80, top: 2, depth: 3, trees: trees_of(along) },
+    )
     expect_plain_comparison(lines, pair.one, pair.other, asked)
     expect_plain_comparison(lines, pair.other, pair.one, asked)
   })
@@ -1133,5 +1138,98 @@ test "an index of any age or size can be shown in thousands" with scenarios {
     expect output("split city --by purpose --during 2025 --against 2024 --thousands")
       .lines()[2]
       .starts_with("46,116,860,184,274  -46,116,860,184,274  92,233,720,368,548  100.0%")
+  })
+}
+
+// Returns each row's words from Share on, which the option mustn't change.
+fn all_but_money(table: Str, columns: Size) -> List<Text> {
+  table.lines()[1..].map(line => line.words().list()[columns..].join(" "))
+}
+
+// Whether the rows just under each row add up to it, in each of these columns of money, and a
+// change is the difference of the other two.
+fn adds_up(columns: [List<PrintedRow>]) -> Bool {
+  for rows in columns {
+    for at, row in rows {
+      after = rows[at + 1..]
+      end = after.find_where(other => other.depth <= row.depth) else after.size
+      under = after[..end].filter(other => other.depth == row.depth + 1)
+      if under.size > 0 and under.sum(part => part.cents) != row.cents { return false }
+    }
+  }
+
+  [amounts, against, changes] = columns else return true
+  every at in 0..changes.size { amounts[at].cents - against[at].cents == changes[at].cents }
+}
+
+// Compares a command's table in thousands with its exact one.
+fn expect_true_thousands(command: Str) {
+  (exact, rounded) = (output(command), output("{command} --thousands"))
+  count = if command.contains("--against") { 3 } else { 1 }
+  expect rounded.lines()[0].words().list() == exact.lines()[0].words().list()
+  var rest = all_but_money(exact, count)
+  rest[0].add(", in thousands")
+  expect all_but_money(rounded, count) == rest
+
+  cents = List.filled_by(count, column => rows_in(exact, column))
+  figures = List.filled_by(count, column => rows_in(rounded, column))
+  expect adds_up(figures)
+  for column, rows in figures {
+    for at, row in rows {
+      expect row.depth == cents[column][at].depth
+      expect (100_000 * row.cents - cents[column][at].cents).abs() < 100_000
+    }
+  }
+
+  nearest = cents.map(rows => rows.map(row => {
+    PrintedRow { ..row, cents: model.nearest_thousand(row.cents) }
+  }))
+
+  expect figures[0][0].cents == nearest[0][0].cents
+  if adds_up(nearest) {
+    for column, rows in figures {
+      expect rows.map(row => row.cents) == nearest[column].map(row => row.cents)
+    }
+  }
+}
+
+// Generated amounts are often too small to show in thousands. Halves are common among these.
+fn in_hundreds(dated: DatedLine) -> DatedLine {
+  DatedLine { ..dated, line: BudgetLine { ..dated.line, cents: dated.line.cents % 30 * 10_000 } }
+}
+
+fn expect_true_tables(pair: Pair, drill_options: Str) {
+  for periods in ["", "--during {pair.one}", "--during {pair.one} --against {pair.other}"] {
+    expect_true_thousands("split city --by department {periods}")
+    expect_true_thousands("split city --by purpose {periods}")
+    expect_true_thousands("drill city {drill_options} {periods}")
+  }
+
+  expect_true_thousands("split city --by month")
+}
+
+test "a table in thousands is close to the exact one, adds up, and is otherwise the same" (
+  drawn: List<DatedLine>,
+  pair: Pair,
+  top: Few,
+  depth: Few,
+  cover: Percent,
+) with scenarios {
+  with_ledger(() => {
+    _ = build_dated(drawn.map(dated => in_hundreds(dated)))
+    expect_true_tables(pair, "--top {top} --depth {depth} --cover {cover}")
+  })
+}
+
+test "so is that of a bushy budget, whose upper rows don't depend on the depth" with scenarios {
+  pair = each(Pair.all)
+  with_ledger(() => {
+    _ = build_dated(bushy_ledger(step: 13_750))
+    expect_true_tables(pair, "--top 2 --depth 4")
+    drilling = "drill city --during {pair.one} --against {pair.other} --thousands"
+    for column in 0..3 {
+      expect rows_in(output("{drilling} --depth 4"), column).filter(row => row.depth <= 1)
+        == rows_in(output("{drilling} --depth 1"), column)
+    }
   })
 }

@@ -149,3 +149,6 @@ pub fn compared(lines: [DatedLine], during: Str, against: Str, column: Column) -
 fn times(lines: [BudgetLine], factor: Int) -> List<BudgetLine> {
   lines.map(line => BudgetLine { ..line, cents: line.cents * factor })
 }
+
+// Halves go away from zero.
+pub fn nearest_thousand(cents: Int) -> Int { cents.sign() * ((cents.abs() + 50_000) / 100_000) }

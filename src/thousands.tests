@@ -1,3 +1,5 @@
+import ./model { nearest_thousand }
+
 fn row(depth: Size, amount: Int, against: Int = 0) -> Row {
   Row { depth, cents: Amounts { amount, against, change: amount - against } }
 }
@@ -90,8 +92,6 @@ fn is_balanced(figures: [Amounts], sizes: [Size]) -> Bool {
   figures.all(each => each.amount - each.against == each.change)
 }
 
-fn plain_nearest(cents: Int) -> Int { cents.sign() * ((cents.abs() + 50_000) / 100_000) }
-
 test "any table stays close and adds up, with the nearest figures if those do" (
   groups: List<List<Part>>,
 ) {
@@ -110,9 +110,9 @@ test "any table stays close and adds up, with the nearest figures if those do" (
   }
 
   plain = rows.map(exact => Amounts {
-    amount: plain_nearest(exact.cents.amount),
-    against: plain_nearest(exact.cents.against),
-    change: plain_nearest(exact.cents.change),
+    amount: nearest_thousand(exact.cents.amount),
+    against: nearest_thousand(exact.cents.against),
+    change: nearest_thousand(exact.cents.change),
   })
 
   if is_balanced(plain, sizes) { expect figures == plain }
@@ -120,8 +120,8 @@ test "any table stays close and adds up, with the nearest figures if those do" (
 
 test "without a comparison, no more parts give way than have to" (amounts: List<i16>) {
   figures = split(amounts.map(amount => Int(amount)))
-  plain = amounts.map(amount => plain_nearest(100 * Int(amount)))
-  expect figures[0] == plain_nearest(100 * amounts.sum(amount => Int(amount)))
+  plain = amounts.map(amount => nearest_thousand(100 * Int(amount)))
+  expect figures[0] == nearest_thousand(100 * amounts.sum(amount => Int(amount)))
 
   var moved = 0
   for at, figure in plain { moved += (figures[at + 1] - figure).abs() }
