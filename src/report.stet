@@ -89,15 +89,45 @@ pub fn Table.text(take self, in_thousands: Bool = false) -> Text {
 }
 
 fn Table.cells(take self, in_thousands: Bool) -> List<List<Text>> {
-  whole = @rows[0].total.change()
-  var lines = if in_thousands { @rounded_amounts() } else { @exact_amounts() }
-  for at, row in take @rows {
-    lines[at].push(share(row.total.change(), whole))
-    lines[at].push(row.total.all_lines().with_commas())
-    lines[at].push("  ".repeat(row.depth) + row.name)
+  // Whatever the unit, a table has the same rows, and they differ only in their money.
+  claim result.size == (old @rows).size
+  claim every at, row in old @rows {
+    result[at].size == (old self).money_columns() + 3
+      and result[at][result[at].size - 3..] == other_cells(row, (old @rows)[0].total.change())
   }
 
+  claim if in_thousands {
+    every at, row in old @rows { (old self).shows_thousands(result[at], row.total) }
+  }
+
+  whole = @rows[0].total.change()
+  var lines = if in_thousands { @rounded_amounts() } else { @exact_amounts() }
+  for at, row in take @rows { lines[at].append(other_cells(row, whole)) }
   lines
+}
+
+fn other_cells(row: Row, whole: Money) -> List<Text> {
+  [
+    share(row.total.change(), whole),
+    row.total.all_lines().with_commas(),
+    "  ".repeat(row.depth) + row.name,
+  ]
+}
+
+// Whether a row's cells of money are whole numbers, each within a thousand of its exact amount.
+spec fn Table.shows_thousands(self, cells: [Text], total: Total) -> Bool {
+  cells.size >= @money_columns()
+    and stands_for(cells[0], total.amount.units)
+    and if @is_comparison {
+      stands_for(cells[1], total.against_amount.units)
+        and stands_for(cells[2], total.amount.units - total.against_amount.units)
+    }
+}
+
+spec fn stands_for(cell: Text, cents: Int) -> Bool {
+  any figure: Int {
+    cell == decimal_with_commas(figure) and -100_000 <= 100_000 * figure - cents <= 100_000
+  }
 }
 
 fn Table.exact_amounts(self) -> List<List<Text>> {
