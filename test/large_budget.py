@@ -90,6 +90,32 @@ def check_table(printed, expected):
         assert not row["under"] or tuple(map(sum, zip(*row["under"]))) == row["total"], row
 
 
+def check_thousands(*command):
+    """Only the money differs from the exact table's, by less than a thousand, and it still adds up."""
+    exact, rounded = (run(*command, *option) for option in [[], ["--thousands"]])
+    exact[1] += ", in thousands"
+    rows, ancestors = [], []
+    assert len(exact) == len(rounded)
+    for (cents, *rest), (figures, *rounded_rest) in zip(cells_of(exact), cells_of(rounded)):
+        assert rest == rounded_rest
+        assert all(abs(100_000 * figure - amount) < 100_000 for figure, amount in zip(figures, cents)), rest
+        assert len(figures) == 1 or figures[0] - figures[1] == figures[2], rest
+        del ancestors[(len(rest[-1]) - len(rest[-1].lstrip())) // 2 :]
+        if ancestors:
+            ancestors[-1].append(figures)
+        ancestors.append([])
+        rows.append((figures, ancestors[-1]))
+    for figures, under in rows:
+        assert not under or list(map(sum, zip(*under))) == figures
+
+
+def cells_of(printed):
+    column = printed[0].index("Branch")
+    for line in printed[1:]:
+        *amounts, share, count = line[:column].split()
+        yield list(map(number, amounts)), share, count, line[column:]
+
+
 def test_a_city():
     departments, purposes = random_tree("Office", 2000), random_tree("Item", 1500)
     # Each office buys only some things, which also keeps this script's table small.
@@ -161,6 +187,7 @@ def test_five_years():
     for command in ["split index --by department", "split index --by purpose", "drill index --depth 6"]:
         check_table(run(*command.split(), *periods), compared)
         check_table(run(*command.split(), *periods[:2]), lambda d, p: during[d, p])
+        check_thousands(*command.split(), *periods)
     check_months(lines, dates)
 
 
@@ -180,6 +207,7 @@ def test_every_month():
     lines = [(str(n), "x", n) for n in range(len(dates))]
     build(lines, dates)
     check_months(lines, dates)
+    check_thousands("split", "index", "--by", "month")
     assert run("total", "index", "-d", "13", "--during", "0002..9999") == ["0.13 in 1 line"]
 
 
@@ -216,6 +244,7 @@ def test_a_wide_tree():
 
     check_table(run("split", "index", "--by", "purpose"), expected)
     check_table(run("drill", "index"), expected)
+    check_thousands("split", "index", "--by", "purpose")
 
 
 def test_a_deep_tree():
