@@ -305,7 +305,7 @@ fn settle_under(edit figures: List<Amounts>, rows: [Row], above: Size) {
     are_nearest(figures, rows)
   }
 
-  under = just_under(rows, above).sorted_by(at => turn(rows[at].cents, at))
+  under = just_under(rows, above).sorted_by(at => turn(rows[at], at))
   if under.is_empty() { return }
   parts = under.map(at => rows[at].cents)
   if add_up(parts) != rows[above].cents { panic("an exact table adds up") }
@@ -343,10 +343,11 @@ fn just_under(rows: [Row], above: Size) -> List<Size> {
   found
 }
 
-// The last parts to choose are those that give way, so they're the ones nearest to a half. Of two
-// equal parts, the earlier ends up the larger, so that a drill-down still reads largest first.
-fn turn(cents: Amounts, position: Size) -> (i128, Int) {
-  near = cents.rounded(:half_up)
-  would_grow = near.change == to_thousands(cents.change, :down)
-  (error(near, cents), if would_grow { -position } else { position })
+// The last parts to choose are those that give way, so they're the furthest from any rounding. Of
+// two equal parts, the earlier ends up the larger, so that a drill-down still reads largest first.
+fn turn(row: Row, position: Size) -> (i128, Int) {
+  least_error = roundings(row.cents).map(figures => error(figures, row.cents)).min()
+    else panic("every row has one")
+  would_grow = to_thousands(row.cents.change, :half_up) == to_thousands(row.cents.change, :down)
+  (least_error, if would_grow { -position } else { position })
 }

@@ -60,6 +60,12 @@ test "a comparison adds up across and down at once" {
   expect compared([(0, 1400, 600), (1, 1400, 0), (1, 0, 600)]) == [(1, 1, 0), (1, 0, 1), (0, 1, -1)]
 }
 
+// If the second part gave way, its 100 would be shown as 1.
+test "in a comparison, the part that's furthest from any rounding gives way" {
+  expect compared([(0, 550, 1500), (1, 450, 900), (1, 100, 600)])
+    == [(1, 2, -1), (1, 1, 0), (0, 1, -1)]
+}
+
 // In quarters of a thousand, so that halves and whole thousands are common, give or take a cent.
 type Quarters = Int where -8 <= it <= 8
 type Nudge = Int where -1 <= it <= 1
