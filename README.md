@@ -97,6 +97,27 @@ are of the first row's change, and Lines counts both periods. A split by month c
 
 `totals` adds the columns `against_amount,against_lines,change`.
 
+### In thousands
+`split` and `drill` take `--thousands`, with any of their other options. The exact amounts still decide
+the branches, their order and their shares. `total` and `totals` are always exact.
+
+    $ tmp/spending drill tmp/city --thousands
+    Amount   Share  Lines  Branch
+    21,442  100.0%     31  department /, purpose /, in thousands
+    13,725   64.0%     15    purpose Staff
+    12,205   56.9%     10      purpose Staff/Salaries
+     1,520    7.1%      5      remainder (2 more by purpose)
+     6,190   28.9%      4    purpose Capital
+     5,410   25.2%      3      department Works
+       780    3.6%      1      remainder (1 more by department)
+     1,527    7.1%     12    remainder (2 more by purpose)
+
+The table adds up as it's printed: the rows just under a row make that row, and Change is Amount less
+Against. Each figure is the nearest thousand, with halves away from zero, unless the nearest ones
+wouldn't add up. Then some are rounded the other way, so a branch can differ by 1 between two tables.
+Here Staff's 13,725,525.35 is shown as 13,725, since 13,726 would make the parts come to 21,443. The
+first row's Amount is always the nearest.
+
 ### Trust and exit codes
 Indexes and lists of crossings are trusted, so take them only from people you trust. An index that's
 forged to match its checksum can give wrong totals, crash or use up memory. `totals` repeats each path
@@ -117,6 +138,9 @@ its parent's entries those are (src/bit_vector.stet), and its running sums are s
 In a dated index, each department in each month takes the place of a department (src/slots.stet). Those
 that have lines are numbered by month first (src/calendar.stet), so a crossing is a rectangle in each
 month. A total takes a walk for each of its months that has lines, however far apart those are.
+
+A table in thousands is rounded from the top row down (src/thousands.stet). Each of a row's parts in turn
+takes its closest figures that still let the other parts make up the rest, in all three columns at once.
 
 Every command checks the whole index first, so most of a single total's time goes to that. It then
 reads just the nodes that it needs (src/index_file.stet, src/store.stet). Indexes from the first release
@@ -193,6 +217,14 @@ claims are beside the code, and most of their lemmas are in src/proofs/.
 - It's opened only if its checksum matches, whatever its size or release. A change to any one byte
   spoils that match.
 
+**Proved of a table in thousands**
+- No figure in its cells is more than a thousand from the exact amount that it stands for.
+- Its cells have the same rows as the exact table's, in the same order, with the same shares, lines and
+  names. Adding `, in thousands` to the first name, and lining up the columns, are only tested.
+- The rounding gives figures that add up, down each column and across each row, and there always are such
+  figures if the exact rows add up. They're all the nearest thousands if those add up, and the first
+  row's Amount always is. That just these figures are printed, and which ones give way, are only tested.
+
 **Where the proofs stop.** Each is of one stage: reading, indexing, opening or answering. That
 src/main.stet hands each stage's result to the next is only tested. So is that a good budget, index or
 path is accepted, and that a drill-down has rows wherever there's something to explain.
@@ -204,6 +236,7 @@ path is accepted, and that a drill-down has rows wherever there's something to e
   each line's are among them.
 - Sums and positions are in range. The checksum is for accidents, so a file that's forged to match it
   can give wrong totals or stop the program.
+- The exact rows of a table add up, before they're rounded to thousands.
 - A CSV file has the same size and time once it's read, and so has a large index after each read of its
   tree. A change in place that keeps both isn't noticed, and can do what a forged file can.
 
