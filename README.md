@@ -253,7 +253,7 @@ path is accepted, and that a drill-down has rows wherever there's something to e
 - That an index lists no month without lines, which the report of `build` and the refusal of a period
   rely on.
 - Turning rows into the questions of `totals`, and matching their paths to branches.
-- All printing, including the total that `build` reports. Printed answers are compared with a plain
+- All other printing, including the total that `build` reports. Printed answers are compared with a plain
   scan on generated budgets, and the built program with a table of all crossings on a million lines.
 - Reading the command line, choosing a drill-down's tree when `--by` doesn't, passing over a child that
   has every line, and going all the way to `--depth`. Whole drill-downs are compared with a plain model,

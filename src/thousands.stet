@@ -124,6 +124,8 @@ fn closest(cents: Amounts, left: Amounts, least: Amounts, most: Amounts) -> Amou
   }
 
   fitting = roundings(cents).filter(figures => left.minus(figures).is_between(least, most))
+
+  // This proves that the panic below is never reached.
   spec witness = fitting_figures(cents, left, least, most)
   prove fitting.has(witness)
   prove every near: Amounts {
@@ -213,6 +215,7 @@ fn add_up_rounded(parts: [Amounts], way: Round) -> Amounts {
       if way is :floor { sum.of(column) == sum_down(parts[..at], column) }
     }
 
+    // The prover could find this one, but it's the other half of the pair.
     invariant every column: Column {
       if way is :ceiling { sum.of(column) == sum_up(parts[..at], column) }
     }
@@ -270,8 +273,8 @@ pub fn round(rows: [Row]) -> List<Amounts> {
 
   var figures = rows.map(row => roundings(row.cents)[0])
   for above in 0..rows.size {
+    // A row's figures are final before those under it are settled, so no earlier sum is spoiled.
     invariant are_close(figures, rows)
-    invariant if rows.size > 0 { figures[0].amount == nearest(rows[0].cents.amount) }
     invariant every done in 0..above { adds_down(figures, rows, done) }
     invariant every near: List<Amounts> {
       if are_nearest(near, rows) and add_up_as_table(near, rows) { are_nearest(figures, rows) }
@@ -312,15 +315,7 @@ fn settle_under(edit figures: List<Amounts>, rows: [Row], above: Size) {
   shares = share_out(figures[above], parts)
   proof order_is_ignored(under, rows, above)
   proof sum_is_carried(figures, rows, above, under, parts)
-  for place, at in under {
-    invariant are_close(figures, rows)
-    invariant every done in 0..place { figures[under[done]] == shares[done] }
-    invariant every other in 0..rows.size {
-      is_just_under(rows, above, other) or figures[other] == (old figures)[other]
-    }
-
-    figures[at] = shares[place]
-  }
+  for place, at in under { figures[at] = shares[place] }
 
   proof shares_are_placed(figures, rows, above, under, shares)
 }
@@ -332,10 +327,6 @@ fn just_under(rows: [Row], above: Size) -> List<Size> {
 
   var found = List<Size>(), at = above + 1
   while at < rows.size and rows[at].depth > rows[above].depth {
-    invariant above < at <= rows.size
-    invariant every between in above + 1..at { rows[between].depth > rows[above].depth }
-    invariant found == range_list(0, at).filter(other => is_just_under(rows, above, other))
-
     if rows[at].depth == rows[above].depth + 1 { found.push(at) }
     at += 1
   }

@@ -130,8 +130,6 @@ proof fn order_is_ignored(under: [Size], rows: [Row], above: Int) {
   require is_permutation(under, positions_under(rows, above))
   claim every at in under { is_just_under(rows, above, at) }
   claim under.all_distinct(at => at)
-
-  permutation_distinct(under, positions_under(rows, above), at => at)
 }
 
 proof fn sum_is_carried(
