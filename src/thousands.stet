@@ -107,7 +107,7 @@ fn error(figures: Amounts, cents: Amounts) -> i128 {
     + (i128(figures.change) * cents_per_thousand - cents.change).abs()
 }
 
-// Returns a part's closest figures that take between `least` and `most` short of all that's `left`.
+// Returns a part's closest figures that leave between `least` and `most` for the later parts.
 fn closest(cents: Amounts, left: Amounts, least: Amounts, most: Amounts) -> Amounts {
   proved require cents.adds_across(), left.adds_across(), is_reachable(least, most)
   proved require every column: Column {
