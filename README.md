@@ -176,30 +176,30 @@ claims are beside the code, and most of their lemmas are in src/proofs/.
 **Proved of an index that `build` wrote,** in the present format, whether it's read whole or in place:
 - A crossing's total is the sum of just the lines whose two paths begin with those of its branches, in
   cents and in lines. That goes for each total that `total`, `totals`, `split` and `drill` work out.
-- With `--during`, that's just those of the lines that are dated in the period. The amount and the lines
-  against are likewise those of `--against`, and no line is in both. What follows holds of all four
-  numbers, and a change is worked out as the one amount less the other.
+- With `--during` or `--against`, a period's total counts just the lines that are dated in it. No line
+  is in both periods, and a change is the one amount less the other. The sums below hold in each period,
+  in cents and in lines.
 - A split by month has each month in which the crossing has lines, oldest first, with the total of just
   those lines. The months add up to the crossing.
 - A split has a part for the branch's own lines and for each child, unless that has no lines in
   either period, and its parts add up to the branch, along either tree.
 - A drill-down's top rows, with their remainder, add up to the crossing. The rows just under any row
   add up to that row.
-- Of the parts that a step of a drill-down chooses among, none that's left out is larger than one
-  that's shown, or in a comparison, has a larger change. Just enough are shown to reach `--cover` or
-  `--top`, and a remainder row counts any that are left out.
-- Every step, at every level, is given the `--cover` and `--top` that were read from the command line.
-  No row is along a tree that `--by` rules out, or deeper than `--depth`.
-- Each question's index keeps to the periods that were read from the command line. A period is refused
-  just if the index lists no months, or the period is wholly before or after those that it lists.
+- A step of a drill-down never leaves out a part that's larger than one it shows, ignoring signs. In a
+  comparison, that goes by their changes. It shows just enough parts to reach `--cover` or `--top`, and
+  a remainder row counts the rest.
+- Every step uses the `--cover` and `--top` that were given, and no row is deeper than `--depth`. With
+  `--by`, every row is labeled with that tree. That a step's parts really are the branches of that tree,
+  under the row above, is only tested.
+- Every question uses the periods that were given. An index refuses a period just if it has no months,
+  or the period is wholly before its first month or after its last.
 - The branch that's found for a path has that path's names.
 
 **Proved of a build**
-- A budget that's read in order is passed on to be parsed exactly as it is, less any byte-order mark:
-  each byte once, and in whole lines. If it's cut into parts, they leave no gap or overlap up to the
-  file's end, and the same holds of each part's bytes. Neither kind of reading succeeds after one of
-  its reads has failed, though a failure in parts is followed by a try in order. All that goes for the
-  questions of `totals` too.
+- Each byte of a budget goes to the parser once, in order and in whole lines, less any byte-order mark.
+  Where a large file is read in parts, that holds of each part, and the parts leave no gap or overlap up
+  to the file's end. A failed read is never ignored: the build fails, or starts the file again. All that
+  goes for the questions of `totals` too.
 - A header is accepted just if each column that's needed is named once, by its whole name in any case,
   and the column that's found has that name. That also goes for `totals`.
 - The quick reader of rows takes only valid CSV of the header's width, and finds the cells that a
@@ -208,22 +208,22 @@ claims are beside the code, and most of their lemmas are in src/proofs/.
 - Each row that's accepted becomes one line, with its paths, its amount and, with `--date`, the month
   that's read from its date. The index has each of those lines once, at the branches that its paths name
   and in its month, and has no others.
-- The sum without signs that a build limits is that of the lines which it keeps, in all of the file's
-  parts. So the total of any choice of them fits in 64 bits.
-- `build` saves only after the end of the file was checked, in each part, and only to a path that has
-  passed its check since the budget was read and indexed. No other code writes to a file.
+- A budget is accepted only if all its amounts, without their signs, add up to at most 2^63 - 1 cents.
+  So no total of its lines can overflow.
+- `build` saves only after it has read the budget to its end, indexed it, and then checked again that
+  the file at `-o` may be replaced. No other code writes to a file.
 
 **Proved of any index**
 - It's opened only if its checksum matches, whatever its size or release. A change to any one byte
   spoils that match.
 
 **Proved of a table in thousands**
-- No figure in its cells is more than a thousand from the exact amount that it stands for.
-- Its cells have the same rows as the exact table's, in the same order, with the same shares, lines and
-  names. Adding `, in thousands` to the first name, and lining up the columns, are only tested.
-- The rounding gives figures that add up, down each column and across each row, and there always are such
-  figures if the exact rows add up. They're all the nearest thousands if those add up, and the first
-  row's Amount always is. That just these figures are printed, and which ones give way, are only tested.
+- No figure is more than a thousand from the exact amount that it stands for.
+- It has the same rows as the exact table, in the same order, with the same shares, lines and names.
+  The headings, adding `, in thousands` and lining up the columns are only tested.
+- The rounding always finds figures that add up, down each column and across each row. They're all the
+  nearest thousands if those add up, and the first row's Amount is always the nearest. That the table
+  prints these same figures, and which ones are rounded the other way, are only tested.
 
 **Where the proofs stop.** Each is of one stage: reading, indexing, opening or answering. That
 src/main.stet hands each stage's result to the next is only tested. So is that a good budget, index or
