@@ -1110,7 +1110,16 @@ test "only a table can be in thousands" with scenarios {
   with_briefing(() => {
     expect_bad_command_line("total city --thousands")
     expect_bad_command_line("totals city ledger.csv --thousands")
-    expect output("drill city --thousands --thousands") == output("drill city --thousands")
+  })
+}
+
+test "a second --thousands is refused" with scenarios {
+  command = each("drill city", "split city --by month")
+  with_briefing(() => {
+    expect run_command("{command} --thousands --thousands") == CommandResult {
+      exit_code: 2,
+      stderr: "spending: --thousands was given twice (see --help)\n",
+    }
   })
 }
 
