@@ -748,6 +748,35 @@ test "a period needs an index that was built with dates" with scenarios {
   })
 }
 
+// The help lists the options, so one that's added later is tried too.
+test "every option of every command is refused if it's given twice" with scenarios {
+  command = each(
+    "build ledger.csv -o city",
+    "total city",
+    "totals city ledger.csv",
+    "split city --by purpose",
+    "drill city",
+  )
+
+  values = Map.of_pairs([("--by", "purpose"), ("--during", "2025"), ("--against", "2024")])
+  with_ledger(() => {
+    for line in output("{command} --help").lines() {
+      if not line.starts_with("  -") or line.contains("--help") { continue }
+      words = line.trim().cut_text("  ").0.words().list()
+      name = words.first_where(word => word.starts_with("--")) else panic("it has a long name")
+      option = if name == words[words.size - 1] {
+        name
+      } else {
+        "{name} {values.get(name) else "1"}"
+      }
+
+      outcome = run_command("{command} {option} {option}")
+      expect (option, outcome.exit_code, outcome.stdout) == (option, 2, "")
+      expect outcome.stderr.contains("was given twice")
+    }
+  })
+}
+
 fn expect_bad_command_line(arguments: Str) {
   outcome = run_command(arguments)
   expect (outcome.exit_code, outcome.stdout) == (2, "")
