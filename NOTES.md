@@ -50,7 +50,6 @@
 - An amount with an exponent or a decimal comma is refused.
 - Asking for a branch that the budget doesn't have is an error, and not a total of zero.
 - An option that's given twice is refused, so that `-d Fire -d Police` isn't taken for both.
-  Only `--thousands` may be repeated, since it has no value that could be lost.
 - A command that's refused prints no part of its answer.
 - Children are listed in the byte order of their names, after the branch's own lines. Ties in a
   drill-down keep that order.

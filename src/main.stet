@@ -88,6 +88,10 @@ WouldOverwrite is Shown {
 
 fn main() -> u8 {
   command = cli.read<Command>("spending", reject_repeats: true) catch e { return cli.report(e) }
+  if times_given("--thousands") > 1 {
+    return cli.report(cli.invalid("spending", "--thousands was given twice"))
+  }
+
   if command is :split(_, options, periods) and options.axis is :month and periods.is_comparison() {
     return cli.report(cli.invalid("spending", "--by month can't be used with --against"))
   }
@@ -98,6 +102,13 @@ fn main() -> u8 {
 
   Stdout.write(answer)
   0
+}
+
+// `reject_repeats` only covers options that take a value. No value that stands alone may look like
+// a flag, but an operand after `--` may.
+fn times_given(flag: Str) -> Size {
+  words = Env.args()
+  words[..words.find_where(word => word == "--") else words.size].count(word => word == flag)
 }
 
 // Returns what's left to print. Nothing is printed before that until nothing more can be refused,

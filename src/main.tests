@@ -1152,6 +1152,14 @@ test "a second --thousands is refused" with scenarios {
   })
 }
 
+test "a value or a file that's spelled like --thousands isn't a second one" with scenarios {
+  with_briefing(() => {
+    _ = output("build - --out=--thousands", "{header}--thousands,x,1000\n")
+    expect rows_in(output("drill --thousands --department=--thousands -- --thousands"))[0].cents
+      == 1
+  })
+}
+
 test "a table in thousands adds up where the nearest ones wouldn't" with scenarios {
   with_briefing(() => {
     _ = output("build - -o city", "{header}a,x,1400\nb,x,1400\n")
