@@ -185,6 +185,49 @@ test "a refused budget leaves the last index as it was" with scenarios {
   })
 }
 
+const ditto_marks = """
+  department,purpose,amount,memo
+  A,B,1,pipe
+  A,B,2,"
+  A,B,4,"
+  A,B,8,x
+
+  """
+
+const inch_marks = """
+  department,memo,purpose,amount
+  Works,"Big,Goods,1.00
+  Works,x,Goods,2.00
+  Works,pipe 6",Goods,"1,004.00"
+  Works,x,Goods,8.00
+
+  """
+
+test "stray quotes that swallow rows refuse the budget, and keep the last index" with scenarios {
+  (budget, line) = each((ditto_marks, 3), (inch_marks, 2))
+  with_sample(() => {
+    before = read_file_bytes("city")
+    write_file("budget.csv", budget)
+    expect run_command("build budget.csv -o city")
+      == refused("line {line}: a quoted cell seems to hold other rows. Look for a stray quote")
+    expect read_file_bytes("city") == before
+  })
+}
+
+test "other cells of several lines are read, and so is any question" with scenarios {
+  budget = "memo,department,purpose,amount,address\n"
+    + "\"two\nlines\",A,B,1,x\n"
+    + "x,A,B,2,\"Acme\nSuite 1, Floor 2, Main St, Springfield, IL\"\n"
+    + `"x,A,B,4,x",A,B,4,x`
+    + "\n"
+    + `"""",A,B,8,""""`
+    + "\n"
+  with_sample(() => {
+    expect output("build - -o city", budget) == "Indexed 15.00 in 4 lines\n"
+    expect output("totals city -", ditto_marks).lines()[1..] == List.filled(3, "A,B,15.00,4")
+  })
+}
+
 test "a build replaces an empty file, but never a budget" with scenarios {
   with_sample(() => {
     for source in ["budget.csv", "-", "city"] {
