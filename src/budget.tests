@@ -1,3 +1,5 @@
+import csv
+import random
 import ./index { Crossing, Total }
 import ./index_file
 import ./indexer
@@ -66,6 +68,76 @@ test "a line that can't be read exactly is refused, by its number" {
 
 test "a spreadsheet's unlabeled sum isn't counted as more spending" {
   expect refusal("{header}a,x,1\nb,y,2\n,,3") == (4, :blank_name(:department))
+}
+
+// Returns the line that's blamed for a stray quote, if one is.
+fn stray_quote_line(file: Str) -> Int? {
+  _ = quick_ledger(file) catch BadLine(bad) {
+    return if bad.text().contains("stray quote") { bad.number } else { none }
+  }
+
+  none
+}
+
+const wide_header: List<Text> = ["before", "department", "amount", "purpose", "after"]
+
+// Returns four good rows, with a quote before one cell and after another. The header is row 0.
+fn with_stray_quotes(opening: (Int, Int), closing: (Int, Int), ending: Str) -> Text {
+  var table = [wide_header].list() + List.filled(4, ["", "a", "1.00", "x", "memo"])
+  table[opening.0][opening.1].insert(0, "\"")
+  table[closing.0][closing.1].add("\"")
+  table.map(row => row.join(",")).join(ending)
+}
+
+test "no good rows are lost between stray quotes in any two cells" {
+  (opening, closing, ending) = (each(0..5), each(0..5), each("\n", "\r\n"))
+  for first in 1..4 {
+    for last in first + 1..5 {
+      expect stray_quote_line(with_stray_quotes((first, opening), (last, closing), ending))
+        == first + 1
+    }
+  }
+}
+
+test "a cell of the header can hide rows too" {
+  expect stray_quote_line(with_stray_quotes((0, 4), (each(2..5), 4), "\n")) == 1
+}
+
+fn quoted(cell: Str) -> Text { "\"{cell.replace("\"", "\"\"")}\"" }
+
+// The plain way to tell: write the row without one cell's quotes, and see what the library reads.
+fn hides_rows(row: [Text], bare: Int) -> Bool {
+  written = List.filled_by(row.size, at => {
+    if at == bare { row[at].replace("\"", "'") } else { quoted(row[at]) }
+  })
+
+  csv.rows(written.join(","), ',')
+      .count(cells => cells.size == wide_header.size and money.parse(cells[2]) is not none)
+    >= 2
+}
+
+const scraps: List<Text> = ["1", "-2", " (2.50) ", "", "pipe", `"3"`]
+
+// Returns up to four lines, each with up to six scraps between its commas.
+fn random_cell(edit rng: random.Rng) -> Text {
+  List
+    .filled_by(1 + rng.below(4), _ => {
+      List.filled_by(1 + rng.below(6), _ => scraps[rng.below(scraps.size)]).join(",")
+    })
+    .join("\n")
+}
+
+test "a row is blamed for a stray quote just if one of its cells hides rows" (seed: u64) {
+  var rng = random.new(seed)
+  for _ in 0..50 {
+    row = List.filled_by([5, 5, 4, 6][rng.below(4)], _ => {
+      if rng.below(2) == 0 { random_cell(edit rng) } else { "1" }
+    })
+
+    is_refused = any at in 0..row.size { row[at].has('\n') and hides_rows(row, at) }
+    file = "{wide_header.join(",")}\n,a,1,x,\n\n{row.map(cell => quoted(cell)).join(",")}\n"
+    expect (row, stray_quote_line(file)) == (row, if is_refused { 4 } else { none })
+  }
 }
 
 // Returns the index that a ledger makes, or why there's none.
