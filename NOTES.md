@@ -30,6 +30,8 @@
     shares and lines. So rules 4 and 12 go by the exact amounts.
 15. A table in thousands adds up as it's printed, as rules 2, 3, 10 and 11 ask. Each figure is the nearest
     thousand, with halves away from zero, unless the nearest ones wouldn't add up.
+16. A cell that hides rows, by README.md's rule for stray quotes, refuses the budget wherever it lies in
+    the file, and the last index is kept.
 
 ## Other rules
 - A budget is one CSV file, and its trees are whatever its paths spell out. So a name can't contain a
@@ -38,6 +40,9 @@
   and CR LF inside one counts as LF.
 - A blank department or purpose is refused, so that a spreadsheet's unlabeled sum isn't counted as
   more spending. A row whose cells are all blank is skipped.
+- The rule for stray quotes covers the header's cells too, but not the questions of `totals`. It takes one
+  cell at a time, and a CR alone isn't a line break. A row that breaks it is refused for that, whatever
+  else is wrong with its cells.
 - Repeated rows and amounts of zero each count as a line.
 - A CSV file whose size or time changes while it's read is refused, even if it only grew. One that was
   already cut short, or a pipe whose writer died, can't be told from a whole one.

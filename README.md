@@ -15,6 +15,19 @@ line may name any branch, or `/` for the top of a tree. An amount is written as 
 A point is always the decimal point, so `1.500` is 1.50. A budget that marks thousands with points has
 to be converted first, or its amounts may be read a thousand times too small.
 
+Two stray quotes, such as ditto marks, can make one cell of the rows between them. So `build` takes each
+quoted cell that has a line break, in any column, and imagines its two enclosing quotes gone, so that its
+commas and line breaks cut its row into several. If at least two of those have as many cells as the
+header, and an amount in the amount column, the budget is refused, with the line where that row begins.
+
+That rule has limits. A memo that really does quote such rows is refused too, and has to be reworded.
+Stray quotes go unnoticed if they're on one line, or if fewer than two of the rows that they join look
+whole, as when one lacks a cell or an amount, or is the header. So compare the total and the count of
+lines that `build` reports with those that you expect.
+
+Put quotes around an amount that has a comma. Without them, `1,234.50` is two cells. That's usually
+refused, but in a row that's one cell short, it can be read as 1.00.
+
 Index the budget once, and then ask for any crossing. Leave out `-d` or `-p` to take the whole tree.
 
     $ tmp/spending build sample/budget.csv -o tmp/city
@@ -245,6 +258,7 @@ path is accepted, and that a drill-down has rows wherever there's something to e
   each part goes to a core once. A build is also tried with each of its disk's calls failing in turn.
 - That each byte of an index is written once.
 - Which names each command asks for, and taking each row's cells from the columns that were found.
+- Refusing a cell that hides rows. That's compared with taking its quotes off and reading the row again.
 - Skipping blank rows, and passing each line once to either the quick reader or the csv library. Also
   that the byte-at-a-time reader agrees with that library.
 - Cutting a path into names, and what `money.parse` makes of an amount, unless that's a plain one such

@@ -8,7 +8,7 @@ import ./sheet { Sheet, Stretch }
 
 // Takes the name of the column of dates, if the budget is dated.
 pub fn columns(date: Text? = none) -> List<Text> {
-  var names: List<Text> = ["department", "purpose", "amount"]
+  var names: List<Text> = ["department", "purpose", sheet.amount_heading]
   if date is some(name) { names.push(name) }
   names
 }

@@ -6,9 +6,11 @@ import system
 import unicode
 import ./index { Tree, UnknownBranch }
 import ./rows { Cell, Rows, max_stretch, window_size }
+import ./stray_quotes
 
 pub type Problem =
   | malformed(csv.ErrorKind)
+  | stray_quote
   | no_header
   | missing_column(Text)
   | repeated_column(Text)
@@ -24,6 +26,7 @@ pub BadLine is Shown {
   fn text(self) -> Text {
     reason = match @problem {
       :malformed(kind) => "{kind.message()}"
+      :stray_quote => "a quoted cell seems to hold other rows. Look for a stray quote"
       :no_header => "there's no row of column names"
       :missing_column(name) => "no column is named \"{name}\""
       :repeated_column(name) => "more than one column is named \"{name}\""
@@ -38,8 +41,11 @@ pub BadLine is Shown {
   }
 }
 
+// If a column of this name is wanted, its amounts give away rows that stray quotes have swallowed.
+pub const amount_heading = "amount"
+
 // `columns` has the position of each wanted column, and `width` counts all of them.
-pub type Header { columns: List<Int>, width: Size }
+pub type Header { columns: List<Int>, width: Size, amount_column: Size? }
 
 // `quick_lines` counts the lines that were read in stretches, which `reader` never saw.
 pub unique type Sheet {
@@ -144,13 +150,26 @@ pub fn Sheet.add_line(edit self, line: [u8]) -> Bool {
   // A spreadsheet saves an empty row as commas alone.
   if @reader.row.all(cell => cell.is_blank()) { return false }
   header = @header else {
-    @header = @read_header()
+    first = @read_header()
+    @check_quotes(first)
+    @header = first
     return false
   }
+
+  // This comes first, since stray quotes often spoil a row in other ways too.
+  @check_quotes(header)
 
   // An amount such as 1,234.50 that isn't in quotes would otherwise be read as 1.
   if @reader.row.size != header.width { fail @bad_line(:malformed(:wrong_cell_count)) }
   true
+}
+
+// Only the csv library reads a cell that has a line break, so no stretch needs this.
+fn Sheet.check_quotes(self, header: Header) {
+  if header.amount_column is some(column)
+      and stray_quotes.hide_rows(@reader.row, header.width, column) {
+    fail @bad_line(:stray_quote)
+  }
 }
 
 // Returns the current row's cell in the column that's at this position among the wanted ones.
@@ -203,5 +222,6 @@ fn Sheet.read_header(self) -> Header {
     names.find(lower) else fail @bad_line(:missing_column(wanted))
   })
 
-  Header { columns, width: names.size }
+  amount_column: Size? = if @wanted.has(amount_heading) { names.find(amount_heading) } else { none }
+  Header { columns, width: names.size, amount_column }
 }

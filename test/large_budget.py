@@ -229,9 +229,21 @@ def test_trouble_in_a_later_part():
     write("budget.csv", f"{HEADER}{half}{many}{many}{half}")
     assert "line 600003: payments and refunds" in refusal("build", "budget.csv", "-o", "index")
 
-    # Every cut falls in this one cell, whose text would pass for rows.
-    write("budget.csv", f'{HEADER}"{many}{many}",x,2.00\n')
+    # Every cut falls in this one cell, whose lines have the width of rows, but no amounts.
+    text = many.replace("1.00", "text")
+    write("budget.csv", f'{HEADER}"{text}{text}",x,2.00\n')
     assert run("build", "budget.csv", "-o", "index") == ["Indexed 2.00 in 1 line"]
+
+
+def test_stray_quotes_anywhere():
+    """They may be in any part, or in two, and the index that's there is kept."""
+    last_index = read("index")
+    for first, last in [(0, 1), (250_000, 250_002), (599_998, 599_999), (100, 599_000), (290_000, 310_000)]:
+        rows = ["a,x,1.00,memo\n"] * 600_000
+        rows[first] = rows[last] = 'a,x,1.00,"\n'
+        write("budget.csv", "department,purpose,amount,memo\n" + "".join(rows))
+        assert f"line {first + 2}: a quoted cell" in refusal("build", "budget.csv", "-o", "index")
+        assert read("index") == last_index
 
 
 def test_a_wide_tree():
@@ -260,5 +272,6 @@ test_five_years()
 test_every_month()
 test_each_row_counts_once()
 test_trouble_in_a_later_part()
+test_stray_quotes_anywhere()
 test_a_wide_tree()
 test_a_deep_tree()
