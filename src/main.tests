@@ -388,6 +388,46 @@ test "a line break in a name is an LF, however the file ends its lines" with sce
   })
 }
 
+test "names that look the same are one branch" with scenarios {
+  budget = """
+    department,purpose,amount
+    Caf\u{e9},Goods,1
+    Cafe\u{301},Goods,2
+    Caf\u{e9} \u{200b},Go\u{2060}ods,4
+    caf\u{e9},Goods,8
+    \u{feff}Works,Staff,16
+    Works\u{200e}/Fleet,\u{200f}Goods,32
+
+    """
+  with_sample(() => {
+    expect output("build - -o city", budget) == "Indexed 63.00 in 6 lines\n"
+    expect output("total city -d Caf\u{e9}") == "7.00 in 3 lines\n"
+    expect output("split city --by department") == """
+      Amount   Share  Lines  Branch
+       63.00  100.0%      6  department /, purpose /
+        7.00   11.1%      3    department Caf\u{e9}
+       48.00   76.2%      2    department Works
+        8.00   12.7%      1    department caf\u{e9}
+
+      """
+    asked = "department,purpose\nCafe\u{301},Goods\nWorks\u{200b},/\ncaf\u{e9},Goods\n"
+    expect output("totals city -", asked) == """
+      department,purpose,amount,lines
+      Cafe\u{301},Goods,7.00,3
+      Works\u{200b},/,48.00,2
+      caf\u{e9},Goods,8.00,1
+
+      """
+  })
+}
+
+test "a name that's only invisible is blank" with scenarios {
+  with_sample(() => {
+    expect run_command("build - -o city", "{header}Works,Goods,1\n\u{200b},Goods,1\n")
+      == refused("line 3: the department has a blank name. Write / for the top of the tree")
+  })
+}
+
 // `money` is the position of the column to take cents from.
 fn rows_in(table: Str, money: Size = 0) -> List<PrintedRow> {
   column = table.find_bytes("Branch") else panic("a table has a heading")
