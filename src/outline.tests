@@ -31,13 +31,14 @@ test "spaces around a name don't count" {
 }
 
 test "a blank name is refused" {
-  path = each("", " ", "a/", "/a", "a//b", "a/ /b", "//")
+  path = each("", " ", "a/", "/a", "a//b", "a/ /b", "//", "a/\u{200e} \u{feff}", "\u{2060}")
   expect not is_path(path)
   expect from_paths(["a/b"]).0.find(path) is none
 }
 
 test "a text is a path just if it can be taken apart" (symbols: List<u8>) {
-  path = symbols.map(symbol => ["a", "/", " ", "\u{a0}"][symbol % 4]).join("")
+  path =
+    symbols.map(symbol => ["a", "/", " ", "\u{a0}", "\u{200b}", "\u{301}"][symbol % 6]).join("")
   expect is_path(path) == (names_in(path) is not none)
 }
 
