@@ -32,12 +32,12 @@
     thousand, with halves away from zero, unless the nearest ones wouldn't add up.
 16. A cell that hides rows, by README.md's rule for stray quotes, refuses the budget wherever it lies in
     the file, and the last index is kept.
+17. All spellings of one name, by README.md's rule, are one branch with one total.
 
 ## Other rules
 - A budget is one CSV file, and its trees are whatever its paths spell out. So a name can't contain a
   slash: `Fire/EMS` is EMS under Fire.
-- Names are compared exactly, so `Fire` and `fire` are two branches. Spaces around a name don't count,
-  and CR LF inside one counts as LF.
+- CR LF inside a name counts as LF. The names of columns have no rule for invisible characters or accents.
 - A blank department or purpose is refused, so that a spreadsheet's unlabeled sum isn't counted as
   more spending. A row whose cells are all blank is skipped.
 - The rule for stray quotes covers the header's cells too, but not the questions of `totals`. It takes one

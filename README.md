@@ -12,6 +12,15 @@ and any case. Other columns are ignored. The first two are paths, such as `Safet
 line may name any branch, or `/` for the top of a tree. An amount is written as `1234.5`, `-1,234.50`,
 `$1,234.50` or `(1,234.50)`. Without their signs, the amounts may add up to 2^63 - 1 cents.
 
+Spellings of a name that look the same are one branch. The invisible characters U+200B, U+200E, U+200F,
+U+2060 and U+FEFF are dropped wherever they are in a path, and then each name loses the spaces around it
+and takes its composed form (Unicode NFC). That's the name that's compared, ordered and shown, and if
+nothing is left, it's blank. This goes for a budget, `-d`, `-p` and the questions of `totals`. Case and
+every other difference still count, so `Café`, `café` and `Cafe` are three branches.
+
+An index from before that rule keeps its names as they were spelled. Build it again, or such names stay
+apart, and one that isn't already in that form can't be asked for.
+
 A point is always the decimal point, so `1.500` is 1.50. A budget that marks thousands with points has
 to be converted first, or its amounts may be read a thousand times too small.
 
@@ -261,7 +270,8 @@ path is accepted, and that a drill-down has rows wherever there's something to e
 - Refusing a cell that hides rows. That's compared with taking its quotes off and reading the row again.
 - Skipping blank rows, and passing each line once to either the quick reader or the csv library. Also
   that the byte-at-a-time reader agrees with that library.
-- Cutting a path into names, and what `money.parse` makes of an amount, unless that's a plain one such
+- Cutting a path into names, and giving each its one spelling. The proofs take a path's names from that.
+- What `money.parse` makes of an amount, unless that's a plain one such
   as `-1234.50`, with up to eight digits before the point.
 - Which cells are dates, which month each one is in, and which months a typed period covers.
 - That an index lists no month without lines, which the report of `build` and the refusal of a period

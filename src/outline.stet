@@ -3,6 +3,7 @@
 
 part proofs/outline
 
+import parallel
 import unicode
 import ./tally { Span, tile }
 
@@ -104,7 +105,7 @@ spec fn Outline.name_of(self, branch: Int) -> List<u8> {
   if start <= end <= @bytes.size { @bytes[start..end] } else { [] }
 }
 
-spec fn as_route(names: [Str]) -> List<List<u8>> { names.map(name => name.bytes) }
+spec fn as_route(names: [Text]) -> List<List<u8>> { names.map(name => name.bytes) }
 
 // Whether a path names this branch.
 pub spec fn Outline.is_named(self, branch: Int, path: [u8]) -> Bool {
@@ -311,20 +312,42 @@ pub fn Outline.path(self, branch: Branch) -> Text {
   names.reversed().join("/")
 }
 
+// These come along when a name is pasted, and don't count anywhere in a path.
+fn is_invisible(char: Char) -> Bool {
+  char is '\u{200b}' | '\u{200e}' | '\u{200f}' | '\u{2060}' | '\u{feff}'
+}
+
+fn trimmed(text: Str) -> Str {
+  unicode.trim_where(text, char => char.is_space() or is_invisible(char))
+}
+
 pub fn is_path(path: Str) -> Bool {
-  unicode.trim(path) == root_path or path.split('/').all(name => not unicode.trim(name).is_empty())
+  trimmed(path) == root_path or path.split('/').all(name => not trimmed(name).is_empty())
 }
 
 // Returns a path's names from the top down, or none if one of them is blank.
-fn names_in(path: Str) -> List<Str>? {
+fn names_in(path: Str) -> List<Text>? {
   claim if result is some(names) {
     every name in names { name.size > 0 }
   }
 
-  if unicode.trim(path) == root_path { return [] }
-  var names = List<Str>()
-  for name in path.split('/') { names.push(unicode.trim(name)) }
+  if trimmed(path) == root_path { return [] }
+  var names = List<Text>()
+  for written in path.split('/') { names.push(name_from(trimmed(written))) }
   if names.has("") { none } else { names }
+}
+
+// Returns the one spelling of a name that's compared, ordered and shown. An invisible character
+// would keep an accent from its letter, so those go first.
+fn name_from(written: Str) -> Text {
+  if written.bytes.is_ascii() { return written }
+  var visible = ""
+  visible.reserve(written.size)
+  for char in written.chars {
+    if not is_invisible(char) { visible.push_char(char) }
+  }
+
+  unicode.nfc(visible)
 }
 
 // Returns the outline that the paths spell out, and the branch that each of them names.
@@ -334,7 +357,7 @@ pub fn from_paths(paths: [Text]) -> (Outline, List<Branch>) {
     and every at, path in paths { result.0.is_named(result.1[at], path.bytes) }
 
   // Sorting the paths, name by name, puts their branches in preorder.
-  routes = paths.map(path => names_in(path) else panic("a path has no blank names"))
+  routes = parallel.map(paths, path => names_in(path) else panic("a path has no blank names"))
   var sorted = List.filled_by(paths.size, at => (sort_key(routes[at]), at))
   sorted.sort_by(((key, _)) => key[..])
 
@@ -361,7 +384,7 @@ type Draft {
 }
 
 // Adds the branches that a path needs, and returns the one that it names.
-fn Draft.add(edit self, names: [Str]) -> Branch {
+fn Draft.add(edit self, names: [Text]) -> Branch {
   from names
   proved require @is_tree()
   claim @is_tree()
@@ -416,7 +439,7 @@ fn Draft.add_child(edit self, depth: Size, name: Str) {
 
 // Keys are in the same order as lists of names, and are quicker to compare. Each name ends in a
 // zero, and its own bytes go up by one, which can't overflow in UTF-8.
-fn sort_key(names: [Str]) -> List<u8> {
+fn sort_key(names: [Text]) -> List<u8> {
   var key = List<u8>()
   key.reserve(names.sum(name => name.size + 1))
   for name in names {

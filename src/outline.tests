@@ -63,8 +63,7 @@ expect Outline.from_bytes([]) is none
 
 test "keys sort as their names do" (a: List<Text>, b: List<Text>) {
   for (first, second) in [(a, b), (a + ["a", "b"], a + ["a\u{0}"]), (a + ["a b"], a + ["a"] + b)] {
-    expect (sort_key(first.map(name => name[..])) < sort_key(second.map(name => name[..])))
-      == (first < second)
+    expect (sort_key(first) < sort_key(second)) == (first < second)
   }
 }
 
