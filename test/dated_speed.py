@@ -45,4 +45,17 @@ def test_twenty_years():
     check("drill --depth 3", [])
 
 
+def test_every_shape():
+    """Two centuries make it plain if time goes by branches times months, along either tree.
+
+    Half of the lines are under A, so that no month is all in the crossing or all out of it.
+    """
+    periods = ["--during 1830-07..2020", "--during 1926..2025 --against 1826..1925"]
+    for departments, purposes in [(20, 40_000), (40_000, 20), (40_000, 40_000), (1000, 1000), (3, 300)]:
+        build(200_000, 200, lambda: f"{'AB'[k(2)]}/{k(departments)},{'AB'[k(2)]}/{k(purposes)}")
+        for question in ["split -d A -p A --by department", "split -d A -p A --by purpose", "drill --depth 3"]:
+            check(question, periods)
+
+
+test_every_shape()
 test_twenty_years()
