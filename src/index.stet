@@ -350,6 +350,10 @@ fn Index.totals_over(self, purposes: Span, departments: [Scope]) -> Totals {
   Totals { during, against: @tallies_in(dates, other.months, purposes, spans) }
 }
 
+// Each department is looked up in each month, so for more than this many, it may be quicker to go
+// through their slots.
+const few_departments = 32
+
 // Adds up some purposes in each span of departments, over these months.
 fn Index.tallies_in(
   self,
@@ -364,8 +368,17 @@ fn Index.tallies_in(
     }
   }
 
-  // The spans are asked for together, so that they share one route through the tree.
+  // Many departments, such as jobs that come and go, may have lines in few of the months.
   pages = dates.pages(months)
+  if departments.size > few_departments {
+    all = tally.span_around(departments)
+    spans = dates.spans(pages, all)
+    if all.size() + spans.sum(span => span.size()) < departments.size * pages.size {
+      return @tallies_by_slot(dates, spans, all, purposes, departments)
+    }
+  }
+
+  // The spans are asked for together, so that they share one route through the tree.
   var wanted = List<Span>(), groups = List<Span>()
   for span in departments {
     (start, spans) = (wanted.size, dates.spans(pages, span))
@@ -385,6 +398,35 @@ fn Index.tallies_in(
   }
 
   sums
+}
+
+// Most slots may have none of the purposes, so they're first tried this many at a time.
+const slots_per_block = 16
+
+// Does the same by going through `spans`, which have the slots of `all` departments in those
+// months.
+fn Index.tallies_by_slot(
+  self,
+  dates: Calendar,
+  spans: [Span],
+  all: Span,
+  purposes: Span,
+  departments: [Span],
+) -> List<Tally> {
+  blocks = tally.cut(spans, slots_per_block)
+  singles = tally.cut(with_points(blocks, @lines.tallies(dates.slots.size, purposes, blocks)), 1)
+  tallies = @lines.tallies(dates.slots.size, purposes, singles)
+  keys = singles.map(single => dates.slots[single.start].department)
+  tally.add_up_by_key(tallies, keys, all, departments)
+}
+
+fn with_points(spans: [Span], tallies: [Tally]) -> List<Span> {
+  var kept = List<Span>()
+  for at, span in spans {
+    if tallies[at].count > 0 { kept.push(span) }
+  }
+
+  kept
 }
 
 fn add_up_each(tallies: [Tally], groups: [Span]) -> List<Tally> {

@@ -1,3 +1,4 @@
+import random
 import ./index_file
 import ./indexer
 import ./ledger { Ledger }
@@ -100,3 +101,78 @@ test "a comparison of very many purposes keeps those with lines in either period
   expect index.split(Crossing.everything(), :purpose).map(part => part.total.change().units)
     == [-5, 700]
 }
+
+// Two trees of wide branches, with lines at every level. Most branches have lines in few months.
+fn scattered_lines(seed: u64) -> List<(Text, Text, Int, Month)> {
+  var rng = random.new(seed)
+  widths = [1 + rng.below(100), 1 + rng.below(100)]
+  List.filled_by(rng.below(400), _ => {
+    paths = widths.map(width => {
+      names = [rng.below(2), rng.below(width), rng.below(3)].map(name => name.text())
+      if rng.below(20) == 0 { "/" } else { names[..[1, 2, 2, 2, 3][rng.below(5)]].join("/") }
+    })
+
+    (paths[0], paths[1], rng.below(2001) - 1000, Month(12 * 2020 + rng.below(72)))
+  })
+}
+
+fn is_within(path: Str, scope: Scope, within: Outline) -> Bool {
+  match scope {
+    :own_lines(branch) => path == within.path(branch)
+    :whole(branch) => branch == outline.root or "{path}/".starts_with("{within.path(branch)}/")
+  }
+}
+
+test "a dated split of wide trees has just the parts that a scan finds" (seed: u64, tree: Tree) {
+  lines = scattered_lines(seed) + [("0", "0", 1, Month(12 * 2020)), ("1", "1", 1, Month(12 * 2026))]
+  var ledger = Ledger(is_dated: true)
+  for (department, purpose, cents, month) in lines {
+    ledger.add(department, purpose, Money.units(cents), month)
+  }
+
+  var index = index_file.decode(indexer.build([ledger]).pieces.flatten())
+  for periods in [
+    Periods {},
+    Periods { during: Period.read("2021-03") },
+    Periods { during: Period.read("2020-02..2022"), against: Period.read("2023-06..2025") },
+  ] {
+    index.keep_to(periods)
+    for (department, purpose) in [("/", "/"), ("0", "/"), ("/", "1"), ("1", "0")] {
+      crossing = index.find(department, purpose)
+      parts = crossing.scope(tree).parts(index.outline(tree)).map(scope => {
+        part = crossing.narrowed(tree, scope)
+        Part { crossing: part, total: scanned_total(lines, index, part) }
+      })
+
+      expect index.split(crossing, tree) == parts.filter(part => part.total.all_lines() > 0)
+    }
+
+    // The departments of `totals` come in any order, and one may be under another.
+    scopes = all_scopes(index.departments).reversed().map(((scope, _)) => scope)
+    purpose = index.find("/", "0").purpose
+    totals = index.totals(purpose, scopes)
+    for at, department in scopes {
+      expect totals.at(at) == index.total(Crossing { department, purpose })
+    }
+  }
+}
+
+fn scanned_total(lines: [(Text, Text, Int, Month)], index: Index, crossing: Crossing) -> Total {
+  var during = Tally {}, against = Tally {}
+  for (department, purpose, cents, month) in lines {
+    if not is_within(department, crossing.department, index.departments)
+        or not is_within(purpose, crossing.purpose, index.purposes) {
+      continue
+    }
+
+    line = Tally { count: 1, weight: cents }
+    if is_in(month, index.periods.months()) { during = during.plus(line) }
+    if index.periods.against is some(other) and is_in(month, other.months) {
+      against = against.plus(line)
+    }
+  }
+
+  Total.from_tally(during, against)
+}
+
+fn is_in(month: Month, months: Span) -> Bool { months.start <= month < months.end }

@@ -45,6 +45,49 @@ pub fn add_up(tallies: [Tally]) -> Tally {
   sum
 }
 
+// Returns the least span that has all of these.
+pub fn span_around(spans: [Span]) -> Span {
+  require spans.size > 0
+
+  var all = spans[0]
+  for span in spans {
+    all = Span { start: min(all.start, span.start), end: max(all.end, span.end) }
+  }
+
+  all
+}
+
+// Cuts some spans into pieces of at most this size.
+pub fn cut(spans: [Span], size: Size) -> List<Span> {
+  require size > 0
+
+  var pieces = List<Span>()
+  for span in spans {
+    var start = span.start
+    while start < span.end {
+      piece = Span { start, end: min(start + size, span.end) }
+      pieces.push(piece)
+      start = piece.end
+    }
+  }
+
+  pieces
+}
+
+// For each span, adds up the tallies whose keys are in it. `all` has every key and span.
+pub fn add_up_by_key(tallies: [Tally], keys: [u32], all: Span, spans: [Span]) -> List<Tally> {
+  require keys.size == tallies.size
+
+  var before = List.filled(all.size() + 1, Tally {})
+  for at, key in keys {
+    next = Int(key) + 1 - all.start
+    before[next] = before[next].plus(tallies[at])
+  }
+
+  for at in 1..before.size { before[at] = before[at].plus(before[at - 1]) }
+  spans.map(span => before[span.end - all.start].minus(before[span.start - all.start]))
+}
+
 // What claims take a line to be: its position, its purpose's number, and its cents.
 pub spec data Point { position: Int, value: Int, weight: Int }
 
