@@ -437,14 +437,15 @@ fn add_up_each(tallies: [Tally], groups: [Span]) -> List<Tally> {
   sums
 }
 
-// Returns a copy that's all in memory, if that's quicker for this many calls of `totals`.
-pub fn Index.loaded_for(self, call_count: Size) -> Index? {
+// Returns a copy that's all in memory, if that's quicker for this many calls of `totals`. With it,
+// each call may be spared a walk in some months.
+pub fn Index.loaded_for(self, call_count: Size, spared_months: Size = 0) -> Index? {
   claim if succeeds and result is some(loaded) { loaded.lines is :in_memory(_, _) }
   claim every budget: Budget {
     if succeeds and @is_of(budget) and result is some(loaded) { loaded.is_of(budget) }
   }
 
-  lines = try @lines.loaded_for(position_count(@departments, @calendar), call_count)
+  lines = try @lines.loaded_for(position_count(@departments, @calendar), call_count, spared_months)
   Index {
     departments: @departments,
     purposes: @purposes,
@@ -472,8 +473,9 @@ pub fn Index.split(self, crossing: Crossing, tree: Tree) -> List<Part> {
   scopes = crossing.scope(tree).parts(@outline(tree))
   var parts = List<Part>()
   match tree {
-    :department => parts = @split_departments(crossing, scopes)
-    :purpose => if @loaded_for(scopes.size) is some(loaded) {
+    :department =>
+      parts = parts_with_lines(crossing, tree, scopes, @totals(crossing.purpose, scopes))
+    :purpose => if @loaded_for(scopes.size, @month_count()) is some(loaded) {
       parts = loaded.split_purposes(crossing, scopes)
     } else {
       parts = @split_purposes(crossing, scopes)
@@ -510,21 +512,44 @@ spec fn Budget.with_lines(self, crossing: Crossing, tree: Tree, scopes: [Scope])
   if @sum(part, :lines) + @sum(part, :against_lines) > 0 { earlier + [part] } else { earlier }
 }
 
-fn Index.split_departments(self, crossing: Crossing, scopes: [Scope]) -> List<Part> {
-  claim every budget: Budget {
-    if succeeds and @is_of(budget) { budget.has_parts(crossing, :department, scopes, result) }
-  }
-
+// Takes a total for each scope.
+fn parts_with_lines(crossing: Crossing, tree: Tree, scopes: [Scope], totals: Totals) -> List<Part> {
   var parts = List<Part>()
-  totals = @totals(crossing.purpose, scopes)
   for at, scope in scopes {
     total = totals.at(at)
     if total.all_lines() > 0 {
-      parts.push(Part { crossing: crossing.narrowed(:department, scope), total })
+      parts.push(Part { crossing: crossing.narrowed(tree, scope), total })
     }
   }
 
   parts
+}
+
+// How many months of the periods have lines.
+fn Index.month_count(self) -> Size {
+  dates = @calendar else return 0
+  against = @periods.against?.months else Span { start: 0, end: 0 }
+  dates.pages(@periods.months()).size + dates.pages(against).size
+}
+
+// Totals one department in each of these neighboring purposes, in one descent for each period.
+fn Index.totals_by_purpose(self, dates: Calendar, department: Scope, scopes: [Scope]) -> Totals {
+  (departments, purposes) =
+    (department.span(@departments), scopes.map(scope => scope.span(@purposes)))
+  during = @tallies_by_purpose(dates, @periods.months(), departments, purposes)
+  other = @periods.against else return Totals { during }
+  Totals { during, against: @tallies_by_purpose(dates, other.months, departments, purposes) }
+}
+
+fn Index.tallies_by_purpose(
+  self,
+  dates: Calendar,
+  months: Span,
+  departments: Span,
+  purposes: [Span],
+) -> List<Tally> {
+  spans = dates.spans(dates.pages(months), departments)
+  @lines.tallies_by_value(dates.slots.size, purposes, spans)
 }
 
 // Each purpose takes its own route through the tree, so more than this many are first tried in
@@ -536,6 +561,12 @@ fn Index.split_purposes(self, crossing: Crossing, scopes: [Scope]) -> List<Part>
   proved require are_neighbors(scopes, @purposes)
   claim every budget: Budget {
     if succeeds and @is_of(budget) { budget.has_parts(crossing, :purpose, scopes, result) }
+  }
+
+  // With dates, a route would be walked in every month, though a purpose may have lines in few.
+  if @calendar is some(dates) and @lines is :in_memory(_, _) {
+    totals = @totals_by_purpose(dates, crossing.department, scopes)
+    return parts_with_lines(crossing, :purpose, scopes, totals)
   }
 
   var parts = List<Part>()

@@ -15,6 +15,9 @@ pub type Store =
 // A short read takes about as long as a long one does for this many bytes.
 const bytes_per_read = 2 << 10
 
+// And a span's walk along a route, for this many.
+const bytes_per_walk = 1 << 8
+
 // Some points, the bytes of their tree, and all that's in the file which has those.
 pub spec data Saved { points: List<Point>, tree: List<u8>, file: List<u8> }
 
@@ -89,6 +92,17 @@ pub fn Store.tallies(self, position_count: Size, values: Span, wanted: [Span]) -
   }
 }
 
+// For each range of values, adds up its points in all of these spans of positions.
+pub fn Store.tallies_by_value(
+  self,
+  position_count: Size,
+  values: [Span],
+  wanted: [Span],
+) -> List<Tally> {
+  :in_memory(file, start) = self else panic("the tree has been loaded")
+  wavelet_tree.tallies_by_value(file, start, position_count, wanted, values)
+}
+
 fn OnDisk.tallies(
   self,
   start: Size,
@@ -114,8 +128,13 @@ fn OnDisk.tallies(
 }
 
 // Returns a copy in memory, if this many calls of `tallies` would read more than all of the tree.
-// Each reads at least the root's bit vector.
-pub fn Store.loaded_for(self, position_count: Size, call_count: Size) -> Store? {
+// Each reads at least the root's bit vector, and walks `spared_spans` that a copy would spare it.
+pub fn Store.loaded_for(
+  self,
+  position_count: Size,
+  call_count: Size,
+  spared_spans: Size,
+) -> Store? {
   claim if succeeds and result is some(loaded) { loaded is :in_memory(_, _) }
   claim if succeeds {
     after read_span returned _ { fail_if_changed returned _ }
@@ -128,7 +147,8 @@ pub fn Store.loaded_for(self, position_count: Size, call_count: Size) -> Store? 
   }
 
   :on_disk(file, tree, checked) = self else return none
-  if call_count < tree.size() / (position_count / 8 + bytes_per_read) { return none }
+  bytes_per_call = position_count / 8 + bytes_per_read + spared_spans * bytes_per_walk
+  if call_count < tree.size() / bytes_per_call { return none }
   bytes = read_span(file, tree)
   fail_if_changed(file, checked)
   :in_memory(bytes, 0)

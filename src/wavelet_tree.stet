@@ -15,7 +15,8 @@
 //
 // The tree starts with the root's family, and ends with padding.
 
-part wavelet_tree_builder, proofs/wavelet_tree_layout, proofs/wavelet_tree_merger
+part wavelet_tree_builder, wavelet_tree_descent
+part proofs/wavelet_tree_layout, proofs/wavelet_tree_merger
 part proofs/wavelet_tree_nodes, proofs/wavelet_tree_route, proofs/wavelet_tree_walk
 
 import io

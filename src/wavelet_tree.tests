@@ -105,6 +105,25 @@ test "random rectangles of a tree with many blocks and levels agree with a scan"
   }
 }
 
+test "a descent agrees with a scan, for any spans and any ranges of values" (seed: u64) {
+  var rng = random.new(seed)
+  (position_count, limit) = ([1, 20, 600][rng.below(3)], [1, 2, 33, 2000][rng.below(4)])
+  depth_limit = [1, 4, 1 << 32][rng.below(3)]
+  points = List.filled_by(rng.below(300), _ => Mark {
+    position: u32(rng.below(position_count)),
+    value: u32(rng.below(limit)),
+    weight: rng.below(2001) - 1000,
+  })
+
+  tree = tree_of(points, position_count, value => Int(value) % depth_limit)
+  wanted = List.filled_by(rng.below(6), _ => random_span(edit rng, position_count))
+  bounds = List.filled_by(2 + rng.below(60), _ => rng.below(limit + 1)).sorted()
+  ranges = List.filled_by(bounds.size - 1, at => Span { start: bounds[at], end: bounds[at + 1] })
+  expect tallies_by_value(tree, 0, position_count, wanted, ranges) == ranges.map(values => {
+    add_up(wanted.map(positions => plain_tally(points, positions, values)))
+  })
+}
+
 test "weights whose sizes add up to the largest Int don't overflow" {
   half = Int.max_value() / 2
   weights = [half * each(1, -1), each(1, -1), half * each(1, -1)]
