@@ -374,7 +374,8 @@ fn Index.tallies_in(
     all = tally.span_around(departments)
     spans = dates.spans(pages, all)
     if all.size() + spans.sum(span => span.size()) < departments.size * pages.size {
-      return @tallies_by_slot(dates, spans, all, purposes, departments)
+      proof calendar.spans_list(dates, spans, pages, months, all)
+      return @tallies_by_slot(dates, spans, proof_only(months), all, purposes, departments)
     }
   }
 
@@ -409,20 +410,50 @@ fn Index.tallies_by_slot(
   self,
   dates: Calendar,
   spans: [Span],
+  months: ProofOnly<Span>,
   all: Span,
   purposes: Span,
   departments: [Span],
 ) -> List<Tally> {
+  proved require dates.are_listed(spans, months, all)
+  proved require every span in departments { all.start <= span.start and span.end <= all.end }
+  claim every saved: Saved {
+    if succeeds and @lines.has(saved, dates.slots.size) {
+      are_sums(dates, result, saved.points, months, departments, purposes)
+    }
+  }
+
   blocks = tally.cut(spans, slots_per_block)
-  singles = tally.cut(with_points(blocks, @lines.tallies(dates.slots.size, purposes, blocks)), 1)
+  found = @lines.tallies(dates.slots.size, purposes, blocks)
+  singles = tally.cut(with_points(blocks, found), 1)
   tallies = @lines.tallies(dates.slots.size, purposes, singles)
   keys = singles.map(single => dates.slots[single.start].department)
-  tally.add_up_by_key(tallies, keys, all, departments)
+  sums = tally.add_up_by_key(tallies, keys, all, departments)
+  prove every saved: Saved {
+    if @lines.has(saved, dates.slots.size) {
+      are_sums(dates, sums, saved.points, months, departments, purposes)
+    }
+  } by {
+    points_are_kept(blocks, found, saved.points, dates.slots.size, purposes)
+    slots_add_up(
+      dates, singles, tallies, keys, sums, saved.points, months, all, departments, purposes,
+    )
+  }
+
+  sums
 }
 
 fn with_points(spans: [Span], tallies: [Tally]) -> List<Span> {
+  claim every number: Int {
+    tally.times_in(result, number) == times_kept(spans, tallies, spans.size, number)
+  }
+
   var kept = List<Span>()
   for at, span in spans {
+    invariant every number: Int {
+      tally.times_in(kept, number) == times_kept(spans, tallies, at, number)
+    }
+
     if tallies[at].count > 0 { kept.push(span) }
   }
 
@@ -514,6 +545,14 @@ spec fn Budget.with_lines(self, crossing: Crossing, tree: Tree, scopes: [Scope])
 
 // Takes a total for each scope.
 fn parts_with_lines(crossing: Crossing, tree: Tree, scopes: [Scope], totals: Totals) -> List<Part> {
+  claim every budget: Budget {
+    if every at, scope in scopes {
+      budget.comes_to(crossing.narrowed(tree, scope), totals.at(at))
+    } {
+      budget.has_parts(crossing, tree, scopes, result)
+    }
+  }
+
   var parts = List<Part>()
   for at, scope in scopes {
     total = totals.at(at)
@@ -534,8 +573,24 @@ fn Index.month_count(self) -> Size {
 
 // Totals one department in each of these neighboring purposes, in one descent for each period.
 fn Index.totals_by_purpose(self, dates: Calendar, department: Scope, scopes: [Scope]) -> Totals {
+  proved require @calendar == dates, @lines is :in_memory(_, _), are_neighbors(scopes, @purposes)
+  claim every budget: Budget {
+    if @is_of(budget) {
+      every at, purpose in scopes {
+        budget.comes_to(Crossing { department, purpose }, result.at(at))
+      }
+    }
+  }
+
   (departments, purposes) =
     (department.span(@departments), scopes.map(scope => scope.span(@purposes)))
+  proof neighbors_are_in_order(purposes)
+  prove every budget: Budget {
+    every span in purposes { budget.has_scans(departments, span) }
+  } by {
+    figures_are_scans(budget, departments, span)
+  }
+
   during = @tallies_by_purpose(dates, @periods.months(), departments, purposes)
   other = @periods.against else return Totals { during }
   Totals { during, against: @tallies_by_purpose(dates, other.months, departments, purposes) }
@@ -548,7 +603,22 @@ fn Index.tallies_by_purpose(
   departments: Span,
   purposes: [Span],
 ) -> List<Tally> {
-  spans = dates.spans(dates.pages(months), departments)
+  proved require @lines is :in_memory(_, _), tally.are_in_order(purposes)
+  claim result.size == purposes.size
+  claim every saved: Saved {
+    if @lines.has(saved, dates.slots.size) {
+      every at, span in purposes {
+        every measure: Measure {
+          result[at].of(measure)
+            == dates.scan(saved.points, months.start, months.end, departments, span, measure)
+        }
+      }
+    }
+  }
+
+  pages = dates.pages(months)
+  spans = dates.spans(pages, departments)
+  proof calendar.spans_cover(dates, spans, pages, months, departments)
   @lines.tallies_by_value(dates.slots.size, purposes, spans)
 }
 

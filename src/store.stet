@@ -99,8 +99,24 @@ pub fn Store.tallies_by_value(
   values: [Span],
   wanted: [Span],
 ) -> List<Tally> {
+  proved require self is :in_memory(_, _), tally.are_in_order(values)
+  proved require every span in wanted { span.end <= position_count }
+  claim every saved: Saved {
+    if @has(saved, position_count) {
+      wavelet_tree.are_scans_by_value(result, saved.points, wanted, values)
+    }
+  }
+
   :in_memory(file, start) = self else panic("the tree has been loaded")
-  wavelet_tree.tallies_by_value(file, start, position_count, wanted, values)
+  tallies = wavelet_tree.tallies_by_value(file, start, position_count, wanted, values)
+  prove every saved: Saved {
+    built = wavelet_tree.BuiltTree { tree: saved.tree, points: saved.points }
+    if @has(saved, position_count) {
+      wavelet_tree.are_scans_by_value(tallies, built.points, wanted, values)
+    }
+  }
+
+  tallies
 }
 
 fn OnDisk.tallies(

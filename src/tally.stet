@@ -15,6 +15,13 @@ pub spec fn tile(pieces: [Span], start: Int, end: Int) -> Bool {
     and pieces[pieces.size - 1].end == end
 }
 
+// Whether each span ends before any later one starts.
+pub spec fn are_in_order(spans: [Span]) -> Bool {
+  every later in 0..spans.size {
+    every earlier in 0..later { spans[earlier].end <= spans[later].start }
+  }
+}
+
 // How many points there are, and what they weigh together.
 pub data Tally { count: Int = 0, weight: Int = 0 }
 
@@ -45,9 +52,13 @@ pub fn add_up(tallies: [Tally]) -> Tally {
   sum
 }
 
+// How many of these spans have a number.
+pub spec fn times_in(spans: [Span], number: Int) -> Int { spans.count(span => span.has(number)) }
+
 // Returns the least span that has all of these.
 pub fn span_around(spans: [Span]) -> Span {
   require spans.size > 0
+  claim every span in spans { result.start <= span.start and span.end <= result.end }
 
   var all = spans[0]
   for span in spans {
@@ -60,11 +71,22 @@ pub fn span_around(spans: [Span]) -> Span {
 // Cuts some spans into pieces of at most this size.
 pub fn cut(spans: [Span], size: Size) -> List<Span> {
   require size > 0
+  claim every number: Int { times_in(result, number) == times_in(spans, number) }
+  claim every piece in result {
+    0 < piece.size() <= size and times_in(spans, piece.end - 1) > 0
+  }
 
   var pieces = List<Span>()
-  for span in spans {
+  for at, span in spans {
+    invariant every number: Int { times_in(pieces, number) == times_in(spans[..at], number) }
+
     var start = span.start
     while start < span.end {
+      invariant span.start <= start <= span.end and every number: Int {
+        times_in(pieces, number)
+          == times_in(spans[..at], number) + Int(span.start <= number < start)
+      }
+
       piece = Span { start, end: min(start + size, span.end) }
       pieces.push(piece)
       start = piece.end
@@ -74,18 +96,78 @@ pub fn cut(spans: [Span], size: Size) -> List<Span> {
   pieces
 }
 
+// Adds up those of the first few tallies whose keys are in low..high.
+pub spec fn keyed_sum(
+  tallies: [Tally],
+  keys: [u32],
+  few: Int,
+  low: Int,
+  high: Int,
+  measure: Measure,
+) -> Int {
+  decreases few
+
+  (some(last), some(key)) = (tallies.get(few - 1), keys.get(few - 1)) else return 0
+  keyed_sum(tallies, keys, few - 1, low, high, measure)
+    + if low <= key < high { last.of(measure) } else { 0 }
+}
+
 // For each span, adds up the tallies whose keys are in it. `all` has every key and span.
 pub fn add_up_by_key(tallies: [Tally], keys: [u32], all: Span, spans: [Span]) -> List<Tally> {
   require keys.size == tallies.size
+  claim result.size == spans.size and every at, span in spans {
+    every measure: Measure {
+      result[at].of(measure) == keyed_sum(tallies, keys, keys.size, span.start, span.end, measure)
+    }
+  }
 
+  // Each key's sum goes after it, and then becomes a running sum.
   var before = List.filled(all.size() + 1, Tally {})
   for at, key in keys {
+    invariant before.size == all.size() + 1 and every place, sum in before {
+      every measure: Measure {
+        sum.of(measure)
+          == keyed_sum(tallies, keys, at, all.start + place - 1, all.start + place, measure)
+      }
+    }
+
     next = Int(key) + 1 - all.start
     before[next] = before[next].plus(tallies[at])
   }
 
-  for at in 1..before.size { before[at] = before[at].plus(before[at - 1]) }
+  proof keyed_sums_join(tallies, keys, keys.size)
+  for at in 1..before.size {
+    invariant before.size == all.size() + 1 and every place, sum in before {
+      low = all.start - 1 + if place < at { 0 } else { place }
+      every measure: Measure {
+        sum.of(measure) == keyed_sum(tallies, keys, keys.size, low, all.start + place, measure)
+      }
+    }
+
+    before[at] = before[at].plus(before[at - 1])
+  }
+
   spans.map(span => before[span.end - all.start].minus(before[span.start - all.start]))
+}
+
+proof fn keyed_sums_join(tallies: [Tally], keys: [u32], few: Int) {
+  claim every low: Int {
+    every middle: Int {
+      every high: Int {
+        every measure: Measure {
+          if low <= middle <= high {
+            keyed_sum(tallies, keys, few, low, high, measure)
+              == keyed_sum(tallies, keys, few, low, middle, measure)
+                + keyed_sum(tallies, keys, few, middle, high, measure)
+          }
+        }
+      }
+    }
+  }
+
+  decreases few
+
+  if few > 0 { keyed_sums_join(tallies, keys, few - 1) }
 }
 
 // What claims take a line to be: its position, its purpose's number, and its cents.

@@ -16,7 +16,7 @@
 // The tree starts with the root's family, and ends with padding.
 
 part wavelet_tree_builder, wavelet_tree_descent
-part proofs/wavelet_tree_layout, proofs/wavelet_tree_merger
+part proofs/wavelet_tree_descent, proofs/wavelet_tree_layout, proofs/wavelet_tree_merger
 part proofs/wavelet_tree_nodes, proofs/wavelet_tree_route, proofs/wavelet_tree_walk
 
 import io

@@ -165,3 +165,54 @@ proof fn spans_add_up(
     spans_add_up(calendar, spans, pages, few - 1, months, departments, points, values, measure)
   }
 }
+
+// Whether these spans have each slot of some months and departments once, and no other position.
+pub spec fn Calendar.are_listed(self, spans: [Span], months: Span, departments: Span) -> Bool {
+  every position: Int {
+    tally.times_in(spans, position) == Int(@is_in(position, months.start, months.end, departments))
+  }
+}
+
+pub spec fn Calendar.is_in(self, position: Int, low: Int, high: Int, departments: Span) -> Bool {
+  @slots.get(position) is some(slot)
+    and low <= slot.month < high
+    and departments.has(slot.department)
+}
+
+pub proof fn spans_list(
+  calendar: Calendar,
+  spans: [Span],
+  pages: [Page],
+  months: Span,
+  departments: Span,
+) {
+  require calendar.are_pages(pages, months), calendar.are_spans(spans, pages, departments)
+  claim calendar.are_listed(spans, months, departments)
+
+  prove every position: Int {
+    tally.times_in(spans, position)
+      == Int(calendar.is_in(position, months.start, months.end, departments))
+  } by {
+    first_spans_list(calendar, spans, pages, spans.size, months, departments, position)
+  }
+}
+
+proof fn first_spans_list(
+  calendar: Calendar,
+  spans: [Span],
+  pages: [Page],
+  few: Int,
+  months: Span,
+  departments: Span,
+  position: Int,
+) {
+  require calendar.lead_from(pages, months), calendar.are_spans(spans, pages, departments)
+  require 0 <= few <= pages.size
+  claim tally.times_in(spans[..few], position)
+    == Int(calendar.is_in(position, months.start, month_after(pages, few, months), departments))
+  decreases few
+
+  if few > 0 {
+    first_spans_list(calendar, spans, pages, few - 1, months, departments, position)
+  }
+}

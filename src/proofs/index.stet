@@ -8,6 +8,14 @@ spec fn are_neighbors(scopes: [Scope], within: Outline) -> Bool {
   }
 }
 
+proof fn neighbors_are_in_order(spans: [Span]) {
+  require every at in 1..spans.size { spans[at].start == spans[at - 1].end }
+  claim tally.are_in_order(spans)
+  decreases spans.size
+
+  if spans.size > 0 { neighbors_are_in_order(spans[..spans.size - 1]) }
+}
+
 spec fn Budget.outline(self, tree: Tree) -> Outline {
   if tree is :department { @departments } else { @purposes }
 }
@@ -264,6 +272,145 @@ proof fn groups_add_up(
       values,
       measure,
     )
+  }
+}
+
+// How many of the first few spans have a number, among those that have points.
+spec fn times_kept(spans: [Span], tallies: [Tally], few: Int, number: Int) -> Int {
+  decreases few
+
+  (some(span), some(found)) = (spans.get(few - 1), tallies.get(few - 1)) else return 0
+  times_kept(spans, tallies, few - 1, number) + Int(found.count > 0 and span.has(number))
+}
+
+proof fn point_is_kept(
+  spans: [Span],
+  tallies: [Tally],
+  few: Int,
+  points: [Point],
+  at: Int,
+  values: Span,
+) {
+  require 0 <= few <= spans.size == tallies.size,
+    0 <= at < points.size,
+    values.has(points[at].value)
+  require every place, span in spans { tallies[place].is_scan(points, span, values) }
+  claim times_kept(spans, tallies, few, points[at].position)
+    == tally.times_in(spans[..few], points[at].position)
+  decreases few
+
+  if few > 0 { point_is_kept(spans, tallies, few - 1, points, at, values) }
+}
+
+proof fn points_are_kept(
+  spans: [Span],
+  tallies: [Tally],
+  points: [Point],
+  position_count: Size,
+  values: Span,
+) {
+  require wavelet_tree.are_scans(tallies, points, position_count, spans, values)
+  require every span in spans { span.end <= position_count }
+  claim every point in points {
+    if values.has(point.value) {
+      times_kept(spans, tallies, spans.size, point.position)
+        == tally.times_in(spans, point.position)
+    }
+  }
+
+  prove every at, point in points {
+    if values.has(point.value) {
+      times_kept(spans, tallies, spans.size, point.position)
+        == tally.times_in(spans, point.position)
+    }
+  } by {
+    point_is_kept(spans, tallies, spans.size, points, at, values)
+  }
+}
+
+// Whether each span is one slot, with that slot's tally and department.
+spec fn are_singles(
+  dates: Calendar,
+  singles: [Span],
+  tallies: [Tally],
+  keys: [u32],
+  points: [Point],
+  values: Span,
+) -> Bool {
+  singles.size == tallies.size == keys.size and every at, single in singles {
+    single.size() == 1
+      and dates.slots.get(single.start)?.department == keys[at]
+      and tallies[at].is_scan(points, single, values)
+  }
+}
+
+proof fn singles_add_up(
+  dates: Calendar,
+  singles: [Span],
+  tallies: [Tally],
+  keys: [u32],
+  few: Int,
+  points: [Point],
+  departments: Span,
+  values: Span,
+  measure: Measure,
+) {
+  require are_singles(dates, singles, tallies, keys, points, values), 0 <= few <= singles.size
+  claim tally.keyed_sum(tallies, keys, few, departments.start, departments.end, measure)
+    == points.sum(point => {
+      is_in = dates.slots.get(point.position) is some(slot)
+        and departments.has(slot.department)
+        and values.has(point.value)
+      if is_in {
+        tally.times_in(singles[..few], point.position) * point.of(measure)
+      } else {
+        0
+      }
+    })
+
+  decreases few
+
+  if few > 0 {
+    singles_add_up(dates, singles, tallies, keys, few - 1, points, departments, values, measure)
+  }
+}
+
+proof fn slots_add_up(
+  dates: Calendar,
+  singles: [Span],
+  tallies: [Tally],
+  keys: [u32],
+  sums: [Tally],
+  points: [Point],
+  months: Span,
+  all: Span,
+  departments: [Span],
+  values: Span,
+) {
+  require are_singles(dates, singles, tallies, keys, points, values)
+  require every point in points {
+    if values.has(point.value) {
+      tally.times_in(singles, point.position)
+        == Int(dates.is_in(point.position, months.start, months.end, all))
+    }
+  }
+
+  require sums.size == departments.size,
+    every at, span in departments {
+      all.start <= span.start and span.end <= all.end and every measure: Measure {
+        sums[at].of(measure)
+          == tally.keyed_sum(tallies, keys, keys.size, span.start, span.end, measure)
+      }
+    }
+
+  claim are_sums(dates, sums, points, months, departments, values)
+
+  prove every at, span in departments {
+    every measure: Measure {
+      sums[at].of(measure) == dates.scan(points, months.start, months.end, span, values, measure)
+    }
+  } by {
+    singles_add_up(dates, singles, tallies, keys, singles.size, points, span, values, measure)
   }
 }
 
