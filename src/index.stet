@@ -450,10 +450,6 @@ fn with_points(spans: [Span], tallies: [Tally]) -> List<Span> {
 
   var kept = List<Span>()
   for at, span in spans {
-    invariant every number: Int {
-      tally.times_in(kept, number) == times_kept(spans, tallies, at, number)
-    }
-
     if tallies[at].count > 0 { kept.push(span) }
   }
 
@@ -584,7 +580,6 @@ fn Index.totals_by_purpose(self, dates: Calendar, department: Scope, scopes: [Sc
 
   (departments, purposes) =
     (department.span(@departments), scopes.map(scope => scope.span(@purposes)))
-  proof neighbors_are_in_order(purposes)
   prove every budget: Budget {
     every span in purposes { budget.has_scans(departments, span) }
   } by {

@@ -108,15 +108,7 @@ pub fn Store.tallies_by_value(
   }
 
   :in_memory(file, start) = self else panic("the tree has been loaded")
-  tallies = wavelet_tree.tallies_by_value(file, start, position_count, wanted, values)
-  prove every saved: Saved {
-    built = wavelet_tree.BuiltTree { tree: saved.tree, points: saved.points }
-    if @has(saved, position_count) {
-      wavelet_tree.are_scans_by_value(tallies, built.points, wanted, values)
-    }
-  }
-
-  tallies
+  wavelet_tree.tallies_by_value(file, start, position_count, wanted, values)
 }
 
 fn OnDisk.tallies(

@@ -78,8 +78,6 @@ pub fn cut(spans: [Span], size: Size) -> List<Span> {
 
   var pieces = List<Span>()
   for at, span in spans {
-    invariant every number: Int { times_in(pieces, number) == times_in(spans[..at], number) }
-
     var start = span.start
     while start < span.end {
       invariant span.start <= start <= span.end and every number: Int {
@@ -135,7 +133,6 @@ pub fn add_up_by_key(tallies: [Tally], keys: [u32], all: Span, spans: [Span]) ->
     before[next] = before[next].plus(tallies[at])
   }
 
-  proof keyed_sums_join(tallies, keys, keys.size)
   for at in 1..before.size {
     invariant before.size == all.size() + 1 and every place, sum in before {
       low = all.start - 1 + if place < at { 0 } else { place }
@@ -148,26 +145,6 @@ pub fn add_up_by_key(tallies: [Tally], keys: [u32], all: Span, spans: [Span]) ->
   }
 
   spans.map(span => before[span.end - all.start].minus(before[span.start - all.start]))
-}
-
-proof fn keyed_sums_join(tallies: [Tally], keys: [u32], few: Int) {
-  claim every low: Int {
-    every middle: Int {
-      every high: Int {
-        every measure: Measure {
-          if low <= middle <= high {
-            keyed_sum(tallies, keys, few, low, high, measure)
-              == keyed_sum(tallies, keys, few, low, middle, measure)
-                + keyed_sum(tallies, keys, few, middle, high, measure)
-          }
-        }
-      }
-    }
-  }
-
-  decreases few
-
-  if few > 0 { keyed_sums_join(tallies, keys, few - 1) }
 }
 
 // What claims take a line to be: its position, its purpose's number, and its cents.

@@ -88,7 +88,6 @@ fn descend(
 
     spec before = sums[..]
     record = Record.read(records, number)
-    prove all[..number + 1] == all[..number] + [record]
     add_node(file, start, parent_entries, record, above, values, edit sums)
     prove every at, range in values {
       family = Family { file, start, parent_entries, values: range }
@@ -100,8 +99,6 @@ fn descend(
       one_more_node(family, all[..number], record, above, (old sums)[at], before[at], sums[at])
     }
   }
-
-  prove all[..all.size] == all
 }
 
 // The same, for one node of that family.
@@ -144,26 +141,11 @@ simd fn carry(file: [u8], node: Visit, above: [Span]) -> (List<Span>, Tally) {
   for at, entries in above {
     invariant if follows_reads() { node.stop(file).carries(above[..at], spans, sum) }
 
-    spec (earlier, earlier_sum) = (spans, sum)
     (span, found) = visit_node(InMemory { bytes: file }, node, entries)
     if not span.is_empty() { spans.push(span) }
     sum = sum.plus(found)
     prove above[..at + 1] == above[..at] + [entries]
-    prove if follows_reads() { node.stop(file).carries(above[..at] + [entries], spans, sum) } by {
-      one_more_span(
-        node.stop(file),
-        above[..at],
-        earlier,
-        earlier_sum,
-        entries,
-        span,
-        found,
-        spans,
-        sum,
-      )
-    }
   }
 
-  prove above[..above.size] == above
   (spans, sum)
 }

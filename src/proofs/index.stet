@@ -8,14 +8,6 @@ spec fn are_neighbors(scopes: [Scope], within: Outline) -> Bool {
   }
 }
 
-proof fn neighbors_are_in_order(spans: [Span]) {
-  require every at in 1..spans.size { spans[at].start == spans[at - 1].end }
-  claim tally.are_in_order(spans)
-  decreases spans.size
-
-  if spans.size > 0 { neighbors_are_in_order(spans[..spans.size - 1]) }
-}
-
 spec fn Budget.outline(self, tree: Tree) -> Outline {
   if tree is :department { @departments } else { @purposes }
 }
@@ -283,25 +275,6 @@ spec fn times_kept(spans: [Span], tallies: [Tally], few: Int, number: Int) -> In
   times_kept(spans, tallies, few - 1, number) + Int(found.count > 0 and span.has(number))
 }
 
-proof fn point_is_kept(
-  spans: [Span],
-  tallies: [Tally],
-  few: Int,
-  points: [Point],
-  at: Int,
-  values: Span,
-) {
-  require 0 <= few <= spans.size == tallies.size,
-    0 <= at < points.size,
-    values.has(points[at].value)
-  require every place, span in spans { tallies[place].is_scan(points, span, values) }
-  claim times_kept(spans, tallies, few, points[at].position)
-    == tally.times_in(spans[..few], points[at].position)
-  decreases few
-
-  if few > 0 { point_is_kept(spans, tallies, few - 1, points, at, values) }
-}
-
 proof fn points_are_kept(
   spans: [Span],
   tallies: [Tally],
@@ -316,15 +289,6 @@ proof fn points_are_kept(
       times_kept(spans, tallies, spans.size, point.position)
         == tally.times_in(spans, point.position)
     }
-  }
-
-  prove every at, point in points {
-    if values.has(point.value) {
-      times_kept(spans, tallies, spans.size, point.position)
-        == tally.times_in(spans, point.position)
-    }
-  } by {
-    point_is_kept(spans, tallies, spans.size, points, at, values)
   }
 }
 

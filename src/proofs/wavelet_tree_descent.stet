@@ -79,26 +79,6 @@ spec fn Stop.carries(self, above: [Span], spans: [Span], found: Tally) -> Bool {
   }
 }
 
-proof fn one_more_span(
-  stop: Stop,
-  above: [Span],
-  earlier: [Span],
-  earlier_sum: Tally,
-  entries: Span,
-  span: Span,
-  found: Tally,
-  spans: [Span],
-  sum: Tally,
-) {
-  require stop.carries(above, earlier, earlier_sum), is_visited(stop, entries, span, found)
-  require spans == if span.start == span.end { earlier } else { earlier + [span] }
-  require every measure: Measure {
-    sum.of(measure) == earlier_sum.of(measure) + found.of(measure)
-  }
-
-  claim stop.carries(above + [entries], spans, sum)
-}
-
 proof fn one_more_node(
   family: Family,
   records: [Record],
