@@ -1,10 +1,7 @@
 # Notes
 
 ## Open questions
-- Should a table in thousands still add up, where the nearest thousands don't? Two parts of 1,400.00
-  are each nearest to 1, and their total to 3. The ticket asks for the nearest "as a rule", and doesn't
-  lift rules 2, 3, 10 and 11. So they're kept, and those parts are shown as 2 and 1. The price is that
-  one branch can differ by 1 between two tables.
+None.
 
 ## Rules that must always hold
 1. A crossing's total is the sum of exactly the lines that are under both of its branches, to the
@@ -65,7 +62,8 @@
 - Drilling down to tens of thousands of branches in one step may be slow, and needs no tuning. Showing
   all of 80,000 departments, against as many purposes, takes 22 s.
 - With dates, a question takes longer for each month of its period that has lines, and with no period
-  that's all of them. A drill-down of a million lines spread over every month of 9,999 years takes 26 s.
+  that's all of them. `totals` may pay that for each purpose that it's asked about, so 300,000 of them
+  over twenty years take 3 s.
 - A drill-down passes over a child that has all of the lines, and goes on to where they divide.
 - A drill-down that's free to choose prefers a tree in which something doesn't cancel, then one that
   divides the total, then fewer branches, then a smaller share left out, and then departments.

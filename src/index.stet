@@ -404,8 +404,8 @@ fn Index.tallies_in(
 // Most slots may have none of the purposes, so they're first tried this many at a time.
 const slots_per_block = 16
 
-// Does the same by going through `spans`, which have the slots of `all` departments in those
-// months.
+// Does what `tallies_in` does, a slot at a time. `all` is a span around the departments, and
+// `spans` has its slots in these months.
 fn Index.tallies_by_slot(
   self,
   dates: Calendar,
@@ -443,6 +443,7 @@ fn Index.tallies_by_slot(
   sums
 }
 
+// Keeps the spans whose tallies count any points.
 fn with_points(spans: [Span], tallies: [Tally]) -> List<Span> {
   claim every number: Int {
     tally.times_in(result, number) == times_kept(spans, tallies, spans.size, number)

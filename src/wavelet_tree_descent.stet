@@ -20,7 +20,7 @@ pub spec fn are_scans_by_value(
   }
 }
 
-// Takes where the tree starts in its file.
+// For each range of values, adds up its points in all of the wanted spans of positions.
 pub fn tallies_by_value(
   file: [u8],
   start: Size,
