@@ -141,6 +141,7 @@ fn without_ending(line: [u8]) -> [u8] {
 
 // Returns whether the line completes a row of data, which `cell` can then read.
 pub fn Sheet.add_line(edit self, line: [u8]) -> Bool {
+  has_line_break = @reader.is_mid_row()
   match @reader.add_line(line) {
     :need_input => return false
     :invalid(kind) => fail @bad_line(:malformed(kind))
@@ -151,13 +152,13 @@ pub fn Sheet.add_line(edit self, line: [u8]) -> Bool {
   if @reader.row.all(cell => cell.is_blank()) { return false }
   header = @header else {
     first = @read_header()
-    @check_quotes(first)
+    if has_line_break { @check_quotes(first) }
     @header = first
     return false
   }
 
   // This comes first, since stray quotes often spoil a row in other ways too.
-  @check_quotes(header)
+  if has_line_break { @check_quotes(header) }
 
   // An amount such as 1,234.50 that isn't in quotes would otherwise be read as 1.
   if @reader.row.size != header.width { fail @bad_line(:malformed(:wrong_cell_count)) }

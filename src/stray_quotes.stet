@@ -6,8 +6,12 @@ import ./money
 // Whether some cell of a row, without the quotes around it, would cut the row into several, of
 // which at least two have the header's width and an amount in its column.
 pub fn hide_rows(row: [Text], width: Size, amount_column: Size) -> Bool {
+  // Few memos have the commas that two rows need, beyond those between the row's cells.
+  least_commas = 2 * (width - 1) - (row.size - 1)
   any at in 0..row.size {
-    row[at].has('\n') and whole_rows(row, at, width, amount_column) >= 2
+    row[at].bytes.count(byte => byte == ',') >= least_commas
+      and row[at].has('\n')
+      and whole_rows(row, at, width, amount_column) >= 2
   }
 }
 
