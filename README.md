@@ -12,7 +12,7 @@ and any case. Other columns are ignored. The first two are paths, such as `Safet
 line may name any branch, or `/` for the top of a tree. An amount is written as `1234.5`, `-1,234.50`,
 `$1,234.50` or `(1,234.50)`. Without their signs, the amounts may add up to 2^63 - 1 cents.
 
-Spellings of a name that look the same are one branch. The invisible characters U+200B, U+200E, U+200F,
+Some spellings of a name count as the same branch. The invisible characters U+200B, U+200E, U+200F,
 U+2060 and U+FEFF are dropped wherever they are in a path, and then each name loses the spaces around it
 and takes its composed form (Unicode NFC). That's the name that's compared, ordered and shown, and if
 nothing is left, it's blank. This goes for a budget, `-d`, `-p` and the questions of `totals`. Case and
@@ -30,7 +30,7 @@ commas and line breaks cut its row into several. If at least two of those have a
 header, and an amount in the amount column, the budget is refused, with the line where that row begins.
 
 That rule has limits. A memo that really does quote such rows is refused too, and has to be reworded.
-Stray quotes go unnoticed if they're on one line, or if fewer than two of the rows that they join look
+Stray quotes can go unnoticed if they're on one line, or if fewer than two of the rows that they join look
 whole, as when one lacks a cell or an amount, or is the header. So compare the total and the count of
 lines that `build` reports with those that you expect.
 
@@ -276,8 +276,8 @@ path is accepted, and that a drill-down has rows wherever there's something to e
 - Skipping blank rows, and passing each line once to either the quick reader or the csv library. Also
   that the byte-at-a-time reader agrees with that library.
 - Cutting a path into names, and giving each its one spelling. The proofs take a path's names from that.
-- What `money.parse` makes of an amount, unless that's a plain one such
-  as `-1234.50`, with up to eight digits before the point.
+- What `money.parse` makes of an amount, unless that's a plain one such as `-1234.50`, with up to eight
+  digits before the point.
 - Which cells are dates, which month each one is in, and which months a typed period covers.
 - That an index lists no month without lines, which the report of `build` and the refusal of a period
   rely on.
