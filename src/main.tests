@@ -8,6 +8,7 @@ import server/scenarios {
 import ./model {
   Asked, BudgetLine, Column, DatedLine, Name, PrintedRow, When, lines_during, path_of,
 }
+import ./money { Money }
 
 const sample: [u8] = embed "../sample/budget.csv"
 const header = "department,purpose,amount\n"
@@ -727,6 +728,9 @@ test "one unknown branch among many gives no totals" with scenarios {
   with_sample(() => {
     expect run_command("totals city -", "department,purpose\n/,/\nWorks,Fuel\n")
       == refused(`line 3: there's no purpose "Fuel"`)
+    _ = output("build - -o city", goods)
+    expect run_command("totals city -", "department,purpose\nWorks,Goods\nWorks,Salt\n")
+      == refused(`line 3: there's no purpose "Salt"`)
   })
 }
 
@@ -1429,5 +1433,71 @@ test "so is that of a bushy budget, whose upper rows don't depend on the depth" 
       expect rows_in(output("{drilling} --depth 4"), column).filter(row => row.depth <= 1)
         == rows_in(output("{drilling} --depth 1"), column)
     }
+  })
+}
+
+const goods = """
+  department,purpose,amount
+  Parks,Goods,"$1,450.00"
+  Works,Goods/Fuel,1400
+  Works,Goods/Salt,75.25
+  Works,Goods/Salt,(75.25)
+
+  """
+
+test "a child whose lines cancel keeps its row, and a total of zero has no shares" with scenarios {
+  with_sample(() => {
+    expect output("build - -o city", goods) == "Indexed 2,850.00 in 4 lines\n"
+    expect output("split city -p Goods --by purpose") == """
+        Amount   Share  Lines  Branch
+      2,850.00  100.0%      4  department /, purpose Goods
+      1,450.00   50.9%      1    purpose Goods (own lines)
+      1,400.00   49.1%      1    purpose Goods/Fuel
+          0.00    0.0%      2    purpose Goods/Salt
+
+      """
+    expect output("split city -p Goods --by purpose --thousands") == """
+      Amount   Share  Lines  Branch
+           3  100.0%      4  department /, purpose Goods, in thousands
+           2   50.9%      1    purpose Goods (own lines)
+           1   49.1%      1    purpose Goods/Fuel
+           0    0.0%      2    purpose Goods/Salt
+
+      """
+    expect output("drill city -p Goods/Salt") == """
+      Amount  Share  Lines  Branch
+        0.00      -      2  department /, purpose Goods/Salt
+        0.00      -      2    remainder (1 more by department)
+
+      """
+  })
+}
+
+// Forty jobs of a line each, over two years, and then a second line for two of them.
+fn jobs_ledger() -> Text {
+  var text: Text = "{header.trim()},paid\n"
+  for n in 0..40 {
+    amount = Money.units((37 * n * n % 1000 - 100) * 100 + n)
+    month = "{2024 + n / 12 % 2}-{(n % 12 + 1).zero_pad(2)}"
+    text.add("Works/Job {n.zero_pad(2)},{if n % 3 == 0 { "Goods" } else { "Capital" }},")
+    text.add("{amount},{month}\n")
+  }
+
+  text + "Works/Job 07,Capital,5000.00,2025-09\nWorks/Job 12,Goods,4200.00,2024-02\n"
+}
+
+test "a comparison of many short jobs shows those that changed most" with scenarios {
+  with_sample(() => {
+    expect output("build - -o city --date paid", jobs_ledger())
+      == "Indexed 24,187.80 in 42 lines, 2024-01 to 2025-12\n"
+    expect output("drill city -d Works --by department --top 3 --during 2025 --against 2024") == """
+         Amount    Against     Change     Share  Lines  Branch
+      11,979.60  12,208.20    -228.60    100.0%     42  department Works, purpose /, during 2025, against 2024
+       5,000.00     713.07   4,286.93  -1875.3%      2    department Works/Job 07
+         228.12   4,200.00  -3,971.88   1737.5%      2    department Works/Job 12
+           0.00     897.09    -897.09    392.4%      1    department Works/Job 09
+       6,751.48   6,398.04     353.44   -154.6%     37    remainder (37 more by department)
+
+      """
   })
 }
