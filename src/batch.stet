@@ -9,13 +9,15 @@ part proofs/batch
 import cores
 import csv
 import parallel
+import ./crossing { Crossing, Scope, Tree, UnknownBranch }
 import ./digits
-import ./index { Budget, Crossing, Index, Scope, Totals, Tree, UnknownBranch }
+import ./index { Budget, Index }
 import ./money { Money }
 import ./outline { Branch, Outline }
 import ./sheet { Sheet, Stretch }
 import ./spellings { Spelling, Spellings }
 import ./tally { Span }
+import ./total { Totals }
 
 pub const columns: List<Text> = ["department", "purpose"]
 const heading = "department,purpose,amount,lines"

@@ -1,11 +1,12 @@
 import csv
 import random
-import ./index { Crossing, Total }
+import ./crossing { Crossing }
 import ./index_file
 import ./indexer
-import ./sheet { BadLine, Problem }
 import ./money { Money }
 import ./rows
+import ./sheet { BadLine, Problem }
+import ./total { Total }
 
 const header = "department,purpose,amount\n"
 

@@ -2,8 +2,10 @@
 
 part proofs/drill
 
+import ./crossing { Crossing, Tree }
 import ./explanation { Count, Explanation, Goal, explain, total_weight }
-import ./index { Budget, Crossing, Figure, Index, Part, Total, Tree, sum_in }
+import ./index { Budget, Index }
+import ./total { Figure, Part, Total, sum_in }
 
 // With no tree, each crossing is divided along whichever explains it better.
 pub data Plan { goal: Goal, depth: Count, tree: Tree? }

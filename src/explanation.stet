@@ -1,6 +1,6 @@
 // Chooses the few parts of a total that explain most of it.
 
-import ./index { Figure, Part, Total, sum_in }
+import ./total { Figure, Part, Total, sum_in }
 
 pub type Count = Int where it >= 1
 pub type Percent = Int where 1 <= it <= 100

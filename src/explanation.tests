@@ -1,4 +1,4 @@
-import ./index { Crossing }
+import ./crossing { Crossing }
 import ./money { Money }
 
 // Returns the cents of each part that's shown, and of the remainder.

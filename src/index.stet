@@ -8,81 +8,13 @@
 part proofs/index
 
 import ./calendar { Calendar, Extent, Page }
-import ./money { Money }
+import ./crossing { Crossing, Scope, Tree, UnknownBranch, are_neighbors }
 import ./outline { Branch, Outline }
 import ./period { Month, Period, Periods }
 import ./store { Saved, Store }
 import ./tally { Measure, Point, Span, Tally }
+import ./total { Figure, Monthly, Part, Total, Totals, sum_in }
 import ./wavelet_tree
-
-pub type Tree = department | purpose
-
-// A branch with all that's under it, or just the lines that name the branch itself.
-pub type Scope = whole(Branch) | own_lines(Branch)
-
-pub data Crossing { department: Scope, purpose: Scope }
-
-// The last two are zero unless periods are compared.
-pub data Total {
-  amount: Money = 0,
-  lines: Int = 0,
-  against_amount: Money = 0,
-  against_lines: Int = 0,
-}
-
-// Claims say the same of each number in a total.
-pub spec type Figure = amount | lines | against_amount | against_lines
-
-pub spec fn Total.of(self, figure: Figure) -> Int {
-  match figure {
-    :amount => @amount.units
-    :lines => @lines
-    :against_amount => @against_amount.units
-    :against_lines => @against_lines
-  }
-}
-
-pub fn Total.from_tally(during: Tally, against: Tally = Tally {}) -> Total {
-  Total {
-    amount: Money.units(during.weight),
-    lines: during.count,
-    against_amount: Money.units(against.weight),
-    against_lines: against.count,
-  }
-}
-
-// No line is in both periods, so this is within the limit on a budget's amounts.
-pub fn Total.change(self) -> Money {
-  claim result.units == @of(:amount) - @of(:against_amount)
-
-  @amount - @against_amount
-}
-
-pub fn Total.all_lines(self) -> Int {
-  claim result == @of(:lines) + @of(:against_lines)
-
-  @lines + @against_lines
-}
-
-// A list of totals. There may be millions, so `against` is empty unless periods are compared.
-pub type Totals { during: List<Tally> = [], against: List<Tally> = [] }
-
-pub fn Totals.new() -> Totals {
-  claim result.size() == 0
-
-  Totals {}
-}
-
-pub spec fn Totals.size(self) -> Int { @during.size }
-
-pub inline fn Totals.at(self, position: Size) -> Total {
-  require position < @during.size
-  claim never panics
-
-  Total.from_tally(@during[position], @against.get(position) else Tally {})
-}
-
-pub data Part { crossing: Crossing, total: Total }
 
 // Only a dated budget has a calendar. Every answer keeps to `periods`.
 pub type Index {
@@ -269,21 +201,11 @@ pub spec fn Budget.is_split(self, crossing: Crossing, parts: [Part]) -> Bool {
     and every figure: Figure { sum_in(parts, figure) == @sum(crossing, figure) }
 }
 
-pub spec fn sum_in(parts: [Part], figure: Figure) -> Int {
-  parts.sum(part => part.total.of(figure))
-}
-
 pub fn Index.outline(self, tree: Tree) -> read Outline {
   match tree {
     :department => @departments
     :purpose => @purposes
   }
-}
-
-pub data UnknownBranch { tree: Tree, path: Text }
-
-pub UnknownBranch is Shown {
-  fn text(self) -> Text { "there's no {@tree.name} \"{@path}\"" }
 }
 
 pub fn Index.find(self, department: Str, purpose: Str) -> Crossing {
@@ -683,8 +605,6 @@ fn Index.split_purposes(self, crossing: Crossing, scopes: [Scope]) -> List<Part>
   parts
 }
 
-pub data Monthly { month: Month, total: Total }
-
 // Divides a crossing into the months that it has lines in, oldest first.
 pub fn Index.split_by_month(self, crossing: Crossing) -> List<Monthly> {
   require not @periods.is_comparison()
@@ -742,63 +662,4 @@ spec fn Budget.is_month_of(self, crossing: Crossing, part: Monthly) -> Bool {
     and part.total.lines == dates.scan(@saved.points, low, high, departments, purposes, :count)
     and part.total.amount.units
       == dates.scan(@saved.points, low, high, departments, purposes, :weight)
-}
-
-pub fn Crossing.everything() -> Crossing {
-  Crossing { department: :whole(outline.root), purpose: :whole(outline.root) }
-}
-
-pub fn Crossing.scope(self, tree: Tree) -> Scope {
-  match tree {
-    :department => @department
-    :purpose => @purpose
-  }
-}
-
-fn Crossing.narrowed(self, tree: Tree, scope: Scope) -> Crossing {
-  match tree {
-    :department => Crossing { ..self, department: scope }
-    :purpose => Crossing { ..self, purpose: scope }
-  }
-}
-
-pub spec fn Scope.numbers(self, within: Outline) -> Span {
-  match self {
-    :whole(branch) => within.span(branch)
-    :own_lines(branch) => outline.own_span(branch)
-  }
-}
-
-fn Scope.branch(self) -> Branch {
-  match self {
-    :whole(branch) | :own_lines(branch) => branch
-  }
-}
-
-fn Scope.span(self, within: Outline) -> Span {
-  require @branch() < within.size()
-  claim result == @numbers(within) and result.end <= within.count()
-
-  match self {
-    :whole(branch) => Span { start: branch, end: within.end(branch) }
-    :own_lines(branch) => Span { start: branch, end: Int(branch) + 1 }
-  }
-}
-
-fn Scope.parts(self, within: Outline) -> List<Scope> {
-  // The claims of `split` rest on this list, so these leave it no choice.
-  claim result.size > 0 and result[0] == :own_lines(@branch())
-  claim every part in result[1..] {
-    part is :whole(child) and within.parent_of(child) == @branch()
-  }
-
-  claim are_neighbors(result, within)
-  claim result[0].numbers(within).start == @numbers(within).start
-  claim result[result.size - 1].numbers(within).end == @numbers(within).end
-
-  :whole(branch) = self else return [self]
-  children = within.children(branch)
-  var parts: List<Scope> = [:own_lines(branch)]
-  parts.append(children.map(child => Scope.whole(child)))
-  parts
 }

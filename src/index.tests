@@ -3,6 +3,7 @@ import ./index_file
 import ./indexer
 import ./ledger { Ledger }
 import ./model { BudgetLine, path_of }
+import ./money { Money }
 
 fn index_of(lines: [BudgetLine]) -> Index {
   var ledger = Ledger()

@@ -1,12 +1,13 @@
 import system { FakeDisk }
 import tasks
-import ./index { Crossing, Total, Tree }
-import ./indexer
-import ./ledger { Ledger }
+import ./crossing { Crossing, Tree }
 import ./drill { Plan }
 import ./explanation { Goal }
+import ./indexer
+import ./ledger { Ledger }
 import ./money { Money }
 import ./report
+import ./total { Total }
 
 const first_release: [u8] = embed "../test/two_lines.index"
 const second_release: [u8] = embed "../test/two_lines_v2.index"

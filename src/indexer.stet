@@ -4,7 +4,7 @@ part proofs/indexer
 
 import parallel
 import ./calendar { Calendar, Extent }
-import ./index { Budget, Total }
+import ./index { Budget }
 import ./index_file
 import ./ledger { Ledger, lines_in }
 import ./outline { Branch, Outline }
@@ -14,6 +14,7 @@ import ./slots { Slot }
 import ./spellings { Spelling, Spellings }
 import ./store { Saved }
 import ./tally { Measure, Point, Tally, scan_before }
+import ./total { Total }
 import ./tree_shape { Leaf }
 import ./wavelet_tree { Merger, Points, joined }
 

@@ -1,4 +1,4 @@
-import ./index { Crossing }
+import ./crossing { Crossing }
 import ./model { BudgetLine, DatedLine, path_of }
 import ./money { Money }
 import ./period

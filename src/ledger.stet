@@ -1,6 +1,6 @@
 // The lines of a budget as they arrive, before its trees can be numbered.
 
-import ./index { Tree }
+import ./crossing { Tree }
 import ./money { Money }
 import ./outline { is_path }
 import ./period { Month }

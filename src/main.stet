@@ -3,9 +3,10 @@ import io
 import system
 import ./batch { Answers, Questions }
 import ./budget
+import ./crossing { Tree }
 import ./drill { Plan }
 import ./explanation { Count, Goal, Percent }
-import ./index { Index, Tree }
+import ./index { Index }
 import ./index_file
 import ./indexer
 import ./ledger { Ledger }

@@ -2,11 +2,13 @@
 
 import unicode
 import ./calendar { Extent }
+import ./crossing { Crossing, Tree }
 import ./drill { Plan }
-import ./index { Crossing, Index, Total, Tree }
+import ./index { Index }
 import ./money { Money }
 import ./period { month_text }
 import ./thousands { Amounts }
+import ./total { Total }
 
 pub fn indexed_line(total: Total, extent: Extent?) -> Text {
   months = if extent is some(known) { ", {known}" } else { "" }

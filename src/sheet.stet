@@ -4,7 +4,7 @@
 import csv
 import system
 import unicode
-import ./index { Tree, UnknownBranch }
+import ./crossing { Tree, UnknownBranch }
 import ./rows { Cell, Rows, max_stretch, window_size }
 import ./stray_quotes
 

@@ -2,12 +2,6 @@
 
 part of index
 
-spec fn are_neighbors(scopes: [Scope], within: Outline) -> Bool {
-  every at in 1..scopes.size {
-    scopes[at].numbers(within).start == scopes[at - 1].numbers(within).end
-  }
-}
-
 spec fn Budget.outline(self, tree: Tree) -> Outline {
   if tree is :department { @departments } else { @purposes }
 }
