@@ -11,6 +11,7 @@ import ./calendar { Calendar, Extent, Page }
 import ./crossing { Crossing, Scope, Tree, UnknownBranch, are_neighbors }
 import ./outline { Branch, Outline }
 import ./period { Month, Period, Periods }
+import ./period_check { WrongDates, check_period, is_answerable }
 import ./store { Saved, Store }
 import ./tally { Measure, Point, Span, Tally }
 import ./total { Figure, Monthly, Part, Total, Totals, sum_in }
@@ -35,48 +36,19 @@ pub fn Index.new(
   Index { departments, purposes, calendar, lines }
 }
 
-pub type WrongDates = undated | no_lines | outside(Period, Extent)
-
-pub WrongDates is Shown {
-  fn text(self) -> Text {
-    match self {
-      :undated => "this index has no dates. Build it with --date"
-      :no_lines => "this budget has no lines in any period"
-      :outside(wanted, extent) => "{wanted} is outside this budget, which runs from {extent}"
-    }
-  }
-}
-
 // From now on, answers as if the budget had only the lines of these periods.
 pub fn Index.keep_to(edit self, periods: Periods) {
-  claim succeeds == ((old self).reaches(periods.during) and (old self).reaches(periods.against))
+  claim succeeds
+    == (is_answerable(periods.during, old @calendar)
+      and is_answerable(periods.against, old @calendar))
   claim if succeeds { @periods == periods }
   claim every budget: Budget {
     if succeeds and (old self).is_of(budget) { @is_of(Budget { ..budget, periods }) }
   }
 
-  if periods.during is some(during) { @check(during) }
-  if periods.against is some(against) { @check(against) }
+  check_period(periods.during, @calendar)
+  check_period(periods.against, @calendar)
   @periods = periods
-}
-
-// Whether the budget starts before a period ends, and ends after it starts.
-spec fn Index.reaches(self, asked: Period?) -> Bool {
-  wanted = asked else return true
-  @calendar is some(dates)
-    and dates.slots.any(slot => slot.month < wanted.months.end)
-    and dates.slots.any(slot => slot.month >= wanted.months.start)
-}
-
-// A period that's wholly before the budget or after it is probably a typo.
-fn Index.check(self, wanted: Period) {
-  claim succeeds == @reaches(wanted)
-
-  dates = @calendar else fail WrongDates.undated
-  extent = dates.extent() else fail WrongDates.no_lines
-  if wanted.months.end <= extent.first or wanted.months.start > extent.last {
-    fail WrongDates.outside(wanted, extent)
-  }
 }
 
 pub fn position_count(departments: Outline, dates: Calendar?) -> Size {
