@@ -9,9 +9,10 @@ part proofs/batch
 import cores
 import csv
 import parallel
+import ./budget_spec { Budget }
 import ./crossing { Crossing, Scope, Tree, UnknownBranch }
 import ./digits
-import ./index { Budget, Index }
+import ./index { Index }
 import ./money { Money }
 import ./outline { Branch, Outline }
 import ./sheet { Sheet, Stretch }

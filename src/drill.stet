@@ -2,9 +2,10 @@
 
 part proofs/drill
 
+import ./budget_spec { Budget }
 import ./crossing { Crossing, Tree }
 import ./explanation { Count, Explanation, Goal, explain, total_weight }
-import ./index { Budget, Index }
+import ./index { Index }
 import ./total { Figure, Part, Total, sum_in }
 
 // With no tree, each crossing is divided along whichever explains it better.

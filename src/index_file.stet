@@ -8,11 +8,12 @@ import bytes
 import cores
 import crc
 import io
+import ./budget_spec { Budget }
 import ./calendar { Calendar }
 import ./checksum
 import ./claim_here { claim_here }
 import ./first_format/saved_index
-import ./index { Budget, Index }
+import ./index { Index }
 import ./outline { Outline }
 import ./period { Periods }
 import ./store { read_into, read_span }

@@ -3,8 +3,8 @@
 part proofs/indexer
 
 import parallel
+import ./budget_spec { Budget }
 import ./calendar { Calendar, Extent }
-import ./index { Budget }
 import ./index_file
 import ./ledger { Ledger, lines_in }
 import ./outline { Branch, Outline }
@@ -17,6 +17,7 @@ import ./tally { Measure, Point, Tally, scan_before }
 import ./total { Total }
 import ./tree_shape { Leaf }
 import ./wavelet_tree { Merger, Points, joined }
+import ./index
 
 // An index's file, in pieces, the total of all its lines, and their months if they have any.
 pub data Built {
