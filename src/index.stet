@@ -13,6 +13,7 @@ import ./crossing { Crossing, Scope, Tree, UnknownBranch, are_neighbors }
 import ./outline { Branch, Outline }
 import ./period { Month, Period, Periods }
 import ./period_check { WrongDates, check_period, is_answerable }
+import ./split_by_department
 import ./store { Saved, Store }
 import ./tally { Measure, Point, Span, Tally }
 import ./total { Figure, Monthly, Part, Total, Totals, sum_in }
@@ -20,9 +21,9 @@ import ./wavelet_tree
 
 // Only a dated budget has a calendar. Every answer keeps to `periods`.
 pub type Index {
-  departments: Outline,
-  purposes: Outline,
-  calendar: Calendar?,
+  pub readonly departments: Outline,
+  pub readonly purposes: Outline,
+  pub readonly calendar: Calendar?,
   pub readonly lines: Store,
   pub readonly periods: Periods = Periods {},
 }
@@ -109,149 +110,7 @@ pub fn Index.totals(self, purpose: Scope, departments: [Scope]) -> Totals {
     }
   }
 
-  @totals_over(purpose.span(@purposes), departments)
-}
-
-fn Index.totals_over(self, purposes: Span, departments: [Scope]) -> Totals {
-  claim every budget: Budget {
-    if succeeds and @is_of(budget) {
-      result.size() == departments.size and every at, department in departments {
-        every figure: Figure {
-          result.at(at).of(figure)
-            == budget.scan(department.numbers(budget.departments), purposes, figure)
-        }
-      }
-    }
-  }
-
-  spans = departments.map(scope => scope.span(@departments))
-  prove every budget: Budget {
-    every span in spans { budget.has_scans(span, purposes) }
-  } by {
-    figures_are_scans(budget, span, purposes)
-  }
-
-  dates = @calendar
-    else return Totals { during: @lines.tallies(@departments.size(), purposes, spans) }
-
-  during = @tallies_in(dates, @periods.months(), purposes, spans)
-  other = @periods.against else return Totals { during }
-  Totals { during, against: @tallies_in(dates, other.months, purposes, spans) }
-}
-
-// Each department is looked up in each month, so for more than this many, it may be quicker to go
-// through their slots.
-const few_departments = 32
-
-// Adds up some purposes in each span of departments, over these months.
-fn Index.tallies_in(
-  self,
-  dates: Calendar,
-  months: Span,
-  purposes: Span,
-  departments: [Span],
-) -> List<Tally> {
-  claim every saved: Saved {
-    if succeeds and @lines.has(saved, dates.slots.size) {
-      are_sums(dates, result, saved.points, months, departments, purposes)
-    }
-  }
-
-  // Many departments, such as jobs that come and go, may have lines in few of the months.
-  pages = dates.pages(months)
-  if departments.size > few_departments {
-    all = tally.span_around(departments)
-    spans = dates.spans(pages, all)
-    if all.size() + spans.sum(span => span.size()) < departments.size * pages.size {
-      proof calendar.spans_list(dates, spans, pages, months, all)
-      return @tallies_by_slot(dates, spans, proof_only(months), all, purposes, departments)
-    }
-  }
-
-  // The spans are asked for together, so that they share one route through the tree.
-  var wanted = List<Span>(), groups = List<Span>()
-  for span in departments {
-    (start, spans) = (wanted.size, dates.spans(pages, span))
-    proof calendar.spans_cover(dates, spans, pages, months, span)
-    wanted.extend(spans.filter(found => not found.is_empty()))
-    groups.push(Span { start, end: wanted.size })
-  }
-
-  tallies = @lines.tallies(dates.slots.size, purposes, wanted)
-  sums = add_up_each(tallies, groups)
-  prove every saved: Saved {
-    if @lines.has(saved, dates.slots.size) {
-      are_sums(dates, sums, saved.points, months, departments, purposes)
-    }
-  } by {
-    groups_add_up(dates, tallies, wanted, groups, sums, saved.points, months, departments, purposes)
-  }
-
-  sums
-}
-
-// Most slots may have none of the purposes, so they're first tried this many at a time.
-const slots_per_block = 16
-
-// Does what `tallies_in` does, a slot at a time. `all` is a span around the departments, and
-// `spans` has its slots in these months.
-fn Index.tallies_by_slot(
-  self,
-  dates: Calendar,
-  spans: [Span],
-  months: ProofOnly<Span>,
-  all: Span,
-  purposes: Span,
-  departments: [Span],
-) -> List<Tally> {
-  proved require dates.are_listed(spans, months, all)
-  proved require every span in departments { all.start <= span.start and span.end <= all.end }
-  claim every saved: Saved {
-    if succeeds and @lines.has(saved, dates.slots.size) {
-      are_sums(dates, result, saved.points, months, departments, purposes)
-    }
-  }
-
-  blocks = tally.cut(spans, slots_per_block)
-  found = @lines.tallies(dates.slots.size, purposes, blocks)
-  singles = tally.cut(with_points(blocks, found), 1)
-  tallies = @lines.tallies(dates.slots.size, purposes, singles)
-  keys = singles.map(single => dates.slots[single.start].department)
-  sums = tally.add_up_by_key(tallies, keys, all, departments)
-  prove every saved: Saved {
-    if @lines.has(saved, dates.slots.size) {
-      are_sums(dates, sums, saved.points, months, departments, purposes)
-    }
-  } by {
-    points_are_kept(blocks, found, saved.points, dates.slots.size, purposes)
-    slots_add_up(
-      dates, singles, tallies, keys, sums, saved.points, months, all, departments, purposes,
-    )
-  }
-
-  sums
-}
-
-// Keeps the spans whose tallies count any points.
-fn with_points(spans: [Span], tallies: [Tally]) -> List<Span> {
-  claim every number: Int {
-    tally.times_in(result, number) == times_kept(spans, tallies, spans.size, number)
-  }
-
-  var kept = List<Span>()
-  for at, span in spans {
-    if tallies[at].count > 0 { kept.push(span) }
-  }
-
-  kept
-}
-
-fn add_up_each(tallies: [Tally], groups: [Span]) -> List<Tally> {
-  claim are_subtotals(result, tallies, groups)
-
-  var sums = List<Tally>()
-  for group in groups { sums.push(tally.add_up(tallies[group.start..group.end])) }
-  sums
+  split_by_department.totals(self, purpose.span(@purposes), departments)
 }
 
 // Returns a copy that's all in memory, if that's quicker for this many calls of `totals`. With it,
@@ -355,9 +214,7 @@ fn Index.totals_by_purpose(self, dates: Calendar, department: Scope, scopes: [Sc
     figures_are_scans(budget, departments, span)
   }
 
-  during = @tallies_by_purpose(dates, @periods.months(), departments, purposes)
-  other = @periods.against else return Totals { during }
-  Totals { during, against: @tallies_by_purpose(dates, other.months, departments, purposes) }
+  Totals.for_periods(@periods, months => @tallies_by_purpose(dates, months, departments, purposes))
 }
 
 fn Index.tallies_by_purpose(
@@ -432,7 +289,7 @@ fn Index.split_purposes(self, crossing: Crossing, scopes: [Scope]) -> List<Part>
       end: group[group.size - 1].span(@purposes).end,
     }
 
-    has_lines = @totals_over(span, [crossing.department]).at(0).all_lines() > 0
+    has_lines = split_by_department.totals(self, span, [crossing.department]).at(0).all_lines() > 0
     found = if has_lines { @split_purposes(crossing, group) } else { [] }
     prove every budget: Budget {
       if @is_of(budget) {

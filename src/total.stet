@@ -2,8 +2,8 @@
 
 import ./crossing { Crossing }
 import ./money { Money }
-import ./period { Month }
-import ./tally { Tally }
+import ./period { Month, Periods }
+import ./tally { Span, Tally }
 
 // The last two are zero unless periods are compared.
 pub data Total {
@@ -48,12 +48,22 @@ pub fn Total.all_lines(self) -> Int {
 }
 
 // A list of totals. There may be millions, so `against` is empty unless periods are compared.
-pub data Totals { during: List<Tally> = [], against: List<Tally> = [] }
+pub type Totals { during: List<Tally> = [], against: List<Tally> = [] }
 
 pub fn Totals.new() -> Totals {
   claim result.size() == 0
 
   Totals {}
+}
+
+// Has `add_up` give the tallies for each period's months.
+pub inline fn Totals.for_periods<E>(
+  periods: Periods,
+  add_up: fn(Span) -> List<Tally> fails E,
+) -> Totals {
+  during = add_up(periods.months())
+  other = periods.against else return Totals { during }
+  Totals { during, against: add_up(other.months) }
 }
 
 pub spec fn Totals.size(self) -> Int { @during.size }
