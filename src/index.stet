@@ -4,19 +4,23 @@
 // its purpose's. A branch and all that's under it are a span of numbers, so a crossing is a
 // rectangle. In a dated budget, positions go by month first (src/calendar.stet), so a crossing is a
 // rectangle in each month.
+//
+// src/budget_spec.stet says what each answer should be. src/split_choice.stet lists the ways to add
+// one up, and says which runs when.
 
 part proofs/index
 
-import ./budget_spec { Budget, figures_are_scans, groups_join, none_has_lines, parts_add_up }
-import ./calendar { Calendar, Extent, Page }
-import ./crossing { Crossing, Scope, Tree, UnknownBranch, are_neighbors }
-import ./outline { Branch, Outline }
-import ./period { Month, Period, Periods }
+import ./budget_spec { Budget, figures_are_scans, parts_add_up }
+import ./calendar { Calendar, Page }
+import ./crossing { Crossing, Scope, Tree, UnknownBranch }
+import ./outline { Outline }
+import ./period { Periods }
 import ./period_check { WrongDates, check_period, is_answerable }
 import ./split_by_department
-import ./store { Saved, Store }
-import ./tally { Measure, Point, Span, Tally }
-import ./total { Figure, Monthly, Part, Total, Totals, sum_in }
+import ./split_by_purpose
+import ./store { Store }
+import ./tally { Point, Span, Tally }
+import ./total { Figure, Monthly, Part, Total, Totals }
 import ./wavelet_tree
 
 // Only a dated budget has a calendar. Every answer keeps to `periods`.
@@ -113,15 +117,15 @@ pub fn Index.totals(self, purpose: Scope, departments: [Scope]) -> Totals {
   split_by_department.totals(self, purpose.span(@purposes), departments)
 }
 
-// Returns a copy that's all in memory, if that's quicker for this many calls of `totals`. With it,
-// each call may be spared a walk in some months.
-pub fn Index.loaded_for(self, call_count: Size, spared_months: Size = 0) -> Index? {
+// Returns a copy that's all in memory, if that's quicker for this many calls of `totals`. Without
+// it, each call would also take `spared_walks` walks along its route.
+pub fn Index.loaded_for(self, call_count: Size, spared_walks: Size = 0) -> Index? {
   claim if succeeds and result is some(loaded) { loaded.lines is :in_memory(_, _) }
   claim every budget: Budget {
     if succeeds and @is_of(budget) and result is some(loaded) { loaded.is_of(budget) }
   }
 
-  lines = try @lines.loaded_for(position_count(@departments, @calendar), call_count, spared_months)
+  lines = try @lines.loaded_for(position_count(@departments, @calendar), call_count, spared_walks)
   Index {
     departments: @departments,
     purposes: @purposes,
@@ -147,15 +151,9 @@ pub fn Index.split(self, crossing: Crossing, tree: Tree) -> List<Part> {
   }
 
   scopes = crossing.scope(tree).parts(@outline(tree))
-  var parts = List<Part>()
-  match tree {
-    :department =>
-      parts = parts_with_lines(crossing, tree, scopes, @totals(crossing.purpose, scopes))
-    :purpose => if @loaded_for(scopes.size, @month_count()) is some(loaded) {
-      parts = loaded.split_purposes(crossing, scopes)
-    } else {
-      parts = @split_purposes(crossing, scopes)
-    }
+  parts = match tree {
+    :department => parts_with_lines(crossing, tree, scopes, @totals(crossing.purpose, scopes))
+    :purpose => split_by_purpose.parts(self, crossing, scopes)
   }
 
   prove every budget: Budget {
@@ -167,8 +165,13 @@ pub fn Index.split(self, crossing: Crossing, tree: Tree) -> List<Part> {
   parts
 }
 
-// Takes a total for each scope.
-fn parts_with_lines(crossing: Crossing, tree: Tree, scopes: [Scope], totals: Totals) -> List<Part> {
+// Takes a total for each scope, and returns a part for each of those that has lines.
+pub fn parts_with_lines(
+  crossing: Crossing,
+  tree: Tree,
+  scopes: [Scope],
+  totals: Totals,
+) -> List<Part> {
   claim every budget: Budget {
     if every at, scope in scopes {
       budget.comes_to(crossing.narrowed(tree, scope), totals.at(at))
@@ -183,126 +186,6 @@ fn parts_with_lines(crossing: Crossing, tree: Tree, scopes: [Scope], totals: Tot
     if total.all_lines() > 0 {
       parts.push(Part { crossing: crossing.narrowed(tree, scope), total })
     }
-  }
-
-  parts
-}
-
-// How many months of the periods have lines.
-fn Index.month_count(self) -> Size {
-  dates = @calendar else return 0
-  against = @periods.against?.months else Span { start: 0, end: 0 }
-  dates.pages(@periods.months()).size + dates.pages(against).size
-}
-
-// Totals one department in each of these neighboring purposes, in one descent for each period.
-fn Index.totals_by_purpose(self, dates: Calendar, department: Scope, scopes: [Scope]) -> Totals {
-  proved require @calendar == dates, @lines is :in_memory(_, _), are_neighbors(scopes, @purposes)
-  claim every budget: Budget {
-    if @is_of(budget) {
-      every at, purpose in scopes {
-        budget.comes_to(Crossing { department, purpose }, result.at(at))
-      }
-    }
-  }
-
-  (departments, purposes) =
-    (department.span(@departments), scopes.map(scope => scope.span(@purposes)))
-  prove every budget: Budget {
-    every span in purposes { budget.has_scans(departments, span) }
-  } by {
-    figures_are_scans(budget, departments, span)
-  }
-
-  Totals.for_periods(@periods, months => @tallies_by_purpose(dates, months, departments, purposes))
-}
-
-fn Index.tallies_by_purpose(
-  self,
-  dates: Calendar,
-  months: Span,
-  departments: Span,
-  purposes: [Span],
-) -> List<Tally> {
-  proved require @lines is :in_memory(_, _), tally.are_in_order(purposes)
-  claim result.size == purposes.size
-  claim every saved: Saved {
-    if @lines.has(saved, dates.slots.size) {
-      every at, span in purposes {
-        every measure: Measure {
-          result[at].of(measure)
-            == dates.scan(saved.points, months.start, months.end, departments, span, measure)
-        }
-      }
-    }
-  }
-
-  pages = dates.pages(months)
-  spans = dates.spans(pages, departments)
-  proof calendar.spans_cover(dates, spans, pages, months, departments)
-  @lines.tallies_by_value(dates.slots.size, purposes, spans)
-}
-
-// Each purpose takes its own route through the tree, so more than this many are first tried in
-// groups.
-const few_purposes = 256
-
-// Returns a part for each of these neighboring purposes that the department has lines in.
-fn Index.split_purposes(self, crossing: Crossing, scopes: [Scope]) -> List<Part> {
-  proved require are_neighbors(scopes, @purposes)
-  claim every budget: Budget {
-    if succeeds and @is_of(budget) { budget.has_parts(crossing, :purpose, scopes, result) }
-  }
-
-  // With dates, a route would be walked in every month, though a purpose may have lines in few.
-  if @calendar is some(dates) and @lines is :in_memory(_, _) {
-    totals = @totals_by_purpose(dates, crossing.department, scopes)
-    return parts_with_lines(crossing, :purpose, scopes, totals)
-  }
-
-  var parts = List<Part>()
-  if scopes.size <= few_purposes {
-    for at, scope in scopes {
-      invariant every budget: Budget {
-        if @is_of(budget) { budget.has_parts(crossing, :purpose, scopes[..at], parts) }
-      }
-
-      prove scopes[..at + 1][..at] == scopes[..at]
-      part = crossing.narrowed(:purpose, scope)
-      total = @total(part)
-      if total.all_lines() > 0 { parts.push(Part { crossing: part, total }) }
-    }
-
-    return parts
-  }
-
-  var start: Size = 0
-  while start < scopes.size {
-    invariant start <= scopes.size
-    invariant every budget: Budget {
-      if @is_of(budget) { budget.has_parts(crossing, :purpose, scopes[..start], parts) }
-    }
-
-    group = scopes[start..].first_items(scopes.size.ceil_div(8))
-    span = Span {
-      start: group[0].span(@purposes).start,
-      end: group[group.size - 1].span(@purposes).end,
-    }
-
-    has_lines = split_by_department.totals(self, span, [crossing.department]).at(0).all_lines() > 0
-    found = if has_lines { @split_purposes(crossing, group) } else { [] }
-    prove every budget: Budget {
-      if @is_of(budget) {
-        budget.has_parts(crossing, :purpose, scopes[..start] + group, parts + found)
-      }
-    } by {
-      if not has_lines { none_has_lines(budget, crossing, group, span) }
-      groups_join(budget, crossing, :purpose, scopes[..start], group)
-    }
-
-    prove scopes[..start] + group == scopes[..start + group.size]
-    parts.append(found)
-    start += group.size
   }
 
   parts

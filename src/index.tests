@@ -4,6 +4,9 @@ import ./indexer
 import ./ledger { Ledger }
 import ./model { BudgetLine, path_of }
 import ./money { Money }
+import ./outline { Branch }
+import ./period { Month, Period }
+import ./split_choice { few_purposes }
 
 fn index_of(lines: [BudgetLine]) -> Index {
   var ledger = Ledger()

@@ -1,10 +1,11 @@
-// Chooses how to add up the parts of a split. All of the ways give the same answers, so this is
-// only about speed.
+// Chooses among the six ways to add up the parts of a split: three for departments, and three for
+// purposes. They all give the same answers, so this is only about speed.
 
 import ./calendar { Calendar, Page, spans_list }
+import ./index { Index }
 import ./tally { Span }
 
-// `total` and `totals` take these ways too. They're in src/split_by_department.stet.
+// These are in src/split_by_department.stet. `total` and `totals` take them too.
 pub type ForDepartments =
   // With no dates, each department is one span of positions, and they all walk the same route.
   | one_route
@@ -52,4 +53,38 @@ fn span_around(spans: [Span]) -> Span {
   }
 
   all
+}
+
+// These are in src/split_by_purpose.stet.
+pub type ForPurposes =
+  // The purposes go down the tree together, and a month is dropped where its lines run out.
+  | one_descent(dates: read Calendar)
+  // Each purpose takes its own route through the tree, as if it were asked for by itself.
+  | one_at_a_time
+  // Neighbors are first totaled together, and only a group that has lines is split further.
+  | in_groups
+
+// For up to this many, it isn't worth trying groups.
+pub const few_purposes = 256
+
+// Takes the copy that `loaded_for_purposes` gave, if there's one.
+pub fn for_purposes(index: Index, count: Size) -> ForPurposes {
+  // With dates, a route would be walked in every month, though a purpose may have lines in few.
+  if index.calendar is some(dates) and index.lines is :in_memory(_, _) {
+    return :one_descent(dates)
+  }
+
+  if count <= few_purposes { :one_at_a_time } else { :in_groups }
+}
+
+// Returns a copy in memory, if that's quicker for a split among this many purposes. With dates, a
+// copy allows one descent, which spares each purpose a walk in each month that has lines.
+pub fn loaded_for_purposes(index: Index, count: Size) -> Index? {
+  index.loaded_for(count, spared_walks: month_count(index))
+}
+
+fn month_count(index: Index) -> Size {
+  dates = index.calendar else return 0
+  against = index.periods.against?.months else Span { start: 0, end: 0 }
+  dates.pages(index.periods.months()).size + dates.pages(against).size
 }

@@ -136,12 +136,12 @@ fn OnDisk.tallies(
 }
 
 // Returns a copy in memory, if this many calls of `tallies` would read more than all of the tree.
-// Each reads at least the root's bit vector, and walks `spared_spans` that a copy would spare it.
+// Each reads at least the root's bit vector, and takes `spared_walks` that a copy would spare it.
 pub fn Store.loaded_for(
   self,
   position_count: Size,
   call_count: Size,
-  spared_spans: Size,
+  spared_walks: Size,
 ) -> Store? {
   claim if succeeds and result is some(loaded) { loaded is :in_memory(_, _) }
   claim if succeeds {
@@ -155,7 +155,7 @@ pub fn Store.loaded_for(
   }
 
   :on_disk(file, tree, checked) = self else return none
-  bytes_per_call = position_count / 8 + bytes_per_read + spared_spans * bytes_per_walk
+  bytes_per_call = position_count / 8 + bytes_per_read + spared_walks * bytes_per_walk
   if call_count < tree.size() / bytes_per_call { return none }
   bytes = read_span(file, tree)
   fail_if_changed(file, checked)

@@ -56,7 +56,7 @@ pub fn Totals.new() -> Totals {
   Totals {}
 }
 
-// Has `add_up` give the tallies for each period's months.
+// Calls `add_up` with the months during, and in a comparison, again with the months against.
 pub inline fn Totals.for_periods<E>(
   periods: Periods,
   add_up: fn(Span) -> List<Tally> fails E,

@@ -1,4 +1,4 @@
-// Why the tallies that the tree gives make the totals that were asked for.
+// Why a crossing's months are right, and add up to it.
 
 part of index
 
