@@ -1,8 +1,6 @@
 import csv
 import random
-import ./crossing { Crossing }
-import ./index_file
-import ./indexer
+import ./fixtures { everything, file_of, index_of }
 import ./money { Money }
 import ./rows
 import ./sheet { BadLine, Problem }
@@ -29,10 +27,7 @@ fn quick_ledger(file: [u8], date: Text? = none) -> Ledger {
   ledger
 }
 
-fn grand_total(file: [u8]) -> Total {
-  index_file.decode(indexer.build([quick_ledger(file)]).pieces.flatten())
-    .total(Crossing.everything())
-}
+fn grand_total(file: [u8]) -> Total { index_of([quick_ledger(file)]).total(everything) }
 
 fn refusal(file: [u8]) -> (Int, Problem)? {
   _ = grand_total(file) catch BadLine(bad) { return (bad.number, bad.problem) }
@@ -143,7 +138,7 @@ test "a row is blamed for a stray quote just if one of its cells hides rows" (se
 
 // Returns the index that a ledger makes, or why there's none.
 fn outcome(read_ledger: fn() -> Ledger fails BadLine) -> List<u8> {
-  indexer.build([read_ledger()]).pieces.flatten() catch BadLine(bad) { copy bad.text().bytes }
+  file_of([read_ledger()]) catch BadLine(bad) { copy bad.text().bytes }
 }
 
 fn expect_plain_outcome(file: [u8]) {

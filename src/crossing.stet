@@ -16,10 +16,6 @@ pub UnknownBranch is Shown {
   fn text(self) -> Text { "there's no {@tree.name} \"{@path}\"" }
 }
 
-pub fn Crossing.everything() -> Crossing {
-  Crossing { department: :whole(outline.root), purpose: :whole(outline.root) }
-}
-
 pub fn Crossing.scope(self, tree: Tree) -> Scope {
   match tree {
     :department => @department

@@ -1,5 +1,4 @@
-import ./index_file
-import ./indexer
+import ./fixtures { everything, index_of }
 import ./ledger { Ledger }
 import ./money { Money }
 
@@ -7,9 +6,9 @@ import ./money { Money }
 fn top_rows(lines: [(Str, Str, Money)], top: Count = 5) -> List<Text> {
   var ledger = Ledger()
   for (department, purpose, amount) in lines { ledger.add(department, purpose, amount) }
-  index = index_file.decode(indexer.build([ledger]).pieces.flatten())
+  index = index_of([ledger])
   plan = Plan { goal: Goal { top, cover: 80 }, depth: 1, tree: none }
-  drill(index, Crossing.everything(), plan).map(row => match row.subject {
+  drill(index, everything, plan).map(row => match row.subject {
     :remainder(count) => "{count} more = {row.total.amount}"
     :part(crossing) => match crossing.scope(row.tree) {
       :whole(branch) => index.outline(row.tree).path(branch)

@@ -1,10 +1,10 @@
-import ./crossing { Crossing }
+import ./fixtures { everything }
 import ./money { Money }
 
 // Returns the cents of each part that's shown, and of the remainder.
 fn explained(cents: [Int], top: Count = 5, cover: Percent = 80) -> (List<Int>, Int) {
   parts = cents.map(each => Part {
-    crossing: Crossing.everything(),
+    crossing: everything,
     total: Total { amount: Money.units(each), lines: 1 },
   })
 

@@ -1,6 +1,5 @@
 import random
-import ./index_file
-import ./indexer
+import ./fixtures { everything, index_of }
 import ./ledger { Ledger }
 import ./model { BudgetLine, path_of }
 import ./money { Money }
@@ -8,13 +7,13 @@ import ./outline { Branch }
 import ./period { Month, Period }
 import ./split_choice { few_purposes }
 
-fn index_of(lines: [BudgetLine]) -> Index {
+fn index_of_lines(lines: [BudgetLine]) -> Index {
   var ledger = Ledger()
   for line in lines {
     ledger.add(path_of(line.department), path_of(line.purpose), Money.units(line.cents))
   }
 
-  index_file.decode(indexer.build([ledger]).pieces.flatten())
+  index_of([ledger])
 }
 
 // Each scope comes with the model's name for it.
@@ -30,7 +29,7 @@ fn all_scopes(within: Outline) -> List<(Scope, Text)> {
 }
 
 test "every crossing's total agrees with a scan" (lines: List<BudgetLine>) {
-  index = index_of(lines)
+  index = index_of_lines(lines)
   for (department, department_label) in all_scopes(index.departments) {
     for (purpose, purpose_label) in all_scopes(index.purposes) {
       total = index.total(Crossing { department, purpose })
@@ -40,7 +39,7 @@ test "every crossing's total agrees with a scan" (lines: List<BudgetLine>) {
 }
 
 test "a branch equals its own lines plus its children" (lines: List<BudgetLine>, tree: Tree) {
-  index = index_of(lines)
+  index = index_of_lines(lines)
   for (department, _) in all_scopes(index.departments) {
     for (purpose, _) in all_scopes(index.purposes) {
       crossing = Crossing { department, purpose }
@@ -57,7 +56,7 @@ test "a split keeps a child whose lines cancel, and leaves out one that has none
   ledger.add("Fire", "Fuel", -10)
   ledger.add("Parks", "Seeds", 3)
   fuel = Crossing { department: :whole(outline.root), purpose: :whole(1) }
-  expect index_file.decode(indexer.build([ledger]).pieces.flatten()).split(fuel, :department)
+  expect index_of([ledger]).split(fuel, :department)
     == [Part { crossing: Crossing { ..fuel, department: :whole(1) }, total: Total { lines: 2 } }]
 }
 
@@ -67,9 +66,7 @@ test "a budget is refused one cent before any total could overflow" {
   ledger.add("a", "x", Money.units(sign * (Int.max_value() - 1)))
   ledger.add("b", "y", Money.units(sign))
   expect ledger.add("c", "z", Money.units(each(1, -1, Int.min_value()))) fails :too_much_money
-  expect index_file.decode(indexer.build([ledger]).pieces.flatten())
-      .total(Crossing.everything()).amount.units
-    == sign * Int.max_value()
+  expect index_of([ledger]).total(everything).amount.units == sign * Int.max_value()
 }
 
 test "a split of very many purposes skips only those with no lines" {
@@ -83,7 +80,7 @@ test "a split of very many purposes skips only those with no lines" {
     }
   }
 
-  index = index_file.decode(indexer.build([ledger]).pieces.flatten())
+  index = index_of([ledger])
   expect index.split(index.find("some", "/"), :purpose).map(part => part.total.amount.units)
     == expected
 }
@@ -100,10 +97,9 @@ test "a comparison of very many purposes keeps those with lines in either period
     ledger.add("a", n.zero_pad(3), Money.units(n), period.month_of(date))
   }
 
-  var index = index_file.decode(indexer.build([ledger]).pieces.flatten())
+  var index = index_of([ledger])
   index.keep_to(Periods { during: Period.read("2025"), against: Period.read("2024") })
-  expect index.split(Crossing.everything(), :purpose).map(part => part.total.change().units)
-    == [-5, 700]
+  expect index.split(everything, :purpose).map(part => part.total.change().units) == [-5, 700]
 }
 
 // Two trees of wide branches, with lines at every level. Most branches have lines in few months.
@@ -134,7 +130,7 @@ test "a dated split of wide trees has just the parts that a scan finds" (seed: u
     ledger.add(department, purpose, Money.units(cents), month)
   }
 
-  var index = index_file.decode(indexer.build([ledger]).pieces.flatten())
+  var index = index_of([ledger])
   for periods in [
     Periods {},
     Periods { during: Period.read("2021-03") },

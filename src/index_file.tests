@@ -1,9 +1,9 @@
 import system { FakeDisk }
 import tasks
-import ./crossing { Crossing, Tree }
+import ./crossing { Tree }
 import ./drill { Plan }
 import ./explanation { Goal }
-import ./indexer
+import ./fixtures { everything, file_of }
 import ./ledger { Ledger }
 import ./money { Money }
 import ./report
@@ -19,25 +19,25 @@ fn sample_file() -> List<u8> {
   var ledger = Ledger()
   ledger.add("Safety/Fire", "Goods/Fuel", 120.50)
   ledger.add("Parks", "Goods", -20.25)
-  indexer.build([ledger]).pieces.flatten()
+  file_of([ledger])
 }
 
 fn dated_file() -> List<u8> {
   var ledger = Ledger(is_dated: true)
   ledger.add("Safety/Fire", "Goods/Fuel", 120.50, period.month_of("2025-07"))
   ledger.add("Parks", "Goods", -20.25, period.month_of("1900-01"))
-  indexer.build([ledger]).pieces.flatten()
+  file_of([ledger])
 }
 
-test "an index reads back as it was saved, by either release" {
+test "an undated, a dated and a first-release index each read back as they were saved" {
   loaded = decode(each(sample_file(), dated_file(), copy first_release))
-  expect loaded.total(Crossing.everything()) == Total { amount: 100.25, lines: 2 }
+  expect loaded.total(everything) == Total { amount: 100.25, lines: 2 }
   expect loaded.total(loaded.find("Safety", "Goods/Fuel")) == Total { amount: 120.50, lines: 1 }
 }
 
 // The recorded types don't cover how bits and sums are packed, or how branches are numbered. If
 // those change, so must the version, or an older file would give wrong totals.
-test "an index is laid out as it was in the second release" {
+test "an undated index is laid out as it was in the second release" {
   expect sample_file() == second_release
 }
 
@@ -76,7 +76,7 @@ fn drill_from_disk(file: [u8], piece_size: Size = 100) -> Text {
 
 fn drill_all(index: Index) -> Text {
   plan = Plan { goal: Goal { top: 3, cover: 100 }, depth: 2, tree: none }
-  report.drill_table(index, Crossing.everything(), plan).text()
+  report.drill_table(index, everything, plan).text()
 }
 
 test "a large file is refused for a flipped bit in any byte, or for any other size" {
@@ -109,7 +109,7 @@ fn large_file() -> List<u8> {
     )
   }
 
-  indexer.build([ledger]).pieces.flatten()
+  file_of([ledger])
 }
 
 test "a tree that's read in place gives the answers that it does in memory" {

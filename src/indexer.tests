@@ -1,4 +1,4 @@
-import ./crossing { Crossing }
+import ./fixtures { everything, index_of }
 import ./model { BudgetLine, DatedLine, path_of }
 import ./money { Money }
 import ./period
@@ -28,8 +28,7 @@ test "parts that each fit may be too much together" {
   parts[0].add("a", "x", Money.units(Int.max_value() - 1))
   parts[1].add("a", "x", -0.01)
   expect ledger.fit_together(parts)
-  expect index_file.decode(build(parts).pieces.flatten()).total(Crossing.everything()).amount.units
-    == Int.max_value() - 2
+  expect index_of(parts).total(everything).amount.units == Int.max_value() - 2
   parts[1].add("a", "x", 0.01)
   expect not ledger.fit_together(parts)
 }

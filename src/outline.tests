@@ -1,10 +1,7 @@
-// One name begins another, as "Park" does "Parking", and the two must not be confused.
-type Name = a | ab | b
-type Names = List<Name> where it.size <= 4
+import ./model { Name, path_of }
 
-fn path_of(names: [Name]) -> Text {
-  if names.is_empty() { "/" } else { names.map(name => name.name).join("/") }
-}
+// These go a level deeper than the model's.
+type Names = List<Name> where it.size <= 4
 
 test "a branch's range holds just the paths that begin with its own" (paths: List<Names>) {
   (outline, branches) = from_paths(paths.map(names => path_of(names)))

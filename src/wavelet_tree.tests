@@ -1,4 +1,5 @@
 import random
+import ./tally { random_span, spans_up_to }
 
 data Mark { position: u32, value: u32, weight: Int }
 data PointList { marks: List<Mark> }
@@ -49,15 +50,6 @@ fn tally_in(tree: [u8], position_count: Size, positions: Span, values: Span) -> 
   found[0]
 }
 
-fn spans_up_to(limit: Size) -> List<Span> {
-  var spans = List<Span>()
-  for end in 0..=limit {
-    for start in 0..=end { spans.push(Span { start, end }) }
-  }
-
-  spans
-}
-
 fn expect_every_rectangle(points: [Mark], position_count: Size, depths: [u8]) {
   tree = tree_of(points, position_count, value => depths[value] % 3)
   for positions in spans_up_to(position_count) {
@@ -66,11 +58,6 @@ fn expect_every_rectangle(points: [Mark], position_count: Size, depths: [u8]) {
         == plain_tally(points, positions, values)
     }
   }
-}
-
-fn random_span(edit rng: random.Rng, limit: Size) -> Span {
-  (a, b) = (rng.below(limit + 1), rng.below(limit + 1))
-  Span { start: min(a, b), end: max(a, b) }
 }
 
 test "every rectangle of a small tree of any shape agrees with a scan" (

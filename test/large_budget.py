@@ -237,6 +237,7 @@ def test_trouble_in_a_later_part():
 
 def test_stray_quotes_anywhere():
     """They may be in any part, or in two, and the index that's there is kept."""
+    build([("a", "x", 100)])
     last_index = read("index")
     for first, last in [(0, 1), (250_000, 250_002), (599_998, 599_999), (100, 599_000), (290_000, 310_000)]:
         rows = ["a,x,1.00,memo\n"] * 600_000

@@ -1,4 +1,5 @@
 import random
+import ../tally { random_span, spans_up_to }
 
 fn plain_tally(values: [u32], weights: [Int], positions: Span, wanted: Span) -> Tally {
   var tally = Tally {}
@@ -12,15 +13,6 @@ fn plain_tally(values: [u32], weights: [Int], positions: Span, wanted: Span) -> 
   tally
 }
 
-fn spans_up_to(limit: Size) -> List<Span> {
-  var spans = List<Span>()
-  for end in 0..=limit {
-    for start in 0..=end { spans.push(Span { start, end }) }
-  }
-
-  spans
-}
-
 fn expect_every_rectangle(values: [u32], weights: [Int], value_limit: u32) {
   tree = WaveletTree.of(values, weights, value_limit)
   for positions in spans_up_to(values.size) {
@@ -28,11 +20,6 @@ fn expect_every_rectangle(values: [u32], weights: [Int], value_limit: u32) {
       expect tree.tally(positions, wanted) == plain_tally(values, weights, positions, wanted)
     }
   }
-}
-
-fn random_span(edit rng: random.Rng, limit: Size) -> Span {
-  (a, b) = (rng.below(limit + 1), rng.below(limit + 1))
-  Span { start: min(a, b), end: max(a, b) }
 }
 
 type FewPoints = List<(u8, i32)> where it.size <= 12
