@@ -5,50 +5,23 @@ import server/scenarios {
   CommandResult, check_all_or_nothing, check_concurrent, main_host, read_file_bytes, run_command,
   start_command, wait, write_file,
 }
+import ./commands/helpers {
+  Along, Few, Pair, build_dated, bushy_ledger, crossings_of, csv_of, every_question,
+  expect_bad_command_line, expect_true_rows, goods, header, largest_change, no_dates, number_in,
+  on_empty_machine, output, refused, rows_in, sample, sample_v1, trees_of, with_index,
+}
 import ./model {
   Asked, BudgetLine, Column, DatedLine, Name, PrintedRow, When, lines_during, path_of,
 }
 import ./money { Money }
 
-const sample: [u8] = embed "../sample/budget.csv"
-const header = "department,purpose,amount\n"
-
-// Runs a test's commands on a machine that has the sample budget, and its index in `city`.
-fn with_sample(scene: fn()) {
-  scenarios.run(main, autostart: false, files: [("budget.csv", sample)], () => {
-    expect output("build budget.csv -o city") == "Indexed 21,442,187.75 in 31 lines\n"
-    scene()
-  })
-}
-
-fn output(arguments: Str, input: [u8] = []) -> Text {
-  outcome = run_command(arguments, input)
-  expect (outcome.exit_code, outcome.stderr) == (0, "")
-  outcome.stdout
-}
-
-fn refused(message: Str) -> CommandResult {
-  CommandResult { exit_code: 1, stderr: "spending: {message}\n" }
-}
-
-fn csv_of(lines: [BudgetLine]) -> Text {
-  var text: Text = header
-  for line in lines {
-    (sign, cents) = (if line.cents < 0 { "-" } else { "" }, Int(line.cents).abs())
-    text.add("{path_of(line.department)},{path_of(line.purpose)},")
-    text.add("{sign}{cents / 100}.{(cents % 100).zero_pad(2)}\r\n")
-  }
-
-  text
-}
-
-// Reads a count, or an amount as cents.
-fn number_in(text: Str) -> Int {
-  text.replace(",", "").replace(".", "").to_int() else panic("expected a number")
+// Runs a test's commands on a simulated machine that has these files.
+pub fn with_files(files: [(Str, [u8])], scene: fn()) {
+  scenarios.run(main, autostart: false, files: files, scene)
 }
 
 test "totals of the sample, worked by hand" with scenarios {
-  with_sample(() => {
+  with_index(:budget, () => {
     expect output("total city") == "21,442,187.75 in 31 lines\n"
     expect output("total city -d Safety -p Staff/Overtime") == "1,456,525.35 in 4 lines\n"
     expect output("total city --department Works --purpose Goods/Fuel") == "-96,000.00 in 1 line\n"
@@ -57,7 +30,7 @@ test "totals of the sample, worked by hand" with scenarios {
 }
 
 test "a printed total agrees with a scan" (lines: List<BudgetLine>) with scenarios {
-  with_sample(() => {
+  on_empty_machine(() => {
     _ = output("build - -o city", csv_of(lines))
     for line in lines.first_items(3) {
       department = path_of(line.department.first_items(1))
@@ -76,7 +49,7 @@ test "an export's codes and budgeted amounts aren't taken for its columns" with 
     310,Works,62,Goods/Fuel,100.00,-96.00
 
     """
-  with_sample(() => {
+  on_empty_machine(() => {
     write_file("export.csv", export)
     expect output("build export.csv -o city") == "Indexed 544.25 in 2 lines\n"
     expect output("total city -d Safety -p Staff") == "640.25 in 1 line\n"
@@ -127,7 +100,7 @@ test "a column is found by its whole name, wherever it is" with scenarios {
   department = ("department", "Works", "/")
   purpose = ("purpose", "Goods", "/")
   amount = ("amount", "1.00", "2.00")
-  with_sample(() => {
+  on_empty_machine(() => {
     for columns in [
       [department, purpose, amount],
       [amount, department, purpose],
@@ -144,7 +117,7 @@ test "a column is found by its whole name, wherever it is" with scenarios {
 test "a lookalike can't stand in for a missing column" with scenarios {
   missing = each("department", "purpose", "amount")
   refusal = refused("line 1: no column is named \"{missing}\"")
-  with_sample(() => {
+  with_index(:budget, () => {
     for other in lookalikes(missing) {
       file = header.replace(missing, other)
       expect run_command("build - -o city", file) == refusal
@@ -154,21 +127,21 @@ test "a lookalike can't stand in for a missing column" with scenarios {
 }
 
 test "a point is always the decimal point" with scenarios {
-  with_sample(() => {
+  on_empty_machine(() => {
     write_file("padded.csv", "{header}Works,Goods,1.500\nWorks,Goods,20.2500\n")
     expect output("build padded.csv -o city") == "Indexed 21.75 in 2 lines\n"
   })
 }
 
 test "a mistyped branch is an error, and not a total of zero" with scenarios {
-  with_sample(() => {
+  with_index(:budget, () => {
     expect run_command("total city -d Police") == refused(`there's no department "Police"`)
     expect run_command("total city -p Staff/Over") == refused(`there's no purpose "Staff/Over"`)
   })
 }
 
 test "a file that isn't a whole index gives no total" with scenarios {
-  with_sample(() => {
+  with_index(:budget, () => {
     expect run_command("total nowhere") == refused(`"nowhere": no such file or folder`)
     expect run_command("total budget.csv")
       == refused("this isn't an index. Make one with `spending build`")
@@ -179,7 +152,7 @@ test "a file that isn't a whole index gives no total" with scenarios {
 }
 
 test "a refused budget leaves the last index as it was" with scenarios {
-  with_sample(() => {
+  with_index(:budget, () => {
     before = read_file_bytes("city")
     expect run_command("build - -o city", "{header}a,x,1\na,x,0.001\n")
       == refused(`line 3: "0.001" isn't an amount in whole cents, such as -1234.50`)
@@ -207,7 +180,7 @@ const inch_marks = """
 
 test "stray quotes that swallow rows refuse the budget, and keep the last index" with scenarios {
   (budget, line) = each((ditto_marks, 3), (inch_marks, 2))
-  with_sample(() => {
+  with_index(:budget, () => {
     before = read_file_bytes("city")
     write_file("budget.csv", budget)
     expect run_command("build budget.csv -o city")
@@ -224,14 +197,14 @@ test "other cells of several lines are read, and so is any question" with scenar
     + "\n"
     + `"""",A,B,8,""""`
     + "\n"
-  with_sample(() => {
+  on_empty_machine(() => {
     expect output("build - -o city", budget) == "Indexed 15.00 in 4 lines\n"
     expect output("totals city -", ditto_marks).lines()[1..] == List.filled(3, "A,B,15.00,4")
   })
 }
 
 test "a build replaces an empty file, but never a budget" with scenarios {
-  with_sample(() => {
+  with_index(:budget, () => {
     for source in ["budget.csv", "-", "city"] {
       expect run_command("build {source} -o budget.csv", sample)
         == refused(`"budget.csv" isn't an index, so it won't be replaced`)
@@ -245,7 +218,7 @@ test "a build replaces an empty file, but never a budget" with scenarios {
 
 // As in `export | tee copy.csv | spending build - -o copy.csv`.
 test "a budget that arrives at the index's path during a build isn't replaced" with scenarios {
-  with_sample(() => {
+  on_empty_machine(() => {
     write_file("copy.csv", "")
     building = start_command("build - -o copy.csv")
     wait(1s)
@@ -268,7 +241,7 @@ table Rewrite | rows: Str {
 test "whenever a budget is rewritten, a build takes one version whole or fails" with scenarios {
   (kind, operation) = (each(Rewrite.all), each(1..=30))
   (first, rewritten) = ("{header}a,x,10\na,x,20\n", "{header}{kind.rows}")
-  with_sample(() => {
+  with_index(:budget, () => {
     versions = [first, rewritten].map(text => output("build - -o i", text))
     last_total = output("total city")
     write_file("new.csv", first)
@@ -292,7 +265,7 @@ test "whenever a budget is rewritten, a build takes one version whole or fails" 
 }
 
 test "whatever fails in a build, the index is the old one or the new one" with scenarios {
-  with_sample(() => {
+  with_index(:budget, () => {
     write_file("new.csv", "{header}a,x,1\n")
     check_all_or_nothing("build new.csv -o city", reads: ["total city"])
   })
@@ -320,7 +293,7 @@ test "whichever read fails, a build takes the whole budget or keeps the last ind
   command = "STET_CORES={each(1, 2)} build new.csv -o city"
   indexed = CommandResult { exit_code: 0, stdout: "Indexed 2,098,176.00 in 2,048 lines\n" }
   refusals = ["new.csv", "city"].map(name => refused("\"{name}\": the system reported an error"))
-  with_sample(() => {
+  with_index(:budget, () => {
     last_index = read_file_bytes("city") else panic("it was just built")
     write_file("new.csv", wide_rows)
     expect run_command(command) == indexed
@@ -347,14 +320,14 @@ test "whichever read fails, a build takes the whole budget or keeps the last ind
 
 test "a build and another command at once act as if one ran after the other" with scenarios {
   other = each("build budget.csv -o city", "total city")
-  with_sample(() => {
+  with_index(:budget, () => {
     write_file("new.csv", "{header}a,x,1\n")
     check_concurrent("build new.csv -o city", other, reads: ["total city"])
   })
 }
 
 test "a split lists a branch's own lines and then its children" with scenarios {
-  with_sample(() => {
+  with_index(:budget, () => {
     expect output("split city --by purpose -d Culture -p Goods") == """
           Amount   Share  Lines  Branch
       187,820.66  100.0%      3  department Culture, purpose Goods
@@ -375,7 +348,7 @@ test "a split lists a branch's own lines and then its children" with scenarios {
 }
 
 test "a name can't add a row to a table, or control the terminal" with scenarios {
-  with_sample(() => {
+  on_empty_machine(() => {
     _ = output("build - -o city", "{header}\"a\nb\u{1b}[2J\",x,1\n")
     table = output("split city --by department")
     expect table.lines().size == 3 and not table.contains("\u{1b}")
@@ -383,7 +356,7 @@ test "a name can't add a row to a table, or control the terminal" with scenarios
 }
 
 test "a line break in a name is an LF, however the file ends its lines" with scenarios {
-  with_sample(() => {
+  on_empty_machine(() => {
     _ = output("build - -o city", "{header}\"a\r\nb\",x,1\r\n\"a\nb\",x,2\n")
     expect output("totals city -", "department,purpose\r\n\"a\r\nb\",x\r\n")
       == "department,purpose,amount,lines\n\"a\nb\",x,3.00,2\n"
@@ -401,7 +374,7 @@ test "names that look the same are one branch" with scenarios {
     Works\u{200e}/Fleet,\u{200f}Goods,32
 
     """
-  with_sample(() => {
+  on_empty_machine(() => {
     expect output("build - -o city", budget) == "Indexed 63.00 in 6 lines\n"
     expect output("total city -d Caf\u{e9}") == "7.00 in 3 lines\n"
     expect output("split city --by department") == """
@@ -469,7 +442,7 @@ test "however its paths are spelled, a budget has the same branches and totals" 
   }
 
   dates = ["", "--date paid"][rng.below(2)]
-  with_sample(() => {
+  on_empty_machine(() => {
     _ = output("build - -o plain {dates}", plain)
     _ = output("build - -o city {dates}", spelled)
     expect read_file_bytes("city") == read_file_bytes("plain")
@@ -492,60 +465,10 @@ test "however its paths are spelled, a budget has the same branches and totals" 
 }
 
 test "a name that's only invisible is blank" with scenarios {
-  with_sample(() => {
+  on_empty_machine(() => {
     expect run_command("build - -o city", "{header}Works,Goods,1\n\u{200b},Goods,1\n")
       == refused("line 3: the department has a blank name. Write / for the top of the tree")
   })
-}
-
-// `money` is the position of the column to take cents from.
-fn rows_in(table: Str, money: Size = 0) -> List<PrintedRow> {
-  column = table.find_bytes("Branch") else panic("a table has a heading")
-  table.lines()[1..].map(line => {
-    words = line[..column].words().list()
-    name = line[column..].trim_start()
-    depth = (line.size - column - name.size) / 2
-    PrintedRow {
-      depth,
-      name,
-      cents: number_in(words[money]),
-      lines: number_in(words[words.size - 1]),
-    }
-  })
-}
-
-// Checks the first row against a scan, and against the sum of the rows just under it, and so on
-// down.
-fn expect_true_rows(rows: [PrintedRow], lines: [BudgetLine], department: Str, purpose: Str) {
-  top = rows[0]
-  expect (top.cents, top.lines) == model.scan(lines, department, purpose)
-
-  var under = List<PrintedRow>()
-  for at in 1..rows.size {
-    row = rows[at]
-    if row.depth <= top.depth { break }
-    if row.depth > top.depth + 1 { continue }
-    under.push(row)
-    if row.name.strip_prefix("department ") is some(label) {
-      expect_true_rows(rows[at..], lines, label, purpose)
-    } else if row.name.strip_prefix("purpose ") is some(label) {
-      expect_true_rows(rows[at..], lines, department, label)
-    } else {
-      expect row.name.starts_with("remainder")
-    }
-  }
-
-  if not under.is_empty() {
-    expect (under.sum(row => row.cents), under.sum(row => row.lines)) == (top.cents, top.lines)
-  }
-}
-
-type Few = Int where 1 <= it <= 4
-
-table Along  | option: Str {
-  either     | ""
-  department | " --by department"
-  purpose    | " --by purpose"
 }
 
 test "each printed row agrees with a scan, and with the rows under it" (
@@ -555,7 +478,7 @@ test "each printed row agrees with a scan, and with the rows under it" (
   cover: Percent,
   along: Along,
 ) with scenarios {
-  with_sample(() => {
+  on_empty_machine(() => {
     _ = output("build - -o city", csv_of(lines))
     rows = rows_in(output("drill city --top {top} --depth {depth} --cover {cover}{along.option}"))
     expect_true_rows(rows, lines, "/", "/")
@@ -580,7 +503,7 @@ test "a drill-down has just the rows that a plain one does" (
   cover: Percent,
   along: Along,
 ) with scenarios {
-  with_sample(() => {
+  on_empty_machine(() => {
     _ = output("build - -o city", csv_of(lines))
     expect_plain_drill(lines, cover, top, depth, along)
   })
@@ -595,7 +518,7 @@ test "every level of a bushy budget follows the options" with scenarios {
     cents: i32((n * 37 % 101 - 30).pow(3)),
   })
 
-  with_sample(() => {
+  on_empty_machine(() => {
     _ = output("build - -o city", csv_of(lines))
     for depth in 1..=4 { expect_plain_drill(lines, cover, top, depth, along) }
   })
@@ -612,7 +535,7 @@ test "a drill-down's cover holds below its first level" with scenarios {
     Works/Water,Capital,15.00
 
     """
-  with_sample(() => {
+  on_empty_machine(() => {
     write_file("budget.csv", budget)
     expect output("build budget.csv -o city") == "Indexed 1,000.00 in 6 lines\n"
     expect output("drill city --by department --cover 100") == """
@@ -653,7 +576,7 @@ fn drilled_by_default(rows: Str) -> List<Text> {
 }
 
 test "by default, most is 80% and few is five" with scenarios {
-  with_sample(() => {
+  on_empty_machine(() => {
     expect drilled_by_default("a,/,-80\nb,/,20\n") == ["a", "remainder (1 more by department)"]
     expect drilled_by_default("a,/,-79.99\nb,/,20.01\n") == ["a", "b"]
     expect drilled_by_default(List.filled_by(7, n => "{n},/,1\n").join(""))
@@ -663,13 +586,13 @@ test "by default, most is 80% and few is five" with scenarios {
 
 test "a command line that makes no sense exits with 2" with scenarios {
   options = each("--top 0", "--depth 0", "--cover 0", "--cover 101", "--by year")
-  with_sample(() => { expect run_command("drill city {options}").exit_code == 2 })
+  with_index(:budget, () => { expect run_command("drill city {options}").exit_code == 2 })
 }
 
 test "a second branch is refused, and doesn't silently replace the first" with scenarios {
   command = each("total city", "split city --by purpose", "drill city")
   options = each("-d Safety -d Works", "-p Nothing --purpose Staff")
-  with_sample(() => {
+  with_index(:budget, () => {
     outcome = run_command("{command} {options}")
     expect (outcome.exit_code, outcome.stdout) == (2, "")
     expect outcome.stderr.contains("was given twice")
@@ -677,7 +600,7 @@ test "a second branch is refused, and doesn't silently replace the first" with s
 }
 
 test "a drill-down of the sample" with scenarios {
-  with_sample(() => {
+  with_index(:budget, () => {
     expect output("drill city -p Staff/Overtime") == """
             Amount   Share  Lines  Branch
       1,456,525.35  100.0%      4  department /, purpose Staff/Overtime
@@ -691,7 +614,7 @@ test "a drill-down of the sample" with scenarios {
 }
 
 test "many totals at once, in the order asked" with scenarios {
-  with_sample(() => {
+  with_index(:budget, () => {
     expect output("totals city -", "purpose,department\nGoods/Fuel,Works\n/,/\nCapital,Finance")
       == """
         department,purpose,amount,lines
@@ -713,7 +636,7 @@ test "each of many totals agrees with a scan" (lines: List<BudgetLine>) with sce
   }
 
   asked.extend(asked.reversed())
-  with_sample(() => {
+  on_empty_machine(() => {
     _ = output("build - -o city", csv_of(lines))
     questions = asked.map(((department, purpose)) => "{department},{purpose}\n").join("")
     answers = csv.rows(output("totals city -", "department,purpose\n{questions}"), ',')[1..]
@@ -725,7 +648,7 @@ test "each of many totals agrees with a scan" (lines: List<BudgetLine>) with sce
 }
 
 test "one unknown branch among many gives no totals" with scenarios {
-  with_sample(() => {
+  with_index(:budget, () => {
     expect run_command("totals city -", "department,purpose\n/,/\nWorks,Fuel\n")
       == refused(`line 3: there's no purpose "Fuel"`)
     _ = output("build - -o city", goods)
@@ -734,10 +657,8 @@ test "one unknown branch among many gives no totals" with scenarios {
   })
 }
 
-const sample_v1: [u8] = embed "../test/sample_v1.index"
-
 test "an index from the first release gives the same answers, and can be replaced" with scenarios {
-  with_sample(() => {
+  with_index(:budget, () => {
     write_file("first", sample_v1)
     write_file("asked.csv", sample)
     for (name, options) in [
@@ -794,26 +715,15 @@ test "many totals repeat each path as the csv library writes it" with scenarios 
   }
 
   asked.add("a,/\n".repeat(2 * batch.chunk_size))
-  with_sample(() => {
+  on_empty_machine(() => {
     _ = output("build - -o city", budget)
     index = index_file.decode(read_file_bytes("city") else panic("it was just built"))
     expect output("totals city -", asked) == plain_totals(index, asked)
   })
 }
 
-const ledger_csv: [u8] = embed "../sample/ledger.csv"
-
-// The same, with the index of the sample ledger, which has dates.
-fn with_ledger(scene: fn()) {
-  scenarios.run(main, autostart: false, files: [("ledger.csv", ledger_csv)], () => {
-    expect output("build ledger.csv -o city --date paid")
-      == "Indexed 13,100.00 in 12 lines, 2023-11 to 2025-07\n"
-    scene()
-  })
-}
-
 test "without a period, a dated index gives the answers that an undated one does" with scenarios {
-  with_ledger(() => {
+  with_index(:ledger, () => {
     expect output("build ledger.csv -o undated") == "Indexed 13,100.00 in 12 lines\n"
     for (name, options) in [
       ("total", "-d Safety -p Staff/Overtime"),
@@ -828,7 +738,7 @@ test "without a period, a dated index gives the answers that an undated one does
 }
 
 test "a build reports its months, if it has lines" with scenarios {
-  with_ledger(() => {
+  on_empty_machine(() => {
     building = "build - -o city --date paid"
     expect output(building, "paid,{header}") == "Indexed 0.00 in 0 lines\n"
     expect output("total city") == "0.00 in 0 lines\n"
@@ -840,7 +750,7 @@ test "a build reports its months, if it has lines" with scenarios {
 }
 
 test "a day that doesn't exist refuses the budget, and keeps the last index" with scenarios {
-  with_ledger(() => {
+  with_index(:ledger, () => {
     write_file("bad.csv", "paid,{header}2025-02-28,Works,Goods,1.00\n2025-02-29,Works,Goods,2.00\n")
     expect run_command("build bad.csv -o city --date paid")
       == refused(`line 3: "2025-02-29" isn't a date, such as 2025-07-14 or 2025-07`)
@@ -849,7 +759,7 @@ test "a day that doesn't exist refuses the budget, and keeps the last index" wit
 }
 
 test "a period's total, worked by hand" with scenarios {
-  with_ledger(() => {
+  with_index(:ledger, () => {
     expect output("total city --during 2024") == "5,850.00 in 5 lines\n"
     expect output("total city --during 2025-03") == "120.00 in 2 lines\n"
     expect output("total city -d Safety/Fire --during 2024-07..2025-06") == "800.00 in 2 lines\n"
@@ -864,22 +774,15 @@ test "a period's total, worked by hand" with scenarios {
 }
 
 test "a period or a branch without lines totals zero" with scenarios {
-  with_ledger(() => {
+  with_index(:ledger, () => {
     expect output("total city --during 2024-03..2024-05") == "0.00 in 0 lines\n"
     expect output("total city -d Culture/Festival --during 2025") == "0.00 in 0 lines\n"
   })
 }
 
-const every_question: List<Text> = [
-  "total city",
-  "totals city ledger.csv",
-  "split city --by purpose",
-  "drill city",
-]
-
 test "a period outside the budget is refused, with the budget's months" with scenarios {
   question = every_question[each(0..every_question.size)]
-  with_ledger(() => {
+  with_index(:ledger, () => {
     for typed in ["2026", "2025-08", "2023-10", "0001..2023-10", "2025-08..9999"] {
       expect run_command("{question} --during {typed}")
         == refused("{typed} is outside this budget, which runs from 2023-11 to 2025-07")
@@ -892,11 +795,9 @@ test "a period outside the budget is refused, with the budget's months" with sce
   })
 }
 
-const no_dates = "this index has no dates. Build it with --date"
-
 test "a period needs an index that was built with dates" with scenarios {
   question = every_question[each(0..every_question.size)]
-  with_ledger(() => {
+  with_index(:ledger, () => {
     _ = output("build ledger.csv -o city")
     expect run_command("{question} --during 2025") == refused(no_dates)
     write_file("city", sample_v1)
@@ -915,7 +816,7 @@ test "every option of every command is refused if it's given twice" with scenari
   )
 
   values = Map.of_pairs([("--by", "purpose"), ("--during", "2025"), ("--against", "2024")])
-  with_ledger(() => {
+  with_index(:ledger, () => {
     for line in output("{command} --help").lines() {
       if not line.starts_with("  -") or line.contains("--help") { continue }
       words = line.trim().cut_text("  ").0.words().list()
@@ -933,14 +834,9 @@ test "every option of every command is refused if it's given twice" with scenari
   })
 }
 
-fn expect_bad_command_line(arguments: Str) {
-  outcome = run_command(arguments)
-  expect (outcome.exit_code, outcome.stdout) == (2, "")
-}
-
 test "a malformed, backward or repeated period is a bad command line" with scenarios {
   question = every_question[each(0..every_question.size)]
-  with_ledger(() => {
+  with_index(:ledger, () => {
     for typed in ["25", "2025-13", "2025-07-14", "2025..2024", "2024 --during 2025"] {
       expect_bad_command_line("{question} --during {typed}")
     }
@@ -949,30 +845,9 @@ test "a malformed, backward or repeated period is a bad command line" with scena
   })
 }
 
-// Builds an index of these lines. Two strays at the top of both trees are returned with them, so
-// that no period is refused.
-fn build_dated(drawn: [DatedLine]) -> List<DatedLine> {
-  top = BudgetLine { department: [], purpose: [], cents: 1 }
-  lines = drawn + [When.stray_late, When.stray_early].map(when => DatedLine { line: top, when })
-  rows = csv_of(lines.map(dated => dated.line)).lines().map(row => row.text())
-  dates = ["Paid"] + lines.map(dated => dated.when.date.text())
-  file = List.filled_by(rows.size, at => "{dates[at]},{rows[at]}\n").join("")
-  _ = output("build - -o city --date paid", file)
-  lines
-}
-
-// Two periods that share no month.
-table Pair  | one: Str           | other: Str {
-  years     | "2025"             | "2024"
-  months    | "2024-06"          | "2024-07"
-  fiscal    | "2024-07..2025-06" | "2023..2024-06"
-  strays    | "1900..2024-01"    | "2024-12..9999"
-  one_empty | "2024-02..2024-05" | "2024-06..2025"
-}
-
 test "a period is answered as if the budget had only its lines" (drawn: List<DatedLine>, pair: Pair)
     with scenarios {
-  with_ledger(() => {
+  on_empty_machine(() => {
     lines = build_dated(drawn)
     for typed in [pair.one, pair.other] {
       kept = lines_during(lines, typed)
@@ -993,19 +868,8 @@ test "a period is answered as if the budget had only its lines" (drawn: List<Dat
   })
 }
 
-// Some crossings of branches that the whole budget has.
-fn crossings_of(lines: [DatedLine]) -> Text {
-  var text = "department,purpose\n"
-  for at, dated in lines.first_items(8) {
-    department = path_of(dated.line.department.first_items(at % 4))
-    text.add("{department},{path_of(lines[at / 2].line.purpose.first_items(at % 3))}\n")
-  }
-
-  text
-}
-
 test "a split by month lists the months that have lines, oldest first" with scenarios {
-  with_ledger(() => {
+  with_index(:ledger, () => {
     expect output("split city --by month --during 2024-12..2025") == """
         Amount   Share  Lines  Branch
       6,500.00  100.0%      7  department /, purpose /, during 2024-12..2025
@@ -1028,7 +892,7 @@ test "a split by month lists the months that have lines, oldest first" with scen
 
 test "a split by month needs dates, though not lines, and a drill-down can't use it"
     with scenarios {
-  with_ledger(() => {
+  with_index(:ledger, () => {
     expect_bad_command_line("drill city --by month")
     _ = output("build ledger.csv -o city")
     expect run_command("split city --by month") == refused(no_dates)
@@ -1039,7 +903,7 @@ test "a split by month needs dates, though not lines, and a drill-down can't use
 
 test "a crossing's months agree with a scan, and add up to it" (drawn: List<DatedLine>, pair: Pair)
     with scenarios {
-  with_ledger(() => {
+  on_empty_machine(() => {
     lines = build_dated(drawn)
     for asked in csv.rows(crossings_of(lines), ',')[1..].first_items(3) {
       for (option, typed) in [("", "0001..9999"), ("--during {pair.other}", pair.other)] {
@@ -1061,7 +925,7 @@ test "a crossing's months agree with a scan, and add up to it" (drawn: List<Date
 }
 
 test "a comparison's total, with either period the earlier" with scenarios {
-  with_ledger(() => {
+  with_index(:ledger, () => {
     expect output("total city -d Safety/Fire --during 2024-07..2025-06 --against 2023..2024-06")
       == "800.00 in 2 lines against 200.00 in 1 line, a change of 600.00\n"
     expect output("total city --during 2023 --against 2025")
@@ -1078,7 +942,7 @@ test "a comparison's total, with either period the earlier" with scenarios {
 }
 
 test "a comparison's tables have shares of the change" with scenarios {
-  with_ledger(() => {
+  with_index(:ledger, () => {
     expect output("split city -d Safety --by department --during 2025 --against 2024") == """
         Amount   Against  Change   Share  Lines  Branch
       6,230.00  5,300.00  930.00  100.0%      7  department Safety, purpose /, during 2025, against 2024
@@ -1109,7 +973,7 @@ test "a comparison's tables have shares of the change" with scenarios {
 
 test "a comparison needs two periods that share no month, and are in the budget" with scenarios {
   question = every_question[each(0..every_question.size)]
-  with_ledger(() => {
+  with_index(:ledger, () => {
     for options in [
       "--against 2024",
       "--during 2025 --against 2025",
@@ -1155,10 +1019,6 @@ fn expect_plain_comparison(lines: [DatedLine], during: Str, against: Str, asked:
   }
 }
 
-fn trees_of(along: Along) -> List<Text> {
-  if along == :either { ["department", "purpose"] } else { [along.name] }
-}
-
 test "a comparison agrees with a plain one" (
   drawn: List<DatedLine>,
   pair: Pair,
@@ -1167,28 +1027,16 @@ test "a comparison agrees with a plain one" (
   cover: Percent,
   along: Along,
 ) with scenarios {
-  with_ledger(() => {
+  on_empty_machine(() => {
     asked = Asked { cover, top, depth, trees: trees_of(along) }
     expect_plain_comparison(build_dated(drawn), pair.one, pair.other, asked)
-  })
-}
-
-// Each amount is a small multiple of `step` cents.
-fn bushy_ledger(step: Int) -> List<DatedLine> {
-  List.filled_by(200, n => DatedLine {
-    line: BudgetLine {
-      department: [n % 3, n / 3 % 3, n / 9 % 3].map(at => Name.all[at]).first_items(1 + n % 4),
-      purpose: [n / 27 % 3, n * 7 / 5 % 3].map(at => Name.all[at]),
-      cents: (n * 37 % 11 - 3) * step,
-    },
-    when: When.all[n % When.all.size],
   })
 }
 
 // Generated budgets often have few lines in either period.
 test "so does that of a bushy budget, whichever period is the earlier" with scenarios {
   (pair, along) = (each(Pair.all), each(Along.all))
-  with_ledger(() => {
+  on_empty_machine(() => {
     (lines, asked) = (
       build_dated(bushy_ledger(step: 100)),
       Asked { cover: 80, top: 2, depth: 3, trees: trees_of(along) },
@@ -1199,9 +1047,8 @@ test "so does that of a bushy budget, whichever period is the earlier" with scen
 }
 
 test "the largest change that a budget can have is exact" with scenarios {
-  with_ledger(() => {
-    budget = "paid,{header}2024-01,a,x,-46116860184273879.04\n2025-01,a,x,46116860184273879.03\n"
-    _ = output("build - -o city --date paid", budget)
+  on_empty_machine(() => {
+    _ = output("build - -o city --date paid", largest_change)
     asked = "department,purpose\n" + "/,/\n".repeat(100)
     expect output("totals city - --during 2024 --against 2025", asked).lines()[100]
       == "/,/,-46116860184273879.04,1,46116860184273879.03,1,-92233720368547758.07"
@@ -1210,30 +1057,8 @@ test "the largest change that a budget can have is exact" with scenarios {
   })
 }
 
-const briefing = """
-  paid,department,purpose,amount
-  2025-02-14,Safety/Police,Staff,1456525.35
-  2025-06-30,Safety/Fire,Staff,640210.00
-  2025-03-10,Works/Streets,Capital,310900.00
-  2025-03-28,Works/Fleet,Goods/Fuel,-96000.00
-  2025-06-02,Culture,Goods,-120.00
-  2024-03-15,Safety/Police,Staff,1299800.00
-  2024-07-01,Safety/Fire,Staff,700100.00
-  2024-09-09,Works/Streets,Capital,250000.00
-  2024-12-20,Parks,Goods,-2500.00
-
-  """
-
-fn with_briefing(scene: fn()) {
-  scenarios.run(main, autostart: false, files: [("ledger.csv", briefing.bytes)], () => {
-    expect output("build ledger.csv -o city --date paid")
-      == "Indexed 4,558,915.35 in 9 lines, 2024-03 to 2025-06\n"
-    scene()
-  })
-}
-
 test "a split in thousands, and without the option" with scenarios {
-  with_briefing(() => {
+  with_index(:briefing, () => {
     expect output("split city --by department --during 2025 --thousands") == """
       Amount   Share  Lines  Branch
        2,312  100.0%      5  department /, purpose /, during 2025, in thousands
@@ -1269,7 +1094,7 @@ test "a split in thousands, and without the option" with scenarios {
 }
 
 test "a drill-down and a comparison in thousands" with scenarios {
-  with_briefing(() => {
+  with_index(:briefing, () => {
     expect output("drill city --by department --during 2025 --thousands") == """
       Amount   Share  Lines  Branch
        2,312  100.0%      5  department /, purpose /, during 2025, in thousands
@@ -1292,7 +1117,7 @@ test "a drill-down and a comparison in thousands" with scenarios {
 }
 
 test "only a table can be in thousands" with scenarios {
-  with_briefing(() => {
+  with_index(:briefing, () => {
     expect_bad_command_line("total city --thousands")
     expect_bad_command_line("totals city ledger.csv --thousands")
   })
@@ -1300,7 +1125,7 @@ test "only a table can be in thousands" with scenarios {
 
 test "a second --thousands is refused" with scenarios {
   command = each("drill city", "split city --by month")
-  with_briefing(() => {
+  with_index(:briefing, () => {
     expect run_command("{command} --thousands --thousands") == CommandResult {
       exit_code: 2,
       stderr: "spending: --thousands was given twice (see --help)\n",
@@ -1309,7 +1134,7 @@ test "a second --thousands is refused" with scenarios {
 }
 
 test "a value or a file that's spelled like --thousands isn't a second one" with scenarios {
-  with_briefing(() => {
+  on_empty_machine(() => {
     _ = output("build - --out=--thousands", "{header}--thousands,x,1000\n")
     expect rows_in(output("drill --thousands --department=--thousands -- --thousands"))[0].cents
       == 1
@@ -1317,7 +1142,7 @@ test "a value or a file that's spelled like --thousands isn't a second one" with
 }
 
 test "a table in thousands adds up where the nearest ones wouldn't" with scenarios {
-  with_briefing(() => {
+  on_empty_machine(() => {
     _ = output("build - -o city", "{header}a,x,1400\nb,x,1400\n")
     expect output("drill city --top 1 --depth 1 --thousands") == """
       Amount   Share  Lines  Branch
@@ -1330,13 +1155,12 @@ test "a table in thousands adds up where the nearest ones wouldn't" with scenari
 }
 
 test "an index of any age or size can be shown in thousands" with scenarios {
-  with_sample(() => {
+  with_index(:budget, () => {
     write_file("first", sample_v1)
     expect output("drill first --thousands") == output("drill city --thousands")
     _ = output("build - -o city", header)
     expect rows_in(output("drill city --thousands")).map(row => row.cents) == [0]
-    budget = "paid,{header}2024-01,a,x,-46116860184273879.04\n2025-01,a,x,46116860184273879.03\n"
-    _ = output("build - -o city --date paid", budget)
+    _ = output("build - -o city --date paid", largest_change)
     expect output("split city --by purpose --during 2025 --against 2024 --thousands")
       .lines()[2]
       .starts_with("46,116,860,184,274  -46,116,860,184,274  92,233,720,368,548  100.0%")
@@ -1417,7 +1241,7 @@ test "a table in thousands is close to the exact one, adds up, and is otherwise 
   depth: Few,
   cover: Percent,
 ) with scenarios {
-  with_ledger(() => {
+  on_empty_machine(() => {
     _ = build_dated(drawn.map(dated => in_hundreds(dated)))
     expect_true_tables(pair, "--top {top} --depth {depth} --cover {cover}")
   })
@@ -1425,7 +1249,7 @@ test "a table in thousands is close to the exact one, adds up, and is otherwise 
 
 test "so is that of a bushy budget, whose upper rows don't depend on the depth" with scenarios {
   pair = each(Pair.all)
-  with_ledger(() => {
+  on_empty_machine(() => {
     _ = build_dated(bushy_ledger(step: 13_750))
     expect_true_tables(pair, "--top 2 --depth 4")
     drilling = "drill city --during {pair.one} --against {pair.other} --thousands"
@@ -1436,17 +1260,8 @@ test "so is that of a bushy budget, whose upper rows don't depend on the depth" 
   })
 }
 
-const goods = """
-  department,purpose,amount
-  Parks,Goods,"$1,450.00"
-  Works,Goods/Fuel,1400
-  Works,Goods/Salt,75.25
-  Works,Goods/Salt,(75.25)
-
-  """
-
 test "a child whose lines cancel keeps its row, and a total of zero has no shares" with scenarios {
-  with_sample(() => {
+  on_empty_machine(() => {
     expect output("build - -o city", goods) == "Indexed 2,850.00 in 4 lines\n"
     expect output("split city -p Goods --by purpose") == """
         Amount   Share  Lines  Branch
@@ -1487,7 +1302,7 @@ fn jobs_ledger() -> Text {
 }
 
 test "a comparison of many short jobs shows those that changed most" with scenarios {
-  with_sample(() => {
+  on_empty_machine(() => {
     expect output("build - -o city --date paid", jobs_ledger())
       == "Indexed 24,187.80 in 42 lines, 2024-01 to 2025-12\n"
     expect output("drill city -d Works --by department --top 3 --during 2025 --against 2024") == """
