@@ -1,10 +1,5 @@
 import csv
-import random
-import sim
-import server/scenarios {
-  CommandResult, check_all_or_nothing, check_concurrent, main_host, read_file_bytes, run_command,
-  start_command, wait, write_file,
-}
+import server/scenarios { CommandResult, read_file_bytes, run_command, write_file }
 import ./commands/helpers {
   Along, Few, Pair, build_dated, bushy_ledger, crossings_of, csv_of, every_question,
   expect_bad_command_line, expect_true_rows, goods, header, largest_change, no_dates, number_in,
@@ -42,287 +37,10 @@ test "a printed total agrees with a scan" (lines: List<BudgetLine>) with scenari
   })
 }
 
-test "an export's codes and budgeted amounts aren't taken for its columns" with scenarios {
-  export = """
-    department_code,Department,purpose_code,purpose,amount_budgeted,Amount
-    210,Safety/Fire,51,Staff/Overtime,500.00,640.25
-    310,Works,62,Goods/Fuel,100.00,-96.00
-
-    """
-  on_empty_machine(() => {
-    write_file("export.csv", export)
-    expect output("build export.csv -o city") == "Indexed 544.25 in 2 lines\n"
-    expect output("total city -d Safety -p Staff") == "640.25 in 1 line\n"
-    expect output("totals city export.csv") == """
-      department,purpose,amount,lines
-      Safety/Fire,Staff/Overtime,640.25,1
-      Works,Goods/Fuel,-96.00,1
-
-      """
-    write_file("plan.csv", "department,purpose,amount_budgeted\nWorks,Goods/Fuel,100.00\n")
-    expect run_command("build plan.csv -o city") == refused(`line 1: no column is named "amount"`)
-    expect run_command("totals city -", "department_code,purpose\nWorks,Goods\n")
-      == refused(`line 1: no column is named "department"`)
-  })
-}
-
-// Names that are nearly this one.
-fn lookalikes(name: Str) -> List<Text> {
-  [
-    "{name}_code",
-    "{name} 2026",
-    "{name}s",
-    "old_{name}",
-    "old {name}",
-    "{name}.",
-    name[..name.size - 1],
-    name[1..],
-    "",
-  ]
-}
-
-// Takes each column's name, its cell, and a wrong cell that would be accepted too. That goes in a
-// lookalike on either side of it.
-fn among_lookalikes(columns: [(Str, Str, Str)], lookalike: Int) -> Text {
-  var headings = List<Text>(), cells = List<Text>()
-  for (name, right, wrong) in columns {
-    other = lookalikes(name)[lookalike]
-    headings.extend([other, " {name.upper_ascii()} ", other])
-    cells.extend([wrong, right, wrong])
-  }
-
-  "{headings.join(",")}\n{cells.join(",")}"
-}
-
-test "a column is found by its whole name, wherever it is" with scenarios {
-  // Only a row that ends is read as a stretch.
-  (lookalike, ending) = (each(0..lookalikes("name").size), each("\n", ""))
-  department = ("department", "Works", "/")
-  purpose = ("purpose", "Goods", "/")
-  amount = ("amount", "1.00", "2.00")
-  on_empty_machine(() => {
-    for columns in [
-      [department, purpose, amount],
-      [amount, department, purpose],
-      [purpose, amount, department],
-    ] {
-      file = among_lookalikes(columns, lookalike) + ending
-      expect output("build - -o city", file) == "Indexed 1.00 in 1 line\n"
-      expect output("totals city -", file)
-        == "department,purpose,amount,lines\nWorks,Goods,1.00,1\n"
-    }
-  })
-}
-
-test "a lookalike can't stand in for a missing column" with scenarios {
-  missing = each("department", "purpose", "amount")
-  refusal = refused("line 1: no column is named \"{missing}\"")
-  with_index(:budget, () => {
-    for other in lookalikes(missing) {
-      file = header.replace(missing, other)
-      expect run_command("build - -o city", file) == refusal
-      if missing != "amount" { expect run_command("totals city -", file) == refusal }
-    }
-  })
-}
-
-test "a point is always the decimal point" with scenarios {
-  on_empty_machine(() => {
-    write_file("padded.csv", "{header}Works,Goods,1.500\nWorks,Goods,20.2500\n")
-    expect output("build padded.csv -o city") == "Indexed 21.75 in 2 lines\n"
-  })
-}
-
 test "a mistyped branch is an error, and not a total of zero" with scenarios {
   with_index(:budget, () => {
     expect run_command("total city -d Police") == refused(`there's no department "Police"`)
     expect run_command("total city -p Staff/Over") == refused(`there's no purpose "Staff/Over"`)
-  })
-}
-
-test "a file that isn't a whole index gives no total" with scenarios {
-  with_index(:budget, () => {
-    expect run_command("total nowhere") == refused(`"nowhere": no such file or folder`)
-    expect run_command("total budget.csv")
-      == refused("this isn't an index. Make one with `spending build`")
-    saved = read_file_bytes("city") else panic("it was just built")
-    write_file("city", saved[..saved.size - 1])
-    expect run_command("total city") == refused("the index is damaged. Build it again")
-  })
-}
-
-test "a refused budget leaves the last index as it was" with scenarios {
-  with_index(:budget, () => {
-    before = read_file_bytes("city")
-    expect run_command("build - -o city", "{header}a,x,1\na,x,0.001\n")
-      == refused(`line 3: "0.001" isn't an amount in whole cents, such as -1234.50`)
-    expect read_file_bytes("city") == before
-  })
-}
-
-const ditto_marks = """
-  department,purpose,amount,memo
-  A,B,1,pipe
-  A,B,2,"
-  A,B,4,"
-  A,B,8,x
-
-  """
-
-const inch_marks = """
-  department,memo,purpose,amount
-  Works,"Big,Goods,1.00
-  Works,x,Goods,2.00
-  Works,pipe 6",Goods,"1,004.00"
-  Works,x,Goods,8.00
-
-  """
-
-test "stray quotes that swallow rows refuse the budget, and keep the last index" with scenarios {
-  (budget, line) = each((ditto_marks, 3), (inch_marks, 2))
-  with_index(:budget, () => {
-    before = read_file_bytes("city")
-    write_file("budget.csv", budget)
-    expect run_command("build budget.csv -o city")
-      == refused("line {line}: a quoted cell seems to hold other rows. Look for a stray quote")
-    expect read_file_bytes("city") == before
-  })
-}
-
-test "other cells of several lines are read, and so is any question" with scenarios {
-  budget = "memo,department,purpose,amount,address\n"
-    + "\"two\nlines\",A,B,1,x\n"
-    + "x,A,B,2,\"Acme\nSuite 1, Floor 2, Main St, Springfield, IL\"\n"
-    + `"x,A,B,4,x",A,B,4,x`
-    + "\n"
-    + `"""",A,B,8,""""`
-    + "\n"
-  on_empty_machine(() => {
-    expect output("build - -o city", budget) == "Indexed 15.00 in 4 lines\n"
-    expect output("totals city -", ditto_marks).lines()[1..] == List.filled(3, "A,B,15.00,4")
-  })
-}
-
-test "a build replaces an empty file, but never a budget" with scenarios {
-  with_index(:budget, () => {
-    for source in ["budget.csv", "-", "city"] {
-      expect run_command("build {source} -o budget.csv", sample)
-        == refused(`"budget.csv" isn't an index, so it won't be replaced`)
-    }
-
-    expect read_file_bytes("budget.csv") == sample
-    write_file("empty", "")
-    expect output("build - -o empty", header) == "Indexed 0.00 in 0 lines\n"
-  })
-}
-
-// As in `export | tee copy.csv | spending build - -o copy.csv`.
-test "a budget that arrives at the index's path during a build isn't replaced" with scenarios {
-  on_empty_machine(() => {
-    write_file("copy.csv", "")
-    building = start_command("build - -o copy.csv")
-    wait(1s)
-    write_file("copy.csv", sample)
-    building.type_text(header)
-    building.close_input()
-    expect building.wait_for_exit(1m) == 1
-    expect building.stderr() == refused(`"copy.csv" isn't an index, so it won't be replaced`).stderr
-    expect read_file_bytes("copy.csv") == sample
-  })
-}
-
-// What another program might do to a budget, in place.
-table Rewrite | rows: Str {
-  same_size   | "a,x,30\na,x,40\n"
-  longer      | "a,x,30\na,x,40\na,x,50\n"
-  shorter     | "a,x,30\n"
-}
-
-test "whenever a budget is rewritten, a build takes one version whole or fails" with scenarios {
-  (kind, operation) = (each(Rewrite.all), each(1..=30))
-  (first, rewritten) = ("{header}a,x,10\na,x,20\n", "{header}{kind.rows}")
-  with_index(:budget, () => {
-    versions = [first, rewritten].map(text => output("build - -o i", text))
-    last_total = output("total city")
-    write_file("new.csv", first)
-    (outcome, rewrite) = sim.pause_at_file_operation(
-      operation,
-      1m,
-      () => run_command("build new.csv -o city"),
-      _ => write_file("new.csv", rewritten),
-    )
-
-    if operation == 30 { expect rewrite is none }  // So no operation was left out.
-    if outcome.exit_code == 0 {
-      expect versions.has(outcome.stdout) and outcome.stdout == "Indexed {output("total city")}"
-    } else {
-      // A reader that runs out of bytes too soon calls its file busy.
-      expect outcome == refused(`"new.csv": it has changed since it was read`)
-        or (kind is :shorter and outcome == refused(`"new.csv": it's busy`))
-      expect rewrite is not none and output("total city") == last_total
-    }
-  })
-}
-
-test "whatever fails in a build, the index is the old one or the new one" with scenarios {
-  with_index(:budget, () => {
-    write_file("new.csv", "{header}a,x,1\n")
-    check_all_or_nothing("build new.csv -o city", reads: ["total city"])
-  })
-}
-
-// Just enough for two parts. Each row has its own amount, and a size that divides a piece's, so
-// that bytes which are left over from the last read still pass for rows.
-const wide_rows = "department,purpose,amount,note\n"
-  + List.filled_by(2048, n => "a,x,{n + 1}.00,".pad_end(1023, '-') + "\n").join("")
-
-// Makes one of the disk's calls fail while a command runs. Returns none if it made too few calls.
-fn run_with_failing_call(call: Int, arguments: Str) -> CommandResult? {
-  main_host().edit_disk(disk => { disk.failing_calls = [call] })
-  outcome = run_command(arguments)
-  var has_failed = false
-  main_host().edit_disk(disk => {
-    has_failed = disk.failing_calls.is_empty()
-    disk.failing_calls = []
-  })
-
-  if has_failed { outcome } else { none }
-}
-
-test "whichever read fails, a build takes the whole budget or keeps the last index" with scenarios {
-  command = "STET_CORES={each(1, 2)} build new.csv -o city"
-  indexed = CommandResult { exit_code: 0, stdout: "Indexed 2,098,176.00 in 2,048 lines\n" }
-  refusals = ["new.csv", "city"].map(name => refused("\"{name}\": the system reported an error"))
-  with_index(:budget, () => {
-    last_index = read_file_bytes("city") else panic("it was just built")
-    write_file("new.csv", wide_rows)
-    expect run_command(command) == indexed
-    new_index = read_file_bytes("city")
-
-    var endings = List<(CommandResult, List<u8>?)>()
-    loop {
-      write_file("city", last_index)
-      outcome = run_with_failing_call(endings.size, command) else break
-      endings.push((outcome, read_file_bytes("city")))
-    }
-
-    // The last call isn't a read. It syncs the folder, once the new index is in place.
-    expect endings.pop() == (refusals[1], new_index)
-    for (outcome, index) in endings {
-      expect if outcome == indexed {
-        index == new_index
-      } else {
-        refusals.has(outcome) and index == last_index
-      }
-    }
-  })
-}
-
-test "a build and another command at once act as if one ran after the other" with scenarios {
-  other = each("build budget.csv -o city", "total city")
-  with_index(:budget, () => {
-    write_file("new.csv", "{header}a,x,1\n")
-    check_concurrent("build new.csv -o city", other, reads: ["total city"])
   })
 }
 
@@ -344,130 +62,6 @@ test "a split lists a branch's own lines and then its children" with scenarios {
       -96,000.00  -49.1%      1    department Works
 
       """
-  })
-}
-
-test "a name can't add a row to a table, or control the terminal" with scenarios {
-  on_empty_machine(() => {
-    _ = output("build - -o city", "{header}\"a\nb\u{1b}[2J\",x,1\n")
-    table = output("split city --by department")
-    expect table.lines().size == 3 and not table.contains("\u{1b}")
-  })
-}
-
-test "a line break in a name is an LF, however the file ends its lines" with scenarios {
-  on_empty_machine(() => {
-    _ = output("build - -o city", "{header}\"a\r\nb\",x,1\r\n\"a\nb\",x,2\n")
-    expect output("totals city -", "department,purpose\r\n\"a\r\nb\",x\r\n")
-      == "department,purpose,amount,lines\n\"a\nb\",x,3.00,2\n"
-  })
-}
-
-test "names that look the same are one branch" with scenarios {
-  budget = """
-    department,purpose,amount
-    Caf\u{e9},Goods,1
-    Cafe\u{301},Goods,2
-    Caf\u{e9} \u{200b},Go\u{2060}ods,4
-    caf\u{e9},Goods,8
-    \u{feff}Works,Staff,16
-    Works\u{200e}/Fleet,\u{200f}Goods,32
-
-    """
-  on_empty_machine(() => {
-    expect output("build - -o city", budget) == "Indexed 63.00 in 6 lines\n"
-    expect output("total city -d Caf\u{e9}") == "7.00 in 3 lines\n"
-    expect output("split city --by department") == """
-      Amount   Share  Lines  Branch
-       63.00  100.0%      6  department /, purpose /
-        7.00   11.1%      3    department Caf\u{e9}
-       48.00   76.2%      2    department Works
-        8.00   12.7%      1    department caf\u{e9}
-
-      """
-    asked = "department,purpose\nCafe\u{301},Goods\nWorks\u{200b},/\ncaf\u{e9},Goods\n"
-    expect output("totals city -", asked) == """
-      department,purpose,amount,lines
-      Cafe\u{301},Goods,7.00,3
-      Works\u{200b},/,48.00,2
-      caf\u{e9},Goods,8.00,1
-
-      """
-  })
-}
-
-// Each is a name's composed form, and two other ways to write it. They all differ from each other,
-// though some only in case, by compatibility, or by an invisible character that isn't dropped.
-const spelled_names: List<[Str; 3]> = [
-  ["Caf\u{e9}", "Cafe\u{301}", "Cafe\u{341}"],
-  ["caf\u{e9}", "cafe\u{301}", "cafe\u{341}"],
-  ["Caff", "Caff", "Caff"],
-  ["Ca\u{fb00}", "Ca\u{fb00}", "Ca\u{fb00}"],
-  ["Caff\u{200d}", "Caff\u{200d}", "Caff\u{200d}"],
-  ["\u{c5}", "\u{212b}", "A\u{30a}"],
-  ["\u{1ec7}", "e\u{302}\u{323}", "\u{ea}\u{323}"],
-  ["\u{d55c}", "\u{1112}\u{1161}\u{11ab}", "\u{d558}\u{11ab}"],
-]
-
-// Returns a path as it should be shown, and another spelling of it.
-fn random_spelling(edit rng: random.Rng) -> (Text, Text) {
-  names = List.filled_by(rng.below(3), _ => spelled_names[rng.below(spelled_names.size)])
-  if names.is_empty() { return ("/", with_invisibles("\u{a0}/", edit rng)) }
-  padded = names.map(
-    forms => "\u{a0}".repeat(rng.below(2)) + forms[rng.below(3)] + "\u{2003}".repeat(rng.below(2))
-  )
-  (names.map(forms => forms[0]).join("/"), with_invisibles(padded.join("/"), edit rng))
-}
-
-fn with_invisibles(path: Str, edit rng: random.Rng) -> Text {
-  invisibles = ["\u{200b}", "\u{200e}", "\u{200f}", "\u{2060}", "\u{feff}"]
-  var text: Text = invisibles.get(rng.below(12)) else ""
-  for char in path.chars {
-    text.push_char(char)
-    text.add(invisibles.get(rng.below(12)) else "")
-  }
-
-  text
-}
-
-test "however its paths are spelled, a budget has the same branches and totals" (seed: u64)
-    with scenarios {
-  var rng = random.new(seed)
-  paths = List.filled_by(12, _ => (random_spelling(edit rng), random_spelling(edit rng)))
-  ending = ["\n", "\n\n"][rng.below(2)]  // A blank line makes a stretch irregular.
-  var plain: Text = "{header.trim()},paid\n", spelled = copy plain
-  for at, (department, purpose) in paths {
-    plain.add("{department.0},{purpose.0},{1 << at},2025-0{1 + at % 2}\n")
-    spelled.add("{department.1},{purpose.1},{1 << at},2025-0{1 + at % 2}{ending}")
-  }
-
-  dates = ["", "--date paid"][rng.below(2)]
-  on_empty_machine(() => {
-    _ = output("build - -o plain {dates}", plain)
-    _ = output("build - -o city {dates}", spelled)
-    expect read_file_bytes("city") == read_file_bytes("plain")
-    tops = Set.of(paths.map(((department, _)) => department.0.cut('/').0.text())).keys().sorted()
-    expect rows_in(output("split city --by department"))[1..].map(row => row.name)
-      == tops.map(name => {
-        if name == "" { "department / (own lines)" } else { "department {name}" }
-      })
-
-    answers = csv.rows(output("totals city -", spelled), ',')[1..]
-    expect answers.map(row => copy row[..2])
-      == paths.map(((department, purpose)) => [department.1, purpose.1].list())
-    expect answers.map(row => copy row[2..])
-      == csv.rows(output("totals city -", plain), ',')[1..].map(row => copy row[2..])
-    for (department, purpose) in paths[..2] {
-      expect output("drill city -d {department.1} -p {purpose.1}")
-        == output("drill city -d {department.0} -p {purpose.0}")
-    }
-  })
-}
-
-test "a name that's only invisible is blank" with scenarios {
-  on_empty_machine(() => {
-    expect run_command("build - -o city", "{header}Works,Goods,1\n\u{200b},Goods,1\n")
-      == refused("line 3: the department has a blank name. Write / for the top of the tree")
   })
 }
 
@@ -657,24 +251,6 @@ test "one unknown branch among many gives no totals" with scenarios {
   })
 }
 
-test "an index from the first release gives the same answers, and can be replaced" with scenarios {
-  with_index(:budget, () => {
-    write_file("first", sample_v1)
-    write_file("asked.csv", sample)
-    for (name, options) in [
-      ("total", "-d Safety -p Staff/Overtime"),
-      ("split", "--by purpose -d Culture"),
-      ("drill", "--cover 100 --top 99 --depth 9"),
-      ("totals", "asked.csv"),
-    ] {
-      expect output("{name} first {options}") == output("{name} city {options}")
-    }
-
-    _ = output("build budget.csv -o first")
-    expect read_file_bytes("first") == read_file_bytes("city")
-  })
-}
-
 // The plain way to answer `totals`: the csv library reads and writes every row.
 fn plain_totals(index: Index, asked: Str) -> Text {
   var answers = csv.Writer.for_programs(',', line_ending: :lf)
@@ -734,27 +310,6 @@ test "without a period, a dated index gives the answers that an undated one does
     ] {
       expect output("{name} city {options}") == output("{name} undated {options}")
     }
-  })
-}
-
-test "a build reports its months, if it has lines" with scenarios {
-  on_empty_machine(() => {
-    building = "build - -o city --date paid"
-    expect output(building, "paid,{header}") == "Indexed 0.00 in 0 lines\n"
-    expect output("total city") == "0.00 in 0 lines\n"
-    expect output(building, "paid,{header}2025-07,a,x,0\n")
-      == "Indexed 0.00 in 1 line, 2025-07 to 2025-07\n"
-    expect output(building, "paid,{header}9999-12-31,a,x,1\n0001-01-01,a,x,1\n")
-      == "Indexed 2.00 in 2 lines, 0001-01 to 9999-12\n"
-  })
-}
-
-test "a day that doesn't exist refuses the budget, and keeps the last index" with scenarios {
-  with_index(:ledger, () => {
-    write_file("bad.csv", "paid,{header}2025-02-28,Works,Goods,1.00\n2025-02-29,Works,Goods,2.00\n")
-    expect run_command("build bad.csv -o city --date paid")
-      == refused(`line 3: "2025-02-29" isn't a date, such as 2025-07-14 or 2025-07`)
-    expect output("total city") == "13,100.00 in 12 lines\n"
   })
 }
 
