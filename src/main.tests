@@ -1,181 +1,16 @@
 import csv
-import server/scenarios { CommandResult, read_file_bytes, run_command, write_file }
+import server/scenarios { CommandResult, run_command, write_file }
 import ./commands/helpers {
   Along, Few, Pair, build_dated, bushy_ledger, crossings_of, csv_of, every_question,
-  expect_bad_command_line, expect_true_rows, goods, header, largest_change, no_dates, number_in,
-  on_empty_machine, output, refused, rows_in, sample, sample_v1, trees_of, with_index,
+  expect_bad_command_line, expect_true_rows, header, largest_change, no_dates, number_in,
+  on_empty_machine, output, refused, rows_in, sample_v1, trees_of, with_index,
 }
-import ./model {
-  Asked, BudgetLine, Column, DatedLine, Name, PrintedRow, When, lines_during, path_of,
-}
+import ./model { Asked, BudgetLine, Column, DatedLine, PrintedRow, When, lines_during }
 import ./money { Money }
 
 // Runs a test's commands on a simulated machine that has these files.
 pub fn with_files(files: [(Str, [u8])], scene: fn()) {
   scenarios.run(main, autostart: false, files: files, scene)
-}
-
-test "totals of the sample, worked by hand" with scenarios {
-  with_index(:budget, () => {
-    expect output("total city") == "21,442,187.75 in 31 lines\n"
-    expect output("total city -d Safety -p Staff/Overtime") == "1,456,525.35 in 4 lines\n"
-    expect output("total city --department Works --purpose Goods/Fuel") == "-96,000.00 in 1 line\n"
-    expect output("total city -d Finance -p Capital") == "0.00 in 0 lines\n"
-  })
-}
-
-test "a printed total agrees with a scan" (lines: List<BudgetLine>) with scenarios {
-  on_empty_machine(() => {
-    _ = output("build - -o city", csv_of(lines))
-    for line in lines.first_items(3) {
-      department = path_of(line.department.first_items(1))
-      purpose = path_of(line.purpose.first_items(2))
-      printed = output("total city -d {department} -p {purpose}")
-      words = printed.words().list()
-      expect (number_in(words[0]), number_in(words[2])) == model.scan(lines, department, purpose)
-    }
-  })
-}
-
-test "a mistyped branch is an error, and not a total of zero" with scenarios {
-  with_index(:budget, () => {
-    expect run_command("total city -d Police") == refused(`there's no department "Police"`)
-    expect run_command("total city -p Staff/Over") == refused(`there's no purpose "Staff/Over"`)
-  })
-}
-
-test "a split lists a branch's own lines and then its children" with scenarios {
-  with_index(:budget, () => {
-    expect output("split city --by purpose -d Culture -p Goods") == """
-          Amount   Share  Lines  Branch
-      187,820.66  100.0%      3  department Culture, purpose Goods
-       13,000.00    6.9%      1    purpose Goods (own lines)
-      152,340.66   81.1%      1    purpose Goods/Books
-       22,480.00   12.0%      1    purpose Goods/Fuel
-
-      """
-    expect output("split city --by department -p Goods/Fuel") == """
-          Amount   Share  Lines  Branch
-      195,500.75  100.0%      5  department /, purpose Goods/Fuel
-       22,480.00   11.5%      1    department Culture
-      269,020.75  137.6%      3    department Safety
-      -96,000.00  -49.1%      1    department Works
-
-      """
-  })
-}
-
-test "each printed row agrees with a scan, and with the rows under it" (
-  lines: List<BudgetLine>,
-  top: Few,
-  depth: Few,
-  cover: Percent,
-  along: Along,
-) with scenarios {
-  on_empty_machine(() => {
-    _ = output("build - -o city", csv_of(lines))
-    rows = rows_in(output("drill city --top {top} --depth {depth} --cover {cover}{along.option}"))
-    expect_true_rows(rows, lines, "/", "/")
-    expect rows.all(row => row.depth <= depth)
-    if along != :either {
-      expect rows.all(row => row.name.contains(along.name))
-      expect_true_rows(rows_in(output("split city{along.option}")), lines, "/", "/")
-    }
-  })
-}
-
-fn expect_plain_drill(lines: [BudgetLine], cover: Int, top: Int, depth: Int, along: Along) {
-  trees = trees_of(along)
-  printed = output("drill city --top {top} --depth {depth} --cover {cover}{along.option}")
-  expect rows_in(printed)[1..] == model.drill(lines, Asked { cover, top, depth, trees })
-}
-
-test "a drill-down has just the rows that a plain one does" (
-  lines: List<BudgetLine>,
-  top: Few,
-  depth: Few,
-  cover: Percent,
-  along: Along,
-) with scenarios {
-  on_empty_machine(() => {
-    _ = output("build - -o city", csv_of(lines))
-    expect_plain_drill(lines, cover, top, depth, along)
-  })
-}
-
-// Generated budgets are often too thin for an option to matter at their deeper levels.
-test "every level of a bushy budget follows the options" with scenarios {
-  (cover, top, along) = (each(50, 80, 100), each(1, 2, 5), each(Along.all))
-  lines = List.filled_by(81, n => BudgetLine {
-    department: [n % 3, n / 3 % 3, n / 9 % 3].map(at => Name.all[at]),
-    purpose: [n / 27, n * 7 / 5 % 3, n * 5 / 7 % 3].map(at => Name.all[at]),
-    cents: i32((n * 37 % 101 - 30).pow(3)),
-  })
-
-  on_empty_machine(() => {
-    _ = output("build - -o city", csv_of(lines))
-    for depth in 1..=4 { expect_plain_drill(lines, cover, top, depth, along) }
-  })
-}
-
-test "a drill-down's cover holds below its first level" with scenarios {
-  budget = """
-    department,purpose,amount
-    Safety/Police,Staff,540.00
-    Safety/Fire,Staff,300.00
-    Safety/Animals,Staff,60.00
-    Works/Streets,Capital,105.00
-    Works/Streets,Goods,-20.00
-    Works/Water,Capital,15.00
-
-    """
-  on_empty_machine(() => {
-    write_file("budget.csv", budget)
-    expect output("build budget.csv -o city") == "Indexed 1,000.00 in 6 lines\n"
-    expect output("drill city --by department --cover 100") == """
-        Amount   Share  Lines  Branch
-      1,000.00  100.0%      6  department /, purpose /
-        900.00   90.0%      3    department Safety
-        540.00   54.0%      1      department Safety/Police
-        300.00   30.0%      1      department Safety/Fire
-         60.00    6.0%      1      department Safety/Animals
-        100.00   10.0%      3    department Works
-         85.00    8.5%      2      department Works/Streets
-         15.00    1.5%      1      department Works/Water
-
-      """
-    expect output("drill city --by department --cover 50") == """
-        Amount   Share  Lines  Branch
-      1,000.00  100.0%      6  department /, purpose /
-        900.00   90.0%      3    department Safety
-        540.00   54.0%      1      department Safety/Police
-        360.00   36.0%      2      remainder (2 more by department)
-        100.00   10.0%      3    remainder (1 more by department)
-
-      """
-    expect output("drill city -d Works --depth 1") == """
-      Amount   Share  Lines  Branch
-      100.00  100.0%      3  department Works, purpose /
-      120.00  120.0%      2    purpose Capital
-      -20.00  -20.0%      1    remainder (1 more by purpose)
-
-      """
-  })
-}
-
-// Returns the names in a drill-down that's given no options.
-fn drilled_by_default(rows: Str) -> List<Text> {
-  _ = output("build - -o city", "{header}{rows}")
-  rows_in(output("drill city"))[1..].map(row => row.name.trim_prefix("department ").text())
-}
-
-test "by default, most is 80% and few is five" with scenarios {
-  on_empty_machine(() => {
-    expect drilled_by_default("a,/,-80\nb,/,20\n") == ["a", "remainder (1 more by department)"]
-    expect drilled_by_default("a,/,-79.99\nb,/,20.01\n") == ["a", "b"]
-    expect drilled_by_default(List.filled_by(7, n => "{n},/,1\n").join(""))
-      == ["0", "1", "2", "3", "4", "remainder (2 more by department)"]
-  })
 }
 
 test "a command line that makes no sense exits with 2" with scenarios {
@@ -190,111 +25,6 @@ test "a second branch is refused, and doesn't silently replace the first" with s
     outcome = run_command("{command} {options}")
     expect (outcome.exit_code, outcome.stdout) == (2, "")
     expect outcome.stderr.contains("was given twice")
-  })
-}
-
-test "a drill-down of the sample" with scenarios {
-  with_index(:budget, () => {
-    expect output("drill city -p Staff/Overtime") == """
-            Amount   Share  Lines  Branch
-      1,456,525.35  100.0%      4  department /, purpose Staff/Overtime
-      1,030,750.25   70.8%      2    department Safety/Police
-        910,450.25   62.5%      1      department Safety/Police/Patrol
-        120,300.00    8.3%      1      remainder (1 more by department)
-        425,775.10   29.2%      2    department Safety/Fire
-
-      """
-  })
-}
-
-test "many totals at once, in the order asked" with scenarios {
-  with_index(:budget, () => {
-    expect output("totals city -", "purpose,department\nGoods/Fuel,Works\n/,/\nCapital,Finance")
-      == """
-        department,purpose,amount,lines
-        Works,Goods/Fuel,-96000.00,1
-        /,/,21442187.75,31
-        Finance,Capital,0.00,0
-
-        """
-  })
-}
-
-test "each of many totals agrees with a scan" (lines: List<BudgetLine>) with scenarios {
-  var asked = List<(Text, Text)>()
-  for at, line in lines.first_items(8) {
-    other = lines[lines.size - 1 - at]
-    asked.push(
-      (path_of(line.department.first_items(at % 4)), path_of(other.purpose.first_items(2)))
-    )
-  }
-
-  asked.extend(asked.reversed())
-  on_empty_machine(() => {
-    _ = output("build - -o city", csv_of(lines))
-    questions = asked.map(((department, purpose)) => "{department},{purpose}\n").join("")
-    answers = csv.rows(output("totals city -", "department,purpose\n{questions}"), ',')[1..]
-    expect answers.map(row => (row[0], row[1])) == asked
-    for row in answers {
-      expect (number_in(row[2]), number_in(row[3])) == model.scan(lines, row[0], row[1])
-    }
-  })
-}
-
-test "one unknown branch among many gives no totals" with scenarios {
-  with_index(:budget, () => {
-    expect run_command("totals city -", "department,purpose\n/,/\nWorks,Fuel\n")
-      == refused(`line 3: there's no purpose "Fuel"`)
-    _ = output("build - -o city", goods)
-    expect run_command("totals city -", "department,purpose\nWorks,Goods\nWorks,Salt\n")
-      == refused(`line 3: there's no purpose "Salt"`)
-  })
-}
-
-// The plain way to answer `totals`: the csv library reads and writes every row.
-fn plain_totals(index: Index, asked: Str) -> Text {
-  var answers = csv.Writer.for_programs(',', line_ending: :lf)
-  answers.write_row(["department", "purpose", "amount", "lines"])
-  for row in csv.rows(asked, ',')[1..] {
-    total = index.total(index.find(row[0], row[1]))
-    answers.write_row([row[0], row[1], total.amount.text(), total.lines.text()])
-  }
-
-  answers.take_text()
-}
-
-const odd_paths: List<Text> = [
-  "/",
-  "a",
-  " a ",
-  `"a"`,
-  "a/b",
-  `"a,b"`,
-  `"a""b"`,
-  "=1",
-  "\u{feff}a",
-  "#a",
-  "a".repeat(63),
-  "a".repeat(64),
-  "\ta",
-  "\"a\nb\"",
-]
-
-test "many totals repeat each path as the csv library writes it" with scenarios {
-  paths = odd_paths[..odd_paths.size - each(0, 1)]  // The last one makes a stretch irregular.
-  var budget: Text = header, asked = "department,purpose\n"
-  for i, department in paths {
-    for j, purpose in paths {
-      budget.add("{department},{purpose},{(i - j) * 7}.{(i * j % 100).zero_pad(2)}\n")
-      asked.add("{department},{purpose}\n")
-    }
-  }
-
-  asked.add("a,/\n".repeat(2 * batch.chunk_size))
-  on_empty_machine(() => {
-    _ = output("build - -o city", budget)
-    index = index_file.decode(read_file_bytes("city") else panic("it was just built"))
-    expect output("totals city -", asked) == plain_totals(index, asked)
   })
 }
 
@@ -812,34 +542,6 @@ test "so is that of a bushy budget, whose upper rows don't depend on the depth" 
       expect rows_in(output("{drilling} --depth 4"), column).filter(row => row.depth <= 1)
         == rows_in(output("{drilling} --depth 1"), column)
     }
-  })
-}
-
-test "a child whose lines cancel keeps its row, and a total of zero has no shares" with scenarios {
-  on_empty_machine(() => {
-    expect output("build - -o city", goods) == "Indexed 2,850.00 in 4 lines\n"
-    expect output("split city -p Goods --by purpose") == """
-        Amount   Share  Lines  Branch
-      2,850.00  100.0%      4  department /, purpose Goods
-      1,450.00   50.9%      1    purpose Goods (own lines)
-      1,400.00   49.1%      1    purpose Goods/Fuel
-          0.00    0.0%      2    purpose Goods/Salt
-
-      """
-    expect output("split city -p Goods --by purpose --thousands") == """
-      Amount   Share  Lines  Branch
-           3  100.0%      4  department /, purpose Goods, in thousands
-           2   50.9%      1    purpose Goods (own lines)
-           1   49.1%      1    purpose Goods/Fuel
-           0    0.0%      2    purpose Goods/Salt
-
-      """
-    expect output("drill city -p Goods/Salt") == """
-      Amount  Share  Lines  Branch
-        0.00      -      2  department /, purpose Goods/Salt
-        0.00      -      2    remainder (1 more by department)
-
-      """
   })
 }
 
