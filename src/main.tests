@@ -1,90 +1,8 @@
-import server/scenarios { CommandResult, run_command }
-import ./commands/helpers {
-  every_question, expect_bad_command_line, header, on_empty_machine, output, refused, rows_in,
-  with_index,
-}
+// The tests of whole commands are in src/commands/, by topic. They reach `main` through here.
+
+import server/scenarios
 
 // Runs a test's commands on a simulated machine that has these files.
 pub fn with_files(files: [(Str, [u8])], scene: fn()) {
   scenarios.run(main, autostart: false, files: files, scene)
-}
-
-test "a command line that makes no sense exits with 2" with scenarios {
-  options = each("--top 0", "--depth 0", "--cover 0", "--cover 101", "--by year")
-  with_index(:budget, () => { expect run_command("drill city {options}").exit_code == 2 })
-}
-
-test "a second branch is refused, and doesn't silently replace the first" with scenarios {
-  command = each("total city", "split city --by purpose", "drill city")
-  options = each("-d Safety -d Works", "-p Nothing --purpose Staff")
-  with_index(:budget, () => {
-    outcome = run_command("{command} {options}")
-    expect (outcome.exit_code, outcome.stdout) == (2, "")
-    expect outcome.stderr.contains("was given twice")
-  })
-}
-
-// The help lists the options, so one that's added later is tried too.
-test "every option of every command is refused if it's given twice" with scenarios {
-  command = each(
-    "build ledger.csv -o city",
-    "total city",
-    "totals city ledger.csv",
-    "split city --by purpose",
-    "drill city",
-  )
-
-  values = Map.of_pairs([("--by", "purpose"), ("--during", "2025"), ("--against", "2024")])
-  with_index(:ledger, () => {
-    for line in output("{command} --help").lines() {
-      if not line.starts_with("  -") or line.contains("--help") { continue }
-      words = line.trim().cut_text("  ").0.words().list()
-      name = words.first_where(word => word.starts_with("--")) else panic("it has a long name")
-      option = if name == words[words.size - 1] {
-        name
-      } else {
-        "{name} {values.get(name) else "1"}"
-      }
-
-      outcome = run_command("{command} {option} {option}")
-      expect (option, outcome.exit_code, outcome.stdout) == (option, 2, "")
-      expect outcome.stderr.contains("was given twice")
-    }
-  })
-}
-
-test "a malformed, backward or repeated period is a bad command line" with scenarios {
-  question = every_question[each(0..every_question.size)]
-  with_index(:ledger, () => {
-    for typed in ["25", "2025-13", "2025-07-14", "2025..2024", "2024 --during 2025"] {
-      expect_bad_command_line("{question} --during {typed}")
-    }
-
-    expect run_command("{question} --during 25").stderr.contains("--during has to be a year")
-  })
-}
-
-test "only a table can be in thousands" with scenarios {
-  with_index(:briefing, () => {
-    expect_bad_command_line("total city --thousands")
-    expect_bad_command_line("totals city ledger.csv --thousands")
-  })
-}
-
-test "a second --thousands is refused" with scenarios {
-  command = each("drill city", "split city --by month")
-  with_index(:briefing, () => {
-    expect run_command("{command} --thousands --thousands") == CommandResult {
-      exit_code: 2,
-      stderr: "spending: --thousands was given twice (see --help)\n",
-    }
-  })
-}
-
-test "a value or a file that's spelled like --thousands isn't a second one" with scenarios {
-  on_empty_machine(() => {
-    _ = output("build - --out=--thousands", "{header}--thousands,x,1000\n")
-    expect rows_in(output("drill --thousands --department=--thousands -- --thousands"))[0].cents
-      == 1
-  })
 }
