@@ -9,6 +9,6 @@ test "joined checksums are that of the whole" (first: List<u8>, second: List<u8>
   expect_plain_checksum(first, second)
 }
 
-test "a long second piece" {
+test "checksums are joined rightly when the second piece is long" {
   expect_plain_checksum("spending", "x".repeat(each(1 << 20, (1 << 20) - 1)))
 }

@@ -21,7 +21,7 @@ test "the tree that needs fewer branches is chosen" {
   expect top_rows([("a", "x", 45), ("b", "x", 45), ("c", "y", 10)]) == ["x", "1 more = 10.00"]
 }
 
-test "then the tree that explains more, and then departments" {
+test "if both trees need as many branches, the one that explains more wins, then departments" {
   expect top_rows([("a", "x", 30), ("b", "x", 30), ("c", "y", 40)], top: 1)
     == ["x", "1 more = 40.00"]
   expect top_rows([("a", "x", 50), ("b", "y", 50)]) == ["a", "b"]

@@ -12,7 +12,7 @@ fn explained(cents: [Int], top: Count = 5, cover: Percent = 80) -> (List<Int>, I
   (found.shown.map(part => part.total.amount.units), found.remainder.amount.units)
 }
 
-test "it stops as soon as the goal is met" {
+test "an explanation stops as soon as its goal is met" {
   expect explained([20, 80]) == ([80], 20)
   expect explained([10, 79, 11]) == ([79, 11], 10)
   expect explained([10, 79, 11], top: 1) == ([79], 21)

@@ -6,7 +6,7 @@ test "an amount reads back however it's written" (cents: Int) {
   expect parse("(${amount.abs().text().with_commas()})") == -amount.abs()
 }
 
-test "the usual spellings" {
+test "an amount may have a sign, a dollar sign, commas or parentheses" {
   expect parse(each("1234.5", " +1234.50 ", "1234.500", "$1,234.50"))?.units == 123_450
   expect parse(each("-0.07", "-.07", "(0.07)", "-$0.07", "($0.07)"))?.units == -7
   expect parse("92233720368547758.07")?.units == Int.max_value()

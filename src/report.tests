@@ -4,7 +4,7 @@ test "a share is rounded to a tenth of a percent, whatever the signs" {
   expect share(-0.01, 1000) == "0.0%"
 }
 
-test "a total that cancels out, or nearly does" {
+test "a total of zero has no shares, and a tiny one has huge ones" {
   expect share(5, 0) == "-"
   expect share(Money.units(1 << 62), 0.01) == "461168601842738790400.0%"
 }

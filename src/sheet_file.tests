@@ -65,7 +65,7 @@ test "a file gives the same rows or refusal, however it's cut" (lines: List<Line
   expect_plain_outcome("{"\u{feff}".repeat(marks % 4)}name,note\n{body}")
 }
 
-test "files with no rows" {
+test "a file with no rows is read or refused as it is a line at a time" {
   expect_plain_outcome(
     each("", "\u{feff}", "\n\n\n", "name,note", "name,note\r", "\r\nname,note\r\n")
   )

@@ -30,7 +30,7 @@ test "the nearest thousands are kept if they add up" {
   expect split([500, -500]) == [0, 1, -1]
 }
 
-test "otherwise the parts that are nearest to a half give way" {
+test "if the nearest thousands don't add up, the parts that are nearest to a half give way" {
   expect split([1300, 7000, 1450, 1400]) == [11, 1, 7, 2, 1]
   expect split([1700, 1550, 0, 1600]) == [5, 2, 1, 0, 2]
   expect split([-1300, -1450, 2200]) == [-1, -1, -2, 2]
