@@ -221,8 +221,8 @@ test "the gross is that of the lines that were kept" (amounts_read: List<(i32, B
   var ledger = quick_ledger(file)
   ledger.pack()
   group = ledger.runs[0].lines_of(0)
-  var departments = List.filled(group.size, u32(0)), kept = List.filled(group.size, 0)
-  group.unpack(department => u32(department), edit departments, edit kept)
+  var owners = List.filled(group.size, u32(0)), kept = List.filled(group.size, 0)
+  group.unpack(owner => u32(owner), edit owners, edit kept)
   expect kept == amounts_read.map(((cents, _)) => Int(cents))
   expect ledger.gross_cents == kept.sum(cents => cents.abs())
 }

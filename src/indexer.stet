@@ -19,6 +19,10 @@ import ./tree_shape { Leaf }
 import ./wavelet_tree { Merger, Points, joined }
 import ./index
 
+// Where a line is along the wavelet tree: its department's branch, or in a dated budget, its slot's
+// place in the calendar.
+type Position = u32
+
 // An index's file, in pieces, the total of all its lines, and their months if they have any.
 pub data Built {
   pieces: List<List<u8>>,
@@ -48,7 +52,7 @@ pub fn build(take parts: List<Ledger>) -> Built {
   }
 
   claim every at, part in old parts {
-    are_placed(result.numbered[at].department_of, result.budget, part)
+    are_placed(result.numbered[at].position_of, result.budget, part)
       and are_named(result.numbered[at].purpose_of, result.budget.purposes, part.purposes.written)
   }
 
@@ -64,31 +68,31 @@ pub fn build(take parts: List<Ledger>) -> Built {
     () => outline_of(parts, part => part.purposes),
   )
 
-  (dates, department_of) = place_departments(parts, branches)
-  lines = Lines(parts, department_of, purpose_of, purposes.size())
-  leaves = leaves_of(purposes, lines.counts)
-  proof leaves_have_points(leaves, lines.counts, lines.points())
-  (tree, whole) = wavelet_tree.build(lines, leaves, index.position_count(departments, dates))
+  (dates, position_of) = place_owners(parts, branches)
+  gatherer = Gatherer(parts, position_of, purpose_of, purposes.size())
+  leaves = leaves_of(purposes, gatherer.counts)
+  proof leaves_have_points(leaves, gatherer.counts, gatherer.points())
+  (tree, whole) = wavelet_tree.build(gatherer, leaves, index.position_count(departments, dates))
   spec tree_bytes = joined(tree)
   pieces = index_file.encode(departments, purposes, dates, tree)
-  spec saved = Saved { points: lines.points(), tree: tree_bytes, file: joined(pieces) }
+  spec saved = Saved { points: gatherer.points(), tree: tree_bytes, file: joined(pieces) }
   spec budget = Budget { departments, purposes, calendar: dates, saved }
-  proof points_have_departments(budget, lines.numbered, old parts)
+  proof points_have_departments(budget, gatherer.numbered, old parts)
   Built {
     total: Total.from_tally(whole),
     extent: dates?.extent(),
     budget: proof_only(budget),
-    numbered: lines.numbered,
+    numbered: gatherer.numbered,
     pieces,
   }
 }
 
 // Takes the branch that each part's departments name. Returns the calendar of a dated budget, and
-// for each part, the position that each department or slot has in the tree.
-fn place_departments(
+// for each part, the position of each of its owners.
+fn place_owners(
   parts: [Ledger],
   take branches: List<List<Branch>>,
-) -> (Calendar?, List<List<u32>>) {
+) -> (Calendar?, List<List<Position>>) {
   proved require branches.size == parts.size,
     every part in parts { part.is_dated == parts[0].is_dated }
   claim result.1.size == parts.size and every number, part in parts {
@@ -111,7 +115,7 @@ fn place_departments(
 }
 
 // Whether each of a part's departments, or each of its slots, has the position that stands for it.
-pub spec fn are_placed(positions: [u32], budget: Budget, part: Ledger) -> Bool {
+pub spec fn are_placed(positions: [Position], budget: Budget, part: Ledger) -> Bool {
   cells = part.departments.written
   dates = budget.calendar
     else return not part.is_dated and are_named(positions, budget.departments, cells)
@@ -124,13 +128,12 @@ pub spec fn are_placed(positions: [u32], budget: Budget, part: Ledger) -> Bool {
   }
 }
 
-// A part's lines, and the branch that each of its paths names. In a dated budget, `department_of`
-// has the position of each slot instead.
-pub spec data Numbered { lines: List<Line>, department_of: List<Branch>, purpose_of: List<Branch> }
+// A part's lines, the position of each of its owners, and the branch of each of its purposes.
+pub spec data Numbered { lines: List<Line>, position_of: List<Position>, purpose_of: List<Branch> }
 
 pub spec fn Numbered.point(self, line: Line) -> Point {
   Point {
-    position: @department_of.get(line.department) else 0,
+    position: @position_of.get(line.owner) else 0,
     value: @purpose_of.get(line.purpose) else 0,
     weight: line.cents,
   }
@@ -140,10 +143,10 @@ pub spec fn points_in(parts: [Numbered]) -> List<Point> {
   parts.flat_map(part => part.lines.map(line => part.point(line)))
 }
 
-// A budget's lines, by the purpose that they name. For each purpose, `spellings` lists the parts
-// that have it and what they call it, and `counts` has its number of lines.
-type Lines {
-  parts: List<Part>,
+// Gives the wavelet tree a budget's lines, a purpose at a time. For each purpose, `spellings` lists
+// the parts that have it and what they call it, and `counts` has its number of lines.
+type Gatherer {
+  parts: List<PlacedRuns>,
   spellings: List<List<(Size, Spelling)>>,
   counts: List<Size>,
   numbered: ProofOnly<List<Numbered>>,
@@ -152,23 +155,24 @@ type Lines {
   claim are_listed(@spellings, @numbered, @numbered.size, 0)
   claim are_counted(@counts, points_in(@numbered))
 
-data Part { runs: List<Run>, department_of: List<Branch> }
+// One part's lines, and the position of each of its owners.
+data PlacedRuns { runs: List<Run>, position_of: List<Position> }
 
-fn Lines.new(
+fn Gatherer.new(
   take ledgers: List<Ledger>,
-  department_of: [List<Branch>],
+  position_of: [List<Position>],
   purpose_of: [List<Branch>],
   purpose_count: Size,
-) -> Lines {
-  spec numbered = numbered_from(old ledgers, department_of, purpose_of)
+) -> Gatherer {
+  spec numbered = numbered_from(old ledgers, position_of, purpose_of)
   proved require every part in numbered {
     every line in part.lines { line.purpose < part.purpose_of.size }
   }
 
-  proved require department_of.size == ledgers.size and purpose_of.size == ledgers.size
+  proved require position_of.size == ledgers.size and purpose_of.size == ledgers.size
   claim result.numbered == numbered and result.counts.size == purpose_count
 
-  var parts = List<Part>(), counts = List.filled(purpose_count, Size(0))
+  var parts = List<PlacedRuns>(), counts = List.filled(purpose_count, Size(0))
   var spellings = List.filled(purpose_count, List<(Size, Spelling)>())
   for number, ledger in take ledgers {
     invariant parts.size == number and are_parts(parts, numbered) and counts.size == purpose_count
@@ -180,11 +184,11 @@ fn Lines.new(
     list_spellings(edit spellings, number, purpose_of[number], proof_only(numbered))
     count_lines(edit counts, ledger.runs, purpose_of[number])
     proof one_more_part(numbered, number)
-    parts.push(Part { runs: ledger.into_runs(), department_of: department_of[number] })
+    parts.push(PlacedRuns { runs: ledger.into_runs(), position_of: position_of[number] })
   }
 
   prove numbered[..numbered.size] == numbered
-  Lines { parts, spellings, counts, numbered: proof_only(numbered) }
+  Gatherer { parts, spellings, counts, numbered: proof_only(numbered) }
 }
 
 fn list_spellings(
@@ -229,7 +233,7 @@ fn count_lines(edit counts: [Size], runs: [Run], purpose_of: [Branch]) {
   for spelling, purpose in purpose_of { counts[purpose] += own[spelling] }
 }
 
-Lines is Points {
+Gatherer is Points {
   spec fn points(self) -> List<Point> { points_in(@numbered) }
 
   fn gather(self, value: u32, edit merger: Merger) { @add_lines(value, edit merger) }
@@ -239,7 +243,7 @@ Lines is Points {
 // This many stay in the processor's nearest cache in between.
 const batch_size = 1024
 
-simd fn Lines.add_lines(self, purpose: Branch, edit merger: Merger) {
+simd fn Gatherer.add_lines(self, purpose: Branch, edit merger: Merger) {
   claim merger.has_gathered(old merger, points_in(@numbered), purpose)
 
   for (number, spelling) in @spellings[purpose] {
@@ -264,50 +268,46 @@ simd fn Lines.add_lines(self, purpose: Branch, edit merger: Merger) {
 }
 
 // Lines that are unpacked, but aren't in the merger yet. The lists have room for more.
-type Batch { departments: List<Branch> = [], cents: List<Int> = [], size: Size = 0 }
-  claim @size <= @departments.size == @cents.size
+type Batch { positions: List<Position> = [], cents: List<Int> = [], size: Size = 0 }
+  claim @size <= @positions.size == @cents.size
 
-inline fn Batch.add_spelling(edit self, part: Part, spelling: Spelling, edit merger: Merger) {
+inline fn Batch.add_spelling(edit self, part: PlacedRuns, spelling: Spelling, edit merger: Merger) {
   claim merger.size() == (old merger).size()
   claim every end: Size {
     every measure: Measure {
       @sum_with(merger, end, measure)
         == (old self).sum_with(old merger, end, measure)
-          + lines_sum(with_purpose(lines_in(part.runs), spelling), part.department_of, end, measure)
+          + lines_sum(with_purpose(lines_in(part.runs), spelling), part.position_of, end, measure)
     }
   }
 
-  department_of = part.department_of[..]
+  position_of = part.position_of[..]
   for run in part.runs {
     invariant merger.size() == (old merger).size()
 
-    @add_group(run.lines_of(spelling), department_of)
+    @add_group(run.lines_of(spelling), position_of)
     if @size >= batch_size { @flush(edit merger) }
   }
 }
 
-inline fn Batch.add_group(edit self, group: Group, department_of: [Branch]) {
+inline fn Batch.add_group(edit self, group: Group, position_of: [Position]) {
   claim every end: Size {
     every measure: Measure {
       @sum(@size, end, measure)
         == (old self).sum(old @size, end, measure)
-          + lines_sum(group.lines, department_of, end, measure)
+          + lines_sum(group.lines, position_of, end, measure)
     }
   } by {
-    group_is_added(old self, self, group.lines, department_of, group.size, end, measure)
+    group_is_added(old self, self, group.lines, position_of, group.size, end, measure)
   }
 
   end = @size + group.size
   if end > @cents.size {
-    @departments.grow_to(2 * end, 0)
+    @positions.grow_to(2 * end, 0)
     @cents.grow_to(2 * end, 0)
   }
 
-  group.unpack(
-    department => department_of[department],
-    edit @departments[@size..end],
-    edit @cents[@size..end],
-  )
+  group.unpack(owner => position_of[owner], edit @positions[@size..end], edit @cents[@size..end])
   @size = end
 }
 
@@ -322,7 +322,7 @@ inline fn Batch.flush(edit self, edit merger: Merger) {
   }
 
   cents = @cents[..@size]
-  merger.add(@departments[..@size], at => Tally { count: 1, weight: cents[at] })
+  merger.add(@positions[..@size], at => Tally { count: 1, weight: cents[at] })
   @size = 0
 }
 

@@ -27,7 +27,7 @@ pub type Ledger {
 }
   claim @gross_cents == gross_in(@kept())
   claim every line in @kept() {
-    line.department < (if @is_dated { @slots.all.size } else { @departments.written.size })
+    line.owner < (if @is_dated { @slots.all.size } else { @departments.written.size })
       and line.purpose < @purposes.written.size
   }
 
@@ -43,15 +43,11 @@ pub spec fn kept_in(parts: [Ledger]) -> List<Line> { parts.flat_map(part => part
 
 // The spelling of a line's department.
 pub spec fn Ledger.department_of(self, line: Line) -> Int {
-  if @is_dated and @slots.all.get(line.department) is some(slot) {
-    slot.department
-  } else {
-    line.department
-  }
+  if @is_dated and @slots.all.get(line.owner) is some(slot) { slot.department } else { line.owner }
 }
 
 pub spec fn Ledger.month_of(self, line: Line) -> Month? {
-  if @is_dated { @slots.all.get(line.department)?.month } else { none }
+  if @is_dated { @slots.all.get(line.owner)?.month } else { none }
 }
 
 spec fn magnitude(cents: Int) -> Int { max(cents, -cents) }
@@ -102,13 +98,13 @@ pub fn Ledger.add(
   department =
     @departments.number_text(department_path, is_path) else fail Refusal.blank_name(:department)
   purpose = @purposes.number_text(purpose_path, is_path) else fail Refusal.blank_name(:purpose)
-  number = if month is some(dated) {
+  owner = if month is some(dated) {
     @slots.number(Slot { month: dated, department })
   } else {
     department
   }
 
-  @lines.extend([number], [purpose], [cents])
+  @lines.extend([owner], [purpose], [cents])
   @gross_cents = gross_cents
   @pack_if_full()
 }
@@ -143,19 +139,21 @@ pub fn Ledger.add_stretch(edit self, stretch: Stretch) -> Bool {
   }
 
   window = stretch.window
-  var departments = @departments.number_all(window, stretch.cells(0), is_path) else return false
+  departments = @departments.number_all(window, stretch.cells(0), is_path) else return false
   purposes = @purposes.number_all(window, stretch.cells(1), is_path) else return false
   cents = money.parse_all(window, stretch.cells(2)) else return false
   gross_cents = Int.of(@gross_cents + gross_of(cents)) else return false
-  if @is_dated {
+  owners = if @is_dated {
     months = period.months_of(window, stretch.cells(3)) else return false
-    departments = @slots.number_all(months, departments)
+    @slots.number_all(months, departments)
+  } else {
+    take departments
   }
 
   @gross_cents = gross_cents
-  spec added = run.lines_from(departments, purposes, cents)
+  spec added = run.lines_from(owners, purposes, cents)
   prove gross_in(added) == cents.sum(amount => magnitude(amount))
-  @lines.extend(departments, purposes, cents)
+  @lines.extend(owners, purposes, cents)
   prove @kept() == (old self).kept() + added
   @pack_if_full()
   true
@@ -174,8 +172,8 @@ pub fn Ledger.pack(edit self) {
   claim @departments.written == old @departments.written
     and @purposes.written == old @purposes.written
 
-  department_count = if @is_dated { @slots.all.size } else { @departments.size() }
-  @runs.push(Run(@lines, u32(department_count), @purposes.size()))
+  owner_count = if @is_dated { @slots.all.size } else { @departments.size() }
+  @runs.push(Run(@lines, u32(owner_count), @purposes.size()))
   @lines.clear()
 }
 

@@ -5,24 +5,27 @@ part proofs/run
 
 import ./spellings { Spelling }
 
-// In a dated budget, `department` is the number of a slot (src/slots.stet).
-pub data Line { department: Spelling = 0, purpose: Spelling = 0, cents: Int = 0 }
+// What a line is filed under, besides its purpose: the spelling of its department, or in a dated
+// budget, the number of its slot (src/slots.stet).
+pub type Owner = u32
+
+pub data Line { owner: Owner = 0, purpose: Spelling = 0, cents: Int = 0 }
 
 // Lines before they're packed, with a list for each of their columns.
 pub type Lines {
-  pub readonly departments: List<Spelling> = [],
+  pub readonly owners: List<Owner> = [],
   pub readonly purposes: List<Spelling> = [],
   pub readonly cents: List<Int> = [],
 }
-  claim @departments.size == @cents.size and @purposes.size == @cents.size
+  claim @owners.size == @cents.size and @purposes.size == @cents.size
 
 pub fn Lines.new() -> Lines { Lines {} }
 
-pub spec fn Lines.all(self) -> List<Line> { lines_from(@departments, @purposes, @cents) }
+pub spec fn Lines.all(self) -> List<Line> { lines_from(@owners, @purposes, @cents) }
 
-pub spec fn lines_from(departments: [Spelling], purposes: [Spelling], cents: [Int]) -> List<Line> {
+pub spec fn lines_from(owners: [Owner], purposes: [Spelling], cents: [Int]) -> List<Line> {
   range_list(0, cents.size).map(at => Line {
-    department: departments.get(at) else 0,
+    owner: owners.get(at) else 0,
     purpose: purposes.get(at) else 0,
     cents: (cents.get(at) else 0).clamp(Int.min_value(), Int.max_value()),
   })
@@ -30,23 +33,23 @@ pub spec fn lines_from(departments: [Spelling], purposes: [Spelling], cents: [In
 
 pub fn Lines.size(self) -> Size { @cents.size }
 
-pub fn Lines.extend(edit self, departments: [Spelling], purposes: [Spelling], cents: [Int]) {
-  require departments.size == cents.size, purposes.size == cents.size
-  claim @all() == (old self).all() + lines_from(departments, purposes, cents)
+pub fn Lines.extend(edit self, owners: [Owner], purposes: [Spelling], cents: [Int]) {
+  require owners.size == cents.size, purposes.size == cents.size
+  claim @all() == (old self).all() + lines_from(owners, purposes, cents)
 
-  @departments.extend(departments)
+  @owners.extend(owners)
   @purposes.extend(purposes)
   @cents.extend(cents)
 }
 
 pub fn Lines.clear(edit self) {
-  @departments.clear()
+  @owners.clear()
   @purposes.clear()
   @cents.clear()
 }
 
-// If they all fit, lines are narrow: the cents and then the department, in one 48-bit number.
-// Otherwise each has 8 bytes of cents and 4 of department.
+// If they all fit, lines are narrow: the cents and then the owner, in one 48-bit number.
+// Otherwise each has 8 bytes of cents and 4 of owner.
 const narrow_size = 6
 const wide_size = 12
 
@@ -57,23 +60,23 @@ pub type Run {
   starts: List<u32>,
   packed: List<u8>,
   is_narrow: Bool,
-  department_bits: BitCount,
+  owner_bits: BitCount,
   // The lines that it was made from.
   pub readonly lines: ProofOnly<List<Line>>,
 }
   claim are_starts(@starts, @lines)
   claim every at, line in @lines {
-    holds_line(@packed, @is_narrow, @department_bits, place_of(@lines, at), line)
+    holds_line(@packed, @is_narrow, @owner_bits, place_of(@lines, at), line)
   }
 
 pub spec fn with_purpose(lines: [Line], purpose: Int) -> List<Line> {
   lines.filter(line => line.purpose == purpose)
 }
 
-// The counts are of the spellings that the lines may have.
-pub simd fn Run.new(lines: Lines, department_count: u32, purpose_count: Size) -> Run {
+// The counts are of the owners and the purposes that the lines may have.
+pub simd fn Run.new(lines: Lines, owner_count: u32, purpose_count: Size) -> Run {
   proved require every line in lines.all() {
-    line.department < department_count and line.purpose < purpose_count
+    line.owner < owner_count and line.purpose < purpose_count
   }
 
   claim result.lines == lines.all()
@@ -87,35 +90,35 @@ pub simd fn Run.new(lines: Lines, department_count: u32, purpose_count: Size) ->
     widest |= cents ^ (cents >> 63)
   }
 
-  department_bits = u64(department_count).bit_width()
-  is_narrow = 1 + u64(widest).bit_width() + department_bits <= 8 * narrow_size
+  owner_bits = u64(owner_count).bit_width()
+  is_narrow = 1 + u64(widest).bit_width() + owner_bits <= 8 * narrow_size
   var packed = List.filled(lines.size() * line_size(is_narrow) + 2, u8(0))
   spec all = lines.all()
   (starts, places) = sort(lines, purpose_count)
   for at, place in places {
     invariant packed.size == lines.cents.size * line_size(is_narrow) + 2
     invariant every done in 0..at {
-      holds_line(packed, is_narrow, department_bits, place_of(all, done), all[done])
+      holds_line(packed, is_narrow, owner_bits, place_of(all, done), all[done])
     }
 
     spec before = packed
-    prove all[at].department == lines.departments[at] and all[at].cents == lines.cents[at]
+    prove all[at].owner == lines.owners[at] and all[at].cents == lines.cents[at]
     if is_narrow {
-      proof is_narrow_enough(all[at], widest, department_count, department_bits)
-      put_narrow(edit packed, place, department_bits, lines.departments[at], lines.cents[at])
+      proof is_narrow_enough(all[at], widest, owner_count, owner_bits)
+      put_narrow(edit packed, place, owner_bits, lines.owners[at], lines.cents[at])
     } else {
-      put_wide(edit packed, place, lines.departments[at], lines.cents[at])
+      put_wide(edit packed, place, lines.owners[at], lines.cents[at])
     }
 
     prove every done in 0..at {
-      holds_line(packed, is_narrow, department_bits, place_of(all, done), all[done])
+      holds_line(packed, is_narrow, owner_bits, place_of(all, done), all[done])
     } by {
       places_differ(all, done, at)
-      line_stays(before, packed, is_narrow, department_bits, place_of(all, done), all[done], place)
+      line_stays(before, packed, is_narrow, owner_bits, place_of(all, done), all[done], place)
     }
   }
 
-  Run { starts, packed, is_narrow, department_bits, lines: proof_only(all) }
+  Run { starts, packed, is_narrow, owner_bits, lines: proof_only(all) }
 }
 
 // A counting sort. Returns a run's starts, and each line's place in it.
@@ -172,29 +175,28 @@ inline fn sort(lines: Lines, purpose_count: Size) -> (List<u32>, List<u32>) {
 inline fn put_narrow(
   edit packed: [u8],
   place: u32,
-  department_bits: BitCount,
-  department: Spelling,
+  owner_bits: BitCount,
+  owner: Owner,
   cents: Int,
 ) {
-  proved require fits_narrow(department, cents, department_bits),
-    Int(place) * narrow_size + 8 <= packed.size
-  claim holds_line(packed, true, department_bits, place, Line { department, cents })
+  proved require fits_narrow(owner, cents, owner_bits), Int(place) * narrow_size + 8 <= packed.size
+  claim holds_line(packed, true, owner_bits, place, Line { owner, cents })
   claim is_same_outside(old packed, packed, Int(place) * narrow_size, narrow_size)
 
-  both = cents * (1 << department_bits) + department
+  both = cents * (1 << owner_bits) + owner
   at = Int(place) * narrow_size
   edit room = packed[at..][..narrow_size]
   room.store_le32(0, u32.wrap(both))
   room.store_le16(4, u16.wrap(both >> 32))
 }
 
-inline fn put_wide(edit packed: [u8], place: u32, department: Spelling, cents: Int) {
-  claim holds_line(packed, false, 0, place, Line { department, cents })
+inline fn put_wide(edit packed: [u8], place: u32, owner: Owner, cents: Int) {
+  claim holds_line(packed, false, 0, place, Line { owner, cents })
   claim is_same_outside(old packed, packed, Int(place) * wide_size, wide_size)
 
   edit room = packed[Int(place) * wide_size..][..wide_size]
   room.store_le64(0, u64.wrap(cents))
-  room.store_le32(8, department)
+  room.store_le32(8, owner)
 }
 
 fn line_size(is_narrow: Bool) -> Size {
@@ -227,13 +229,13 @@ pub inline fn Run.lines_of(self, purpose: Spelling) -> Group {
   spec lines = with_purpose(@lines, purpose)
   proof next_start(@lines, purpose)
   prove start == count_below(@lines, purpose) and end - start == lines.size
-  proof group_is_packed(@packed, @is_narrow, @department_bits, @lines, purpose, @lines.size)
+  proof group_is_packed(@packed, @is_narrow, @owner_bits, @lines, purpose, @lines.size)
 
   Group {
     size: end - start,
     packed,
     is_narrow: @is_narrow,
-    department_bits: @department_bits,
+    owner_bits: @owner_bits,
     lines: proof_only(lines),
   }
 }
@@ -242,40 +244,39 @@ pub type Group {
   pub readonly size: Size,
   packed: [u8],
   is_narrow: Bool,
-  department_bits: BitCount,
+  owner_bits: BitCount,
   pub readonly lines: ProofOnly<List<Line>>,
 }
   claim @size == @lines.size
-  claim every at, line in @lines { holds_line(@packed, @is_narrow, @department_bits, at, line) }
+  claim every at, line in @lines { holds_line(@packed, @is_narrow, @owner_bits, at, line) }
 
-// Unpacks the lines, and has `number_of` renumber their departments.
+// Unpacks the lines, with the position that `position_of` gives for each one's owner.
 pub inline fn Group.unpack(
   self,
-  number_of: fn(Int) -> u32,
-  edit departments: [u32],
+  position_of: fn(Int) -> u32,
+  edit positions: [u32],
   edit cents: [Int],
 ) {
-  require departments.size == @size, cents.size == @size
+  require positions.size == @size, cents.size == @size
   claim every at, line in @lines {
-    departments[at] == number_of(line.department) and cents[at] == line.cents
+    positions[at] == position_of(line.owner) and cents[at] == line.cents
   }
 
-  (packed, department_bits) = (@packed, @department_bits)
+  (packed, owner_bits) = (@packed, @owner_bits)
   if @is_narrow {
     for at in 0..@size {
       invariant every done in 0..at {
-        departments[done] == number_of(@lines[done].department)
-          and cents[done] == @lines[done].cents
+        positions[done] == position_of(@lines[done].owner) and cents[done] == @lines[done].cents
       }
 
       both = Int.wrap(packed.load_le64(at * narrow_size) <<% 16) >> 16
-      proof narrow_comes_apart(both, @lines[at], department_bits)
-      departments[at] = number_of(both & ((1 << department_bits) - 1))
-      cents[at] = both >> department_bits
+      proof narrow_comes_apart(both, @lines[at], owner_bits)
+      positions[at] = position_of(both & ((1 << owner_bits) - 1))
+      cents[at] = both >> owner_bits
     }
   } else {
     for at in 0..@size {
-      departments[at] = number_of(packed.load_le32(at * wide_size + 8))
+      positions[at] = position_of(packed.load_le32(at * wide_size + 8))
       cents[at] = Int.wrap(packed.load_le64(at * wide_size))
     }
   }

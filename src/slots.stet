@@ -1,5 +1,5 @@
-// In a dated budget, a line belongs to a *slot*, which is one department in one month. Lines are
-// packed and indexed by slot, just as those of an undated budget are by department.
+// In a dated budget, a line belongs to a *slot*, which is one department in one month. The slot is
+// then the line's owner (src/run.stet), as its department is in an undated budget.
 
 import ./period { Month }
 

@@ -11,20 +11,20 @@ spec fn is_packed(ledger: Ledger, before: Ledger) -> Bool {
 
 spec fn numbered_from(
   ledgers: [Ledger],
-  department_of: [List<Branch>],
+  position_of: [List<Position>],
   purpose_of: [List<Branch>],
 ) -> List<Numbered> {
   range_list(0, ledgers.size).map(number => Numbered {
     lines: if ledgers.get(number) is some(ledger) { lines_in(ledger.runs) } else { [] },
-    department_of: department_of.get(number) else [],
+    position_of: position_of.get(number) else [],
     purpose_of: purpose_of.get(number) else [],
   })
 }
 
-spec fn are_parts(parts: [Part], numbered: [Numbered]) -> Bool {
+spec fn are_parts(parts: [PlacedRuns], numbered: [Numbered]) -> Bool {
   parts.size <= numbered.size and every number, part in parts {
     lines_in(part.runs) == numbered[number].lines
-      and part.department_of == numbered[number].department_of
+      and part.position_of == numbered[number].position_of
   }
 }
 
@@ -40,14 +40,14 @@ proof fn one_more_part(numbered: [Numbered], number: Int) {
     == points_in(numbered[..number]) + part.lines.map(line => part.point(line))
 }
 
-// What a line adds to the sum before a department.
-spec fn share_of(line: Line, department_of: [Branch], end: Int, measure: Measure) -> Int {
-  if (department_of.get(line.department) else 0) >= end { return 0 }
+// What a line adds to the sum before a position.
+spec fn share_of(line: Line, position_of: [Position], end: Int, measure: Measure) -> Int {
+  if (position_of.get(line.owner) else 0) >= end { return 0 }
   if measure is :count { 1 } else { line.cents }
 }
 
-spec fn lines_sum(lines: [Line], department_of: [Branch], end: Int, measure: Measure) -> Int {
-  lines.sum(line => share_of(line, department_of, end, measure))
+spec fn lines_sum(lines: [Line], position_of: [Position], end: Int, measure: Measure) -> Int {
+  lines.sum(line => share_of(line, position_of, end, measure))
 }
 
 spec fn listed_sum(
@@ -61,13 +61,13 @@ spec fn listed_sum(
   (number, spelling) = listed.last() else return 0
   earlier = listed_sum(listed[..listed.size - 1], numbered, end, measure)
   part = numbered.get(number) else return earlier
-  earlier + lines_sum(with_purpose(part.lines, spelling), part.department_of, end, measure)
+  earlier + lines_sum(with_purpose(part.lines, spelling), part.position_of, end, measure)
 }
 
 // Adds up a purpose's lines among those that have a part's first few spellings.
 spec fn Numbered.sum(self, few: Int, purpose: Int, end: Int, measure: Measure) -> Int {
   @lines.sum(line => if line.purpose < few and @point(line).value == purpose {
-    share_of(line, @department_of, end, measure)
+    share_of(line, @position_of, end, measure)
   } else {
     0
   })
@@ -107,7 +107,7 @@ proof fn one_more_spelling(
   claim part.sum(spelling + 1, purpose, end, measure)
     == part.sum(spelling, purpose, end, measure)
       + if part.purpose_of[spelling] == purpose {
-        lines_sum(with_purpose(part.lines, spelling), part.department_of, end, measure)
+        lines_sum(with_purpose(part.lines, spelling), part.position_of, end, measure)
       } else {
         0
       }
@@ -173,13 +173,13 @@ proof fn part_is_listed(spellings: [List<(Size, Spelling)>], numbered: [Numbered
   }
 }
 
-// Adds up those of a batch's first few lines that are before a department.
+// Adds up those of a batch's first few lines that are before a position.
 spec fn Batch.sum(self, few: Int, end: Int, measure: Measure) -> Int {
   decreases few
 
-  department = @departments.get(few - 1) else return 0
+  position = @positions.get(few - 1) else return 0
   @sum(few - 1, end, measure)
-    + if department >= end { 0 } else if measure is :count { 1 } else { @cents.get(few - 1) else 0 }
+    + if position >= end { 0 } else if measure is :count { 1 } else { @cents.get(few - 1) else 0 }
 }
 
 spec fn Batch.sum_with(self, merger: Merger, end: Int, measure: Measure) -> Int {
@@ -192,7 +192,7 @@ spec fn Batch.tallies(self, few: Int) -> List<Tally> {
 
 proof fn batch_is_sparse(batch: Batch, few: Int, end: Int, measure: Measure) {
   require 0 <= few <= batch.size
-  claim wavelet_tree.sparse_sum(batch.departments[..batch.size], batch.tallies(few), end, measure)
+  claim wavelet_tree.sparse_sum(batch.positions[..batch.size], batch.tallies(few), end, measure)
     == batch.sum(few, end, measure)
   decreases few
 
@@ -203,27 +203,27 @@ proof fn group_is_added(
   before: Batch,
   after: Batch,
   lines: [Line],
-  department_of: [Branch],
+  position_of: [Position],
   few: Int,
   end: Int,
   measure: Measure,
 ) {
   require 0 <= few <= lines.size, after.size == before.size + lines.size
   require every at in 0..before.size {
-    after.departments[at] == before.departments[at] and after.cents[at] == before.cents[at]
+    after.positions[at] == before.positions[at] and after.cents[at] == before.cents[at]
   }
 
   require every at, line in lines {
-    department_of.get(line.department) == after.departments[before.size + at]
+    position_of.get(line.owner) == after.positions[before.size + at]
       and after.cents[before.size + at] == line.cents
   }
 
   claim after.sum(before.size + few, end, measure)
-    == before.sum(before.size, end, measure) + lines_sum(lines[..few], department_of, end, measure)
+    == before.sum(before.size, end, measure) + lines_sum(lines[..few], position_of, end, measure)
   decreases few
 
   if few > 0 {
-    group_is_added(before, after, lines, department_of, few - 1, end, measure)
+    group_is_added(before, after, lines, position_of, few - 1, end, measure)
   }
 }
 
@@ -248,7 +248,12 @@ proof fn leaves_have_points(leaves: [Leaf], counts: [Size], points: [Point]) {
 }
 
 // Whether each position is that of its slot, given the branch that each spelling names.
-spec fn are_slots(positions: [u32], dates: Calendar, slots: [Slot], branches: [Branch]) -> Bool {
+spec fn are_slots(
+  positions: [Position],
+  dates: Calendar,
+  slots: [Slot],
+  branches: [Branch],
+) -> Bool {
   positions.size == slots.size and every at, slot in slots {
     dates.slots.get(positions[at]) is some(found)
       and found.month == slot.month
@@ -259,7 +264,7 @@ spec fn are_slots(positions: [u32], dates: Calendar, slots: [Slot], branches: [B
 proof fn points_have_departments(budget: Budget, numbered: [Numbered], parts: [Ledger]) {
   require numbered.size == parts.size,
     every at, part in parts {
-      numbered[at].lines == part.kept() and are_placed(numbered[at].department_of, budget, part)
+      numbered[at].lines == part.kept() and are_placed(numbered[at].position_of, budget, part)
     }
 
   claim every point in points_in(numbered) {

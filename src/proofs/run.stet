@@ -63,52 +63,44 @@ spec fn narrow_at(packed: [u8], at: Int) -> Int {
 spec fn holds_line(
   packed: [u8],
   is_narrow: Bool,
-  department_bits: BitCount,
+  owner_bits: BitCount,
   place: Int,
   line: Line,
 ) -> Bool {
   place >= 0
     and if is_narrow {
       place * narrow_size + 8 <= packed.size
-        and line.department < 1 << department_bits
-        and narrow_at(packed, place * narrow_size)
-          == line.cents * (1 << department_bits) + line.department
+        and line.owner < 1 << owner_bits
+        and narrow_at(packed, place * narrow_size) == line.cents * (1 << owner_bits) + line.owner
     } else {
       (place + 1) * wide_size <= packed.size
         and Int.wrap(packed.load_le64(place * wide_size)) == line.cents
-        and packed.load_le32(place * wide_size + 8) == line.department
+        and packed.load_le32(place * wide_size + 8) == line.owner
     }
 }
 
-spec fn fits_narrow(department: Int, cents: Int, department_bits: BitCount) -> Bool {
-  department < 1 << department_bits
-    and -(1 << 47) <= cents * (1 << department_bits) + department < 1 << 47
+spec fn fits_narrow(owner: Int, cents: Int, owner_bits: BitCount) -> Bool {
+  owner < 1 << owner_bits and -(1 << 47) <= cents * (1 << owner_bits) + owner < 1 << 47
 }
 
-proof fn is_narrow_enough(
-  line: Line,
-  widest: Int,
-  department_count: u32,
-  department_bits: BitCount,
-) {
+proof fn is_narrow_enough(line: Line, widest: Int, owner_count: u32, owner_bits: BitCount) {
   require 0 <= widest <= Int.max_value(),
     -widest - 1 <= line.cents <= widest,
-    line.department < department_count
-  require department_bits == u64(department_count).bit_width()
-  require 1 + u64(widest).bit_width() + department_bits <= 8 * narrow_size
-  claim fits_narrow(line.department, line.cents, department_bits)
+    line.owner < owner_count
+  require owner_bits == u64(owner_count).bit_width()
+  require 1 + u64(widest).bit_width() + owner_bits <= 8 * narrow_size
+  claim fits_narrow(line.owner, line.cents, owner_bits)
 
-  prove line.department < 1 << department_bits by bits
-  prove widest < 1 << (47 - department_bits) by bits
-  prove fits_narrow(line.department, line.cents, department_bits) by { cases department_bits }
+  prove line.owner < 1 << owner_bits by bits
+  prove widest < 1 << (47 - owner_bits) by bits
+  prove fits_narrow(line.owner, line.cents, owner_bits) by { cases owner_bits }
 }
 
-proof fn narrow_comes_apart(both: Int, line: Line, department_bits: BitCount) {
-  require -(1 << 47) <= both < 1 << 47, line.department < 1 << department_bits
-  require both == line.cents * (1 << department_bits) + line.department
-  claim both & ((1 << department_bits) - 1) == line.department
-      and both >> department_bits == line.cents by {
-    cases department_bits
+proof fn narrow_comes_apart(both: Int, line: Line, owner_bits: BitCount) {
+  require -(1 << 47) <= both < 1 << 47, line.owner < 1 << owner_bits
+  require both == line.cents * (1 << owner_bits) + line.owner
+  claim both & ((1 << owner_bits) - 1) == line.owner and both >> owner_bits == line.cents by {
+    cases owner_bits
   }
 }
 
@@ -121,43 +113,43 @@ proof fn line_stays(
   before: [u8],
   after: [u8],
   is_narrow: Bool,
-  department_bits: BitCount,
+  owner_bits: BitCount,
   place: Int,
   line: Line,
   written: Int,
 ) {
-  require holds_line(before, is_narrow, department_bits, place, line), place != written
+  require holds_line(before, is_narrow, owner_bits, place, line), place != written
   require if is_narrow {
     is_same_outside(before, after, written * narrow_size, narrow_size)
   } else {
     is_same_outside(before, after, written * wide_size, wide_size)
   }
 
-  claim holds_line(after, is_narrow, department_bits, place, line)
+  claim holds_line(after, is_narrow, owner_bits, place, line)
 }
 
 // Those of the first `count` lines that have a purpose are in order, from that purpose's start.
 proof fn group_is_packed(
   packed: [u8],
   is_narrow: Bool,
-  department_bits: BitCount,
+  owner_bits: BitCount,
   lines: [Line],
   purpose: Int,
   count: Int,
 ) {
   require 0 <= count <= lines.size
   require every at, line in lines {
-    holds_line(packed, is_narrow, department_bits, place_of(lines, at), line)
+    holds_line(packed, is_narrow, owner_bits, place_of(lines, at), line)
   }
 
   claim every at, line in with_purpose(lines[..count], purpose) {
-    holds_line(packed, is_narrow, department_bits, count_below(lines, purpose) + at, line)
+    holds_line(packed, is_narrow, owner_bits, count_below(lines, purpose) + at, line)
   }
 
   decreases count
 
   if count > 0 {
-    group_is_packed(packed, is_narrow, department_bits, lines, purpose, count - 1)
+    group_is_packed(packed, is_narrow, owner_bits, lines, purpose, count - 1)
     (earlier, last) = (with_purpose(lines[..count - 1], purpose), lines[count - 1])
     prove with_purpose(lines[..count], purpose)
       == if last.purpose == purpose { earlier + [last] } else { earlier }
