@@ -10,6 +10,7 @@ import cores
 import csv
 import parallel
 import ./budget_spec { Budget }
+import ./columns
 import ./crossing { Crossing, Scope, Tree, UnknownBranch }
 import ./digits
 import ./index { Index }
@@ -20,7 +21,6 @@ import ./spellings { Spelling, Spellings }
 import ./tally { Span }
 import ./total { Totals }
 
-pub const columns: List<Text> = ["department", "purpose"]
 const heading = "department,purpose,amount,lines"
 const comparison_heading = ",against_amount,against_lines,change"
 
@@ -41,8 +41,8 @@ pub fn Questions.new() -> Questions { Questions {} }
 
 pub fn Questions.add_row(edit self, index: Index, sheet: Sheet) {
   question = (Question {
-    department: @departments.number(index, :department, sheet.cell(0)),
-    purpose: @purposes.number(index, :purpose, sheet.cell(1)),
+    department: @departments.number(index, :department, sheet.cell(columns.department)),
+    purpose: @purposes.number(index, :purpose, sheet.cell(columns.purpose)),
   }) catch unknown {
     fail sheet.bad_line(:unknown_branch(unknown))
   }
@@ -58,8 +58,10 @@ fn Paths.number(edit self, index: Index, tree: Tree, path: Str) -> Spelling {
 
 // Adds no questions, and returns false, if `add_row` would refuse one.
 pub fn Questions.add_stretch(edit self, index: Index, stretch: Stretch) -> Bool {
-  departments = @departments.number_all(index.outline(:department), stretch, 0) else return false
-  purposes = @purposes.number_all(index.outline(:purpose), stretch, 1) else return false
+  departments = @departments.number_all(index.outline(:department), stretch, columns.department)
+    else return false
+  purposes =
+    @purposes.number_all(index.outline(:purpose), stretch, columns.purpose) else return false
   for row, department in departments {
     @asked.push(Question { department, purpose: purposes[row] })
   }
@@ -67,16 +69,11 @@ pub fn Questions.add_stretch(edit self, index: Index, stretch: Stretch) -> Bool 
   true
 }
 
-fn Paths.number_all(
-  edit self,
-  within: Outline,
-  stretch: Stretch,
-  position: Size,
-) -> List<Spelling>? {
+fn Paths.number_all(edit self, within: Outline, stretch: Stretch, column: Size) -> List<Spelling>? {
   edit branches = @branches
   @spellings.number_all(
     stretch.window,
-    stretch.cells(position),
+    stretch.cells(column),
     path => add_branch(edit branches, within, path),
   )
 }

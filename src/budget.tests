@@ -10,7 +10,7 @@ const header = "department,purpose,amount\n"
 
 // The plain way to read a budget: every line goes through the csv library.
 fn plain_ledger(file: [u8], date: Text? = none) -> Ledger {
-  var sheet = Sheet(columns(date)), ledger = Ledger(date is not none)
+  var sheet = Sheet(columns.of_budget(date)), ledger = Ledger(date is not none)
   for line in file.lines() {
     if sheet.add_line(line) { add_row(edit ledger, sheet) }
   }
@@ -20,7 +20,7 @@ fn plain_ledger(file: [u8], date: Text? = none) -> Ledger {
 }
 
 fn quick_ledger(file: [u8], date: Text? = none) -> Ledger {
-  var sheet = Sheet(columns(date)), ledger = Ledger(date is not none), text = copy file
+  var sheet = Sheet(columns.of_budget(date)), ledger = Ledger(date is not none), text = copy file
   text.grow_by(rows.window_size, 0)
   sheet.add_text(text, file.size, edit ledger, add_stretch, add_row)
   sheet.finish()

@@ -1,5 +1,6 @@
 // The lines of a budget as they arrive, before its trees can be numbered.
 
+import ./columns
 import ./crossing { Tree }
 import ./money { Money }
 import ./outline { is_path }
@@ -120,31 +121,37 @@ pub spec fn Ledger.extends(self, before: Ledger, count: Int) -> Bool {
     and before.is_dated == @is_dated
 }
 
-// Adds rows of department, purpose, amount and, if the budget is dated, date. If one would be
-// refused, this adds no lines and returns false.
+// Adds a budget's rows. If one would be refused, this adds no lines and returns false.
 pub fn Ledger.add_stretch(edit self, stretch: Stretch) -> Bool {
   // It adds a line for each row, with that row's paths, amount and month, or nothing.
-  claim @extends(old self, if result { stretch.cells(2).size } else { 0 })
+  claim @extends(old self, if result { stretch.cells(columns.amount).size } else { 0 })
   claim if result {
-    every row in 0..stretch.cells(2).size {
+    every row in 0..stretch.cells(columns.amount).size {
       line = @kept()[(old self).kept().size + row]
-      @departments.spells(@department_of(line), stretch.cells(0)[row].within(stretch.window))
-        and @purposes.spells(line.purpose, stretch.cells(1)[row].within(stretch.window))
-        and money.is_read_as(stretch.cells(2)[row].within(stretch.window), line.cents)
+      @departments.spells(
+        @department_of(line),
+        stretch.cells(columns.department)[row].within(stretch.window),
+      )
+        and @purposes.spells(
+          line.purpose,
+          stretch.cells(columns.purpose)[row].within(stretch.window),
+        )
+        and money.is_read_as(stretch.cells(columns.amount)[row].within(stretch.window), line.cents)
         and if @is_dated {
           @month_of(line) is some(month)
-            and period.is_read_as(stretch.cells(3)[row].within(stretch.window), month)
+            and period.is_read_as(stretch.cells(columns.date)[row].within(stretch.window), month)
         }
     }
   }
 
   window = stretch.window
-  departments = @departments.number_all(window, stretch.cells(0), is_path) else return false
-  purposes = @purposes.number_all(window, stretch.cells(1), is_path) else return false
-  cents = money.parse_all(window, stretch.cells(2)) else return false
+  departments =
+    @departments.number_all(window, stretch.cells(columns.department), is_path) else return false
+  purposes = @purposes.number_all(window, stretch.cells(columns.purpose), is_path) else return false
+  cents = money.parse_all(window, stretch.cells(columns.amount)) else return false
   gross_cents = Int.of(@gross_cents + gross_of(cents)) else return false
   owners = if @is_dated {
-    months = period.months_of(window, stretch.cells(3)) else return false
+    months = period.months_of(window, stretch.cells(columns.date)) else return false
     @slots.number_all(months, departments)
   } else {
     take departments

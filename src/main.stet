@@ -3,6 +3,7 @@ import io
 import system
 import ./batch { Answers, Questions }
 import ./budget
+import ./columns
 import ./crossing { Tree }
 import ./drill { Plan }
 import ./explanation { Count, Goal, Percent }
@@ -188,7 +189,7 @@ fn read_budget(source: cli.FileOrDash, date: Text?) -> List<Ledger> {
 
   sheet_file.read(
     source.path(),
-    budget.columns(date),
+    columns.of_budget(date),
     Ledger(is_dated: date is not none),
     budget.add_stretch,
     budget.add_row,
@@ -209,7 +210,7 @@ fn may_replace(path: Path) -> Bool {
 fn read_questions(index: Index, crossings: cli.FileOrDash) -> List<Questions> {
   sheet_file.read(
     crossings.path(),
-    batch.columns,
+    columns.of_questions,
     Questions(),
     (edit questions, stretch) => questions.add_stretch(index, stretch),
     (edit questions, sheet) => questions.add_row(index, sheet),
