@@ -6,7 +6,7 @@ import system
 import unicode
 import ./crossing { Tree, UnknownBranch }
 import ./rows { Cell, Rows, max_stretch, window_size }
-import ./stray_quotes
+import ./stray_quotes { has_hidden_rows }
 
 pub type Problem =
   | malformed(csv.ErrorKind)
@@ -41,15 +41,17 @@ pub BadLine is Shown {
   }
 }
 
-// If a column of this name is wanted, its amounts give away rows that stray quotes have swallowed.
-pub const amount_heading = "amount"
+// The columns to read. To have stray quotes refused (src/stray_quotes.stet), give the place among
+// these names of the amounts that would give them away.
+pub data Wanted { names: List<Text>, check_quotes_by: Size? = none }
 
-// `columns` has the position of each wanted column, and `width` counts all of them.
-pub type Header { columns: List<Int>, width: Size, amount_column: Size? }
+// `columns` has the position in the file of each wanted column, and `width` counts all of them.
+// `check_quotes_by` is a position in the file too.
+pub type Header { columns: List<Int>, width: Size, check_quotes_by: Size? }
 
 // `quick_lines` counts the lines that were read in stretches, which `reader` never saw.
 pub unique type Sheet {
-  wanted: List<Text>,
+  wanted: Wanted,
   reader: csv.LineReader,
   pub readonly header: Header? = none,
   rows: Rows = Rows(),
@@ -74,7 +76,7 @@ pub fn Stretch.cells(self, position: Size) -> List<Cell> {
 }
 
 // The file may have these columns in any case and any order.
-pub fn Sheet.new(take wanted: List<Text>) -> Sheet {
+pub fn Sheet.new(take wanted: Wanted) -> Sheet {
   var reader = csv.line_reader(',')
   reader.max_row_bytes = system.no_limit
   Sheet { wanted, reader }
@@ -82,7 +84,7 @@ pub fn Sheet.new(take wanted: List<Text>) -> Sheet {
 
 // Returns a sheet for a later part of a file. It counts lines from that part's start.
 pub fn Sheet.under(header: Header) -> Sheet {
-  var sheet = Sheet([])
+  var sheet = Sheet(Wanted { names: [] })
 
   // The library drops a byte-order mark from its first line, so that mustn't be a real one.
   _ = sheet.reader.add_line("")
@@ -150,27 +152,21 @@ pub fn Sheet.add_line(edit self, line: [u8]) -> Bool {
 
   // A spreadsheet saves an empty row as commas alone.
   if @reader.row.all(cell => cell.is_blank()) { return false }
-  header = @header else {
-    first = @read_header()
-    if has_line_break { @check_quotes(first) }
-    @header = first
-    return false
-  }
+  is_data = @header is not none
+  if not is_data { @header = @read_header() }
+  header = @header else panic("the first row is the header")
 
-  // This comes first, since stray quotes often spoil a row in other ways too.
-  if has_line_break { @check_quotes(header) }
+  // This comes first, since stray quotes often spoil a row in other ways too. Only the csv library
+  // reads a cell that has a line break, so no stretch needs it.
+  if has_line_break
+      and header.check_quotes_by is some(column)
+      and has_hidden_rows(@reader.row, header.width, column) {
+    fail @bad_line(:stray_quote)
+  }
 
   // An amount such as 1,234.50 that isn't in quotes would otherwise be read as 1.
   if @reader.row.size != header.width { fail @bad_line(:malformed(:wrong_cell_count)) }
-  true
-}
-
-// Only the csv library reads a cell that has a line break, so no stretch needs this.
-fn Sheet.check_quotes(self, header: Header) {
-  if header.amount_column is some(column)
-      and stray_quotes.hide_rows(@reader.row, header.width, column) {
-    fail @bad_line(:stray_quote)
-  }
+  is_data
 }
 
 // Returns the current row's cell in the column that's at this position among the wanted ones.
@@ -204,25 +200,25 @@ fn Sheet.read_header(self) -> Header {
 
   // Other columns make no difference to whether it's accepted.
   claim succeeds
-    == every name in @wanted { headings.count(heading => is_named(heading, name)) == 1 }
+    == every name in @wanted.names { headings.count(heading => is_named(heading, name)) == 1 }
   claim if succeeds {
-    result.width == headings.size and result.columns.size == @wanted.size
+    result.width == headings.size and result.columns.size == @wanted.names.size
   }
 
   // No column is taken for one that has another name.
   claim if succeeds {
     every at, column in result.columns {
-      0 <= column < headings.size and is_named(headings[column], @wanted[at])
+      0 <= column < headings.size and is_named(headings[column], @wanted.names[at])
     }
   }
 
   names = @reader.row.map(name => unicode.lower(name.trim()))
-  columns = @wanted.map(wanted => {
+  columns = @wanted.names.map(wanted => {
     lower = unicode.lower(wanted.trim())
     if names.count(name => name == lower) > 1 { fail @bad_line(:repeated_column(wanted)) }
     names.find(lower) else fail @bad_line(:missing_column(wanted))
   })
 
-  amount_column: Size? = if @wanted.has(amount_heading) { names.find(amount_heading) } else { none }
-  Header { columns, width: names.size, amount_column }
+  check_quotes_by = @wanted.check_quotes_by.map(place => Size(columns[place]))
+  Header { columns, width: names.size, check_quotes_by }
 }

@@ -9,7 +9,7 @@ import io
 import system
 import ./claim_here { claim_here }
 import ./rows { window_size }
-import ./sheet { BadLine, Header, Sheet, Stretch }
+import ./sheet { BadLine, Header, Sheet, Stretch, Wanted }
 
 // Text is read in pieces that fit in a core's own cache.
 const piece_size = 1 << 17
@@ -24,7 +24,7 @@ const byte_order_mark = "\u{feff}"
 // accepted one by one would also be accepted together.
 pub fn read<S: Copy + Owned>(
   path: Path?,
-  wanted: [Text],
+  wanted: Wanted,
   start: S,
   add_stretch: concurrent fn(edit S, Stretch) -> Bool,
   add_row: concurrent fn(edit S, Sheet) fails BadLine,
@@ -66,7 +66,7 @@ pub fn read<S: Copy + Owned>(
 
 fn read_in_order<S: Copy>(
   take reader: io.Reader,
-  wanted: [Text],
+  wanted: Wanted,
   take state: S,
   add_stretch: fn(edit S, Stretch) -> Bool,
   add_row: fn(edit S, Sheet) fails BadLine,
@@ -125,7 +125,7 @@ fn read_in_parts<S: Copy + Owned>(
   file: io.File,
   size: Size,
   count: Int,
-  wanted: [Text],
+  wanted: Wanted,
   start: S,
   add_stretch: concurrent fn(edit S, Stretch) -> Bool,
   add_row: concurrent fn(edit S, Sheet) fails BadLine,

@@ -2,6 +2,8 @@ import system { FakeDisk }
 
 with Fs, Disk, FileInfo, FileControl = FakeDisk.new()
 
+const name_column = Wanted { names: ["name"] }
+
 type Cells = List<Text>
 
 fn collect_stretch(edit cells: Cells, stretch: Stretch) -> Bool {
@@ -21,7 +23,7 @@ fn outcome(read_cells: fn() -> Cells fails BadLine | io.Error) -> Cells {
 
 // The plain way to read a sheet: std splits the lines, and the csv library reads each of them.
 fn plain_cells() -> Cells {
-  var sheet = Sheet(["name"]), cells = Cells()
+  var sheet = Sheet(name_column), cells = Cells()
   io.reader("sheet").each_line(line => if sheet.add_line(line) { collect_row(edit cells, sheet) })
   sheet.finish()
   cells
@@ -29,7 +31,7 @@ fn plain_cells() -> Cells {
 
 fn cells_in_parts(count: Int) -> List<Cells>? {
   file = io.open("sheet")
-  read_in_parts(file, file.size(), count, ["name"], Cells(), collect_stretch, collect_row)
+  read_in_parts(file, file.size(), count, name_column, Cells(), collect_stretch, collect_row)
 }
 
 fn expect_plain_outcome(text: Str) {
@@ -37,7 +39,8 @@ fn expect_plain_outcome(text: Str) {
   expected = outcome(() => plain_cells())
   for part_size in [1, least_part_size] {
     expect expected == outcome(() => {
-      read("sheet", ["name"], Cells(), collect_stretch, collect_row, _ => true, part_size).flatten()
+      read("sheet", name_column, Cells(), collect_stretch, collect_row, _ => true, part_size)
+        .flatten()
     })
   }
 
@@ -88,13 +91,13 @@ test "every part takes its cells from the column that the header named" {
 
 test "parts that may not be joined are read again as one" {
   io.save("sheet", "name,note\n{"a,1\n".repeat(30)}")
-  expect read("sheet", ["name"], Cells(), collect_stretch, collect_row, _ => false, 1).size == 1
+  expect read("sheet", name_column, Cells(), collect_stretch, collect_row, _ => false, 1).size == 1
 }
 
 test "a line may span several pieces" {
   long = "a".repeat(2 * piece_size + 1)
   io.save("sheet", "name,note\nb,1\n{long},2\nc,3")
-  expect read("sheet", ["name"], Cells(), collect_stretch, collect_row, _ => true)
+  expect read("sheet", name_column, Cells(), collect_stretch, collect_row, _ => true)
     == [["b", long, "c"]]
 }
 
@@ -124,7 +127,7 @@ test "a file that's written over while it's read is refused" {
   io.save("sheet", "name,note\nold,1\n")
   expect read(
     "sheet",
-    ["name"],
+    name_column,
     Cells(),
     collect_and_write_over,
     collect_row,
