@@ -100,14 +100,14 @@ pub fn encode(
   claim has_parts(joined(result), departments, purposes, dates, joined(old tree))
     and is_intact(joined(result))
 
-  slots: List<u8> = dates?.to_bytes() else []
+  saved_dates: List<u8> = dates?.to_bytes() else []
   var top = concat([signature, [if dates is none { undated_version } else { dated_version }]])
   top.put_le64(u64(departments.bytes.size))
   top.put_le64(u64(purposes.bytes.size))
-  if dates is not none { top.put_le64(u64(slots.size)) }
+  if dates is not none { top.put_le64(u64(saved_dates.size)) }
 
-  spec body = top + departments.bytes + purposes.bytes + slots + joined(tree)
-  var pieces: List<List<u8>> = [top, departments.bytes, purposes.bytes, slots]
+  spec body = top + departments.bytes + purposes.bytes + saved_dates + joined(tree)
+  var pieces: List<List<u8>> = [top, departments.bytes, purposes.bytes, saved_dates]
   pieces.append(tree)
   prove joined(pieces) == body
   sum = checksum_of_all(pieces)
@@ -174,12 +174,12 @@ pub fn decode(take file: List<u8>) -> Index {
   }
 
   layout = find_layout(file, end) else return decode_first_format(file[signature.size..end])
-  Layout { departments, purposes, slots, is_dated } = layout
+  Layout { departments, purposes, dates, tree } = layout
   Index(
     outline_from(file[departments.start..departments.end]),
     outline_from(file[purposes.start..purposes.end]),
-    if is_dated { calendar_from(file[slots.start..slots.end]) } else { none },
-    :in_memory(file, slots.end),
+    if dates is some(span) { calendar_from(file[span.start..span.end]) } else { none },
+    :in_memory(file, tree.start),
   )
 }
 
@@ -260,33 +260,28 @@ fn open_large(take file: io.File, stat: io.Stat, piece_size: Size) -> Index {
 
   end = size - checksum_size
   layout = find_layout(top, end) else return decode(file.read_all())
-  tree_start = layout.slots.end
 
   // Such large outlines can make for very many totals, and the tree adds little to what's held.
-  if end - tree_start < 4 * layout.purposes.end { return decode(file.read_all()) }
+  if layout.tree.size() < 4 * layout.purposes.end { return decode(file.read_all()) }
 
-  pieces = pieces_of(layout, end, piece_size)
-  var checked = check_pieces(file, pieces, layout)
+  pieces = pieces_of(layout, piece_size)
+  checked = check_pieces(file, pieces, layout)
   sum = join_pieces(top[..layout.departments.start], pieces, checked)
   if read_span(file, Span { start: end, end: size }).load_le32(0) != sum { fail Unreadable.damaged }
-  Index(
-    checked[0].outline.take() else fail Unreadable.damaged,
-    checked[1].outline.take() else fail Unreadable.damaged,
-    if layout.is_dated { checked[2].calendar.take() else fail Unreadable.damaged } else { none },
-    :on_disk(file, Span { start: tree_start, end }, stat),
-  )
+  (departments, purposes, dates) = sections_in(checked, layout)
+  Index(departments, purposes, dates, :on_disk(file, layout.tree, stat))
 }
 
-fn pieces_of(layout: Layout, end: Size, piece_size: Size) -> List<Span> {
-  require layout.slots.end <= end, piece_size > 0
-  claim tile(result, layout.departments.start, end)
-  claim result.size >= 3
-    and (result[0], result[1], result[2]) == (layout.departments, layout.purposes, layout.slots)
+// Each outline and any calendar is a piece by itself, and the tree is cut into many.
+fn pieces_of(layout: Layout, piece_size: Size) -> List<Span> {
+  require piece_size > 0
+  claim tile(result, layout.departments.start, layout.tree.end)
 
-  var pieces: List<Span> = [layout.departments, layout.purposes, layout.slots]
-  var start = layout.slots.end
-  while start < end {
-    piece = Span { start, end: min(start + piece_size, end) }
+  var pieces: List<Span> = [layout.departments, layout.purposes]
+  if layout.dates is some(span) { pieces.push(span) }
+  var start = layout.tree.start
+  while start < layout.tree.end {
+    piece = Span { start, end: min(start + piece_size, layout.tree.end) }
     pieces.push(piece)
     start = piece.end
   }
@@ -294,13 +289,52 @@ fn pieces_of(layout: Layout, end: Size, piece_size: Size) -> List<Span> {
   pieces
 }
 
-data Checked { sum: u32, outline: Outline? = none, calendar: Calendar? = none }
+// A piece's checksum, and what's kept of its bytes.
+data Checked { sum: u32, kept: Kept }
 
-spec fn Checked.is_read_from(self, contents: [u8], piece: Span) -> Bool {
-  if piece.end > contents.size { return true }
-  saved = contents[piece.start..piece.end]
-  (if @outline is some(outline) { outline.bytes == saved })
-    and if @calendar is some(dates) { dates.is_saved_as(saved) }
+// Nothing is kept of the tree, or of a piece that can't be read as what it should be.
+type Kept = departments(Outline) | purposes(Outline) | dates(Calendar) | nothing
+
+spec fn Kept.is_read_from(self, contents: [u8], layout: Layout) -> Bool {
+  if layout.tree.start > contents.size { return true }
+  match self {
+    :departments(found) => found.bytes == contents[layout.departments.start..layout.departments.end]
+    :purposes(found) => found.bytes == contents[layout.purposes.start..layout.purposes.end]
+    :dates(found) =>
+      layout.dates is some(span) and found.is_saved_as(contents[span.start..span.end])
+    :nothing => true
+  }
+}
+
+spec fn has_kept(checked: [Checked], kept: Kept) -> Bool {
+  any piece in checked { identical(piece.kept, kept) }
+}
+
+// Returns the departments, the purposes, and the calendar if the layout has one.
+fn sections_in(take checked: List<Checked>, layout: Layout) -> (Outline, Outline, Calendar?) {
+  claim if succeeds {
+    has_kept(old checked, :departments(result.0))
+      and has_kept(old checked, :purposes(result.1))
+      and (result.2 is none) == (layout.dates is none)
+      and if result.2 is some(found) { has_kept(old checked, :dates(found)) }
+  }
+
+  var departments: Outline? = none, purposes: Outline? = none, dates: Calendar? = none
+  for piece in take checked {
+    invariant if departments is some(found) { has_kept(old checked, :departments(found)) }
+    invariant if purposes is some(found) { has_kept(old checked, :purposes(found)) }
+    invariant if dates is some(found) { has_kept(old checked, :dates(found)) }
+
+    match take piece.kept {
+      :departments(found) => departments = found
+      :purposes(found) => purposes = found
+      :dates(found) => dates = found
+      :nothing => {}
+    }
+  }
+
+  if (dates is none) != (layout.dates is none) { fail Unreadable.damaged }
+  (take departments else fail Unreadable.damaged, take purposes else fail Unreadable.damaged, dates)
 }
 
 spec fn is_checksum(sum: u32, contents: [u8], piece: Span) -> Bool {
@@ -320,7 +354,7 @@ fn check_pieces(file: io.File, pieces: [Span], layout: Layout) -> List<Checked> 
 
   claim every contents: List<u8> {
     if succeeds and io.holds(file.name, contents) {
-      every at, piece in pieces { result[at].is_read_from(contents, piece) }
+      every piece in result { piece.kept.is_read_from(contents, layout) }
     }
   }
 
@@ -330,15 +364,32 @@ fn check_pieces(file: io.File, pieces: [Span], layout: Layout) -> List<Checked> 
 fn check_piece(file: io.File, piece: Span, layout: Layout) -> Checked {
   claim every contents: List<u8> {
     if succeeds and io.holds(file.name, contents) {
-      is_checksum(result.sum, contents, piece) and result.is_read_from(contents, piece)
+      is_checksum(result.sum, contents, piece) and result.kept.is_read_from(contents, layout)
     }
   }
 
-  if piece.end > layout.slots.end { return Checked { sum: checksum_of(file, piece) } }
+  if piece.end > layout.tree.start {
+    return Checked { sum: checksum_of(file, piece), kept: :nothing }
+  }
+
   saved = read_span(file, piece)
-  sum = crc.crc32c(0, saved)
-  if piece == layout.slots { return Checked { sum, calendar: Calendar.from_bytes(saved) } }
-  Checked { sum, outline: Outline.from_bytes(saved) }
+  Checked { sum: crc.crc32c(0, saved), kept: kept_of(saved, piece, layout) }
+}
+
+fn kept_of(take saved: List<u8>, piece: Span, layout: Layout) -> Kept {
+  if piece == layout.dates {
+    return :dates(Calendar.from_bytes(saved) else return :nothing)
+  }
+
+  if piece == layout.departments {
+    return :departments(Outline.from_bytes(saved) else return :nothing)
+  }
+
+  if piece == layout.purposes {
+    return :purposes(Outline.from_bytes(saved) else return :nothing)
+  }
+
+  :nothing
 }
 
 fn checksum_of(file: io.File, piece: Span) -> u32 {
@@ -393,9 +444,11 @@ fn join_pieces(top: [u8], pieces: [Span], checked: [Checked]) -> u32 {
   sum
 }
 
-// Where a file has its outlines, and its calendar's slots. The tree comes after those.
-data Layout { departments: Span, purposes: Span, slots: Span, is_dated: Bool }
-  where departments.end == purposes.start and purposes.end == slots.start
+// Where a file has its outlines, any calendar and its tree, which follow one another.
+data Layout { departments: Span, purposes: Span, dates: Span?, tree: Span }
+  where departments.end == purposes.start,
+    purposes.end == (dates?.start else tree.start),
+    (dates?.end else purposes.end) == tree.start
 
 // Takes the first bytes of a file, whose checksum starts at `end`. Returns none if it has no
 // version.
@@ -406,8 +459,13 @@ fn find_layout(top: [u8], end: Int) -> Layout? {
   start = if is_dated { dated_top_size } else { undated_top_size }
   departments = span_from(start, top.le_i64(sizes_start), end)
   purposes = span_from(departments.end, top.le_i64(sizes_start + 8), end)
-  slots = span_from(purposes.end, if is_dated { top.le_i64(sizes_start + 16) } else { 0 }, end)
-  Layout { departments, purposes, slots, is_dated }
+  dates: Span? = if is_dated {
+    span_from(purposes.end, top.le_i64(sizes_start + 16), end)
+  } else {
+    none
+  }
+
+  Layout { departments, purposes, dates, tree: Span { start: dates?.end else purposes.end, end } }
 }
 
 fn span_from(start: Size, saved_size: Int?, limit: Int) -> Span {
