@@ -15,18 +15,6 @@ pub type BitVector { pub readonly size: Size, words: List<Word> }
 
 pub BitVector is Bytes
 
-pub inline fn BitVector.of<T>(items: [T], is_one: fn(T) -> Bool) -> BitVector {
-  var words = List<Word>(), ones_before = 0
-  for start in 0..=items.size by word_bits {
-    var bits = u64(0)
-    for at, item in items[start..].first_items(word_bits) { bits |= u64(Int(is_one(item))) << at }
-    words.push(Word { bits, ones_before })
-    ones_before += bits.count_ones()
-  }
-
-  BitVector { size: items.size, words }
-}
-
 pub inline fn BitVector.ones_before(self, position: Size) -> Size {
   require position <= @size
 

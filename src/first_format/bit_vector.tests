@@ -1,5 +1,18 @@
+// Builds one as the first release did.
+pub fn bit_vector_of<T>(items: [T], is_one: fn(T) -> Bool) -> BitVector {
+  var words = List<Word>(), ones_before = 0
+  for start in 0..=items.size by word_bits {
+    var bits = u64(0)
+    for at, item in items[start..].first_items(word_bits) { bits |= u64(Int(is_one(item))) << at }
+    words.push(Word { bits, ones_before })
+    ones_before += bits.count_ones()
+  }
+
+  BitVector { size: items.size, words }
+}
+
 fn expect_plain_counts(bits: [Bool]) {
-  vector = BitVector.of(bits, bit => bit)
+  vector = bit_vector_of(bits, bit => bit)
   for position in 0..=bits.size {
     expect vector.ones_before(position) == bits[..position].count(bit => bit)
     expect vector.zeros_before(position) == bits[..position].count(bit => not bit)

@@ -10,7 +10,8 @@
 // one, the points that have a zero are all below it, and their weight is a difference of two
 // running sums. The ones are never added up, so a level keeps sums for its zeros alone.
 //
-// This is the first release's tree. The program only reads these now, and tests make them by `of`.
+// This is the first release's tree. The program only reads these now, so its writer is in the
+// tests.
 
 import bytes { Bytes }
 import ../tally { Span, Tally }
@@ -22,29 +23,6 @@ data Level { bits: BitVector, zero_sums: RunningSums }
 pub type WaveletTree { pub readonly size: Size, levels: List<Level> } where levels.size <= 32
 
 pub WaveletTree is Bytes
-
-// Every value has to be less than `value_limit`, and the sum of any choice of the weights has to
-// fit in an Int.
-pub fn WaveletTree.of(
-  take values: List<u32>,
-  take weights: List<Int>,
-  value_limit: u32,
-) -> WaveletTree {
-  require weights.size == values.size, values.all(value => value < value_limit)
-
-  var levels = List<Level>()
-  var spare_values = List.filled(values.size, u32(0)), spare_weights = List.filled(values.size, 0)
-
-  // There are enough levels for the limit itself, since a query's span may end there.
-  for bit in reverse 0..u64(value_limit).bit_width() {
-    bits = BitVector.of(values, value => has_bit(value, bit))
-    move_zeros_first(edit weights, edit spare_weights, (at, _) => has_bit(values[at], bit))
-    move_zeros_first(edit values, edit spare_values, (_, value) => has_bit(value, bit))
-    levels.push(Level { bits, zero_sums: RunningSums.of(weights[..bits.zeros_before(bits.size)]) })
-  }
-
-  WaveletTree { size: values.size, levels }
-}
 
 // Adds up the points whose position is in one span and whose value is in the other.
 pub simd fn WaveletTree.tally(self, positions: Span, values: Span) -> Tally {
@@ -95,22 +73,6 @@ inline fn Level.divide(self, span: Span) -> (Span, Span) {
   first_one = @zero_sums.size
   ones = Span { start: first_one + span.start - zeros.start, end: first_one + span.end - zeros.end }
   (zeros, ones)
-}
-
-// A stable partition. Each item is stored on both sides, and only the right side moves on, since a
-// branch on a bit of the data can't be predicted.
-inline fn move_zeros_first<T: Plain>(edit items: [T], edit spare: [T], is_one: fn(Int, T) -> Bool) {
-  require spare.size == items.size
-
-  var ones = 0
-  for at in 0..items.size {
-    item = items[at]
-    items[at - ones] = item
-    spare[ones] = item
-    ones += Int(is_one(at, item))
-  }
-
-  items[items.size - ones..].copy_from(spare[..ones])
 }
 
 fn has_bit(value: Int, bit: Int) -> Bool { (value >> bit) & 1 == 1 }
