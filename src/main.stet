@@ -90,7 +90,7 @@ WouldOverwrite is Shown {
 
 fn main() -> u8 {
   command = cli.read<Command>("spending", reject_repeats: true) catch e { return cli.report(e) }
-  if times_given("--thousands") > 1 {
+  if is_thousands_repeated() {
     return cli.report(cli.invalid("spending", "--thousands was given twice"))
   }
 
@@ -106,11 +106,12 @@ fn main() -> u8 {
   0
 }
 
-// `reject_repeats` only covers options that take a value. No value that stands alone may look like
-// a flag, but an operand after `--` may.
-fn times_given(flag: Str) -> Size {
+// `reject_repeats` only covers options that take a value, which this one doesn't. No value that
+// stands alone may look like it, but an operand after `--` may.
+fn is_thousands_repeated() -> Bool {
   words = Env.args()
-  words[..words.find_where(word => word == "--") else words.size].count(word => word == flag)
+  options = words[..words.find_where(word => word == "--") else words.size]
+  options.count(word => word == "--thousands") > 1
 }
 
 // Returns what's left to print. Nothing is printed before that until nothing more can be refused,
@@ -164,17 +165,16 @@ fn run(command: Command) -> Text {
 
 fn build(source: cli.FileOrDash, target: cli.File, date: Text?) -> Text {
   // Nothing is written until the whole budget has been accepted, and its end checked.
-  claim before io.save_with(_, _, _) { read_budget returned _ and may_replace returned true }
-  claim before io.save_with(_, _, _) { sheet.Sheet.finish returned _ }
+  claim before io.save_with(_, _, _) { read_budget returned _ and sheet.Sheet.finish returned _ }
 
-  // The file that's saved is the one that was checked, and it's replaced in one step.
-  claim before io.save_with(path, _, _) { may_replace(path) returned true }
-  claim never uses files except [files.read, io.save_with]
-
-  // Reading and indexing may take any time, so a check from before them doesn't count.
+  // The file that's saved was found to be replaceable once the index was made. Reading and indexing
+  // may take any time, so a check from before them doesn't count.
   claim before io.save_with(path, _, _) {
-    after indexer.build returned _ { may_replace(path) returned true }
+    indexer.build returned _ and after indexer.build returned _ { may_replace(path) returned true }
   }
+
+  // It's replaced in one step.
+  claim never uses files except [files.read, io.save_with]
 
   // The first check spares a long wait for a refusal.
   if not may_replace(target.path()) { fail WouldOverwrite { name: target.text() } }
