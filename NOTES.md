@@ -16,10 +16,10 @@ None.
 5. A table in thousands has the same branches as the exact one, in the same order, with the same shares
    and lines. Each figure is the nearest thousand, with halves away from zero, unless the nearest ones
    would break rule 2. None is ever more than a thousand away from its exact amount.
-6. Nothing is answered from part of the data. A build counts every row of its budget exactly once, with no
-   line rounded or guessed at. Or else it fails, and spoils neither the budget nor the last index, whichever
-   read went wrong and wherever a cell hides rows by README.md's rule for stray quotes. An index that's
-   damaged anywhere is refused, even for a question that doesn't need the damaged part.
+6. A build counts every row of its budget exactly once, with none rounded, dropped or guessed at, or else it
+   fails, and spoils neither the budget nor the last index. That holds whichever read fails, and wherever a
+   cell hides rows by README.md's rule for stray quotes. An index that's damaged anywhere is refused, even
+   for a question that doesn't need the damaged part.
 7. A column is found by its whole name, in any case, and other columns are ignored. That goes for a
    budget, its `--date` column included, and for the questions of `totals`.
 8. All spellings of one name, by README.md's rule, are one branch with one total.
@@ -34,13 +34,13 @@ None.
   cell at a time, and a CR alone isn't a line break. A row that breaks it is refused for that, whatever
   else is wrong with its cells.
 - Repeated rows and amounts of zero each count as a line.
-- A CSV file whose size or time changes while it's read is refused, even if it only grew. One that was
-  already cut short, or a pipe whose writer died, can't be told from a whole one.
+- A CSV file that only grows while it's read has changed, and is refused. One that was already cut
+  short, or a pipe whose writer died, can't be told from a whole one.
 - A date or a period has all of its digits, so `2025-7` and `25` are refused. So is a date with a time
   after it, and a period with a space in it or a day. Leap years are Gregorian in every year.
 - A period is backward only if it has no months, so `2025..2025-03` and `2025-07..2025` are fine.
-- A period is refused for being outside the months of the whole budget, and not those of the crossing.
-  That goes for `--against` too. One that's partly outside is answered.
+- The months that a period has to reach are the whole budget's, and not the crossing's. That goes for
+  `--against` too.
 - A dated budget with no lines can be split by month, and has no months to list.
 - An amount with an exponent or a decimal comma is refused.
 - An option that's given twice is refused, so that `-d Fire -d Police` isn't taken for both.
@@ -53,9 +53,6 @@ None.
   their changes.
 - Drilling down to tens of thousands of branches in one step may be slow, and needs no tuning. Showing
   all of 80,000 departments, against as many purposes, takes 22 s.
-- With dates, a question takes longer for each month of its period that has lines, and with no period
-  that's all of them. `totals` may pay that for each purpose that it's asked about, so 300,000 of them
-  over twenty years take 3 s.
 - A drill-down passes over a child that has all of the lines, and goes on to where they divide.
 - A drill-down that's free to choose prefers a tree in which something doesn't cancel, then one that
   divides the total, then fewer branches, then a smaller share left out, and then departments.
@@ -71,8 +68,6 @@ None.
   what's put there during the save itself is replaced.
 - If the disk fails at the very end of a save, `build` exits with 1 though the whole new index is
   in place.
-- An index from the first release is read as it is, and never rewritten. That release calls a newer
-  index damaged, and so does any release from before `--date` that's given a dated one.
 - If another program writes over a large index in place during a command, the command fails, and says
   that the file changed or is damaged. A `build` replaces the file, and so doesn't disturb a command that's
   running.
