@@ -321,6 +321,7 @@ fn sections_in(take checked: List<Checked>, layout: Layout) -> (Outline, Outline
 
   var departments: Outline? = none, purposes: Outline? = none, dates: Calendar? = none
   for piece in take checked {
+    // Whatever has been found so far came from one of the pieces.
     invariant if departments is some(found) { has_kept(old checked, :departments(found)) }
     invariant if purposes is some(found) { has_kept(old checked, :purposes(found)) }
     invariant if dates is some(found) { has_kept(old checked, :dates(found)) }

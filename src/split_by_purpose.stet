@@ -104,7 +104,6 @@ fn one_at_a_time(index: Index, crossing: Crossing, scopes: [Scope]) -> List<Part
       if index.is_of(budget) { budget.has_parts(crossing, :purpose, scopes[..at], kept) }
     }
 
-    prove scopes[..at + 1][..at] == scopes[..at]
     part = crossing.narrowed(:purpose, scope)
     total = index.total(part)
     if total.all_lines() > 0 { kept.push(Part { crossing: part, total }) }
